@@ -27,11 +27,16 @@ h1, h2, h3, .brief { overflow-wrap: anywhere }
 /* What several screens use */
 .kicker { color: var(--muted-foreground); font-size: .75rem; font-weight: 600; letter-spacing: .06em; text-transform: uppercase }
 .brief { white-space: pre-line }
+.headline { --gap: .4rem; flex: 1 1 20rem }
 .form-card { max-width: 36rem }
 .cards { display: grid; grid-template-columns: repeat(auto-fill, minmax(min(19rem, 100%), 1fr)); gap: 1rem; padding: 0; list-style: none }
 .cards:empty { display: none }
+.covers { color: inherit; text-decoration: none }
+.covers::after { content: ""; position: absolute; inset: 0 }
+.card:has(.covers:hover) { border-color: var(--foreground) }
 
 /* Themes */
+.standfirst { max-width: 44rem; font-family: var(--font-heading); font-size: 1.15rem }
 .theme-card { position: relative; display: flex; flex-direction: column; gap: .5rem; margin: 0 }
 .theme-card h3 { font-size: 1.45rem }
 .theme-card .brief { display: -webkit-box; overflow: hidden; -webkit-box-orient: vertical; -webkit-line-clamp: 3 }

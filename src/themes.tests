@@ -21,6 +21,7 @@ test "an editor posts a theme, and a writer who joins sees it" with scenarios, t
     expect desk.is_visible("Choose a deadline that hasn't passed.")
     desk.type("Deadline", "2027-03-08T17:00")
     desk.click("Post theme")
+    expect desk.texts(css("h1")) == ["Just Desserts"]
 
     tab = open_tab("/")
     join_by_form(tab, "ann")
@@ -44,9 +45,35 @@ test "open themes are listed soonest first, and past ones latest first" with sce
   })
 }
 
-test "a writer can't post a theme, and a visitor can't read them" with scenarios {
+test "an editor closes a theme by moving its deadline" with scenarios, test_tabs {
   play(() => {
-    expect post_theme(joined("ann"), "Mine") fails e and e.kind is :forbidden
+    editor = signed_in("admin")
+    tab = editor.open_tab("/themes/{post_theme(editor, "Birds")}")
+    tab.click("Edit theme")
+    tab.type("Deadline", "2027-03-01T08:00")
+    tab.click("Save")
+    expect tab.has_text(css("main"), "Closed Mar 1, 2027, 8:00")
+  })
+}
+
+test "one editor's change doesn't silently undo another's" with scenarios {
+  play(() => {
+    editor = signed_in("admin")
+    id = post_theme(editor, "Birds")
+    was = editor.send(Server.themes.one(id)).details
+    _ = editor.send(Server.themes.update(id, Edit.of(was, Details { ..was, title: "Owls" })))
+    late = Edit.of(was, Details { ..was, title: "Hawks" })
+    expect editor.send(Server.themes.update(id, late)) fails e and e.code == "changed_elsewhere"
+    expect editor.send(Server.themes.one(id)).details.title == "Owls"
+  })
+}
+
+test "a writer can't post or change a theme, and a visitor can't read one" with scenarios {
+  play(() => {
+    (ann, id) = (joined("ann"), post_theme(signed_in("admin"), "Birds"))
+    was = ann.send(Server.themes.one(id)).details
+    expect post_theme(ann, "Mine") fails e and e.kind is :forbidden
+    expect ann.send(Server.themes.update(id, Edit.of(was, was))) fails e and e.kind is :forbidden
     expect anonymous().send(Server.themes.list()) fails e and e.kind is :signed_out
   })
 }

@@ -1,4 +1,4 @@
-// The form with which an editor posts a theme.
+// The forms with which an editor posts a theme and changes it.
 import editing { Draft }
 import router
 import ../../src/themes { Details }
@@ -14,14 +14,38 @@ view NewThemeScreen() at "/new-theme" in Shell {
     edits={edit @draft}
     key={1}
     on.submit={
-      _ = await Server.themes.post(form)
-      router.push("/")
+      id = await Server.themes.post(form)
+      router.push("/themes/{id}")
     }
   >
     <ThemeFields theme={edit @draft}/>
     <footer>
       <button class="primary">"Post theme"</button>
       <button type="button" on.click={router.push("/")}>"Cancel"</button>
+    </footer>
+  </form>
+}
+
+view EditThemeScreen(id: Text) at "/themes/{id}/edit" in Shell {
+  live theme = await Server.themes.one(id)
+  var draft = Draft.of(@theme.details)
+
+  <title>"Edit the theme"</title>
+  <h1>"Edit the theme"</h1>
+  <form
+    class="card form-card"
+    edits={edit @draft}
+    key={id}
+    on.submit={
+      await Server.themes.update(id, form)
+      router.push("/themes/{id}")
+    }
+  >
+    <ThemeFields theme={edit @draft}/>
+    <p class="muted">"To close the theme early, or to reopen it, move its deadline."</p>
+    <footer>
+      <button class="primary">"Save"</button>
+      <button type="button" on.click={router.push("/themes/{id}")}>"Cancel"</button>
     </footer>
   </form>
 }

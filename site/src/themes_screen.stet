@@ -38,7 +38,7 @@ view ThemesScreen() at "/" in Shell {
 view ThemeCard(theme: Theme) {
   <li class="card theme-card">
     <p class="kicker"><Deadline theme={theme}/></p>
-    <h3>{theme.details.title}</h3>
+    <h3><a class="covers" href="/themes/{theme.id}">{theme.details.title}</a></h3>
     <p class="brief">{theme.details.brief}</p>
   </li>
 }

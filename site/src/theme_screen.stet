@@ -1,0 +1,20 @@
+// One theme, where a writer adds answers and finds a partner.
+import ../../src/account
+import ../../src/themes
+import ./layout { Shell }
+import ./themes_screen { Deadline }
+
+view ThemeScreen(id: Text) at "/themes/{id}" in Shell {
+  live me = await Server.account.me()
+  live theme = await Server.themes.one(id)
+
+  <title>{@theme.details.title}</title>
+  <header>
+    <div class="stack headline">
+      <p class="kicker"><Deadline theme={@theme}/></p>
+      <h1>{@theme.details.title}</h1>
+      <p class="brief standfirst">{@theme.details.brief}</p>
+    </div>
+    if @me.is_editor { <a class="button" href="/themes/{id}/edit">"Edit theme"</a> }
+  </header>
+}
