@@ -41,6 +41,22 @@ h1, h2, h3, .brief { overflow-wrap: anywhere }
 .theme-card h3 { font-size: 1.45rem }
 .theme-card .brief { display: -webkit-box; overflow: hidden; -webkit-box-orient: vertical; -webkit-line-clamp: 3 }
 
+.workspace { --column-width: 22rem; --gap: 2.5rem; align-items: start }
+.workspace > * { --gap: 1rem; min-width: 0 }
+
+/* Answers */
+.squares { display: grid; grid-auto-flow: column; grid-auto-columns: minmax(0, 1.55rem); justify-content: start; padding: 1px 0 0 1px; print-color-adjust: exact }
+.squares > span { display: grid; place-items: center; aspect-ratio: 1; min-height: 0; margin: -1px 0 0 -1px; border: 1px solid var(--ink); color: var(--ink); font-size: min(.85rem, 3vw); font-weight: 700; line-height: 1 }
+.squares-yellow > span { background: var(--mine) }
+.squares-blue > span { background: var(--theirs) }
+.entry { display: grid; flex: 1 1 0; gap: .25rem; min-width: 0 }
+.caption { color: var(--muted-foreground); overflow-wrap: anywhere }
+.length { flex: none; width: 1.7rem; font-family: var(--font-heading); font-size: 1.25rem; line-height: 1.55rem; text-align: end }
+.answer { flex-wrap: nowrap; align-items: start }
+.row-buttons { display: flex; flex: none; margin-block: -.3rem }
+.letter-count { display: flex; align-items: center; gap: .6rem; min-height: 1.6rem; margin-block-start: -.4rem }
+.letter-count output { flex: none; font-weight: 600 }
+
 /* Signing in */
 .sign-in { width: 100%; max-width: 24rem; margin-inline: auto }
 .signed-out { visibility: hidden }

@@ -2,8 +2,10 @@ import server/access_test { Customer }
 import server/scenarios { anonymous }
 import server/two_worlds
 import ./account { joined, signed_in }
+import ./answers { add_answers }
 import ./main { play }
 import ./people { invited }
+import ./themes { post_theme }
 
 // This fails if a user can see or change what's another's, or use what's only for staff. It finds
 // each export by itself. What the app is meant to share is listed here.
@@ -14,6 +16,7 @@ test "each route keeps users apart" with scenarios {
     :shared("/_calls/reset/*"),
     :shared("/_calls/themes/list"),
     :shared("/_calls/themes/one"),
+    :shared_input("/_calls/answers/*", "theme_id"),
   ])
 }
 
@@ -46,6 +49,8 @@ fn set_up_users(name: Str) -> Customer {
   expect signed_out.post("/_calls/sign_out", "").status() == 204
   ((clerk, _), (leaver, leaver_id)) =
     (invited("clerk-{name}", :editor), invited("left-{name}", :editor))
+  theme = post_theme(admin, "Desserts")
+  for writer in [copy user, copy leaver] { add_answers(writer, theme, ["{name} pie"]) }
   Customer {
     people: [user],
     staff: [copy admin, copy clerk],  // They may see every user's data.

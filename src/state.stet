@@ -1,9 +1,12 @@
 // What the server saves, and the rules that it follows. Rows are held in memory, and each change is
 // synced to a log on disk before the reply is sent.
 import server/members
+import server/private_rows { Private }
 import server/saved_state
 import server/store
+import ./answer_rows { Answer, AnswerIndexes, Wording }
 import ./roles { Role }
+import ./rules
 
 // A form shows the message that follows each `where`.
 pub type UserName = Text
@@ -22,10 +25,18 @@ pub fn Theme.is_open(self, now: Moment) -> Bool { now < @deadline }
 pub type State {
   // By user id. Show these to others, and not email addresses.
   pub names: store.Table<Text, UserName> = store.Table(),
-  pub themes: store.Table<Text, Theme> = store.Table(),  // by id
+  pub themes: store.Table<Text, Theme> = store.Table(),                                   // by id
+  pub answers: store.Table<Text, Answer, store.InMemory, AnswerIndexes> = store.Table(),  // by id
+
+  // By answer id. Each is owned by its author.
+  pub wordings: store.Table<Text, Private<Wording>> = store.Table(),
 }
 
 pub State is store.Tables
+
+pub fn State.is_open(self, theme_id: Str, now: Moment) -> Bool {
+  @themes.get(theme_id) is some(theme) and theme.is_open(now)
+}
 
 pub const database = saved_state.Database<State>.new()
 
@@ -46,10 +57,10 @@ pub State is saved_state.Stored {
   staff_role = Role.editor.rank()  // The lowest rank for an export that takes `Staff`.
 
   // This runs after every change, whichever mutation, job or sign-up made it. If a rule is broken,
-  // nothing is saved. To add a rule, copy one of these, and test it in state.tests.
+  // nothing is saved. `stet prove` shows that no code can break a rule that has `proved require`.
   fn rules(before: State, after: State, edit tx: saved_state.Tx) {
     // A new table won't compile until it's listed here.
-    State { names, themes } = after
+    State { names, themes, answers: _, wordings: _ } = after
     is_editor = tx.role >= Role.editor.rank()
 
     only_own_name = names.all_changes(before.names, (member_id, _, _) => member_id == tx.user_id)
@@ -58,5 +69,29 @@ pub State is saved_state.Stored {
     by_editor = themes.all_changes(before.themes, (_, _, theme) => is_editor and theme is not none)
     kept_themes = tx.keeps_rule("only an editor changes a theme, and nobody removes one", by_editor)
     proved require kept_themes
+
+    are_own = rules.answers_are_own(before, after, tx.user_id)
+    kept_own = tx.keeps_rule("only its author adds or removes an answer", are_own)
+    proved require kept_own
+
+    are_fixed = rules.answers_are_fixed(before, after)
+    kept_fixed = tx.keeps_rule("an answer never changes", are_fixed)
+    proved require kept_fixed
+
+    are_on_time = rules.answers_are_on_time(before, after, tx.now)
+    kept_on_time = tx.keeps_rule("a closed theme takes no answers", are_on_time)
+    proved require kept_on_time
+  }
+
+  // These hold of all the rows, and a release tests them on those that it starts with.
+  fn invariants(before: State, after: State, edit checks: saved_state.Checks) {
+    are_counted = after.answers.all_changes(before.answers, (id, _, saved) => {
+      answer = saved else return true
+      stored = after.wordings.get(id) else return false
+      wording = stored.read(private_rows.read_as(answer.author_id)) else return false
+      answer.length == wording.length() and answer.fingerprint == wording.fingerprint()
+    })
+
+    checks.guard_rule("an answer's length and fingerprint come from its letters", are_counted)
   }
 }

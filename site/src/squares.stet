@@ -1,0 +1,37 @@
+// An answer, drawn as a row of crossword squares.
+import ../../share/letters { letters_in }
+import ../../src/answers { Words }
+
+// Each of a set's two writers has a color. A writer always sees their own answers in yellow.
+pub type Color = yellow | blue
+
+// The squares are blank if there's no `text`, as when only the length may be seen.
+pub view Squares(length: Int, text: Str = "", color: Color = :yellow) {
+  live letters = letters_in(text)
+
+  <span
+    class="squares squares-{color.name}"
+    role="img"
+    aria-label={
+      if text.is_empty() {
+        "A hidden answer of {length} letters"
+      } else {
+        "{text}, {length} letters"
+      }
+    }
+  >
+    for at in 0..length {
+      <span>
+        if @letters.get(at) is some(letter) { "{Char(letter)}" }
+      </span>
+    }
+  </span>
+}
+
+// Goes under the squares, which don't show where the words break.
+pub view Caption(words: Words) {
+  <small class="caption">
+    {words.text}
+    if not words.clue.is_blank() { " · " <i>{words.clue}</i> }
+  </small>
+}

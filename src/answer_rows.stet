@@ -1,0 +1,42 @@
+// How an answer is saved. It's split in two, so that the matcher never touches the words.
+import codec
+import sha256
+import server/store
+import ../share/letters { letters_in, longest, shortest }
+
+pub type AnswerText = Text
+  where not it.is_blank() and it.char_count() <= 80, "Enter an answer of up to 80 characters."
+
+pub type Clue = Text where it.char_count() <= 200, "Keep the clue to 200 characters."
+pub type Length = Int where shortest <= it <= longest
+
+// The secret half.
+pub data Wording { text: AnswerText, clue: Clue }
+
+// The half that the matcher reads. Identical answers have the same fingerprint, which never leaves
+// the server. A removed answer keeps its row, since a past set may still show it.
+pub data Answer {
+  theme_id: Text,
+  author_id: Text,
+  length: Length,
+  fingerprint: Text,
+  is_removed: Bool = false,
+}
+
+pub fn Wording.length(self) -> Int { letters_in(@text).size }
+pub fn Wording.fingerprint(self) -> Text { codec.hex(sha256.sha256(letters_in(@text))) }
+
+pub data AnswerIndexes {
+  theme: store.Index<Text>,
+  writer: store.Index<(Text, Text)>,          // by theme and author, including removed answers
+  spelling: store.Index<(Text, Text, Text)>,  // by theme, author and fingerprint
+}
+
+pub AnswerIndexes is store.Indexes<Text, Answer> {
+  fn add_keys(edit self, _id: Text, answer: Answer) {
+    @writer.add((answer.theme_id, answer.author_id))
+    if answer.is_removed { return }
+    @theme.add(answer.theme_id)
+    @spelling.add_unique((answer.theme_id, answer.author_id, answer.fingerprint))
+  }
+}

@@ -1,0 +1,77 @@
+// A writer's own answers to a theme.
+import calls
+import server/backend { Tx, User }
+import server/private_rows { Private }
+import ../share/letters
+import ./access
+import ./answer_rows { Answer, AnswerText, Clue, Length, Wording }
+import ./state { State }
+
+// Removed answers count too. Otherwise a writer could try guess after guess, and watch their
+// matches to learn whether someone else has that answer.
+const most_per_theme = 60
+
+pub data Words { text: AnswerText, clue: Clue }
+pub data OwnAnswer { key id: Text, words: Words, length: Int }
+
+pub fn Words.new(wording: Wording) -> Words { Words { text: wording.text, clue: wording.clue } }
+fn Words.to_saved(self) -> Wording { Wording { text: @text, clue: @clue } }
+
+// Gives the longest first.
+export query mine(user: User, db: State, theme_id: Text) -> List<OwnAnswer> {
+  var answers = List<OwnAnswer>()
+  for row in db.answers.all_with_key(it => it.writer, (theme_id, user.id)) {
+    (id, answer) = (row.key(), row.value())
+    if answer.is_removed { continue }
+    wording = access.own_wording(db, user, id) else panic("the index gives only their own")
+    answers.push(OwnAnswer { id, words: Words(wording), length: answer.length })
+  }
+
+  answers.sorted_by(answer => -answer.length)
+}
+
+export mutation add(user: User, edit db: State, edit tx: Tx, theme_id: Text, words: Words) {
+  save_new(edit db, edit tx, user, theme_id, words.to_saved())
+}
+
+// An answer never changes, so editing one removes it and adds another.
+export mutation replace(user: User, edit db: State, edit tx: Tx, id: Text, words: Words) {
+  (answer, wording) = (access.own_answer(db, user, id), words.to_saved())
+  if access.own_wording(db, user, id) == wording { return }
+  mark_removed(edit db, id, answer)
+  save_new(edit db, edit tx, user, answer.theme_id, wording)
+}
+
+export mutation remove(user: User, edit db: State, id: Text) {
+  mark_removed(edit db, id, access.own_answer(db, user, id))
+}
+
+fn mark_removed(edit db: State, id: Str, answer: Answer) {
+  db.answers.put(id, Answer { ..answer, is_removed: true })
+}
+
+fn save_new(edit db: State, edit tx: Tx, user: User, theme_id: Str, wording: Wording) {
+  if not access.theme(db, theme_id).is_open(tx.now) {
+    fail calls.invalid("This theme's deadline has passed, so it takes no new answers.")
+  }
+
+  if letters.problem_with(wording.text) is some(problem) {
+    fail calls.invalid(problem, field: "text")
+  }
+
+  fingerprint = wording.fingerprint()
+  if db.answers.find(it => it.spelling, (theme_id, user.id, fingerprint)) is not none {
+    fail calls.invalid("You already have an answer with those letters.", field: "text")
+  }
+
+  if db.answers.count_by(it => it.writer, (theme_id, user.id)) >= most_per_theme {
+    fail calls.invalid(
+      "A theme takes {most_per_theme} answers from each writer, counting removed and edited ones."
+    )
+  }
+
+  id = tx.new_id()
+  length = Length(wording.length())
+  db.answers.insert(id, Answer { theme_id, author_id: user.id, length, fingerprint })
+  db.wordings.insert(id, Private(user.id, wording))
+}

@@ -1,0 +1,133 @@
+import test_tabs { css }
+import server/scenarios { TestClient, kill, start, wait }
+import ./account { joined, signed_in }
+import ./main { play }
+import ./themes { post_theme }
+
+pub fn add_answers(writer: TestClient, theme_id: Str, texts: [Str]) {
+  for text in texts {
+    writer.send(Server.answers.add(theme_id, Words { text, clue: "" }))
+  }
+}
+
+pub fn answer_id(writer: TestClient, theme_id: Str, text: Str) -> Text {
+  answers = writer.send(Server.answers.mine(theme_id))
+  (answers.first_where(answer => answer.words.text == text) else panic("not theirs")).id
+}
+
+test "a writer sees the count as they type, and their answers longest first"
+    with scenarios, test_tabs {
+  play(() => {
+    tab = joined("ann").open_tab("/themes/{post_theme(signed_in("admin"), "Desserts")}")
+    tab.type("Answer", "Easy as pie!")
+    expect tab.texts(css("output")) == ["9 letters"]
+    tab.click("Add answer")
+    tab.type("Answer", "That's a trifle")
+    tab.type("Clue (optional)", "No big deal")
+    tab.click("Add answer")
+
+    expect tab.value("Answer") == ""
+    expect tab.texts(css(".answer .length")) == ["12", "9"]
+    expect tab.texts(css(".answer .squares > span")).join("") == "THATSATRIFLEEASYASPIE"
+    expect tab.texts(css(".answer .caption")) == ["That's a trifle · No big deal", "Easy as pie!"]
+  })
+}
+
+test "a mistake is explained, and what was typed stays" with scenarios, test_tabs {
+  play(() => {
+    (ann, theme) = (joined("ann"), post_theme(signed_in("admin"), "Desserts"))
+    add_answers(ann, theme, ["Easy as pie"])
+    tab = ann.open_tab("/themes/{theme}")
+    for (typed, message) in [
+      ("easy-as-PIE!", "You already have an answer with those letters."),
+      ("Pi", "An answer needs at least 3 letters."),
+      ("3 layer cake", "Spell out numbers, since a grid holds only letters."),
+    ] {
+      tab.type("Answer", typed)
+      tab.click("Add answer")
+      expect tab.is_visible(message) and tab.value("Answer") == typed
+    }
+
+    expect tab.count(css(".answer")) == 1
+  })
+}
+
+test "a writer edits an answer, and then removes it" with scenarios, test_tabs {
+  play(() => {
+    (ann, theme) = (joined("ann"), post_theme(signed_in("admin"), "Desserts"))
+    add_answers(ann, theme, ["Easy as pie"])
+    tab = ann.open_tab("/themes/{theme}")
+    tab.click("Edit Easy as pie")
+    tab.type(css("#edited-answer"), "Cutie pie")
+    tab.click("Save")
+    expect tab.texts(css(".answer .length")) == ["8"] and not tab.is_visible("Save")
+    tab.click("Remove Cutie pie")
+    tab.click("Remove")
+    expect tab.count(css(".answer")) == 0
+  })
+}
+
+test "an edit that's refused leaves the answer as it was" with scenarios {
+  play(() => {
+    (ann, theme) = (joined("ann"), post_theme(signed_in("admin"), "Desserts"))
+    add_answers(ann, theme, ["Easy as pie", "Cutie pie"])
+    id = answer_id(ann, theme, "Cutie pie")
+    expect ann.send(Server.answers.replace(id, Words { text: "Easy as pie", clue: "" })) fails _
+    expect answer_id(ann, theme, "Cutie pie") == id
+
+    ann.send(Server.answers.replace(id, Words { text: "Cutie pie", clue: "Sweetheart" }))
+    expect ann.send(Server.answers.remove(id)) fails e and e.message.contains("edited or removed")
+  })
+}
+
+test "nobody else can edit or remove an answer, even an editor" with scenarios {
+  play(() => {
+    (ann, editor) = (joined("ann"), signed_in("admin"))
+    theme = post_theme(editor, "Desserts")
+    add_answers(ann, theme, ["Easy as pie"])
+    (id, words) = (answer_id(ann, theme, "Easy as pie"), Words { text: "Mud pie", clue: "" })
+    for other in [joined("bo"), editor] {
+      expect other.send(Server.answers.mine(theme)).is_empty()
+      expect other.send(Server.answers.remove(id)) fails e and e.kind is :not_found
+      expect other.send(Server.answers.replace(id, words)) fails e and e.kind is :not_found
+    }
+  })
+}
+
+test "a form that's left open past the deadline is refused" with scenarios, test_tabs {
+  play(() => {
+    (ann, theme) = (joined("ann"), post_theme(signed_in("admin"), "Desserts", open_for: 1m))
+    tab = ann.open_tab("/themes/{theme}")
+    tab.type("Answer", "Easy as pie")
+    wait(1m)
+    tab.click("Add answer")
+    expect tab.has_text(css("body"), "deadline has passed")
+    expect ann.send(Server.answers.mine(theme)).is_empty()
+  })
+}
+
+test "removing answers doesn't get round the limit" with scenarios {
+  play(() => {
+    (ann, theme) = (joined("ann"), post_theme(signed_in("admin"), "Desserts"))
+    for _ in 0..60 {
+      add_answers(ann, theme, ["Guess"])
+      ann.send(Server.answers.remove(answer_id(ann, theme, "Guess")))
+    }
+
+    expect add_answers(ann, theme, ["Guess"]) fails e and e.message.contains("takes 60 answers")
+  })
+}
+
+test "an answer is added once, through a lost reply and a restart" with scenarios, test_tabs {
+  play(() => {
+    (ann, theme) = (joined("ann"), post_theme(signed_in("admin"), "Desserts"))
+    tab = ann.open_tab("/themes/{theme}")
+    tab.type("Answer", "Easy as pie")
+    tab.set_network(:lost_reply(1))
+    tab.click("Add answer")
+    kill()
+    start([])
+    wait(45s)
+    expect tab.texts(css(".answer .caption")) == ["Easy as pie"] and tab.value("Answer") == ""
+  })
+}
