@@ -104,6 +104,7 @@ view AnswerRow(answer: OwnAnswer, may_edit: Bool) {
 }
 
 view AnswerEditor(answer: OwnAnswer, on.close) {
+  // allow(unchecked-edit): an edit makes a new answer, so a late save finds this one removed.
   var draft = Draft.of(answer.words)
 
   <dialog.Dialog aria-label="Edit your answer" on.close={on.close()}>

@@ -1,0 +1,113 @@
+// Finds the equal-length pairs in two writers' answers. Nothing here sees an answer's words.
+import ../share/letters
+
+// An answer, as the matcher sees it. Identical answers have the same fingerprint.
+pub data Entry { answer_id: Text, author_id: Text, length: Int, fingerprint: Text }
+
+pub data Pair { first: Entry, second: Entry }
+  where first.length == second.length and first.fingerprint != second.fingerprint
+
+pub fn entries_in(pairs: [Pair]) -> List<Entry> {
+  pairs.flat_map(pair => [pair.first, pair.second])
+}
+
+// Whether these pairs are enough for a puzzle by these two writers.
+pub fn is_set(pairs: [Pair], one_id: Str, other_id: Str) -> Bool {
+  pairs.size >= 2
+    and one_id != other_id
+    and pairs.any(pair => pair.has_author(one_id))
+    and pairs.any(pair => pair.has_author(other_id))
+    and entries_in(pairs).all(entry => entry.author_id == one_id or entry.author_id == other_id)
+    and has_no_repeats(pairs)
+}
+
+fn Pair.has_author(self, id: Str) -> Bool { @first.author_id == id or @second.author_id == id }
+
+// Whether the pair has this answer, or an identical one.
+fn Pair.has(self, entry: Entry) -> Bool {
+  @first.fingerprint == entry.fingerprint or @second.fingerprint == entry.fingerprint
+}
+
+fn is_placed(entry: Entry, pairs: [Pair]) -> Bool { pairs.any(pair => pair.has(entry)) }
+
+fn has_no_repeats(pairs: [Pair]) -> Bool {
+  for at, pair in pairs {
+    if is_placed(pair.first, pairs[..at]) or is_placed(pair.second, pairs[..at]) { return false }
+  }
+
+  true
+}
+
+// Any two different answers of one length make a pair, so taking pairs until none is left gives as
+// many as there can be. Those with an answer from each writer are taken first, so that neither
+// writer is left out needlessly.
+pub fn best_pairs(mine: [Entry], theirs: [Entry]) -> List<Pair> {
+  // Each answer is one of the two writers'.
+  claim every pair in result {
+    (mine.has(pair.first) or theirs.has(pair.first))
+      and (mine.has(pair.second) or theirs.has(pair.second))
+  }
+
+  // No answer comes twice, even if both writers thought of it.
+  claim are_apart(result)
+
+  // No two answers that could make a pair are both left over.
+  claim misses_none(result, mine, theirs)
+  claim misses_none(result, mine, mine) and misses_none(result, theirs, theirs)
+
+  var pairs = List<Pair>()
+  add_pairs(edit pairs, mine, theirs)
+  add_pairs(edit pairs, mine, mine)
+  add_pairs(edit pairs, theirs, theirs)
+  pairs
+}
+
+fn add_pairs(edit pairs: List<Pair>, firsts: [Entry], seconds: [Entry]) {
+  for first in firsts {
+    if is_placed(first, pairs) { continue }
+    second = seconds.first_where(other => {
+      other.length == first.length
+        and other.fingerprint != first.fingerprint
+        and not is_placed(other, pairs)
+    }) else continue
+
+    pairs.push(Pair { first, second })
+  }
+}
+
+// The lengths at which one more answer of mine would give the two of us a set, shortest first.
+pub fn missing_lengths(my_id: Str, mine: [Entry], their_id: Str, theirs: [Entry]) -> List<Int> {
+  var lengths = List<Int>()
+  for length in letters.shortest..=letters.longest {
+    // No real answer has an empty fingerprint.
+    wished_for = Entry { answer_id: "", author_id: my_id, length, fingerprint: "" }
+    if is_set(best_pairs(mine + [wished_for], theirs), my_id, their_id) { lengths.push(length) }
+  }
+
+  lengths
+}
+
+// ## What the claims mean
+
+spec fn holds(pair: Pair, entry: Entry) -> Bool {
+  entry.fingerprint == pair.first.fingerprint or entry.fingerprint == pair.second.fingerprint
+}
+
+spec fn are_apart(pairs: [Pair]) -> Bool {
+  every later in 0..pairs.size {
+    every earlier in 0..later {
+      not holds(pairs[earlier], pairs[later].first)
+        and not holds(pairs[earlier], pairs[later].second)
+    }
+  }
+}
+
+spec fn misses_none(pairs: [Pair], firsts: [Entry], seconds: [Entry]) -> Bool {
+  every first in firsts {
+    every second in seconds {
+      if first.length == second.length and first.fingerprint != second.fingerprint {
+        any pair in pairs { holds(pair, first) or holds(pair, second) }
+      }
+    }
+  }
+}
