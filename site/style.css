@@ -38,6 +38,7 @@ h1, h2, h3, .brief { overflow-wrap: anywhere }
 /* Themes */
 .standfirst { max-width: 44rem; font-family: var(--font-heading); font-size: 1.15rem }
 .theme-card { position: relative; display: flex; flex-direction: column; gap: .5rem; margin: 0 }
+.theme-card footer { margin-top: auto; padding-top: .5rem }
 .theme-card h3 { font-size: 1.45rem }
 .theme-card .brief { display: -webkit-box; overflow: hidden; -webkit-box-orient: vertical; -webkit-line-clamp: 3 }
 
@@ -56,6 +57,24 @@ h1, h2, h3, .brief { overflow-wrap: anywhere }
 .row-buttons { display: flex; flex: none; margin-block: -.3rem }
 .letter-count { display: flex; align-items: center; gap: .6rem; min-height: 1.6rem; margin-block-start: -.4rem }
 .letter-count output { flex: none; font-weight: 600 }
+
+/* Partners */
+.side-column.stack { --gap: 2rem }
+.side-column > section { --gap: .75rem }
+.list:empty { display: none }
+.dominoes { display: flex; flex-wrap: wrap; gap: .4rem }
+.domino { display: flex; border: 1px solid var(--ink); color: var(--ink); font-size: .8rem; font-weight: 700; print-color-adjust: exact }
+.domino > span { width: 1.55rem; line-height: 1.45rem; text-align: center }
+.domino > span + span { border-inline-start: 1px solid var(--ink) }
+.yellow, .bar-yellow, .key-yellow::before { background: var(--mine) }
+.blue, .bar-blue, .key-blue::before { background: var(--theirs) }
+.legend { display: flex; flex-wrap: wrap; gap: .25rem 1rem }
+.key::before { content: ""; display: inline-block; width: .8em; height: .8em; margin-inline-end: .4em; border: 1px solid var(--ink); vertical-align: -.05em }
+.length-chart { display: flex; align-items: end; gap: 3px; padding: 0; list-style: none; font-size: .7rem; text-align: center }
+.length-chart li { display: flex; flex: 1 1 0; flex-direction: column; min-width: 0; margin: 0 }
+.length-chart small { color: var(--muted-foreground); font-size: inherit }
+.bar { min-height: 2px; border: 1px solid var(--ink); border-bottom: 0 }
+.tick { margin-inline: -1.5px; padding-top: .2rem; border-top: 1px solid var(--foreground); font-weight: 600 }
 
 /* Signing in */
 .sign-in { width: 100%; max-width: 24rem; margin-inline: auto }

@@ -16,6 +16,7 @@ test "each route keeps users apart" with scenarios {
     :shared("/_calls/reset/*"),
     :shared("/_calls/themes/list"),
     :shared("/_calls/themes/one"),
+    :shared("/_calls/partners/prospects"),
     :shared_input("/_calls/answers/*", "theme_id"),
   ])
 }

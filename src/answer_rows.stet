@@ -3,6 +3,7 @@ import codec
 import sha256
 import server/store
 import ../share/letters { letters_in, longest, shortest }
+import ./pairing { Entry }
 
 pub type AnswerText = Text
   where not it.is_blank() and it.char_count() <= 80, "Enter an answer of up to 80 characters."
@@ -21,6 +22,10 @@ pub data Answer {
   length: Length,
   fingerprint: Text,
   is_removed: Bool = false,
+}
+
+pub fn Answer.entry(self, id: Str) -> Entry {
+  Entry { answer_id: id, author_id: @author_id, length: @length, fingerprint: @fingerprint }
 }
 
 pub fn Wording.length(self) -> Int { letters_in(@text).size }

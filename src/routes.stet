@@ -5,6 +5,7 @@ import ./account
 import ./account_mail
 import ./themes
 import ./answers
+import ./partners
 import ./people
 import ./reset
 import ./state { database }
@@ -20,6 +21,7 @@ pub fn config() -> http.Config {
 pub fn add(edit router: backend.Router) {
   account.add_routes(edit router)
   answers.add_routes(edit router)
+  partners.add_routes(edit router)
   people.add_routes(edit router)
   reset.add_routes(edit router)
   themes.add_routes(edit router)

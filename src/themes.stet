@@ -2,10 +2,12 @@
 import calls { Edit }
 import server/backend { Now, Staff, Tx, User }
 import ./access
+import ./pools { Pool }
 import ./state { State, ThemeBrief, ThemeTitle }
 
 pub data Details { title: ThemeTitle, brief: ThemeBrief, deadline: Moment }
 pub data Theme { key id: Text, details: Details, is_open: Bool }
+pub data ListedTheme { theme: Theme, writer_count: Int, my_answer_count: Int, match_count: Int }
 
 fn shown(id: Str, saved: state.Theme, now: Moment) -> Theme {
   Theme {
@@ -20,9 +22,19 @@ fn Details.to_saved(self) -> state.Theme {
 }
 
 // Gives the themes in the order of their deadlines.
-export query list(_user: User, db: State, now: Now) -> List<Theme> {
-  themes = db.themes.all().map(row => shown(row.key(), row.value(), now))
-  themes.sorted_by(theme => theme.details.deadline)
+export query list(user: User, db: State, now: Now) -> List<ListedTheme> {
+  themes = db.themes.all().map(row => listed(db, user, shown(row.key(), row.value(), now)))
+  themes.sorted_by(it => it.theme.details.deadline)
+}
+
+fn listed(db: State, user: User, theme: Theme) -> ListedTheme {
+  authors = db.answers.all_with_key(it => it.theme, theme.id).map(row => row.value().author_id)
+  ListedTheme {
+    theme,
+    writer_count: Set.of(authors).size,
+    my_answer_count: authors.count(id => id == user.id),
+    match_count: if theme.is_open { Pool(db, theme.id).match_count(user.id) } else { 0 },
+  }
 }
 
 export query one(_user: User, db: State, now: Now, id: Text) -> Theme {

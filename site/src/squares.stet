@@ -1,6 +1,7 @@
 // An answer, drawn as a row of crossword squares.
 import ../../share/letters { letters_in }
 import ../../src/answers { Words }
+import ../../src/partners { Outline }
 
 // Each of a set's two writers has a color. A writer always sees their own answers in yellow.
 pub type Color = yellow | blue
@@ -34,4 +35,19 @@ pub view Caption(words: Words) {
     {words.text}
     if not words.clue.is_blank() { " · " <i>{words.clue}</i> }
   </small>
+}
+
+// A set at a glance. Each pair is a domino, whose halves have their writers' colors.
+pub view Dominoes(pairs: List<Outline>) {
+  <span class="dominoes">
+    for at, pair in pairs key at {
+      <span class="domino" role="img" aria-label="A pair of {pair.length} letters">
+        for half in 0..2 {
+          <span class={if half < pair.yellow_count { "yellow" } else { "blue" }}>
+            "{pair.length}"
+          </span>
+        }
+      </span>
+    }
+  </span>
 }

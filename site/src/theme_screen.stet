@@ -1,15 +1,18 @@
 // One theme, where a writer adds answers and finds a partner.
 import ../../src/account
 import ../../src/answers
+import ../../src/partners
 import ../../src/themes
 import ./layout { Shell }
 import ./my_answers { MyAnswers }
+import ./prospects { Partners }
 import ./themes_screen { Deadline }
 
 view ThemeScreen(id: Text) at "/themes/{id}" in Shell {
   live me = await Server.account.me()
   live theme = await Server.themes.one(id)
   live answers = await Server.answers.mine(id)
+  live prospects = await Server.partners.prospects(id)
 
   <title>{@theme.details.title}</title>
   <header>
@@ -20,5 +23,10 @@ view ThemeScreen(id: Text) at "/themes/{id}" in Shell {
     </div>
     if @me.is_editor { <a class="button" href="/themes/{id}/edit">"Edit theme"</a> }
   </header>
-  <div class="columns workspace"><MyAnswers theme={@theme} answers={@answers}/></div>
+  <div class="columns workspace">
+    <MyAnswers theme={@theme} answers={@answers}/>
+    <div class="stack side-column">
+      if @theme.is_open { <Partners prospects={@prospects}/> }
+    </div>
+  </div>
 }

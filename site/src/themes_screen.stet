@@ -1,14 +1,14 @@
 // The first screen, which lists the themes.
 import locale
 import ../../src/account
-import ../../src/themes { Theme }
+import ../../src/themes { ListedTheme, Theme }
 import ./layout { Shell }
 
 view ThemesScreen() at "/" in Shell {
   live me = await Server.account.me()
   live all = await Server.themes.list()
-  live open = @all.filter(theme => theme.is_open)
-  live closed = @all.filter(theme => not theme.is_open).reversed()
+  live open = @all.filter(it => it.theme.is_open)
+  live closed = @all.filter(it => not it.theme.is_open).reversed()
 
   <header>
     <hgroup>
@@ -23,24 +23,42 @@ view ThemesScreen() at "/" in Shell {
     <p class="empty">"No theme is open just now. They appear here when an editor posts them."</p>
   }
   <ul class="cards open-themes">
-    for theme in @open { <ThemeCard theme={theme}/> }
+    for listed in @open key listed.theme.id { <ThemeCard listed={listed}/> }
   </ul>
   if not @closed.is_empty() {
     <section>
       <h2>"Past themes"</h2>
       <ul class="cards past-themes">
-        for theme in @closed { <ThemeCard theme={theme}/> }
+        for listed in @closed key listed.theme.id { <ThemeCard listed={listed}/> }
       </ul>
     </section>
   }
 }
 
-view ThemeCard(theme: Theme) {
+view ThemeCard(listed: ListedTheme) {
+  theme = listed.theme
+
   <li class="card theme-card">
     <p class="kicker"><Deadline theme={theme}/></p>
     <h3><a class="covers" href="/themes/{theme.id}">{theme.details.title}</a></h3>
     <p class="brief">{theme.details.brief}</p>
+    <footer class="row">
+      <small class="muted">{activity(listed)}</small>
+      if listed.match_count > 0 {
+        <span class="badge primary end">{listed.match_count.with_noun("match", "matches")}</span>
+      }
+    </footer>
   </li>
+}
+
+fn activity(listed: ListedTheme) -> Text {
+  if listed.writer_count == 0 {
+    return if listed.theme.is_open { "No answers yet" } else { "No answers" }
+  }
+
+  writers = listed.writer_count.with_noun("writer", "writers")
+  if listed.my_answer_count == 0 { return writers }
+  "{writers} · {listed.my_answer_count.with_noun("answer", "answers")} of yours"
 }
 
 pub view Deadline(theme: Theme) {

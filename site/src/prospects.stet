@@ -1,0 +1,90 @@
+// The writers whose answers would make a set with yours, and the lengths that would bring more.
+import avatar { Avatar }
+import locale
+import ../../src/partners { Hint, LengthCount, Match, Prospects }
+import ./squares { Dominoes }
+
+const most_hints = 4
+const most_names = 3
+
+pub view Partners(prospects: Prospects) {
+  <section class="stack">
+    <hgroup>
+      <h2>"Possible partners"</h2>
+      <p>"Your unused answers and theirs make at least two pairs."</p>
+    </hgroup>
+    if prospects.matches.is_empty() {
+      <p class="empty">
+        "Nobody yet. Answers of several different lengths give you the best chance."
+      </p>
+    }
+    <ul class="list matches">
+      for found in prospects.matches { <MatchRow found={found}/> }
+    </ul>
+  </section>
+  if not prospects.hints.is_empty() {
+    <section class="stack">
+      <h2>"One answer away"</h2>
+      <ul class="list hints">
+        for at, hint in prospects.hints if at < most_hints { <HintRow hint={hint}/> }
+      </ul>
+    </section>
+  }
+  if prospects.lengths.any(count => count.mine + count.others > 0) {
+    <LengthChart counts={prospects.lengths}/>
+  }
+}
+
+view MatchRow(found: Match) {
+  <li>
+    <Avatar name={found.name}/>
+    <div class="entry">
+      <span><b>{found.name}</b> <span class="muted">" · {found.pairs.size} pairs"</span></span>
+      <Dominoes pairs={found.pairs}/>
+    </div>
+  </li>
+}
+
+view HintRow(hint: Hint) {
+  <li>
+    <p>"Add one of " <b>"{hint.length} letters"</b> " to match with {some_of(hint.names)}."</p>
+  </li>
+}
+
+fn some_of(names: [Text]) -> Text {
+  if names.size <= most_names { return locale.list(names) }
+  named = most_names - 1
+  locale.list(names[..named] + ["{names.size - named} others"])
+}
+
+view LengthChart(counts: List<LengthCount>) {
+  live tallest = max(1, counts.map(count => count.mine + count.others).max() else 0)
+
+  <section class="stack">
+    <hgroup>
+      <h2>"Unused answers, by length"</h2>
+      <p class="legend">
+        <span class="key key-yellow">"Yours"</span>
+        <span class="key key-blue">"Other writers'"</span>
+      </p>
+    </hgroup>
+    <ol class="length-chart">
+      for count in counts {
+        total = count.mine + count.others
+        <li
+          role="img"
+          aria-label="{count.length} letters: {count.mine} yours, {count.others} by others"
+        >
+          if total > 0 { <small>"{total}"</small> }
+          if count.others > 0 {
+            <span class="bar bar-blue" style.height="{count.others * 80 / @tallest}px"></span>
+          }
+          if count.mine > 0 {
+            <span class="bar bar-yellow" style.height="{count.mine * 80 / @tallest}px"></span>
+          }
+          <span class="tick">"{count.length}"</span>
+        </li>
+      }
+    </ol>
+  </section>
+}

@@ -1,0 +1,75 @@
+// Who a writer could make a puzzle with. All that's sent of anyone else's answers is their lengths.
+import server/backend { User }
+import ../share/letters
+import ./account
+import ./pairing { Pair }
+import ./pools { Pool }
+import ./state { State }
+
+// A pair without its words. The writer who is shown in yellow wrote `yellow_count` of the two.
+pub data Outline { length: Int, yellow_count: Int }
+
+pub data Match { key writer_id: Text, name: Text, pairs: List<Outline> }
+
+// One more answer of this length would make a set with each of these writers.
+pub data Hint { key length: Int, names: List<Text> }
+
+pub data LengthCount { key length: Int, mine: Int, others: Int }
+pub data Prospects { matches: List<Match>, hints: List<Hint>, lengths: List<LengthCount> }
+
+// Gives the longest first.
+pub fn outlines(pairs: [Pair], yellow_id: Str) -> List<Outline> {
+  pairs.sorted_by(pair => -pair.first.length).map(pair => Outline {
+    length: pair.first.length,
+    yellow_count: [pair.first, pair.second].count(entry => entry.author_id == yellow_id),
+  })
+}
+
+export query prospects(user: User, db: State, theme_id: Text) -> Prospects {
+  pool = Pool(db, theme_id)
+  Prospects {
+    matches: matches(db, pool, user.id),
+    hints: hints(db, pool, user.id),
+    lengths: length_counts(pool, user.id),
+  }
+}
+
+// Gives those with the most pairs first.
+fn matches(db: State, pool: Pool, my_id: Str) -> List<Match> {
+  found = pool.writers_besides(my_id).filter_map(writer_id => {
+    pairs = try pool.best_set(my_id, writer_id)
+    Match { writer_id, name: account.name_of(db, writer_id), pairs: outlines(pairs, my_id) }
+  })
+
+  found.sorted_by(it => (-it.pairs.size, it.name))
+}
+
+// Gives the lengths that would bring the most new partners first.
+fn hints(db: State, pool: Pool, my_id: Str) -> List<Hint> {
+  mine = pool.answers_by(my_id)
+  var names = Map<Int, List<Text>>()
+  for id in pool.writers_besides(my_id) {
+    if pool.best_set(my_id, id) is not none { continue }
+    for length in pairing.missing_lengths(my_id, mine, id, pool.answers_by(id)) {
+      names.get_or_insert(length, []).push(account.name_of(db, id))
+    }
+  }
+
+  found = names.map((length, them) => Hint { length, names: them.sorted() })
+  found.sorted_by(hint => (-hint.names.size, -hint.length))
+}
+
+fn length_counts(pool: Pool, my_id: Str) -> List<LengthCount> {
+  mine = pool.answers_by(my_id)
+  others = pool.writers_besides(my_id).flat_map(id => pool.answers_by(id))
+  var counts = List<LengthCount>()
+  for length in letters.shortest..=letters.longest {
+    counts.push(LengthCount {
+      length,
+      mine: mine.count(entry => entry.length == length),
+      others: others.count(entry => entry.length == length),
+    })
+  }
+
+  counts
+}
