@@ -1,7 +1,10 @@
 // The tests behind `State.rules` and `State.invariants`, which name each of them. Each compares the
 // State before a change with the State after it.
 import ./answer_rows { Answer }
+import ./set_rows { AnswerSet }
 import ./state { State }
+
+// ## Answers
 
 pub fn answers_are_own(before: State, after: State, user_id: Str) -> Bool {
   after.answers.all_changes(before.answers, (_, _, answer) => answer?.author_id == user_id)
@@ -22,4 +25,115 @@ pub fn answers_are_on_time(before: State, after: State, now: Moment) -> Bool {
     answer => answer.theme_id,
     theme_id => after.is_open(theme_id, now),
   )
+}
+
+// ## Sets
+
+pub fn sets_begin_as_invitations(before: State, after: State, user_id: Str, now: Moment) -> Bool {
+  after.sets.all_changes(before.sets, (_, old_set, new_set) => {
+    set = new_set else return false
+    if old_set is some(was) {
+      return (set.theme_id, set.inviter_id, set.invitee_id)
+        == (was.theme_id, was.inviter_id, was.invitee_id)
+    }
+
+    set.inviter_id == user_id
+      and set.stage is :invited
+      and set.first_signer_id is none
+      and after.is_open(set.theme_id, now)
+  })
+}
+
+// Whether `rule` holds of each set that was edited, given what it was and what it is.
+inline fn all_set_edits(
+  before: State,
+  after: State,
+  rule: fn(AnswerSet, AnswerSet) -> Bool,
+) -> Bool {
+  after.sets.all_changes(before.sets, (_, old_set, new_set) => {
+    was = old_set else return true
+    set = new_set else return true
+    rule(was, set)
+  })
+}
+
+// A lapse is the exception, since it follows from what was done to one of the set's answers.
+pub fn sets_are_own(before: State, after: State, user_id: Str) -> Bool {
+  all_set_edits(before, after, (was, set) => {
+    was.has_writer(user_id)
+      or set.stage is :accepted | :passed
+      or (was.stage is :invited and set.stage is :lapsed)
+  })
+}
+
+pub fn only_invitees_agree(before: State, after: State, user_id: Str) -> Bool {
+  all_set_edits(before, after, (was, set) => {
+    was.stage.was_agreed == set.stage.was_agreed
+      or (was.stage is :invited and set.stage is :drafting and user_id == was.invitee_id)
+  })
+}
+
+// A new pair would show an answer that its author never agreed to show.
+pub fn pairs_are_only_dropped(before: State, after: State) -> Bool {
+  all_set_edits(before, after, (was, set) => {
+    set.pairs == was.pairs
+      or (was.stage is :drafting
+        and set.stage is :drafting
+        and set.first_signer_id is none
+        and set.pairs.all(pair => was.pairs.has(pair)))
+  })
+}
+
+pub fn both_writers_sign(before: State, after: State, user_id: Str) -> Bool {
+  all_set_edits(before, after, (was, set) => {
+    is_genuine = set.first_signer_id == was.first_signer_id
+      or set.first_signer_id is none
+      or set.first_signer_id == user_id
+    is_sent = set.stage.is_with_editor and not was.stage.is_with_editor
+    has_both = (was.first_signer_id == was.inviter_id and user_id == was.invitee_id)
+      or (was.first_signer_id == was.invitee_id and user_id == was.inviter_id)
+    is_genuine and (has_both or not is_sent)
+  })
+}
+
+pub fn only_editors_decide(before: State, after: State, user_id: Str, is_editor: Bool) -> Bool {
+  all_set_edits(before, after, (was, set) => {
+    is_decision = set.stage is :accepted | :passed or set.editor_note != was.editor_note
+    not is_decision or (was.stage is :submitted and is_editor and not was.has_writer(user_id))
+  })
+}
+
+pub fn endings_are_final(before: State, after: State) -> Bool {
+  after.sets.all_old_rows(before.sets, was => not was.stage.is_final)
+}
+
+// ## How sets and answers agree
+
+pub fn sets_have_real_answers(before: State, after: State) -> Bool {
+  after.sets.all_changes(before.sets, (_, _, new_set) => {
+    set = new_set else return true
+    set.entries().all(entry => {
+      answer = after.answers.get(entry.answer_id) else return false
+      answer.theme_id == set.theme_id and answer.entry(entry.answer_id) == entry
+    })
+  })
+}
+
+// No set holds a removed answer, and no invitation offers one that's removed or taken.
+pub fn answers_in_use_are_there(before: State, after: State) -> Bool {
+  after.answers.all_changes(before.answers, (id, _, _) => is_used_rightly(after, id))
+    and after.sets.all_changes(before.sets, (_, _, new_set) => {
+      set = new_set else return true
+      set.answer_ids().all(id => is_used_rightly(after, id))
+    })
+}
+
+fn is_used_rightly(db: State, answer_id: Str) -> Bool {
+  is_offered = db.sets.count_by(it => it.offered, answer_id) > 0
+  is_taken = db.is_taken(answer_id)
+  if db.answers.get(answer_id)?.is_removed == false {
+    not (is_offered and is_taken)
+  } else {
+    not (is_offered or is_taken)
+  }
 }

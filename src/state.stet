@@ -7,6 +7,7 @@ import server/store
 import ./answer_rows { Answer, AnswerIndexes, Wording }
 import ./roles { Role }
 import ./rules
+import ./set_rows { AnswerSet, SetIndexes }
 
 // A form shows the message that follows each `where`.
 pub type UserName = Text
@@ -30,12 +31,17 @@ pub type State {
 
   // By answer id. Each is owned by its author.
   pub wordings: store.Table<Text, Private<Wording>> = store.Table(),
+  pub sets: store.Table<Text, AnswerSet, store.InMemory, SetIndexes> = store.Table(),  // by id
 }
 
 pub State is store.Tables
 
 pub fn State.is_open(self, theme_id: Str, now: Moment) -> Bool {
   @themes.get(theme_id) is some(theme) and theme.is_open(now)
+}
+
+pub fn State.is_taken(self, answer_id: Str) -> Bool {
+  @sets.count_by(it => it.taken, answer_id) > 0
 }
 
 pub const database = saved_state.Database<State>.new()
@@ -60,7 +66,7 @@ pub State is saved_state.Stored {
   // nothing is saved. `stet prove` shows that no code can break a rule that has `proved require`.
   fn rules(before: State, after: State, edit tx: saved_state.Tx) {
     // A new table won't compile until it's listed here.
-    State { names, themes, answers: _, wordings: _ } = after
+    State { names, themes, answers: _, wordings: _, sets: _ } = after
     is_editor = tx.role >= Role.editor.rank()
 
     only_own_name = names.all_changes(before.names, (member_id, _, _) => member_id == tx.user_id)
@@ -81,6 +87,34 @@ pub State is saved_state.Stored {
     are_on_time = rules.answers_are_on_time(before, after, tx.now)
     kept_on_time = tx.keeps_rule("a closed theme takes no answers", are_on_time)
     proved require kept_on_time
+
+    are_invited = rules.sets_begin_as_invitations(before, after, tx.user_id, tx.now)
+    kept_invited = tx.keeps_rule("a set begins as an invitation, and keeps its names", are_invited)
+    proved require kept_invited
+
+    by_writer = rules.sets_are_own(before, after, tx.user_id)
+    kept_writers = tx.keeps_rule("only its writers work on a set", by_writer)
+    proved require kept_writers
+
+    by_invitee = rules.only_invitees_agree(before, after, tx.user_id)
+    kept_agreement = tx.keeps_rule("only the invited writer can agree", by_invitee)
+    proved require kept_agreement
+
+    only_dropped = rules.pairs_are_only_dropped(before, after)
+    kept_pairs = tx.keeps_rule("pairs are only dropped, from an unsigned draft", only_dropped)
+    proved require kept_pairs
+
+    are_signed = rules.both_writers_sign(before, after, tx.user_id)
+    kept_signatures = tx.keeps_rule("the editor gets only what both have signed", are_signed)
+    proved require kept_signatures
+
+    are_judged = rules.only_editors_decide(before, after, tx.user_id, is_editor)
+    kept_decisions = tx.keeps_rule("only an editor decides, and not on their own set", are_judged)
+    proved require kept_decisions
+
+    are_final = rules.endings_are_final(before, after)
+    kept_endings = tx.keeps_rule("a set that's accepted or over never changes", are_final)
+    proved require kept_endings
   }
 
   // These hold of all the rows, and a release tests them on those that it starts with.
@@ -93,5 +127,11 @@ pub State is saved_state.Stored {
     })
 
     checks.guard_rule("an answer's length and fingerprint come from its letters", are_counted)
+
+    are_real = rules.sets_have_real_answers(before, after)
+    checks.guard_rule("a set is made of real answers to its theme", are_real)
+
+    are_there = rules.answers_in_use_are_there(before, after)
+    checks.guard_rule("an answer that's in use isn't removed or offered again", are_there)
   }
 }

@@ -1,0 +1,219 @@
+// These tests break each rule on purpose. The mutations never do, so nothing else would notice if a
+// rule were weakened or removed.
+import server/private_rows { Private }
+import server/saved_state
+import ./answer_rows { Wording }
+import ./pairing { Pair }
+import ./roles { Role }
+import ./set_rows { Stage }
+import ./state { Theme }
+
+const start = Moment.epoch()
+const desserts = Theme { title: "Desserts", brief: "Sweet phrases", deadline: start + 24h }
+
+// Ann and Bo have four pairs between them, and each answer is its own id. Set "1" has three of
+// those.
+fn sample_state(stage: Stage, signer_id: Text?) -> State {
+  var sample = State {}
+  sample.themes.insert("desserts", desserts)
+  sample.themes.insert("closed", Theme { ..desserts, deadline: start })
+  for text in ["pie", "cake", "fudge", "sorbet"] { put_answer(edit sample, text, "ann", text) }
+  for text in ["jam", "tart", "scone", "mousse"] { put_answer(edit sample, text, "bo", text) }
+  sample.sets.insert("1", AnswerSet { ..invitation(sample), stage, first_signer_id: signer_id })
+  sample
+}
+
+fn pair(db: State, first_id: Str, second_id: Str) -> Pair {
+  Pair {
+    first: (db.answers.get(first_id) else never).entry(first_id),
+    second: (db.answers.get(second_id) else never).entry(second_id),
+  }
+}
+
+fn invitation(db: State) -> AnswerSet {
+  pairs = [pair(db, "pie", "jam"), pair(db, "cake", "tart"), pair(db, "fudge", "scone")]
+  AnswerSet { theme_id: "desserts", inviter_id: "ann", invitee_id: "bo", pairs, moved_at: start }
+}
+
+fn edit_set(edit db: State, make_edit: fn(edit AnswerSet)) { _ = db.sets.update("1", make_edit) }
+
+fn move_set(edit db: State, stage: Stage) {
+  edit_set(edit db, set => { set.stage = stage })
+}
+
+fn put_answer(edit db: State, id: Str, author_id: Str, text: Str, theme_id: Str = "desserts") {
+  wording = Wording { text, clue: "" }
+  (length, fingerprint) = (wording.length(), wording.fingerprint())
+  db.answers.put(id, Answer { theme_id, author_id, length, fingerprint })
+  db.wordings.put(id, Private(author_id, wording))
+}
+
+fn remove_answer(edit db: State, id: Str) {
+  _ = db.answers.update(id, answer => { answer.is_removed = true })
+}
+
+// Returns the rule that's broken if `user_id` makes this edit, or "" if none is. "ed" is always an
+// editor. `stage` and `signer_id` are how set "1" starts.
+fn broken_by(
+  user_id: Str,
+  stage: Stage = :declined,
+  signer_id: Text? = none,
+  is_editor: Bool = false,
+  make_edit: fn(edit State),
+) -> Text {
+  before = sample_state(stage, signer_id)
+  role = if is_editor or user_id == "ed" { Role.editor } else { Role.writer }
+  var after = copy before, tx = saved_state.fake_tx(user_id, start, role.rank())
+  make_edit(edit after)
+  saved_state.run_rules(before, after, edit tx)
+  "{tx.broken_rule?.text() else ""}"
+}
+
+test "only an editor can set someone else's name" {
+  expect broken_by(each("ann", "ed"), db => db.names.put("ann", "Ann")) == ""
+  expect broken_by("bo", db => db.names.put("ann", "Ann")).contains("someone else's name")
+}
+
+test "only an editor changes a theme, and nobody removes one" {
+  (id, renamed) = (each("desserts", "new"), Theme { ..desserts, title: "Puddings" })
+  expect broken_by("ed", db => db.themes.put(id, renamed)) == ""
+  expect broken_by("ann", db => db.themes.put(id, renamed)).contains("only an editor")
+  expect broken_by("ed", db => db.themes.remove("desserts")).contains("nobody removes one")
+}
+
+test "only its author adds or removes an answer" {
+  expect broken_by("ann", db => put_answer(edit db, "new", "ann", "Mud pie")) == ""
+  expect broken_by("ann", db => remove_answer(edit db, "pie")) == ""
+
+  other = each("bo", "ed")
+  expect broken_by(other, db => put_answer(edit db, "new", "ann", "Mud pie")).contains("its author")
+  expect broken_by(other, db => remove_answer(edit db, "pie")).contains("its author")
+}
+
+test "an answer never changes" {
+  text = each("Mud pie", "PIE")
+  expect broken_by("ann", db => put_answer(edit db, "pie", "ann", text)).contains("never changes")
+}
+
+test "a closed theme takes no answers" {
+  theme_id = each("closed", "unknown")
+  broken = broken_by("ann", db => put_answer(edit db, "new", "ann", "Mud pie", theme_id: theme_id))
+  expect broken.contains("closed theme")
+}
+
+test "an answer's length and fingerprint come from its letters" {
+  text = each("Mud pies", "Pot pie")
+  broken = broken_by("ann", db => {
+    put_answer(edit db, "new", "ann", "Mud pie")
+    db.wordings.put("new", Private("ann", Wording { text, clue: "" }))
+  })
+
+  expect broken.contains("come from its letters")
+}
+
+test "a set begins as an invitation, and keeps its names" {
+  expect broken_by("ann", db => db.sets.put("2", invitation(db))) == ""
+  expect broken_by("bo", db => db.sets.put("2", invitation(db))).contains("as an invitation")
+  expect broken_by("ann", db => db.sets.remove("1")).contains("as an invitation")
+
+  good = invitation(sample_state(:declined, none))
+  for bad in [
+    AnswerSet { ..good, stage: :drafting },
+    AnswerSet { ..good, first_signer_id: "bo" },
+    AnswerSet { ..good, theme_id: "closed" },
+  ] {
+    expect broken_by("ann", db => db.sets.put("2", bad)).contains("as an invitation")
+  }
+
+  swapped = AnswerSet { ..good, inviter_id: "bo", invitee_id: "ann" }
+  expect broken_by("ann", stage: :invited, db => db.sets.put("1", swapped)).contains("its names")
+}
+
+test "only its writers work on a set" {
+  expect broken_by(each("ann", "bo"), stage: :drafting, db => move_set(edit db, :dissolved)) == ""
+  broken = broken_by(each("cy", "ed"), stage: :drafting, db => move_set(edit db, :dissolved))
+  expect broken.contains("only its writers")
+}
+
+test "only the invited writer can agree" {
+  expect broken_by("bo", stage: :invited, db => move_set(edit db, :drafting)) == ""
+  stage = each(Stage.drafting, Stage.dissolved)
+  expect broken_by("ann", stage: :invited, db => move_set(edit db, stage)).contains("can agree")
+}
+
+test "pairs are only dropped, from an unsigned draft" {
+  expect broken_by("ann", stage: :drafting, db => edit_set(edit db, set => set.pairs.truncate(2)))
+    == ""
+
+  extra = pair(sample_state(:declined, none), "sorbet", "mousse")
+  for broken in [
+    broken_by("ann", stage: :drafting, db => edit_set(edit db, set => set.pairs.push(extra))),
+    broken_by("ann", stage: :submitted, db => edit_set(edit db, set => set.pairs.truncate(2))),
+    broken_by(
+      "ann",
+      stage: :drafting,
+      signer_id: "bo",
+      db => edit_set(edit db, set => set.pairs.truncate(2)),
+    ),
+  ] {
+    expect broken.contains("only dropped")
+  }
+}
+
+test "the editor gets only what both have signed" {
+  expect broken_by("ann", stage: :drafting, signer_id: "bo", db => move_set(edit db, :submitted))
+    == ""
+  for broken in [
+    broken_by("ann", stage: :drafting, db => move_set(edit db, :submitted)),
+    broken_by("ann", stage: :drafting, signer_id: "ann", db => move_set(edit db, :submitted)),
+    broken_by("ann", stage: :drafting, db => edit_set(edit db, set => {
+      set.first_signer_id = "bo"
+    })),
+  ] {
+    expect broken.contains("both have signed")
+  }
+}
+
+test "only an editor decides, and not on their own set" {
+  decision = each(Stage.accepted, Stage.passed)
+  expect broken_by("ed", stage: :submitted, db => move_set(edit db, decision)) == ""
+  for broken in [
+    broken_by("cy", stage: :submitted, db => move_set(edit db, decision)),
+    broken_by("ann", stage: :submitted, is_editor: true, db => move_set(edit db, decision)),
+    broken_by("ann", stage: :submitted, db => edit_set(edit db, set => {
+      set.editor_note = "Superb"
+    })),
+  ] {
+    expect broken.contains("only an editor decides")
+  }
+}
+
+test "a set that's accepted or over never changes" {
+  stage = each(Stage.accepted, Stage.passed)
+  expect broken_by("ann", stage: stage, db => move_set(edit db, :dissolved))
+    .contains("never changes")
+}
+
+test "a set is made of real answers to its theme" {
+  broken = broken_by("ann", db => {
+    var forged = invitation(db)
+    forged.pairs[0].second.answer_id = each("mousse", "unknown")
+    db.sets.put("2", forged)
+  })
+
+  expect broken.contains("real answers")
+}
+
+test "an answer that's in use isn't removed or offered again" {
+  stage = each(Stage.invited, Stage.drafting, Stage.submitted, Stage.accepted)
+  expect broken_by("ann", stage: stage, db => remove_answer(edit db, "pie")).contains("in use")
+  expect broken_by("ann", stage: :accepted, db => db.sets.put("2", invitation(db)))
+    .contains("in use")
+}
+
+test "the store won't take an answer that's in two sets" {
+  stage = each(Stage.drafting, Stage.submitted, Stage.accepted)
+  var db = sample_state(stage, none)
+  expect db.sets.has_conflict("2", AnswerSet { ..invitation(db), stage: :drafting })
+  expect not db.sets.has_conflict("2", AnswerSet { ..invitation(db), stage: :passed })
+}

@@ -1,0 +1,71 @@
+// How a set is saved, from its invitation to the editor's decision.
+import server/store
+import ./pairing { Entry, Pair }
+
+// A set that goes well is invited, drafting, submitted and then accepted. The rest are its endings.
+pub table Stage | was_agreed: Bool | is_with_editor: Bool | takes_answers: Bool | is_final: Bool {
+  invited       | false            | false                | false               | false
+  declined      | false            | false                | false               | true
+  withdrawn     | false            | false                | false               | true
+  lapsed        | false            | false                | false               | true  // One of its answers was removed, or used elsewhere.
+  drafting      | true             | false                | true                | false
+  dissolved     | true             | false                | false               | true  // One of the writers left.
+  submitted     | true             | true                 | true                | false
+  accepted      | true             | true                 | true                | true
+  passed        | true             | true                 | false               | true
+}
+
+pub type EditorNote = Text where it.char_count() <= 1_000, "Keep the note to 1,000 characters."
+
+// `first_signer_id` is the writer who has signed these pairs. The second signature submits the set.
+pub data AnswerSet {
+  theme_id: Text,
+  inviter_id: Text,
+  invitee_id: Text,
+  pairs: List<Pair>,
+  moved_at: Moment,
+  stage: Stage = :invited,
+  first_signer_id: Text? = none,
+  editor_note: EditorNote = "",
+} where pairing.is_set(pairs, inviter_id, invitee_id)
+
+pub fn AnswerSet.entries(self) -> List<Entry> { pairing.entries_in(@pairs) }
+pub fn AnswerSet.answer_ids(self) -> List<Text> { @entries().map(entry => entry.answer_id) }
+
+pub fn AnswerSet.has_writer(self, id: Str) -> Bool { id == @inviter_id or id == @invitee_id }
+
+pub fn AnswerSet.partner_of(self, writer_id: Str) -> Text {
+  if writer_id == @inviter_id { @invitee_id } else { @inviter_id }
+}
+
+pub fn AnswerSet.moved_to(self, stage: Stage, now: Moment) -> AnswerSet {
+  AnswerSet { ..self, stage, moved_at: now }
+}
+
+// Names two writers on a theme, whichever of them is given first.
+pub fn couple_key(theme_id: Str, one_id: Str, other_id: Str) -> (Text, Text, Text) {
+  if one_id < other_id { (theme_id, one_id, other_id) } else { (theme_id, other_id, one_id) }
+}
+
+pub data SetIndexes {
+  writer: store.Index<Text>,
+  invitation: store.Index<(Text, Text, Text)>,  // the open one, by `couple_key`
+  offered: store.Index<Text>,  // open invitations, by the id of each of their answers
+  taken: store.Index<Text>,  // by answer id
+}
+
+pub SetIndexes is store.Indexes<Text, AnswerSet> {
+  fn add_keys(edit self, _id: Text, set: AnswerSet) {
+    @writer.add(set.inviter_id)
+    @writer.add(set.invitee_id)
+    if set.stage is :invited {
+      @invitation.add_unique(couple_key(set.theme_id, set.inviter_id, set.invitee_id))
+      for answer_id in set.answer_ids() { @offered.add(answer_id) }
+    }
+
+    // The store refuses any change that would put an answer in a second set.
+    if set.stage.takes_answers {
+      for answer_id in set.answer_ids() { @taken.add_unique(answer_id) }
+    }
+  }
+}
