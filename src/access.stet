@@ -5,6 +5,7 @@ import server/backend { User }
 import server/private_rows
 import ./answer_rows { Answer, Wording }
 import ./roles { Role }
+import ./set_rows { AnswerSet, Stage }
 import ./state { State, Theme }
 
 pub fn is_editor(user: User) -> Bool { user.role >= Role.editor.rank() }
@@ -31,4 +32,80 @@ pub fn own_wording(db: State, user: User, answer_id: Str) -> Wording? {
 
   stored = try db.wordings.get(answer_id)
   stored.read(private_rows.read_as(user.id))
+}
+
+// Gives someone else's answer to a user who may read it in this set, and none to anyone else.
+pub fn shared_wording(db: State, user: User, set_id: Str, answer_id: Str) -> Wording? {
+  // It's in a set that the user has agreed to, or that has been sent to them as an editor.
+  claim if result is not none {
+    db.sets.row(set_id) is some(saved)
+      and saved.answer_ids().has(answer_id)
+      and if user.id == saved.inviter_id or user.id == saved.invitee_id {
+        saved.stage is not (:invited | :declined | :withdrawn | :lapsed)
+      } else {
+        user.role >= Role.editor.rank() and saved.stage is :submitted | :accepted | :passed
+      }
+  }
+
+  saved = try db.sets.get(set_id)
+  if side_in(saved, user) is none or not saved.stage.was_agreed { return none }
+  if not saved.answer_ids().has(answer_id) { return none }
+  stored = try db.wordings.get(answer_id)
+  stored.read(private_rows.read_as(stored.owner))
+}
+
+// ## Sets
+
+pub type Side = inviter | invitee | editor
+pub type Move = accept | decline | withdraw
+
+// An editor who wrote half of a set is only a writer there.
+fn side_in(saved: AnswerSet, user: User) -> Side? {
+  if user.id == saved.inviter_id { return :inviter }
+  if user.id == saved.invitee_id { return :invitee }
+  if is_editor(user) and saved.stage.is_with_editor { :editor } else { none }
+}
+
+table may(move: Move, side: Side, stage: Stage) -> Bool {
+  :accept or :decline | :invitee | :invited => true
+  :withdraw           | :inviter | :invited => true
+  _                   | _        | _        => false
+}
+
+table who_may(move: Move) -> Str {
+  :accept or :decline => "Only the writer who was invited can answer an invitation."
+  :withdraw           => "Only the writer who sent an invitation can withdraw it."
+}
+
+// What to tell someone whose screen showed an earlier stage.
+table news(stage: Stage) -> Str {
+  :invited   => "This invitation hasn't been accepted yet."
+  :declined  => "This invitation was declined."
+  :withdrawn => "This invitation was withdrawn."
+  :lapsed    => "This invitation has lapsed, since one of its answers is no longer free."
+  :drafting  => "This invitation has been accepted, and the set isn't signed by both writers yet."
+  :dissolved => "One of the writers has left this set."
+  :submitted => "This set has already gone to the editor."
+  :accepted  => "An editor has already accepted this set."
+  :passed    => "An editor has already passed on this set."
+}
+
+// A stranger can't tell that the set exists.
+pub fn set(db: State, user: User, id: Str) -> (AnswerSet, Side) {
+  if db.sets.get(id) is some(saved) and side_in(saved, user) is some(side) { return (saved, side) }
+  fail calls.not_found("That set doesn't exist, or isn't yours to see.")
+}
+
+// The page offers just these, so it offers only what the server would allow.
+pub fn moves(user: User, saved: AnswerSet) -> List<Move> {
+  side = side_in(saved, user) else return []
+  Move.all.filter(move => may(move, side, saved.stage))
+}
+
+// Returns the set if the user may make this move now, and otherwise says why not.
+pub fn set_to_move(db: State, user: User, id: Str, move: Move) -> AnswerSet {
+  (saved, side) = set(db, user, id)
+  if may(move, side, saved.stage) { return saved }
+  if Stage.all.any(stage => may(move, side, stage)) { fail calls.invalid(news(saved.stage)) }
+  fail calls.forbidden(who_may(move))
 }

@@ -4,8 +4,10 @@ import server/two_worlds
 import ./account { joined, signed_in }
 import ./answers { add_answers }
 import ./main { play }
+import ./newsroom { Newsroom }
 import ./people { invited }
 import ./themes { post_theme }
+import ./invitations
 
 // This fails if a user can see or change what's another's, or use what's only for staff. It finds
 // each export by itself. What the app is meant to share is listed here.
@@ -17,6 +19,8 @@ test "each route keeps users apart" with scenarios {
     :shared("/_calls/themes/list"),
     :shared("/_calls/themes/one"),
     :shared("/_calls/partners/prospects"),
+    :shared("/_calls/partners/offer"),
+    :shared_input("/_calls/invitations/invite", "theme_id"),
     :shared_input("/_calls/answers/*", "theme_id"),
   ])
 }
@@ -50,13 +54,39 @@ fn set_up_users(name: Str) -> Customer {
   expect signed_out.post("/_calls/sign_out", "").status() == 204
   ((clerk, _), (leaver, leaver_id)) =
     (invited("clerk-{name}", :editor), invited("left-{name}", :editor))
-  theme = post_theme(admin, "Desserts")
-  for writer in [copy user, copy leaver] { add_answers(writer, theme, ["{name} pie"]) }
+  room = Newsroom {
+    editor: admin,
+    ann: user,
+    bo: joined("pal-{name}"),
+    theme: post_theme(admin, "Desserts"),
+  }
+
+  add_answers(leaver, room.theme, ["{name} flan"])
+  set_up_sets(room, name)
   Customer {
-    people: [user],
+    people: [room.ann, room.bo],
     staff: [copy admin, copy clerk],  // They may see every user's data.
     staff_only: ["/_calls/people/*", "/_calls/themes/post", "/_calls/themes/update"],
     refused: [(signed_out, "/_calls/account/me"), (clerk, only_for_admins)],
     leavers: [(leaver, admin.new_call(Server.people.set_disabled(leaver_id, true)))],
   }
+}
+
+// Leaves the two writers with a set at each stage, so that every route has one to work on.
+fn set_up_sets(room: Newsroom, name: Str) {
+  room.bo.send(Server.invitations.accept(invite_afresh(room, name, "a")))
+  room.bo.send(Server.invitations.decline(invite_afresh(room, name, "b")))
+  room.ann.send(Server.invitations.withdraw(room.invite(room.ann, "pal-{name}")))
+  _ = room.invite(room.bo, name)
+}
+
+// Gives the writers three more pairs, whose answers start with `mark`, and has one invite the
+// other.
+fn invite_afresh(room: Newsroom, name: Str, mark: Str) -> Text {
+  for (anns, bos) in [("pie", "jam"), ("cake", "tart"), ("fudge", "scone")] {
+    add_answers(room.ann, room.theme, ["{mark} {name} {anns}"])
+    add_answers(room.bo, room.theme, ["{mark} {name} {bos}"])
+  }
+
+  room.invite(room.ann, "pal-{name}")
 }

@@ -5,6 +5,7 @@ import server/private_rows { Private }
 import ../share/letters
 import ./access
 import ./answer_rows { Answer, AnswerText, Clue, Length, Wording }
+import ./invitations
 import ./state { State }
 
 // Removed answers count too. Otherwise a writer could try guess after guess, and watch their
@@ -38,16 +39,21 @@ export mutation add(user: User, edit db: State, edit tx: Tx, theme_id: Text, wor
 export mutation replace(user: User, edit db: State, edit tx: Tx, id: Text, words: Words) {
   (answer, wording) = (access.own_answer(db, user, id), words.to_saved())
   if access.own_wording(db, user, id) == wording { return }
-  mark_removed(edit db, id, answer)
+  mark_removed(edit db, id, answer, tx.now)
   save_new(edit db, edit tx, user, answer.theme_id, wording)
 }
 
-export mutation remove(user: User, edit db: State, id: Text) {
-  mark_removed(edit db, id, access.own_answer(db, user, id))
+export mutation remove(user: User, edit db: State, edit tx: Tx, id: Text) {
+  mark_removed(edit db, id, access.own_answer(db, user, id), tx.now)
 }
 
-fn mark_removed(edit db: State, id: Str, answer: Answer) {
+fn mark_removed(edit db: State, id: Str, answer: Answer, now: Moment) {
+  if db.is_taken(id) {
+    fail calls.invalid("That answer is in a set now, so it has to stay as it is.")
+  }
+
   db.answers.put(id, Answer { ..answer, is_removed: true })
+  invitations.lapse_those_with(edit db, id, now)
 }
 
 fn save_new(edit db: State, edit tx: Tx, user: User, theme_id: Str, wording: Wording) {

@@ -18,7 +18,11 @@ import ./routes
 import ./state { database }
 
 // Only these can look inside a private row. Each function in access.stet claims whom it reads for.
-claim never uses private_rows.read_as except [access.own_wording, state.State.invariants]
+claim never uses private_rows.read_as except [
+  access.own_wording,
+  access.shared_wording,
+  state.State.invariants,
+]
 
 fn main() {
   system.private_file_modes()  // so that this machine's other users can't read what it saves

@@ -1,9 +1,12 @@
 // Who a writer could make a puzzle with. All that's sent of anyone else's answers is their lengths.
 import server/backend { User }
 import ../share/letters
+import ./access
 import ./account
+import ./answers { Words }
 import ./pairing { Pair }
 import ./pools { Pool }
+import ./sets { ShownAnswer }
 import ./state { State }
 
 // A pair without its words. The writer who is shown in yellow wrote `yellow_count` of the two.
@@ -72,4 +75,26 @@ fn length_counts(pool: Pool, my_id: Str) -> List<LengthCount> {
   }
 
   counts
+}
+
+// What an invitation to one writer could hold. `answers` has all that the two have at the lengths
+// that pair, longest first, and `suggested` has the ids in their largest set.
+pub data Offer { partner_name: Text, answers: List<ShownAnswer>, suggested: List<Text> }
+
+export query offer(user: User, db: State, theme_id: Text, partner_id: Text) -> Offer {
+  pool = Pool(db, theme_id)
+  best = pairing.entries_in(pool.best_set(user.id, partner_id) else [])
+  entries = (pool.answers_by(user.id) + pool.answers_by(partner_id)).filter(
+    entry => best.any(chosen => chosen.length == entry.length)
+  )
+  Offer {
+    partner_name: account.name_of(db, partner_id),
+    answers: entries.sorted_by(entry => -entry.length).map(entry => ShownAnswer {
+      id: entry.answer_id,
+      length: entry.length,
+      is_yellow: entry.author_id == user.id,
+      words: access.own_wording(db, user, entry.answer_id).map(it => Words(it)),
+    }),
+    suggested: best.map(entry => entry.answer_id),
+  }
 }

@@ -1,36 +1,14 @@
 import test_tabs { css }
-import server/scenarios { TestClient, becomes_true }
-import ./account { joined, signed_in }
+import server/scenarios { becomes_true }
 import ./answers { add_answers, answer_id }
 import ./main { play }
+import ./newsroom { desserts_room }
 import ./themes { post_theme }
-
-// Ann and Bo have two pairs, of 11 and 9 letters. Her 8 and his 12 are left over.
-pub data Newsroom { editor: TestClient, ann: TestClient, bo: TestClient, theme: Text }
-
-pub fn newsroom() -> Newsroom {
-  editor = signed_in("admin")
-  (ann, bo, theme) = (joined("Ann"), joined("Bo"), post_theme(editor, "Desserts"))
-  add_answers(ann, theme, ["Easy as pie", "Piece of cake", "Cutie pie"])
-  add_answers(bo, theme, ["Tough cookie", "Humble pie", "Brownie point"])
-  Newsroom { editor, ann, bo, theme }
-}
-
-// Has someone join, and add these answers.
-pub fn Newsroom.writer(self, name: Str, texts: [Str]) -> TestClient {
-  writer = joined(name)
-  add_answers(writer, @theme, texts)
-  writer
-}
-
-pub fn Newsroom.matches_of(self, writer: TestClient) -> List<Text> {
-  writer.send(Server.partners.prospects(@theme)).matches.map(found => found.name)
-}
 
 test "a writer sees their matches, the best first, and none of their words"
     with scenarios, test_tabs {
   play(() => {
-    room = newsroom()
+    room = desserts_room()
     _ = room.writer("Cy", ["Mere trifle", "Sweet tooth", "Fudge it up", "Hot fudge"])
     _ = room.writer("Di", ["Plum pudding"])
     tab = room.ann.open_tab("/themes/{room.theme}")
@@ -43,7 +21,7 @@ test "a writer sees their matches, the best first, and none of their words"
 
 test "an identical answer doesn't make a pair, however it's typed" with scenarios {
   play(() => {
-    room = newsroom()
+    room = desserts_room()
     cy = room.writer("Cy", ["PIECE-OF-CAKE!", "Hot fudge"])
     expect room.matches_of(cy).is_empty() and room.matches_of(room.ann) == ["Bo"]
   })
@@ -51,7 +29,7 @@ test "an identical answer doesn't make a pair, however it's typed" with scenario
 
 test "answers to another theme, and removed ones, aren't matched" with scenarios {
   play(() => {
-    room = newsroom()
+    room = desserts_room()
     add_answers(room.bo, post_theme(room.editor, "Birds"), ["Early bird", "Night owl"])
     room.bo.send(Server.answers.remove(answer_id(room.bo, room.theme, "Humble pie")))
     expect room.matches_of(room.ann).is_empty() and room.matches_of(room.bo).is_empty()
@@ -61,7 +39,7 @@ test "answers to another theme, and removed ones, aren't matched" with scenarios
 test "a writer is told which length to add, and the match then appears for both"
     with scenarios, test_tabs {
   play(() => {
-    room = newsroom()
+    room = desserts_room()
     cy = room.writer("Cy", ["Plum pudding"]).open_tab("/themes/{room.theme}")
     bo = room.bo.open_tab("/themes/{room.theme}")
     expect cy.texts(css(".hints li")) == [
@@ -79,7 +57,7 @@ test "a writer is told which length to add, and the match then appears for both"
 
 test "the chart counts a writer's answers apart from everyone else's" with scenarios, test_tabs {
   play(() => {
-    room = newsroom()
+    room = desserts_room()
     _ = room.writer("Cy", ["Plum pudding", "Baked Alaska"])
     tab = room.ann.open_tab("/themes/{room.theme}")
     expect tab.texts(css(".length-chart small")) == ["1", "2", "4", "1"]
@@ -93,7 +71,7 @@ test "the chart counts a writer's answers apart from everyone else's" with scena
 test "a theme's card counts its writers, and your own answers and matches"
     with scenarios, test_tabs {
   play(() => {
-    room = newsroom()
+    room = desserts_room()
     _ = room.writer("Cy", ["Plum pudding"])
     _ = post_theme(room.editor, "Birds", open_for: 200h)
     expect room.ann.open_tab("/").texts(css(".theme-card footer > *"))

@@ -5,9 +5,11 @@ import ./account
 import ./account_mail
 import ./themes
 import ./answers
+import ./invitations
 import ./partners
 import ./people
 import ./reset
+import ./sets
 import ./state { database }
 
 // To keep one user from filling the server, add `calls_per_tenant` (`stet doc OVERLOAD`).
@@ -21,9 +23,11 @@ pub fn config() -> http.Config {
 pub fn add(edit router: backend.Router) {
   account.add_routes(edit router)
   answers.add_routes(edit router)
+  invitations.add_routes(edit router)
   partners.add_routes(edit router)
   people.add_routes(edit router)
   reset.add_routes(edit router)
+  sets.add_routes(edit router)
   themes.add_routes(edit router)
   backend.add_sign_out(edit router, database)
   router.background(() => account_mail.send_codes(database))

@@ -44,6 +44,11 @@ pub fn State.is_taken(self, answer_id: Str) -> Bool {
   @sets.count_by(it => it.taken, answer_id) > 0
 }
 
+// The id of the invitation that's open between two writers, whichever of them sent it.
+pub fn State.open_invitation(self, theme_id: Str, one_id: Str, other_id: Str) -> Text? {
+  @sets.find(it => it.invitation, set_rows.couple_key(theme_id, one_id, other_id))?.0
+}
+
 pub const database = saved_state.Database<State>.new()
 
 // Users sign in with an email address that they've shown is theirs. Their session is in a cookie.

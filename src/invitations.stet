@@ -1,0 +1,97 @@
+// Inviting another writer to make a set, and answering an invitation. An invitation's answers never
+// change, so its id is enough to say what's being agreed to.
+import calls
+import server/backend { Tx, User }
+import ./access
+import ./pairing { Pair }
+import ./pools { Pool }
+import ./set_rows { AnswerSet }
+import ./state { State }
+
+// This keeps one writer from pestering another.
+const most_invitations = 5
+
+// Pairs up the chosen answers, and returns the new set's id.
+export mutation invite(
+  user: User,
+  edit db: State,
+  edit tx: Tx,
+  theme_id: Text,
+  partner_id: Text,
+  answer_ids: List<Text>,
+) -> Text {
+  if not access.theme(db, theme_id).is_open(tx.now) {
+    fail calls.invalid("This theme's deadline has passed, so it takes no new invitations.")
+  }
+
+  check_may_ask(db, theme_id, user.id, partner_id)
+  pairs = pair_up(Pool(db, theme_id), user.id, partner_id, answer_ids)
+  id = tx.new_id()
+  db.sets.insert(id, AnswerSet {
+    theme_id,
+    inviter_id: user.id,
+    invitee_id: partner_id,
+    pairs,
+    moved_at: tx.now,
+  })
+
+  id
+}
+
+fn check_may_ask(db: State, theme_id: Str, my_id: Str, partner_id: Str) {
+  if partner_id == my_id { fail calls.invalid("You can't invite yourself.") }
+  if db.open_invitation(theme_id, my_id, partner_id) is not none {
+    fail calls.invalid("The two of you already have an invitation open. It's under My sets.")
+  }
+
+  my_sets = db.sets.all_with_key(it => it.writer, my_id).values()
+  sent = my_sets.count(set => set.theme_id == theme_id and set.invitee_id == partner_id)
+  if sent >= most_invitations {
+    fail calls.invalid("You've invited them {sent} times on this theme. They can still invite you.")
+  }
+}
+
+fn pair_up(pool: Pool, my_id: Str, partner_id: Str, answer_ids: [Text]) -> List<Pair> {
+  claim if succeeds { pairing.is_set(result, my_id, partner_id) }
+
+  mine = pool.answers_by(my_id).filter(entry => answer_ids.has(entry.answer_id))
+  theirs = pool.answers_by(partner_id).filter(entry => answer_ids.has(entry.answer_id))
+  if mine.size + theirs.size != answer_ids.size {
+    fail calls.invalid("One of those answers has just been removed, or used in another set.")
+  }
+
+  pairs = pairing.best_pairs(mine, theirs)
+  if pairs.size * 2 != answer_ids.size {
+    fail calls.invalid("Each answer needs a pair of the same length, and no two can be identical.")
+  }
+
+  if not pairing.is_set(pairs, my_id, partner_id) {
+    fail calls.invalid("A set needs at least two pairs, and an answer from each of you.")
+  }
+
+  pairs
+}
+
+// From here on, the two writers can read each other's answers in this set.
+export mutation accept(user: User, edit db: State, edit tx: Tx, id: Text) {
+  set = access.set_to_move(db, user, id, :accept)
+  db.sets.put(id, set.moved_to(:drafting, tx.now))
+  for answer_id in set.answer_ids() { lapse_those_with(edit db, answer_id, tx.now) }
+}
+
+export mutation decline(user: User, edit db: State, edit tx: Tx, id: Text) {
+  db.sets.put(id, access.set_to_move(db, user, id, :decline).moved_to(:declined, tx.now))
+}
+
+export mutation withdraw(user: User, edit db: State, edit tx: Tx, id: Text) {
+  db.sets.put(id, access.set_to_move(db, user, id, :withdraw).moved_to(:withdrawn, tx.now))
+}
+
+// Ends the open invitations that offer an answer which is no longer free.
+pub fn lapse_those_with(edit db: State, answer_id: Str, now: Moment) {
+  for id in db.sets.all_with_key(it => it.offered, answer_id).keys() {
+    if db.sets.get(id) is some(set) and set.stage is :invited {
+      db.sets.put(id, set.moved_to(:lapsed, now))
+    }
+  }
+}

@@ -1,0 +1,159 @@
+import tasks
+import server/scenarios { anonymous, wait }
+import ./answers { Words, answer_id }
+import ./main { play }
+import ./newsroom { desserts_room, stage_of, texts_in }
+import ./set_rows { Stage }
+import ./themes { post_theme }
+import ./partners
+
+test "writers see only lengths until the invitation is accepted" with scenarios {
+  play(() => {
+    room = desserts_room()
+    id = room.invite(room.ann, "Bo")
+    expect texts_in(room.ann, id) == ["Piece of cake", "?", "Easy as pie", "?"]
+    expect texts_in(room.bo, id) == ["?", "Tough cookie", "?", "Humble pie"]
+
+    room.bo.send(Server.invitations.accept(id))
+    for writer in [copy room.ann, copy room.bo] {
+      expect texts_in(writer, id) == ["Piece of cake", "Tough cookie", "Easy as pie", "Humble pie"]
+    }
+
+    expect texts_in(room.editor, id) fails e and e.kind is :not_found
+  })
+}
+
+test "an invitation that ends can't be accepted, and shows nothing" with scenarios {
+  ending = each(Stage.declined, Stage.withdrawn, Stage.lapsed)
+  play(() => {
+    room = desserts_room()
+    id = room.invite(room.ann, "Bo")
+    match ending {
+      :declined => room.bo.send(Server.invitations.decline(id))
+      :withdrawn => room.ann.send(Server.invitations.withdraw(id))
+      else => room.ann.send(Server.answers.remove(answer_id(room.ann, room.theme, "Easy as pie")))
+    }
+
+    expect room.bo.send(Server.invitations.accept(id)) fails e and e.message.contains(ending.name)
+    expect texts_in(room.bo, id) == ["?", "Tough cookie", "?", "Humble pie"]
+    expect texts_in(room.ann, id) == ["Piece of cake", "?", "Easy as pie", "?"]
+  })
+}
+
+test "only the invited writer can answer an invitation" with scenarios {
+  play(() => {
+    room = desserts_room()
+    id = room.invite(room.ann, "Bo")
+    for reply in [Server.invitations.accept(id), Server.invitations.decline(id)] {
+      expect room.ann.send(reply) fails e and e.kind is :forbidden
+      expect room.editor.send(reply) fails e and e.kind is :not_found
+      expect anonymous().send(reply) fails e and e.kind is :signed_out
+    }
+
+    expect room.bo.send(Server.invitations.withdraw(id)) fails e and e.kind is :forbidden
+  })
+}
+
+test "an invitation has to be a set of the two writers' free answers" with scenarios {
+  play(() => {
+    room = desserts_room()
+    (ann, theme, bo_id) = (room.ann, room.theme, room.id_of(room.ann, "Bo"))
+    cy = room.writer("Cy", ["Plum pudding"])
+    (cake, easy) = (answer_id(ann, theme, "Piece of cake"), answer_id(ann, theme, "Easy as pie"))
+    (cookie, humble) =
+      (answer_id(room.bo, theme, "Tough cookie"), answer_id(room.bo, theme, "Humble pie"))
+    cases: List<(List<Text>, Text)> = [
+      ([], "at least two pairs"),
+      ([cake, cookie], "at least two pairs"),
+      ([cake, cookie, easy], "needs a pair"),
+      ([cake, cookie, cake, cookie], "removed, or used"),
+      ([cake, answer_id(cy, theme, "Plum pudding"), easy, humble], "removed, or used"),
+    ]
+
+    for (ids, reason) in cases {
+      expect ann.send(Server.invitations.invite(theme, bo_id, ids)) fails e
+        and e.message.contains(reason)
+    }
+
+    all = [cake, cookie, easy, humble]
+    elsewhere = post_theme(room.editor, "Birds")
+    expect ann.send(Server.invitations.invite(elsewhere, bo_id, all)) fails e and e.kind is :invalid
+    expect room.bo.send(Server.invitations.invite(theme, bo_id, all)) fails e
+      and e.message == "You can't invite yourself."
+  })
+}
+
+test "accepting takes the answers, and ends other invitations that offer them" with scenarios {
+  play(() => {
+    room = desserts_room()
+    cy = room.writer("Cy", ["Plum pudding", "Hot fudge"])
+    (with_bo, with_cy) = (room.invite(room.ann, "Bo"), room.invite(room.ann, "Cy"))
+    room.bo.send(Server.invitations.accept(with_bo))
+    expect stage_of(cy, with_cy) is :lapsed
+    expect room.matches_of(room.ann).is_empty() and room.matches_of(cy).is_empty()
+
+    (cake, words) =
+      (answer_id(room.ann, room.theme, "Piece of cake"), Words { text: "Mud pie", clue: "" })
+    for change in [Server.answers.remove(cake), Server.answers.replace(cake, words)] {
+      expect room.ann.send(change) fails e and e.message.contains("in a set")
+    }
+  })
+}
+
+test "of three writers who accept the same answers at once, one gets them" with scenarios {
+  play(() => {
+    simulate(only: [], () => {
+      room = desserts_room()
+      rivals = [
+        room.bo,
+        room.writer("Cy", ["Plum pudding", "Fudge it up"]),
+        room.writer("Di", ["Baked Alaska", "Candyland"]),
+      ]
+      ids = ["Bo", "Cy", "Di"].map(name => room.invite(room.ann, name))
+      replies = tasks.map_index(3, i => rivals[i].post_call(Server.invitations.accept(ids[i])))
+      expect replies.count(reply => reply.status() == 200) == 1
+      expect replies.count(reply => reply.contains("lapsed")) == 2
+      expect ids.count(id => stage_of(room.ann, id) is :drafting) == 1
+    })
+  })
+}
+
+test "two writers who invite each other at once get one invitation" with scenarios {
+  play(() => {
+    simulate(only: [], () => {
+      room = desserts_room()
+      (writers, ids) =
+        ([room.ann, room.bo], [room.id_of(room.ann, "Bo"), room.id_of(room.bo, "Ann")])
+      chosen = room.ann.send(Server.partners.offer(room.theme, ids[0])).suggested
+      replies = tasks.map_index(
+        2,
+        i => writers[i].post_call(Server.invitations.invite(room.theme, ids[i], chosen)),
+      )
+      expect replies.count(reply => reply.status() == 200) == 1
+      expect replies.count(reply => reply.contains("already have an invitation open")) == 1
+    })
+  })
+}
+
+test "a writer can't keep inviting someone who says no" with scenarios {
+  play(() => {
+    room = desserts_room()
+    for _ in 0..5 {
+      room.bo.send(Server.invitations.decline(room.invite(room.ann, "Bo")))
+    }
+
+    expect room.invite(room.ann, "Bo") fails e and e.message.contains("invited them 5 times")
+    expect stage_of(room.ann, room.invite(room.bo, "Ann")) is :invited
+  })
+}
+
+test "after the deadline an invitation can be accepted, but not sent" with scenarios {
+  play(() => {
+    room = desserts_room()
+    cy = room.writer("Cy", ["Plum pudding", "Hot fudge"])
+    id = room.invite(room.ann, "Bo")
+    wait(168h)
+    expect room.invite(cy, "Ann") fails e and e.message.contains("deadline has passed")
+    room.bo.send(Server.invitations.accept(id))
+  })
+}

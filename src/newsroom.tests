@@ -1,0 +1,51 @@
+// The people and the steps that many scenes share.
+import server/scenarios { TestClient }
+import ./account { joined, signed_in }
+import ./answers { add_answers }
+import ./invitations
+import ./partners
+import ./set_rows { Stage }
+import ./sets
+import ./themes { post_theme }
+
+// Ann and Bo have two pairs, of 11 and 9 letters. Her 8 and his 12 are left over.
+pub data Newsroom { editor: TestClient, ann: TestClient, bo: TestClient, theme: Text }
+
+pub fn desserts_room() -> Newsroom {
+  editor = signed_in("admin")
+  (ann, bo, theme) = (joined("Ann"), joined("Bo"), post_theme(editor, "Desserts"))
+  add_answers(ann, theme, ["Easy as pie", "Piece of cake", "Cutie pie"])
+  add_answers(bo, theme, ["Tough cookie", "Humble pie", "Brownie point"])
+  Newsroom { editor, ann, bo, theme }
+}
+
+// Has someone join, and add these answers.
+pub fn Newsroom.writer(self, name: Str, texts: [Str]) -> TestClient {
+  writer = joined(name)
+  add_answers(writer, @theme, texts)
+  writer
+}
+
+pub fn Newsroom.matches_of(self, writer: TestClient) -> List<Text> {
+  writer.send(Server.partners.prospects(@theme)).matches.map(found => found.name)
+}
+
+// Invites a match with the answers that the app suggests, and returns the set's id.
+pub fn Newsroom.invite(self, writer: TestClient, name: Str) -> Text {
+  partner_id = @id_of(writer, name)
+  suggested = writer.send(Server.partners.offer(@theme, partner_id)).suggested
+  writer.send(Server.invitations.invite(@theme, partner_id, suggested))
+}
+
+pub fn Newsroom.id_of(self, writer: TestClient, name: Str) -> Text {
+  matches = writer.send(Server.partners.prospects(@theme)).matches
+  (matches.first_where(found => found.name == name) else panic("they don't match")).writer_id
+}
+
+pub fn stage_of(reader: TestClient, id: Str) -> Stage { reader.send(Server.sets.one(id)).stage }
+
+// The answers that someone can read in a set, with "?" for each that's hidden.
+pub fn texts_in(reader: TestClient, id: Str) -> List<Text> {
+  answers = reader.send(Server.sets.one(id)).pairs.flat_map(pair => [pair.first, pair.second])
+  answers.map(answer => answer.words?.text else "?")
+}
