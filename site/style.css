@@ -76,6 +76,18 @@ h1, h2, h3, .brief { overflow-wrap: anywhere }
 .bar { min-height: 2px; border: 1px solid var(--ink); border-bottom: 0 }
 .tick { margin-inline: -1.5px; padding-top: .2rem; border-top: 1px solid var(--foreground); font-weight: 600 }
 
+/* Sets */
+.back { display: flex; align-items: center; align-self: start; gap: .3rem; text-decoration: none }
+.back:hover { color: var(--foreground) }
+.invite { max-width: 42rem }
+.invite footer { align-items: center }
+.choices { display: grid; gap: .5rem; min-width: 0 }
+.choice { display: flex; align-items: start; gap: .75rem; font-weight: normal }
+.choice input { margin-top: .3rem }
+.choice input:not(:checked) + .entry .squares { opacity: .45 }
+.next-step { display: flex; flex-wrap: wrap; align-items: center; gap: 1rem 2rem; border-inline-start: 4px solid var(--foreground) }
+.entry.both { gap: .6rem }
+
 /* Signing in */
 .sign-in { width: 100%; max-width: 24rem; margin-inline: auto }
 .signed-out { visibility: hidden }

@@ -13,7 +13,10 @@ import ./state { State }
 const most_per_theme = 60
 
 pub data Words { text: AnswerText, clue: Clue }
-pub data OwnAnswer { key id: Text, words: Words, length: Int }
+
+// `set_id` is the set that has taken this answer, and `is_offered` says if an open invitation has
+// it.
+pub data OwnAnswer { key id: Text, words: Words, length: Int, set_id: Text?, is_offered: Bool }
 
 pub fn Words.new(wording: Wording) -> Words { Words { text: wording.text, clue: wording.clue } }
 fn Words.to_saved(self) -> Wording { Wording { text: @text, clue: @clue } }
@@ -25,7 +28,13 @@ export query mine(user: User, db: State, theme_id: Text) -> List<OwnAnswer> {
     (id, answer) = (row.key(), row.value())
     if answer.is_removed { continue }
     wording = access.own_wording(db, user, id) else panic("the index gives only their own")
-    answers.push(OwnAnswer { id, words: Words(wording), length: answer.length })
+    answers.push(OwnAnswer {
+      id,
+      words: Words(wording),
+      length: answer.length,
+      set_id: db.sets.find(it => it.taken, id)?.0,
+      is_offered: db.is_offered(id),
+    })
   }
 
   answers.sorted_by(answer => -answer.length)

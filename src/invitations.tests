@@ -1,6 +1,7 @@
 import tasks
-import server/scenarios { anonymous, wait }
-import ./answers { Words, answer_id }
+import test_tabs { css }
+import server/scenarios { anonymous, becomes_true, wait }
+import ./answers { Words, add_answers, answer_id }
 import ./main { play }
 import ./newsroom { desserts_room, stage_of, texts_in }
 import ./set_rows { Stage }
@@ -155,5 +156,67 @@ test "after the deadline an invitation can be accepted, but not sent" with scena
     wait(168h)
     expect room.invite(cy, "Ann") fails e and e.message.contains("deadline has passed")
     room.bo.send(Server.invitations.accept(id))
+  })
+}
+
+// ## Through the page
+
+test "a writer chooses the pairs, and their partner accepts" with scenarios, test_tabs {
+  play(() => {
+    room = desserts_room()
+    add_answers(room.ann, room.theme, ["Plum pudding"])
+    ann = room.ann.open_tab("/themes/{room.theme}")
+    ann.click("Invite Bo")
+    expect ann.texts(css("legend")) == ["11 letters", "9 letters"]
+    expect ann.texts(css(".choice .caption"))
+      == ["Piece of cake", "Plum pudding", "Hidden", "Easy as pie", "Hidden"]
+    ann.click(css(".choice", showing: "Piece of cake"))
+    expect ann.is_visible("An answer of 11 letters has no pair.")
+      and ann.is_disabled("Send invitation")
+    ann.click(css(".choice", showing: "Plum pudding"))
+    expect ann.is_visible("That makes 2 pairs.")
+    ann.click("Send invitation")
+    expect ann.is_visible("Waiting for Bo to reply") and not ann.is_visible("Accept invitation")
+
+    bo = room.bo.open_tab("/themes/{room.theme}")
+    bo.click("See your invitation with Ann")
+    expect bo.texts(css(".pair .length")) == ["11", "9"]
+      and bo.count(css(".pair .squares-blue > span")) == 20
+    expect not bo.received_text().contains("Plum") and not ann.received_text().contains("cookie")
+    bo.click("Accept invitation")
+
+    all: List<Text> = ["Plum pudding", "Tough cookie", "Easy as pie", "Humble pie"]
+    expect bo.texts(css(".pair .caption")) == all
+    expect becomes_true(15s, () => ann.texts(css(".pair .caption")) == all)
+    expect ann.texts(css(".pair .squares-yellow > span")).join("") == "PLUMPUDDINGEASYASPIE"
+    expect bo.texts(css(".pair .squares-yellow > span")).join("") == "TOUGHCOOKIEHUMBLEPIE"
+
+    ann.click("Desserts")
+    expect ann.count("In a set") == 2 and not ann.is_visible("Remove Plum pudding")
+  })
+}
+
+test "a writer who accepts just too late is told why" with scenarios, test_tabs {
+  play(() => {
+    room = desserts_room()
+    id = room.invite(room.ann, "Bo")
+    (ann, bo) = (room.ann.open_tab("/sets/{id}"), room.bo.open_tab("/sets/{id}"))
+    bo.set_network(:late_request(2s))
+    bo.click("Accept invitation")
+    ann.click("Withdraw invitation")
+    expect becomes_true(15s, () => bo.is_visible("This invitation was withdrawn."))
+    expect becomes_true(15s, () => bo.is_visible("Ann withdrew this invitation"))
+    expect not bo.received_text().contains("Piece of cake")
+  })
+}
+
+test "a writer is warned that removing an answer ends an invitation" with scenarios, test_tabs {
+  button = each("Remove Easy as pie", "Edit Easy as pie")
+  play(() => {
+    room = desserts_room()
+    _ = room.invite(room.bo, "Ann")
+    tab = room.ann.open_tab("/themes/{room.theme}")
+    tab.click(button)
+    expect tab.is_visible("This answer is in an open invitation, which will lapse.")
   })
 }

@@ -12,7 +12,8 @@ import ./state { State }
 // A pair without its words. The writer who is shown in yellow wrote `yellow_count` of the two.
 pub data Outline { length: Int, yellow_count: Int }
 
-pub data Match { key writer_id: Text, name: Text, pairs: List<Outline> }
+// `invitation_id` is the one that's open between the two writers, if there is one.
+pub data Match { key writer_id: Text, name: Text, pairs: List<Outline>, invitation_id: Text? }
 
 // One more answer of this length would make a set with each of these writers.
 pub data Hint { key length: Int, names: List<Text> }
@@ -31,17 +32,22 @@ pub fn outlines(pairs: [Pair], yellow_id: Str) -> List<Outline> {
 export query prospects(user: User, db: State, theme_id: Text) -> Prospects {
   pool = Pool(db, theme_id)
   Prospects {
-    matches: matches(db, pool, user.id),
+    matches: matches(db, pool, theme_id, user.id),
     hints: hints(db, pool, user.id),
     lengths: length_counts(pool, user.id),
   }
 }
 
 // Gives those with the most pairs first.
-fn matches(db: State, pool: Pool, my_id: Str) -> List<Match> {
+fn matches(db: State, pool: Pool, theme_id: Str, my_id: Str) -> List<Match> {
   found = pool.writers_besides(my_id).filter_map(writer_id => {
     pairs = try pool.best_set(my_id, writer_id)
-    Match { writer_id, name: account.name_of(db, writer_id), pairs: outlines(pairs, my_id) }
+    Match {
+      writer_id,
+      name: account.name_of(db, writer_id),
+      pairs: outlines(pairs, my_id),
+      invitation_id: db.open_invitation(theme_id, my_id, writer_id),
+    }
   })
 
   found.sorted_by(it => (-it.pairs.size, it.name))

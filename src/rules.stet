@@ -129,7 +129,7 @@ pub fn answers_in_use_are_there(before: State, after: State) -> Bool {
 }
 
 fn is_used_rightly(db: State, answer_id: Str) -> Bool {
-  is_offered = db.sets.count_by(it => it.offered, answer_id) > 0
+  is_offered = db.is_offered(answer_id)
   is_taken = db.is_taken(answer_id)
   if db.answers.get(answer_id)?.is_removed == false {
     not (is_offered and is_taken)

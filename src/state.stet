@@ -40,6 +40,10 @@ pub fn State.is_open(self, theme_id: Str, now: Moment) -> Bool {
   @themes.get(theme_id) is some(theme) and theme.is_open(now)
 }
 
+pub fn State.is_offered(self, answer_id: Str) -> Bool {
+  @sets.count_by(it => it.offered, answer_id) > 0
+}
+
 pub fn State.is_taken(self, answer_id: Str) -> Bool {
   @sets.count_by(it => it.taken, answer_id) > 0
 }

@@ -4,8 +4,10 @@ import calls { CallError }
 import site
 import ./layout { Layout }
 import ./account_screen
+import ./invite_screen
 import ./people_screen
 import ./reset_screens
+import ./set_screen
 import ./sign_in { SignInForm }
 import ./theme_forms
 import ./theme_screen

@@ -64,43 +64,57 @@ view LetterCount(text: Str) {
 }
 
 view AnswerRow(answer: OwnAnswer, may_edit: Bool) {
-  live text = answer.words.text
-  var is_editing = false
-
   <li class="answer">
     <b class="length">"{answer.length}"</b>
     <div class="entry">
-      <Squares length={answer.length} text={@text}/>
+      <Squares length={answer.length} text={answer.words.text}/>
       <Caption words={answer.words}/>
     </div>
-    <span class="row-buttons">
-      if may_edit {
-        <button
-          class="ghost icon"
-          aria-label="Edit {@text}"
-          title="Edit"
-          on.click={@is_editing = true}
-        >
-          <Icon name={icons.pencil}/>
-        </button>
-      }
-      <button
-        class="ghost icon"
-        aria-label="Remove {@text}"
-        title="Remove"
-        on.click={
-          if await dialog.confirm("Remove “{@text}”?", accept: "Remove", is_destructive: true) {
-            await Server.answers.remove(answer.id)
-          }
-        }
-      >
-        <Icon name={icons.trash_2}/>
-      </button>
-    </span>
-    if @is_editing {
-      <AnswerEditor answer={answer} on.close={@is_editing = false}/>
+    if answer.set_id is some(id) {
+      <a class="badge success" href="/sets/{id}">"In a set"</a>
+    } else {
+      <AnswerButtons answer={answer} may_edit={may_edit}/>
     }
   </li>
+}
+
+view AnswerButtons(answer: OwnAnswer, may_edit: Bool) {
+  live text = answer.words.text
+  var is_editing = false
+
+  <span class="row-buttons">
+    if may_edit {
+      <button
+        class="ghost icon"
+        aria-label="Edit {@text}"
+        title="Edit"
+        on.click={@is_editing = true}
+      >
+        <Icon name={icons.pencil}/>
+      </button>
+    }
+    <button
+      class="ghost icon"
+      aria-label="Remove {@text}"
+      title="Remove"
+      on.click={await remove(answer)}
+    >
+      <Icon name={icons.trash_2}/>
+    </button>
+  </span>
+  if @is_editing {
+    <AnswerEditor answer={answer} on.close={@is_editing = false}/>
+  }
+}
+
+const lapse_warning = "This answer is in an open invitation, which will lapse."
+
+fn remove(answer: OwnAnswer) {
+  (question, detail) =
+    ("Remove “{answer.words.text}”?", if answer.is_offered { lapse_warning } else { "" })
+  if await dialog.confirm(question, detail: detail, accept: "Remove", is_destructive: true) {
+    await Server.answers.remove(answer.id)
+  }
 }
 
 view AnswerEditor(answer: OwnAnswer, on.close) {
@@ -118,6 +132,7 @@ view AnswerEditor(answer: OwnAnswer, on.close) {
       }
     >
       <WordsFields words={edit @draft} id="edited-answer"/>
+      if answer.is_offered { <p class="alert warning">{lapse_warning}</p> }
       <footer>
         <button class="primary">"Save"</button>
         <button type="button" on.click={on.close()}>"Cancel"</button>

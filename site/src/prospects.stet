@@ -2,12 +2,12 @@
 import avatar { Avatar }
 import locale
 import ../../src/partners { Hint, LengthCount, Match, Prospects }
-import ./squares { Dominoes }
+import ./squares { Dominoes, Legend }
 
 const most_hints = 4
 const most_names = 3
 
-pub view Partners(prospects: Prospects) {
+pub view Partners(theme_id: Str, prospects: Prospects) {
   <section class="stack">
     <hgroup>
       <h2>"Possible partners"</h2>
@@ -19,7 +19,7 @@ pub view Partners(prospects: Prospects) {
       </p>
     }
     <ul class="list matches">
-      for found in prospects.matches { <MatchRow found={found}/> }
+      for found in prospects.matches { <MatchRow theme_id={theme_id} found={found}/> }
     </ul>
   </section>
   if not prospects.hints.is_empty() {
@@ -35,13 +35,26 @@ pub view Partners(prospects: Prospects) {
   }
 }
 
-view MatchRow(found: Match) {
+view MatchRow(theme_id: Str, found: Match) {
   <li>
     <Avatar name={found.name}/>
     <div class="entry">
       <span><b>{found.name}</b> <span class="muted">" · {found.pairs.size} pairs"</span></span>
       <Dominoes pairs={found.pairs}/>
     </div>
+    if found.invitation_id is some(id) {
+      <a class="button ghost" href="/sets/{id}" aria-label="See your invitation with {found.name}">
+        "See invitation"
+      </a>
+    } else {
+      <a
+        class="button"
+        href="/themes/{theme_id}/invite/{found.writer_id}"
+        aria-label="Invite {found.name}"
+      >
+        "Invite"
+      </a>
+    }
   </li>
 }
 
@@ -63,10 +76,7 @@ view LengthChart(counts: List<LengthCount>) {
   <section class="stack">
     <hgroup>
       <h2>"Unused answers, by length"</h2>
-      <p class="legend">
-        <span class="key key-yellow">"Yours"</span>
-        <span class="key key-blue">"Other writers'"</span>
-      </p>
+      <Legend yellow="Yours" blue="Other writers'"/>
     </hgroup>
     <ol class="length-chart">
       for count in counts {

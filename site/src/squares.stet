@@ -2,6 +2,7 @@
 import ../../share/letters { letters_in }
 import ../../src/answers { Words }
 import ../../src/partners { Outline }
+import ../../src/sets { ShownAnswer }
 
 // Each of a set's two writers has a color. A writer always sees their own answers in yellow.
 pub type Color = yellow | blue
@@ -35,6 +36,29 @@ pub view Caption(words: Words) {
     {words.text}
     if not words.clue.is_blank() { " · " <i>{words.clue}</i> }
   </small>
+}
+
+// One answer in a set, in its writer's color.
+pub view SetEntry(answer: ShownAnswer) {
+  <span class="entry">
+    <Squares
+      length={answer.length}
+      text={answer.words?.text else ""}
+      color={if answer.is_yellow { :yellow } else { :blue }}
+    />
+    if answer.words is some(words) {
+      <Caption words={words}/>
+    } else {
+      <small class="caption">"Hidden"</small>
+    }
+  </span>
+}
+
+pub view Legend(yellow: Str, blue: Str) {
+  <p class="legend">
+    <span class="key key-yellow">{yellow}</span>
+    <span class="key key-blue">{blue}</span>
+  </p>
 }
 
 // A set at a glance. Each pair is a domino, whose halves have their writers' colors.

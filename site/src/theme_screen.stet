@@ -26,7 +26,7 @@ view ThemeScreen(id: Text) at "/themes/{id}" in Shell {
   <div class="columns workspace">
     <MyAnswers theme={@theme} answers={@answers}/>
     <div class="stack side-column">
-      if @theme.is_open { <Partners prospects={@prospects}/> }
+      if @theme.is_open { <Partners theme_id={id} prospects={@prospects}/> }
     </div>
   </div>
 }
