@@ -57,7 +57,7 @@ pub fn shared_wording(db: State, user: User, set_id: Str, answer_id: Str) -> Wor
 // ## Sets
 
 pub type Side = inviter | invitee | editor
-pub type Move = accept | decline | withdraw
+pub type Move = accept | decline | withdraw | sign | drop_pair | leave
 
 // An editor who wrote half of a set is only a writer there.
 fn side_in(saved: AnswerSet, user: User) -> Side? {
@@ -67,14 +67,17 @@ fn side_in(saved: AnswerSet, user: User) -> Side? {
 }
 
 table may(move: Move, side: Side, stage: Stage) -> Bool {
-  :accept or :decline | :invitee | :invited => true
-  :withdraw           | :inviter | :invited => true
-  _                   | _        | _        => false
+  :accept or :decline | :invitee             | :invited                => true
+  :withdraw           | :inviter             | :invited                => true
+  :sign or :drop_pair | :inviter or :invitee | :drafting               => true
+  :leave              | :inviter or :invitee | :drafting or :submitted => true
+  _                   | _                    | _                       => false
 }
 
 table who_may(move: Move) -> Str {
-  :accept or :decline => "Only the writer who was invited can answer an invitation."
-  :withdraw           => "Only the writer who sent an invitation can withdraw it."
+  :accept or :decline           => "Only the writer who was invited can answer an invitation."
+  :withdraw                     => "Only the writer who sent an invitation can withdraw it."
+  :sign or :drop_pair or :leave => "Only a set's two writers can do that."
 }
 
 // What to tell someone whose screen showed an earlier stage.

@@ -4,10 +4,11 @@ import server/two_worlds
 import ./account { joined, signed_in }
 import ./answers { add_answers }
 import ./main { play }
-import ./newsroom { Newsroom }
+import ./newsroom { Newsroom, seen_by }
 import ./people { invited }
 import ./themes { post_theme }
 import ./invitations
+import ./drafts
 
 // This fails if a user can see or change what's another's, or use what's only for staff. It finds
 // each export by itself. What the app is meant to share is listed here.
@@ -74,7 +75,15 @@ fn set_up_users(name: Str) -> Customer {
 
 // Leaves the two writers with a set at each stage, so that every route has one to work on.
 fn set_up_sets(room: Newsroom, name: Str) {
-  room.bo.send(Server.invitations.accept(invite_afresh(room, name, "a")))
+  (draft, submission) = (draft_afresh(room, name, "a"), draft_afresh(room, name, "s"))
+  room.ann.send(
+    Server.drafts.drop_pair(
+      seen_by(room.ann, submission),
+      seen_by(room.ann, submission).value.answer_ids[0],
+    )
+  )
+  room.sign_both(submission)
+  room.ann.send(Server.drafts.sign(seen_by(room.ann, draft)))
   room.bo.send(Server.invitations.decline(invite_afresh(room, name, "b")))
   room.ann.send(Server.invitations.withdraw(room.invite(room.ann, "pal-{name}")))
   _ = room.invite(room.bo, name)
@@ -89,4 +98,10 @@ fn invite_afresh(room: Newsroom, name: Str, mark: Str) -> Text {
   }
 
   room.invite(room.ann, "pal-{name}")
+}
+
+fn draft_afresh(room: Newsroom, name: Str, mark: Str) -> Text {
+  id = invite_afresh(room, name, mark)
+  room.bo.send(Server.invitations.accept(id))
+  id
 }

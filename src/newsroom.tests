@@ -1,11 +1,13 @@
 // The people and the steps that many scenes share.
+import calls { Seen }
 import server/scenarios { TestClient }
 import ./account { joined, signed_in }
 import ./answers { add_answers }
+import ./drafts
 import ./invitations
 import ./partners
 import ./set_rows { Stage }
-import ./sets
+import ./sets { Terms }
 import ./themes { post_theme }
 
 // Ann and Bo have two pairs, of 11 and 9 letters. Her 8 and his 12 are left over.
@@ -42,7 +44,31 @@ pub fn Newsroom.id_of(self, writer: TestClient, name: Str) -> Text {
   (matches.first_where(found => found.name == name) else panic("they don't match")).writer_id
 }
 
-pub fn stage_of(reader: TestClient, id: Str) -> Stage { reader.send(Server.sets.one(id)).stage }
+// Has Ann invite Bo, who accepts, and returns the set's id.
+pub fn Newsroom.draft(self) -> Text {
+  id = @invite(@ann, "Bo")
+  @bo.send(Server.invitations.accept(id))
+  id
+}
+
+pub fn Newsroom.sign_both(self, id: Str) {
+  for writer in [@ann, @bo] { writer.send(Server.drafts.sign(seen_by(writer, id))) }
+}
+
+// Has Ann and Bo send the editor a set, and returns its id.
+pub fn Newsroom.submission(self) -> Text {
+  id = @draft()
+  @sign_both(id)
+  id
+}
+
+pub fn seen_by(reader: TestClient, id: Str) -> Seen<Terms> {
+  Seen.of(reader.send(Server.sets.one(id)).terms)
+}
+
+pub fn stage_of(reader: TestClient, id: Str) -> Stage {
+  reader.send(Server.sets.one(id)).terms.stage
+}
 
 // The answers that someone can read in a set, with "?" for each that's hidden.
 pub fn texts_in(reader: TestClient, id: Str) -> List<Text> {

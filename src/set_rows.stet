@@ -38,6 +38,15 @@ pub fn AnswerSet.partner_of(self, writer_id: Str) -> Text {
   if writer_id == @inviter_id { @invitee_id } else { @inviter_id }
 }
 
+pub fn AnswerSet.has_signed(self, writer_id: Str) -> Bool {
+  @stage.is_with_editor or @first_signer_id == writer_id
+}
+
+// The pairs that would be left if the one with this answer were dropped.
+pub fn AnswerSet.pairs_without(self, answer_id: Str) -> List<Pair> {
+  @pairs.filter(pair => pair.first.answer_id != answer_id and pair.second.answer_id != answer_id)
+}
+
 pub fn AnswerSet.moved_to(self, stage: Stage, now: Moment) -> AnswerSet {
   AnswerSet { ..self, stage, moved_at: now }
 }

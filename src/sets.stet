@@ -1,23 +1,38 @@
 // A set, as its writers and the editors see it.
+import calls { Seen }
 import server/backend { User }
 import ./access { Move, Side }
 import ./account
 import ./answers { Words }
-import ./pairing { Entry }
-import ./set_rows { Stage }
+import ./pairing { Entry, Pair }
+import ./set_rows { AnswerSet, Stage }
 import ./state { State }
 
 // `words` is none until the user may read them.
 pub data ShownAnswer { key id: Text, length: Int, is_yellow: Bool, words: Words? }
-pub data ShownPair { first: ShownAnswer, second: ShownAnswer }
-pub data Writer { name: Text }
+pub data ShownPair { first: ShownAnswer, second: ShownAnswer, may_drop: Bool }
+pub data Writer { name: Text, has_signed: Bool }
+
+// What someone had in front of them when they pressed a button. It leaves out the signatures, so
+// that one writer's doesn't make the other start again.
+pub data Terms { id: Text, stage: Stage, answer_ids: List<Text> }
+
+fn Terms.new(id: Str, set: AnswerSet) -> Terms {
+  Terms { id, stage: set.stage, answer_ids: set.answer_ids() }
+}
+
+// Returns the set if the user may make this move, and it's still as they saw it.
+pub fn unchanged(db: State, user: User, seen: Seen<Terms>, move: Move) -> AnswerSet {
+  set = access.set_to_move(db, user, seen.value.id, move)
+  seen.check_unchanged(Terms(seen.value.id, set))
+  set
+}
 
 // A writer sees their own name and answers in yellow, and an editor sees the inviter's.
 pub data ShownSet {
-  id: Text,
+  terms: Terms,
   theme_id: Text,
   theme_title: Text,
-  stage: Stage,
   moved_at: Moment,
   side: Side,
   yellow: Writer,
@@ -29,24 +44,31 @@ pub data ShownSet {
 export query one(user: User, db: State, id: Text) -> ShownSet {
   (set, side) = access.set(db, user, id)
   yellow_id = if side is :invitee { set.invitee_id } else { set.inviter_id }
+  moves = access.moves(user, set)
   ShownSet {
-    id,
+    terms: Terms(id, set),
     theme_id: set.theme_id,
     theme_title: access.theme(db, set.theme_id).title,
-    stage: set.stage,
     moved_at: set.moved_at,
     side,
-    yellow: writer(db, yellow_id),
-    blue: writer(db, set.partner_of(yellow_id)),
+    yellow: writer(db, set, yellow_id),
+    blue: writer(db, set, set.partner_of(yellow_id)),
     pairs: set.pairs.sorted_by(pair => -pair.first.length).map(pair => ShownPair {
       first: shown_answer(db, user, id, pair.first, yellow_id),
       second: shown_answer(db, user, id, pair.second, yellow_id),
+      may_drop: moves.has(:drop_pair) and can_spare(set, pair),
     }),
-    moves: access.moves(user, set),
+    moves,
   }
 }
 
-fn writer(db: State, id: Str) -> Writer { Writer { name: account.name_of(db, id) } }
+fn writer(db: State, set: AnswerSet, id: Str) -> Writer {
+  Writer { name: account.name_of(db, id), has_signed: set.has_signed(id) }
+}
+
+fn can_spare(set: AnswerSet, pair: Pair) -> Bool {
+  pairing.is_set(set.pairs_without(pair.first.answer_id), set.inviter_id, set.invitee_id)
+}
 
 fn shown_answer(db: State, user: User, set_id: Str, entry: Entry, yellow_id: Str) -> ShownAnswer {
   id = entry.answer_id

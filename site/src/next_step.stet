@@ -1,5 +1,8 @@
 // Says where a set stands, and has the buttons for what this person can do about it.
+import calls
+import widgets/dialog
 import widgets/relative_time { RelativeTime }
+import ../../src/drafts
 import ../../src/invitations
 import ../../src/sets { ShownSet }
 
@@ -12,14 +15,14 @@ pub view NextStep(set: ShownSet) {
       <h2>{headline}</h2>
       <p>{detail}</p>
     </div>
-    <div class="row"><InvitationButtons set={set}/></div>
+    <div class="row"><InvitationButtons set={set}/><DraftButtons set={set}/></div>
   </div>
 }
 
 fn standing(set: ShownSet) -> (Text, Text) {
   (partner, is_inviter) = (set.blue.name, set.side is :inviter)
   unread = "Neither of you was shown the other's answers."
-  match set.stage {
+  match set.terms.stage {
     :invited if is_inviter => (
       "Waiting for {partner} to reply",
       "You'll both be able to read these answers if they accept.",
@@ -41,20 +44,58 @@ fn standing(set: ShownSet) -> (Text, Text) {
       "This invitation has lapsed",
       "One of its answers was edited, removed or used in another set. {unread}",
     )
-    else => ("You're working together", "You can both read these answers.")
+    :drafting if set.yellow.has_signed => (
+      "Waiting for {partner} to sign",
+      "You've signed. The set goes to the editor as soon as they do.",
+    )
+    :drafting if set.blue.has_signed => (
+      "{partner} has signed",
+      "Sign too, and the set goes to the editor with both your names on it.",
+    )
+    :drafting => (
+      "You're working together",
+      "Read the set over. It goes to the editor when you've both signed it.",
+    )
+    :dissolved => ("This set was broken up", "One of you left it, so its answers are free again.")
+    else => ("With the editor", "Both writers have signed it.")
   }
 }
 
 view InvitationButtons(set: ShownSet) {
   if set.moves.has(:accept) {
-    <button class="primary" on.click={await Server.invitations.accept(set.id)}>
+    <button class="primary" on.click={await Server.invitations.accept(set.terms.id)}>
       "Accept invitation"
     </button>
   }
   if set.moves.has(:decline) {
-    <button on.click={await Server.invitations.decline(set.id)}>"Decline"</button>
+    <button on.click={await Server.invitations.decline(set.terms.id)}>"Decline"</button>
   }
   if set.moves.has(:withdraw) {
-    <button on.click={await Server.invitations.withdraw(set.id)}>"Withdraw invitation"</button>
+    <button on.click={await Server.invitations.withdraw(set.terms.id)}>
+      "Withdraw invitation"
+    </button>
   }
+}
+
+view DraftButtons(set: ShownSet) {
+  live decision = calls.deciding_on(set.terms)
+
+  fn leave() {
+    detail = "That ends it for {set.blue.name} too, and frees all of its answers."
+    if await dialog.confirm(
+      "Leave this set?",
+      detail: detail,
+      accept: "Leave",
+      is_destructive: true,
+    ) {
+      await Server.drafts.leave(@decision.seen)
+    }
+  }
+
+  if set.moves.has(:sign) and not set.yellow.has_signed {
+    <button class="primary" on.click={await Server.drafts.sign(@decision.seen)}>
+      if set.blue.has_signed { "Sign and send to the editor" } else { "Sign the set" }
+    </button>
+  }
+  if set.moves.has(:leave) { <button on.click={await leave()}>"Leave this set"</button> }
 }

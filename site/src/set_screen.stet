@@ -1,5 +1,8 @@
 // One set, as its two writers and the editors see it.
-import ../../src/sets { ShownPair, ShownSet }
+import calls
+import widgets/dialog
+import ../../src/drafts
+import ../../src/sets { ShownPair, ShownSet, Terms }
 import ./layout { BackLink, Shell }
 import ./next_step { NextStep }
 import ./squares { Legend, SetEntry }
@@ -25,18 +28,41 @@ view Pairs(set: ShownSet) {
       <h2>"{set.pairs.size} pairs"</h2>
       <Legend yellow={set.yellow.name} blue={set.blue.name}/>
     </hgroup>
-    <ul class="list">
-      for pair in set.pairs key pair.first.id { <PairRow pair={pair}/> }
+    <ul class="list" tabindex="-1">
+      for pair in set.pairs key pair.first.id { <PairRow pair={pair} terms={set.terms}/> }
     </ul>
   </section>
 }
 
-view PairRow(pair: ShownPair) {
+view PairRow(pair: ShownPair, terms: Terms) {
+  live decision = calls.deciding_on(terms)
+
+  fn drop_pair() {
+    detail = "Its answers will be free again, and you'll both need to sign what's left."
+    if await dialog.confirm(
+      "Drop this pair?",
+      detail: detail,
+      accept: "Drop it",
+      is_destructive: true,
+    ) {
+      await Server.drafts.drop_pair(@decision.seen, pair.first.id)
+    }
+  }
+
   <li class="answer pair">
     <b class="length">"{pair.first.length}"</b>
     <div class="entry both">
       <SetEntry answer={pair.first}/>
       <SetEntry answer={pair.second}/>
     </div>
+    if pair.may_drop {
+      <button
+        class="ghost small"
+        aria-label="Drop the pair with {pair.first.words?.text else ""}"
+        on.click={await drop_pair()}
+      >
+        "Drop"
+      </button>
+    }
   </li>
 }

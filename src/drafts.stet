@@ -1,0 +1,42 @@
+// What two writers do with their set once they can both read it.
+import calls { Seen }
+import server/backend { Tx, User }
+import ./pairing
+import ./set_rows { AnswerSet }
+import ./sets { Terms }
+import ./state { State }
+
+// The second signature sends the set to the editor.
+export mutation sign(user: User, edit db: State, edit tx: Tx, seen: Seen<Terms>) {
+  id = seen.value.id
+  set = sets.unchanged(db, user, seen, :sign)
+  if set.first_signer_id == set.partner_of(user.id) {
+    db.sets.put(id, set.moved_to(:submitted, tx.now))
+  } else {
+    db.sets.put(id, AnswerSet { ..set, first_signer_id: user.id, moved_at: tx.now })
+  }
+}
+
+// Drops the pair that has this answer. A signature was for the set as it stood, so it's taken off.
+export mutation drop_pair(
+  user: User,
+  edit db: State,
+  edit tx: Tx,
+  seen: Seen<Terms>,
+  answer_id: Text,
+) {
+  set = sets.unchanged(db, user, seen, :drop_pair)
+  pairs = set.pairs_without(answer_id)
+  if pairs.size == set.pairs.size { fail calls.invalid("That pair isn't in this set.") }
+  if not pairing.is_set(pairs, set.inviter_id, set.invitee_id) {
+    fail calls.invalid("A set needs at least two pairs, and an answer from each of you.")
+  }
+
+  db.sets.put(seen.value.id, AnswerSet { ..set, pairs, first_signer_id: none, moved_at: tx.now })
+}
+
+// Ends the set, which frees both writers' answers.
+export mutation leave(user: User, edit db: State, edit tx: Tx, seen: Seen<Terms>) {
+  set = sets.unchanged(db, user, seen, :leave)
+  db.sets.put(seen.value.id, set.moved_to(:dissolved, tx.now))
+}

@@ -1,0 +1,138 @@
+import tasks
+import test_tabs { css }
+import server/scenarios { becomes_true }
+import ./answers { Words, add_answers, answer_id }
+import ./main { play }
+import ./newsroom { Newsroom, desserts_room, seen_by, stage_of, texts_in }
+import ./invitations
+
+// Has Ann and Bo agree on three pairs, of 11, 9 and 8 letters.
+fn draft_of_three(room: Newsroom) -> Text {
+  add_answers(room.bo, room.theme, ["Hot fudge"])
+  room.draft()
+}
+
+test "a set goes to the editor when both have signed, and not before" with scenarios, test_tabs {
+  play(() => {
+    room = desserts_room()
+    id = room.draft()
+    (ann, bo) = (room.ann.open_tab("/sets/{id}"), room.bo.open_tab("/sets/{id}"))
+    ann.click("Sign the set")
+    expect ann.is_visible("Waiting for Bo to sign") and not ann.is_visible("Sign the set")
+    room.ann.send(Server.drafts.sign(seen_by(room.ann, id)))
+    expect texts_in(room.editor, id) fails e and e.kind is :not_found
+
+    expect becomes_true(15s, () => bo.is_visible("Ann has signed"))
+    bo.click("Sign and send to the editor")
+    expect bo.is_visible("With the editor")
+    expect room.editor.open_tab("/sets/{id}").texts(css("h1")) == ["Ann and Bo"]
+    expect texts_in(room.editor, id)
+      == ["Piece of cake", "Tough cookie", "Easy as pie", "Humble pie"]
+  })
+}
+
+test "two signatures at once send the set" with scenarios {
+  play(() => {
+    simulate(only: [], () => {
+      room = desserts_room()
+      (id, writers) = (room.draft(), [room.ann, room.bo])
+      signing = Server.drafts.sign(seen_by(room.ann, id))
+      replies = tasks.map_index(2, i => writers[i].post_call(signing))
+      expect replies.all(reply => reply.status() == 200) and stage_of(room.ann, id) is :submitted
+    })
+  })
+}
+
+test "dropping a pair frees its answers, and takes off the signature" with scenarios, test_tabs {
+  play(() => {
+    room = desserts_room()
+    id = draft_of_three(room)
+    room.bo.send(Server.drafts.sign(seen_by(room.bo, id)))
+    tab = room.ann.open_tab("/sets/{id}")
+    tab.click("Drop the pair with Easy as pie")
+    tab.click("Drop it")
+    expect tab.texts(css(".pair .length")) == ["11", "8"] and tab.count(css(".pair button")) == 0
+    room.bo.send(Server.answers.remove(answer_id(room.bo, room.theme, "Humble pie")))
+
+    tab.click("Sign the set")
+    expect stage_of(room.bo, id) is :drafting
+  })
+}
+
+test "nobody signs a set that has changed since they saw it" with scenarios {
+  play(() => {
+    room = desserts_room()
+    id = draft_of_three(room)
+    before = seen_by(room.bo, id)
+    room.ann.send(Server.drafts.drop_pair(before, answer_id(room.ann, room.theme, "Cutie pie")))
+    room.ann.send(Server.drafts.sign(seen_by(room.ann, id)))
+    expect room.bo.send(Server.drafts.sign(before)) fails e and e.code == "changed_elsewhere"
+    expect stage_of(room.bo, id) is :drafting
+  })
+}
+
+test "a pair can't be dropped if that would leave one pair, or one writer" with scenarios {
+  play(() => {
+    room = desserts_room()
+    cy = room.writer("Cy", ["Pie", "Jam", "Cake", "Tart", "Hot fudge"])
+    id = room.invite(room.ann, "Cy")
+    cy.send(Server.invitations.accept(id))
+    expect cy.send(Server.sets.one(id)).pairs.map(pair => pair.may_drop) == [false, true, true]
+
+    (anns, cake, pie) = (
+      answer_id(room.ann, room.theme, "Cutie pie"),
+      answer_id(cy, room.theme, "Cake"),
+      answer_id(cy, room.theme, "Pie"),
+    )
+    expect cy.send(Server.drafts.drop_pair(seen_by(cy, id), anns)) fails e
+      and e.message.contains("from each of you")
+    cy.send(Server.drafts.drop_pair(seen_by(cy, id), cake))
+    expect cy.send(Server.drafts.drop_pair(seen_by(cy, id), pie)) fails e
+      and e.message.contains("two pairs")
+  })
+}
+
+test "a writer who leaves takes the set off the desk, and frees its answers"
+    with scenarios, test_tabs {
+  play(() => {
+    room = desserts_room()
+    id = room.submission()
+    tab = room.bo.open_tab("/sets/{id}")
+    tab.click("Leave this set")
+    tab.click("Leave")
+    expect tab.is_visible("This set was broken up")
+    expect room.matches_of(room.ann) == ["Bo"]
+    expect texts_in(room.editor, id) fails e and e.kind is :not_found
+  })
+}
+
+test "a former partner doesn't see what an answer is changed to" with scenarios {
+  play(() => {
+    room = desserts_room()
+    id = room.draft()
+    room.ann.send(Server.drafts.leave(seen_by(room.ann, id)))
+    cake = answer_id(room.ann, room.theme, "Piece of cake")
+    room.ann.send(Server.answers.replace(cake, Words { text: "Plum pudding", clue: "" }))
+    expect texts_in(room.bo, id)[0] == "Piece of cake"
+  })
+}
+
+test "only its writers work on a set, and only once they've agreed" with scenarios {
+  play(() => {
+    room = desserts_room()
+    id = room.invite(room.ann, "Bo")
+    expect room.ann.send(Server.drafts.sign(seen_by(room.ann, id))) fails e
+      and e.message.contains("hasn't been accepted")
+
+    room.bo.send(Server.invitations.accept(id))
+    room.sign_both(id)
+    (seen, stranger) = (seen_by(room.ann, id), room.writer("Cy", []))
+    dropping = Server.drafts.drop_pair(seen, seen.value.answer_ids[0])
+    for change in [Server.drafts.sign(seen), Server.drafts.leave(seen), copy dropping] {
+      expect stranger.send(change) fails e and e.kind is :not_found
+      expect room.editor.send(change) fails e and e.kind is :forbidden
+    }
+
+    expect room.ann.send(dropping) fails e and e.message.contains("already gone to the editor")
+  })
+}
