@@ -1,7 +1,7 @@
 // Who may see and do what. Queries and mutations get their rows from these functions, and don't
 // test the user themselves.
 import calls
-import server/backend { User }
+import server/backend { Staff, User }
 import server/private_rows
 import ./answer_rows { Answer, Wording }
 import ./roles { Role }
@@ -57,7 +57,7 @@ pub fn shared_wording(db: State, user: User, set_id: Str, answer_id: Str) -> Wor
 // ## Sets
 
 pub type Side = inviter | invitee | editor
-pub type Move = accept | decline | withdraw | sign | drop_pair | leave
+pub type Move = accept | decline | withdraw | sign | drop_pair | leave | decide
 
 // An editor who wrote half of a set is only a writer there.
 fn side_in(saved: AnswerSet, user: User) -> Side? {
@@ -71,6 +71,7 @@ table may(move: Move, side: Side, stage: Stage) -> Bool {
   :withdraw           | :inviter             | :invited                => true
   :sign or :drop_pair | :inviter or :invitee | :drafting               => true
   :leave              | :inviter or :invitee | :drafting or :submitted => true
+  :decide             | :editor              | :submitted              => true
   _                   | _                    | _                       => false
 }
 
@@ -78,6 +79,7 @@ table who_may(move: Move) -> Str {
   :accept or :decline           => "Only the writer who was invited can answer an invitation."
   :withdraw                     => "Only the writer who sent an invitation can withdraw it."
   :sign or :drop_pair or :leave => "Only a set's two writers can do that."
+  :decide                       => "Only an editor who didn't write it can decide on a set."
 }
 
 // What to tell someone whose screen showed an earlier stage.
@@ -96,7 +98,12 @@ table news(stage: Stage) -> Str {
 // A stranger can't tell that the set exists.
 pub fn set(db: State, user: User, id: Str) -> (AnswerSet, Side) {
   if db.sets.get(id) is some(saved) and side_in(saved, user) is some(side) { return (saved, side) }
-  fail calls.not_found("That set doesn't exist, or isn't yours to see.")
+  fail calls.not_found("That set isn't yours to see, or its writers have taken it back.")
+}
+
+// The sets that have been sent to the editors, by id, in the order in which they last moved.
+pub fn desk(db: State, _editor: Staff) -> Map<Text, AnswerSet> {
+  db.sets.all_by(it => it.desk).to_map()
 }
 
 // The page offers just these, so it offers only what the server would allow.

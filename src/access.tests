@@ -67,7 +67,9 @@ fn set_up_users(name: Str) -> Customer {
   Customer {
     people: [room.ann, room.bo],
     staff: [copy admin, copy clerk],  // They may see every user's data.
-    staff_only: ["/_calls/people/*", "/_calls/themes/post", "/_calls/themes/update"],
+    staff_only: [
+      "/_calls/people/*", "/_calls/desk/*", "/_calls/themes/post", "/_calls/themes/update",
+    ],
     refused: [(signed_out, "/_calls/account/me"), (clerk, only_for_admins)],
     leavers: [(leaver, admin.new_call(Server.people.set_disabled(leaver_id, true)))],
   }

@@ -5,6 +5,7 @@ import ./account
 import ./account_mail
 import ./themes
 import ./answers
+import ./desk
 import ./drafts
 import ./invitations
 import ./partners
@@ -24,6 +25,7 @@ pub fn config() -> http.Config {
 pub fn add(edit router: backend.Router) {
   account.add_routes(edit router)
   answers.add_routes(edit router)
+  desk.add_routes(edit router)
   drafts.add_routes(edit router)
   invitations.add_routes(edit router)
   partners.add_routes(edit router)

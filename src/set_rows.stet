@@ -61,12 +61,14 @@ pub data SetIndexes {
   invitation: store.Index<(Text, Text, Text)>,  // the open one, by `couple_key`
   offered: store.Index<Text>,  // open invitations, by the id of each of their answers
   taken: store.Index<Text>,  // by answer id
+  desk: store.Index<Moment>,  // those that the editors have been sent, by when they last moved
 }
 
 pub SetIndexes is store.Indexes<Text, AnswerSet> {
   fn add_keys(edit self, _id: Text, set: AnswerSet) {
     @writer.add(set.inviter_id)
     @writer.add(set.invitee_id)
+    if set.stage.is_with_editor { @desk.add(set.moved_at) }
     if set.stage is :invited {
       @invitation.add_unique(couple_key(set.theme_id, set.inviter_id, set.invitee_id))
       for answer_id in set.answer_ids() { @offered.add(answer_id) }

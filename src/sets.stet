@@ -39,6 +39,7 @@ pub data ShownSet {
   blue: Writer,
   pairs: List<ShownPair>,
   moves: List<Move>,
+  editor_note: Text,
 }
 
 export query one(user: User, db: State, id: Text) -> ShownSet {
@@ -59,6 +60,7 @@ export query one(user: User, db: State, id: Text) -> ShownSet {
       may_drop: moves.has(:drop_pair) and can_spare(set, pair),
     }),
     moves,
+    editor_note: set.editor_note,
   }
 }
 

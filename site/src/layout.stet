@@ -40,6 +40,10 @@ pub view Shell(children: view()) in Layout {
           "Themes"
         </a>
         if @me.is_editor {
+          <a href="/desk" aria-current={if is_in("desk") { "page" }}>
+            <Icon name={icons.inbox}/>
+            "Desk"
+          </a>
           <a href="/people" aria-current={if is_in("people") { "page" }}>
             <Icon name={icons.users}/>
             "People"

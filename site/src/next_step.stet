@@ -5,6 +5,7 @@ import widgets/relative_time { RelativeTime }
 import ../../src/drafts
 import ../../src/invitations
 import ../../src/sets { ShownSet }
+import ./decision { DecisionButtons }
 
 pub view NextStep(set: ShownSet) {
   (headline, detail) = standing(set)
@@ -14,8 +15,16 @@ pub view NextStep(set: ShownSet) {
       <p class="kicker"><RelativeTime at={set.moved_at} is_past={true}/></p>
       <h2>{headline}</h2>
       <p>{detail}</p>
+      if not set.editor_note.is_blank() {
+        <blockquote>
+          <p class="brief">{set.editor_note}</p><small class="muted">"The editor"</small>
+        </blockquote>
+      }
     </div>
-    <div class="row"><InvitationButtons set={set}/><DraftButtons set={set}/></div>
+    <div class="row">
+      <InvitationButtons set={set}/>
+      <DraftButtons set={set}/> if set.moves.has(:decide) { <DecisionButtons terms={set.terms}/> }
+    </div>
   </div>
 }
 
@@ -57,7 +66,10 @@ fn standing(set: ShownSet) -> (Text, Text) {
       "Read the set over. It goes to the editor when you've both signed it.",
     )
     :dissolved => ("This set was broken up", "One of you left it, so its answers are free again.")
-    else => ("With the editor", "Both writers have signed it.")
+    :submitted if set.side is :editor => ("Ready for your decision", "Both writers have signed it.")
+    :submitted => ("With the editor", "You've both signed it. The decision will appear here.")
+    :accepted => ("Accepted for the paper", "These answers belong to this puzzle now.")
+    :passed => ("The editor passed on this set", "Its answers are free to use in another.")
   }
 }
 

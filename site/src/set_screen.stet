@@ -1,6 +1,9 @@
 // One set, as its two writers and the editors see it.
 import calls
+import icons { Icon }
 import widgets/dialog
+import widgets/toasts
+import ../../share/letters { letters_in }
 import ../../src/drafts
 import ../../src/sets { ShownPair, ShownSet, Terms }
 import ./layout { BackLink, Shell }
@@ -9,17 +12,48 @@ import ./squares { Legend, SetEntry }
 
 view SetScreen(id: Text) at "/sets/{id}" in Shell {
   live set = await Server.sets.one(id)
-  live byline = "{@set.yellow.name} and {@set.blue.name}"
 
-  <title>"{@set.theme_title}, by {@byline}"</title>
-  <div class="stack headline">
-    <BackLink href="/themes/{@set.theme_id}">{@set.theme_title}</BackLink>
-    <h1>{@byline}</h1>
-  </div>
+  <title>{credit(@set)}</title>
+  <header>
+    <div class="stack headline">
+      <BackLink href="/themes/{@set.theme_id}">{@set.theme_title}</BackLink>
+      <h1>{byline(@set)}</h1>
+    </div>
+    if as_text(@set) is some(text) {
+      <button class="ghost" on.click={await copy_to_clipboard(text)}>
+        <Icon name={icons.clipboard}/>"Copy as text"
+      </button>
+    }
+  </header>
   <NextStep set={@set}/>
-  <div class="columns workspace">
-    <Pairs set={@set}/>
-  </div>
+  <div class="columns workspace"><Pairs set={@set}/></div>
+}
+
+fn byline(set: ShownSet) -> Text { "{set.yellow.name} and {set.blue.name}" }
+fn credit(set: ShownSet) -> Text { "{set.theme_title}, by {byline(set)}" }
+
+// The set as it would be pasted into a program that builds grids, or none while any of it is
+// hidden.
+fn as_text(set: ShownSet) -> Text? {
+  var text = credit(set)
+  for pair in set.pairs {
+    text.add("\n")
+    for answer in [pair.first, pair.second] {
+      words = try answer.words
+      text.add("\n{letters_in(words.text)} ({answer.length})")
+      if not words.clue.is_blank() { text.add(" {words.clue}") }
+    }
+  }
+
+  text
+}
+
+fn copy_to_clipboard(text: Str) {
+  if await Clipboard.write(text) {
+    toasts.show("Copied", kind: :success)
+  } else {
+    toasts.show("Your browser didn't allow that.", kind: :error)
+  }
 }
 
 view Pairs(set: ShownSet) {

@@ -1,0 +1,59 @@
+// The sets that have been sent to the editors, and their decisions.
+import calls { Seen }
+import fields
+import server/backend { Staff, Tx, User }
+import ./access
+import ./account
+import ./partners { Outline }
+import ./set_rows { AnswerSet, EditorNote }
+import ./sets { Terms }
+import ./state { State }
+
+pub type Status = waiting | accepted | passed
+pub type Decision = accept | pass
+
+pub data Submission {
+  key id: Text,
+  writers: Text,
+  theme: Text,
+  pairs: List<Outline>,
+  status: Status,
+  moved_at: Moment,
+}
+
+pub Submission is fields.Fields
+
+// Gives the sets that are waiting, oldest first, and then the latest decisions.
+export query list(editor: Staff, db: State) -> List<Submission> {
+  all = access.desk(db, editor).map((id, set) => submission(db, id, set))
+  all.filter(it => it.status is :waiting) + all.filter(it => it.status is not :waiting).reversed()
+}
+
+fn submission(db: State, id: Str, set: AnswerSet) -> Submission {
+  Submission {
+    id,
+    writers: "{account.name_of(db, set.inviter_id)} and {account.name_of(db, set.invitee_id)}",
+    theme: access.theme(db, set.theme_id).title,
+    pairs: partners.outlines(set.pairs, set.inviter_id),
+    status: match set.stage {
+      :accepted => :accepted
+      :passed => :passed
+      else => :waiting
+    },
+    moved_at: set.moved_at,
+  }
+}
+
+// Accepting a set keeps its answers in it for good. Passing on it frees them.
+export mutation decide(
+  editor: Staff,
+  edit db: State,
+  edit tx: Tx,
+  seen: Seen<Terms>,
+  decision: Decision,
+  note: EditorNote,
+) {
+  set = sets.unchanged(db, User.of_staff(editor), seen, :decide)
+  decided = set.moved_to(if decision is :accept { :accepted } else { :passed }, tx.now)
+  db.sets.put(seen.value.id, AnswerSet { ..decided, editor_note: note })
+}

@@ -1,0 +1,119 @@
+import tasks
+import test_tabs { css }
+import server/scenarios { becomes_true, kill, start, wait }
+import ./answers { add_answers }
+import ./drafts
+import ./main { play }
+import ./newsroom { Newsroom, desserts_room, seen_by, stage_of }
+import ./people { invited }
+
+test "an editor accepts a set, and its writers read the note" with scenarios, test_tabs {
+  play(() => {
+    room = desserts_room()
+    tab = room.editor.open_tab("/desk")
+    id = room.draft()
+    expect tab.is_visible("No set has been sent in yet.")
+    room.sign_both(id)
+    expect becomes_true(15s, () => tab.is_visible("Ann and Bo"))
+    tab.click("Ann and Bo")
+    tab.click("Copy as text")
+    expect tab.copied() == """
+      Desserts, by Ann and Bo
+
+      PIECEOFCAKE (11)
+      TOUGHCOOKIE (11)
+
+      EASYASPIE (9)
+      HUMBLEPIE (9)
+      """
+
+    tab.click("Accept set")
+    tab.type("Note to the writers (optional)", "Runs on Friday.")
+    tab.click("Accept it")
+    expect tab.is_visible("Accepted for the paper") and not tab.is_visible("Accept it")
+
+    bo = room.bo.open_tab("/sets/{id}")
+    expect bo.texts(css("blockquote p")) == ["Runs on Friday."]
+      and not bo.is_visible("Leave this set")
+  })
+}
+
+test "an accepted set keeps its answers for good, even through a restart" with scenarios {
+  play(() => {
+    room = desserts_room()
+    (cy, id) = (room.writer("Cy", ["Plum pudding", "Fudge it up"]), room.submission())
+    room.editor.send(Server.desk.decide(seen_by(room.editor, id), :accept, ""))
+    kill()
+    start([])
+
+    seen = seen_by(room.ann, id)
+    expect room.matches_of(cy).is_empty()
+    expect room.ann.send(Server.drafts.leave(seen)) fails e
+      and e.message.contains("already accepted")
+    expect room.editor.send(Server.desk.decide(seen, :pass, "")) fails e
+      and e.message.contains("already accepted")
+  })
+}
+
+test "an editor who passes on a set frees its answers" with scenarios, test_tabs {
+  play(() => {
+    room = desserts_room()
+    tab = room.editor.open_tab("/sets/{room.submission()}")
+    tab.click("Pass")
+    tab.click("Pass on it")
+    expect tab.is_visible("The editor passed on this set") and room.matches_of(room.ann) == ["Bo"]
+  })
+}
+
+test "the desk lists the longest wait first, and decided sets last" with scenarios, test_tabs {
+  play(() => {
+    room = desserts_room()
+    room.editor.send(Server.desk.decide(seen_by(room.editor, room.submission()), :pass, ""))
+    wait(1h)
+    _ = room.submission()
+    wait(1h)
+    add_answers(room.bo, room.theme, ["Hot fudge"])
+    _ = Newsroom { ..room, ann: room.writer("Cy", ["Sweet nothing", "Apple pie"]) }.submission()
+
+    tab = room.editor.open_tab("/desk")
+    expect tab.texts(css("tbody .row-link")) == ["Ann and Bo", "Cy and Bo", "Ann and Bo"]
+    expect tab.texts(css("tbody .badge")) == ["Waiting", "Waiting", "Passed"]
+    expect tab.texts(css("tbody .yellow")) == ["11", "9", "12", "8", "11", "9"]
+  })
+}
+
+test "a writer can't see the desk or decide, and an editor can't decide on their own set"
+    with scenarios, test_tabs {
+  play(() => {
+    room = desserts_room()
+    (ed, _) = invited("ed", :editor)
+    add_answers(ed, room.theme, ["Plum pudding", "Fudge it up"])
+    id = Newsroom { ..room, ann: ed }.submission()
+    deciding = Server.desk.decide(seen_by(ed, id), :accept, "")
+    expect room.bo.send(Server.desk.list()) fails e and e.kind is :forbidden
+    expect room.bo.send(deciding) fails e and e.kind is :forbidden
+    expect ed.send(deciding) fails e and e.message.contains("didn't write it")
+    expect not ed.open_tab("/sets/{id}").is_visible("Accept set")
+    room.editor.send(deciding)
+  })
+}
+
+test "if two editors and a writer all act at once, one of them settles the set" with scenarios {
+  play(() => {
+    simulate(only: [], () => {
+      room = desserts_room()
+      id = room.submission()
+      seen = seen_by(room.ann, id)
+      people = [room.editor, invited("ed", :editor).0, room.ann]
+      moves = [
+        Server.desk.decide(seen, :accept, ""),
+        Server.desk.decide(seen, :pass, ""),
+        Server.drafts.leave(seen),
+      ]
+      statuses = tasks.map_index(3, i => people[i].post_call(moves[i]).status())
+      expect statuses.count(status => status == 200) == 1 and statuses.all(status => status < 500)
+      expect stage_of(room.ann, id).name
+        == ["accepted", "passed", "dissolved"][statuses.find(200) else never]
+    })
+  })
+}
