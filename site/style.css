@@ -21,6 +21,8 @@ h1, h2, h3, .brief { overflow-wrap: anywhere }
 .logo-mine { fill: var(--mine) }
 .logo-theirs { fill: var(--theirs) }
 .logo-block { fill: var(--ink) }
+nav a { position: relative }
+.count { min-width: 1.15rem; padding-inline: .25rem; border: 1px solid var(--ink); background: var(--mine); color: var(--ink); font-size: .7rem; font-weight: 700; line-height: 1.05rem; text-align: center }
 .me { display: flex; align-items: center; gap: .5rem; color: inherit; text-decoration: none }
 .me .wide-only { max-width: 11rem; overflow: hidden; text-overflow: ellipsis; white-space: nowrap }
 
@@ -37,7 +39,7 @@ h1, h2, h3, .brief { overflow-wrap: anywhere }
 
 /* Themes */
 .standfirst { max-width: 44rem; font-family: var(--font-heading); font-size: 1.15rem }
-.theme-card { position: relative; display: flex; flex-direction: column; gap: .5rem; margin: 0 }
+.theme-card, .set-card { position: relative; display: flex; flex-direction: column; gap: .5rem; margin: 0 }
 .theme-card footer { margin-top: auto; padding-top: .5rem }
 .theme-card h3 { font-size: 1.45rem }
 .theme-card .brief { display: -webkit-box; overflow: hidden; -webkit-box-orient: vertical; -webkit-line-clamp: 3 }
@@ -86,6 +88,8 @@ h1, h2, h3, .brief { overflow-wrap: anywhere }
 .choice input { margin-top: .3rem }
 .choice input:not(:checked) + .entry .squares { opacity: .45 }
 .next-step { display: flex; flex-wrap: wrap; align-items: center; gap: 1rem 2rem; border-inline-start: 4px solid var(--foreground) }
+.set-card h3 { font-size: 1.25rem }
+.partner { display: flex; align-items: center; gap: .5rem; overflow-wrap: anywhere }
 .entry.both { gap: .6rem }
 
 /* Signing in */

@@ -1,7 +1,7 @@
 // Who may see and do what. Queries and mutations get their rows from these functions, and don't
 // test the user themselves.
 import calls
-import server/backend { Staff, User }
+import server/backend { User }
 import server/private_rows
 import ./answer_rows { Answer, Wording }
 import ./roles { Role }
@@ -101,8 +101,13 @@ pub fn set(db: State, user: User, id: Str) -> (AnswerSet, Side) {
   fail calls.not_found("That set isn't yours to see, or its writers have taken it back.")
 }
 
+pub fn own_sets(db: State, user: User) -> Map<Text, AnswerSet> {
+  db.sets.all_with_key(it => it.writer, user.id).to_map()
+}
+
 // The sets that have been sent to the editors, by id, in the order in which they last moved.
-pub fn desk(db: State, _editor: Staff) -> Map<Text, AnswerSet> {
+pub fn desk(db: State, user: User) -> Map<Text, AnswerSet> {
+  if not is_editor(user) { return Map() }
   db.sets.all_by(it => it.desk).to_map()
 }
 

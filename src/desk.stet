@@ -25,7 +25,7 @@ pub Submission is fields.Fields
 
 // Gives the sets that are waiting, oldest first, and then the latest decisions.
 export query list(editor: Staff, db: State) -> List<Submission> {
-  all = access.desk(db, editor).map((id, set) => submission(db, id, set))
+  all = access.desk(db, User.of_staff(editor)).map((id, set) => submission(db, id, set))
   all.filter(it => it.status is :waiting) + all.filter(it => it.status is not :waiting).reversed()
 }
 

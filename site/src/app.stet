@@ -6,6 +6,7 @@ import ./layout { Layout }
 import ./account_screen
 import ./desk_screen
 import ./invite_screen
+import ./my_sets_screen
 import ./people_screen
 import ./reset_screens
 import ./set_screen

@@ -5,6 +5,7 @@ import router
 import widgets/dialog
 import widgets/toasts
 import ../../src/account
+import ../../src/my_sets
 import ./sign_in { SignInAgain }
 
 // Goes around every screen.
@@ -27,6 +28,7 @@ pub view Plain(children: view()) in Layout { <main class="flow narrow">children(
 // Goes around the screens that need an account.
 pub view Shell(children: view()) in Layout {
   live me = await Server.account.me()
+  live waiting = await Server.my_sets.waiting()
 
   // Shows what other people have done meanwhile.
   task live { await Server.follow_changes() }
@@ -35,19 +37,15 @@ pub view Shell(children: view()) in Layout {
     <header>
       <a class="brand" href="/"><Logo/>"Theme Answer Partners"</a>
       <nav>
-        <a href="/" aria-current={if is_in("themes") { "page" }}>
-          <Icon name={icons.lightbulb}/>
-          "Themes"
-        </a>
+        <NavLink href="/" section="themes"><Icon name={icons.lightbulb}/>"Themes"</NavLink>
+        <NavLink href="/sets" section="sets" count={@waiting.as_writer}>
+          <Icon name={icons.handshake}/>"My sets"
+        </NavLink>
         if @me.is_editor {
-          <a href="/desk" aria-current={if is_in("desk") { "page" }}>
-            <Icon name={icons.inbox}/>
-            "Desk"
-          </a>
-          <a href="/people" aria-current={if is_in("people") { "page" }}>
-            <Icon name={icons.users}/>
-            "People"
-          </a>
+          <NavLink href="/desk" section="desk" count={@waiting.as_editor}>
+            <Icon name={icons.inbox}/>"Desk"
+          </NavLink>
+          <NavLink href="/people" section="people"><Icon name={icons.users}/>"People"</NavLink>
         }
       </nav>
       <div class="row">
@@ -69,8 +67,15 @@ pub view Shell(children: view()) in Layout {
   </div>
 }
 
-// The first screen belongs to the themes.
-fn is_in(section: Str) -> Bool { (router.segments().first() else "themes") == section }
+// `section` is how the addresses under this link begin, and `count` is how many things wait there.
+view NavLink(section: Str, count: Int = 0, children: view(), ...a) {
+  <a aria-current={if (router.segments().first() else "themes") == section { "page" }} ...>
+    children()
+    if count > 0 {
+      <span class="count" title="{count} waiting for you">"{count}"</span>
+    }
+  </a>
+}
 
 // A corner of a crossword, with a square in each partner's color.
 pub view Logo() {
