@@ -90,6 +90,10 @@ nav a { position: relative }
 .next-step { display: flex; flex-wrap: wrap; align-items: center; gap: 1rem 2rem; border-inline-start: 4px solid var(--foreground) }
 .set-card h3 { font-size: 1.25rem }
 .partner { display: flex; align-items: center; gap: .5rem; overflow-wrap: anywhere }
+.messages { display: grid; gap: .75rem }
+.messages:empty { display: none }
+.message { padding-inline-start: .75rem; border-inline-start: 4px solid var(--theirs); overflow-wrap: anywhere }
+.message.mine { border-color: var(--mine) }
 .entry.both { gap: .6rem }
 
 /* Signing in */

@@ -5,7 +5,7 @@ import server/backend { User }
 import server/private_rows
 import ./answer_rows { Answer, Wording }
 import ./roles { Role }
-import ./set_rows { AnswerSet, Stage }
+import ./set_rows { AnswerSet, Message, Stage }
 import ./state { State, Theme }
 
 pub fn is_editor(user: User) -> Bool { user.role >= Role.editor.rank() }
@@ -57,7 +57,7 @@ pub fn shared_wording(db: State, user: User, set_id: Str, answer_id: Str) -> Wor
 // ## Sets
 
 pub type Side = inviter | invitee | editor
-pub type Move = accept | decline | withdraw | sign | drop_pair | leave | decide
+pub type Move = accept | decline | withdraw | sign | drop_pair | leave | decide | talk
 
 // An editor who wrote half of a set is only a writer there.
 fn side_in(saved: AnswerSet, user: User) -> Side? {
@@ -72,14 +72,16 @@ table may(move: Move, side: Side, stage: Stage) -> Bool {
   :sign or :drop_pair | :inviter or :invitee | :drafting               => true
   :leave              | :inviter or :invitee | :drafting or :submitted => true
   :decide             | :editor              | :submitted              => true
+  :talk               | _                    | :declined or :withdrawn or :lapsed or :dissolved => false
+  :talk               | :inviter or :invitee | _                       => true
   _                   | _                    | _                       => false
 }
 
 table who_may(move: Move) -> Str {
-  :accept or :decline           => "Only the writer who was invited can answer an invitation."
-  :withdraw                     => "Only the writer who sent an invitation can withdraw it."
-  :sign or :drop_pair or :leave => "Only a set's two writers can do that."
-  :decide                       => "Only an editor who didn't write it can decide on a set."
+  :accept or :decline                    => "Only the writer who was invited can answer an invitation."
+  :withdraw                              => "Only the writer who sent an invitation can withdraw it."
+  :sign or :drop_pair or :leave or :talk => "Only a set's two writers can do that."
+  :decide                                => "Only an editor who didn't write it can decide on a set."
 }
 
 // What to tell someone whose screen showed an earlier stage.
@@ -123,4 +125,16 @@ pub fn set_to_move(db: State, user: User, id: Str, move: Move) -> AnswerSet {
   if may(move, side, saved.stage) { return saved }
   if Stage.all.any(stage => may(move, side, stage)) { fail calls.invalid(news(saved.stage)) }
   fail calls.forbidden(who_may(move))
+}
+
+// Gives a set's messages to its two writers, and an empty list to anyone else.
+pub fn messages(db: State, user: User, set_id: Str) -> List<Message> {
+  claim if not result.is_empty() {
+    db.sets.row(set_id) is some(saved)
+      and (user.id == saved.inviter_id or user.id == saved.invitee_id)
+  }
+
+  if db.sets.get(set_id)?.has_writer(user.id) != true { return [] }
+  reader = private_rows.read_as(set_id)
+  db.messages.all().under(set_id).values().filter_map(stored => copy stored.read(reader))
 }

@@ -9,6 +9,7 @@ import ./people { invited }
 import ./themes { post_theme }
 import ./invitations
 import ./drafts
+import ./messages
 
 // This fails if a user can see or change what's another's, or use what's only for staff. It finds
 // each export by itself. What the app is meant to share is listed here.
@@ -85,6 +86,7 @@ fn set_up_sets(room: Newsroom, name: Str) {
     )
   )
   room.sign_both(submission)
+  room.ann.send(Server.messages.send(submission, "A word from {name}"))
   room.ann.send(Server.drafts.sign(seen_by(room.ann, draft)))
   room.bo.send(Server.invitations.decline(invite_afresh(room, name, "b")))
   room.ann.send(Server.invitations.withdraw(room.invite(room.ann, "pal-{name}")))

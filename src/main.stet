@@ -19,6 +19,7 @@ import ./state { database }
 
 // Only these can look inside a private row. Each function in access.stet claims whom it reads for.
 claim never uses private_rows.read_as except [
+  access.messages,
   access.own_wording,
   access.shared_wording,
   state.State.invariants,

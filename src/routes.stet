@@ -8,6 +8,7 @@ import ./answers
 import ./desk
 import ./drafts
 import ./invitations
+import ./messages
 import ./my_sets
 import ./partners
 import ./people
@@ -29,6 +30,7 @@ pub fn add(edit router: backend.Router) {
   desk.add_routes(edit router)
   drafts.add_routes(edit router)
   invitations.add_routes(edit router)
+  messages.add_routes(edit router)
   my_sets.add_routes(edit router)
   partners.add_routes(edit router)
   people.add_routes(edit router)

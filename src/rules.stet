@@ -107,6 +107,12 @@ pub fn endings_are_final(before: State, after: State) -> Bool {
   after.sets.all_old_rows(before.sets, was => not was.stage.is_final)
 }
 
+pub fn messages_are_from_writers(before: State, after: State, user_id: Str) -> Bool {
+  after.messages.all_changes(before.messages, ((set_id, _), old_message, _) => {
+    old_message is none and before.sets.get(set_id)?.has_writer(user_id) == true
+  })
+}
+
 // ## How sets and answers agree
 
 pub fn sets_have_real_answers(before: State, after: State) -> Bool {

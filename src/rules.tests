@@ -5,7 +5,7 @@ import server/saved_state
 import ./answer_rows { Wording }
 import ./pairing { Pair }
 import ./roles { Role }
-import ./set_rows { Stage }
+import ./set_rows { Message, Stage }
 import ./state { Theme }
 
 const start = Moment.epoch()
@@ -192,6 +192,13 @@ test "a set that's accepted or over never changes" {
   stage = each(Stage.accepted, Stage.passed)
   expect broken_by("ann", stage: stage, db => move_set(edit db, :dissolved))
     .contains("never changes")
+}
+
+test "only its writers add to a set's messages" {
+  message = Private("1", Message { author_id: "bo", text: "Hello", sent_at: start })
+  expect broken_by("bo", db => db.messages.put(("1", "a"), message)) == ""
+  expect broken_by(each("cy", "ed"), db => db.messages.put(("1", "a"), message))
+    .contains("messages")
 }
 
 test "a set is made of real answers to its theme" {

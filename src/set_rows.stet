@@ -80,3 +80,8 @@ pub SetIndexes is store.Indexes<Text, AnswerSet> {
     }
   }
 }
+
+pub type MessageText = Text
+  where not it.is_blank() and it.char_count() <= 1_000, "Write a message of up to 1,000 characters."
+
+pub data Message { author_id: Text, text: MessageText, sent_at: Moment }

@@ -7,7 +7,7 @@ import server/store
 import ./answer_rows { Answer, AnswerIndexes, Wording }
 import ./roles { Role }
 import ./rules
-import ./set_rows { AnswerSet, SetIndexes }
+import ./set_rows { AnswerSet, Message, SetIndexes }
 
 // A form shows the message that follows each `where`.
 pub type UserName = Text
@@ -32,6 +32,9 @@ pub type State {
   // By answer id. Each is owned by its author.
   pub wordings: store.Table<Text, Private<Wording>> = store.Table(),
   pub sets: store.Table<Text, AnswerSet, store.InMemory, SetIndexes> = store.Table(),  // by id
+
+  // By set id and message id. Each is owned by its set.
+  pub messages: store.Table<(Text, Text), Private<Message>> = store.Table(),
 }
 
 pub State is store.Tables
@@ -75,7 +78,7 @@ pub State is saved_state.Stored {
   // nothing is saved. `stet prove` shows that no code can break a rule that has `proved require`.
   fn rules(before: State, after: State, edit tx: saved_state.Tx) {
     // A new table won't compile until it's listed here.
-    State { names, themes, answers: _, wordings: _, sets: _ } = after
+    State { names, themes, answers: _, wordings: _, sets: _, messages: _ } = after
     is_editor = tx.role >= Role.editor.rank()
 
     only_own_name = names.all_changes(before.names, (member_id, _, _) => member_id == tx.user_id)
@@ -124,6 +127,10 @@ pub State is saved_state.Stored {
     are_final = rules.endings_are_final(before, after)
     kept_endings = tx.keeps_rule("a set that's accepted or over never changes", are_final)
     proved require kept_endings
+
+    by_partner = rules.messages_are_from_writers(before, after, tx.user_id)
+    kept_messages = tx.keeps_rule("only its writers add to a set's messages", by_partner)
+    proved require kept_messages
   }
 
   // These hold of all the rows, and a release tests them on those that it starts with.

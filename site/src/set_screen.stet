@@ -5,13 +5,16 @@ import widgets/dialog
 import widgets/toasts
 import ../../share/letters { letters_in }
 import ../../src/drafts
+import ../../src/messages
 import ../../src/sets { ShownPair, ShownSet, Terms }
+import ./conversation { Conversation }
 import ./layout { BackLink, Shell }
 import ./next_step { NextStep }
 import ./squares { Legend, SetEntry }
 
 view SetScreen(id: Text) at "/sets/{id}" in Shell {
   live set = await Server.sets.one(id)
+  live messages = await Server.messages.list(id)
 
   <title>{credit(@set)}</title>
   <header>
@@ -26,7 +29,10 @@ view SetScreen(id: Text) at "/sets/{id}" in Shell {
     }
   </header>
   <NextStep set={@set}/>
-  <div class="columns workspace"><Pairs set={@set}/></div>
+  <div class="columns workspace">
+    <Pairs set={@set}/>
+    <div class="stack side-column"><Conversation set={@set} messages={@messages}/></div>
+  </div>
 }
 
 fn byline(set: ShownSet) -> Text { "{set.yellow.name} and {set.blue.name}" }

@@ -1,0 +1,32 @@
+// What a set's two writers say to each other. Nobody else reads it, not even an editor.
+import calls
+import server/backend { Tx, User }
+import server/private_rows { Private }
+import ./access
+import ./account
+import ./set_rows { Message, MessageText }
+import ./state { State }
+
+const most_per_set = 500
+
+pub data ShownMessage { author: Text, is_mine: Bool, text: Text, sent_at: Moment }
+
+// Gives the oldest first.
+export query list(user: User, db: State, set_id: Text) -> List<ShownMessage> {
+  access.messages(db, user, set_id).map(message => ShownMessage {
+    author: account.name_of(db, message.author_id),
+    is_mine: message.author_id == user.id,
+    text: message.text,
+    sent_at: message.sent_at,
+  })
+}
+
+export mutation send(user: User, edit db: State, edit tx: Tx, set_id: Text, text: MessageText) {
+  _ = access.set_to_move(db, user, set_id, :talk)
+  if db.messages.count_under(set_id) >= most_per_set {
+    fail calls.invalid("This conversation is full, at {most_per_set} messages.")
+  }
+
+  message = Message { author_id: user.id, text, sent_at: tx.now }
+  db.messages.insert((set_id, tx.new_id()), Private(set_id, message))
+}

@@ -1,0 +1,48 @@
+import test_tabs { css }
+import server/scenarios { becomes_true }
+import ./drafts
+import ./main { play }
+import ./newsroom { desserts_room, seen_by }
+
+test "two writers talk, and each message is sent once" with scenarios, test_tabs {
+  play(() => {
+    room = desserts_room()
+    id = room.invite(room.ann, "Bo")
+    (ann, bo) = (room.ann.open_tab("/sets/{id}"), room.bo.open_tab("/sets/{id}"))
+    ann.type("Message", "Fancy it?")
+    ann.set_network(:lost_reply(1))
+    ann.click("Send")
+    expect becomes_true(45s, () => ann.value("Message") == "" and bo.is_visible("Fancy it?"))
+    bo.type("Message", "Gladly.")
+    bo.click("Send")
+    expect bo.texts(css(".message p")) == ["Fancy it?", "Gladly."]
+    expect bo.texts(css(".message b")) == ["Ann", "Bo"] and bo.texts(css(".mine p")) == ["Gladly."]
+  })
+}
+
+test "neither an editor nor a stranger reads or joins a conversation" with scenarios, test_tabs {
+  play(() => {
+    room = desserts_room()
+    id = room.submission()
+    room.ann.send(Server.messages.send(id, "The editor will never notice."))
+    tab = room.editor.open_tab("/sets/{id}")
+    expect not tab.received_text().contains("never notice") and not tab.is_visible("Between you")
+    for other in [room.editor, room.writer("Cy", [])] {
+      expect other.send(Server.messages.list(id)).is_empty()
+      expect other.send(Server.messages.send(id, "Hello")) fails e
+        and e.kind is :forbidden | :not_found
+    }
+  })
+}
+
+test "a writer who has left a set gets no more messages there" with scenarios {
+  play(() => {
+    room = desserts_room()
+    id = room.draft()
+    room.bo.send(Server.messages.send(id, "Sorry, I have exams."))
+    room.bo.send(Server.drafts.leave(seen_by(room.bo, id)))
+    expect room.ann.send(Server.messages.send(id, "Come back!")) fails e
+      and e.message.contains("has left")
+    expect room.ann.send(Server.messages.list(id)).size == 1
+  })
+}
