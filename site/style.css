@@ -94,6 +94,11 @@ nav a { position: relative }
 .messages:empty { display: none }
 .message { padding-inline-start: .75rem; border-inline-start: 4px solid var(--theirs); overflow-wrap: anywhere }
 .message.mine { border-color: var(--mine) }
+.sketch { width: 100%; max-width: 30rem; border: 2px solid var(--ink); background: #fff; fill: var(--ink); print-color-adjust: exact }
+.sketch line { stroke: #8a847f; stroke-width: .03 }
+.sketch text { font-size: .66px; font-weight: 700; text-anchor: middle; text-rendering: geometricPrecision }
+.sketch .yellow { fill: var(--mine) }
+.sketch .blue { fill: var(--theirs) }
 .entry.both { gap: .6rem }
 
 /* Signing in */

@@ -136,3 +136,21 @@ test "only its writers work on a set, and only once they've agreed" with scenari
     expect room.ann.send(dropping) fails e and e.message.contains("already gone to the editor")
   })
 }
+
+test "the grid has each pair in opposite rows" with scenarios, test_tabs {
+  play(() => {
+    room = desserts_room()
+    tab = room.ann.open_tab("/sets/{room.draft()}")
+    expect tab.texts(css(".sketch text")).join("") == "PIECEOFCAKETOUGHCOOKIEEASYASPIEHUMBLEPIE"
+    for square in [
+      `.yellow[x="0"][y="2"][width="11"]`,
+      `.blue[x="4"][y="12"][width="11"]`,
+      `.yellow[x="6"][y="5"][width="9"]`,
+      `.blue[x="0"][y="9"][width="9"]`,
+      `.block[x="11"][y="2"]`,
+      `.block[x="9"][y="9"]`,
+    ] {
+      expect tab.count(css(".sketch {square}")) == 1
+    }
+  })
+}

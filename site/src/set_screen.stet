@@ -8,6 +8,7 @@ import ../../src/drafts
 import ../../src/messages
 import ../../src/sets { ShownPair, ShownSet, Terms }
 import ./conversation { Conversation }
+import ./grid_sketch { GridSketch }
 import ./layout { BackLink, Shell }
 import ./next_step { NextStep }
 import ./squares { Legend, SetEntry }
@@ -30,8 +31,11 @@ view SetScreen(id: Text) at "/sets/{id}" in Shell {
   </header>
   <NextStep set={@set}/>
   <div class="columns workspace">
-    <Pairs set={@set}/>
-    <div class="stack side-column"><Conversation set={@set} messages={@messages}/></div>
+    <div class="stack side-column">
+      <Pairs set={@set}/>
+      <Conversation set={@set} messages={@messages}/>
+    </div>
+    <GridSketch pairs={@set.pairs}/>
   </div>
 }
 
