@@ -102,6 +102,13 @@ nav a { position: relative }
 .entry.both { gap: .6rem }
 
 /* Signing in */
+.welcome { display: grid; grid-template-columns: repeat(auto-fit, minmax(min(21rem, 100%), 1fr)); align-content: center; align-items: center; gap: 3rem; max-width: 62rem; min-height: 100dvh; margin-inline: auto; padding: 2rem 1.25rem }
+.welcome > .stack:first-child { --gap: 1.5rem }
+.welcome h1 { font-size: clamp(2rem, 5vw, 2.9rem) }
+.masthead { display: flex; align-items: center; gap: .6rem; padding-bottom: .75rem; border-bottom: 3px double var(--foreground); font: 700 1.2rem var(--font-heading) }
+.example { --gap: .8rem }
+.example .entry { flex: none }
+.steps { display: grid; gap: .4rem; padding-inline-start: 1.3rem }
 .sign-in { width: 100%; max-width: 24rem; margin-inline: auto }
 .signed-out { visibility: hidden }
 .sign-in-again { width: 26rem; border: 0; background: none; box-shadow: none }

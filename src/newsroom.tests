@@ -2,9 +2,11 @@
 import calls { Seen }
 import server/scenarios { TestClient }
 import ./account { joined, signed_in }
-import ./answers { add_answers }
+import ./answers { Words, add_answers }
+import ./desk
 import ./drafts
 import ./invitations
+import ./messages
 import ./partners
 import ./set_rows { Stage }
 import ./sets { Terms }
@@ -74,4 +76,45 @@ pub fn stage_of(reader: TestClient, id: Str) -> Stage {
 pub fn texts_in(reader: TestClient, id: Str) -> List<Text> {
   answers = reader.send(Server.sets.one(id)).pairs.flat_map(pair => [pair.first, pair.second])
   answers.map(answer => answer.words?.text else "?")
+}
+
+// A newsroom in the middle of a term, to take pictures of. Ann has a set at each stage. It returns
+// the draft that's waiting for her to sign.
+pub fn busy_room() -> (Newsroom, Text) {
+  room = desserts_room()
+  room.editor.send(
+    Server.desk.decide(
+      seen_by(room.editor, room.submission()),
+      :accept,
+      "Lovely. This runs on Friday.",
+    )
+  )
+  add_answers(room.ann, room.theme, ["That's a trifle", "Pie in the sky"])
+  add_answers(room.bo, room.theme, ["Cherry on top"])
+  _ = room.submission()
+
+  room.ann.send(Server.answers.add(room.theme, Words {
+    text: "Icing on the cake",
+    clue: "A welcome extra",
+  }))
+
+  add_answers(room.ann, room.theme, ["Smart cookie"])
+  priya = room.writer("Priya", ["Flat as a pancake", "Plum pudding", "Eye candy"])
+  draft = room.invite(priya, "Ann")
+  room.ann.send(Server.invitations.accept(draft))
+  priya.send(Server.messages.send(draft, "ICING ON THE CAKE is great. Happy with my 8?"))
+  room.ann.send(Server.messages.send(draft, "Let me sleep on it."))
+  priya.send(Server.drafts.sign(seen_by(priya, draft)))
+
+  add_answers(room.ann, room.theme, [
+    "Selling like hotcakes",
+    "Banana split",
+    "Just a fool",
+    "Sweet tooth",
+  ])
+  _ = room.invite(room.writer("Mateo", ["Baked Alaska", "Fudge it up", "Cookie cutter"]), "Ann")
+  _ = room.writer("Wen", ["Mere trifle", "Rocky road", "Sugar coated", "Nutty as a fruitcake"])
+  _ = room.writer("Zadie", ["Apple pie order", "Cake walk", "Candy crush"])
+  _ = post_theme(room.editor, "For the Birds", open_for: 300h)
+  (room, draft)
 }
