@@ -12,6 +12,7 @@
 }
 
 h1 { font-size: 2.1rem; line-height: 1.15 }
+h2, h3 { font-family: var(--font-heading); font-size: 1.3rem }
 h1, h2, h3, .brief { overflow-wrap: anywhere }
 
 /* The frame */
@@ -32,6 +33,7 @@ nav a { position: relative }
 .headline { --gap: .4rem; flex: 1 1 20rem }
 .form-card { max-width: 36rem }
 .cards { display: grid; grid-template-columns: repeat(auto-fill, minmax(min(19rem, 100%), 1fr)); gap: 1rem; padding: 0; list-style: none }
+.cards > li > * { margin-block: 0 }
 .cards:empty { display: none }
 .covers { color: inherit; text-decoration: none }
 .covers::after { content: ""; position: absolute; inset: 0 }
@@ -39,30 +41,34 @@ nav a { position: relative }
 
 /* Themes */
 .standfirst { max-width: 44rem; font-family: var(--font-heading); font-size: 1.15rem }
-.theme-card, .set-card { position: relative; display: flex; flex-direction: column; gap: .5rem; margin: 0 }
-.theme-card footer { margin-top: auto; padding-top: .5rem }
+.theme-card, .set-card { position: relative; display: flex; flex-direction: column; gap: .6rem; margin: 0 }
+.theme-card > footer { justify-content: start; min-height: 2.2rem; margin-top: auto; padding-top: .5rem }
 .theme-card h3 { font-size: 1.45rem }
 .theme-card .brief { display: -webkit-box; overflow: hidden; -webkit-box-orient: vertical; -webkit-line-clamp: 3 }
 
-.workspace { --column-width: 22rem; --gap: 2.5rem; align-items: start }
-.workspace > * { --gap: 1rem; min-width: 0 }
+.workspace { display: grid; grid-template-columns: repeat(auto-fit, minmax(min(26rem, 100%), 1fr)); align-items: start; gap: 2rem 2.5rem; margin-top: 2rem }
+.workspace > * { min-width: 0 }
 
 /* Answers */
-.squares { display: grid; grid-auto-flow: column; grid-auto-columns: minmax(0, 1.55rem); justify-content: start; padding: 1px 0 0 1px; print-color-adjust: exact }
-.squares > span { display: grid; place-items: center; aspect-ratio: 1; min-height: 0; margin: -1px 0 0 -1px; border: 1px solid var(--ink); color: var(--ink); font-size: min(.85rem, 3vw); font-weight: 700; line-height: 1 }
+.squares { container-type: inline-size; display: grid; grid-auto-flow: column; grid-auto-columns: minmax(0, 1.55rem); justify-content: start; padding: 1px 0 0 1px; print-color-adjust: exact }
+.squares > span { display: grid; place-items: center; aspect-ratio: 1; min-height: 0; margin: -1px 0 0 -1px; border: 1px solid var(--ink); color: var(--ink); font-size: min(.85rem, 70cqw / var(--length)); font-weight: 700; line-height: 1 }
 .squares-yellow > span { background: var(--mine) }
 .squares-blue > span { background: var(--theirs) }
 .entry { display: grid; flex: 1 1 0; gap: .25rem; min-width: 0 }
-.caption { color: var(--muted-foreground); overflow-wrap: anywhere }
+.caption svg { width: .9em; height: .9em; margin-inline-end: .3em; vertical-align: -.1em }
+.caption { color: var(--muted-foreground); white-space: normal; overflow-wrap: anywhere }
 .length { flex: none; width: 1.7rem; font-family: var(--font-heading); font-size: 1.25rem; line-height: 1.55rem; text-align: end }
 .answer { flex-wrap: nowrap; align-items: start }
 .row-buttons { display: flex; flex: none; margin-block: -.3rem }
+.my-answers form { gap: .75rem; max-width: none }
+.my-answers form > button { justify-self: start }
 .letter-count { display: flex; align-items: center; gap: .6rem; min-height: 1.6rem; margin-block-start: -.4rem }
+.letter-count .squares { flex: 1 }
 .letter-count output { flex: none; font-weight: 600 }
 
 /* Partners */
 .side-column.stack { --gap: 2rem }
-.side-column > section { --gap: .75rem }
+.workspace section { --gap: .75rem; padding-top: .75rem; border-top: 2px solid var(--foreground) }
 .list:empty { display: none }
 .dominoes { display: flex; flex-wrap: wrap; gap: .4rem }
 .domino { display: flex; border: 1px solid var(--ink); color: var(--ink); font-size: .8rem; font-weight: 700; print-color-adjust: exact }
@@ -82,7 +88,7 @@ nav a { position: relative }
 .back { display: flex; align-items: center; align-self: start; gap: .3rem; text-decoration: none }
 .back:hover { color: var(--foreground) }
 .invite { max-width: 42rem }
-.invite footer { align-items: center }
+.invite footer { align-items: center; justify-content: space-between }
 .choices { display: grid; gap: .5rem; min-width: 0 }
 .choice { display: flex; align-items: start; gap: .75rem; font-weight: normal }
 .choice input { margin-top: .3rem }
@@ -94,7 +100,7 @@ nav a { position: relative }
 .messages:empty { display: none }
 .message { padding-inline-start: .75rem; border-inline-start: 4px solid var(--theirs); overflow-wrap: anywhere }
 .message.mine { border-color: var(--mine) }
-.sketch { width: 100%; max-width: 30rem; border: 2px solid var(--ink); background: #fff; fill: var(--ink); print-color-adjust: exact }
+.sketch { width: 100%; max-width: 34rem; border: 2px solid var(--ink); background: #fff; fill: var(--ink); print-color-adjust: exact }
 .sketch line { stroke: #8a847f; stroke-width: .03 }
 .sketch text { font-size: .66px; font-weight: 700; text-anchor: middle; text-rendering: geometricPrecision }
 .sketch .yellow { fill: var(--mine) }
@@ -116,3 +122,10 @@ nav a { position: relative }
 .sign-in-again > .row { order: -1 }
 .sign-in-again::backdrop { background: var(--background) }
 fieldset[name=code] { display: contents }
+
+/* On a phone, the nav is along the bottom, and a row's squares need the room that its length took. */
+@media (width < 40rem) {
+  .count { position: absolute; top: .2rem; left: calc(50% + .8rem) }
+  .answer { gap: .4rem }
+  .length { width: 1.2rem; font-size: 1rem }
+}

@@ -21,7 +21,7 @@ pub data OwnAnswer { key id: Text, words: Words, length: Int, set_id: Text?, is_
 pub fn Words.new(wording: Wording) -> Words { Words { text: wording.text, clue: wording.clue } }
 fn Words.to_saved(self) -> Wording { Wording { text: @text, clue: @clue } }
 
-// Gives the longest first.
+// Gives the unused ones first, and within that the longest.
 export query mine(user: User, db: State, theme_id: Text) -> List<OwnAnswer> {
   var answers = List<OwnAnswer>()
   for row in db.answers.all_with_key(it => it.writer, (theme_id, user.id)) {
@@ -37,7 +37,7 @@ export query mine(user: User, db: State, theme_id: Text) -> List<OwnAnswer> {
     })
   }
 
-  answers.sorted_by(answer => -answer.length)
+  answers.sorted_by(answer => (answer.set_id is not none, -answer.length))
 }
 
 export mutation add(user: User, edit db: State, edit tx: Tx, theme_id: Text, words: Words) {

@@ -192,6 +192,7 @@ test "a writer chooses the pairs, and their partner accepts" with scenarios, tes
     expect bo.texts(css(".pair .squares-yellow > span")).join("") == "TOUGHCOOKIEHUMBLEPIE"
 
     ann.click("Desserts")
+    expect ann.texts(css(".answer .length")) == ["11", "8", "11", "9"]
     expect ann.count("In a set") == 2 and not ann.is_visible("Remove Plum pudding")
   })
 }
@@ -217,6 +218,6 @@ test "a writer is warned that removing an answer ends an invitation" with scenar
     _ = room.invite(room.bo, "Ann")
     tab = room.ann.open_tab("/themes/{room.theme}")
     tab.click(button)
-    expect tab.is_visible("This answer is in an open invitation, which will lapse.")
+    expect tab.is_visible("Changing this answer ends the open invitation that it's in.")
   })
 }

@@ -15,8 +15,8 @@ pub data Outline { length: Int, yellow_count: Int }
 // `invitation_id` is the one that's open between the two writers, if there is one.
 pub data Match { key writer_id: Text, name: Text, pairs: List<Outline>, invitation_id: Text? }
 
-// One more answer of this length would make a set with each of these writers.
-pub data Hint { key length: Int, names: List<Text> }
+// One more answer of any of these lengths would make a set with each of these writers.
+pub data Hint { lengths: List<Int>, names: List<Text> }
 
 pub data LengthCount { key length: Int, mine: Int, others: Int }
 pub data Prospects { matches: List<Match>, hints: List<Hint>, lengths: List<LengthCount> }
@@ -64,8 +64,12 @@ fn hints(db: State, pool: Pool, my_id: Str) -> List<Hint> {
     }
   }
 
-  found = names.map((length, them) => Hint { length, names: them.sorted() })
-  found.sorted_by(hint => (-hint.names.size, -hint.length))
+  // Lengths that would bring the same writers share a hint.
+  var lengths = Map<List<Text>, List<Int>>()
+  for length, them in names { lengths.get_or_insert(them.sorted(), []).push(length) }
+
+  found = lengths.map((them, wanted) => Hint { lengths: wanted.sorted(), names: them })
+  found.sorted_by(hint => (-hint.names.size, hint.names))
 }
 
 fn length_counts(pool: Pool, my_id: Str) -> List<LengthCount> {

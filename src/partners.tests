@@ -40,12 +40,13 @@ test "a writer is told which length to add, and the match then appears for both"
     with scenarios, test_tabs {
   play(() => {
     room = desserts_room()
+    add_answers(room.ann, room.theme, ["Mere trifle"])
     cy = room.writer("Cy", ["Plum pudding"]).open_tab("/themes/{room.theme}")
     bo = room.bo.open_tab("/themes/{room.theme}")
     expect cy.texts(css(".hints li")) == [
       "Add one of 9 letters to match with Ann and Bo.",
+      "Add one of 8 or 10 letters to match with Ann.",
       "Add one of 12 letters to match with Bo.",
-      "Add one of 8 letters to match with Ann.",
     ]
 
     cy.type("Answer", "That's a trifle")

@@ -35,10 +35,10 @@ view DecisionDialog(terms: Terms, decision: Decision, on.close) {
         <label>"Note to the writers (optional)" <textarea name="note" rows="3"></textarea></label>
       </div>
       <footer>
+        <button type="button" on.click={on.close()}>"Cancel"</button>
         <button class="primary">
           if decision is :accept { "Accept it" } else { "Pass on it" }
         </button>
-        <button type="button" on.click={on.close()}>"Cancel"</button>
       </footer>
     </form>
   </dialog.Dialog>

@@ -32,7 +32,7 @@ view DeskScreen() at "/desk" in Shell {
   <DataTable table={@table} label="Sets" empty="No set has been sent in yet.">
     view cell(row, field) {
       match field {
-        "writers" => <a class="row-link" href="/sets/{row.id}">{row.writers}</a>
+        "writers" => <a class="row-link" href="/desk/{row.id}">{row.writers}</a>
         "lengths" => <Dominoes pairs={row.pairs}/>
         "status" => <span
           class="badge"

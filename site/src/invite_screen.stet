@@ -64,10 +64,10 @@ view InviteForm(theme_id: Text, partner_id: Text, offer: Offer) {
       </fieldset>
     }
     <footer>
-      <button class="primary" disabled={@problem is not none}>"Send invitation"</button>
       <p role="status" class.danger={@problem is not none}>
         {@problem else "That makes {@chosen.size / 2} pairs."}
       </p>
+      <button class="primary" disabled={@problem is not none}>"Send invitation"</button>
     </footer>
   </form>
 }

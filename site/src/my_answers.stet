@@ -38,7 +38,7 @@ view NewAnswerForm(theme_id: Text) {
     }
   >
     <WordsFields words={edit @draft} id="new-answer"/>
-    <footer><button class="primary">"Add answer"</button></footer>
+    <button class="primary">"Add answer"</button>
   </form>
 }
 
@@ -107,7 +107,7 @@ view AnswerButtons(answer: OwnAnswer, may_edit: Bool) {
   }
 }
 
-const lapse_warning = "This answer is in an open invitation, which will lapse."
+const lapse_warning = "Changing this answer ends the open invitation that it's in."
 
 fn remove(answer: OwnAnswer) {
   (question, detail) =
@@ -134,8 +134,8 @@ view AnswerEditor(answer: OwnAnswer, on.close) {
       <WordsFields words={edit @draft} id="edited-answer"/>
       if answer.is_offered { <p class="alert warning">{lapse_warning}</p> }
       <footer>
-        <button class="primary">"Save"</button>
         <button type="button" on.click={on.close()}>"Cancel"</button>
+        <button class="primary">"Save"</button>
       </footer>
     </form>
   </dialog.Dialog>

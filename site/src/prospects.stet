@@ -26,7 +26,7 @@ pub view Partners(theme_id: Str, prospects: Prospects) {
     <section class="stack">
       <h2>"One answer away"</h2>
       <ul class="list hints">
-        for at, hint in prospects.hints if at < most_hints { <HintRow hint={hint}/> }
+        for at, hint in prospects.hints if at < most_hints key at { <HintRow hint={hint}/> }
       </ul>
     </section>
   }
@@ -59,8 +59,10 @@ view MatchRow(theme_id: Str, found: Match) {
 }
 
 view HintRow(hint: Hint) {
+  lengths = locale.list(hint.lengths.map(length => "{length}"), :disjunction)
+
   <li>
-    <p>"Add one of " <b>"{hint.length} letters"</b> " to match with {some_of(hint.names)}."</p>
+    <p>"Add one of " <b>"{lengths} letters"</b> " to match with {some_of(hint.names)}."</p>
   </li>
 }
 

@@ -5,7 +5,7 @@ import widgets/dialog
 import widgets/toasts
 import ../../share/letters { letters_in }
 import ../../src/drafts
-import ../../src/messages
+import ../../src/messages { ShownMessage }
 import ../../src/sets { ShownPair, ShownSet, Terms }
 import ./conversation { Conversation }
 import ./grid_sketch { GridSketch }
@@ -17,25 +17,37 @@ view SetScreen(id: Text) at "/sets/{id}" in Shell {
   live set = await Server.sets.one(id)
   live messages = await Server.messages.list(id)
 
-  <title>{credit(@set)}</title>
+  <SetPage set={@set} messages={@messages}/>
+}
+
+// An editor's way in, which keeps them in the desk's part of the app.
+view SubmissionScreen(id: Text) at "/desk/{id}" in Shell {
+  live set = await Server.sets.one(id)
+  live messages = await Server.messages.list(id)
+
+  <SetPage set={@set} messages={@messages}/>
+}
+
+view SetPage(set: ShownSet, messages: List<ShownMessage>) {
+  <title>{credit(set)}</title>
   <header>
     <div class="stack headline">
-      <BackLink href="/themes/{@set.theme_id}">{@set.theme_title}</BackLink>
-      <h1>{byline(@set)}</h1>
+      <BackLink href="/themes/{set.theme_id}">{set.theme_title}</BackLink>
+      <h1>{byline(set)}</h1>
     </div>
-    if as_text(@set) is some(text) {
-      <button class="ghost" on.click={await copy_to_clipboard(text)}>
+    if as_text(set) is some(text) {
+      <button on.click={await copy_to_clipboard(text)}>
         <Icon name={icons.clipboard}/>"Copy as text"
       </button>
     }
   </header>
-  <NextStep set={@set}/>
-  <div class="columns workspace">
+  <NextStep set={set}/>
+  <div class="workspace">
     <div class="stack side-column">
-      <Pairs set={@set}/>
-      <Conversation set={@set} messages={@messages}/>
+      <Pairs set={set}/>
+      <Conversation set={set} messages={messages}/>
     </div>
-    <GridSketch pairs={@set.pairs}/>
+    <GridSketch pairs={set.pairs}/>
   </div>
 }
 
@@ -101,7 +113,7 @@ view PairRow(pair: ShownPair, terms: Terms) {
     </div>
     if pair.may_drop {
       <button
-        class="ghost small"
+        class="small"
         aria-label="Drop the pair with {pair.first.words?.text else ""}"
         on.click={await drop_pair()}
       >

@@ -1,4 +1,5 @@
 // An answer, drawn as a row of crossword squares.
+import icons { Icon }
 import ../../share/letters { letters_in }
 import ../../src/answers { Words }
 import ../../src/partners { Outline }
@@ -13,6 +14,7 @@ pub view Squares(length: Int, text: Str = "", color: Color = :yellow) {
 
   <span
     class="squares squares-{color.name}"
+    style.--length={length}
     role="img"
     aria-label={
       if text.is_empty() {
@@ -49,7 +51,7 @@ pub view SetEntry(answer: ShownAnswer) {
     if answer.words is some(words) {
       <Caption words={words}/>
     } else {
-      <small class="caption">"Hidden"</small>
+      <small class="caption"><Icon name={icons.lock}/>"Hidden"</small>
     }
   </span>
 }

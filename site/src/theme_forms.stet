@@ -20,8 +20,8 @@ view NewThemeScreen() at "/new-theme" in Shell {
   >
     <ThemeFields theme={edit @draft}/>
     <footer>
-      <button class="primary">"Post theme"</button>
       <button type="button" on.click={router.push("/")}>"Cancel"</button>
+      <button class="primary">"Post theme"</button>
     </footer>
   </form>
 }
@@ -44,8 +44,8 @@ view EditThemeScreen(id: Text) at "/themes/{id}/edit" in Shell {
     <ThemeFields theme={edit @draft}/>
     <p class="muted">"To close the theme early, or to reopen it, move its deadline."</p>
     <footer>
-      <button class="primary">"Save"</button>
       <button type="button" on.click={router.push("/themes/{id}")}>"Cancel"</button>
+      <button class="primary">"Save"</button>
     </footer>
   </form>
 }

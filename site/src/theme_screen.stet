@@ -23,10 +23,19 @@ view ThemeScreen(id: Text) at "/themes/{id}" in Shell {
     </div>
     if @me.is_editor { <a class="button" href="/themes/{id}/edit">"Edit theme"</a> }
   </header>
-  <div class="columns workspace">
+  <div class="workspace">
     <MyAnswers theme={@theme} answers={@answers}/>
     <div class="stack side-column">
-      if @theme.is_open { <Partners theme_id={id} prospects={@prospects}/> }
+      if @theme.is_open {
+        <Partners theme_id={id} prospects={@prospects}/>
+      } else {
+        <p class="empty">
+          <span>
+            "This theme has closed. You can still finish anything that you've begun, under "
+            <a href="/sets">"My sets"</a> "."
+          </span>
+        </p>
+      }
     </div>
   </div>
 }

@@ -20,7 +20,7 @@ pub view Welcome() {
       </div>
       <ol class="steps">
         <li><b>"Answer a theme."</b> " Other writers see only how long your answers are."</li>
-        <li><b>"Meet your match."</b> " We find who makes two equal-length pairs with you."</li>
+        <li><b>"Meet your match."</b> " We find who has the lengths that pair with yours."</li>
         <li><b>"Share a byline."</b> " Your set goes to the editor with both names on it."</li>
       </ol>
     </div>
