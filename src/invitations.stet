@@ -75,6 +75,12 @@ fn pair_up(pool: Pool, my_id: Str, partner_id: Str, answer_ids: [Text]) -> List<
 // From here on, the two writers can read each other's answers in this set.
 export mutation accept(user: User, edit db: State, edit tx: Tx, id: Text) {
   set = access.set_to_move(db, user, id, :accept)
+  if db.departures.has(set.inviter_id) {
+    fail calls.invalid(
+      "The writer who invited you has left the paper, so they couldn't sign the set."
+    )
+  }
+
   db.sets.put(id, set.moved_to(:drafting, tx.now))
   for answer_id in set.answer_ids() { lapse_those_with(edit db, answer_id, tx.now) }
 }

@@ -7,6 +7,7 @@ import ./newsroom { desserts_room, stage_of, texts_in }
 import ./set_rows { Stage }
 import ./themes { post_theme }
 import ./partners
+import ./people
 
 test "writers see only lengths until the invitation is accepted" with scenarios {
   play(() => {
@@ -156,6 +157,21 @@ test "after the deadline an invitation can be accepted, but not sent" with scena
     wait(168h)
     expect room.invite(cy, "Ann") fails e and e.message.contains("deadline has passed")
     room.bo.send(Server.invitations.accept(id))
+  })
+}
+
+test "a writer who has been disabled isn't matched until they're back" with scenarios {
+  play(() => {
+    room = desserts_room()
+    (id, bo_id) = (room.invite(room.bo, "Ann"), room.id_of(room.ann, "Bo"))
+    room.editor.send(Server.people.set_disabled(bo_id, true))
+    expect room.matches_of(room.ann).is_empty()
+    expect room.ann.send(Server.invitations.accept(id)) fails e
+      and e.message.contains("has left the paper")
+
+    room.editor.send(Server.people.set_disabled(bo_id, false))
+    expect room.matches_of(room.ann) == ["Bo"]
+    room.ann.send(Server.invitations.accept(id))
   })
 }
 

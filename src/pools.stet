@@ -7,8 +7,8 @@ pub type Pool { by_writer: Map<Text, List<Entry>> }
 pub fn Pool.new(db: State, theme_id: Str) -> Pool {
   var by_writer = Map<Text, List<Entry>>()
   for row in db.answers.all_with_key(it => it.theme, theme_id) {
-    if db.is_taken(row.key()) { continue }
     answer = row.value()
+    if db.is_taken(row.key()) or db.departures.has(answer.author_id) { continue }
     by_writer.get_or_insert(answer.author_id, []).push(answer.entry(row.key()))
   }
 

@@ -74,6 +74,11 @@ test "only an editor can set someone else's name" {
   expect broken_by("bo", db => db.names.put("ann", "Ann")).contains("someone else's name")
 }
 
+test "only an editor takes a writer out of the matching" {
+  expect broken_by("ed", db => db.departures.put("bo", start)) == ""
+  expect broken_by("ann", db => db.departures.put("bo", start)).contains("out of the matching")
+}
+
 test "only an editor changes a theme, and nobody removes one" {
   (id, renamed) = (each("desserts", "new"), Theme { ..desserts, title: "Puddings" })
   expect broken_by("ed", db => db.themes.put(id, renamed)) == ""

@@ -26,6 +26,9 @@ pub fn Theme.is_open(self, now: Moment) -> Bool { now < @deadline }
 pub type State {
   // By user id. Show these to others, and not email addresses.
   pub names: store.Table<Text, UserName> = store.Table(),
+
+  // When each disabled account was disabled, by user id. The matcher leaves those writers out.
+  pub departures: store.Table<Text, Moment> = store.Table(),
   pub themes: store.Table<Text, Theme> = store.Table(),                                   // by id
   pub answers: store.Table<Text, Answer, store.InMemory, AnswerIndexes> = store.Table(),  // by id
 
@@ -78,11 +81,14 @@ pub State is saved_state.Stored {
   // nothing is saved. `stet prove` shows that no code can break a rule that has `proved require`.
   fn rules(before: State, after: State, edit tx: saved_state.Tx) {
     // A new table won't compile until it's listed here.
-    State { names, themes, answers: _, wordings: _, sets: _, messages: _ } = after
+    State { names, departures, themes, answers: _, wordings: _, sets: _, messages: _ } = after
     is_editor = tx.role >= Role.editor.rank()
 
     only_own_name = names.all_changes(before.names, (member_id, _, _) => member_id == tx.user_id)
     tx.guard_rule("only an editor can set someone else's name", only_own_name or is_editor)
+
+    may_disable = departures.all_changes(before.departures, (_, _, _) => is_editor)
+    tx.guard_rule("only an editor takes a writer out of the matching", may_disable)
 
     by_editor = themes.all_changes(before.themes, (_, _, theme) => is_editor and theme is not none)
     kept_themes = tx.keeps_rule("only an editor changes a theme, and nobody removes one", by_editor)
