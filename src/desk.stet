@@ -4,6 +4,7 @@ import fields
 import server/backend { Staff, Tx, User }
 import ./access
 import ./account
+import ./notices
 import ./partners { Outline }
 import ./set_rows { AnswerSet, EditorNote }
 import ./sets { Terms }
@@ -32,7 +33,7 @@ export query list(editor: Staff, db: State) -> List<Submission> {
 fn submission(db: State, id: Str, set: AnswerSet) -> Submission {
   Submission {
     id,
-    writers: "{account.name_of(db, set.inviter_id)} and {account.name_of(db, set.invitee_id)}",
+    writers: account.byline(db, set),
     theme: access.theme(db, set.theme_id).title,
     pairs: partners.outlines(set.pairs, set.inviter_id),
     status: match set.stage {
@@ -56,4 +57,7 @@ export mutation decide(
   set = sets.unchanged(db, User.of_staff(editor), seen, :decide)
   decided = set.moved_to(if decision is :accept { :accepted } else { :passed }, tx.now)
   db.sets.put(seen.value.id, AnswerSet { ..decided, editor_note: note })
+  for writer_id in [set.inviter_id, set.invitee_id] {
+    notices.tell(edit tx, writer_id, seen.value.id, :decided)
+  }
 }

@@ -1,6 +1,7 @@
 // What two writers do with their set once they can both read it.
 import calls { Seen }
 import server/backend { Tx, User }
+import ./notices
 import ./pairing
 import ./set_rows { AnswerSet }
 import ./sets { Terms }
@@ -10,10 +11,13 @@ import ./state { State }
 export mutation sign(user: User, edit db: State, edit tx: Tx, seen: Seen<Terms>) {
   id = seen.value.id
   set = sets.unchanged(db, user, seen, :sign)
-  if set.first_signer_id == set.partner_of(user.id) {
+  partner_id = set.partner_of(user.id)
+  if set.first_signer_id == partner_id {
     db.sets.put(id, set.moved_to(:submitted, tx.now))
-  } else {
+    notices.tell_editors(edit tx, id, set)
+  } else if set.first_signer_id != user.id {
     db.sets.put(id, AnswerSet { ..set, first_signer_id: user.id, moved_at: tx.now })
+    notices.tell(edit tx, partner_id, id, :signed)
   }
 }
 
@@ -39,4 +43,5 @@ export mutation drop_pair(
 export mutation leave(user: User, edit db: State, edit tx: Tx, seen: Seen<Terms>) {
   set = sets.unchanged(db, user, seen, :leave)
   db.sets.put(seen.value.id, set.moved_to(:dissolved, tx.now))
+  notices.tell(edit tx, set.partner_of(user.id), seen.value.id, :left)
 }

@@ -3,6 +3,7 @@
 import calls
 import server/backend { Tx, User }
 import ./access
+import ./notices
 import ./pairing { Pair }
 import ./pools { Pool }
 import ./set_rows { AnswerSet }
@@ -35,6 +36,7 @@ export mutation invite(
     moved_at: tx.now,
   })
 
+  notices.tell(edit tx, partner_id, id, :invited)
   id
 }
 
@@ -83,6 +85,7 @@ export mutation accept(user: User, edit db: State, edit tx: Tx, id: Text) {
 
   db.sets.put(id, set.moved_to(:drafting, tx.now))
   for answer_id in set.answer_ids() { lapse_those_with(edit db, answer_id, tx.now) }
+  notices.tell(edit tx, set.inviter_id, id, :agreed)
 }
 
 export mutation decline(user: User, edit db: State, edit tx: Tx, id: Text) {

@@ -10,6 +10,7 @@ import ./drafts
 import ./invitations
 import ./messages
 import ./my_sets
+import ./notices
 import ./partners
 import ./people
 import ./reset
@@ -40,6 +41,7 @@ pub fn add(edit router: backend.Router) {
   backend.add_sign_out(edit router, database)
   router.background(() => account_mail.send_codes(database))
   router.background(() => account_mail.send_links(database))
+  router.background(() => notices.send_all())
 }
 
 // Says who sent each request.

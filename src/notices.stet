@@ -1,0 +1,83 @@
+// The mail that tells someone about a set, since nobody watches the site all day. It never has an
+// answer in it, only a link.
+import error
+import json { Json }
+import smtp
+import server/backend { Tx }
+import server/jobs
+import server/mail
+import ./account
+import ./mail_settings { Mailer }
+import ./roles { Role }
+import ./set_rows { AnswerSet }
+import ./state { State, database }
+
+pub table News | subject: Str {
+  invited      | "You're invited to make a puzzle"
+  agreed       | "Your invitation was accepted"
+  signed       | "Your partner has signed"
+  left         | "Your partner has left your set"
+  submitted    | "A set is waiting on the desk"
+  decided      | "The editor has decided on your set"
+}
+
+pub News is Json
+
+data Notice { recipient_id: Text, set_id: Text, news: News }
+Notice is Json { is_saved = true }
+
+data Notices {}
+
+Notices is jobs.Queue {
+  name = "notices"
+  Value = Notice
+}
+
+// The mail is only sent if this change is saved.
+pub fn tell(edit tx: Tx, recipient_id: Str, set_id: Str, news: News) {
+  Notices {}.add(edit tx, recipient_id, Notice { recipient_id, set_id, news })
+}
+
+// Leaves out an editor who wrote half of the set, and so can't decide on it.
+pub fn tell_editors(edit tx: Tx, set_id: Str, set: AnswerSet) {
+  editors = tx.members.list().items.filter(member => member.role >= Role.editor.rank())
+  for editor in editors {
+    if not set.has_writer(editor.id) { tell(edit tx, editor.id, set_id, :submitted) }
+  }
+}
+
+// Sends notices until the server stops. `account_mail.send_links` logs what's wrong with the
+// settings.
+pub fn send_all() {
+  (mailer, site_url) = (mail_settings.mailer(), mail_settings.site_url()) catch _ { return }
+  Notices {}.run_calls(database, :one_peer, job => send(mailer, site_url, job.value))
+}
+
+// If this fails, it's called again later.
+fn send(mailer: Mailer, site_url: Href, notice: Notice) {
+  member = database.members().get(notice.recipient_id) else return
+  if member.disabled or member.invited { return }
+  address =
+    smtp.Address.parse_international(member.name) else fail jobs.give_up(error.other("bad address"))
+  message = smtp.Mail {
+    sender: smtp.Mailbox { name: "Theme Answer Partners", address: mailer.sender },
+    to: [smtp.Mailbox { name: "", address }],
+    subject: notice.news.subject,
+    text: "{notice.news.subject}.\n\n{details(database.state(), site_url, notice)}\n",
+  }
+
+  with mail.Transport = mailer.relay { jobs.require_sent(mail.try_send("", message)) }
+}
+
+fn details(db: State, site_url: Href, notice: Notice) -> Text {
+  // An editor isn't told whose set it is, since its writers may have taken it back by now.
+  if notice.news is :submitted {
+    desk: Href = "{site_url}/desk"
+    return "{desk}"
+  }
+
+  set = db.sets.get(notice.set_id) else panic("a set is never removed")
+  theme = db.themes.get(set.theme_id) else panic("a theme is never removed")
+  link: Href = "{site_url}/sets/{notice.set_id}"
+  "{theme.title}, by {account.byline(db, set)}\n{link}"
+}

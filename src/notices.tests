@@ -1,0 +1,51 @@
+import server/scenarios { Checkpoint, checkpoint, wait }
+import ./desk
+import ./drafts
+import ./invitations
+import ./main { play }
+import ./newsroom { desserts_room, seen_by }
+
+// The first line of each mail that someone has been sent.
+fn mail_to(name: Str, since: Checkpoint) -> List<Text> {
+  since.outgoing_calls("MAIL {name}@example.com").map(call => Text(call.body.lines()[0]))
+}
+
+test "each step is mailed to whoever has to know, without any answers" with scenarios {
+  play(() => {
+    room = desserts_room()
+    since = checkpoint()
+    id = room.invite(room.ann, "Bo")
+    wait(1m)
+    room.bo.send(Server.invitations.accept(id))
+    for _ in 0..2 { room.ann.send(Server.drafts.sign(seen_by(room.ann, id))) }
+    wait(1m)
+    room.bo.send(Server.drafts.sign(seen_by(room.bo, id)))
+    room.editor.send(Server.desk.decide(seen_by(room.editor, id), :accept, ""))
+    wait(1m)
+
+    decided = "The editor has decided on your set."
+    expect mail_to("Ann", since) == ["Your invitation was accepted.", decided]
+    expect mail_to("Bo", since)
+      == ["You're invited to make a puzzle.", "Your partner has signed.", decided]
+    expect mail_to("admin", since) == ["A set is waiting on the desk."]
+    for call in since.outgoing_calls("MAIL Bo@example.com") {
+      expect call.body.lines()[1..]
+        == ["", "Desserts, by Ann and Bo", "https://app.example/sets/{id}"]
+    }
+  })
+}
+
+test "a writer hears that their partner has left, and nothing of a call that was refused"
+    with scenarios {
+  play(() => {
+    room = desserts_room()
+    id = room.draft()
+    wait(1m)
+    since = checkpoint()
+    room.bo.send(Server.drafts.leave(seen_by(room.bo, id)))
+    expect room.bo.send(Server.drafts.leave(seen_by(room.bo, id))) fails _
+    wait(1m)
+    expect mail_to("Ann", since) == ["Your partner has left your set."]
+      and mail_to("Bo", since).is_empty()
+  })
+}
