@@ -2,9 +2,9 @@ import server/access_test { Customer }
 import server/scenarios { anonymous }
 import server/two_worlds
 import ./account { joined, signed_in }
-import ./answers { add_answers }
+import ./answers { Words, add_answers }
 import ./main { play }
-import ./newsroom { Newsroom, seen_by }
+import ./newsroom { Newsroom, desserts_room, seen_by }
 import ./people { invited }
 import ./themes { post_theme }
 import ./invitations
@@ -27,19 +27,60 @@ test "each route keeps users apart" with scenarios {
   ])
 }
 
-// The test above lets a `:shared` route send anything. This one plays a scene twice, changing only
-// a secret, and fails if any route then sends an outsider something different. Copy it for each
-// thing that your app hides, such as a private title or a bid.
-test "only staff can tell what a member's email address is" with scenarios {
+// The test above lets a `:shared` route send anything. Each of the next three plays a scene twice,
+// changing only a secret, and fails if any route then sends an outsider something different.
+test "only an editor can tell what someone's email address is" with scenarios {
   set_time_limit(5m)
   two_worlds.run(play, worlds => {
-    (admin, (bo, _)) = (signed_in("admin"), invited("bo"))
+    room = desserts_room()
+    admin = room.editor
     _ = worlds.secretly_either(
       owner: admin,
-      outsiders: [bo, anonymous()],
-      () => admin.post_call(Server.people.invite("Ann", "ann@example.com", :writer)),
-      () => admin.post_call(Server.people.invite("Ann", "amy@example.com", :writer)),
+      outsiders: [room.bo, anonymous()],
+      () => admin.post_call(Server.people.invite("Amy", "ames@example.com", :writer)),
+      () => admin.post_call(Server.people.invite("Amy", "amy@example.com", :writer)),
     )
+
+    _ = room.invite(room.bo, "Ann")
+  })
+}
+
+// Ann has even made a set with Bo before, and now has an invitation open that holds the secret.
+test "nobody can tell one of Bo's answers from another of the same length" with scenarios {
+  set_time_limit(5m)
+  two_worlds.run(play, worlds => {
+    room = desserts_room()
+    _ = room.submission()
+    add_answers(room.ann, room.theme, ["Sweet nothing"])
+    _ = worlds.secretly_either(
+      owner: room.bo,
+      outsiders: [room.ann, room.editor, anonymous()],
+      () => room.bo.post_call(Server.answers.add(room.theme, Words {
+        text: "Hot fudge",
+        clue: "",
+      })),
+      () => room.bo.post_call(Server.answers.add(room.theme, Words {
+        text: "Eye candy!",
+        clue: "Looker",
+      })),
+    )
+
+    _ = room.invite(room.ann, "Bo")
+  })
+}
+
+test "neither an editor nor another writer can tell what partners have said" with scenarios {
+  set_time_limit(5m)
+  two_worlds.run(play, worlds => {
+    room = desserts_room()
+    (id, cy) = (room.submission(), room.writer("Cy", ["Hot fudge", "Sweet nothing", "Pie", "Jam"]))
+    _ = worlds.secretly(
+      owner: room.ann,
+      outsiders: [room.editor, cy],
+      () => room.ann.post_call(Server.messages.send(id, "Fingers crossed")),
+    )
+
+    _ = room.invite(cy, "Ann")
   })
 }
 
