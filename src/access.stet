@@ -39,7 +39,7 @@ pub fn shared_wording(db: State, user: User, set_id: Str, answer_id: Str) -> Wor
   // It's in a set that the user has agreed to, or that has been sent to them as an editor.
   claim if result is not none {
     db.sets.row(set_id) is some(saved)
-      and saved.answer_ids().has(answer_id)
+      and saved.pairs.any(it => it.first.answer_id == answer_id or it.second.answer_id == answer_id)
       and if user.id == saved.inviter_id or user.id == saved.invitee_id {
         saved.stage is not (:invited | :declined | :withdrawn | :lapsed)
       } else {

@@ -62,7 +62,7 @@ fn mark_removed(edit db: State, id: Str, answer: Answer, now: Moment) {
   }
 
   db.answers.put(id, Answer { ..answer, is_removed: true })
-  invitations.lapse_those_with(edit db, id, now)
+  invitations.lapse_those_with(edit db, [id], now)
 }
 
 fn save_new(edit db: State, edit tx: Tx, user: User, theme_id: Str, wording: Wording) {

@@ -47,14 +47,14 @@ fn submission(db: State, id: Str, set: AnswerSet) -> Submission {
 
 // Accepting a set keeps its answers in it for good. Passing on it frees them.
 export mutation decide(
-  editor: Staff,
+  user: User,
   edit db: State,
   edit tx: Tx,
   seen: Seen<Terms>,
   decision: Decision,
   note: EditorNote,
 ) {
-  set = sets.unchanged(db, User.of_staff(editor), seen, :decide)
+  set = sets.unchanged(db, user, seen, :decide)
   decided = set.moved_to(if decision is :accept { :accepted } else { :passed }, tx.now)
   db.sets.put(seen.value.id, AnswerSet { ..decided, editor_note: note })
   for writer_id in [set.inviter_id, set.invitee_id] {

@@ -84,7 +84,7 @@ export mutation accept(user: User, edit db: State, edit tx: Tx, id: Text) {
   }
 
   db.sets.put(id, set.moved_to(:drafting, tx.now))
-  for answer_id in set.answer_ids() { lapse_those_with(edit db, answer_id, tx.now) }
+  lapse_those_with(edit db, set.answer_ids(), tx.now)
   notices.tell(edit tx, set.inviter_id, id, :agreed)
 }
 
@@ -96,11 +96,10 @@ export mutation withdraw(user: User, edit db: State, edit tx: Tx, id: Text) {
   db.sets.put(id, access.set_to_move(db, user, id, :withdraw).moved_to(:withdrawn, tx.now))
 }
 
-// Ends the open invitations that offer an answer which is no longer free.
-pub fn lapse_those_with(edit db: State, answer_id: Str, now: Moment) {
-  for id in db.sets.all_with_key(it => it.offered, answer_id).keys() {
-    if db.sets.get(id) is some(set) and set.stage is :invited {
-      db.sets.put(id, set.moved_to(:lapsed, now))
-    }
+// Ends the open invitations that offer any of these answers, which are no longer free.
+pub fn lapse_those_with(edit db: State, answer_ids: [Text], now: Moment) {
+  ids = answer_ids.flat_map(answer_id => db.sets.all_with_key(it => it.offered, answer_id).keys())
+  for (id, set) in db.sets.get_all(ids) {
+    if set.stage is :invited { db.sets.put(id, set.moved_to(:lapsed, now)) }
   }
 }

@@ -13,6 +13,8 @@ pub fn entries_in(pairs: [Pair]) -> List<Entry> {
 
 // Whether these pairs are enough for a puzzle by these two writers.
 pub fn is_set(pairs: [Pair], one_id: Str, other_id: Str) -> Bool {
+  claim if result { pairs.size >= 2 and are_apart(pairs) }
+
   pairs.size >= 2
     and one_id != other_id
     and pairs.any(pair => pair.has_author(one_id))

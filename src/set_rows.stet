@@ -15,6 +15,17 @@ pub table Stage | was_agreed: Bool | is_with_editor: Bool | takes_answers: Bool 
   passed        | true             | true                 | false               | true
 }
 
+// The rules and the code both read that table, so only these would notice a slip in it.
+claim Stage.accepted.is_final and Stage.accepted.takes_answers
+
+claim every stage: Stage {
+  stage.is_with_editor == (stage is :submitted | :accepted | :passed)
+}
+
+claim every stage: Stage {
+  stage.was_agreed == (stage.is_with_editor or stage is :drafting | :dissolved)
+}
+
 pub type EditorNote = Text where it.char_count() <= 1_000, "Keep the note to 1,000 characters."
 
 // `first_signer_id` is the writer who has signed these pairs. The second signature submits the set.
