@@ -6,6 +6,7 @@ import ./drafts
 import ./main { play }
 import ./newsroom { Newsroom, desserts_room, seen_by, stage_of }
 import ./people { invited }
+import ./my_sets
 
 test "an editor accepts a set, and its writers read the note" with scenarios, test_tabs {
   play(() => {
@@ -94,6 +95,7 @@ test "a writer can't see the desk or decide, and an editor can't decide on their
     expect room.bo.send(deciding) fails e and e.kind is :forbidden
     expect ed.send(deciding) fails e and e.message.contains("didn't write it")
     expect not ed.open_tab("/sets/{id}").is_visible("Accept set")
+    expect [ed, room.editor].map(it => it.send(Server.my_sets.waiting()).as_editor) == [0, 1]
     room.editor.send(deciding)
   })
 }

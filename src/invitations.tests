@@ -199,6 +199,7 @@ test "a writer chooses the pairs, and their partner accepts" with scenarios, tes
     expect bo.texts(css(".pair .length")) == ["11", "9"]
       and bo.count(css(".pair .squares-blue > span")) == 20
     expect not bo.received_text().contains("Plum") and not ann.received_text().contains("cookie")
+    expect bo.texts(css(".key-yellow")) == ["Bo"] and bo.texts(css(".key-blue")) == ["Ann"]
     bo.click("Accept invitation")
 
     all: List<Text> = ["Plum pudding", "Tough cookie", "Easy as pie", "Humble pie"]
@@ -235,5 +236,30 @@ test "a writer is warned that removing an answer ends an invitation" with scenar
     tab = room.ann.open_tab("/themes/{room.theme}")
     tab.click(button)
     expect tab.is_visible("Changing this answer ends the open invitation that it's in.")
+  })
+}
+
+test "the form won't send one pair, or a set by one writer" with scenarios, test_tabs {
+  play(() => {
+    room = desserts_room()
+    cy = room.writer("Cy", ["Pie", "Jam", "Cake", "Tart", "Hot fudge"])
+    tab = cy.open_tab("/themes/{room.theme}/invite/{room.id_of(cy, "Ann")}")
+    expect tab.is_visible("That makes 3 pairs.")
+    for caption in ["Hot fudge", "Hidden"] { tab.click(css(".choice", showing: caption)) }
+    expect tab.is_visible("Choose an answer from each of you.")
+      and tab.is_disabled("Send invitation")
+    for caption in ["Pie", "Jam"] { tab.click(css(".choice", showing: caption)) }
+    expect tab.is_visible("Choose at least two pairs.") and tab.is_disabled("Send invitation")
+  })
+}
+
+test "each writer is told who declined" with scenarios, test_tabs {
+  play(() => {
+    room = desserts_room()
+    address = "/sets/{room.invite(room.ann, "Bo")}"
+    bo = room.bo.open_tab(address)
+    bo.click("Decline")
+    expect bo.is_visible("You declined") and room.ann.open_tab(address).is_visible("Bo declined")
+    expect not bo.is_visible("Copy as text") and not bo.is_visible("Send")
   })
 }

@@ -46,3 +46,13 @@ test "a writer who has left a set gets no more messages there" with scenarios {
     expect room.ann.send(Server.messages.list(id)).size == 1
   })
 }
+
+test "a conversation has a limit" with scenarios {
+  set_time_limit(2m)
+  play(() => {
+    room = desserts_room()
+    saying = Server.messages.send(room.draft(), "And another thing")
+    for _ in 0..500 { room.ann.send(saying) }
+    expect room.bo.send(saying) fails e and e.message.contains("conversation is full")
+  })
+}

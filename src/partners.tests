@@ -56,6 +56,15 @@ test "a writer is told which length to add, and the match then appears for both"
   })
 }
 
+test "a hint names a few writers, and counts the rest" with scenarios, test_tabs {
+  play(() => {
+    room = desserts_room()
+    for name in ["Cy", "Di", "Ed", "Flo", "Gus"] { _ = room.writer(name, ["Hot fudge"]) }
+    expect room.ann.open_tab("/themes/{room.theme}").texts(css(".hints li"))
+      == ["Add one of 9 or 11 letters to match with Cy, Di, and 3 others."]
+  })
+}
+
 test "the chart counts a writer's answers apart from everyone else's" with scenarios, test_tabs {
   play(() => {
     room = desserts_room()
