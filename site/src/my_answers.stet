@@ -87,7 +87,7 @@ view AnswerButtons(answer: OwnAnswer, may_edit: Bool) {
       <button
         class="ghost icon"
         aria-label="Edit {@text}"
-        title="Edit"
+        data-tip="Edit"
         on.click={@is_editing = true}
       >
         <Icon name={icons.pencil}/>
@@ -96,7 +96,7 @@ view AnswerButtons(answer: OwnAnswer, may_edit: Bool) {
     <button
       class="ghost icon"
       aria-label="Remove {@text}"
-      title="Remove"
+      data-tip="Remove"
       on.click={await remove(answer)}
     >
       <Icon name={icons.trash_2}/>

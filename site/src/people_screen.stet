@@ -1,4 +1,5 @@
 // The editors' list of accounts. For anyone else the query is refused, and they get the error page.
+import extra/data_table { DataTable }
 import ../../src/account
 import ../../src/people { Person }
 import ../../src/roles { Role }
@@ -10,9 +11,7 @@ view PeopleScreen() at "/people" in Shell {
 
   <title>"People"</title>
   <h1>"People"</h1>
-  <ul class="list">
-    for person in @everyone { <PersonRow person={person} is_admin={@me.is_admin}/> }
-  </ul>
+  <PeopleTable people={@everyone} is_admin={@me.is_admin}/>
   <h2>"Invite someone"</h2>
   <form
     class="card form-card"
@@ -38,18 +37,40 @@ view PeopleScreen() at "/people" in Shell {
   </form>
 }
 
-view PersonRow(person: Person, is_admin: Bool) {
-  <li tabindex="-1">
-    <div>
-      "{person.name} ({person.email})"
-      <small>
-        {person.role.name}
-        if person.is_invited { ", invited" }
-      </small>
-    </div>
+view PeopleTable(people: List<Person>, is_admin: Bool) {
+  live columns = [
+    data_table.column("name", "Name", cell_class: "wrap"),
+    data_table.column("email", "Email", cell_class: "wrap"),
+    data_table.column("role", "Role", filter: true, cell_class: "card-top"),
+    data_table.column("changes", "Change", cell_class: "wrap", has_data: false),
+  ]
+  live table = data_table.table(people, person => person.id, @columns, default_sort: "name")
+
+  <DataTable table={@table} label="People">
+    view cell(person, field) {
+      match field {
+        "role" => <RoleBadge person={person}/>
+        "changes" => <PersonButtons person={person} is_admin={is_admin}/>
+        else => "{@table.cell_text(person, field)}"
+      }
+    }
+  </DataTable>
+}
+
+view RoleBadge(person: Person) {
+  <span class="badge" class.primary={person.role is not :writer}>
+    {person.role.name}
+    if person.is_invited { ", invited" }
+    if person.is_disabled { ", disabled" }
+  </span>
+}
+
+view PersonButtons(person: Person, is_admin: Bool) {
+  <div class="row" tabindex="-1">
     if person.may_change {
       for role in Role.all.filter(it => is_admin and it != person.role) key role {
         <button
+          class="small"
           aria-label="Make {person.email} {role.name}"
           on.click={await Server.people.set_role(person.id, role)}
         >
@@ -58,6 +79,7 @@ view PersonRow(person: Person, is_admin: Bool) {
       }
       verb = if person.is_disabled { "Enable" } else { "Disable" }
       <button
+        class="small"
         aria-label="{verb} {person.email}"
         on.click={await Server.people.set_disabled(person.id, not person.is_disabled)}
       >
@@ -65,6 +87,7 @@ view PersonRow(person: Person, is_admin: Bool) {
       </button>
       if person.is_invited {
         <button
+          class="small"
           aria-label="Delete {person.email}"
           on.click={await Server.people.withdraw(person.id)}
         >
@@ -72,5 +95,5 @@ view PersonRow(person: Person, is_admin: Bool) {
         </button>
       }
     }
-  </li>
+  </div>
 }
