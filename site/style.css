@@ -94,6 +94,8 @@ nav a { position: relative }
 .choice input { margin-top: .3rem }
 .choice input:not(:checked) + .entry .squares { opacity: .45 }
 .next-step { display: flex; flex-wrap: wrap; align-items: center; gap: 1rem 2rem; border-inline-start: 4px solid var(--foreground) }
+.next-step blockquote { margin-top: .5rem; padding: .75rem 1rem; background: var(--muted); color: var(--foreground) }
+.next-step blockquote p { margin: 0; font: italic 1.1rem/1.4 var(--font-heading) }
 .set-card h3 { font-size: 1.25rem }
 .partner { display: flex; align-items: center; gap: .5rem; overflow-wrap: anywhere }
 .messages { display: grid; gap: .75rem }

@@ -17,7 +17,7 @@ pub view NextStep(set: ShownSet) {
       <p>{detail}</p>
       if not set.editor_note.is_blank() {
         <blockquote>
-          <p class="brief">{set.editor_note}</p><small class="muted">"The editor"</small>
+          <p class="brief">{set.editor_note}</p><small class="muted">"— The editor"</small>
         </blockquote>
       }
     </div>
