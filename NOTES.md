@@ -4,7 +4,7 @@
 1. **Does a pair need one answer from each writer?** The brief says that two writers' answers "together make" the pairs. So a pair may be two answers by the same writer, as long as each writer has at least one answer in the set.
 2. **Who accepts an "accepted set", the partner or the editor?** The app keeps both readings. An answer is taken from the moment that an invitation is accepted, and is only free again if a writer leaves that set or the editor passes on it.
 3. **May a writer learn that someone has the same answer as theirs?** Since identical answers don't pair, a writer who guesses an answer exactly can tell from the pair that's missing. The brief's rules make that unavoidable. The limit of 60 answers to a theme, which counts removed ones, bounds the guessing.
-4. **Is the same phrase from two writers one answer or two?** Two. They're never in one set together, but each can be in a set of its own, and the editor chooses between those.
+4. **Is the same phrase from two writers one answer or two?** Two. They're never in one set together, but each can be in a set of its own, and the editor chooses between those. The same goes for one writer's phrase on two themes.
 
 ## Rules that must always hold
 Who may see and do what:
@@ -26,3 +26,17 @@ Answers and sets:
 - A set reaches the editor only when both writers have signed it as it stands.
 - A set that the editor has accepted never changes.
 - A theme takes no new answers or invitations after its deadline.
+
+## Other rules that a user would notice
+- An answer has 3 to 21 letters. Case and accents are ignored. Digits, and letters that aren't A to Z once their accents are off, are refused.
+- A writer can't have the same answer twice on a theme, and can add 60 to a theme, counting removed and edited ones.
+- Editing an answer, even just its clue, replaces it with a new one. A past set still shows the old one to those who could read it.
+- An answer may be in several open invitations. They lapse when it's edited, removed or taken by a set.
+- Two writers have one open invitation on a theme at most, and one may invite the other five times there.
+- After the deadline, writers can still accept, sign and leave what they've begun. An editor closes or reopens a theme by moving its deadline.
+- Either writer can drop a pair from a draft, if what's left is still a set. That takes off any signature.
+- Either writer can leave a set until an editor decides on it. That takes it off the desk.
+- Partners can message each other from the invitation on, up to 500 messages. That ends if it's declined, withdrawn or lapses, or if one of them leaves.
+- A disabled writer isn't matched, and their invitations can't be accepted. Their sets stay.
+- A set shows its writers' current names, which needn't be unique.
+- A writer is mailed when they're invited, when their partner accepts, signs first or leaves, and when an editor decides. Editors are mailed when a set comes in. No mail has an answer in it.
