@@ -43,6 +43,9 @@ pub type State {
 pub State is store.Tables
 
 pub fn State.is_open(self, theme_id: Str, now: Moment) -> Bool {
+  // The rules and the code share `Theme.is_open`, so only this would notice a slip in it.
+  claim result == (@themes.row(theme_id) is some(saved) and now < saved.deadline)
+
   @themes.get(theme_id) is some(theme) and theme.is_open(now)
 }
 
