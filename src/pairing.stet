@@ -13,7 +13,7 @@ pub fn entries_in(pairs: [Pair]) -> List<Entry> {
 
 // Whether these pairs are enough for a puzzle by these two writers.
 pub fn is_set(pairs: [Pair], one_id: Str, other_id: Str) -> Bool {
-  claim if result { pairs.size >= 2 and are_apart(pairs) }
+  claim result == make_a_set(pairs, one_id, other_id)
 
   pairs.size >= 2
     and one_id != other_id
@@ -91,6 +91,31 @@ pub fn missing_lengths(my_id: Str, mine: [Entry], their_id: Str, theirs: [Entry]
 
 // ## What the claims mean
 
+// A set, as the brief describes it. `is_set` both admits a set and checks the saved one, so this
+// shares no code with it.
+pub spec fn make_a_set(pairs: [Pair], one_id: Str, other_id: Str) -> Bool {
+  pairs.size >= 2
+    and (every pair in pairs { can_pair(pair.first, pair.second) })
+    and are_apart(pairs)
+    and one_id != other_id
+    and has_answer_by(pairs, one_id)
+    and has_answer_by(pairs, other_id)
+    and every pair in pairs {
+      (pair.first.author_id == one_id or pair.first.author_id == other_id)
+        and (pair.second.author_id == one_id or pair.second.author_id == other_id)
+    }
+}
+
+spec fn can_pair(one: Entry, other: Entry) -> Bool {
+  one.length == other.length and one.fingerprint != other.fingerprint
+}
+
+spec fn has_answer_by(pairs: [Pair], writer_id: Str) -> Bool {
+  any pair in pairs {
+    pair.first.author_id == writer_id or pair.second.author_id == writer_id
+  }
+}
+
 spec fn holds(pair: Pair, entry: Entry) -> Bool {
   entry.fingerprint == pair.first.fingerprint or entry.fingerprint == pair.second.fingerprint
 }
@@ -107,7 +132,7 @@ spec fn are_apart(pairs: [Pair]) -> Bool {
 spec fn misses_none(pairs: [Pair], firsts: [Entry], seconds: [Entry]) -> Bool {
   every first in firsts {
     every second in seconds {
-      if first.length == second.length and first.fingerprint != second.fingerprint {
+      if can_pair(first, second) {
         any pair in pairs { holds(pair, first) or holds(pair, second) }
       }
     }

@@ -16,7 +16,13 @@ pub table Stage | was_agreed: Bool | is_with_editor: Bool | takes_answers: Bool 
 }
 
 // The rules and the code both read that table, so only these would notice a slip in it.
-claim Stage.accepted.is_final and Stage.accepted.takes_answers
+claim every stage: Stage {
+  stage.takes_answers == (stage is :drafting | :submitted | :accepted)
+}
+
+claim every stage: Stage {
+  stage.is_final == (stage is not (:invited | :drafting | :submitted))
+}
 
 claim every stage: Stage {
   stage.is_with_editor == (stage is :submitted | :accepted | :passed)
@@ -39,6 +45,11 @@ pub data AnswerSet {
   first_signer_id: Text? = none,
   editor_note: EditorNote = "",
 } where pairing.is_set(pairs, inviter_id, invitee_id)
+
+// No code can make or save a row that isn't a set by its two writers.
+pub proof fn every_row_is_a_set(set: AnswerSet) {
+  claim pairing.make_a_set(set.pairs, set.inviter_id, set.invitee_id)
+}
 
 pub fn AnswerSet.entries(self) -> List<Entry> { pairing.entries_in(@pairs) }
 pub fn AnswerSet.answer_ids(self) -> List<Text> { @entries().map(entry => entry.answer_id) }
