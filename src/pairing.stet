@@ -1,4 +1,6 @@
 // Finds the equal-length pairs in two writers' answers. Nothing here sees an answer's words.
+part proofs/pairing
+
 import ../share/letters
 
 // An answer, as the matcher sees it. Identical answers have the same fingerprint.
@@ -45,10 +47,7 @@ fn has_no_repeats(pairs: [Pair]) -> Bool {
 // writer is left out needlessly.
 pub fn best_pairs(mine: [Entry], theirs: [Entry]) -> List<Pair> {
   // Each answer is one of the two writers'.
-  claim every pair in result {
-    (mine.has(pair.first) or theirs.has(pair.first))
-      and (mine.has(pair.second) or theirs.has(pair.second))
-  }
+  claim come_from(result, mine, theirs)
 
   // No answer comes twice, even if both writers thought of it.
   claim are_apart(result)
@@ -57,14 +56,23 @@ pub fn best_pairs(mine: [Entry], theirs: [Entry]) -> List<Pair> {
   claim misses_none(result, mine, theirs)
   claim misses_none(result, mine, mine) and misses_none(result, theirs, theirs)
 
+  // If the two writers have any pair between them, so does the result.
+  claim if can_cross(mine, theirs) { crosses(result, mine, theirs) }
+
   var pairs = List<Pair>()
   add_pairs(edit pairs, mine, theirs)
+  prove if can_cross(mine, theirs) {
+    pairs.size > 0 and mine.has(pairs[0].first) and theirs.has(pairs[0].second)
+  }
+
   add_pairs(edit pairs, mine, mine)
   add_pairs(edit pairs, theirs, theirs)
   pairs
 }
 
 fn add_pairs(edit pairs: List<Pair>, firsts: [Entry], seconds: [Entry]) {
+  claim (old pairs).is_prefix_of(pairs)
+
   for first in firsts {
     if is_placed(first, pairs) { continue }
     second = seconds.first_where(other => {
@@ -135,6 +143,42 @@ spec fn misses_none(pairs: [Pair], firsts: [Entry], seconds: [Entry]) -> Bool {
       if can_pair(first, second) {
         any pair in pairs { holds(pair, first) or holds(pair, second) }
       }
+    }
+  }
+}
+
+spec fn can_cross(mine: [Entry], theirs: [Entry]) -> Bool {
+  any one in mine {
+    any other in theirs { can_pair(one, other) }
+  }
+}
+
+spec fn crosses(pairs: [Pair], mine: [Entry], theirs: [Entry]) -> Bool {
+  pairs.first() is some(pair) and mine.has(pair.first) and theirs.has(pair.second)
+}
+
+spec fn is_from(pair: Pair, mine: [Entry], theirs: [Entry]) -> Bool {
+  (mine.has(pair.first) or theirs.has(pair.first))
+    and (mine.has(pair.second) or theirs.has(pair.second))
+}
+
+pub spec fn are_by(entries: [Entry], writer_id: Str) -> Bool {
+  every entry in entries { entry.author_id == writer_id }
+}
+
+pub spec fn come_from(pairs: [Pair], mine: [Entry], theirs: [Entry]) -> Bool {
+  every pair in pairs { is_from(pair, mine, theirs) }
+}
+
+// Answers with the same fingerprint have the same length, as they do unless SHA-256 collides.
+pub spec fn have_one_length_each(mine: [Entry], theirs: [Entry]) -> Bool {
+  lengths_agree(mine, theirs) and lengths_agree(mine, mine) and lengths_agree(theirs, theirs)
+}
+
+spec fn lengths_agree(ones: [Entry], others: [Entry]) -> Bool {
+  every one in ones {
+    every other in others {
+      one.fingerprint != other.fingerprint or one.length == other.length
     }
   }
 }
