@@ -75,3 +75,103 @@ proof fn finds_own_pair(found: [Pair], my_id: Str, mine: [Entry], theirs: [Entry
     }
   }
 }
+
+// ## The most pairs
+
+// No other way of pairing the same answers has more pairs.
+pub proof fn finds_the_most(mine: [Entry], theirs: [Entry], rival: [Pair]) {
+  require have_one_length_each(mine, theirs), are_apart(rival), come_from(rival, mine, theirs)
+
+  claim best_pairs(mine, theirs).size >= rival.size
+
+  found = best_pairs(mine, theirs)
+  prove every length: Int { count_at(rival, length) <= count_at(found, length) } by {
+    finds_the_most_at(length, found, mine, theirs, rival)
+  }
+
+  fewer_in_all(rival, found)
+}
+
+// Of the rival's answers at one length, all but one at most are in the pairs that were found.
+proof fn finds_the_most_at(
+  length: Int,
+  found: [Pair],
+  mine: [Entry],
+  theirs: [Entry],
+  rival: [Pair],
+) {
+  require have_one_length_each(mine, theirs), are_apart(rival), come_from(rival, mine, theirs)
+  require come_from(found, mine, theirs), misses_none(found, mine, theirs)
+  require misses_none(found, mine, mine), misses_none(found, theirs, theirs)
+
+  claim count_at(rival, length) <= count_at(found, length)
+
+  (wanted, used) = (entries_at(rival, length), entries_at(found, length))
+  prints = used.map(entry => entry.fingerprint)
+  prove every entry in wanted {
+    entry.length == length and (mine.has(entry) or theirs.has(entry))
+  }
+
+  prove every entry in wanted {
+    every pair in found {
+      if holds(pair, entry) { prints.has(entry.fingerprint) }
+    }
+  } by {
+    prove is_from(pair, mine, theirs)
+    prove pair.first.length == length
+    prove used.has(pair.first) and used.has(pair.second)
+  }
+
+  if wanted.first_where(entry => not prints.has(entry.fingerprint)) is some(spare) {
+    prove every entry in wanted {
+      entry.fingerprint == spare.fingerprint or prints.has(entry.fingerprint)
+    } by {
+      prove if entry.fingerprint != spare.fingerprint {
+        any pair in found { holds(pair, entry) or holds(pair, spare) }
+      }
+    }
+
+    pigeonhole(wanted, entry => entry.fingerprint, prints + [spare.fingerprint])
+  } else {
+    pigeonhole(wanted, entry => entry.fingerprint, prints)
+  }
+}
+
+proof fn fewer_in_all(few: [Pair], many: [Pair]) {
+  require every length: Int { count_at(few, length) <= count_at(many, length) }
+
+  claim few.size <= many.size
+
+  last = few.last() else return
+  prove count_at(few, last.first.length) > 0
+  prove count_at(many, last.first.length) > 0
+  at = many.find_where(pair => pair.first.length == last.first.length) else return
+  prove every length: Int {
+    count_at(few[..few.size - 1], length) <= count_at(many.without(at), length)
+  } by {
+    prove count_at(few, length) <= count_at(many, length)
+  }
+
+  fewer_in_all(few[..few.size - 1], many.without(at))
+}
+
+spec fn count_at(pairs: [Pair], length: Int) -> Int {
+  pairs.count(pair => pair.first.length == length)
+}
+
+spec fn entries_at(pairs: [Pair], length: Int) -> [Entry] {
+  claim result.size == 2 * count_at(pairs, length)
+  claim every pair in pairs {
+    if pair.first.length == length { result.has(pair.first) and result.has(pair.second) }
+  }
+
+  claim every entry in result {
+    entry.length == length and any pair in pairs { entry == pair.first or entry == pair.second }
+  }
+
+  claim if are_apart(pairs) { result.all_distinct(entry => entry.fingerprint) }
+
+  last = pairs.last() else return []
+  earlier = entries_at(pairs[..pairs.size - 1], length)
+  if last.first.length == length { earlier + [last.first, last.second] } else { earlier }
+}
