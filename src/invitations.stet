@@ -27,6 +27,10 @@ export mutation invite(
 
   check_may_ask(db, theme_id, user.id, partner_id)
   pairs = pair_up(Pool(db, theme_id), user.id, partner_id, answer_ids)
+  prove every pair in pairs {
+    pools.is_free(db, theme_id, pair.first) and pools.is_free(db, theme_id, pair.second)
+  }
+
   id = tx.new_id()
   db.sets.insert(id, AnswerSet {
     theme_id,
@@ -55,6 +59,9 @@ fn check_may_ask(db: State, theme_id: Str, my_id: Str, partner_id: Str) {
 
 fn pair_up(pool: Pool, my_id: Str, partner_id: Str, answer_ids: [Text]) -> List<Pair> {
   claim if succeeds { pairing.is_set(result, my_id, partner_id) }
+  claim if succeeds {
+    pairing.come_from(result, pool.answers_by(my_id), pool.answers_by(partner_id))
+  }
 
   mine = pool.answers_by(my_id).filter(entry => answer_ids.has(entry.answer_id))
   theirs = pool.answers_by(partner_id).filter(entry => answer_ids.has(entry.answer_id))
@@ -98,8 +105,28 @@ export mutation withdraw(user: User, edit db: State, edit tx: Tx, id: Text) {
 
 // Ends the open invitations that offer any of these answers, which are no longer free.
 pub fn lapse_those_with(edit db: State, answer_ids: [Text], now: Moment) {
+  claim identical(db, State { ..old db, sets: db.sets })
+  claim every id: Text {
+    identical(db.sets.row(id), match (old db).sets.row(id) {
+      some(set) if answer_ids.any(it => set.offers(it)) => some(set.moved_to(:lapsed, now))
+      untouched => untouched
+    })
+  }
+
   ids = answer_ids.flat_map(answer_id => db.sets.all_with_key(it => it.offered, answer_id).keys())
-  for (id, set) in db.sets.get_all(ids) {
+  prove every id: Text {
+    ids.has(id) == ((old db).sets.row(id) is some(set) and answer_ids.any(it => set.offers(it)))
+  }
+
+  for at, id in ids {
+    invariant every other: Text {
+      identical(db.sets.row(other), match (old db).sets.row(other) {
+        some(set) if ids[..at].has(other) => some(set.moved_to(:lapsed, now))
+        untouched => untouched
+      })
+    }
+
+    set = db.sets.get(id) else continue
     if set.stage is :invited { db.sets.put(id, set.moved_to(:lapsed, now)) }
   }
 }

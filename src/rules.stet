@@ -2,6 +2,7 @@
 // State before a change with the State after it.
 import ./answer_rows { Answer }
 import ./set_rows { AnswerSet }
+import ./sound
 import ./state { State }
 
 // ## Answers
@@ -118,23 +119,47 @@ pub fn messages_are_from_writers(before: State, after: State, user_id: Str) -> B
 pub fn sets_have_real_answers(before: State, after: State) -> Bool {
   after.sets.all_changes(before.sets, (_, _, new_set) => {
     set = new_set else return true
-    set.entries().all(entry => {
-      answer = after.answers.get(entry.answer_id) else return false
-      answer.theme_id == set.theme_id and answer.entry(entry.answer_id) == entry
-    })
+    has_real_answers(after, set)
   })
 }
 
-// No set holds a removed answer, and no invitation offers one that's removed or taken.
+fn has_real_answers(db: State, set: AnswerSet) -> Bool {
+  claim if result {
+    every pair in set.pairs {
+      sound.is_real(db, set.theme_id, pair.first) and sound.is_real(db, set.theme_id, pair.second)
+    }
+  }
+
+  set.entries().all(entry => {
+    answer = db.answers.get(entry.answer_id) else return false
+    answer.theme_id == set.theme_id and answer.entry(entry.answer_id) == entry
+  })
+}
+
+// No answer is in two sets, no set holds a removed one, and no invitation offers one that's removed
+// or taken.
 pub fn answers_in_use_are_there(before: State, after: State) -> Bool {
   after.answers.all_changes(before.answers, (id, _, _) => is_used_rightly(after, id))
     and after.sets.all_changes(before.sets, (_, _, new_set) => {
       set = new_set else return true
-      set.answer_ids().all(id => is_used_rightly(after, id))
+      uses_answers_rightly(after, set)
     })
 }
 
+fn uses_answers_rightly(db: State, set: AnswerSet) -> Bool {
+  claim if result {
+    every id: Text {
+      if set.has_answer(id) { sound.is_used_rightly(db, id) }
+    }
+  }
+
+  set.answer_ids().all(id => is_used_rightly(db, id))
+}
+
 fn is_used_rightly(db: State, answer_id: Str) -> Bool {
+  claim if result { sound.is_used_rightly(db, answer_id) }
+
+  if db.sets.count_by(it => it.taken, answer_id) > 1 { return false }
   is_offered = db.is_offered(answer_id)
   is_taken = db.is_taken(answer_id)
   if db.answers.get(answer_id)?.is_removed == false {
@@ -142,4 +167,14 @@ fn is_used_rightly(db: State, answer_id: Str) -> Bool {
   } else {
     not (is_offered or is_taken)
   }
+}
+
+// The same tests on every set, for a start. A proof can't tell that `all_changes` covers them all.
+pub fn starts_sound(before: State, after: State) -> Bool {
+  claim if result and before.sets.size() == 0 { sound.rows_are_sound(after) }
+
+  if before.sets.size() > 0 { return true }
+  after.sets.all()
+    .values()
+    .all(set => has_real_answers(after, set) and uses_answers_rightly(after, set))
 }

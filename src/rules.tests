@@ -229,3 +229,14 @@ test "the store won't take an answer that's in two sets" {
   expect db.sets.has_conflict("2", AnswerSet { ..invitation(db), stage: :drafting })
   expect not db.sets.has_conflict("2", AnswerSet { ..invitation(db), stage: :passed })
 }
+
+// The index would refuse this too, but only when the change is saved.
+test "an answer is in one agreed or accepted set at most" {
+  stage = each(Stage.drafting, Stage.submitted, Stage.accepted)
+  var before = sample_state(stage, none)
+  before.sets.insert("2", invitation(before))
+  var after = copy before, tx = saved_state.fake_tx("bo", start)
+  after.sets.put("2", AnswerSet { ..invitation(before), stage: :drafting })
+  saved_state.run_rules(before, after, edit tx)
+  expect "{tx.broken_rule?.text() else ""}".contains("in use")
+}

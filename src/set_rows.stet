@@ -52,7 +52,25 @@ pub proof fn every_row_is_a_set(set: AnswerSet) {
 }
 
 pub fn AnswerSet.entries(self) -> List<Entry> { pairing.entries_in(@pairs) }
-pub fn AnswerSet.answer_ids(self) -> List<Text> { @entries().map(entry => entry.answer_id) }
+
+pub fn AnswerSet.answer_ids(self) -> List<Text> {
+  claim every id: Text { result.has(id) == @has_answer(id) }
+
+  @entries().map(entry => entry.answer_id)
+}
+
+pub spec fn AnswerSet.has_answer(self, id: Str) -> Bool {
+  any pair in @pairs { pair.first.answer_id == id or pair.second.answer_id == id }
+}
+
+// Whether this is an agreed or accepted set with that answer. It doesn't read the table of stages.
+pub spec fn AnswerSet.takes(self, answer_id: Str) -> Bool {
+  @stage is :drafting | :submitted | :accepted and @has_answer(answer_id)
+}
+
+pub spec fn AnswerSet.offers(self, answer_id: Str) -> Bool {
+  @stage is :invited and @has_answer(answer_id)
+}
 
 pub fn AnswerSet.has_writer(self, id: Str) -> Bool { id == @inviter_id or id == @invitee_id }
 
@@ -88,17 +106,38 @@ pub data SetIndexes {
 
 pub SetIndexes is store.Indexes<Text, AnswerSet> {
   fn add_keys(edit self, _id: Text, set: AnswerSet) {
+    claim every id: Text { @taken.has(id) == ((old @taken).has(id) or set.takes(id)) }
+    claim every id: Text {
+      @offered.has(id) == ((old @offered).has(id) or set.offers(id))
+    }
+
+    claim every id: Text {
+      @writer.has(id) == ((old @writer).has(id) or id == set.inviter_id or id == set.invitee_id)
+    }
+
     @writer.add(set.inviter_id)
     @writer.add(set.invitee_id)
     if set.stage.is_with_editor { @desk.add(set.moved_at) }
     if set.stage is :invited {
       @invitation.add_unique(couple_key(set.theme_id, set.inviter_id, set.invitee_id))
-      for answer_id in set.answer_ids() { @offered.add(answer_id) }
+      for at, answer_id in set.answer_ids() {
+        invariant every id: Text {
+          @offered.has(id) == ((old @offered).has(id) or set.answer_ids()[..at].has(id))
+        }
+
+        @offered.add(answer_id)
+      }
     }
 
     // The store refuses any change that would put an answer in a second set.
     if set.stage.takes_answers {
-      for answer_id in set.answer_ids() { @taken.add_unique(answer_id) }
+      for at, answer_id in set.answer_ids() {
+        invariant every id: Text {
+          @taken.has(id) == ((old @taken).has(id) or set.answer_ids()[..at].has(id))
+        }
+
+        @taken.add_unique(answer_id)
+      }
     }
   }
 }

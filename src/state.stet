@@ -8,6 +8,7 @@ import ./answer_rows { Answer, AnswerIndexes, Wording }
 import ./roles { Role }
 import ./rules
 import ./set_rows { AnswerSet, Message, SetIndexes }
+import ./sound
 
 // A form shows the message that follows each `where`.
 pub type UserName = Text
@@ -50,10 +51,14 @@ pub fn State.is_open(self, theme_id: Str, now: Moment) -> Bool {
 }
 
 pub fn State.is_offered(self, answer_id: Str) -> Bool {
+  claim result == any id: Text { @sets.row(id) is some(set) and set.offers(answer_id) }
+
   @sets.count_by(it => it.offered, answer_id) > 0
 }
 
 pub fn State.is_taken(self, answer_id: Str) -> Bool {
+  claim result == any id: Text { @sets.row(id) is some(set) and set.takes(answer_id) }
+
   @sets.count_by(it => it.taken, answer_id) > 0
 }
 
@@ -140,6 +145,13 @@ pub State is saved_state.Stored {
     by_partner = rules.messages_are_from_writers(before, after, tx.user_id)
     kept_messages = tx.keeps_rule("only its writers add to a set's messages", by_partner)
     proved require kept_messages
+
+    // No change relies on the guards below, or on a unique index, to keep the rows sound.
+    if not tx.skips_proof {
+      proved require if sound.rows_are_sound(before) { sound.takes_each_answer_once(after) }
+      proved require if sound.rows_are_sound(before) { sound.answers_in_use_are_there(after) }
+      proved require if sound.rows_are_sound(before) { sound.sets_have_real_answers(after) }
+    }
   }
 
   // These hold of all the rows, and a release tests them on those that it starts with.
@@ -155,8 +167,18 @@ pub State is saved_state.Stored {
 
     are_real = rules.sets_have_real_answers(before, after)
     checks.guard_rule("a set is made of real answers to its theme", are_real)
+    prove if checks.have_passed() { are_real }
 
     are_there = rules.answers_in_use_are_there(before, after)
     checks.guard_rule("an answer that's in use isn't removed or offered again", are_there)
+    prove if checks.have_passed() { are_there }
+
+    // `before` has no sets at a start, so a server only starts on sound rows, whoever saved them.
+    starts_sound = rules.starts_sound(before, after)
+    checks.guard_rule("the saved sets are sound", starts_sound)
+    prove if checks.have_passed() { starts_sound }
+    proved require if sound.rows_are_sound(before) and checks.have_passed() {
+      sound.rows_are_sound(after)
+    }
   }
 }
