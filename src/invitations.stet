@@ -6,7 +6,8 @@ import ./access
 import ./notices
 import ./pairing { Pair }
 import ./pools { Pool }
-import ./set_rows { AnswerSet }
+import ./set_rows { AnswerSet, Stage }
+import ./sound
 import ./state { State }
 
 // This keeps one writer from pestering another.
@@ -92,6 +93,17 @@ export mutation accept(user: User, edit db: State, edit tx: Tx, id: Text) {
 
   db.sets.put(id, set.moved_to(:drafting, tx.now))
   lapse_those_with(edit db, set.answer_ids(), tx.now)
+  prove db.sets.row(id) is some(agreed)
+    and every answer_id in set.answer_ids() { agreed.takes(answer_id) }
+  prove every answer_id in set.answer_ids() { sound.is_taken(db, answer_id) }
+  prove every other_id: Text {
+    if (old db).sets.row(other_id) is some(was)
+        and was.stage is not :lapsed
+        and db.sets.row(other_id)?.stage == Stage.lapsed {
+      sound.has_lost_an_answer(db, was)
+    }
+  }
+
   notices.tell(edit tx, set.inviter_id, id, :agreed)
 }
 

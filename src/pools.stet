@@ -67,7 +67,5 @@ pub spec fn is_free(db: State, theme_id: Str, entry: Entry) -> Bool {
   sound.is_real(db, theme_id, entry)
     and db.answers.row(entry.answer_id)?.is_removed == false
     and db.departures.row(entry.author_id) is none
-    and every id: Text {
-      if db.sets.row(id) is some(set) { not set.takes(entry.answer_id) }
-    }
+    and not sound.is_taken(db, entry.answer_id)
 }

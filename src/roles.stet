@@ -11,6 +11,10 @@ pub table Role.rank(self) -> Int {
   :admin  => 5
 }
 
+// The rules and the code both read those ranks, so only this would notice a slip in them. Someone
+// who joins has rank 0.
+claim 0 == Role.writer.rank() < Role.editor.rank() < Role.admin.rank()
+
 pub fn with_rank(rank: Int) -> Role {
   Role.all.filter(role => role.rank() <= rank).max_by(role => role.rank()) else :writer
 }

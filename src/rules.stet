@@ -58,13 +58,30 @@ inline fn all_set_edits(
   })
 }
 
-// A lapse is the exception, since it follows from what was done to one of the set's answers.
+// The exceptions are a decision and a lapse, which have rules of their own.
 pub fn sets_are_own(before: State, after: State, user_id: Str) -> Bool {
   all_set_edits(before, after, (was, set) => {
     was.has_writer(user_id)
       or set.stage is :accepted | :passed
       or (was.stage is :invited and set.stage is :lapsed)
   })
+}
+
+// Anyone's change can cause a lapse, so it needs a reason, and can't alter anything else in the
+// set.
+pub fn lapses_have_cause(before: State, after: State) -> Bool {
+  all_set_edits(before, after, (was, set) => {
+    set.stage is not :lapsed
+      or (was.stage is :invited
+        and set == AnswerSet { ..was, stage: :lapsed, moved_at: set.moved_at }
+        and has_lost_an_answer(after, was))
+  })
+}
+
+fn has_lost_an_answer(db: State, set: AnswerSet) -> Bool {
+  claim result == sound.has_lost_an_answer(db, set)
+
+  set.answer_ids().any(id => db.answers.get(id)?.is_removed == true or db.is_taken(id))
 }
 
 pub fn only_invitees_agree(before: State, after: State, user_id: Str) -> Bool {

@@ -140,6 +140,29 @@ test "only its writers work on a set" {
   expect broken.contains("only its writers")
 }
 
+test "an invitation only lapses by losing an answer" {
+  for broken in [
+    broken_by(each("ann", "cy", "ed"), stage: :invited, db => move_set(edit db, :lapsed)),
+
+    // The invitation doesn't have this answer.
+    broken_by("ann", stage: :invited, db => lapse_by_removing(edit db, "sorbet")),
+    broken_by("ann", stage: :drafting, db => lapse_by_removing(edit db, "pie")),
+    broken_by("ann", stage: :invited, db => {
+      lapse_by_removing(edit db, "pie")
+      edit_set(edit db, set => { set.first_signer_id = "ann" })
+    }),
+  ] {
+    expect broken.contains("only lapses")
+  }
+
+  expect broken_by("ann", stage: :invited, db => lapse_by_removing(edit db, "pie")) == ""
+}
+
+fn lapse_by_removing(edit db: State, answer_id: Str) {
+  remove_answer(edit db, answer_id)
+  move_set(edit db, :lapsed)
+}
+
 test "only the invited writer can agree" {
   expect broken_by("bo", stage: :invited, db => move_set(edit db, :drafting)) == ""
   stage = each(Stage.drafting, Stage.dissolved)

@@ -1,6 +1,7 @@
 // What's always true of the saved rows as a whole. This reads the rows themselves, and not an index
 // or the table of stages, so that a slip in one of those can't change what it says.
 import ./pairing { Entry }
+import ./set_rows { AnswerSet }
 import ./state { State }
 
 pub spec fn rows_are_sound(db: State) -> Bool {
@@ -62,5 +63,15 @@ pub spec fn is_used_rightly(db: State, answer_id: Str) -> Bool {
         if db.sets.row(other_id) is some(other) and other.takes(answer_id) { other_id == id }
       }
     }
+  }
+}
+
+pub spec fn is_taken(db: State, answer_id: Str) -> Bool {
+  any id: Text { db.sets.row(id) is some(set) and set.takes(answer_id) }
+}
+
+pub spec fn has_lost_an_answer(db: State, set: AnswerSet) -> Bool {
+  any id: Text {
+    set.has_answer(id) and (db.answers.row(id)?.is_removed == true or is_taken(db, id))
   }
 }

@@ -57,7 +57,7 @@ pub fn State.is_offered(self, answer_id: Str) -> Bool {
 }
 
 pub fn State.is_taken(self, answer_id: Str) -> Bool {
-  claim result == any id: Text { @sets.row(id) is some(set) and set.takes(answer_id) }
+  claim result == sound.is_taken(self, answer_id)
 
   @sets.count_by(it => it.taken, answer_id) > 0
 }
@@ -92,11 +92,13 @@ pub State is saved_state.Stored {
     State { names, departures, themes, answers: _, wordings: _, sets: _, messages: _ } = after
     is_editor = tx.role >= Role.editor.rank()
 
-    only_own_name = names.all_changes(before.names, (member_id, _, _) => member_id == tx.user_id)
-    tx.guard_rule("only an editor can set someone else's name", only_own_name or is_editor)
+    may_name = names.all_changes(before.names, (id, _, _) => id == tx.user_id or is_editor)
+    kept_names = tx.keeps_rule("only an editor can set someone else's name", may_name)
+    proved require kept_names
 
     may_disable = departures.all_changes(before.departures, (_, _, _) => is_editor)
-    tx.guard_rule("only an editor takes a writer out of the matching", may_disable)
+    kept_matching = tx.keeps_rule("only an editor takes a writer out of the matching", may_disable)
+    proved require kept_matching
 
     by_editor = themes.all_changes(before.themes, (_, _, theme) => is_editor and theme is not none)
     kept_themes = tx.keeps_rule("only an editor changes a theme, and nobody removes one", by_editor)
@@ -121,6 +123,10 @@ pub State is saved_state.Stored {
     by_writer = rules.sets_are_own(before, after, tx.user_id)
     kept_writers = tx.keeps_rule("only its writers work on a set", by_writer)
     proved require kept_writers
+
+    have_cause = rules.lapses_have_cause(before, after)
+    kept_lapses = tx.keeps_rule("an invitation only lapses by losing an answer", have_cause)
+    proved require kept_lapses
 
     by_invitee = rules.only_invitees_agree(before, after, tx.user_id)
     kept_agreement = tx.keeps_rule("only the invited writer can agree", by_invitee)
