@@ -30,4 +30,60 @@ test "what can't be written in a square is refused, and not skipped" {
   expect problem_with(each("Catch-22", "Half ½"))
     == "Spell out numbers, since a grid holds only letters."
   expect problem_with("smørrebrød") == "Write Ø with the letters A to Z."
+  expect problem_with("MᶜFlurry") == "Write ᶜ with the letters A to Z."
+}
+
+// ## Beyond ASCII
+// It's proved that each character is counted by itself, so trying each one covers every answer.
+
+// Tries each character that Unicode has assigned, and gives those that break the rule.
+fn characters_against(rule: fn(Char) -> Bool) -> List<Char> {
+  var broken = List<Char>()
+  for code in 0..=0x10ffff {
+    c = Char.of(u32(code)) else continue
+    if unicode.category(c) is :unassigned | :private_use { continue }
+    if not rule(c) { broken.push(c) }
+  }
+
+  broken
+}
+
+fn is_refused(c: Char) -> Bool { problem_with("pie{c}") is not none }
+
+test "no space, punctuation mark, symbol or accent is counted" {
+  expect characters_against(c => unicode.is_letter(c) or letters_in("{c}") == "") == []
+}
+
+test "no space or punctuation mark is refused" {
+  expect characters_against(
+    c => not (unicode.is_punctuation_or_symbol(c) or unicode.trim("{c}") == "") or not is_refused(c)
+  ) == []
+}
+
+// Unicode gives no script to the apostrophes and stress marks that it calls letters.
+test "every letter of any script, and every number, is counted or refused" {
+  expect characters_against(c => {
+    is_written = unicode.is_digit(c) or (unicode.is_letter(c) and unicode.script(c) is not :common)
+    not is_written or letters_in("{c}") != "" or is_refused(c)
+  }) == []
+}
+
+test "a letter counts the same in either case, unless it's refused" {
+  expect characters_against(c => {
+    is_refused(c)
+      or [unicode.lower("{c}"), unicode.upper("{c}")].all(it => letters_in(it) == letters_in("{c}"))
+  }) == []
+}
+
+// Saved lengths and fingerprints were first worked out in this way, and have to stay as they are.
+fn letters_of_whole_text(answer: Str) -> Text {
+  unicode.upper(unicode.nfd(answer)).bytes.filter(byte => byte is 'A'..='Z').utf8_lossy()
+}
+
+test "taking a character at a time gives the same letters as taking the whole text" (answer: Text) {
+  expect letters_in(answer) == letters_of_whole_text(answer)
+}
+
+test "so does each character between two others" {
+  expect characters_against(c => letters_in("é{c}ß") == letters_of_whole_text("é{c}ß")) == []
 }

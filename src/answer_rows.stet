@@ -2,7 +2,7 @@
 import codec
 import sha256
 import server/store
-import ../share/letters { letters_in, longest, shortest }
+import ../share/letters { letters_in, longest, shortest, squares_in }
 import ./pairing { Entry }
 
 pub type AnswerText = Text
@@ -28,8 +28,18 @@ pub fn Answer.entry(self, id: Str) -> Entry {
   Entry { answer_id: id, author_id: @author_id, length: @length, fingerprint: @fingerprint }
 }
 
-pub fn Wording.length(self) -> Int { letters_in(@text).size }
-pub fn Wording.fingerprint(self) -> Text { codec.hex(sha256.sha256(letters_in(@text))) }
+// These two both make an answer's row and check it, so only their claims would notice a slip.
+pub fn Wording.length(self) -> Int {
+  claim result == squares_in(@text).size
+
+  letters_in(@text).size
+}
+
+pub fn Wording.fingerprint(self) -> Text {
+  claim result == codec.hex(sha256.sha256(squares_in(@text)))
+
+  codec.hex(sha256.sha256(letters_in(@text)))
+}
 
 pub data AnswerIndexes {
   theme: store.Index<Text>,

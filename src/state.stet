@@ -162,14 +162,17 @@ pub State is saved_state.Stored {
 
   // These hold of all the rows, and a release tests them on those that it starts with.
   fn invariants(before: State, after: State, edit checks: saved_state.Checks) {
-    are_counted = after.answers.all_changes(before.answers, (id, _, saved) => {
+    are_counted = after.answers.all_changes(before.answers, (id, previous, saved) => {
       answer = saved else return true
+      if previous == Answer { ..answer, is_removed: false } { return true }  // It was only removed.
       stored = after.wordings.get(id) else return false
       wording = stored.read(private_rows.read_as(answer.author_id)) else return false
       answer.length == wording.length() and answer.fingerprint == wording.fingerprint()
     })
 
-    checks.guard_rule("an answer's length and fingerprint come from its letters", are_counted)
+    kept_counts =
+      checks.keeps_rule("an answer's length and fingerprint come from its letters", are_counted)
+    proved require kept_counts
 
     are_real = rules.sets_have_real_answers(before, after)
     checks.guard_rule("a set is made of real answers to its theme", are_real)
