@@ -182,3 +182,18 @@ spec fn lengths_agree(ones: [Entry], others: [Entry]) -> Bool {
     }
   }
 }
+
+// Whether these pairs are a set, and are made from these two writers' lists.
+pub spec fn is_set_from(
+  pairs: [Pair],
+  my_id: Str,
+  mine: [Entry],
+  their_id: Str,
+  theirs: [Entry],
+) -> Bool {
+  are_by(mine, my_id)
+    and are_by(theirs, their_id)
+    and have_one_length_each(mine, theirs)
+    and make_a_set(pairs, my_id, their_id)
+    and come_from(pairs, mine, theirs)
+}

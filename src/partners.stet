@@ -30,6 +30,15 @@ pub fn outlines(pairs: [Pair], yellow_id: Str) -> List<Outline> {
 }
 
 export query prospects(user: User, db: State, theme_id: Text) -> Prospects {
+  // The user is matched with just those writers whose free answers make a set with theirs.
+  claim succeeds
+    and every found in result.matches { pools.have_a_set(db, theme_id, user.id, found.writer_id) }
+  claim succeeds and every id: Text {
+    if pools.has_no_collision(db) and pools.have_a_set(db, theme_id, user.id, id) {
+      result.matches.any(found => found.writer_id == id)
+    }
+  }
+
   pool = Pool(db, theme_id)
   Prospects {
     matches: matches(db, pool, theme_id, user.id),
@@ -40,17 +49,61 @@ export query prospects(user: User, db: State, theme_id: Text) -> Prospects {
 
 // Gives those with the most pairs first.
 fn matches(db: State, pool: Pool, theme_id: Str, my_id: Str) -> List<Match> {
-  found = pool.writers_besides(my_id).filter_map(writer_id => {
-    pairs = try pool.best_set(my_id, writer_id)
-    Match {
-      writer_id,
-      name: account.name_of(db, writer_id),
-      pairs: outlines(pairs, my_id),
-      invitation_id: db.open_invitation(theme_id, my_id, writer_id),
+  proved require pool.is_for(db, theme_id)
+  claim every it in result { pools.have_a_set(db, theme_id, my_id, it.writer_id) }
+  claim every id: Text {
+    if pools.has_no_collision(db) and pools.have_a_set(db, theme_id, my_id, id) {
+      result.any(it => it.writer_id == id)
     }
-  })
+  }
+
+  var found = List<Match>()
+  writer_ids = pool.writers_besides(my_id)
+  for at, writer_id in writer_ids {
+    invariant every id in writer_ids[..at] {
+      if pools.has_no_collision(db) and pools.have_a_set(db, theme_id, my_id, id) {
+        found.any(it => it.writer_id == id)
+      }
+    }
+
+    if match_with(db, pool, theme_id, my_id, writer_id) is some(it) { found.push(it) }
+  }
+
+  prove every id: Text {
+    if pools.have_a_set(db, theme_id, my_id, id) { writer_ids.has(id) }
+  }
 
   found.sorted_by(it => (-it.pairs.size, it.name))
+}
+
+fn match_with(db: State, pool: Pool, theme_id: Str, my_id: Str, writer_id: Str) -> Match? {
+  proved require pool.is_for(db, theme_id)
+  spec has_set = pools.have_a_set(db, theme_id, my_id, writer_id)
+  claim if result is some(found) { found.writer_id == writer_id and has_set }
+  claim if has_set and pools.has_no_collision(db) { result is not none }
+
+  prove every free: List<Pair> {
+    if pools.has_no_collision(db) and pools.is_free_set(db, theme_id, free, my_id, writer_id) {
+      pairing.is_set_from(
+        free,
+        my_id,
+        pool.entries_of(my_id),
+        writer_id,
+        pool.entries_of(writer_id),
+      )
+    }
+  } by {
+    pools.has_free_set(pool, db, theme_id, free, my_id, writer_id)
+  }
+
+  pairs = try pool.best_set(my_id, writer_id)
+  proof pools.gives_free_set(pool, db, theme_id, pairs, my_id, writer_id)
+  Match {
+    writer_id,
+    name: account.name_of(db, writer_id),
+    pairs: outlines(pairs, my_id),
+    invitation_id: db.open_invitation(theme_id, my_id, writer_id),
+  }
 }
 
 // Gives the lengths that would bring the most new partners first.

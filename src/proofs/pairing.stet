@@ -9,8 +9,7 @@ pub proof fn finds_a_set(
   theirs: [Entry],
   some_set: [Pair],
 ) {
-  require are_by(mine, my_id), are_by(theirs, their_id), have_one_length_each(mine, theirs)
-  require make_a_set(some_set, my_id, their_id), come_from(some_set, mine, theirs)
+  require is_set_from(some_set, my_id, mine, their_id, theirs)
 
   claim make_a_set(best_pairs(mine, theirs), my_id, their_id)
 
