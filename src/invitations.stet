@@ -22,16 +22,32 @@ export mutation invite(
   partner_id: Text,
   answer_ids: List<Text>,
 ) -> Text {
+  // Any set of the two writers' free answers is taken, if the theme is open and the user may ask.
+  spec may_invite =
+    (old db).is_open(theme_id, old tx.now) and may_ask(old db, theme_id, user.id, partner_id)
+  claim every chosen: List<Pair> {
+    if may_invite
+        and is_choice_of(answer_ids, chosen)
+        and pools.has_no_collision(old db)
+        and pools.is_free_set(old db, theme_id, chosen, user.id, partner_id) {
+      succeeds
+    }
+  }
+
+  // What's saved is an invitation to that partner, with no answer that the user didn't choose.
+  claim if succeeds {
+    db.sets.row(result) is some(set)
+      and set.stage is :invited
+      and (set.theme_id, set.inviter_id, set.invitee_id) == (theme_id, user.id, partner_id)
+      and is_choice_of(answer_ids, set.pairs)
+  }
+
   if not access.theme(db, theme_id).is_open(tx.now) {
     fail calls.invalid("This theme's deadline has passed, so it takes no new invitations.")
   }
 
   check_may_ask(db, theme_id, user.id, partner_id)
-  pairs = pair_up(Pool(db, theme_id), user.id, partner_id, answer_ids)
-  prove every pair in pairs {
-    pools.is_free(db, theme_id, pair.first) and pools.is_free(db, theme_id, pair.second)
-  }
-
+  pairs = pair_up(db, theme_id, user.id, partner_id, answer_ids)
   id = tx.new_id()
   db.sets.insert(id, AnswerSet {
     theme_id,
@@ -46,31 +62,69 @@ export mutation invite(
 }
 
 fn check_may_ask(db: State, theme_id: Str, my_id: Str, partner_id: Str) {
+  claim succeeds == may_ask(db, theme_id, my_id, partner_id)
+
   if partner_id == my_id { fail calls.invalid("You can't invite yourself.") }
   if db.open_invitation(theme_id, my_id, partner_id) is not none {
     fail calls.invalid("The two of you already have an invitation open. It's under My sets.")
   }
 
-  my_sets = db.sets.all_with_key(it => it.writer, my_id).values()
-  sent = my_sets.count(set => set.theme_id == theme_id and set.invitee_id == partner_id)
+  sent = db.sets.count_by(it => it.sent, (theme_id, my_id, partner_id))
   if sent >= most_invitations {
     fail calls.invalid("You've invited them {sent} times on this theme. They can still invite you.")
   }
 }
 
-fn pair_up(pool: Pool, my_id: Str, partner_id: Str, answer_ids: [Text]) -> List<Pair> {
-  claim if succeeds { pairing.is_set(result, my_id, partner_id) }
+fn pair_up(
+  db: State,
+  theme_id: Str,
+  my_id: Str,
+  partner_id: Str,
+  answer_ids: [Text],
+) -> List<Pair> {
   claim if succeeds {
-    pairing.come_from(result, pool.answers_by(my_id), pool.answers_by(partner_id))
+    pools.is_free_set(db, theme_id, result, my_id, partner_id) and is_choice_of(answer_ids, result)
   }
 
+  claim every chosen: List<Pair> {
+    if is_choice_of(answer_ids, chosen)
+        and pools.has_no_collision(db)
+        and pools.is_free_set(db, theme_id, chosen, my_id, partner_id) {
+      succeeds
+    }
+  }
+
+  pool = Pool(db, theme_id)
   mine = pool.answers_by(my_id).filter(entry => answer_ids.has(entry.answer_id))
   theirs = pool.answers_by(partner_id).filter(entry => answer_ids.has(entry.answer_id))
+  pairs = pairing.best_pairs(mine, theirs)
+  prove every chosen: List<Pair> {
+    if is_choice_of(answer_ids, chosen)
+        and pools.has_no_collision(db)
+        and pools.is_free_set(db, theme_id, chosen, my_id, partner_id) {
+      mine.size + theirs.size == answer_ids.size
+        and pairs.size == chosen.size
+        and pairing.make_a_set(pairs, my_id, partner_id)
+    }
+  } by {
+    pools.has_free_set(pool, db, theme_id, chosen, my_id, partner_id)
+    prove pairing.is_set_from(chosen, my_id, mine, partner_id, theirs)
+    pairing.finds_a_set(my_id, mine, partner_id, theirs, chosen)
+    pairing.finds_the_most(mine, theirs, chosen)
+    pairing.needs_two_answers_a_pair(mine, theirs, pairs)
+    prove mine.all_distinct(entry => entry.answer_id)
+      and theirs.all_distinct(entry => entry.answer_id)
+    prove every one in mine {
+      every other in theirs { one.answer_id != other.answer_id }
+    }
+
+    pigeonhole(mine + theirs, entry => entry.answer_id, answer_ids)
+  }
+
   if mine.size + theirs.size != answer_ids.size {
     fail calls.invalid("One of those answers has just been removed, or used in another set.")
   }
 
-  pairs = pairing.best_pairs(mine, theirs)
   if pairs.size * 2 != answer_ids.size {
     fail calls.invalid("Each answer needs a pair of the same length, and no two can be identical.")
   }
@@ -140,5 +194,24 @@ pub fn lapse_those_with(edit db: State, answer_ids: [Text], now: Moment) {
 
     set = db.sets.get(id) else continue
     if set.stage is :invited { db.sets.put(id, set.moved_to(:lapsed, now)) }
+  }
+}
+
+// ## What the claims mean
+
+spec fn may_ask(db: State, theme_id: Str, my_id: Str, partner_id: Str) -> Bool {
+  my_id != partner_id
+    and (every id: Text {
+      if db.sets.row(id) is some(set) and set.theme_id == theme_id and set.stage is :invited {
+        not (set.has_writer(my_id) and set.has_writer(partner_id))
+      }
+    })
+    and db.sets.rows_with(it => it.sent, (theme_id, my_id, partner_id)).size() < 5
+}
+
+// Whether these are the ids of the answers in these pairs.
+spec fn is_choice_of(answer_ids: [Text], pairs: [Pair]) -> Bool {
+  answer_ids.size == 2 * pairs.size and every pair in pairs {
+    answer_ids.has(pair.first.answer_id) and answer_ids.has(pair.second.answer_id)
   }
 }

@@ -98,6 +98,7 @@ pub fn couple_key(theme_id: Str, one_id: Str, other_id: Str) -> (Text, Text, Tex
 
 pub data SetIndexes {
   writer: store.Index<Text>,
+  sent: store.Index<(Text, Text, Text)>,  // by theme, inviter and invitee, at any stage
   invitation: store.Index<(Text, Text, Text)>,  // the open one, by `couple_key`
   offered: store.Index<Text>,  // open invitations, by the id of each of their answers
   taken: store.Index<Text>,  // by answer id
@@ -111,12 +112,25 @@ pub SetIndexes is store.Indexes<Text, AnswerSet> {
       @offered.has(id) == ((old @offered).has(id) or set.offers(id))
     }
 
+    claim every key: (Text, Text, Text) {
+      @invitation.has(key)
+        == ((old @invitation).has(key)
+          or (set.stage is :invited
+            and key == couple_key(set.theme_id, set.inviter_id, set.invitee_id)))
+    }
+
+    claim every key: (Text, Text, Text) {
+      @sent.has(key)
+        == ((old @sent).has(key) or key == (set.theme_id, set.inviter_id, set.invitee_id))
+    }
+
     claim every id: Text {
       @writer.has(id) == ((old @writer).has(id) or id == set.inviter_id or id == set.invitee_id)
     }
 
     @writer.add(set.inviter_id)
     @writer.add(set.invitee_id)
+    @sent.add((set.theme_id, set.inviter_id, set.invitee_id))
     if set.stage.is_with_editor { @desk.add(set.moved_at) }
     if set.stage is :invited {
       @invitation.add_unique(couple_key(set.theme_id, set.inviter_id, set.invitee_id))

@@ -174,3 +174,25 @@ spec fn entries_at(pairs: [Pair], length: Int) -> [Entry] {
   earlier = entries_at(pairs[..pairs.size - 1], length)
   if last.first.length == length { earlier + [last.first, last.second] } else { earlier }
 }
+
+// ## Counting answers
+
+pub proof fn needs_two_answers_a_pair(mine: [Entry], theirs: [Entry], pairs: [Pair]) {
+  require are_apart(pairs), come_from(pairs, mine, theirs)
+
+  claim 2 * pairs.size <= mine.size + theirs.size
+
+  pigeonhole(all_entries(pairs), entry => entry, mine + theirs)
+}
+
+spec fn all_entries(pairs: [Pair]) -> [Entry] {
+  claim result.size == 2 * pairs.size
+  claim every entry in result {
+    any pair in pairs { entry == pair.first or entry == pair.second }
+  }
+
+  claim if are_apart(pairs) { result.all_distinct(entry => entry.fingerprint) }
+
+  last = pairs.last() else return []
+  all_entries(pairs[..pairs.size - 1]) + [last.first, last.second]
+}
