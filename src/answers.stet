@@ -23,19 +23,14 @@ fn Words.to_saved(self) -> Wording { Wording { text: @text, clue: @clue } }
 
 // Gives the unused ones first, and within that the longest.
 export query mine(user: User, db: State, theme_id: Text) -> List<OwnAnswer> {
-  var answers = List<OwnAnswer>()
-  for row in db.answers.all_with_key(it => it.writer, (theme_id, user.id)) {
-    (id, answer) = (row.key(), row.value())
-    if answer.is_removed { continue }
-    wording = access.own_wording(db, user, id) else panic("the index gives only their own")
-    answers.push(OwnAnswer {
-      id,
-      words: Words(wording),
-      length: answer.length,
-      set_id: db.sets.find(it => it.taken, id)?.0,
-      is_offered: db.is_offered(id),
-    })
-  }
+  rows = db.answers.all_with_key(it => it.writer, (theme_id, user.id)).to_list()
+  answers = rows.filter(((_, answer)) => not answer.is_removed).map(((id, answer)) => OwnAnswer {
+    id,
+    words: Words(access.own_wording(db, user, id) else panic("the index gives only their own")),
+    length: answer.length,
+    set_id: db.sets.find(it => it.taken, id)?.0,
+    is_offered: db.is_offered(id),
+  })
 
   answers.sorted_by(answer => (answer.set_id is not none, -answer.length))
 }

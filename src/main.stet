@@ -13,8 +13,13 @@ import server/http
 import server/private_rows
 import server/saved_state
 import ./access
+import ./answers
+import ./messages
+import ./partners
 import ./people
+import ./privacy
 import ./routes
+import ./sets
 import ./state { database }
 
 // Only these can look inside a private row. Each function in access.stet claims whom it reads for.
@@ -24,6 +29,12 @@ claim never uses private_rows.read_as except [
   access.shared_wording,
   state.State.invariants,
 ]
+
+// And only these ask them. privacy.stet has a proof for each query here that shows an answer, so
+// add one there before you add to these lists.
+claim never uses access.own_wording except [answers.mine, answers.replace, partners.offer, sets.one]
+claim never uses access.shared_wording except [sets.one]
+claim never uses access.messages except [messages.list]
 
 fn main() {
   system.private_file_modes()  // so that this machine's other users can't read what it saves

@@ -13,6 +13,10 @@ pub data ShownMessage { author: Text, is_mine: Bool, text: Text, sent_at: Moment
 
 // Gives the oldest first.
 export query list(user: User, db: State, set_id: Text) -> List<ShownMessage> {
+  claim if succeeds and not result.is_empty() {
+    db.sets.row(set_id) is some(set) and (user.id == set.inviter_id or user.id == set.invitee_id)
+  }
+
   access.messages(db, user, set_id).map(message => ShownMessage {
     author: account.name_of(db, message.author_id),
     is_mine: message.author_id == user.id,
