@@ -1,8 +1,7 @@
 // How an answer is saved. It's split in two, so that the matcher never touches the words.
-import codec
-import sha256
 import server/store
 import ../share/letters { letters_in, longest, shortest, squares_in }
+import ./fingerprints { Fingerprint }
 import ./pairing { Entry }
 
 pub type AnswerText = Text
@@ -20,7 +19,7 @@ pub data Answer {
   theme_id: Text,
   author_id: Text,
   length: Length,
-  fingerprint: Text,
+  fingerprint: Fingerprint,
   is_removed: Bool = false,
 }
 
@@ -35,10 +34,10 @@ pub fn Wording.length(self) -> Int {
   letters_in(@text).size
 }
 
-pub fn Wording.fingerprint(self) -> Text {
-  claim result == codec.hex(sha256.sha256(squares_in(@text)))
+pub fn Wording.fingerprint(self) -> Fingerprint {
+  claim result == Fingerprint.of(squares_in(@text))
 
-  codec.hex(sha256.sha256(letters_in(@text)))
+  Fingerprint.of(letters_in(@text))
 }
 
 pub data AnswerIndexes {
@@ -52,6 +51,6 @@ pub AnswerIndexes is store.Indexes<Text, Answer> {
     @writer.add((answer.theme_id, answer.author_id))
     if answer.is_removed { return }
     @theme.add(answer.theme_id)
-    @spelling.add_unique((answer.theme_id, answer.author_id, answer.fingerprint))
+    @spelling.add_unique((answer.theme_id, answer.author_id, answer.fingerprint.index_key()))
   }
 }

@@ -70,7 +70,7 @@ fn save_new(edit db: State, edit tx: Tx, user: User, theme_id: Str, wording: Wor
   }
 
   fingerprint = wording.fingerprint()
-  if db.answers.find(it => it.spelling, (theme_id, user.id, fingerprint)) is not none {
+  if db.answers.find(it => it.spelling, (theme_id, user.id, fingerprint.index_key())) is not none {
     fail calls.invalid("You already have an answer with those letters.", field: "text")
   }
 

@@ -13,7 +13,9 @@ import server/http
 import server/private_rows
 import server/saved_state
 import ./access
+import ./answer_rows { AnswerIndexes }
 import ./answers
+import ./fingerprints { Fingerprint }
 import ./messages
 import ./partners
 import ./people
@@ -35,6 +37,11 @@ claim never uses private_rows.read_as except [
 claim never uses access.own_wording except [answers.mine, answers.replace, partners.offer, sets.one]
 claim never uses access.shared_wording except [sets.one]
 claim never uses access.messages except [messages.list]
+
+// Only saving an answer makes or reads a fingerprint. So whatever else is sent, such as a match, a
+// hint, an offer or a refusal, can depend on nothing in one but which others it equals.
+claim never uses Fingerprint.of except [answers.save_new, state.State.invariants]
+claim never uses Fingerprint.index_key except [answers.save_new, AnswerIndexes.add_keys]
 
 fn main() {
   system.private_file_modes()  // so that this machine's other users can't read what it saves

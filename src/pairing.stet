@@ -2,9 +2,10 @@
 part proofs/pairing
 
 import ../share/letters
+import ./fingerprints { Fingerprint, of_no_letters }
 
 // An answer, as the matcher sees it. Identical answers have the same fingerprint.
-pub data Entry { answer_id: Text, author_id: Text, length: Int, fingerprint: Text }
+pub data Entry { answer_id: Text, author_id: Text, length: Int, fingerprint: Fingerprint }
 
 pub data Pair { first: Entry, second: Entry }
   where first.length == second.length and first.fingerprint != second.fingerprint
@@ -89,8 +90,7 @@ fn add_pairs(edit pairs: List<Pair>, firsts: [Entry], seconds: [Entry]) {
 pub fn missing_lengths(my_id: Str, mine: [Entry], their_id: Str, theirs: [Entry]) -> List<Int> {
   var lengths = List<Int>()
   for length in letters.shortest..=letters.longest {
-    // No real answer has an empty fingerprint.
-    wished_for = Entry { answer_id: "", author_id: my_id, length, fingerprint: "" }
+    wished_for = Entry { answer_id: "", author_id: my_id, length, fingerprint: of_no_letters }
     if is_set(best_pairs(mine + [wished_for], theirs), my_id, their_id) { lengths.push(length) }
   }
 

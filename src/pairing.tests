@@ -1,10 +1,10 @@
-// In these tests an answer is a word, which serves as its own fingerprint.
+// In these tests an answer is a word.
 fn entries(author_id: Str, words: Str) -> List<Entry> {
   words.words().list().map(word => Entry {
     answer_id: "{author_id}-{word}",
     author_id,
     length: word.size,
-    fingerprint: word,
+    fingerprint: Fingerprint.of(word),
   })
 }
 
