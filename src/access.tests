@@ -6,6 +6,7 @@ import ./answers { Words, add_answers }
 import ./main { play }
 import ./newsroom { Newsroom, desserts_room, seen_by }
 import ./people { invited }
+import ./privacy { try_writes }
 import ./themes { post_theme }
 import ./invitations
 import ./drafts
@@ -50,7 +51,7 @@ test "nobody can tell one of Bo's answers from another of the same length" with 
   set_time_limit(5m)
   two_worlds.run(play, worlds => {
     room = desserts_room()
-    _ = room.submission()
+    submission = room.submission()
     add_answers(room.ann, room.theme, ["Sweet nothing"])
     _ = worlds.secretly_either(
       owner: room.bo,
@@ -66,6 +67,7 @@ test "nobody can tell one of Bo's answers from another of the same length" with 
     )
 
     _ = room.invite(room.ann, "Bo")
+    try_writes([room.ann, room.editor, anonymous()], room.bo, submission)
   })
 }
 
@@ -81,6 +83,7 @@ test "neither an editor nor another writer can tell what partners have said" wit
     )
 
     _ = room.invite(cy, "Ann")
+    try_writes([room.editor, cy], room.ann, id)
   })
 }
 

@@ -1,0 +1,120 @@
+// privacy.stet proves what a query reads. These scenes also cover the writes and the fingerprints.
+// Each is played twice, with a different answer of Bo's, and fails if an outsider can tell which.
+import calls
+import server/scenarios { TestClient }
+import server/two_worlds { Worlds }
+import ./answers { Words, answer_id }
+import ./drafts
+import ./invitations
+import ./main { play }
+import ./messages
+import ./newsroom { Newsroom, desserts_room, seen_by, stage_of }
+import ./people
+import ./reset
+
+// Both answers have 8 letters, so they pair with Ann's "Cutie pie".
+fn add_secret(edit worlds: Worlds, room: Newsroom, outsiders: [TestClient]) {
+  _ = worlds.secretly_either(
+    owner: room.bo,
+    outsiders: outsiders,
+    () => room.bo.post_call(Server.answers.add(room.theme, Words { text: "Hot fudge", clue: "" })),
+    () => room.bo.post_call(Server.answers.add(room.theme, Words {
+      text: "Eye candy!",
+      clue: "Looker",
+    })),
+  )
+}
+
+// `two_worlds` can't make up arguments for these writes, but compares their replies if they're
+// sent.
+pub fn try_writes(outsiders: [TestClient], writer: TestClient, id: Str) {
+  seen = seen_by(writer, id)
+  var writes: List<calls.ExportCall<()>> = [
+    Server.invitations.decline(id),
+    Server.invitations.withdraw(id),
+    Server.drafts.sign(seen),
+    Server.messages.send(id, "What was it?"),
+    Server.people.withdraw("nobody"),
+    Server.reset.set_password("a-wrong-code", "a-password"),
+  ]
+
+  for dropped in seen.value.answer_ids { writes.push(Server.drafts.drop_pair(seen, dropped)) }
+
+  // Leaving would change what the scene is about, unless the set is over already.
+  if seen.value.stage.is_final { writes.push(Server.drafts.leave(seen)) }
+  for outsider in outsiders {
+    for write in writes { expect outsider.post_call(write).status() < 500 }
+  }
+}
+
+test "an invitation that was declined gives nothing away" with scenarios {
+  set_time_limit(5m)
+  two_worlds.run(play, worlds => {
+    room = desserts_room()
+    add_secret(edit worlds, room, [room.ann, room.editor])
+    id = room.invite(room.bo, "Ann")
+    room.ann.send(Server.invitations.decline(id))
+    try_writes([room.ann, room.editor], room.bo, id)
+  })
+}
+
+test "an invitation that was withdrawn gives nothing away" with scenarios {
+  set_time_limit(5m)
+  two_worlds.run(play, worlds => {
+    room = desserts_room()
+    add_secret(edit worlds, room, [room.ann, room.editor])
+    id = room.invite(room.ann, "Bo")
+    room.ann.send(Server.invitations.withdraw(id))
+    try_writes([room.ann, room.editor], room.bo, id)
+  })
+}
+
+test "an invitation that lapsed gives nothing away, though another writer now reads it"
+    with scenarios {
+  set_time_limit(5m)
+  two_worlds.run(play, worlds => {
+    room = desserts_room()
+    cy = room.writer("Cy", ["Plum pudding", "Apple pie"])
+    add_secret(edit worlds, room, [room.ann, room.editor])
+    id = room.invite(room.ann, "Bo")
+    room.bo.send(Server.invitations.accept(room.invite(cy, "Bo")))
+    expect stage_of(room.ann, id) is :lapsed
+    try_writes([room.ann, room.editor], room.bo, id)
+  })
+}
+
+// Ann could have read it in the draft, but doesn't look until it has gone.
+test "a dropped pair is hidden from the editor, and no longer shown to the partner" with scenarios {
+  set_time_limit(5m)
+  two_worlds.run(play, worlds => {
+    room = desserts_room()
+    add_secret(edit worlds, room, [room.ann, room.editor])
+    id = room.draft()
+    its_pair = answer_id(room.ann, room.theme, "Cutie pie")
+    room.bo.send(Server.drafts.drop_pair(seen_by(room.bo, id), its_pair))
+    room.sign_both(id)
+    try_writes([room.ann, room.editor], room.bo, id)
+  })
+}
+
+test "an editor can't read a draft that has one signature" with scenarios {
+  set_time_limit(5m)
+  two_worlds.run(play, worlds => {
+    room = desserts_room()
+    add_secret(edit worlds, room, [room.editor])
+    id = room.draft()
+    room.bo.send(Server.drafts.sign(seen_by(room.bo, id)))
+    try_writes([room.editor], room.bo, id)
+  })
+}
+
+test "an editor can't read a set once a writer has left it" with scenarios {
+  set_time_limit(5m)
+  two_worlds.run(play, worlds => {
+    room = desserts_room()
+    add_secret(edit worlds, room, [room.editor])
+    id = room.submission()
+    room.ann.send(Server.drafts.leave(seen_by(room.ann, id)))
+    try_writes([room.editor], room.bo, id)
+  })
+}
