@@ -102,20 +102,19 @@ test "a writer can't see the desk or decide, and an editor can't decide on their
 
 test "if two editors and a writer all act at once, one of them settles the set" with scenarios {
   play(() => {
-    simulate(only: [], () => {
-      room = desserts_room()
-      id = room.submission()
-      seen = seen_by(room.ann, id)
-      people = [room.editor, invited("ed", :editor).0, room.ann]
-      moves = [
-        Server.desk.decide(seen, :accept, ""),
-        Server.desk.decide(seen, :pass, ""),
-        Server.drafts.leave(seen),
-      ]
-      statuses = tasks.map_index(3, i => people[i].post_call(moves[i]).status())
-      expect statuses.count(status => status == 200) == 1 and statuses.all(status => status < 500)
-      expect stage_of(room.ann, id).name
-        == ["accepted", "passed", "dissolved"][statuses.find(200) else never]
-    })
+    room = desserts_room()
+    id = room.submission()
+    seen = seen_by(room.ann, id)
+    people = [room.editor, invited("ed", :editor).0, room.ann]
+    moves = [
+      Server.desk.decide(seen, :accept, ""),
+      Server.desk.decide(seen, :pass, ""),
+      Server.drafts.leave(seen),
+    ]
+    statuses =
+      simulate(only: [], () => tasks.map_index(3, i => people[i].post_call(moves[i]).status()))
+    expect statuses.count(status => status == 200) == 1 and statuses.all(status => status < 500)
+    expect stage_of(room.ann, id).name
+      == ["accepted", "passed", "dissolved"][statuses.find(200) else never]
   })
 }

@@ -33,13 +33,11 @@ test "a set goes to the editor when both have signed, and not before" with scena
 
 test "two signatures at once send the set" with scenarios {
   play(() => {
-    simulate(only: [], () => {
-      room = desserts_room()
-      (id, writers) = (room.draft(), [room.ann, room.bo])
-      signing = Server.drafts.sign(seen_by(room.ann, id))
-      replies = tasks.map_index(2, i => writers[i].post_call(signing))
-      expect replies.all(reply => reply.status() == 200) and stage_of(room.ann, id) is :submitted
-    })
+    room = desserts_room()
+    (id, writers) = (room.draft(), [room.ann, room.bo])
+    signing = Server.drafts.sign(seen_by(room.ann, id))
+    replies = simulate(only: [], () => tasks.map_index(2, i => writers[i].post_call(signing)))
+    expect replies.all(reply => reply.status() == 200) and stage_of(room.ann, id) is :submitted
   })
 }
 

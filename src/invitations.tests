@@ -104,36 +104,37 @@ test "accepting takes the answers, and ends other invitations that offer them" w
 
 test "of three writers who accept the same answers at once, one gets them" with scenarios {
   play(() => {
-    simulate(only: [], () => {
-      room = desserts_room()
-      rivals = [
-        room.bo,
-        room.writer("Cy", ["Plum pudding", "Fudge it up"]),
-        room.writer("Di", ["Baked Alaska", "Candyland"]),
-      ]
-      ids = ["Bo", "Cy", "Di"].map(name => room.invite(room.ann, name))
-      replies = tasks.map_index(3, i => rivals[i].post_call(Server.invitations.accept(ids[i])))
-      expect replies.count(reply => reply.status() == 200) == 1
-      expect replies.count(reply => reply.contains("lapsed")) == 2
-      expect ids.count(id => stage_of(room.ann, id) is :drafting) == 1
+    room = desserts_room()
+    rivals = [
+      room.bo,
+      room.writer("Cy", ["Plum pudding", "Fudge it up"]),
+      room.writer("Di", ["Baked Alaska", "Candyland"]),
+    ]
+    ids = ["Bo", "Cy", "Di"].map(name => room.invite(room.ann, name))
+    replies = simulate(only: [], () => {
+      tasks.map_index(3, i => rivals[i].post_call(Server.invitations.accept(ids[i])))
     })
+
+    expect replies.count(reply => reply.status() == 200) == 1
+    expect replies.count(reply => reply.contains("lapsed")) == 2
+    expect ids.count(id => stage_of(room.ann, id) is :drafting) == 1
   })
 }
 
 test "two writers who invite each other at once get one invitation" with scenarios {
   play(() => {
-    simulate(only: [], () => {
-      room = desserts_room()
-      (writers, ids) =
-        ([room.ann, room.bo], [room.id_of(room.ann, "Bo"), room.id_of(room.bo, "Ann")])
-      chosen = room.ann.send(Server.partners.offer(room.theme, ids[0])).suggested
-      replies = tasks.map_index(
+    room = desserts_room()
+    (writers, ids) = ([room.ann, room.bo], [room.id_of(room.ann, "Bo"), room.id_of(room.bo, "Ann")])
+    chosen = room.ann.send(Server.partners.offer(room.theme, ids[0])).suggested
+    replies = simulate(only: [], () => {
+      tasks.map_index(
         2,
         i => writers[i].post_call(Server.invitations.invite(room.theme, ids[i], chosen)),
       )
-      expect replies.count(reply => reply.status() == 200) == 1
-      expect replies.count(reply => reply.contains("already have an invitation open")) == 1
     })
+
+    expect replies.count(reply => reply.status() == 200) == 1
+    expect replies.count(reply => reply.contains("already have an invitation open")) == 1
   })
 }
 
