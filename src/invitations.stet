@@ -138,6 +138,14 @@ fn pair_up(
 
 // From here on, the two writers can read each other's answers in this set.
 export mutation accept(user: User, edit db: State, edit tx: Tx, id: Text) {
+  // The invited writer can always accept an open invitation, unless its sender has left the paper.
+  claim succeeds
+    == ((old db).sets.row(id) is some(sent)
+      and sent.stage is :invited
+      and sent.invitee_id == user.id
+      and (old db).departures.row(sent.inviter_id) is none)
+  claim if succeeds { db.sets.row(id)?.stage == Stage.drafting }
+
   set = access.set_to_move(db, user, id, :accept)
   if db.departures.has(set.inviter_id) {
     fail calls.invalid(
@@ -174,7 +182,8 @@ pub fn lapse_those_with(edit db: State, answer_ids: [Text], now: Moment) {
   claim identical(db, State { ..old db, sets: db.sets })
   claim every id: Text {
     identical(db.sets.row(id), match (old db).sets.row(id) {
-      some(set) if answer_ids.any(it => set.offers(it)) => some(set.moved_to(:lapsed, now))
+      some(set) if answer_ids.any(it => set.offers(it)) =>
+        some(AnswerSet { ..set, stage: :lapsed, moved_at: now })
       untouched => untouched
     })
   }
@@ -187,7 +196,8 @@ pub fn lapse_those_with(edit db: State, answer_ids: [Text], now: Moment) {
   for at, id in ids {
     invariant every other: Text {
       identical(db.sets.row(other), match (old db).sets.row(other) {
-        some(set) if ids[..at].has(other) => some(set.moved_to(:lapsed, now))
+        some(set) if ids[..at].has(other) =>
+          some(AnswerSet { ..set, stage: :lapsed, moved_at: now })
         untouched => untouched
       })
     }

@@ -96,3 +96,14 @@ test "the matcher finds a set whenever there is one, and the largest" (
     if most >= 2 { expect pairs.size == most }
   }
 }
+
+test "a hint has just the lengths at which a new answer would make a set" (
+  anns: List<Word>,
+  bos: List<Word>,
+) {
+  (mine, theirs) = (some_entries("ann", anns[..min(anns.size, 3)]), some_entries("bo", bos))
+  new_words = entries("ann", "nut mint torte sorbet")
+  helpful = new_words.filter(word => most_pairs(mine + [word] + theirs, []) >= 2)
+  hinted = missing_lengths("ann", mine, "bo", theirs).filter(length => length <= 6)
+  expect hinted == helpful.map(word => word.length)
+}

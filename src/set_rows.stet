@@ -72,7 +72,12 @@ pub spec fn AnswerSet.offers(self, answer_id: Str) -> Bool {
   @stage is :invited and @has_answer(answer_id)
 }
 
-pub fn AnswerSet.has_writer(self, id: Str) -> Bool { id == @inviter_id or id == @invitee_id }
+pub fn AnswerSet.has_writer(self, id: Str) -> Bool {
+  // The rules and the code share this test, so only its claim would notice a slip in it.
+  claim result == [@inviter_id, @invitee_id].has(id)
+
+  id == @inviter_id or id == @invitee_id
+}
 
 pub fn AnswerSet.partner_of(self, writer_id: Str) -> Text {
   if writer_id == @inviter_id { @invitee_id } else { @inviter_id }
