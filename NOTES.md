@@ -20,9 +20,11 @@ Who may see and do what:
 Answers and sets:
 - An answer's length is its number of letters. Spaces and punctuation don't count.
 - Answers with the same letters are identical. They never make a pair, and are never in the same set.
+- Two writers are matched exactly when their free answers to a theme can make a set.
 - A set has at least two equal-length pairs, all on one theme, and at least one answer from each of its two writers.
 - An answer is in one agreed or accepted set at most, and can't be removed while it's there.
 - Only the writer who was invited can accept an invitation.
+- An invitation only lapses when one of its answers is edited, removed or taken by a set.
 - A set reaches the editor only when both writers have signed it as it stands.
 - A set that the editor has accepted never changes.
 - A theme takes no new answers or invitations after its deadline.

@@ -9,24 +9,45 @@ Open http://127.0.0.1:8081, and sign in with those to post a theme. Writers crea
 NOTES.md has the rules, and the questions that the brief leaves open.
 
 ## What's proved, and what's tested
-`stet prove` shows these, trusting Stet's store and sign-in:
+`stet prove` shows the rules below, trusting Stet's store, its sign-in and its Unicode tables. A proof says nothing of a call that panics, or of how long one takes.
+
+**Saved data.** No mutation, job or sign-up can break these, and each is checked on every write too.
+- An answer is in one agreed or accepted set at most. While it's there, it isn't removed or offered in an invitation.
+- A set has two or more equal-length pairs of real answers to its theme, and no identical answers. It has an answer from each of two different writers, and none from anyone else.
 - Only the invited writer can accept an invitation, and no answer is added to a set after it's been offered.
+- Only its writers work on a set, apart from an editor's decision and a lapse. An invitation lapses when one of its answers is removed or taken, and only then.
 - A set reaches the editor only when both writers have signed it as it stands.
-- Only an editor who didn't write a set decides on it, and a set that's accepted never changes.
+- Only an editor who didn't write a set decides on it, and a set that's accepted or over never changes.
 - Only an editor changes a theme. A theme takes no answers or invitations after its deadline.
-- Only its author adds or removes an answer, and its saved words never change.
-- Queries can only read an answer's words through two functions. One gives them to their author. The other gives them only to the writers of an agreed set that has the answer, or to an editor once that set has been sent in. A third gives a set's messages only to its two writers. That each query passes them the real caller, and that nothing else gives an answer away, is only tested.
-- The matcher pairs only the answers that it's given, uses none twice, and leaves no two over that could pair. That it's given the right answers, and finds a set whenever there is one, is only tested, the latter against a search that tries everything.
+- Only its author adds or removes an answer, and its saved words never change. Its saved length and fingerprint come from those words.
+- Only a set's writers add to its messages. Only an editor renames someone else, or takes them out of the matching.
 
-These aren't proved, but are checked on every write, and a write that broke one wouldn't be saved:
-- An answer is in one agreed or accepted set at most, and isn't removed while it's there.
-- A set has two or more equal-length pairs, an answer from each writer, and no identical answers.
+The first two also hold of the rows that a server starts with, whichever release saved them, since it checks those and won't start otherwise.
 
-The rest is only tested, including how letters are counted, the mail and all of the page. `stet test` plays scenes with several people, which cover races, stale screens, lost replies and crashes. `stet test --scripts` also opens the built app in Chromium.
+**Matching.** Answers are identical if their letters have the same SHA-256, and these trust that no two different answers do.
+- A writer's matches on a theme are exactly the writers with whom their free answers can make a set. An answer is free unless it's removed, taken or by a disabled writer.
+- The matcher finds as many pairs as there can be. That a match and an offer show those pairs is only tested, as are the hints and the counts.
+- An invitation to any set of free answers is taken, with just the answers that were chosen. The exceptions are a closed theme, an invitation that's already open between the two, and a sixth one. The invited writer can then accept it while it's open, unless its sender is disabled. That any other valid request is taken is only tested.
+
+**Letters.**
+- Each character of an answer is counted by itself. A letter from A to Z fills one square, the same in either case, and no other ASCII character fills any. Length and identity come from those squares alone.
+- What a character beyond ASCII fills, and which characters are refused, is only tested, by trying each one that Unicode has assigned.
+
+**Privacy.**
+- Changing the saved words or clue of an answer that someone may not read changes nothing in their reply, or their refusal, from the queries for a set, an offer, their matches and hints, or their own answers. This is proved of the exports themselves, so it covers whom they read as.
+- The compiler checks that no other query, and no mail, can read an answer's saved words. Editing an answer reads only its author's own.
+- It also checks that a fingerprint can't be sent, printed or sorted by. So matches, hints, offers and refusals depend only on lengths and on which answers are identical. That stops short of code that deliberately calls `Fingerprint.stand_in`, which is there for the store.
+- One query alone reads messages, and gives them only to their set's two writers.
+- That a write doesn't copy an answer or a message elsewhere is only tested, as is who can tell that a set exists. Those tests play a scene twice with different secrets, and compare all that outsiders are sent. For an answer, they cover an invitation that's open, declined, withdrawn or lapsed, a dropped pair, a draft with one signature, and a set that a writer has left.
+
+These aren't proved, but the store checks them on every write: a writer doesn't have the same answer twice on a theme, and two writers have one open invitation there at most.
+
+The rest is only tested, including accounts, the limits on answers and messages, the mail and all of the page. `stet test` plays scenes with several people, which cover stale screens, lost replies and crashes. For races, it plays every order of four competing moves from each open stage, and a sample of the ways in which they can overlap. `stet test --scripts` also opens the built app in Chromium.
 
 ## Finding your way
 - src/state.stet has the saved data and names its rules, which src/rules.stet spells out. src/access.stet says who may see and do what.
-- src/pairing.stet is the matcher, and share/letters.stet counts letters.
+- src/pairing.stet is the matcher, src/pools.stet finds the free answers for it, and share/letters.stet counts letters.
+- Some files are only for proofs. src/sound.stet says what's always true of the saved rows, src/privacy.stet proves that hidden words stay hidden, and src/proofs/ has the lemmas about matching.
 - A set goes through src/invitations.stet, src/drafts.stet and src/desk.stet, in that order.
 - site/ is the page, which starts in site/src/app.stet. It uses Stet's look, data table, dialogs, toasts, tooltips and icons. It leaves out tabs and menus, since each screen has an address and few buttons. The letter squares, the grid and the chart are drawn by hand, since Stet has no part for them.
 

@@ -1,6 +1,6 @@
 // Proves that no reply gives away the words of an answer that its caller may not read. Nothing
 // calls this code. Each proof runs a real query twice, with different words in that answer.
-import server/backend { Now, Staff, User }
+import server/backend { User }
 import server/private_rows { Private }
 import ./access
 import ./answer_rows { Wording }

@@ -1,6 +1,6 @@
 // The store makes one change at a time, so a race can only end as some order of its moves would.
 // These tests play every order against a plain model, and then make the same moves all at once.
-import calls { ExportCall, Seen }
+import calls { Seen }
 import tasks
 import server/scenarios { TestClient }
 import ./answers { add_answers, answer_id }

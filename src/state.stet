@@ -174,6 +174,7 @@ pub State is saved_state.Stored {
       checks.keeps_rule("an answer's length and fingerprint come from its letters", are_counted)
     proved require kept_counts
 
+    // The last line's proof can only follow these guards one at a time, so each has a step.
     are_real = rules.sets_have_real_answers(before, after)
     checks.guard_rule("a set is made of real answers to its theme", are_real)
     prove if checks.have_passed() { are_real }
