@@ -56,6 +56,28 @@ test "an accepted set keeps its answers for good, even through a restart" with s
   })
 }
 
+test "two writers who swap their answers can't have the same set accepted again"
+    with scenarios, test_tabs {
+  play(() => {
+    room = desserts_room()
+    room.editor.send(Server.desk.decide(seen_by(room.editor, room.submission()), :accept, ""))
+    add_answers(room.ann, room.theme, ["Tough cookie", "Humble pie"])
+    add_answers(room.bo, room.theme, ["PIECE-OF-CAKE", "Easy as pie"])
+    id = room.submission()
+
+    tab = room.editor.open_tab("/desk/{id}")
+    tab.click("Accept set")
+    tab.click("Accept it")
+    expect stage_of(room.editor, id) is :submitted
+    expect tab.has_text(css("dialog"), "already in an accepted set on this theme, by Ann and Bo")
+
+    tab.click("Cancel")
+    tab.click("Pass")
+    tab.click("Pass on it")
+    expect stage_of(room.editor, id) is :passed
+  })
+}
+
 test "an editor who passes on a set frees its answers" with scenarios, test_tabs {
   play(() => {
     room = desserts_room()
