@@ -33,7 +33,7 @@ fn Pair.has(self, entry: Entry) -> Bool {
   @first.fingerprint == entry.fingerprint or @second.fingerprint == entry.fingerprint
 }
 
-fn is_placed(entry: Entry, pairs: [Pair]) -> Bool { pairs.any(pair => pair.has(entry)) }
+pub fn is_placed(entry: Entry, pairs: [Pair]) -> Bool { pairs.any(pair => pair.has(entry)) }
 
 fn has_no_repeats(pairs: [Pair]) -> Bool {
   for at, pair in pairs {

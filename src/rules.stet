@@ -121,6 +121,14 @@ pub fn only_editors_decide(before: State, after: State, user_id: Str, is_editor:
   })
 }
 
+// This isn't an invariant, so that a server still starts if an earlier release accepted both sets.
+pub fn accepted_answers_are_new(before: State, after: State) -> Bool {
+  after.sets.all_changes(before.sets, (id, _, new_set) => {
+    set = new_set else return true
+    set.stage is not :accepted or after.accepted_rival(id, set) is none
+  })
+}
+
 pub fn endings_are_final(before: State, after: State) -> Bool {
   after.sets.all_old_rows(before.sets, was => not was.stage.is_final)
 }

@@ -216,6 +216,28 @@ test "only an editor decides, and not on their own set" {
   }
 }
 
+// Returns the rule that's broken by accepting Cy and Di's set, which has "Pie" as set "1" does.
+fn broken_by_accepting_a_copy(stage: Stage, theme_id: Str) -> Text {
+  var before = sample_state(stage, none)
+  for (text, author_id) in [("Pie", "cy"), ("Bun", "di"), ("Flan", "cy"), ("Mint", "di")] {
+    put_answer(edit before, text, author_id, text, theme_id: theme_id)
+  }
+
+  pairs = [pair(before, "Bun", "Pie"), pair(before, "Flan", "Mint")]
+  set = AnswerSet { theme_id, inviter_id: "cy", invitee_id: "di", pairs, moved_at: start }
+  before.sets.insert("2", set.moved_to(:submitted, start))
+  var after = copy before, tx = saved_state.fake_tx("ed", start, Role.editor.rank())
+  after.sets.put("2", set.moved_to(:accepted, start))
+  saved_state.run_rules(before, after, edit tx)
+  "{tx.broken_rule?.text() else ""}"
+}
+
+test "a theme's accepted sets have no identical answers" {
+  expect broken_by_accepting_a_copy(:accepted, "desserts").contains("no identical answers")
+  expect broken_by_accepting_a_copy(:accepted, "closed") == ""
+  expect broken_by_accepting_a_copy(each(Stage.submitted, Stage.passed), "desserts") == ""
+}
+
 test "a set that's accepted or over never changes" {
   stage = each(Stage.accepted, Stage.passed)
   expect broken_by("ann", stage: stage, db => move_set(edit db, :dissolved))

@@ -1,6 +1,7 @@
 // How a set is saved, from its invitation to the editor's decision.
 import server/store
-import ./pairing { Entry, Pair }
+import ./pairing { Entry, Pair, is_placed }
+import ./sound
 
 // A set that goes well is invited, drafting, submitted and then accepted. The rest are its endings.
 pub table Stage | was_agreed: Bool | is_with_editor: Bool | takes_answers: Bool | is_final: Bool {
@@ -72,6 +73,13 @@ pub spec fn AnswerSet.offers(self, answer_id: Str) -> Bool {
   @stage is :invited and @has_answer(answer_id)
 }
 
+// Whether the two sets have an answer with the same letters, whoever wrote each.
+pub fn AnswerSet.overlaps(self, other: AnswerSet) -> Bool {
+  claim result == sound.share_an_answer(self, other)
+
+  @pairs.any(pair => is_placed(pair.first, other.pairs) or is_placed(pair.second, other.pairs))
+}
+
 pub fn AnswerSet.has_writer(self, id: Str) -> Bool {
   // The rules and the code share this test, so only its claim would notice a slip in it.
   claim result == [@inviter_id, @invitee_id].has(id)
@@ -107,6 +115,7 @@ pub data SetIndexes {
   invitation: store.Index<(Text, Text, Text)>,  // the open one, by `couple_key`
   offered: store.Index<Text>,  // open invitations, by the id of each of their answers
   taken: store.Index<Text>,  // by answer id
+  accepted: store.Index<Text>,  // by theme
   desk: store.Index<Moment>,  // those that the editors have been sent, by when they last moved
 }
 
@@ -133,10 +142,16 @@ pub SetIndexes is store.Indexes<Text, AnswerSet> {
       @writer.has(id) == ((old @writer).has(id) or id == set.inviter_id or id == set.invitee_id)
     }
 
+    claim every id: Text {
+      @accepted.has(id)
+        == ((old @accepted).has(id) or (set.stage is :accepted and id == set.theme_id))
+    }
+
     @writer.add(set.inviter_id)
     @writer.add(set.invitee_id)
     @sent.add((set.theme_id, set.inviter_id, set.invitee_id))
     if set.stage.is_with_editor { @desk.add(set.moved_at) }
+    if set.stage is :accepted { @accepted.add(set.theme_id) }
     if set.stage is :invited {
       @invitation.add_unique(couple_key(set.theme_id, set.inviter_id, set.invitee_id))
       for at, answer_id in set.answer_ids() {

@@ -75,3 +75,25 @@ pub spec fn has_lost_an_answer(db: State, set: AnswerSet) -> Bool {
     set.has_answer(id) and (db.answers.row(id)?.is_removed == true or is_taken(db, id))
   }
 }
+
+// Whether any of its answers has the same letters as one in another accepted set on its theme.
+pub spec fn repeats_an_accepted_answer(db: State, id: Str, set: AnswerSet) -> Bool {
+  any other_id: Text {
+    other_id != id
+      and db.sets.row(other_id) is some(other)
+      and other.stage is :accepted
+      and other.theme_id == set.theme_id
+      and share_an_answer(set, other)
+  }
+}
+
+pub spec fn share_an_answer(one: AnswerSet, other: AnswerSet) -> Bool {
+  any ours in one.pairs {
+    any theirs in other.pairs {
+      ours.first.fingerprint == theirs.first.fingerprint
+        or ours.first.fingerprint == theirs.second.fingerprint
+        or ours.second.fingerprint == theirs.first.fingerprint
+        or ours.second.fingerprint == theirs.second.fingerprint
+    }
+  }
+}

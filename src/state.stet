@@ -62,6 +62,19 @@ pub fn State.is_taken(self, answer_id: Str) -> Bool {
   @sets.count_by(it => it.taken, answer_id) > 0
 }
 
+// Another set on its theme that has been accepted, and has an answer identical to one of its own.
+pub fn State.accepted_rival(self, id: Str, set: AnswerSet) -> AnswerSet? {
+  claim (result is not none) == sound.repeats_an_accepted_answer(self, id, set)
+
+  for other_id in @sets.all_with_key(it => it.accepted, set.theme_id).keys() {
+    if other_id != id and @sets.get(other_id) is some(other) and set.overlaps(other) {
+      return other
+    }
+  }
+
+  none
+}
+
 // The id of the invitation that's open between two writers, whichever of them sent it.
 pub fn State.open_invitation(self, theme_id: Str, one_id: Str, other_id: Str) -> Text? {
   @sets.find(it => it.invitation, set_rows.couple_key(theme_id, one_id, other_id))?.0
@@ -143,6 +156,10 @@ pub State is saved_state.Stored {
     are_judged = rules.only_editors_decide(before, after, tx.user_id, is_editor)
     kept_decisions = tx.keeps_rule("only an editor decides, and not on their own set", are_judged)
     proved require kept_decisions
+
+    are_new = rules.accepted_answers_are_new(before, after)
+    kept_new = tx.keeps_rule("a theme's accepted sets have no identical answers", are_new)
+    proved require kept_new
 
     are_final = rules.endings_are_final(before, after)
     kept_endings = tx.keeps_rule("a set that's accepted or over never changes", are_final)
