@@ -4,7 +4,7 @@
 1. **Does a pair need one answer from each writer?** The brief says that two writers' answers "together make" the pairs. So a pair may be two answers by the same writer, as long as each writer has at least one answer in the set.
 2. **Who accepts an "accepted set", the partner or the editor?** The app keeps both readings. An answer is taken from the moment that an invitation is accepted, and is only free again if a writer leaves that set or the editor passes on it.
 3. **May a writer learn that someone has the same answer as theirs?** Since identical answers don't pair, a writer who guesses an answer exactly can tell from the pair that's missing. The brief's rules make that unavoidable. The limit of 60 answers to a theme, which counts removed ones, bounds the guessing.
-4. **Is the same phrase from two writers one answer or two?** Two. They're never in one set together, but each can be in a set of its own, and the editor chooses between those. The same goes for one writer's phrase on two themes.
+4. **Is the same phrase one answer or two, if it's added twice?** On one theme it's two until a set is accepted. Each can go to the editor in a set of its own, but only one of those sets can be accepted. The writers aren't warned beforehand, since that would give away someone else's answer. On two themes it's two, even from one writer, so both sets can be accepted. The alternative is that the paper never accepts a phrase twice.
 
 ## Rules that must always hold
 Who may see and do what:
@@ -23,6 +23,7 @@ Answers and sets:
 - Two writers are matched exactly when their free answers to a theme can make a set.
 - A set has at least two equal-length pairs, all on one theme, and at least one answer from each of its two writers.
 - An answer is in one agreed or accepted set at most, and can't be removed while it's there.
+- An editor can't accept a set that has the same answer as an accepted set on its theme, whoever wrote each.
 - Only the writer who was invited can accept an invitation.
 - An invitation only lapses when one of its answers is edited, removed or taken by a set.
 - A set reaches the editor only when both writers have signed it as it stands.

@@ -18,6 +18,7 @@ NOTES.md has the rules, and the questions that the brief leaves open.
 - Only its writers work on a set, apart from an editor's decision and a lapse. An invitation lapses when one of its answers is removed or taken, and only then.
 - A set reaches the editor only when both writers have signed it as it stands.
 - Only an editor who didn't write a set decides on it, and a set that's accepted or over never changes.
+- A set is never accepted if one of its answers is identical to one in an accepted set on its theme, whoever wrote each.
 - Only an editor changes a theme. A theme takes no answers or invitations after its deadline.
 - Only its author adds or removes an answer, and its saved words never change. Its saved length and fingerprint come from those words.
 - Only a set's writers add to its messages. Only an editor renames someone else, or takes them out of the matching.

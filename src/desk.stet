@@ -55,6 +55,13 @@ export mutation decide(
   note: EditorNote,
 ) {
   set = sets.unchanged(db, user, seen, :decide)
+  if decision is :accept and db.accepted_rival(seen.value.id, set) is some(rival) {
+    byline = account.byline(db, rival)
+    fail calls.invalid(
+      "One of these answers is already in an accepted set on this theme, by {byline}."
+    )
+  }
+
   decided = set.moved_to(if decision is :accept { :accepted } else { :passed }, tx.now)
   db.sets.put(seen.value.id, AnswerSet { ..decided, editor_note: note })
   for writer_id in [set.inviter_id, set.invitee_id] {

@@ -7,6 +7,8 @@ import ./main { play }
 import ./newsroom { Newsroom, desserts_room, seen_by, stage_of }
 import ./people { invited }
 import ./my_sets
+import ./invitations
+import ./themes { post_theme }
 
 test "an editor accepts a set, and its writers read the note" with scenarios, test_tabs {
   play(() => {
@@ -75,6 +77,45 @@ test "two writers who swap their answers can't have the same set accepted again"
     tab.click("Pass")
     tab.click("Pass on it")
     expect stage_of(room.editor, id) is :passed
+  })
+}
+
+// Has Cy and Di send in a set whose answers are new, apart from the one that's given.
+fn rival_submission(room: Newsroom, text: Str) -> Text {
+  (cy, di) =
+    (room.writer("Cy", [text, "Hot fudge"]), room.writer("Di", ["Plum pudding", "Eye candy"]))
+  id = room.invite(cy, "Di")
+  di.send(Server.invitations.accept(id))
+  Newsroom { ..room, ann: cy, bo: di }.sign_both(id)
+  id
+}
+
+test "a set is accepted if it only shares an answer with one that's waiting, or on another theme"
+    with scenarios {
+  play(() => {
+    room = desserts_room()
+    (first, _) = (room.submission(), rival_submission(room, "Piece of cake"))
+    elsewhere = Newsroom { ..room, theme: post_theme(room.editor, "Idioms") }
+    add_answers(room.ann, elsewhere.theme, ["Easy as pie", "Piece of cake"])
+    add_answers(room.bo, elsewhere.theme, ["Tough cookie", "Humble pie"])
+    for id in [first, elsewhere.submission()] {
+      room.editor.send(Server.desk.decide(seen_by(room.editor, id), :accept, ""))
+    }
+  })
+}
+
+test "two editors who accept two sets at once only get both if they share no answer"
+    with scenarios {
+  (text, accepted_count) = each(("Piece of cake", 1), ("Baked Alaska", 2))
+  play(() => {
+    room = desserts_room()
+    ids = [room.submission(), rival_submission(room, text)]
+    editors = [room.editor, invited("ed", :editor).0]
+    moves = ids.map(id => Server.desk.decide(seen_by(room.editor, id), :accept, ""))
+    replies = simulate(only: [], () => tasks.map_index(2, i => editors[i].post_call(moves[i])))
+    expect replies.count(reply => reply.contains("already in an accepted set"))
+      == 2 - accepted_count
+    expect ids.count(id => stage_of(room.editor, id) is :accepted) == accepted_count
   })
 }
 
