@@ -1,6 +1,7 @@
 import test_tabs { css }
-import server/scenarios { becomes_true }
+import server/scenarios { becomes_true, wait }
 import ./drafts
+import ./invitations
 import ./main { play }
 import ./newsroom { desserts_room, seen_by }
 
@@ -54,5 +55,27 @@ test "a conversation has a limit" with scenarios {
     saying = Server.messages.send(room.draft(), "And another thing")
     for _ in 0..500 { room.ann.send(saying) }
     expect room.bo.send(saying) fails e and e.message.contains("conversation is full")
+  })
+}
+
+test "one writer can't fill the server by starting conversation after conversation" with scenarios {
+  set_time_limit(2m)
+  play(() => {
+    room = desserts_room()
+    first = room.invite(room.ann, "Bo")
+    for _ in 0..499 {
+      room.ann.send(Server.messages.send(first, "And another thing"))
+    }
+
+    room.ann.send(Server.invitations.withdraw(first))
+
+    saying = Server.messages.send(room.invite(room.ann, "Bo"), "And another thing")
+    room.ann.send(saying)
+    expect room.ann.send(saying) fails e and e.message.contains("500 messages in a day")
+    room.bo.send(saying)
+    wait(23h)
+    expect room.ann.send(saying) fails e and e.message.contains("500 messages in a day")
+    wait(2h)
+    room.ann.send(saying)
   })
 }
