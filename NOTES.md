@@ -40,6 +40,7 @@ Answers and sets:
 - Either writer can drop a pair from a draft, if what's left is still a set. That takes off any signature.
 - Either writer can leave a set until an editor decides on it. That takes it off the desk.
 - Partners can message each other from the invitation on, up to 500 messages. That ends if it's declined, withdrawn or lapses, or if one of them leaves.
+- A writer can send 500 messages in any 24 hours, over all their sets. A restart of the server starts that count again.
 - A disabled writer isn't matched, and their invitations can't be accepted. Their sets stay.
 - A set shows its writers' current names, which needn't be unique.
 - A writer is mailed when they're invited, when their partner accepts, signs first or leaves, and when an editor decides. Editors are mailed when a set comes in. No mail has an answer in it.

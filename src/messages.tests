@@ -70,7 +70,10 @@ test "one writer can't fill the server by starting conversation after conversati
     room.ann.send(Server.invitations.withdraw(first))
 
     saying = Server.messages.send(room.invite(room.ann, "Bo"), "And another thing")
-    room.ann.send(saying)
+
+    // The day's last message isn't refused if it's sent again after a lost reply.
+    same_call = room.ann.with_header("idempotency-key", "the-last-one")
+    for _ in 0..2 { same_call.send(saying) }
     expect room.ann.send(saying) fails e and e.message.contains("500 messages in a day")
     room.bo.send(saying)
     wait(23h)
