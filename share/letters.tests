@@ -31,6 +31,7 @@ test "what can't be written in a square is refused, and not skipped" {
     == "Spell out numbers, since a grid holds only letters."
   expect problem_with("smørrebrød") == "Write Ø with the letters A to Z."
   expect problem_with("MᶜFlurry") == "Write ᶜ with the letters A to Z."
+  expect problem_with("Ⓜud pie") == "Write Ⓜ with the letters A to Z."
 }
 
 // ## Beyond ASCII
