@@ -69,6 +69,23 @@ test "every letter of any script, and every number, is counted or refused" {
   }) == []
 }
 
+// This list is wider than the letters, and the code doesn't read it.
+const alphabetic = unicode.property_ranges("Alphabetic") else panic("Unicode has that property")
+
+fn is_alphabetic(c: Char) -> Bool {
+  alphabetic.chunks(2).any(range => range[0] <= Int(c) <= range[1])
+}
+
+test "all that's alphabetic is counted or refused, unless it's an accent or an apostrophe" {
+  expect characters_against(c => {
+    letters_in("{c}") != ""
+      or is_refused(c)
+      or unicode.mark_category(c) is not none
+      or unicode.category(c) is :modifier_letter
+      or not is_alphabetic(c)
+  }) == []
+}
+
 test "a letter counts the same in either case, unless it's refused" {
   expect characters_against(c => {
     is_refused(c)
