@@ -31,7 +31,7 @@ Answers and sets:
 - A theme takes no new answers or invitations after its deadline.
 
 ## Other rules that a user would notice
-- An answer has 3 to 21 letters. Case and accents are ignored. Digits, and letters that aren't A to Z once their accents are off, are refused.
+- An answer has 3 to 21 letters. Case and accents are ignored. Digits, and letters that aren't A to Z once their accents are off, are refused. Symbols such as &, $ and ❤ count as punctuation.
 - A writer can't have the same answer twice on a theme, and can add 60 to a theme, counting removed and edited ones.
 - Editing an answer, even just its clue, replaces it with a new one. A past set still shows the old one to those who could read it.
 - An answer may be in several open invitations. They lapse when it's edited, removed or taken by a set.

@@ -62,8 +62,11 @@ fn is_number(c: Char) -> Bool {
   unicode.category(c) is :decimal_number | :letter_number | :other_number
 }
 
+// To Unicode, a letter in a circle or a square, such as Ⓜ, is a capital but not a letter.
 fn is_foreign_letter(c: Char) -> Bool {
-  unicode.is_letter(c) and not is_grid_letter(c) and not is_like_an_apostrophe(c)
+  (unicode.is_letter(c) or unicode.is_upper(c))
+    and not is_grid_letter(c)
+    and not is_like_an_apostrophe(c)
 }
 
 // These are letters to Unicode, though they're punctuation to a reader. A raised letter such as ᶜ

@@ -56,9 +56,10 @@ test "no space, punctuation mark, symbol or accent is counted" {
 }
 
 test "no space or punctuation mark is refused" {
-  expect characters_against(
-    c => not (unicode.is_punctuation_or_symbol(c) or unicode.trim("{c}") == "") or not is_refused(c)
-  ) == []
+  expect characters_against(c => {
+    is_mark = unicode.is_punctuation_or_symbol(c) or unicode.trim("{c}") == ""
+    not (is_mark and is_refused(c)) or is_alphabetic(c)
+  }) == []
 }
 
 // Unicode gives no script to the apostrophes and stress marks that it calls letters.
