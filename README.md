@@ -38,7 +38,7 @@ The first two also hold of the rows that a server starts with, whichever release
 - Changing the saved words or clue of an answer that someone may not read changes nothing in their reply, or their refusal, from the queries for a set, an offer, their matches and hints, or their own answers. This is proved of the exports themselves, so it covers whom they read as.
 - The compiler checks that no other query, and no mail, can read an answer's saved words. Editing an answer reads only its author's own.
 - It also checks that a fingerprint can't be sent, printed or sorted by. So matches, hints, offers and refusals depend only on lengths and on which answers are identical. That stops short of code that deliberately calls `Fingerprint.stand_in`, which is there for the store.
-- One query alone reads messages, and gives them only to their set's two writers.
+- One query alone reads messages. It gives a set's two writers only messages from that set, and anyone else none. That it gives them all is only tested.
 - That a write doesn't copy an answer or a message elsewhere is only tested, as is who can tell that a set exists. Those tests play a scene twice with different secrets, and compare all that outsiders are sent. For an answer, they cover an invitation that's open, declined, withdrawn or lapsed, a dropped pair, a draft with one signature, and a set that a writer has left.
 
 These aren't proved, but the store checks them on every write: a writer doesn't have the same answer twice on a theme, and two writers have one open invitation there at most.

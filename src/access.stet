@@ -134,7 +134,20 @@ pub fn messages(db: State, user: User, set_id: Str) -> List<Message> {
       and (user.id == saved.inviter_id or user.id == saved.invitee_id)
   }
 
+  claim every message in result { was_said_in(db, set_id, message.text) }
+
   if db.sets.get(set_id)?.has_writer(user.id) != true { return [] }
   reader = private_rows.read_as(set_id)
-  db.messages.all().under(set_id).values().filter_map(stored => copy stored.read(reader))
+  rows = db.messages.all().under(set_id).to_list()
+  prove every row in rows { db.messages.row((set_id, row.0.1)) == row.1 }
+  rows.filter_map(((_, stored)) => copy stored.read(reader))
+}
+
+// Whether one of this set's own messages has that text.
+pub spec fn was_said_in(db: State, set_id: Str, text: Str) -> Bool {
+  any id: Text {
+    db.messages.row((set_id, id)) is some(stored)
+      and stored.read(private_rows.read_as(set_id)) is some(message)
+      and message.text == text
+  }
 }

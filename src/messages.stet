@@ -22,6 +22,10 @@ export query list(user: User, db: State, set_id: Text) -> List<ShownMessage> {
     db.sets.row(set_id) is some(set) and (user.id == set.inviter_id or user.id == set.invitee_id)
   }
 
+  claim if succeeds {
+    every shown in result { access.was_said_in(db, set_id, shown.text) }
+  }
+
   access.messages(db, user, set_id).map(message => ShownMessage {
     author: account.name_of(db, message.author_id),
     is_mine: message.author_id == user.id,
