@@ -32,8 +32,11 @@ claim never uses private_rows.read_as except [
   state.State.invariants,
 ]
 
-// And only these ask them. privacy.stet has a proof for each query here that shows an answer, so
-// add one there before you add to these lists.
+// An index could look inside one too, and any query can search an index.
+claim never uses private_rows.Private.read_for_index
+
+// Only these ask the functions in access.stet. privacy.stet has a proof for each query here that
+// shows an answer, so add one there before you add to these lists.
 claim never uses access.own_wording except [answers.mine, answers.replace, partners.offer, sets.one]
 claim never uses access.shared_wording except [sets.one]
 claim never uses access.messages except [messages.list]
