@@ -17,8 +17,8 @@ NOTES.md has the rules, and the questions that the brief leaves open.
 - Only the invited writer can accept an invitation, and no answer is added to a set after it's been offered.
 - Only its writers work on a set, apart from an editor's decision and a lapse. An invitation lapses when one of its answers is removed or taken, and only then.
 - A set reaches the editor only when both writers have signed it as it stands.
-- Only an editor who didn't write a set decides on it, and a set that's accepted or over never changes.
-- A set is never accepted if one of its answers is identical to one in an accepted set on its theme, whoever wrote each.
+- Only an editor who didn't write a set decides on it, and a set that's accepted or over never changes. Its writers' names and its theme's title aren't saved in it, and can.
+- A set is never accepted if one of its answers is identical to one in an accepted set on its theme, whoever wrote each. Sets that an earlier release accepted aren't checked against each other.
 - Only an editor changes a theme. A theme takes no answers or invitations after its deadline.
 - Only its author adds or removes an answer, and its saved words never change. Its saved length and fingerprint come from those words.
 - Only a set's writers add to its messages. Only an editor renames someone else, or takes them out of the matching.
@@ -36,8 +36,8 @@ The first two also hold of the rows that a server starts with, whichever release
 
 **Privacy.**
 - Changing the saved words or clue of an answer that someone may not read changes nothing in their reply, or their refusal, from the queries for a set, an offer, their matches and hints, or their own answers. This is proved of the exports themselves, so it covers whom they read as.
-- The compiler checks that no other query, and no mail, can read an answer's saved words. Editing an answer reads only its author's own.
-- It also checks that a fingerprint can't be sent, printed or sorted by. So matches, hints, offers and refusals depend only on lengths and on which answers are identical. That stops short of code that deliberately calls `Fingerprint.stand_in`, which is there for the store.
+- The compiler checks that no other query, no index and no mail can read an answer's saved words, except by calling one of those queries as the same user. Editing an answer reads only its author's own. That stops short of code that deliberately compares a saved row with a guess.
+- It also checks that a fingerprint can't be sent, printed or sorted by. So matches, hints, offers and refusals depend only on lengths and on which answers are identical, which does let a writer confirm an exact guess (NOTES.md, question 3). That stops short of code that deliberately calls `Fingerprint.stand_in`, which is there for the store.
 - One query alone reads messages. It gives a set's two writers only messages from that set, and anyone else none. That it gives them all is only tested.
 - That a write doesn't copy an answer or a message elsewhere is only tested, as is who can tell that a set exists. Those tests play a scene twice with different secrets, and compare all that outsiders are sent. For an answer, they cover an invitation that's open, declined, withdrawn or lapsed, a dropped pair, a draft with one signature, and a set that a writer has left.
 
