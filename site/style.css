@@ -13,7 +13,7 @@
 
 h1 { font-size: 2.1rem; line-height: 1.15 }
 h2, h3 { font-family: var(--font-heading); font-size: 1.3rem }
-h1, h2, h3, .brief { overflow-wrap: anywhere }
+h1, h2, h3, .brief, .domains span { overflow-wrap: anywhere }
 
 /* The frame */
 .shell > header { border-bottom: 3px double var(--foreground) }

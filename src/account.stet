@@ -35,6 +35,10 @@ export mutation rename(user: User, edit db: State, change: Edit<UserName>) -> Us
   name
 }
 
+export query school_domains(_user: User?, db: State) -> List<Text> by anyone {
+  db.domains.all().keys()
+}
+
 // The page calls this twice: the first call mails a code, and the second brings it. Without that, a
 // stranger could take someone's address, and be given their records by staff who go by it. The
 // function that's passed last runs in the transaction that adds the user. It can refuse them or

@@ -4,6 +4,7 @@
 //
 // Nothing here sets a password or an address, since whoever can do that can sign in as anyone, and
 // read what's private to them. People choose their own passwords, by a link that's mailed to them.
+import calls
 import fields
 import server/backend { After, Staff, Tx }
 import server/members
@@ -11,6 +12,7 @@ import server/password_reset
 import ./account
 import ./account { UserName }
 import ./account_mail
+import ./domains
 import ./roles
 import ./roles { Role }
 import ./state { database, State }
@@ -97,4 +99,20 @@ export mutation set_disabled(
     members.enable(edit tx, id, members.as_staff(staff), database)
     db.departures.remove(id)
   }
+}
+
+export mutation add_domain(_: Staff, edit db: State, edit tx: Tx, entry: Text) {
+  roles.check_at_least(tx.role, :admin)
+  domain = domains.parse(entry) else fail calls.invalid(
+    "Enter just the part of an address after the @, such as school.example.",
+    field: "entry",
+  )
+
+  db.domains.put(domain, tx.now)
+}
+
+// Those who have joined from it keep their accounts.
+export mutation remove_domain(_: Staff, edit db: State, edit tx: Tx, domain: Text) {
+  roles.check_at_least(tx.role, :admin)
+  db.domains.remove(domain.lower_ascii())
 }

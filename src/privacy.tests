@@ -35,6 +35,7 @@ pub fn try_writes(outsiders: [TestClient], writer: TestClient, id: Str) {
     Server.drafts.sign(seen),
     Server.messages.send(id, "What was it?"),
     Server.people.withdraw("nobody"),
+    Server.people.add_domain("college.example"),
     Server.reset.set_password("a-wrong-code", "a-password"),
   ]
 

@@ -15,6 +15,7 @@ const desserts = Theme { title: "Desserts", brief: "Sweet phrases", deadline: st
 // those.
 fn sample_state(stage: Stage, signer_id: Text?) -> State {
   var sample = State {}
+  sample.domains.insert("school.example", start)
   sample.themes.insert("desserts", desserts)
   sample.themes.insert("closed", Theme { ..desserts, deadline: start })
   for text in ["pie", "cake", "fudge", "sorbet"] { put_answer(edit sample, text, "ann", text) }
@@ -62,7 +63,14 @@ fn broken_by(
   make_edit: fn(edit State),
 ) -> Text {
   before = sample_state(stage, signer_id)
-  role = if is_editor or user_id == "ed" { Role.editor } else { Role.writer }
+  role = if user_id == "admin" {
+    Role.admin
+  } else if is_editor or user_id == "ed" {
+    Role.editor
+  } else {
+    Role.writer
+  }
+
   var after = copy before, tx = saved_state.fake_tx(user_id, start, role.rank())
   make_edit(edit after)
   saved_state.run_rules(before, after, edit tx)
@@ -72,6 +80,14 @@ fn broken_by(
 test "only an editor can set someone else's name" {
   expect broken_by(each("ann", "ed"), db => db.names.put("ann", "Ann")) == ""
   expect broken_by("bo", db => db.names.put("ann", "Ann")).contains("someone else's name")
+}
+
+test "only an admin changes the list of domains" {
+  expect broken_by("admin", db => db.domains.put("college.example", start)) == ""
+
+  other = each("ann", "ed", "")
+  expect broken_by(other, db => db.domains.put("college.example", start)).contains("only an admin")
+  expect broken_by(other, db => db.domains.remove("school.example")).contains("only an admin")
 }
 
 test "only an editor takes a writer out of the matching" {

@@ -28,6 +28,9 @@ pub type State {
   // By user id. Show these to others, and not email addresses.
   pub names: store.Table<Text, UserName> = store.Table(),
 
+  // When each of the school's mail domains was listed, by that domain in lower case.
+  pub domains: store.Table<Text, Moment> = store.Table(),
+
   // When each disabled account was disabled, by user id. The matcher leaves those writers out.
   pub departures: store.Table<Text, Moment> = store.Table(),
   pub themes: store.Table<Text, Theme> = store.Table(),                                   // by id
@@ -102,12 +105,16 @@ pub State is saved_state.Stored {
   // nothing is saved. `stet prove` shows that no code can break a rule that has `proved require`.
   fn rules(before: State, after: State, edit tx: saved_state.Tx) {
     // A new table won't compile until it's listed here. rules.stet reads those marked `_`.
-    State { names, departures, themes, answers: _, wordings: _, sets: _, messages: _ } = after
+    State { names, domains, departures, themes, answers: _, wordings: _, sets: _, messages: _ } = after
     is_editor = tx.role >= Role.editor.rank()
 
     may_name = names.all_changes(before.names, (id, _, _) => id == tx.user_id or is_editor)
     kept_names = tx.keeps_rule("only an editor can set someone else's name", may_name)
     proved require kept_names
+
+    by_admin = domains.all_changes(before.domains, (_, _, _) => tx.role >= Role.admin.rank())
+    kept_domains = tx.keeps_rule("only an admin changes the list of domains", by_admin)
+    proved require kept_domains
 
     may_disable = departures.all_changes(before.departures, (_, _, _) => is_editor)
     kept_matching = tx.keeps_rule("only an editor takes a writer out of the matching", may_disable)

@@ -8,6 +8,7 @@ import ./layout { Field, Shell }
 view PeopleScreen() at "/people" in Shell {
   live everyone = await Server.people.list()
   live me = await Server.account.me()
+  live domains = await Server.account.school_domains()
 
   <title>"People"</title>
   <h1>"People"</h1>
@@ -35,6 +36,41 @@ view PeopleScreen() at "/people" in Shell {
     }
     <button class="primary">"Invite"</button>
   </form>
+  if @me.is_admin { <DomainList domains={@domains}/> }
+}
+
+view DomainList(domains: List<Text>) {
+  <h2>"The school's mail domains"</h2>
+  <div class="card form-card stack">
+    if domains.is_empty() {
+      <p class="alert warning">"Nobody can join uninvited until you list a domain."</p>
+    } else {
+      <p class="muted">"Anyone with an address at one of these, with no + in it, can join uninvited."</p>
+    }
+    <ul class="list domains" tabindex="-1">
+      for domain in domains {
+        <li>
+          <span>{domain}</span>
+          <button
+            class="small end"
+            aria-label="Remove {domain}"
+            on.click={await Server.people.remove_domain(domain)}
+          >
+            "Remove"
+          </button>
+        </li>
+      }
+    </ul>
+    <form
+      on.submit={
+        await Server.people.add_domain(form)
+        form.reset()
+      }
+    >
+      <Field label="Domain" name="entry" placeholder="school.example" required autocomplete="off"/>
+      <button>"Add domain"</button>
+    </form>
+  </div>
 }
 
 view PeopleTable(people: List<Person>, is_admin: Bool) {
