@@ -1,9 +1,11 @@
 // Joining, signing in, and a user's own account.
 import calls { Edit }
+import error
 import server/backend { Password, Session, User }
-import ../share/joining { anyone_may_join }
+import ../share/joining { who_may_join }
 import ./access
 import ./account_mail
+import ./domains
 import ./set_rows { AnswerSet }
 import ./state { database, State }
 
@@ -52,11 +54,23 @@ export mutation join(
 ) by anyone {
   safe to repeat
 
-  if not anyone_may_join { fail calls.forbidden("You need an invitation to join.") }
+  check_may_join(database.state(), email)
   account_mail.check_can_send()
   backend.sign_up_with_code(edit session, email, password, code, database, (draft, user) => {
+    // The list may have changed while the password was being hashed.
+    if not domains.allows(draft.state, user.name) {
+      fail error.bad_request("That address may no longer join.")
+    }
+
     draft.state.names.insert(user.id, name)
-  })
+  }) catch refusal {
+    check_may_join(database.state(), email)  // The transaction's refusal can't name the domains.
+    fail refusal
+  }
+}
+
+fn check_may_join(db: State, address: Str) {
+  if not domains.allows(db, address) { fail calls.forbidden(who_may_join(db.domains.all().keys())) }
 }
 
 export mutation sign_in(edit session: Session, email: Text, password: Password) by anyone {

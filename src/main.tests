@@ -1,10 +1,19 @@
 // Scenes run the real main on a simulated network, disk and clock. themes.tests has examples.
 import server/scenarios
-import ./account { joined }      // so that stet eval has it
+import ./account { joined, signed_in }  // `joined` is so that stet eval has it
 import ./newsroom { busy_room }  // so that stet eval has it
+import ./people
 
-// Starts the server and runs a scene. Put any settings that the server needs here, as in "LIMIT=5".
+// Starts the server, lets anyone at example.com join, and runs a scene.
 pub fn play(scene: fn()) {
+  play_with_no_domains(() => {
+    signed_in("admin").send(Server.people.add_domain("example.com"))
+    scene()
+  })
+}
+
+// Put any settings that the server needs here, as in "LIMIT=5".
+pub fn play_with_no_domains(scene: fn()) {
   settings: [Str] = [
     "ADMIN_EMAIL=admin@example.com",
     "ADMIN_PASSWORD=a-password",

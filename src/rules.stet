@@ -1,9 +1,21 @@
 // The tests behind `State.rules` and `State.invariants`, which name each of them. Each compares the
 // State before a change with the State after it.
+import server/members { Members }
 import ./answer_rows { Answer }
+import ./domains
 import ./set_rows { AnswerSet }
 import ./sound
 import ./state { State }
+
+// ## Accounts
+
+// An account gets its name in the change that adds it.
+pub fn newcomers_are_allowed(before: State, after: State, accounts: Members) -> Bool {
+  after.names.all_changes(before.names, (id, old_name, _) => {
+    old_name is not none
+      or (accounts.get(id) is some(member) and domains.allows(before, member.name))
+  })
+}
 
 // ## Answers
 

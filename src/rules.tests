@@ -15,6 +15,8 @@ const desserts = Theme { title: "Desserts", brief: "Sweet phrases", deadline: st
 // those.
 fn sample_state(stage: Stage, signer_id: Text?) -> State {
   var sample = State {}
+  sample.names.insert("ann", "Ann Lee")
+  sample.names.insert("bo", "Bo Park")
   sample.domains.insert("school.example", start)
   sample.themes.insert("desserts", desserts)
   sample.themes.insert("closed", Theme { ..desserts, deadline: start })
@@ -88,6 +90,23 @@ test "only an admin changes the list of domains" {
   other = each("ann", "ed", "")
   expect broken_by(other, db => db.domains.put("college.example", start)).contains("only an admin")
   expect broken_by(other, db => db.domains.remove("school.example")).contains("only an admin")
+}
+
+// Returns the rule that's broken if an account with this address joins by itself.
+fn broken_by_joining(address: Str) -> Text {
+  before = sample_state(:declined, none)
+  var after = copy before, tx = saved_state.fake_tx("", start)
+  member = members.add_account(edit tx, address, members.no_password(), state.database)
+  saved_state.act_as(edit tx, member.id)
+  after.names.insert(member.id, "Cy")
+  saved_state.run_rules(before, after, edit tx)
+  "{tx.broken_rule?.text() else ""}"
+}
+
+test "only a listed domain's addresses join uninvited" {
+  expect broken_by_joining("cy@school.example") == ""
+  expect broken_by_joining(each("cy@elsewhere.example", "cy+2@school.example"))
+    .contains("uninvited")
 }
 
 test "only an editor takes a writer out of the matching" {

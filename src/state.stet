@@ -116,6 +116,10 @@ pub State is saved_state.Stored {
     kept_domains = tx.keeps_rule("only an admin changes the list of domains", by_admin)
     proved require kept_domains
 
+    are_allowed = is_editor or rules.newcomers_are_allowed(before, after, tx.members)
+    kept_joining = tx.keeps_rule("only a listed domain's addresses join uninvited", are_allowed)
+    proved require kept_joining
+
     may_disable = departures.all_changes(before.departures, (_, _, _) => is_editor)
     kept_matching = tx.keeps_rule("only an editor takes a writer out of the matching", may_disable)
     proved require kept_matching

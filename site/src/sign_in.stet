@@ -1,6 +1,6 @@
 // Signing in and joining. Either one loads the page afresh, at the same address.
 import calls
-import ../../share/joining { anyone_may_join }
+import ../../share/joining { who_may_join }
 import ../../src/account
 import ./layout { Field }
 
@@ -12,7 +12,7 @@ pub view SignInForm() {
       if @is_joining { "Join the writers" } else { "Welcome" }
     </h2>
     if @is_joining {
-      <JoinForm/>
+      <Joining/>
     } else {
       <form on.submit={await Server.account.sign_in(form)}>
         <Field label="Email" name="email" type="email" required autocomplete="username"/>
@@ -28,12 +28,19 @@ pub view SignInForm() {
         <a href="/forgot-password" rel="external">"Forgot your password?"</a>
       </form>
     }
-    if anyone_may_join {
-      <button on.click={@is_joining = not @is_joining}>
-        if @is_joining { "Back" } else { "Create an account" }
-      </button>
-    }
+    <button on.click={@is_joining = not @is_joining}>
+      if @is_joining { "Back" } else { "Create an account" }
+    </button>
   </div>
+}
+
+view Joining() {
+  live domains = Server.account.school_domains()
+
+  if @domains is some(domains) {
+    <p class="brief">{who_may_join(domains)}</p>
+    if not domains.is_empty() { <JoinForm/> }
+  }
 }
 
 // The server first answers by mailing a code. The form is then sent again with that.
