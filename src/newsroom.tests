@@ -1,25 +1,37 @@
 // The people and the steps that many scenes share.
 import calls { Seen }
 import server/scenarios { TestClient }
-import ./account { joined, signed_in }
+import ./account { joined, joined_as, signed_in }
 import ./answers { Words, add_answers }
 import ./desk
 import ./drafts
 import ./invitations
 import ./messages
 import ./partners
+import ./people
 import ./set_rows { Stage }
 import ./sets { Terms }
 import ./themes { post_theme }
 
-// Ann and Bo have two pairs, of 11 and 9 letters. Her 8 and his 12 are left over.
 pub data Newsroom { editor: TestClient, ann: TestClient, bo: TestClient, theme: Text }
 
+// Ann and Bo have two pairs, of 11 and 9 letters. Her 8 and his 12 are left over.
 pub fn desserts_room() -> Newsroom {
   editor = signed_in("admin")
   (ann, bo, theme) = (joined("Ann"), joined("Bo"), post_theme(editor, "Desserts"))
   add_answers(ann, theme, ["Easy as pie", "Piece of cake", "Cutie pie"])
   add_answers(bo, theme, ["Tough cookie", "Humble pie", "Brownie point"])
+  Newsroom { editor, ann, bo, theme }
+}
+
+// Ann Lee and Bo Park are at school.example, and have two pairs, of 9 and 8 letters.
+pub fn school_room() -> Newsroom {
+  editor = signed_in("admin")
+  editor.send(Server.people.add_domain("school.example"))
+  (ann, bo) = (joined_as("Ann Lee", "ann@school.example"), joined_as("Bo Park", "bo@school.example"))
+  theme = post_theme(editor, "Desserts")
+  add_answers(ann, theme, ["Apple pie", "Cherry pie"])
+  add_answers(bo, theme, ["Pecan pie", "Humble pie"])
   Newsroom { editor, ann, bo, theme }
 }
 
@@ -48,7 +60,7 @@ pub fn Newsroom.id_of(self, writer: TestClient, name: Str) -> Text {
 
 // Has Ann invite Bo, who accepts, and returns the set's id.
 pub fn Newsroom.draft(self) -> Text {
-  id = @invite(@ann, "Bo")
+  id = @invite(@ann, @bo.send(Server.account.me()).name)
   @bo.send(Server.invitations.accept(id))
   id
 }
