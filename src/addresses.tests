@@ -1,10 +1,14 @@
 // Anyone can take any name, so it's an address that says who a writer is.
-import test_tabs { css }
+import test_tabs { css, open_tab }
 import server/scenarios { checkpoint, last_as_reply, wait }
 import ./account { joined_as }
-import ./answers { add_answers }
+import ./answers { add_answers, answer_id }
+import ./desk
+import ./drafts
+import ./invitations
 import ./main { play }
-import ./newsroom { school_room, texts_in }
+import ./newsroom { Newsroom, school_room, seen_by, stage_of, texts_in }
+import ./set_rows { Stage }
 
 test "a stranger who takes a friend's name can be told from them" with scenarios, test_tabs {
   play(() => {
@@ -26,5 +30,78 @@ test "a stranger who takes a friend's name can be told from them" with scenarios
       .contains("eve@school.example")
     expect texts_in(room.ann, id) == ["?", "Cherry pie", "?", "Apple pie"]
     expect texts_in(eve, id) == ["bbbbbbbbb", "?", "aaaaaaaa", "?"]
+  })
+}
+
+test "whatever their name, a writer's own address is shown before anyone invites or accepts them"
+    with scenarios, test_tabs {
+  name = each(
+    "Eve",
+    "Ann Lee",
+    "bo@school.example",
+    "Bo Park (bo@school.example)",
+    "Bo\nFrom bo@school.example",
+  )
+  play(() => {
+    room = school_room()
+    room.bo.send(Server.answers.remove(answer_id(room.bo, room.theme, "Pecan pie")))
+    eve = joined_as(name, "eve@school.example")
+    add_answers(eve, room.theme, ["aaaaaaaa", "bbbbbbbbb"])
+    tab = room.ann.open_tab("/themes/{room.theme}")
+    expect tab.texts(css(".address")) == ["eve@school.example"]
+    tab.click(css(".matches a"))
+    expect tab.is_visible("Send invitation")
+      and tab.texts(css(".address")) == ["eve@school.example"]
+
+    since = checkpoint()
+    tab.visit("/sets/{room.invite(eve, "Ann Lee")}")
+    expect tab.texts(css(".address")) == ["ann@school.example", "eve@school.example"]
+    tab.click("Accept invitation")
+    wait(1m)
+
+    // A mail is plain text, so its first address has to be the real one.
+    for (to, from) in [("ann", "eve"), ("eve", "ann")] {
+      mail = last_as_reply(since.outgoing_calls("MAIL {to}@school.example")).body
+      expect mail.words().list().first_where(word => word.has('@')) == "{from}@school.example"
+    }
+  })
+}
+
+// Has Ann invite Bo, takes their set to this stage, and returns its id.
+fn set_at(room: Newsroom, stage: Stage) -> Text {
+  id = room.invite(room.ann, "Bo Park")
+  if stage.was_agreed { room.bo.send(Server.invitations.accept(id)) }
+  if stage.is_with_editor { room.sign_both(id) }
+  match stage {
+    :declined => room.bo.send(Server.invitations.decline(id))
+    :withdrawn => room.ann.send(Server.invitations.withdraw(id))
+    :lapsed => room.ann.send(Server.answers.remove(answer_id(room.ann, room.theme, "Apple pie")))
+    :dissolved => room.ann.send(Server.drafts.leave(seen_by(room.ann, id)))
+    :accepted => room.editor.send(Server.desk.decide(seen_by(room.ann, id), :accept, ""))
+    :passed => room.editor.send(Server.desk.decide(seen_by(room.ann, id), :pass, ""))
+    :invited | :drafting | :submitted => {}
+  }
+
+  expect stage_of(room.ann, id) == stage
+  id
+}
+
+test "a set's page has each writer's address at every stage, but not for a visitor"
+    with scenarios, test_tabs {
+  stage = Stage.all[each(0..Stage.all.size)]
+  play(() => {
+    room = school_room()
+    page = "/sets/{set_at(room, stage)}"
+    addresses: List<Text> = ["ann@school.example", "bo@school.example"]
+    expect room.ann.open_tab(page).texts(css(".address")) == addresses
+    expect room.bo.open_tab(page).texts(css(".address")) == addresses.reversed()
+    if stage.is_with_editor {
+      expect room.editor.open_tab(page).texts(css(".address")) == addresses
+    }
+
+    visitor = open_tab(page)
+    visitor.click("Create an account")
+    expect visitor.is_visible("Other writers will see this address.")
+    expect not visitor.received_text().contains("@school.example")
   })
 }
