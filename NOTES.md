@@ -5,10 +5,11 @@ None.
 
 ## Rules that must always hold
 Who may see and do what:
-- A visitor can only join, sign in, and see which mail domains may join.
+- A visitor can only join, sign in, and see which mail domains may join. They see nobody's address.
 - Nobody joins uninvited unless the part of their address after the @ is exactly a listed domain, ignoring case, and the part before it has no +. That holds both when the code is asked for and when it's used.
 - Only an admin changes the list of domains.
 - A writer sees every theme, their own answers, and the names and answer lengths of other writers.
+- Before a writer invites someone or accepts their invitation, they're shown the address that the other signs in with.
 - Nobody reads another writer's answer or clue until both have agreed to work together, and then only those in their set.
 - Writers aren't told of other people's accepted answers.
 - An editor reads a set once both writers have signed it. Editors and admins can't read any other answers.
@@ -36,6 +37,7 @@ Answers and sets:
 - An entry that isn't a domain is refused. A domain with letters beyond A to Z is listed in its xn-- form, which is how a browser sends it.
 - A refusal to join says which addresses may. No code is mailed, and it's the same whether or not the address has an account.
 - An editor can invite any address, and an account works whether or not its domain is listed.
+- Names are free to choose and change. A writer's address is shown whole beside their name in a match, on the screen for inviting them, and on a set's page at every stage. The page for joining says that other writers will see it.
 - An answer has 3 to 21 letters. Case and accents are ignored. Digits, and letters that aren't A to Z once their accents are off, are refused. Symbols such as &, $ and ❤ count as punctuation.
 - A writer can't have the same answer twice on a theme, and can add 60 to a theme, counting removed and edited ones.
 - Since identical answers don't pair, a missing pair may confirm an exact guess at someone's answer.
@@ -49,4 +51,4 @@ Answers and sets:
 - Partners can message each other from the invitation on, up to 500 messages. That ends if it's declined, withdrawn or lapses, or if one of them leaves.
 - A writer can send 500 messages in any 24 hours, over all their sets. A restart of the server starts that count again.
 - A disabled writer isn't matched, and their invitations can't be accepted. Their sets stay.
-- A writer is mailed when they're invited, when their partner accepts, signs first or leaves, and when an editor decides. Editors are mailed when a set comes in. No mail has an answer in it.
+- A writer is mailed when they're invited, when their partner accepts, signs first or leaves, and when an editor decides. Editors are mailed when a set comes in. The mail that brings an invitation, or says that it was accepted, has the partner's address. No mail has an answer in it.

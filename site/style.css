@@ -13,7 +13,7 @@
 
 h1 { font-size: 2.1rem; line-height: 1.15 }
 h2, h3 { font-family: var(--font-heading); font-size: 1.3rem }
-h1, h2, h3, .brief, .domains span { overflow-wrap: anywhere }
+h1, h2, h3, hgroup, .brief, .headline, .legend, .matches .entry, .domains span { overflow-wrap: anywhere }
 
 /* The frame */
 .shell > header { border-bottom: 3px double var(--foreground) }
@@ -31,6 +31,8 @@ nav a { position: relative }
 .kicker { color: var(--muted-foreground); font-size: .75rem; font-weight: 600; letter-spacing: .06em; text-transform: uppercase }
 .brief { white-space: pre-line }
 .headline { --gap: .4rem; flex: 1 1 20rem }
+.address { display: flex; gap: .35em; min-width: 0; font-family: ui-monospace, monospace; font-size: .85rem; white-space: normal; overflow-wrap: anywhere }
+.address svg { flex: none; width: 1em; height: 1lh; color: var(--muted-foreground) }
 .form-card { max-width: 36rem }
 .cards { display: grid; grid-template-columns: repeat(auto-fill, minmax(min(19rem, 100%), 1fr)); gap: 1rem; padding: 0; list-style: none }
 .cards > li > * { margin-block: 0 }
@@ -87,6 +89,8 @@ nav a { position: relative }
 /* Sets */
 .back { display: flex; align-items: center; align-self: start; gap: .3rem; text-decoration: none }
 .back:hover { color: var(--foreground) }
+.writers { display: flex; flex-wrap: wrap; gap: .4rem 2rem; padding: 0; list-style: none }
+.writers li { margin: 0 }
 .invite { max-width: 42rem }
 .invite footer { align-items: center; justify-content: space-between }
 .choices { display: grid; gap: .5rem; min-width: 0 }
@@ -118,6 +122,7 @@ nav a { position: relative }
 .example .entry { flex: none }
 .steps { display: grid; gap: .4rem; padding-inline-start: 1.3rem }
 .sign-in { width: 100%; max-width: 24rem; margin-inline: auto }
+.field-hint { margin-top: -1rem }
 .signed-out { visibility: hidden }
 .sign-in-again { width: 26rem; border: 0; background: none; box-shadow: none }
 .sign-in-again[open] { display: grid; gap: 1rem }

@@ -31,7 +31,7 @@ test "each route keeps users apart" with scenarios {
 
 // The test above lets a `:shared` route send anything. Each of the next three plays a scene twice,
 // changing only a secret, and fails if any route then sends an outsider something different.
-test "only an editor can tell what someone's email address is" with scenarios {
+test "only an editor can tell the address of someone who is nobody's match" with scenarios {
   set_time_limit(5m)
   two_worlds.run(play, worlds => {
     room = desserts_room()

@@ -5,6 +5,7 @@ import server/backend { Password, Session, User }
 import ../share/joining { who_may_join }
 import ./access
 import ./account_mail
+import ./addresses
 import ./domains
 import ./set_rows { AnswerSet }
 import ./state { database, State }
@@ -63,6 +64,7 @@ export mutation join(
     }
 
     draft.state.names.insert(user.id, name)
+    addresses.update(edit draft.state, draft.tx.members, user.id)
   }) catch refusal {
     check_may_join(database.state(), email)  // The transaction's refusal can't name the domains.
     fail refusal

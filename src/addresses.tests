@@ -1,5 +1,5 @@
 // Anyone can take any name, so it's an address that says who a writer is.
-import test_tabs { css, open_tab }
+import test_tabs { BrowserTab, browser_only, css, open_tab }
 import server/scenarios { checkpoint, last_as_reply, wait }
 import ./account { joined_as }
 import ./answers { add_answers, answer_id }
@@ -8,6 +8,7 @@ import ./drafts
 import ./invitations
 import ./main { play }
 import ./newsroom { Newsroom, school_room, seen_by, stage_of, texts_in }
+import ./people
 import ./set_rows { Stage }
 
 test "a stranger who takes a friend's name can be told from them" with scenarios, test_tabs {
@@ -103,5 +104,30 @@ test "a set's page has each writer's address at every stage, but not for a visit
     visitor.click("Create an account")
     expect visitor.is_visible("Other writers will see this address.")
     expect not visitor.received_text().contains("@school.example")
+  })
+}
+
+fn shows_whole(tab: BrowserTab, address: Str) -> Bool {
+  tab.texts(css(".address")).has(address)
+    and not tab.overflows_horizontally(css("html, .address, :has(> .address)"))
+    and tab.bounding_boxes(css(".address")).all(box => box.x >= 0.0 and box.x + box.width <= 320.0)
+}
+
+test "the longest address fits on a phone, even beside the longest name" with scenarios, test_tabs {
+  browser_only()
+  play(() => {
+    room = school_room()
+    domain = "{"m".repeat(63)}.{"m".repeat(63)}.{"m".repeat(53)}.example"
+    address = "{"w".repeat(64)}@{domain}"
+    room.editor.send(Server.people.add_domain(domain))
+    eve = joined_as("W".repeat(100), address)
+    add_answers(eve, room.theme, ["aaaaaaaa", "bbbbbbbbb"])
+    tab = room.ann.open_tab("/themes/{room.theme}")
+    tab.resize(320, 640)
+    expect shows_whole(tab, address)
+    tab.click(css(".matches li:last-child a"))
+    expect shows_whole(tab, address)
+    tab.click("Send invitation")
+    expect shows_whole(tab, address)
   })
 }

@@ -2,9 +2,11 @@ import tasks
 import test_tabs { css, open_tab }
 import server/scenarios { anonymous, checkpoint, wait }
 import ./account { code_mailed_to, code_to_join, joined_as, post_join, signed_in }
-import ./main { play_with_no_domains }
+import ./main { scene_settings }
 import ./people { invited }
 import ./reset
+
+fn play_with_no_domains(scene: fn()) { scenarios.run(main.main, settings: scene_settings(), scene) }
 
 test "an entry has to be a domain, and is kept in lower case" {
   expect parse(each("school.example", " School.EXAMPLE ")) == "school.example"

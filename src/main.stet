@@ -23,6 +23,7 @@ import ./privacy
 import ./routes
 import ./sets
 import ./state { database }
+import ./upgrade
 
 // Only these can look inside a private row. Each function in access.stet claims whom it reads for.
 claim never uses private_rows.read_as except [
@@ -56,6 +57,7 @@ fn main() {
     // After a deploy, a returning visitor then downloads only what has changed in the scripts.
     earlier_pages.remember(edit page, database.upload_folder().path)
     people.add_first_admin()
+    upgrade.save_addresses()
 
     // Up to four cores serve requests. They share what's provided above, and each has its own
     // copy of anything that's created inside this call (stet doc SERVICE.cores).

@@ -28,7 +28,8 @@ pub fn desserts_room() -> Newsroom {
 pub fn school_room() -> Newsroom {
   editor = signed_in("admin")
   editor.send(Server.people.add_domain("school.example"))
-  (ann, bo) = (joined_as("Ann Lee", "ann@school.example"), joined_as("Bo Park", "bo@school.example"))
+  (ann, bo) =
+    (joined_as("Ann Lee", "ann@school.example"), joined_as("Bo Park", "bo@school.example"))
   theme = post_theme(editor, "Desserts")
   add_answers(ann, theme, ["Apple pie", "Cherry pie"])
   add_answers(bo, theme, ["Pecan pie", "Humble pie"])

@@ -7,6 +7,7 @@ import server/backend { Tx }
 import server/jobs
 import server/mail
 import ./account
+import ./addresses
 import ./mail_settings { Mailer }
 import ./roles { Role }
 import ./set_rows { AnswerSet }
@@ -79,5 +80,10 @@ fn details(db: State, site_url: Href, notice: Notice) -> Text {
   set = db.sets.get(notice.set_id) else panic("a set is never removed")
   theme = db.themes.get(set.theme_id) else panic("a theme is never removed")
   link: Href = "{site_url}/sets/{notice.set_id}"
-  "{theme.title}, by {account.byline(db, set)}\n{link}"
+  summary: Text = "{theme.title}, by {account.byline(db, set)}\n{link}"
+  if notice.news is not (:invited | :agreed) { return summary }
+
+  // The address comes first, since a name can be made to look like one.
+  partner_id = set.partner_of(notice.recipient_id)
+  "From {addresses.of(db, partner_id)} ({account.name_of(db, partner_id)})\n{summary}"
 }

@@ -28,9 +28,10 @@ test "each step is mailed to whoever has to know, without any answers" with scen
     expect mail_to("Bo", since)
       == ["You're invited to make a puzzle.", "Your partner has signed.", decided]
     expect mail_to("admin", since) == ["A set is waiting on the desk."]
-    for call in since.outgoing_calls("MAIL Bo@example.com") {
-      expect call.body.lines()[1..]
-        == ["", "Desserts, by Ann and Bo", "https://app.example/sets/{id}"]
+    for at, call in since.outgoing_calls("MAIL Bo@example.com") {
+      sender = if at == 0 { "From Ann@example.com (Ann)\n" } else { "" }
+      expect call.body.lines()[1..].join("\n")
+        == "\n{sender}Desserts, by Ann and Bo\nhttps://app.example/sets/{id}"
     }
   })
 }

@@ -3,6 +3,7 @@ import server/backend { User }
 import ../share/letters
 import ./access
 import ./account
+import ./addresses
 import ./answers { Words }
 import ./pairing { Pair }
 import ./pools { Pool }
@@ -13,7 +14,13 @@ import ./state { State }
 pub data Outline { length: Int, yellow_count: Int }
 
 // `invitation_id` is the one that's open between the two writers, if there is one.
-pub data Match { key writer_id: Text, name: Text, pairs: List<Outline>, invitation_id: Text? }
+pub data Match {
+  key writer_id: Text,
+  name: Text,
+  address: Text,
+  pairs: List<Outline>,
+  invitation_id: Text?,
+}
 
 // One more answer of any of these lengths would make a set with each of these writers.
 pub data Hint { lengths: List<Int>, names: List<Text> }
@@ -101,6 +108,7 @@ fn match_with(db: State, pool: Pool, theme_id: Str, my_id: Str, writer_id: Str) 
   Match {
     writer_id,
     name: account.name_of(db, writer_id),
+    address: addresses.of(db, writer_id),
     pairs: outlines(pairs, my_id),
     invitation_id: db.open_invitation(theme_id, my_id, writer_id),
   }
@@ -141,8 +149,14 @@ fn length_counts(pool: Pool, my_id: Str) -> List<LengthCount> {
 }
 
 // What an invitation to one writer could hold. `answers` has all that the two have at the lengths
-// that pair, longest first, and `suggested` has the ids in their largest set.
-pub data Offer { partner_name: Text, answers: List<ShownAnswer>, suggested: List<Text> }
+// that pair, longest first, and `suggested` has the ids in their largest set. If they have no set,
+// those are empty and there's no address.
+pub data Offer {
+  partner_name: Text,
+  partner_address: Text?,
+  answers: List<ShownAnswer>,
+  suggested: List<Text>,
+}
 
 export query offer(user: User, db: State, theme_id: Text, partner_id: Text) -> Offer {
   pool = Pool(db, theme_id)
@@ -152,6 +166,7 @@ export query offer(user: User, db: State, theme_id: Text, partner_id: Text) -> O
   )
   Offer {
     partner_name: account.name_of(db, partner_id),
+    partner_address: if best.is_empty() { none } else { addresses.of(db, partner_id) },
     answers: entries.sorted_by(entry => -entry.length).map(entry => ShownAnswer {
       id: entry.answer_id,
       length: entry.length,

@@ -17,6 +17,17 @@ pub fn newcomers_are_allowed(before: State, after: State, accounts: Members) -> 
   })
 }
 
+pub fn addresses_are_true(before: State, after: State, accounts: Members) -> Bool {
+  after.addresses.all_changes(
+    before.addresses,
+    (id, _, address) => address == accounts.get(id)?.name,
+  )
+    and after.names.all_changes(
+      before.names,
+      (id, old_name, _) => old_name is not none or after.addresses.has(id),
+    )
+}
+
 // ## Answers
 
 pub fn answers_are_own(before: State, after: State, user_id: Str) -> Bool {

@@ -92,21 +92,33 @@ test "only an admin changes the list of domains" {
   expect broken_by(other, db => db.domains.remove("school.example")).contains("only an admin")
 }
 
-// Returns the rule that's broken if an account with this address joins by itself.
-fn broken_by_joining(address: Str) -> Text {
+// Returns the rule that's broken if an account with this address joins by itself, and `shown` is
+// saved as its address.
+fn broken_by_joining(address: Str, shown: Str?) -> Text {
   before = sample_state(:declined, none)
   var after = copy before, tx = saved_state.fake_tx("", start)
   member = members.add_account(edit tx, address, members.no_password(), state.database)
   saved_state.act_as(edit tx, member.id)
   after.names.insert(member.id, "Cy")
+  if shown is some(text) { after.addresses.insert(member.id, text) }
   saved_state.run_rules(before, after, edit tx)
   "{tx.broken_rule?.text() else ""}"
 }
 
 test "only a listed domain's addresses join uninvited" {
-  expect broken_by_joining("cy@school.example") == ""
-  expect broken_by_joining(each("cy@elsewhere.example", "cy+2@school.example"))
-    .contains("uninvited")
+  expect broken_by_joining("cy@school.example", "cy@school.example") == ""
+  address = each("cy@elsewhere.example", "cy+2@school.example")
+  expect broken_by_joining(address, address).contains("uninvited")
+}
+
+test "a user's address is the one that they sign in with" {
+  for broken in [
+    broken_by_joining("cy@school.example", "bo@school.example"),
+    broken_by_joining("cy@school.example", none),
+    broken_by(each("ann", "ed", ""), db => db.addresses.put("ann", "bo@school.example")),
+  ] {
+    expect broken.contains("sign in with")
+  }
 }
 
 test "only an editor takes a writer out of the matching" {

@@ -3,6 +3,7 @@ import calls { Seen }
 import server/backend { User }
 import ./access { Move, Side }
 import ./account
+import ./addresses
 import ./answers { Words }
 import ./pairing { Entry, Pair }
 import ./set_rows { AnswerSet, Stage }
@@ -11,7 +12,7 @@ import ./state { State }
 // `words` is none until the user may read them.
 pub data ShownAnswer { key id: Text, length: Int, is_yellow: Bool, words: Words? }
 pub data ShownPair { first: ShownAnswer, second: ShownAnswer, may_drop: Bool }
-pub data Writer { name: Text, has_signed: Bool }
+pub data Writer { name: Text, address: Text, has_signed: Bool }
 
 // What someone had in front of them when they pressed a button. It leaves out the signatures, so
 // that one writer's doesn't make the other start again.
@@ -65,7 +66,11 @@ export query one(user: User, db: State, id: Text) -> ShownSet {
 }
 
 fn writer(db: State, set: AnswerSet, id: Str) -> Writer {
-  Writer { name: account.name_of(db, id), has_signed: set.has_signed(id) }
+  Writer {
+    name: account.name_of(db, id),
+    address: addresses.of(db, id),
+    has_signed: set.has_signed(id),
+  }
 }
 
 fn can_spare(set: AnswerSet, pair: Pair) -> Bool {

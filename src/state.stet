@@ -25,8 +25,12 @@ pub data Theme { title: ThemeTitle, brief: ThemeBrief, deadline: Moment }
 pub fn Theme.is_open(self, now: Moment) -> Bool { now < @deadline }
 
 pub type State {
-  // By user id. Show these to others, and not email addresses.
+  // By user id. Anyone can take any name, so one doesn't say who someone is.
   pub names: store.Table<Text, UserName> = store.Table(),
+
+  // The address that each user signs in with, by id. A query that takes the State can't read their
+  // account, so this has a copy.
+  pub addresses: store.Table<Text, Text> = store.Table(),
 
   // When each of the school's mail domains was listed, by that domain in lower case.
   pub domains: store.Table<Text, Moment> = store.Table(),
@@ -105,12 +109,27 @@ pub State is saved_state.Stored {
   // nothing is saved. `stet prove` shows that no code can break a rule that has `proved require`.
   fn rules(before: State, after: State, edit tx: saved_state.Tx) {
     // A new table won't compile until it's listed here. rules.stet reads those marked `_`.
-    State { names, domains, departures, themes, answers: _, wordings: _, sets: _, messages: _ } = after
+    State {
+      names,
+      addresses: _,
+      domains,
+      departures,
+      themes,
+      answers: _,
+      wordings: _,
+      sets: _,
+      messages: _,
+    } = after
+
     is_editor = tx.role >= Role.editor.rank()
 
     may_name = names.all_changes(before.names, (id, _, _) => id == tx.user_id or is_editor)
     kept_names = tx.keeps_rule("only an editor can set someone else's name", may_name)
     proved require kept_names
+
+    are_true = rules.addresses_are_true(before, after, tx.members)
+    kept_addresses = tx.keeps_rule("a user's address is the one that they sign in with", are_true)
+    proved require kept_addresses
 
     by_admin = domains.all_changes(before.domains, (_, _, _) => tx.role >= Role.admin.rank())
     kept_domains = tx.keeps_rule("only an admin changes the list of domains", by_admin)

@@ -4,7 +4,7 @@ import ../../src/invitations
 import ../../src/partners { Offer }
 import ../../src/sets { ShownAnswer }
 import ../../src/themes
-import ./layout { BackLink, Shell }
+import ./layout { Address, BackLink, Shell }
 import ./squares { Legend, SetEntry }
 
 view InviteScreen(id: Text, partner_id: Text) at "/themes/{id}/invite/{partner_id}" in Shell {
@@ -15,6 +15,7 @@ view InviteScreen(id: Text, partner_id: Text) at "/themes/{id}/invite/{partner_i
   <div class="stack headline">
     <BackLink href="/themes/{id}">{@theme.details.title}</BackLink>
     <h1>"Invite {@offer.partner_name}"</h1>
+    if @offer.partner_address is some(address) { <Address address={address}/> }
     <p class="muted">
       "Choose the answers for your set. If {@offer.partner_name} accepts, you can both read these, and no others."
     </p>

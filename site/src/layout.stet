@@ -93,6 +93,12 @@ pub view BackLink(children: view(), ...a) {
   <a class="kicker back" ...><Icon name={icons.arrow_left}/>children()</a>
 }
 
+// The address that a writer signs in with. It has a line and an icon of its own, so that a name
+// can't pass for it.
+pub view Address(address: Str) {
+  <span class="address"><Icon name={icons.mail}/>{address}</span>
+}
+
 // An input and its label. If what's typed is refused, Stet puts the reason after the label, inside
 // the div.
 pub view Field(label: Str, ...input) {<div><label>{label} <input .../></label></div>}

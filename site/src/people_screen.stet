@@ -45,7 +45,9 @@ view DomainList(domains: List<Text>) {
     if domains.is_empty() {
       <p class="alert warning">"Nobody can join uninvited until you list a domain."</p>
     } else {
-      <p class="muted">"Anyone with an address at one of these, with no + in it, can join uninvited."</p>
+      <p class="muted">
+        "Anyone with an address at one of these, with no + in it, can join uninvited."
+      </p>
     }
     <ul class="list domains" tabindex="-1">
       for domain in domains {

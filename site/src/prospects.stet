@@ -2,6 +2,7 @@
 import avatar { Avatar }
 import locale
 import ../../src/partners { Hint, LengthCount, Match, Prospects }
+import ./layout { Address }
 import ./squares { Dominoes, Legend }
 
 const most_hints = 4
@@ -40,6 +41,7 @@ view MatchRow(theme_id: Str, found: Match) {
     <Avatar name={found.name}/>
     <div class="entry">
       <span><b>{found.name}</b> <span class="muted">" · {found.pairs.size} pairs"</span></span>
+      <Address address={found.address}/>
       <Dominoes pairs={found.pairs}/>
     </div>
     if found.invitation_id is some(id) {

@@ -9,7 +9,7 @@ import ../../src/messages { ShownMessage }
 import ../../src/sets { ShownPair, ShownSet, Terms }
 import ./conversation { Conversation }
 import ./grid_sketch { GridSketch }
-import ./layout { BackLink, Shell }
+import ./layout { Address, BackLink, Shell }
 import ./next_step { NextStep }
 import ./squares { Legend, SetEntry }
 
@@ -34,6 +34,11 @@ view SetPage(set: ShownSet, messages: List<ShownMessage>) {
     <div class="stack headline">
       <BackLink href="/themes/{set.theme_id}">{set.theme_title}</BackLink>
       <h1>{byline(set)}</h1>
+      <ul class="writers">
+        for at, writer in [set.yellow, set.blue] key at {
+          <li><b>{writer.name}</b><Address address={writer.address}/></li>
+        }
+      </ul>
     </div>
     if as_text(set) is some(text) {
       <button on.click={await copy_to_clipboard(text)}>

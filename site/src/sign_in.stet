@@ -71,6 +71,7 @@ view JoinForm() {
       autocomplete="username"
       autofocus
     />
+    <small class="muted field-hint">"Other writers will see this address."</small>
     <Field label="Name" name="name" required autocomplete="name"/>
     <Field label="Password" name="password" type="password" required autocomplete="new-password"/>
     <fieldset name="code">

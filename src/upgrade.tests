@@ -1,0 +1,112 @@
+// These scenes start the server on rows as they were saved before it kept addresses or domains.
+import server/members
+import server/private_rows { Private }
+import server/saved_state
+import server/scenarios { anonymous, start }
+import server/store
+import ./account { signed_in }
+import ./answer_rows { Answer, Wording }
+import ./main
+import ./pairing { Entry, Pair }
+import ./set_rows { Stage }
+import ./sets
+import ./state { Theme }
+
+data OldSet {
+  theme_id: Text,
+  inviter_id: Text,
+  invitee_id: Text,
+  pairs: List<Pair>,
+  moved_at: Moment,
+  stage: Stage = :invited,
+  first_signer_id: Text? = none,
+  editor_note: Text = "",
+}
+
+type OldState {
+  names: store.Table<Text, Text> = store.Table(),
+  themes: store.Table<Text, Theme> = store.Table(),
+  answers: store.Table<Text, Answer> = store.Table(),
+  wordings: store.Table<Text, Private<Wording>> = store.Table(),
+  sets: store.Table<Text, OldSet> = store.Table(),
+}
+
+OldState is store.Tables
+
+OldState is saved_state.Stored {
+  keeps_members = true
+
+  fn rules(_before: OldState, _after: OldState, edit _tx: saved_state.Tx) {}
+}
+
+const old_database = saved_state.Database<OldState>.new()
+
+fn OldState.add_answer(edit self, theme_id: Str, author_id: Str, text: Str) -> Entry {
+  (id, wording) = ("{theme_id} {text}", Wording { text, clue: "" })
+  answer = Answer {
+    theme_id,
+    author_id,
+    length: wording.length(),
+    fingerprint: wording.fingerprint(),
+  }
+
+  @answers.insert(id, answer)
+  @wordings.insert(id, Private(author_id, wording))
+  answer.entry(id)
+}
+
+// Ann and Bo have a set at each stage, with the stage's name as its id and its theme's. Ann has
+// signed each one that was agreed.
+fn save_old_rows() {
+  with saved_state.Store = old_database.open(state.store_options) {
+    password = members.hash_password("a-password", old_database)
+    old_database.change(no_caller(), (db, tx) => {
+      ann = members.add_account(edit tx, "ann@school.example", password, old_database).id
+      bo = members.add_account(edit tx, "bo@school.example", password, old_database).id
+      db.names.insert(ann, "Ann Lee")
+      db.names.insert(bo, "Bo Park")
+      for stage in Stage.all {
+        id = stage.name
+        db.themes.insert(id, Theme { title: "Desserts", brief: "Sweet phrases", deadline: tx.now })
+        var pairs = List<Pair>()
+        for (anns, bos) in [("Apple pie", "Pecan pie"), ("Cherry pie", "Humble pie")] {
+          pairs.push(Pair {
+            first: db.add_answer(id, ann, anns),
+            second: db.add_answer(id, bo, bos),
+          })
+        }
+
+        db.sets.insert(id, OldSet {
+          theme_id: id,
+          inviter_id: ann,
+          invitee_id: bo,
+          pairs,
+          moved_at: tx.now,
+          stage,
+          first_signer_id: if stage.was_agreed { ann } else { none },
+        })
+      }
+    })
+
+    old_database.close()
+  }
+}
+
+fn upgraded_main() -> u8 {
+  if Env.get("FIRST") == "1" {
+    save_old_rows() catch e { panic("{e}") }
+  }
+
+  main.main()
+}
+
+test "on older data, no domain is listed, and writers sign in and see each other's addresses"
+    with scenarios {
+  scenarios.run(upgraded_main, settings: ["FIRST=1"], () => {
+    expect anonymous().send(Server.account.school_domains()).is_empty()
+    for (name, partner) in [("ann", "bo"), ("bo", "ann")] {
+      set = signed_in(name, "school.example").send(Server.sets.one("invited"))
+      expect set.blue.address == "{partner}@school.example"
+    }
+  })
+}
