@@ -44,6 +44,10 @@ pub fn signed_in(name: Str, domain: Str = "example.com") -> TestClient {
   as_user(name).with_login(anonymous().post_call(signing_in))
 }
 
+pub fn rename_to(user: TestClient, name: UserName) {
+  _ = user.send(Server.account.rename(Edit.of(user.send(Server.account.me()).name, name)))
+}
+
 pub fn join_by_form(tab: BrowserTab, name: Str) {
   tab.click("Create an account")
   tab.type("Email", "{name}@example.com")
