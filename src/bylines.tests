@@ -1,12 +1,16 @@
 // A set shows its writers' current names until its first signature, which fixes both.
 import test_tabs { css }
-import server/scenarios { checkpoint, kill, last_as_reply, start, wait }
+import server/scenarios { Checkpoint, checkpoint, kill, last_as_reply, start, wait }
 import ./account { rename_to }
+import ./answers { add_answers }
 import ./desk
 import ./drafts
 import ./main { play }
-import ./newsroom { school_room, seen_by }
+import ./messages
+import ./my_sets
+import ./newsroom { Newsroom, school_room, seen_by, stage_of }
 import ./people
+import ./sets
 
 test "a signed set keeps its names through renames and a restart" with scenarios, test_tabs {
   play(() => {
@@ -37,5 +41,87 @@ test "a signed set keeps its names through renames and a restart" with scenarios
 
     desk.click("People")
     expect desk.is_visible("A. Lee") and desk.is_visible("Robert Park")
+  })
+}
+
+// Has Ann and Bo agree on three pairs, of 9, 8 and 6 letters.
+fn draft_of_three(room: Newsroom) -> Text {
+  add_answers(room.ann, room.theme, ["Mud pie"])
+  add_answers(room.bo, room.theme, ["Pot pie"])
+  room.draft()
+}
+
+// ## Against a model
+
+type Move = ann_signs | bo_signs | drop_pair | leave | accept | pass
+
+fn make(room: Newsroom, id: Str, move: Move) {
+  seen = seen_by(room.ann, id)
+  match move {
+    :ann_signs => room.ann.send(Server.drafts.sign(seen_by(room.ann, id)))
+    :bo_signs => room.bo.send(Server.drafts.sign(seen_by(room.bo, id)))
+    :drop_pair => room.bo.send(Server.drafts.drop_pair(seen, seen.value.answer_ids[0]))
+    :leave => room.ann.send(Server.drafts.leave(seen))
+    :accept => room.editor.send(Server.desk.decide(seen, :accept, ""))
+    :pass => room.editor.send(Server.desk.decide(seen, :pass, ""))
+  }
+}
+
+// Reads the names back from each query and mail that has them.
+fn expect_names(room: Newsroom, id: Str, names: List<Text>, since: Checkpoint) {
+  for at, writer in [room.ann, room.bo] {
+    set = writer.send(Server.sets.one(id))
+    expect set.yellow.name == names[at] and set.blue.name == names[1 - at]
+    expect writer.send(Server.my_sets.list())[0].partner_name == names[1 - at]
+    expect writer.send(Server.messages.list(id)).map(it => it.author) == names
+  }
+
+  byline = names.join(" and ")
+  if stage_of(room.ann, id).is_with_editor {
+    set = room.editor.send(Server.sets.one(id))
+    expect set.yellow.name == names[0] and set.blue.name == names[1]
+    expect room.editor.send(Server.desk.list())[0].writers == byline
+  }
+
+  wait(10s)
+  for mail in since.outgoing_calls("MAIL").filter(it => it.body.contains(id)) {
+    expect mail.body.lines().has("Desserts, by {byline}")
+  }
+}
+
+test "whenever its writers rename themselves, a set has the names of its first signature"
+    with scenarios {
+  set_time_limit(2m)
+  lives: List<List<Move>> = [
+    [:leave],
+    [:ann_signs, :leave],
+    [:ann_signs, :ann_signs, :bo_signs, :accept],
+    [:bo_signs, :ann_signs, :pass],
+    [:bo_signs, :ann_signs, :leave],
+    [:ann_signs, :drop_pair, :leave],
+    [:ann_signs, :drop_pair, :bo_signs, :ann_signs, :accept],
+    [:drop_pair, :bo_signs, :ann_signs, :accept],
+  ]
+
+  moves = lives[each(0..8)]
+  play(() => {
+    room = school_room()
+    id = draft_of_three(room)
+    for writer in [room.ann, room.bo] { writer.send(Server.messages.send(id, "Hello")) }
+    wait(10s)
+
+    var current: List<Text> = ["Ann Lee", "Bo Park"], signed: List<Text>? = none
+    for at, move in moves {
+      since = checkpoint()
+      make(room, id, move)
+      if move is :ann_signs | :bo_signs and signed is none { signed = current }
+      if move is :drop_pair { signed = none }
+      expect_names(room, id, signed else current, since)
+
+      current = ["Ann {at}", "Bo {at}"]
+      rename_to(room.ann, current[0])
+      rename_to(room.bo, current[1])
+      expect_names(room, id, signed else current, checkpoint())
+    }
   })
 }
