@@ -29,6 +29,7 @@ Answers and sets:
 - Only the writer who was invited can accept an invitation.
 - An invitation only lapses when one of its answers is edited, removed or taken by a set.
 - A set reaches the editor only when both writers have signed it as it stands.
+- A set reaches the editor under the two names that both writers signed, and those never change afterwards.
 - A set that the editor has accepted never changes its writers, answers or clues.
 - A theme takes no new answers or invitations after its deadline.
 
@@ -45,7 +46,9 @@ Answers and sets:
 - An answer may be in several open invitations. They lapse when it's edited, removed or taken by a set.
 - Two writers have one open invitation on a theme at most, and one may invite the other five times there.
 - After the deadline, writers can still accept, sign and leave what they've begun. An editor closes or reopens a theme by moving its deadline.
-- Either writer can drop a pair from a draft, if what's left is still a set. That takes off any signature.
+- A set shows its writers' current names until its first signature, which fixes both. From then on, every screen, mail and refusal that names them uses those, even if a writer leaves it.
+- A set that was signed before names were saved keeps those that its writers had when the server first started saving them.
+- Either writer can drop a pair from a draft, if what's left is still a set. That takes off any signature, and the draft shows current names again.
 - Either writer can leave a set until an editor decides on it. That takes it off the desk.
 - While a submitted set has no other editor who could sign in and decide on it, its page tells both writers that it needs another editor. One who is disabled, or hasn't yet used their invitation, doesn't count.
 - Partners can message each other from the invitation on, up to 500 messages. That ends if it's declined, withdrawn or lapses, or if one of them leaves.

@@ -7,16 +7,11 @@ import ./access
 import ./account_mail
 import ./addresses
 import ./domains
-import ./set_rows { AnswerSet }
 import ./state { database, State }
 
 pub type UserName = state.UserName
 
 pub fn name_of(db: State, user_id: Str) -> Text { db.names.get(user_id) else "" }
-
-pub fn byline(db: State, set: AnswerSet) -> Text {
-  "{name_of(db, set.inviter_id)} and {name_of(db, set.invitee_id)}"
-}
 
 fn own_name(db: State, user: User) -> UserName {
   db.names.get(user.id) else panic("every account has a name")

@@ -87,13 +87,14 @@ test "nobody joins without the code that was mailed to their address" with scena
   })
 }
 
-test "a writer changes the name that goes on their sets" with scenarios, test_tabs {
+test "a writer changes the name that goes on their unsigned sets" with scenarios, test_tabs {
   play(() => {
     room = desserts_room()
-    id = room.submission()
+    id = room.draft()
     tab = room.ann.open_tab("/account")
     tab.type("Your name, as it goes on a byline", "Ann Okafor")
     tab.click("Change name")
+    room.sign_both(id)
     expect room.editor.open_tab("/desk/{id}").is_visible("Ann Okafor and Bo")
   })
 }

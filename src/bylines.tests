@@ -9,7 +9,6 @@ import ./main { play }
 import ./messages
 import ./my_sets
 import ./newsroom { Newsroom, school_room, seen_by, stage_of }
-import ./people
 import ./sets
 
 test "a signed set keeps its names through renames and a restart" with scenarios, test_tabs {

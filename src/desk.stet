@@ -3,7 +3,7 @@ import calls { Seen }
 import fields
 import server/backend { Staff, Tx, User }
 import ./access
-import ./account
+import ./bylines
 import ./notices
 import ./partners { Outline }
 import ./set_rows { AnswerSet, EditorNote }
@@ -33,7 +33,7 @@ export query list(editor: Staff, db: State) -> List<Submission> {
 fn submission(db: State, id: Str, set: AnswerSet) -> Submission {
   Submission {
     id,
-    writers: account.byline(db, set),
+    writers: bylines.text(db, set),
     theme: access.theme(db, set.theme_id).title,
     pairs: partners.outlines(set.pairs, set.inviter_id),
     status: match set.stage {
@@ -56,7 +56,7 @@ export mutation decide(
 ) {
   set = sets.unchanged(db, user, seen, :decide)
   if decision is :accept and db.accepted_rival(seen.value.id, set) is some(rival) {
-    byline = account.byline(db, rival)
+    byline = bylines.text(db, rival)
     fail calls.invalid(
       "One of these answers is already in an accepted set on this theme, by {byline}."
     )

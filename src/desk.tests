@@ -1,6 +1,7 @@
 import tasks
 import test_tabs { css }
 import server/scenarios { becomes_true, kill, start, wait }
+import ./account { rename_to }
 import ./answers { add_answers }
 import ./drafts
 import ./main { play }
@@ -65,6 +66,9 @@ test "two writers who swap their answers can't have the same set accepted again"
     room.editor.send(Server.desk.decide(seen_by(room.editor, room.submission()), :accept, ""))
     add_answers(room.ann, room.theme, ["Tough cookie", "Humble pie"])
     add_answers(room.bo, room.theme, ["PIECE-OF-CAKE", "Easy as pie"])
+
+    // The refusal still has the names that the first set was signed with.
+    rename_to(room.bo, "Robert")
     id = room.submission()
 
     tab = room.editor.open_tab("/desk/{id}")

@@ -1,16 +1,17 @@
 // What two writers do with their set once they can both read it.
 import calls { Seen }
 import server/backend { Tx, User }
+import ./bylines
 import ./notices
 import ./pairing
 import ./set_rows { AnswerSet }
 import ./sets { Terms }
 import ./state { State }
 
-// The second signature sends the set to the editor.
+// The first signature fixes both names, and the second sends the set to the editor.
 export mutation sign(user: User, edit db: State, edit tx: Tx, seen: Seen<Terms>) {
   id = seen.value.id
-  set = sets.unchanged(db, user, seen, :sign)
+  set = bylines.fixed(db, sets.unchanged(db, user, seen, :sign))
   partner_id = set.partner_of(user.id)
   if set.first_signer_id == partner_id {
     db.sets.put(id, set.moved_to(:submitted, tx.now))
@@ -36,7 +37,13 @@ export mutation drop_pair(
     fail calls.invalid("A set needs at least two pairs, and an answer from each of you.")
   }
 
-  db.sets.put(seen.value.id, AnswerSet { ..set, pairs, first_signer_id: none, moved_at: tx.now })
+  db.sets.put(seen.value.id, AnswerSet {
+    ..set,
+    pairs,
+    first_signer_id: none,
+    signed_names: none,
+    moved_at: tx.now,
+  })
 }
 
 // Ends the set, which frees both writers' answers.

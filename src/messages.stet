@@ -4,7 +4,7 @@ import server/backend { After, Tx, User }
 import server/private_rows { Private }
 import server/rate
 import ./access
-import ./account
+import ./bylines
 import ./set_rows { Message, MessageText }
 import ./state { State }
 
@@ -26,8 +26,9 @@ export query list(user: User, db: State, set_id: Text) -> List<ShownMessage> {
     every shown in result { access.was_said_in(db, set_id, shown.text) }
   }
 
+  saved = db.sets.get(set_id) else return []
   access.messages(db, user, set_id).map(message => ShownMessage {
-    author: account.name_of(db, message.author_id),
+    author: bylines.name_of(db, saved, message.author_id),
     is_mine: message.author_id == user.id,
     text: message.text,
     sent_at: message.sent_at,

@@ -1,7 +1,7 @@
 // A writer's invitations and sets, and how many things are waiting for someone.
 import server/backend { User }
 import ./access
-import ./account
+import ./bylines
 import ./partners { Outline }
 import ./set_rows { AnswerSet, Stage }
 import ./state { State }
@@ -23,7 +23,7 @@ export query list(user: User, db: State) -> List<ListedSet> {
   listed = access.own_sets(db, user).map((id, set) => ListedSet {
     id,
     theme_title: access.theme(db, set.theme_id).title,
-    partner_name: account.name_of(db, set.partner_of(user.id)),
+    partner_name: bylines.name_of(db, set, set.partner_of(user.id)),
     pairs: partners.outlines(set.pairs, user.id),
     stage: set.stage,
     group: group_of(set, user),

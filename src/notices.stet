@@ -6,8 +6,8 @@ import smtp
 import server/backend { Tx }
 import server/jobs
 import server/mail
-import ./account
 import ./addresses
+import ./bylines
 import ./mail_settings { Mailer }
 import ./roles { Role }
 import ./set_rows { AnswerSet }
@@ -80,10 +80,10 @@ fn details(db: State, site_url: Href, notice: Notice) -> Text {
   set = db.sets.get(notice.set_id) else panic("a set is never removed")
   theme = db.themes.get(set.theme_id) else panic("a theme is never removed")
   link: Href = "{site_url}/sets/{notice.set_id}"
-  summary: Text = "{theme.title}, by {account.byline(db, set)}\n{link}"
+  summary: Text = "{theme.title}, by {bylines.text(db, set)}\n{link}"
   if notice.news is not (:invited | :agreed) { return summary }
 
   // The address comes first, since a name can be made to look like one.
   partner_id = set.partner_of(notice.recipient_id)
-  "From {addresses.of(db, partner_id)} ({account.name_of(db, partner_id)})\n{summary}"
+  "From {addresses.of(db, partner_id)} ({bylines.name_of(db, set, partner_id)})\n{summary}"
 }

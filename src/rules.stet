@@ -64,11 +64,13 @@ pub fn sets_begin_as_invitations(before: State, after: State, user_id: Str, now:
     set.inviter_id == user_id
       and set.stage is :invited
       and set.first_signer_id is none
+      and set.signed_names is none
       and after.is_open(set.theme_id, now)
   })
 }
 
-// Whether `rule` holds of each set that was edited, given what it was and what it is.
+// Whether `rule` holds of each set that was edited, given what it was and what it is. That leaves
+// out one that upgrade.stet has only given its names, which `signatures_fix_names` covers.
 inline fn all_set_edits(
   before: State,
   after: State,
@@ -77,7 +79,7 @@ inline fn all_set_edits(
   after.sets.all_changes(before.sets, (_, old_set, new_set) => {
     was = old_set else return true
     set = new_set else return true
-    rule(was, set)
+    was == AnswerSet { ..set, signed_names: none } or rule(was, set)
   })
 }
 
@@ -137,6 +139,22 @@ pub fn both_writers_sign(before: State, after: State, user_id: Str) -> Bool {
   })
 }
 
+pub fn signatures_fix_names(before: State, after: State) -> Bool {
+  after.sets.all_changes(before.sets, (_, old_set, new_set) => {
+    was = old_set else return true
+    set = new_set else return true
+    if set.pairs.size != was.pairs.size { return set.signed_names is none }
+    if was.signed_names is not none { return set.signed_names == was.signed_names }
+
+    is_signing = set.first_signer_id != was.first_signer_id
+      or (set.stage.is_with_editor and not was.stage.is_with_editor)
+    names = set.signed_names else return not is_signing
+    set.first_signer_id is not none
+      and names.inviter == (before.names.get(set.inviter_id) else "")
+      and names.invitee == (before.names.get(set.invitee_id) else "")
+  })
+}
+
 pub fn only_editors_decide(before: State, after: State, user_id: Str, is_editor: Bool) -> Bool {
   all_set_edits(before, after, (was, set) => {
     is_decision = set.stage is :accepted | :passed or set.editor_note != was.editor_note
@@ -146,14 +164,15 @@ pub fn only_editors_decide(before: State, after: State, user_id: Str, is_editor:
 
 // This isn't an invariant, so that a server still starts if an earlier release accepted both sets.
 pub fn accepted_answers_are_new(before: State, after: State) -> Bool {
-  after.sets.all_changes(before.sets, (id, _, new_set) => {
+  after.sets.all_changes(before.sets, (id, old_set, new_set) => {
     set = new_set else return true
+    if old_set?.stage == set.stage { return true }
     set.stage is not :accepted or after.accepted_rival(id, set) is none
   })
 }
 
 pub fn endings_are_final(before: State, after: State) -> Bool {
-  after.sets.all_old_rows(before.sets, was => not was.stage.is_final)
+  all_set_edits(before, after, (was, _) => not was.stage.is_final)
 }
 
 pub fn messages_are_from_writers(before: State, after: State, user_id: Str) -> Bool {

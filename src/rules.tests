@@ -5,10 +5,12 @@ import server/saved_state
 import ./answer_rows { Wording }
 import ./pairing { Pair }
 import ./roles { Role }
-import ./set_rows { Message, Stage }
+import ./set_rows { Message, Names, Stage }
 import ./state { Theme }
 
 const start = Moment.epoch()
+const current_names = Names { inviter: "Ann Lee", invitee: "Bo Park" }
+const earlier_names = Names { inviter: "Ann Lee", invitee: "Bob Park" }
 const desserts = Theme { title: "Desserts", brief: "Sweet phrases", deadline: start + 24h }
 
 // Ann and Bo have four pairs between them, and each answer is its own id. Set "1" has three of
@@ -22,7 +24,14 @@ fn sample_state(stage: Stage, signer_id: Text?) -> State {
   sample.themes.insert("closed", Theme { ..desserts, deadline: start })
   for text in ["pie", "cake", "fudge", "sorbet"] { put_answer(edit sample, text, "ann", text) }
   for text in ["jam", "tart", "scone", "mousse"] { put_answer(edit sample, text, "bo", text) }
-  sample.sets.insert("1", AnswerSet { ..invitation(sample), stage, first_signer_id: signer_id })
+  signed_names = signer_id.map(_ => earlier_names)
+  sample.sets.insert("1", AnswerSet {
+    ..invitation(sample),
+    stage,
+    first_signer_id: signer_id,
+    signed_names,
+  })
+
   sample
 }
 
@@ -163,7 +172,7 @@ test "an answer's length and fingerprint come from its letters" {
   expect broken.contains("come from its letters")
 }
 
-test "a set begins as an invitation, and keeps its names" {
+test "a set begins as an invitation, and keeps its writers" {
   expect broken_by("ann", db => db.sets.put("2", invitation(db))) == ""
   expect broken_by("bo", db => db.sets.put("2", invitation(db))).contains("as an invitation")
   expect broken_by("ann", db => db.sets.remove("1")).contains("as an invitation")
@@ -172,13 +181,15 @@ test "a set begins as an invitation, and keeps its names" {
   for bad in [
     AnswerSet { ..good, stage: :drafting },
     AnswerSet { ..good, first_signer_id: "bo" },
+    AnswerSet { ..good, signed_names: current_names },
     AnswerSet { ..good, theme_id: "closed" },
   ] {
     expect broken_by("ann", db => db.sets.put("2", bad)).contains("as an invitation")
   }
 
   swapped = AnswerSet { ..good, inviter_id: "bo", invitee_id: "ann" }
-  expect broken_by("ann", stage: :invited, db => db.sets.put("1", swapped)).contains("its names")
+  expect broken_by("ann", stage: :invited, db => db.sets.put("1", swapped))
+    .contains("keeps its writers")
 }
 
 test "only its writers work on a set" {
@@ -247,6 +258,43 @@ test "the editor gets only what both have signed" {
   ] {
     expect broken.contains("both have signed")
   }
+}
+
+fn sign_as(edit db: State, signer_id: Text?, names: Names?) {
+  edit_set(edit db, set => {
+    set.first_signer_id = signer_id
+    set.signed_names = names
+  })
+}
+
+test "a set's first signature fixes both of its names" {
+  expect broken_by("ann", stage: :drafting, db => sign_as(edit db, "ann", current_names)) == ""
+
+  stage = each(Stage.drafting, Stage.submitted, Stage.accepted)
+  for broken in [
+    broken_by("ann", stage: :drafting, db => sign_as(edit db, "ann", none)),
+    broken_by("ann", stage: :drafting, db => sign_as(edit db, "ann", earlier_names)),
+    broken_by("ann", stage: :drafting, db => sign_as(edit db, none, current_names)),
+    broken_by("ann", stage: stage, signer_id: "bo", db => sign_as(edit db, "bo", current_names)),
+    broken_by("ann", stage: stage, signer_id: "bo", db => sign_as(edit db, none, none)),
+    broken_by("ann", stage: :drafting, signer_id: "bo", db => {
+      edit_set(edit db, set => set.pairs.truncate(2))
+      sign_as(edit db, none, earlier_names)
+    }),
+  ] {
+    expect broken.contains("fixes both of its names")
+  }
+}
+
+test "an older set can be given its names, but nothing else with them" {
+  (moved_at, is_allowed) = each((start, true), (start + 1h, false))
+  var before = sample_state(each(Stage.submitted, Stage.accepted, Stage.dissolved), "ann")
+  sign_as(edit before, "ann", none)
+  var after = copy before, tx = saved_state.fake_tx("", start)
+  sign_as(edit after, "ann", current_names)
+  edit_set(edit after, set => { set.moved_at = moved_at })
+  saved_state.run_rules(before, after, edit tx)
+  expect (tx.broken_rule is none) == is_allowed
 }
 
 test "only an editor decides, and not on their own set" {

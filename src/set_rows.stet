@@ -35,7 +35,10 @@ claim every stage: Stage {
 
 pub type EditorNote = Text where it.char_count() <= 1_000, "Keep the note to 1,000 characters."
 
-// `first_signer_id` is the writer who has signed these pairs. The second signature submits the set.
+pub data Names { inviter: Text, invitee: Text }
+
+// `first_signer_id` is the writer who has signed these pairs, and `signed_names` is what the two
+// were called then. The second signature submits the set.
 pub data AnswerSet {
   theme_id: Text,
   inviter_id: Text,
@@ -45,6 +48,7 @@ pub data AnswerSet {
   stage: Stage = :invited,
   first_signer_id: Text? = none,
   editor_note: EditorNote = "",
+  signed_names: Names? = none,
 } where pairing.is_set(pairs, inviter_id, invitee_id)
 
 // No code can make or save a row that isn't a set by its two writers.

@@ -2,9 +2,9 @@
 import calls { Seen }
 import server/backend { User }
 import ./access { Move, Side }
-import ./account
 import ./addresses
 import ./answers { Words }
+import ./bylines
 import ./pairing { Entry, Pair }
 import ./set_rows { AnswerSet, Stage }
 import ./state { State }
@@ -67,7 +67,7 @@ export query one(user: User, db: State, id: Text) -> ShownSet {
 
 fn writer(db: State, set: AnswerSet, id: Str) -> Writer {
   Writer {
-    name: account.name_of(db, id),
+    name: bylines.name_of(db, set, id),
     address: addresses.of(db, id),
     has_signed: set.has_signed(id),
   }

@@ -160,7 +160,8 @@ pub State is saved_state.Stored {
     proved require kept_on_time
 
     are_invited = rules.sets_begin_as_invitations(before, after, tx.user_id, tx.now)
-    kept_invited = tx.keeps_rule("a set begins as an invitation, and keeps its names", are_invited)
+    kept_invited =
+      tx.keeps_rule("a set begins as an invitation, and keeps its writers", are_invited)
     proved require kept_invited
 
     by_writer = rules.sets_are_own(before, after, tx.user_id)
@@ -182,6 +183,10 @@ pub State is saved_state.Stored {
     are_signed = rules.both_writers_sign(before, after, tx.user_id)
     kept_signatures = tx.keeps_rule("the editor gets only what both have signed", are_signed)
     proved require kept_signatures
+
+    are_named = rules.signatures_fix_names(before, after)
+    kept_bylines = tx.keeps_rule("a set's first signature fixes both of its names", are_named)
+    proved require kept_bylines
 
     are_judged = rules.only_editors_decide(before, after, tx.user_id, is_editor)
     kept_decisions = tx.keeps_rule("only an editor decides, and not on their own set", are_judged)

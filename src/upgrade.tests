@@ -1,10 +1,11 @@
-// These scenes start the server on rows as they were saved before it kept addresses or domains.
+// These scenes start the server on rows as they were saved before it kept domains, addresses or
+// signed names.
 import server/members
 import server/private_rows { Private }
 import server/saved_state
-import server/scenarios { anonymous, start }
+import server/scenarios { TestClient, anonymous, kill, start }
 import server/store
-import ./account { signed_in }
+import ./account { rename_to, signed_in }
 import ./answer_rows { Answer, Wording }
 import ./main
 import ./pairing { Entry, Pair }
@@ -42,7 +43,7 @@ OldState is saved_state.Stored {
 const old_database = saved_state.Database<OldState>.new()
 
 fn OldState.add_answer(edit self, theme_id: Str, author_id: Str, text: Str) -> Entry {
-  (id, wording) = ("{theme_id} {text}", Wording { text, clue: "" })
+  (id, wording) = ("{theme_id} {author_id} {text}", Wording { text, clue: "" })
   answer = Answer {
     theme_id,
     author_id,
@@ -55,8 +56,30 @@ fn OldState.add_answer(edit self, theme_id: Str, author_id: Str, text: Str) -> E
   answer.entry(id)
 }
 
-// Ann and Bo have a set at each stage, with the stage's name as its id and its theme's. Ann has
-// signed each one that was agreed.
+// Its theme's id is the stage's name. If it was agreed, the inviter has signed it.
+fn OldState.add_set(edit self, id: Str, inviter_id: Text, invitee_id: Text, stage: Stage) {
+  theme_id = stage.name
+  var pairs = List<Pair>()
+  for (first, second) in [("Apple pie", "Pecan pie"), ("Cherry pie", "Humble pie")] {
+    pairs.push(Pair {
+      first: @add_answer(theme_id, inviter_id, first),
+      second: @add_answer(theme_id, invitee_id, second),
+    })
+  }
+
+  first_signer_id = if stage.was_agreed { some(inviter_id) } else { none }
+  @sets.insert(id, OldSet {
+    theme_id,
+    inviter_id,
+    invitee_id,
+    pairs,
+    moved_at: Moment.epoch(),
+    stage,
+    first_signer_id,
+  })
+}
+
+// Ann and Bo have a set at each stage, with the stage's name as its id.
 fn save_old_rows() {
   with saved_state.Store = old_database.open(state.store_options) {
     password = members.hash_password("a-password", old_database)
@@ -68,24 +91,11 @@ fn save_old_rows() {
       for stage in Stage.all {
         id = stage.name
         db.themes.insert(id, Theme { title: "Desserts", brief: "Sweet phrases", deadline: tx.now })
-        var pairs = List<Pair>()
-        for (anns, bos) in [("Apple pie", "Pecan pie"), ("Cherry pie", "Humble pie")] {
-          pairs.push(Pair {
-            first: db.add_answer(id, ann, anns),
-            second: db.add_answer(id, bo, bos),
-          })
-        }
-
-        db.sets.insert(id, OldSet {
-          theme_id: id,
-          inviter_id: ann,
-          invitee_id: bo,
-          pairs,
-          moved_at: tx.now,
-          stage,
-          first_signer_id: if stage.was_agreed { ann } else { none },
-        })
+        db.add_set(id, ann, bo, stage)
       }
+
+      // One release let two writers swap their answers, and have them accepted again.
+      db.add_set("accepted again", bo, ann, :accepted)
     })
 
     old_database.close()
@@ -108,5 +118,27 @@ test "on older data, no domain is listed, and writers sign in and see each other
       set = signed_in(name, "school.example").send(Server.sets.one("invited"))
       expect set.blue.address == "{partner}@school.example"
     }
+  })
+}
+
+fn expect_bo_renamed_only_where_unsigned(ann: TestClient) {
+  for stage in Stage.all {
+    set = ann.send(Server.sets.one(stage.name))
+    expect set.yellow.name == "Ann Lee"
+    expect set.blue.name == if stage.was_agreed { "Bo Park" } else { "Robert Park" }
+  }
+
+  expect ann.send(Server.sets.one("accepted again")).blue.name == "Bo Park"
+}
+
+test "older sets that were signed keep the names that their writers had at the first start"
+    with scenarios {
+  scenarios.run(upgraded_main, settings: ["FIRST=1"], () => {
+    (ann, bo) = (signed_in("ann", "school.example"), signed_in("bo", "school.example"))
+    rename_to(bo, "Robert Park")
+    expect_bo_renamed_only_where_unsigned(ann)
+    kill()
+    start(["FIRST=0"])
+    expect_bo_renamed_only_where_unsigned(ann)
   })
 }

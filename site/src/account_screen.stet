@@ -31,6 +31,9 @@ view NameForm(name: UserName) {
       required
       autocomplete="name"
     />
+    <small class="muted field-hint">
+      "A set that has a signature keeps the names that are on it."
+    </small>
     <button>"Change name"</button>
   </form>
 }
