@@ -4,7 +4,7 @@ import server/two_worlds
 import ./account { joined, signed_in }
 import ./answers { Words, add_answers }
 import ./main { play }
-import ./newsroom { Newsroom, desserts_room, seen_by }
+import ./newsroom { Newsroom, desserts_room, seen_by, to_sign }
 import ./people { invited }
 import ./privacy { try_writes }
 import ./themes { post_theme }
@@ -132,7 +132,7 @@ fn set_up_sets(room: Newsroom, name: Str) {
   )
   room.sign_both(submission)
   room.ann.send(Server.messages.send(submission, "A word from {name}"))
-  room.ann.send(Server.drafts.sign(seen_by(room.ann, draft)))
+  room.ann.send(Server.drafts.sign(to_sign(room.ann, draft)))
   room.bo.send(Server.invitations.decline(invite_afresh(room, name, "b")))
   room.ann.send(Server.invitations.withdraw(room.invite(room.ann, "pal-{name}")))
   _ = room.invite(room.bo, name)

@@ -1,6 +1,7 @@
 // A set shows its writers' current names until its first signature, which fixes both.
+import tasks
 import test_tabs { css }
-import server/scenarios { Checkpoint, checkpoint, kill, last_as_reply, start, wait }
+import server/scenarios { Checkpoint, becomes_true, checkpoint, kill, last_as_reply, start, wait }
 import ./account { rename_to }
 import ./answers { add_answers }
 import ./desk
@@ -8,14 +9,14 @@ import ./drafts
 import ./main { play }
 import ./messages
 import ./my_sets
-import ./newsroom { Newsroom, school_room, seen_by, stage_of }
+import ./newsroom { Newsroom, school_room, seen_by, stage_of, to_sign }
 import ./sets
 
 test "a signed set keeps its names through renames and a restart" with scenarios, test_tabs {
   play(() => {
     room = school_room()
     id = room.draft()
-    room.ann.send(Server.drafts.sign(seen_by(room.ann, id)))
+    room.ann.send(Server.drafts.sign(to_sign(room.ann, id)))
     rename_to(room.bo, "Robert Park")
     tab = room.bo.open_tab("/sets/{id}")
     expect tab.texts(css("h1")) == ["Bo Park and Ann Lee"]
@@ -50,6 +51,70 @@ fn draft_of_three(room: Newsroom) -> Text {
   room.draft()
 }
 
+test "nobody signs names that they haven't seen, and dropping a pair frees them"
+    with scenarios, test_tabs {
+  play(() => {
+    room = school_room()
+    id = draft_of_three(room)
+    ann = room.ann.open_tab("/sets/{id}")
+    ann.set_network(:late_request(2s))
+    ann.click("Sign the set")
+    rename_to(room.bo, "Robert Park")
+    wait(5s)
+    ann.set_network(:ok)
+    expect ann.has_text(css("body"), "changed")
+      and not room.ann.send(Server.sets.one(id)).yellow.has_signed
+    expect becomes_true(15s, () => ann.texts(css("h1")) == ["Ann Lee and Robert Park"])
+    ann.click("Sign the set")
+    expect ann.is_visible("Waiting for Robert Park to sign")
+
+    rename_to(room.bo, "Rob Park")
+    bo = room.bo.open_tab("/sets/{id}")
+    expect bo.texts(css("h1")) == ["Robert Park and Ann Lee"]
+    bo.click("Drop the pair with Mud pie")
+    bo.click("Drop it")
+    expect bo.is_visible("You're working together")
+      and bo.texts(css("h1")) == ["Rob Park and Ann Lee"]
+  })
+}
+
+test "a name that changes on an open page stops a signature, but not a writer who leaves"
+    with scenarios, test_tabs {
+  is_signing = each(true, false)
+  play(() => {
+    room = school_room()
+    tab = room.ann.open_tab("/sets/{room.draft()}")
+    rename_to(room.bo, "Ann Lee is a fraud")
+    wait(5s)
+    if is_signing {
+      tab.click("Sign the set")
+      expect tab.has_text(css("body"), "changed") and tab.is_visible("You're working together")
+    } else {
+      tab.click("Leave this set")
+      tab.click("Leave")
+      expect tab.is_visible("This set was broken up")
+    }
+  })
+}
+
+test "a signature that races a rename is refused, or fixes the name that was seen" with scenarios {
+  play(() => {
+    room = school_room()
+    id = room.draft()
+    signing = Server.drafts.sign(to_sign(room.ann, id))
+    (reply, _) = simulate(only: [], () => {
+      tasks.all(() => room.ann.post_call(signing), () => rename_to(room.bo, "Robert Park"))
+    })
+
+    set = room.ann.send(Server.sets.one(id))
+    expect if set.yellow.has_signed {
+      reply.status() == 200 and set.blue.name == "Bo Park"
+    } else {
+      reply.contains("changed_elsewhere") and set.blue.name == "Robert Park"
+    }
+  })
+}
+
 // ## Against a model
 
 type Move = ann_signs | bo_signs | drop_pair | leave | accept | pass
@@ -57,8 +122,8 @@ type Move = ann_signs | bo_signs | drop_pair | leave | accept | pass
 fn make(room: Newsroom, id: Str, move: Move) {
   seen = seen_by(room.ann, id)
   match move {
-    :ann_signs => room.ann.send(Server.drafts.sign(seen_by(room.ann, id)))
-    :bo_signs => room.bo.send(Server.drafts.sign(seen_by(room.bo, id)))
+    :ann_signs => room.ann.send(Server.drafts.sign(to_sign(room.ann, id)))
+    :bo_signs => room.bo.send(Server.drafts.sign(to_sign(room.bo, id)))
     :drop_pair => room.bo.send(Server.drafts.drop_pair(seen, seen.value.answer_ids[0]))
     :leave => room.ann.send(Server.drafts.leave(seen))
     :accept => room.editor.send(Server.desk.decide(seen, :accept, ""))

@@ -1,17 +1,19 @@
 // What two writers do with their set once they can both read it.
 import calls { Seen }
 import server/backend { Tx, User }
+import ./access
 import ./bylines
 import ./notices
 import ./pairing
 import ./set_rows { AnswerSet }
-import ./sets { Terms }
+import ./sets { Signing, Terms }
 import ./state { State }
 
 // The first signature fixes both names, and the second sends the set to the editor.
-export mutation sign(user: User, edit db: State, edit tx: Tx, seen: Seen<Terms>) {
-  id = seen.value.id
-  set = bylines.fixed(db, sets.unchanged(db, user, seen, :sign))
+export mutation sign(user: User, edit db: State, edit tx: Tx, seen: Seen<Signing>) {
+  id = seen.value.terms.id
+  set = bylines.fixed(db, access.set_to_move(db, user, id, :sign))
+  seen.check_unchanged(Signing(db, id, set))
   partner_id = set.partner_of(user.id)
   if set.first_signer_id == partner_id {
     db.sets.put(id, set.moved_to(:submitted, tx.now))

@@ -3,7 +3,7 @@ import test_tabs { css }
 import server/scenarios { becomes_true }
 import ./answers { Words, add_answers, answer_id }
 import ./main { play }
-import ./newsroom { Newsroom, desserts_room, seen_by, stage_of, texts_in }
+import ./newsroom { Newsroom, desserts_room, seen_by, stage_of, texts_in, to_sign }
 import ./invitations
 
 // Has Ann and Bo agree on three pairs, of 11, 9 and 8 letters.
@@ -19,7 +19,7 @@ test "a set goes to the editor when both have signed, and not before" with scena
     (ann, bo) = (room.ann.open_tab("/sets/{id}"), room.bo.open_tab("/sets/{id}"))
     ann.click("Sign the set")
     expect ann.is_visible("Waiting for Bo to sign") and not ann.is_visible("Sign the set")
-    room.ann.send(Server.drafts.sign(seen_by(room.ann, id)))
+    room.ann.send(Server.drafts.sign(to_sign(room.ann, id)))
     expect texts_in(room.editor, id) fails e and e.kind is :not_found
 
     expect becomes_true(15s, () => bo.is_visible("Ann has signed"))
@@ -35,7 +35,7 @@ test "two signatures at once send the set" with scenarios {
   play(() => {
     room = desserts_room()
     (id, writers) = (room.draft(), [room.ann, room.bo])
-    signing = Server.drafts.sign(seen_by(room.ann, id))
+    signing = Server.drafts.sign(to_sign(room.ann, id))
     replies = simulate(only: [], () => tasks.map_index(2, i => writers[i].post_call(signing)))
     expect replies.all(reply => reply.status() == 200) and stage_of(room.ann, id) is :submitted
   })
@@ -45,7 +45,7 @@ test "dropping a pair frees its answers, and takes off the signature" with scena
   play(() => {
     room = desserts_room()
     id = draft_of_three(room)
-    room.bo.send(Server.drafts.sign(seen_by(room.bo, id)))
+    room.bo.send(Server.drafts.sign(to_sign(room.bo, id)))
     tab = room.ann.open_tab("/sets/{id}")
     tab.click("Drop the pair with Easy as pie")
     tab.click("Drop it")
@@ -61,9 +61,11 @@ test "nobody signs a set that has changed since they saw it" with scenarios {
   play(() => {
     room = desserts_room()
     id = draft_of_three(room)
-    before = seen_by(room.bo, id)
-    room.ann.send(Server.drafts.drop_pair(before, answer_id(room.ann, room.theme, "Cutie pie")))
-    room.ann.send(Server.drafts.sign(seen_by(room.ann, id)))
+    before = to_sign(room.bo, id)
+    room.ann.send(
+      Server.drafts.drop_pair(seen_by(room.ann, id), answer_id(room.ann, room.theme, "Cutie pie"))
+    )
+    room.ann.send(Server.drafts.sign(to_sign(room.ann, id)))
     expect room.bo.send(Server.drafts.sign(before)) fails e and e.code == "changed_elsewhere"
     expect stage_of(room.bo, id) is :drafting
   })
@@ -119,14 +121,18 @@ test "only its writers work on a set, and only once they've agreed" with scenari
   play(() => {
     room = desserts_room()
     id = room.invite(room.ann, "Bo")
-    expect room.ann.send(Server.drafts.sign(seen_by(room.ann, id))) fails e
+    expect room.ann.send(Server.drafts.sign(to_sign(room.ann, id))) fails e
       and e.message.contains("hasn't been accepted")
 
     room.bo.send(Server.invitations.accept(id))
     room.sign_both(id)
     (seen, stranger) = (seen_by(room.ann, id), room.writer("Cy", []))
     dropping = Server.drafts.drop_pair(seen, seen.value.answer_ids[0])
-    for change in [Server.drafts.sign(seen), Server.drafts.leave(seen), copy dropping] {
+    for change in [
+      Server.drafts.sign(to_sign(room.ann, id)),
+      Server.drafts.leave(seen),
+      copy dropping,
+    ] {
       expect stranger.send(change) fails e and e.kind is :not_found
       expect room.editor.send(change) fails e and e.kind is :forbidden
     }

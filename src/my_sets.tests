@@ -4,7 +4,7 @@ import ./desk
 import ./drafts
 import ./invitations
 import ./main { play }
-import ./newsroom { desserts_room, seen_by }
+import ./newsroom { desserts_room, seen_by, to_sign }
 
 // Whether the screen comes to show these headings and badges, and this count in the header.
 fn comes_to_show(tab: BrowserTab, lines: List<Text>, count: Str) -> Bool {
@@ -27,11 +27,11 @@ test "everyone can see whose turn it is, at each stage" with scenarios, test_tab
     expect bo.is_visible("with Ann") and bo.texts(css(".set-card .yellow")) == ["11", "9"]
 
     room.bo.send(Server.invitations.accept(id))
-    room.bo.send(Server.drafts.sign(seen_by(room.bo, id)))
+    room.bo.send(Server.drafts.sign(to_sign(room.bo, id)))
     expect comes_to_show(ann, ["Your turn", "Ready to sign"], "1")
     expect comes_to_show(bo, ["Under way", "You've signed"], "")
 
-    room.ann.send(Server.drafts.sign(seen_by(room.ann, id)))
+    room.ann.send(Server.drafts.sign(to_sign(room.ann, id)))
     expect comes_to_show(ann, ["Under way", "With the editor"], "")
     expect comes_to_show(desk, [], "1")
 

@@ -10,7 +10,7 @@ import ./messages
 import ./partners
 import ./people
 import ./set_rows { Stage }
-import ./sets { Terms }
+import ./sets { Signing, Terms }
 import ./themes { post_theme }
 
 pub data Newsroom { editor: TestClient, ann: TestClient, bo: TestClient, theme: Text }
@@ -67,7 +67,7 @@ pub fn Newsroom.draft(self) -> Text {
 }
 
 pub fn Newsroom.sign_both(self, id: Str) {
-  for writer in [@ann, @bo] { writer.send(Server.drafts.sign(seen_by(writer, id))) }
+  for writer in [@ann, @bo] { writer.send(Server.drafts.sign(to_sign(writer, id))) }
 }
 
 // Has Ann and Bo send the editor a set, and returns its id.
@@ -79,6 +79,10 @@ pub fn Newsroom.submission(self) -> Text {
 
 pub fn seen_by(reader: TestClient, id: Str) -> Seen<Terms> {
   Seen.of(reader.send(Server.sets.one(id)).terms)
+}
+
+pub fn to_sign(reader: TestClient, id: Str) -> Seen<Signing> {
+  Seen.of(reader.send(Server.sets.one(id)).signing)
 }
 
 pub fn stage_of(reader: TestClient, id: Str) -> Stage {
@@ -117,7 +121,7 @@ pub fn busy_room() -> (Newsroom, Text) {
   room.ann.send(Server.invitations.accept(draft))
   priya.send(Server.messages.send(draft, "ICING ON THE CAKE is great. Happy with my 8?"))
   room.ann.send(Server.messages.send(draft, "Let me sleep on it."))
-  priya.send(Server.drafts.sign(seen_by(priya, draft)))
+  priya.send(Server.drafts.sign(to_sign(priya, draft)))
 
   add_answers(room.ann, room.theme, [
     "Selling like hotcakes",

@@ -3,7 +3,7 @@ import ./desk
 import ./drafts
 import ./invitations
 import ./main { play }
-import ./newsroom { desserts_room, seen_by }
+import ./newsroom { desserts_room, seen_by, to_sign }
 
 // The first line of each mail that someone has been sent.
 fn mail_to(name: Str, since: Checkpoint) -> List<Text> {
@@ -17,9 +17,9 @@ test "each step is mailed to whoever has to know, without any answers" with scen
     id = room.invite(room.ann, "Bo")
     wait(1m)
     room.bo.send(Server.invitations.accept(id))
-    for _ in 0..2 { room.ann.send(Server.drafts.sign(seen_by(room.ann, id))) }
+    for _ in 0..2 { room.ann.send(Server.drafts.sign(to_sign(room.ann, id))) }
     wait(1m)
-    room.bo.send(Server.drafts.sign(seen_by(room.bo, id)))
+    room.bo.send(Server.drafts.sign(to_sign(room.bo, id)))
     room.editor.send(Server.desk.decide(seen_by(room.editor, id), :accept, ""))
     wait(1m)
 

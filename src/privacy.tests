@@ -8,7 +8,7 @@ import ./drafts
 import ./invitations
 import ./main { play }
 import ./messages
-import ./newsroom { Newsroom, desserts_room, seen_by, stage_of }
+import ./newsroom { Newsroom, desserts_room, seen_by, stage_of, to_sign }
 import ./people
 import ./reset
 
@@ -32,7 +32,7 @@ pub fn try_writes(outsiders: [TestClient], writer: TestClient, id: Str) {
   var writes: List<calls.ExportCall<()>> = [
     Server.invitations.decline(id),
     Server.invitations.withdraw(id),
-    Server.drafts.sign(seen),
+    Server.drafts.sign(to_sign(writer, id)),
     Server.messages.send(id, "What was it?"),
     Server.people.withdraw("nobody"),
     Server.people.add_domain("college.example"),
@@ -104,7 +104,7 @@ test "an editor can't read a draft that has one signature" with scenarios {
     room = desserts_room()
     add_secret(edit worlds, room, [room.editor])
     id = room.draft()
-    room.bo.send(Server.drafts.sign(seen_by(room.bo, id)))
+    room.bo.send(Server.drafts.sign(to_sign(room.bo, id)))
     try_writes([room.editor], room.bo, id)
   })
 }

@@ -8,9 +8,9 @@ import ./desk
 import ./drafts
 import ./invitations
 import ./main { play }
-import ./newsroom { Newsroom, desserts_room, seen_by, stage_of }
+import ./newsroom { Newsroom, desserts_room, seen_by, stage_of, to_sign }
 import ./set_rows { Stage }
-import ./sets { Terms }
+import ./sets { Signing, Terms }
 
 with scenarios
 
@@ -83,7 +83,14 @@ fn expected_ending(start: Stage, order: [Move]) -> Ending {
 // ## The real server
 
 // Ann has offered "Piece of cake" to both Bo and Cy. Everyone saw her set with Bo as `seen`.
-data Race { room: Newsroom, cy: TestClient, seen: Seen<Terms>, with_cy: Text, cake: Text }
+data Race {
+  room: Newsroom,
+  cy: TestClient,
+  seen: Seen<Terms>,
+  signing: Seen<Signing>,
+  with_cy: Text,
+  cake: Text,
+}
 
 fn race_from(start: Stage) -> Race {
   room = desserts_room()
@@ -93,7 +100,7 @@ fn race_from(start: Stage) -> Race {
   if start is not :invited { room.bo.send(Server.invitations.accept(with_bo)) }
   if start is :submitted { room.sign_both(with_bo) }
   (seen, cake) = (seen_by(room.ann, with_bo), answer_id(room.ann, room.theme, "Piece of cake"))
-  Race { room, cy, seen, with_cy, cake }
+  Race { room, cy, seen, signing: to_sign(room.ann, with_bo), with_cy, cake }
 }
 
 // Returns false if the move is refused.
@@ -104,8 +111,8 @@ fn Race.make(self, move: Move) -> Bool {
     :cy_accepts => @cy.post_call(Server.invitations.accept(@with_cy))
     :ann_withdraws => ann.post_call(Server.invitations.withdraw(id))
     :ann_removes_answer => ann.post_call(Server.answers.remove(@cake))
-    :ann_signs => ann.post_call(Server.drafts.sign(@seen))
-    :bo_signs => bo.post_call(Server.drafts.sign(@seen))
+    :ann_signs => ann.post_call(Server.drafts.sign(@signing))
+    :bo_signs => bo.post_call(Server.drafts.sign(@signing))
     :bo_drops_pair => bo.post_call(Server.drafts.drop_pair(@seen, @cake))
     :ann_leaves => ann.post_call(Server.drafts.leave(@seen))
     :editor_accepts => editor.post_call(Server.desk.decide(@seen, :accept, ""))

@@ -22,6 +22,15 @@ fn Terms.new(id: Str, set: AnswerSet) -> Terms {
   Terms { id, stage: set.stage, answer_ids: set.answer_ids() }
 }
 
+// A signature is for the names too. Other moves aren't, so a rename can't keep a partner from
+// leaving.
+pub data Signing { terms: Terms, inviter_name: Text, invitee_name: Text }
+
+pub fn Signing.new(db: State, id: Str, set: AnswerSet) -> Signing {
+  names = bylines.names(db, set)
+  Signing { terms: Terms(id, set), inviter_name: names.inviter, invitee_name: names.invitee }
+}
+
 // Returns the set if the user may make this move, and it's still as they saw it.
 pub fn unchanged(db: State, user: User, seen: Seen<Terms>, move: Move) -> AnswerSet {
   set = access.set_to_move(db, user, seen.value.id, move)
@@ -32,6 +41,7 @@ pub fn unchanged(db: State, user: User, seen: Seen<Terms>, move: Move) -> Answer
 // A writer sees their own name and answers in yellow, and an editor sees the inviter's.
 pub data ShownSet {
   terms: Terms,
+  signing: Signing,
   theme_id: Text,
   theme_title: Text,
   moved_at: Moment,
@@ -49,6 +59,7 @@ export query one(user: User, db: State, id: Text) -> ShownSet {
   moves = access.moves(user, set)
   ShownSet {
     terms: Terms(id, set),
+    signing: Signing(db, id, set),
     theme_id: set.theme_id,
     theme_title: access.theme(db, set.theme_id).title,
     moved_at: set.moved_at,

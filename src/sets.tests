@@ -6,7 +6,7 @@ import ./drafts
 import ./invitations
 import ./main { play }
 import ./my_sets
-import ./newsroom { Newsroom, desserts_room, seen_by, stage_of }
+import ./newsroom { Newsroom, desserts_room, seen_by, stage_of, to_sign }
 
 // `advance` is whichever of accepting and signing comes next. `finish` has everyone do that twice,
 // so that many sets reach the editor.
@@ -66,7 +66,7 @@ fn take_step(room: Newsroom, writers: [TestClient], step: Step) {
 
 fn advance(writer: TestClient, id: Str) {
   if stage_of(writer, id) is :invited { return writer.send(Server.invitations.accept(id)) }
-  writer.send(Server.drafts.sign(seen_by(writer, id)))
+  writer.send(Server.drafts.sign(to_sign(writer, id)))
 }
 
 fn check_sets_of(writer: TestClient) {

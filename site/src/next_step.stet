@@ -91,6 +91,7 @@ view InvitationButtons(set: ShownSet) {
 
 view DraftButtons(set: ShownSet) {
   live decision = calls.deciding_on(set.terms)
+  live signature = calls.deciding_on(set.signing)
 
   fn leave() {
     detail = "That ends it for {set.blue.name} too, and frees all of its answers."
@@ -105,7 +106,7 @@ view DraftButtons(set: ShownSet) {
   }
 
   if set.moves.has(:sign) and not set.yellow.has_signed {
-    <button class="primary" on.click={await Server.drafts.sign(@decision.seen)}>
+    <button class="primary" on.click={await Server.drafts.sign(@signature.seen)}>
       if set.blue.has_signed { "Sign and send to the editor" } else { "Sign the set" }
     </button>
   }
