@@ -2,6 +2,7 @@
 // test the user themselves.
 import calls
 import server/backend { User }
+import server/members { Member }
 import server/private_rows
 import ./answer_rows { Answer, Wording }
 import ./roles { Role }
@@ -125,6 +126,13 @@ pub fn set_to_move(db: State, user: User, id: Str, move: Move) -> AnswerSet {
   if may(move, side, saved.stage) { return saved }
   if Stage.all.any(stage => may(move, side, stage)) { fail calls.invalid(news(saved.stage)) }
   fail calls.forbidden(who_may(move))
+}
+
+// Whether this account could sign in now, and decide on the set. An invited one has no password
+// yet.
+pub fn could_decide(member: Member, saved: AnswerSet) -> Bool {
+  member.role >= Role.editor.rank()
+    and not (member.disabled or member.invited or saved.has_writer(member.id))
 }
 
 // Gives a set's messages to its two writers, and an empty list to anyone else.

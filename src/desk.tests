@@ -1,7 +1,7 @@
 import tasks
 import test_tabs { css }
-import server/scenarios { becomes_true, kill, start, wait }
-import ./account { rename_to }
+import server/scenarios { anonymous, becomes_true, checkpoint, kill, start, wait }
+import ./account { mailed_code, rename_to }
 import ./answers { add_answers }
 import ./drafts
 import ./main { play }
@@ -10,6 +10,7 @@ import ./people { invited }
 import ./my_sets
 import ./invitations
 import ./themes { post_theme }
+import ./reset
 
 test "an editor accepts a set, and its writers read the note" with scenarios, test_tabs {
   play(() => {
@@ -183,5 +184,34 @@ test "if two editors and a writer all act at once, one of them settles the set" 
     expect statuses.count(status => status == 200) == 1 and statuses.all(status => status < 500)
     expect stage_of(room.ann, id).name
       == ["accepted", "passed", "dissolved"][statuses.find(200) else never]
+  })
+}
+
+const editor_needed = "This set needs another editor, since nobody decides on their own. An admin can make one under People."
+
+test "writers are told while no other editor could decide on their set" with scenarios, test_tabs {
+  play(() => {
+    room = desserts_room()
+    (admin, (_, cy_id)) = (room.editor, invited("cy"))
+    add_answers(admin, room.theme, ["Plum pudding", "Fudge it up"])
+    own = Newsroom { ..room, ann: admin }
+    id = own.draft()
+    tabs = [admin.open_tab("/sets/{id}"), room.bo.open_tab("/sets/{id}")]
+    expect not admin.send(Server.sets.needs_editor(id))
+    own.sign_both(id)
+    expect becomes_true(15s, () => tabs.all(tab => tab.is_visible(editor_needed)))
+    expect room.ann.send(Server.sets.needs_editor(id)) fails e and e.kind is :not_found
+
+    admin.send(Server.people.set_role(cy_id, :editor))
+    expect becomes_true(15s, () => not tabs.any(tab => tab.is_visible(editor_needed)))
+    admin.send(Server.people.set_disabled(cy_id, true))
+    expect becomes_true(15s, () => tabs.all(tab => tab.is_visible(editor_needed)))
+
+    // An invited editor can't sign in until they've used their link.
+    since = checkpoint()
+    admin.send(Server.people.invite("Di", "di@example.com", :editor))
+    expect room.bo.send(Server.sets.needs_editor(id))
+    anonymous().send(Server.reset.set_password(mailed_code("di", since), "a-password"))
+    expect not room.bo.send(Server.sets.needs_editor(id))
   })
 }

@@ -1,13 +1,13 @@
 // A set, as its writers and the editors see it.
 import calls { Seen }
-import server/backend { User }
+import server/backend { Request, User }
 import ./access { Move, Side }
 import ./addresses
 import ./answers { Words }
 import ./bylines
 import ./pairing { Entry, Pair }
 import ./set_rows { AnswerSet, Stage }
-import ./state { State }
+import ./state { State, database }
 
 // `words` is none until the user may read them.
 pub data ShownAnswer { key id: Text, length: Int, is_yellow: Bool, words: Words? }
@@ -74,6 +74,14 @@ export query one(user: User, db: State, id: Text) -> ShownSet {
     moves,
     editor_note: set.editor_note,
   }
+}
+
+// Whether the set is on the desk, with nobody to decide on it. This isn't part of `one`, since a
+// query that takes the State can't read the accounts.
+export query needs_editor(user: User, request: Request, id: Text) -> Bool {
+  (set, _) = database.read(request, db => access.set(db, user, id))
+  set.stage is :submitted
+    and not database.members().list().items.any(member => access.could_decide(member, set))
 }
 
 fn writer(db: State, set: AnswerSet, id: Str) -> Writer {

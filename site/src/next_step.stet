@@ -15,6 +15,9 @@ pub view NextStep(set: ShownSet) {
       <p class="kicker"><RelativeTime at={set.moved_at} is_past={true}/></p>
       <h2>{headline}</h2>
       <p>{detail}</p>
+      if set.terms.stage is :submitted and set.side is not :editor {
+        <EditorNeeded set_id={set.terms.id}/>
+      }
       if not set.editor_note.is_blank() {
         <blockquote>
           <p class="brief">{set.editor_note}</p><small class="muted">"— The editor"</small>
@@ -26,6 +29,16 @@ pub view NextStep(set: ShownSet) {
       <DraftButtons set={set}/> if set.moves.has(:decide) { <DecisionButtons terms={set.terms}/> }
     </div>
   </div>
+}
+
+view EditorNeeded(set_id: Text) {
+  live is_needed = Server.sets.needs_editor(set_id)
+
+  if @is_needed == true {
+    <p class="alert warning">
+      "This set needs another editor, since nobody decides on their own. An admin can make one under People."
+    </p>
+  }
 }
 
 fn standing(set: ShownSet) -> (Text, Text) {
