@@ -53,13 +53,13 @@ export mutation join(
   check_may_join(database.state(), email)
   account_mail.check_can_send()
   backend.sign_up_with_code(edit session, email, password, code, database, (draft, user) => {
+    draft.state.names.insert(user.id, name)
+    addresses.save(edit draft.state, draft.tx.members, user.id)
+
     // The list may have changed while the password was being hashed.
-    if not domains.allows(draft.state, user.name) {
+    if not domains.allows(draft.state, addresses.of(draft.state, user.id)) {
       fail error.bad_request("That address may no longer join.")
     }
-
-    draft.state.names.insert(user.id, name)
-    addresses.update(edit draft.state, draft.tx.members, user.id)
   }) catch refusal {
     check_may_join(database.state(), email)  // The transaction's refusal can't name the domains.
     fail refusal

@@ -3,13 +3,13 @@ import server/members { Members }
 import ./state { State }
 
 pub fn of(db: State, user_id: Str) -> Text {
+  claim db.addresses.row(user_id) == result
+
   db.addresses.get(user_id) else panic("every account has an address")
 }
 
-// Call this in any change that adds or removes an account.
-pub fn update(edit db: State, accounts: Members, user_id: Str) {
-  match accounts.get(user_id) {
-    some(member) => db.addresses.put(user_id, member.name)
-    none => db.addresses.remove(user_id)
-  }
+// Call this in any change that adds an account.
+pub fn save(edit db: State, accounts: Members, user_id: Str) {
+  member = accounts.get(user_id) else panic("everyone with a name has an account")
+  db.addresses.put(user_id, member.name)
 }

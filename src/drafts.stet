@@ -11,6 +11,13 @@ import ./state { State }
 
 // The first signature fixes both names, and the second sends the set to the editor.
 export mutation sign(user: User, edit db: State, edit tx: Tx, seen: Seen<Signing>) {
+  // Each writer's signature leaves the set with just the names that they saw.
+  claim if succeeds and (old db).sets.row(seen.value.terms.id)?.first_signer_id != user.id {
+    db.sets.row(seen.value.terms.id)?.signed_names is some(names)
+      and names.inviter == seen.value.inviter_name
+      and names.invitee == seen.value.invitee_name
+  }
+
   id = seen.value.terms.id
   set = bylines.fixed(db, access.set_to_move(db, user, id, :sign))
   seen.check_unchanged(Signing(db, id, set))

@@ -13,8 +13,10 @@ import server/http
 import server/private_rows
 import server/saved_state
 import ./access
+import ./account
 import ./answer_rows { AnswerIndexes }
 import ./answers
+import ./bylines
 import ./fingerprints { Fingerprint }
 import ./messages
 import ./partners
@@ -46,6 +48,14 @@ claim never uses access.messages except [messages.list]
 // hint, an offer or a refusal, can depend on nothing in one but which others it equals.
 claim never uses Fingerprint.of except [answers.save_new, state.State.invariants]
 claim never uses Fingerprint.index_key except [answers.save_new, AnswerIndexes.add_keys]
+
+// Whatever names a set's writers has to ask bylines.stet, which knows whether it has been signed.
+claim never uses account.name_of except [
+  bylines.names,
+  partners.offer,
+  partners.prospects,
+  people.list,
+]
 
 fn main() {
   system.private_file_modes()  // so that this machine's other users can't read what it saves

@@ -46,6 +46,9 @@ export query prospects(user: User, db: State, theme_id: Text) -> Prospects {
     }
   }
 
+  claim succeeds
+    and every found in result.matches { db.addresses.row(found.writer_id) == found.address }
+
   pool = Pool(db, theme_id)
   Prospects {
     matches: matches(db, pool, theme_id, user.id),
@@ -58,6 +61,7 @@ export query prospects(user: User, db: State, theme_id: Text) -> Prospects {
 fn matches(db: State, pool: Pool, theme_id: Str, my_id: Str) -> List<Match> {
   proved require pool.is_for(db, theme_id)
   claim every it in result { pools.have_a_set(db, theme_id, my_id, it.writer_id) }
+  claim every it in result { db.addresses.row(it.writer_id) == it.address }
   claim every id: Text {
     if pools.has_no_collision(db) and pools.have_a_set(db, theme_id, my_id, id) {
       result.any(it => it.writer_id == id)
@@ -87,6 +91,7 @@ fn match_with(db: State, pool: Pool, theme_id: Str, my_id: Str, writer_id: Str) 
   proved require pool.is_for(db, theme_id)
   spec has_set = pools.have_a_set(db, theme_id, my_id, writer_id)
   claim if result is some(found) { found.writer_id == writer_id and has_set }
+  claim if result is some(found) { db.addresses.row(writer_id) == found.address }
   claim if has_set and pools.has_no_collision(db) { result is not none }
 
   prove every free: List<Pair> {
@@ -174,5 +179,15 @@ export query offer(user: User, db: State, theme_id: Text, partner_id: Text) -> O
       words: access.own_wording(db, user, entry.answer_id).map(it => Words(it)),
     }),
     suggested: best.map(entry => entry.answer_id),
+  }
+}
+
+// Nobody is offered answers to invite with unless they're sent the partner's address too.
+pub proof fn an_offer_has_an_address(user: User, db: State, theme_id: Text, partner_id: Text) {
+  require offer(user, db, theme_id, partner_id) succeeds
+
+  spec sent = offer(user, db, theme_id, partner_id)
+  claim if not sent.answers.is_empty() {
+    sent.partner_address is some(address) and db.addresses.row(partner_id) == address
   }
 }

@@ -28,7 +28,7 @@ pub fn add_first_admin() {
     Role.admin.rank(),
     (draft, admin) => {
       draft.state.names.insert(admin.id, "Admin")
-      addresses.update(edit draft.state, draft.tx.members, admin.id)
+      addresses.save(edit draft.state, draft.tx.members, admin.id)
     },
   )
 }
@@ -74,7 +74,7 @@ Invitation is backend.Change {
     member = password_reset.invite(edit tx, @email, members.as_staff(staff), database)
     members.set_role(edit tx, member.id, @role.rank(), members.as_staff(staff), database)
     db.names.put(member.id, @name)
-    addresses.update(edit db, tx.members, member.id)
+    addresses.save(edit db, tx.members, member.id)
   }
 }
 
@@ -82,7 +82,7 @@ Invitation is backend.Change {
 export mutation withdraw(staff: Staff, edit db: State, edit tx: Tx, id: Text) {
   members.withdraw_invitation(edit tx, id, members.as_staff(staff), database)
   db.names.remove(id)
-  addresses.update(edit db, tx.members, id)
+  db.addresses.remove(id)
 }
 
 export mutation set_role(staff: Staff, edit _db: State, edit tx: Tx, id: Text, role: Role) {

@@ -18,14 +18,13 @@ pub fn newcomers_are_allowed(before: State, after: State, accounts: Members) -> 
 }
 
 pub fn addresses_are_true(before: State, after: State, accounts: Members) -> Bool {
-  after.addresses.all_changes(
-    before.addresses,
-    (id, _, address) => address == accounts.get(id)?.name,
-  )
-    and after.names.all_changes(
-      before.names,
-      (id, old_name, _) => old_name is not none or after.addresses.has(id),
-    )
+  are_copied = after.addresses.all_changes(before.addresses, (id, _, address) => {
+    if address is none { not after.names.has(id) } else { address == accounts.get(id)?.name }
+  })
+
+  are_copied and after.names.all_changes(before.names, (id, old_name, _) => {
+    old_name is not none or after.addresses.has(id)
+  })
 }
 
 // ## Answers

@@ -54,6 +54,15 @@ pub data ShownSet {
 }
 
 export query one(user: User, db: State, id: Text) -> ShownSet {
+  claim if succeeds {
+    db.sets.row(id) is some(saved)
+      and if user.id == saved.invitee_id {
+        are_writers_of(db, saved, result.blue, result.yellow)
+      } else {
+        are_writers_of(db, saved, result.yellow, result.blue)
+      }
+  }
+
   (set, side) = access.set(db, user, id)
   yellow_id = if side is :invitee { set.invitee_id } else { set.inviter_id }
   moves = access.moves(user, set)
@@ -110,4 +119,13 @@ fn shown_answer(db: State, user: User, set_id: Str, entry: Entry, yellow_id: Str
     is_yellow: entry.author_id == yellow_id,
     words: wording.map(it => Words(it)),
   }
+}
+
+// Whether these have the addresses of the set's writers, and any names that it was signed with.
+spec fn are_writers_of(db: State, set: AnswerSet, inviter: Writer, invitee: Writer) -> Bool {
+  db.addresses.row(set.inviter_id) == inviter.address
+    and db.addresses.row(set.invitee_id) == invitee.address
+    and if set.signed_names is some(names) {
+      names.inviter == inviter.name and names.invitee == invitee.name
+    }
 }

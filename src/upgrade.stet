@@ -14,7 +14,7 @@ pub fn save_addresses() {
   missing = saved.names.all().keys().filter(id => not saved.addresses.has(id))
   for ids in missing.chunks(rows_per_change) {
     database.change(no_caller(), (db, tx) => {
-      for id in ids { addresses.update(edit db, tx.members, id) }
+      for id in ids { addresses.save(edit db, tx.members, id) }
     })
   }
 }
@@ -25,7 +25,15 @@ pub fn save_signed_names() {
     saved.sets.all().keys().filter(id => saved.sets.get(id) is some(set) and lacks_names(set))
   for ids in missing.chunks(rows_per_change) {
     database.change(no_caller(), (db, _) => {
+      spec original = db.sets
       for id in ids {
+        invariant every other: Text {
+          identical(db.sets.row(other), original.row(other))
+            or (original.row(other) is some(was)
+              and lacks_names(was)
+              and identical(db.sets.row(other), some(bylines.fixed(db, was))))
+        }
+
         if db.sets.get(id) is some(set) and lacks_names(set) {
           db.sets.put(id, bylines.fixed(db, set))
         }
