@@ -143,6 +143,7 @@ pub fn signatures_fix_names(before: State, after: State) -> Bool {
     was = old_set else return true
     set = new_set else return true
     if set.pairs.size != was.pairs.size { return set.signed_names is none }
+    if was.first_signer_id is not none and set.first_signer_id is none { return false }
     if was.signed_names is not none { return set.signed_names == was.signed_names }
 
     is_signing = set.first_signer_id != was.first_signer_id

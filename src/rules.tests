@@ -277,6 +277,7 @@ test "a set's first signature fixes both of its names" {
     broken_by("ann", stage: :drafting, db => sign_as(edit db, none, current_names)),
     broken_by("ann", stage: stage, signer_id: "bo", db => sign_as(edit db, "bo", current_names)),
     broken_by("ann", stage: stage, signer_id: "bo", db => sign_as(edit db, none, none)),
+    broken_by("ann", stage: stage, signer_id: "bo", db => sign_as(edit db, none, earlier_names)),
     broken_by("ann", stage: :drafting, signer_id: "bo", db => {
       edit_set(edit db, set => set.pairs.truncate(2))
       sign_as(edit db, none, earlier_names)
