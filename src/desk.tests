@@ -187,7 +187,8 @@ test "if two editors and a writer all act at once, one of them settles the set" 
   })
 }
 
-const editor_needed = "This set needs another editor, since nobody decides on their own. An admin can make one under People."
+const editor_needed =
+  "This set needs another editor, one who didn't write it. An admin can make one under People."
 
 test "writers are told while no other editor could decide on their set" with scenarios, test_tabs {
   play(() => {

@@ -36,7 +36,7 @@ view EditorNeeded(set_id: Text) {
 
   if @is_needed == true {
     <p class="alert warning">
-      "This set needs another editor, since nobody decides on their own. An admin can make one under People."
+      "This set needs another editor, one who didn't write it. An admin can make one under People."
     </p>
   }
 }
