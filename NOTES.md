@@ -47,6 +47,7 @@ Answers and sets:
 - Two writers have one open invitation on a theme at most, and one may invite the other five times there.
 - After the deadline, writers can still accept, sign and leave what they've begun. An editor closes or reopens a theme by moving its deadline.
 - A set shows its writers' current names until its first signature, which fixes both. From then on, every screen, mail and refusal that names them uses those, even if a writer leaves it.
+- Signing from a screen that shows other names than the set now has is refused. A rename doesn't hold up any other move.
 - A set that was signed before names were saved keeps those that its writers had when the server first started saving them.
 - Either writer can drop a pair from a draft, if what's left is still a set. That takes off any signature, and the draft shows current names again.
 - Either writer can leave a set until an editor decides on it. That takes it off the desk.

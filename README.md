@@ -4,9 +4,9 @@ A matcher for a student newspaper's crossword writers. An editor posts a theme, 
 
     ADMIN_EMAIL=you@example.com ADMIN_PASSWORD=a-long-password stet run --watch
 
-Open http://127.0.0.1:8081, and sign in with those to post a theme. Writers create their own accounts, with a code that's mailed to them, which `stet run` prints. An admin makes editors under People, and can demote or disable any other admin. It needs Node 22.15 or later.
+Open http://127.0.0.1:8081, and sign in with those to post a theme. Under People, list the school's mail domains. Writers with an address there can then create their own accounts, with a code that's mailed to them, which `stet run` prints. An editor can invite anyone else. An admin also makes editors under People, and can demote or disable any other admin. It needs Node 22.15 or later.
 
-NOTES.md has the rules, and the questions that the brief leaves open.
+A writer can add 60 answers to a theme, counting removed and edited ones. Since identical answers don't pair, a missing pair can confirm an exact guess at a hidden answer, so that's also how many guesses an account gets there. NOTES.md has the other rules.
 
 ## What's proved, and what's tested
 `stet prove` shows the rules below, trusting Stet's store, its sign-in and its Unicode tables. A proof says nothing of a call that panics, or of how long one takes.
@@ -17,13 +17,21 @@ NOTES.md has the rules, and the questions that the brief leaves open.
 - Only the invited writer can accept an invitation, and no answer is added to a set after it's been offered.
 - Only its writers work on a set, apart from an editor's decision and a lapse. An invitation lapses when one of its answers is removed or taken, and only then.
 - A set reaches the editor only when both writers have signed it as it stands.
-- Only an editor who didn't write a set decides on it, and a set that's accepted or over never changes. Its writers' names and its theme's title aren't saved in it, and can.
+- A set's first signature saves the names that both writers have then, and it can't reach the editor without them. They never change, and only come off when a pair is dropped from a draft.
+- Only an editor who didn't write a set decides on it, and a set that's accepted or over never changes. Its theme's title isn't saved in it, and can.
 - A set is never accepted if one of its answers is identical to one in an accepted set on its theme, whoever wrote each. Sets that an earlier release accepted aren't checked against each other.
 - Only an editor changes a theme. A theme takes no answers or invitations after its deadline.
 - Only its author adds or removes an answer, and its saved words never change. Its saved length and fingerprint come from those words.
 - Only a set's writers add to its messages. Only an editor renames someone else, or takes them out of the matching.
+- Only an admin changes the list of domains. Unless an editor adds them, a new writer's address has no + before its @, and a listed domain after it. That no code is mailed to any other address, and that an allowed one gets in, is only tested.
+- The address that's saved for a writer is the one that their account has then. Nothing in the app changes an account's address.
 
-The first two also hold of the rows that a server starts with, whichever release saved them, since it checks those and won't start otherwise.
+The first two also hold of the rows that a server starts with, whichever release saved them, since it checks those and won't start otherwise. The rules about sets have one exception: a signed set that an earlier release saved without names can be given its writers' current ones, and nothing else. That a start does so for each of them, and saves older accounts' addresses, is only tested.
+
+**Addresses and names.**
+- Each match, each offer that has answers to invite with, and each set is sent with its writers' saved addresses. That the page and the mail show them is only tested.
+- A writer's signature is only taken if the set then has the names that their screen sent with it.
+- A signed set's page is sent the names that were signed. That the desk, lists, messages, mail and refusals use them too is only tested.
 
 **Matching.** Answers are identical if their letters have the same SHA-256, and these trust that no two different answers do.
 - A writer's matches on a theme are exactly the writers with whom their free answers can make a set. An answer is free unless it's removed, taken or by a disabled writer.
@@ -37,20 +45,21 @@ The first two also hold of the rows that a server starts with, whichever release
 **Privacy.**
 - Changing the saved words or clue of an answer that someone may not read changes nothing in their reply, or their refusal, from the queries for a set, an offer, their matches and hints, or their own answers. This is proved of the exports themselves, so it covers whom they read as.
 - The compiler checks that no other query, no index and no mail can read an answer's saved words, except by calling one of those queries as the same user. Editing an answer reads only its author's own. That stops short of code that deliberately compares a saved row with a guess.
-- It also checks that a fingerprint can't be sent, printed or sorted by. So matches, hints, offers and refusals depend only on lengths and on which answers are identical, which does let a writer confirm an exact guess (NOTES.md, question 3). That stops short of code that deliberately calls `Fingerprint.stand_in`, which is there for the store.
+- It also checks that a fingerprint can't be sent, printed or sorted by. So matches, hints, offers and refusals depend only on lengths and on which answers are identical, which does let a writer confirm an exact guess. That stops short of code that deliberately calls `Fingerprint.stand_in`, which is there for the store.
 - One query alone reads messages. It gives a set's two writers only messages from that set, and anyone else none. That it gives them all is only tested.
 - That a write doesn't copy an answer or a message elsewhere is only tested, as is who can tell that a set exists. Those tests play a scene twice with different secrets, and compare all that outsiders are sent. For an answer, they cover an invitation that's open, declined, withdrawn or lapsed, a dropped pair, a draft with one signature, and a set that a writer has left.
 
 These aren't proved, but the store checks them on every write: a writer doesn't have the same answer twice on a theme, and two writers have one open invitation there at most.
 
-The rest is only tested, including accounts, the limits on answers and messages, the mail and all of the page. `stet test` plays scenes with several people, which cover stale screens, lost replies and crashes. For races, it plays every order of four competing moves from each open stage, and a sample of the ways in which they can overlap. `stet test --scripts` also opens the built app in Chromium.
+The rest is only tested, including accounts, the limits on answers and messages, when a set needs another editor, the mail and all of the page. `stet test` plays scenes with several people, which cover stale screens, lost replies and crashes. For races, it plays every order of four competing moves from each open stage, and a sample of the ways in which they can overlap. `stet test --scripts` also opens the built app in Chromium, and `stet test src/addresses.tests --browser` checks that the longest address fits on a phone.
 
 ## Finding your way
 - src/state.stet has the saved data and names its rules, which src/rules.stet spells out. src/access.stet says who may see and do what.
 - src/pairing.stet is the matcher, src/pools.stet finds the free answers for it, and share/letters.stet counts letters.
 - Some files are only for proofs. src/sound.stet says what's always true of the saved rows, src/privacy.stet proves that hidden words stay hidden, and src/proofs/ has the lemmas about matching.
 - A set goes through src/invitations.stet, src/drafts.stet and src/desk.stet, in that order.
-- site/ is the page, which starts in site/src/app.stet. It uses Stet's look, data table, dialogs, toasts, tooltips and icons. It leaves out tabs and menus, since each screen has an address and few buttons. The letter squares, the grid and the chart are drawn by hand, since Stet has no part for them.
+- src/domains.stet says who may join, src/addresses.stet who a writer is, and src/bylines.stet what a set's writers are called. src/upgrade.stet fills in older data at a start.
+- site/ is the page, which starts in site/src/app.stet. It uses Stet's look, data table, dialogs, toasts, tooltips and icons. It leaves out tabs and menus, since each screen has an address and few buttons. The domains are a plain list, since there are few, and each is added or removed by itself. The letter squares, the grid and the chart are drawn by hand, since Stet has no part for them.
 
 ## Putting it online
 Stet's pages are experimental.
@@ -61,3 +70,5 @@ For a hosting service, run `stet release --verify --target x86_64-linux-gnu` and
 - DATA is the folder that it saves in, which has to be on a disk that lasts. After the first start, set DATA_THERE=1, so that it won't start empty if that disk is missing. Back it up with `out/backup --from FOLDER --to NEW_FOLDER`, and never with cp.
 - ADMIN_EMAIL and ADMIN_PASSWORD add an admin. Use an address that's yours, since its mail can reset the password. If no admin can sign in, a new address adds another.
 - SMTP is the mail relay's HOST:PORT, and SMTP_LOGIN is user:password@HOST if it needs a login. MAIL_FROM is the sender's address, and SITE_URL is where a mail's links lead. Without them the server starts, but nobody can join. SMTP=log prints the mail instead.
+
+The list of domains starts empty, on older data too, so nobody can join uninvited until an admin lists one. Take a backup before the first start on older data. That start saves addresses and signed names, and a release without them then refuses the data (`stet doc STORE-MIGRATIONS.back`).
