@@ -8,7 +8,7 @@ const daily_size = 15
 data Spot { row: Int, column: Int }
 data Placed { answer: ShownAnswer, at: Spot }
 
-// `blocks` are the black squares that end the answers.
+// `blocks` are the black squares.
 data Sketch { size: Int, placed: List<Placed> = [], blocks: List<Spot> = [] }
 
 // The rows for the first answer of each pair. They leave room for other words to cross them.
@@ -42,7 +42,35 @@ fn sketch_of(pairs: [ShownPair]) -> Sketch {
     }
   }
 
+  sketch.blacken_short_runs()
   sketch
+}
+
+// Blackening one run can leave another too short, so this goes on until none is. The rows that
+// `rows_for` gives are far enough apart that an answer's square is never in one.
+fn Sketch.blacken_short_runs(edit self) {
+  var done = 0
+  while done < @blocks.size {
+    block = copy @blocks[done]
+    for (down, across) in [(0, 1), (0, -1), (1, 0), (-1, 0)] {
+      run = @run_beside(block, down, across)
+      if run.size < letters.shortest { @blocks.append(run) }
+    }
+
+    done += 1
+  }
+}
+
+// The white squares from a block to the next one, or to the edge, in one direction.
+fn Sketch.run_beside(self, block: Spot, down: Int, across: Int) -> List<Spot> {
+  var run = List<Spot>()
+  for step in 1..@size {
+    spot = Spot { row: block.row + step * down, column: block.column + step * across }
+    if not (0 <= spot.row < @size and 0 <= spot.column < @size) or @blocks.has(spot) { break }
+    run.push(spot)
+  }
+
+  run
 }
 
 pub view GridSketch(pairs: List<ShownPair>) {

@@ -29,3 +29,48 @@ test "a sketch fits its grid, has no overlaps, and is the same upside down" (
     }
   }
 }
+
+fn blocks_for(lengths: [Int]) -> List<(Int, Int)> {
+  sketch_of(lengths.map(pair_of)).blocks.map(it => (it.row + 1, it.column + 1)).sorted()
+}
+
+test "a sketch blackens just the squares that would be left in short runs" {
+  expect blocks_for([14, 11])
+    == [(1, 15), (2, 15), (3, 15), (6, 4), (10, 12), (13, 1), (14, 1), (15, 1)]
+  expect blocks_for([15, 15]).is_empty()
+
+  // The square after the first block is too short a run, and so are the two above that one.
+  expect blocks_for([13, 15]).filter(it => it.0 < 8)
+    == [(1, 14), (1, 15), (2, 14), (2, 15), (3, 14), (3, 15)]
+}
+
+// Draws the rows and the columns as text, with # for a black square.
+fn expect_no_short_run(lengths: [Int]) {
+  Sketch { size, placed, blocks } = sketch_of(lengths.map(pair_of))
+  var lines = List.filled(2 * size, List.filled(size, u8('.')))
+  for Spot { row, column } in blocks {
+    lines[row][column] = '#'
+    lines[size + column][row] = '#'
+  }
+
+  for line in lines {
+    for run in line.split('#') { expect run.size == 0 or run.size >= 3 }
+  }
+
+  for Placed { answer, at } in placed {
+    expect not lines[at.row][at.column..at.column + answer.length].has('#')
+  }
+}
+
+// A set's pairs come longest first, and only four are drawn.
+test "no set's sketch has a run of one or two white squares, or a black one in an answer" {
+  set_time_limit(2m)
+  first = each(3..22)
+  for second in 3..=first {
+    expect_no_short_run([first, second])
+    for third in 3..=second {
+      expect_no_short_run([first, second, third])
+      for fourth in 3..=third { expect_no_short_run([first, second, third, fourth]) }
+    }
+  }
+}
