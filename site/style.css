@@ -112,6 +112,8 @@ nav a { position: relative }
 .sketch .yellow { fill: var(--mine) }
 .sketch .blue { fill: var(--theirs) }
 .entry.both { gap: .6rem }
+.revise { --gap: 1rem; font-size: .85rem }
+.swap > p { overflow-wrap: anywhere }
 
 /* Signing in */
 .welcome { display: grid; grid-template-columns: repeat(auto-fit, minmax(min(21rem, 100%), 1fr)); align-content: center; align-items: center; gap: 3rem; max-width: 62rem; min-height: 100dvh; margin-inline: auto; padding: 2rem 1.25rem }

@@ -58,7 +58,7 @@ pub fn shared_wording(db: State, user: User, set_id: Str, answer_id: Str) -> Wor
 // ## Sets
 
 pub type Side = inviter | invitee | editor
-pub type Move = accept | decline | withdraw | sign | drop_pair | leave | decide | talk
+pub type Move = accept | decline | withdraw | sign | drop_pair | revise | leave | decide | talk
 
 // An editor who wrote half of a set is only a writer there.
 fn side_in(saved: AnswerSet, user: User) -> Side? {
@@ -71,6 +71,7 @@ table may(move: Move, side: Side, stage: Stage) -> Bool {
   :accept or :decline | :invitee             | :invited                => true
   :withdraw           | :inviter             | :invited                => true
   :sign or :drop_pair | :inviter or :invitee | :drafting               => true
+  :revise | :inviter or :invitee | :drafting => true
   :leave              | :inviter or :invitee | :drafting or :submitted => true
   :decide             | :editor              | :submitted              => true
   :talk               | _                    | :declined or :withdrawn or :lapsed or :dissolved => false
@@ -81,7 +82,7 @@ table may(move: Move, side: Side, stage: Stage) -> Bool {
 table who_may(move: Move) -> Str {
   :accept or :decline                    => "Only the writer who was invited can answer an invitation."
   :withdraw                              => "Only the writer who sent an invitation can withdraw it."
-  :sign or :drop_pair or :leave or :talk => "Only a set's two writers can do that."
+  :sign or :drop_pair or :revise or :leave or :talk => "Only a set's two writers can do that."
   :decide                                => "Only an editor who didn't write it can decide on a set."
 }
 
@@ -126,6 +127,17 @@ pub fn set_to_move(db: State, user: User, id: Str, move: Move) -> AnswerSet {
   if may(move, side, saved.stage) { return saved }
   if Stage.all.any(stage => may(move, side, stage)) { fail calls.invalid(news(saved.stage)) }
   fail calls.forbidden(who_may(move))
+}
+
+// Returns the set and the answer, if it's the user's own and they may change it there now.
+pub fn answer_to_revise(db: State, user: User, set_id: Str, id: Str) -> (AnswerSet, Answer) {
+  saved = set_to_move(db, user, set_id, :revise)
+  if not saved.answer_ids().has(id) {
+    fail calls.invalid("That answer has been changed, or is no longer in this set.")
+  }
+
+  if db.answers.get(id) is some(answer) and answer.author_id == user.id { return (saved, answer) }
+  fail calls.forbidden("Only the writer of an answer can swap it or change its clue.")
 }
 
 // Whether this account could sign in now, and decide on the set. An invited one has no password

@@ -7,7 +7,7 @@ import ./desk
 import ./drafts
 import ./invitations
 import ./main { play }
-import ./newsroom { Newsroom, school_room, seen_by, stage_of, texts_in }
+import ./newsroom { Newsroom, school_room, seen_by, stage_of, texts_in, to_leave }
 import ./people
 import ./set_rows { Stage }
 
@@ -77,7 +77,7 @@ fn set_at(room: Newsroom, stage: Stage) -> Text {
     :declined => room.bo.send(Server.invitations.decline(id))
     :withdrawn => room.ann.send(Server.invitations.withdraw(id))
     :lapsed => room.ann.send(Server.answers.remove(answer_id(room.ann, room.theme, "Apple pie")))
-    :dissolved => room.ann.send(Server.drafts.leave(seen_by(room.ann, id)))
+    :dissolved => room.ann.send(Server.drafts.leave(to_leave(room.ann, id)))
     :accepted => room.editor.send(Server.desk.decide(seen_by(room.ann, id), :accept, ""))
     :passed => room.editor.send(Server.desk.decide(seen_by(room.ann, id), :pass, ""))
     :invited | :drafting | :submitted => {}

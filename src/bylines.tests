@@ -9,7 +9,7 @@ import ./drafts
 import ./main { play }
 import ./messages
 import ./my_sets
-import ./newsroom { Newsroom, school_room, seen_by, stage_of, to_sign }
+import ./newsroom { Newsroom, school_room, seen_by, stage_of, to_leave, to_sign }
 import ./sets
 
 test "a signed set keeps its names through renames and a restart" with scenarios, test_tabs {
@@ -125,7 +125,7 @@ fn make(room: Newsroom, id: Str, move: Move) {
     :ann_signs => room.ann.send(Server.drafts.sign(to_sign(room.ann, id)))
     :bo_signs => room.bo.send(Server.drafts.sign(to_sign(room.bo, id)))
     :drop_pair => room.bo.send(Server.drafts.drop_pair(seen, seen.value.answer_ids[0]))
-    :leave => room.ann.send(Server.drafts.leave(seen))
+    :leave => room.ann.send(Server.drafts.leave(to_leave(room.ann, id)))
     :accept => room.editor.send(Server.desk.decide(seen, :accept, ""))
     :pass => room.editor.send(Server.desk.decide(seen, :pass, ""))
   }

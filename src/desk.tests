@@ -5,7 +5,7 @@ import ./account { mailed_code, rename_to }
 import ./answers { add_answers }
 import ./drafts
 import ./main { play }
-import ./newsroom { Newsroom, desserts_room, seen_by, stage_of }
+import ./newsroom { Newsroom, desserts_room, seen_by, stage_of, to_leave }
 import ./people { invited }
 import ./my_sets
 import ./invitations
@@ -53,7 +53,7 @@ test "an accepted set keeps its answers for good, even through a restart" with s
 
     seen = seen_by(room.ann, id)
     expect room.matches_of(cy).is_empty()
-    expect room.ann.send(Server.drafts.leave(seen)) fails e
+    expect room.ann.send(Server.drafts.leave(to_leave(room.ann, id))) fails e
       and e.message.contains("already accepted")
     expect room.editor.send(Server.desk.decide(seen, :pass, "")) fails e
       and e.message.contains("already accepted")
@@ -177,7 +177,7 @@ test "if two editors and a writer all act at once, one of them settles the set" 
     moves = [
       Server.desk.decide(seen, :accept, ""),
       Server.desk.decide(seen, :pass, ""),
-      Server.drafts.leave(seen),
+      Server.drafts.leave(to_leave(room.ann, id)),
     ]
     statuses =
       simulate(only: [], () => tasks.map_index(3, i => people[i].post_call(moves[i]).status()))

@@ -6,7 +6,7 @@ import ./bylines
 import ./notices
 import ./pairing
 import ./set_rows { AnswerSet }
-import ./sets { Signing, Terms }
+import ./sets { Leaving, Signing, Terms }
 import ./state { State }
 
 // The first signature fixes both names, and the second sends the set to the editor.
@@ -31,7 +31,7 @@ export mutation sign(user: User, edit db: State, edit tx: Tx, seen: Seen<Signing
   }
 }
 
-// Drops the pair that has this answer. A signature was for the set as it stood, so it's taken off.
+// Drops the pair that has this answer.
 export mutation drop_pair(
   user: User,
   edit db: State,
@@ -46,18 +46,13 @@ export mutation drop_pair(
     fail calls.invalid("A set needs at least two pairs, and an answer from each of you.")
   }
 
-  db.sets.put(seen.value.id, AnswerSet {
-    ..set,
-    pairs,
-    first_signer_id: none,
-    signed_names: none,
-    moved_at: tx.now,
-  })
+  db.sets.put(seen.value.id, set.revised(pairs, tx.now))
 }
 
 // Ends the set, which frees both writers' answers.
-export mutation leave(user: User, edit db: State, edit tx: Tx, seen: Seen<Terms>) {
-  set = sets.unchanged(db, user, seen, :leave)
+export mutation leave(user: User, edit db: State, edit tx: Tx, seen: Seen<Leaving>) {
+  set = access.set_to_move(db, user, seen.value.id, :leave)
+  seen.check_unchanged(Leaving(seen.value.id, set))
   db.sets.put(seen.value.id, set.moved_to(:dissolved, tx.now))
   notices.tell(edit tx, set.partner_of(user.id), seen.value.id, :left)
 }

@@ -3,7 +3,7 @@ import test_tabs { css }
 import server/scenarios { becomes_true }
 import ./answers { Words, add_answers, answer_id }
 import ./main { play }
-import ./newsroom { Newsroom, desserts_room, seen_by, stage_of, texts_in, to_sign }
+import ./newsroom { Newsroom, desserts_room, seen_by, stage_of, texts_in, to_leave, to_sign }
 import ./invitations
 
 // Has Ann and Bo agree on three pairs, of 11, 9 and 8 letters.
@@ -49,7 +49,7 @@ test "dropping a pair frees its answers, and takes off the signature" with scena
     tab = room.ann.open_tab("/sets/{id}")
     tab.click("Drop the pair with Easy as pie")
     tab.click("Drop it")
-    expect tab.texts(css(".pair .length")) == ["11", "8"] and tab.count(css(".pair button")) == 0
+    expect tab.texts(css(".pair .length")) == ["11", "8"] and tab.count(css(".pair > button")) == 0
     room.bo.send(Server.answers.remove(answer_id(room.bo, room.theme, "Humble pie")))
 
     tab.click("Sign the set")
@@ -110,7 +110,7 @@ test "a former partner doesn't see what an answer is changed to" with scenarios 
   play(() => {
     room = desserts_room()
     id = room.draft()
-    room.ann.send(Server.drafts.leave(seen_by(room.ann, id)))
+    room.ann.send(Server.drafts.leave(to_leave(room.ann, id)))
     cake = answer_id(room.ann, room.theme, "Piece of cake")
     room.ann.send(Server.answers.replace(cake, Words { text: "Plum pudding", clue: "" }))
     expect texts_in(room.bo, id)[0] == "Piece of cake"
@@ -130,7 +130,7 @@ test "only its writers work on a set, and only once they've agreed" with scenari
     dropping = Server.drafts.drop_pair(seen, seen.value.answer_ids[0])
     for change in [
       Server.drafts.sign(to_sign(room.ann, id)),
-      Server.drafts.leave(seen),
+      Server.drafts.leave(to_leave(room.ann, id)),
       copy dropping,
     ] {
       expect stranger.send(change) fails e and e.kind is :not_found

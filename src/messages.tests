@@ -3,7 +3,7 @@ import server/scenarios { becomes_true, wait }
 import ./drafts
 import ./invitations
 import ./main { play }
-import ./newsroom { desserts_room, seen_by }
+import ./newsroom { desserts_room, seen_by, to_leave }
 
 test "two writers talk, and each message is sent once" with scenarios, test_tabs {
   play(() => {
@@ -41,7 +41,7 @@ test "a writer who has left a set gets no more messages there" with scenarios {
     room = desserts_room()
     id = room.draft()
     room.bo.send(Server.messages.send(id, "Sorry, I have exams."))
-    room.bo.send(Server.drafts.leave(seen_by(room.bo, id)))
+    room.bo.send(Server.drafts.leave(to_leave(room.bo, id)))
     expect room.ann.send(Server.messages.send(id, "Come back!")) fails e
       and e.message.contains("has left")
     expect room.ann.send(Server.messages.list(id)).size == 1

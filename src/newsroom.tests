@@ -2,15 +2,16 @@
 import calls { Seen }
 import server/scenarios { TestClient }
 import ./account { joined, joined_as, signed_in }
-import ./answers { Words, add_answers }
+import ./answers { Words, add_answers, answer_id }
 import ./desk
 import ./drafts
 import ./invitations
 import ./messages
 import ./partners
 import ./people
+import ./revisions
 import ./set_rows { Stage }
-import ./sets { Signing, Terms }
+import ./sets { Leaving, Signing, Terms }
 import ./themes { post_theme }
 
 pub data Newsroom { editor: TestClient, ann: TestClient, bo: TestClient, theme: Text }
@@ -31,7 +32,8 @@ pub fn school_room() -> Newsroom {
   (ann, bo) =
     (joined_as("Ann Lee", "ann@school.example"), joined_as("Bo Park", "bo@school.example"))
   theme = post_theme(editor, "Desserts")
-  add_answers(ann, theme, ["Apple pie", "Cherry pie"])
+  ann.send(Server.answers.add(theme, Words { text: "Apple pie", clue: "Fall dessert" }))
+  add_answers(ann, theme, ["Cherry pie"])
   add_answers(bo, theme, ["Pecan pie", "Humble pie"])
   Newsroom { editor, ann, bo, theme }
 }
@@ -77,12 +79,28 @@ pub fn Newsroom.submission(self) -> Text {
   id
 }
 
+// Has a writer swap one of their answers in a set for a free one.
+pub fn Newsroom.swap(self, writer: TestClient, id: Str, text: Str, new_text: Str) {
+  new_id = answer_id(writer, @theme, new_text)
+  writer.send(Server.revisions.swap(id, id_in(writer, id, text), new_id))
+}
+
+// The id of an answer that someone can read in a set.
+pub fn id_in(reader: TestClient, id: Str, text: Str) -> Text {
+  answers = reader.send(Server.sets.one(id)).pairs.flat_map(pair => [pair.first, pair.second])
+  (answers.first_where(answer => answer.words?.text == text) else panic("it's not there")).id
+}
+
 pub fn seen_by(reader: TestClient, id: Str) -> Seen<Terms> {
   Seen.of(reader.send(Server.sets.one(id)).terms)
 }
 
 pub fn to_sign(reader: TestClient, id: Str) -> Seen<Signing> {
   Seen.of(reader.send(Server.sets.one(id)).signing)
+}
+
+pub fn to_leave(reader: TestClient, id: Str) -> Seen<Leaving> {
+  Seen.of(reader.send(Server.sets.one(id)).leaving)
 }
 
 pub fn stage_of(reader: TestClient, id: Str) -> Stage {

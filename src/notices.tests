@@ -3,7 +3,7 @@ import ./desk
 import ./drafts
 import ./invitations
 import ./main { play }
-import ./newsroom { desserts_room, seen_by, to_sign }
+import ./newsroom { desserts_room, seen_by, to_leave, to_sign }
 
 // The first line of each mail that someone has been sent.
 fn mail_to(name: Str, since: Checkpoint) -> List<Text> {
@@ -43,8 +43,8 @@ test "a writer hears that their partner has left, and nothing of a call that was
     id = room.draft()
     wait(1m)
     since = checkpoint()
-    room.bo.send(Server.drafts.leave(seen_by(room.bo, id)))
-    expect room.bo.send(Server.drafts.leave(seen_by(room.bo, id))) fails _
+    room.bo.send(Server.drafts.leave(to_leave(room.bo, id)))
+    expect room.bo.send(Server.drafts.leave(to_leave(room.bo, id))) fails _
     wait(1m)
     expect mail_to("Ann", since) == ["Your partner has left your set."]
       and mail_to("Bo", since).is_empty()

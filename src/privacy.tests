@@ -8,7 +8,7 @@ import ./drafts
 import ./invitations
 import ./main { play }
 import ./messages
-import ./newsroom { Newsroom, desserts_room, seen_by, stage_of, to_sign }
+import ./newsroom { Newsroom, desserts_room, seen_by, stage_of, to_leave, to_sign }
 import ./people
 import ./reset
 
@@ -42,7 +42,7 @@ pub fn try_writes(outsiders: [TestClient], writer: TestClient, id: Str) {
   for dropped in seen.value.answer_ids { writes.push(Server.drafts.drop_pair(seen, dropped)) }
 
   // Leaving would change what the scene is about, unless the set is over already.
-  if seen.value.stage.is_final { writes.push(Server.drafts.leave(seen)) }
+  if seen.value.stage.is_final { writes.push(Server.drafts.leave(to_leave(writer, id))) }
   for outsider in outsiders {
     for write in writes { expect outsider.post_call(write).status() < 500 }
   }
@@ -115,7 +115,7 @@ test "an editor can't read a set once a writer has left it" with scenarios {
     room = desserts_room()
     add_secret(edit worlds, room, [room.editor])
     id = room.submission()
-    room.ann.send(Server.drafts.leave(seen_by(room.ann, id)))
+    room.ann.send(Server.drafts.leave(to_leave(room.ann, id)))
     try_writes([room.editor], room.bo, id)
   })
 }

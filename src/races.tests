@@ -8,9 +8,9 @@ import ./desk
 import ./drafts
 import ./invitations
 import ./main { play }
-import ./newsroom { Newsroom, desserts_room, seen_by, stage_of, to_sign }
+import ./newsroom { Newsroom, desserts_room, seen_by, stage_of, to_leave, to_sign }
 import ./set_rows { Stage }
-import ./sets { Signing, Terms }
+import ./sets { Leaving, Signing, Terms }
 
 with scenarios
 
@@ -88,6 +88,7 @@ data Race {
   cy: TestClient,
   seen: Seen<Terms>,
   signing: Seen<Signing>,
+  leaving: Seen<Leaving>,
   with_cy: Text,
   cake: Text,
 }
@@ -100,7 +101,8 @@ fn race_from(start: Stage) -> Race {
   if start is not :invited { room.bo.send(Server.invitations.accept(with_bo)) }
   if start is :submitted { room.sign_both(with_bo) }
   (seen, cake) = (seen_by(room.ann, with_bo), answer_id(room.ann, room.theme, "Piece of cake"))
-  Race { room, cy, seen, signing: to_sign(room.ann, with_bo), with_cy, cake }
+  (signing, leaving) = (to_sign(room.ann, with_bo), to_leave(room.ann, with_bo))
+  Race { room, cy, seen, signing, leaving, with_cy, cake }
 }
 
 // Returns false if the move is refused.
@@ -114,7 +116,7 @@ fn Race.make(self, move: Move) -> Bool {
     :ann_signs => ann.post_call(Server.drafts.sign(@signing))
     :bo_signs => bo.post_call(Server.drafts.sign(@signing))
     :bo_drops_pair => bo.post_call(Server.drafts.drop_pair(@seen, @cake))
-    :ann_leaves => ann.post_call(Server.drafts.leave(@seen))
+    :ann_leaves => ann.post_call(Server.drafts.leave(@leaving))
     :editor_accepts => editor.post_call(Server.desk.decide(@seen, :accept, ""))
     :editor_passes => editor.post_call(Server.desk.decide(@seen, :pass, ""))
   }

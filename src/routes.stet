@@ -14,6 +14,7 @@ import ./notices
 import ./partners
 import ./people
 import ./reset
+import ./revisions
 import ./sets
 import ./state { database }
 
@@ -36,6 +37,7 @@ pub fn add(edit router: backend.Router) {
   partners.add_routes(edit router)
   people.add_routes(edit router)
   reset.add_routes(edit router)
+  revisions.add_routes(edit router)
   sets.add_routes(edit router)
   themes.add_routes(edit router)
   backend.add_sign_out(edit router, database)

@@ -3,6 +3,7 @@
 import server/members { Members }
 import ./answer_rows { Answer }
 import ./domains
+import ./pairing { Entry, Pair }
 import ./set_rows { AnswerSet }
 import ./sound
 import ./state { State }
@@ -115,15 +116,25 @@ pub fn only_invitees_agree(before: State, after: State, user_id: Str) -> Bool {
   })
 }
 
-// A new pair would show an answer that its author never agreed to show.
-pub fn pairs_are_only_dropped(before: State, after: State) -> Bool {
+// Otherwise a writer could read an answer that its author never agreed to show.
+pub fn revisions_are_own(before: State, after: State, user_id: Str) -> Bool {
   all_set_edits(before, after, (was, set) => {
     set.pairs == was.pairs
       or (was.stage is :drafting
         and set.stage is :drafting
         and set.first_signer_id is none
-        and set.pairs.all(pair => was.pairs.has(pair)))
+        and set.pairs.size <= was.pairs.size
+        and set.pairs.all(pair => was.pairs.any(earlier => may_become(earlier, pair, user_id))))
   })
+}
+
+fn may_become(was: Pair, pair: Pair, user_id: Str) -> Bool {
+  is_kept_or_own(was.first, pair.first, user_id)
+    and is_kept_or_own(was.second, pair.second, user_id)
+}
+
+fn is_kept_or_own(was: Entry, entry: Entry, user_id: Str) -> Bool {
+  entry == was or (was.author_id == user_id and entry.author_id == user_id)
 }
 
 pub fn both_writers_sign(before: State, after: State, user_id: Str) -> Bool {
@@ -142,7 +153,7 @@ pub fn signatures_fix_names(before: State, after: State) -> Bool {
   after.sets.all_changes(before.sets, (_, old_set, new_set) => {
     was = old_set else return true
     set = new_set else return true
-    if set.pairs.size != was.pairs.size { return set.signed_names is none }
+    if set.pairs != was.pairs { return set.signed_names is none }
     if was.first_signer_id is not none and set.first_signer_id is none { return false }
     if was.signed_names is not none { return set.signed_names == was.signed_names }
 

@@ -227,7 +227,7 @@ test "only the invited writer can agree" {
   expect broken_by("ann", stage: :invited, db => move_set(edit db, stage)).contains("can agree")
 }
 
-test "pairs are only dropped, from an unsigned draft" {
+test "a pair is never added, and only dropped from an unsigned draft" {
   expect broken_by("ann", stage: :drafting, db => edit_set(edit db, set => set.pairs.truncate(2)))
     == ""
 
@@ -242,7 +242,28 @@ test "pairs are only dropped, from an unsigned draft" {
       db => edit_set(edit db, set => set.pairs.truncate(2)),
     ),
   ] {
-    expect broken.contains("only dropped")
+    expect broken.contains("unsigned draft")
+  }
+}
+
+// Has a new answer of this author's take the place of Ann's "pie".
+fn swap_pie(edit db: State, author_id: Str) {
+  put_answer(edit db, "bun", author_id, "bun")
+  swapped = pair(db, "bun", "jam")
+  edit_set(edit db, set => { set.pairs[0] = swapped })
+}
+
+test "only its author swaps an answer in or out, and only in an unsigned draft" {
+  expect broken_by("ann", stage: :drafting, db => swap_pie(edit db, "ann")) == ""
+
+  bos = pair(sample_state(:declined, none), "sorbet", "mousse")
+  for broken in [
+    broken_by("bo", stage: :drafting, db => swap_pie(edit db, "bo")),
+    broken_by("ann", stage: :drafting, db => edit_set(edit db, set => { set.pairs[0] = bos })),
+    broken_by("ann", stage: :drafting, signer_id: "bo", db => swap_pie(edit db, "ann")),
+    broken_by("ann", stage: each(Stage.invited, Stage.submitted), db => swap_pie(edit db, "ann")),
+  ] {
+    expect broken.contains("each answer by its author")
   }
 }
 

@@ -104,6 +104,19 @@ pub fn AnswerSet.pairs_without(self, answer_id: Str) -> List<Pair> {
   @pairs.filter(pair => pair.first.answer_id != answer_id and pair.second.answer_id != answer_id)
 }
 
+// The pairs that there would be with `entry` in this answer's place.
+pub fn AnswerSet.pairs_with(self, entry: Entry, answer_id: Str) -> List<Pair> {
+  @pairs.map(pair => Pair {
+    first: if pair.first.answer_id == answer_id { entry } else { pair.first },
+    second: if pair.second.answer_id == answer_id { entry } else { pair.second },
+  })
+}
+
+// A signature was for the set as it stood, so it's taken off.
+pub fn AnswerSet.revised(self, pairs: List<Pair>, now: Moment) -> AnswerSet {
+  AnswerSet { ..self, pairs, first_signer_id: none, signed_names: none, moved_at: now }
+}
+
 pub fn AnswerSet.moved_to(self, stage: Stage, now: Moment) -> AnswerSet {
   AnswerSet { ..self, stage, moved_at: now }
 }

@@ -31,6 +31,13 @@ pub fn Signing.new(db: State, id: Str, set: AnswerSet) -> Signing {
   Signing { terms: Terms(id, set), inviter_name: names.inviter, invitee_name: names.invitee }
 }
 
+// Leaving isn't about the answers or the clues, so a partner can't hold it up by changing theirs.
+pub data Leaving { id: Text, stage: Stage, pair_count: Int }
+
+pub fn Leaving.new(id: Str, set: AnswerSet) -> Leaving {
+  Leaving { id, stage: set.stage, pair_count: set.pairs.size }
+}
+
 // Returns the set if the user may make this move, and it's still as they saw it.
 pub fn unchanged(db: State, user: User, seen: Seen<Terms>, move: Move) -> AnswerSet {
   set = access.set_to_move(db, user, seen.value.id, move)
@@ -42,6 +49,7 @@ pub fn unchanged(db: State, user: User, seen: Seen<Terms>, move: Move) -> Answer
 pub data ShownSet {
   terms: Terms,
   signing: Signing,
+  leaving: Leaving,
   theme_id: Text,
   theme_title: Text,
   moved_at: Moment,
@@ -69,6 +77,7 @@ export query one(user: User, db: State, id: Text) -> ShownSet {
   ShownSet {
     terms: Terms(id, set),
     signing: Signing(db, id, set),
+    leaving: Leaving(id, set),
     theme_id: set.theme_id,
     theme_title: access.theme(db, set.theme_id).title,
     moved_at: set.moved_at,

@@ -6,7 +6,7 @@ import ./drafts
 import ./invitations
 import ./main { play }
 import ./my_sets
-import ./newsroom { Newsroom, desserts_room, seen_by, stage_of, to_sign }
+import ./newsroom { Newsroom, desserts_room, seen_by, stage_of, to_leave, to_sign }
 
 // `advance` is whichever of accepting and signing comes next. `finish` has everyone do that twice,
 // so that many sets reach the editor.
@@ -57,7 +57,7 @@ fn take_step(room: Newsroom, writers: [TestClient], step: Step) {
     :decline => writer.send(Server.invitations.decline(id))
     :withdraw => writer.send(Server.invitations.withdraw(id))
     :drop_pair => writer.send(Server.drafts.drop_pair(seen, seen.value.answer_ids[0]))
-    :leave => writer.send(Server.drafts.leave(seen))
+    :leave => writer.send(Server.drafts.leave(to_leave(writer, id)))
     :accept => room.editor.send(Server.desk.decide(seen, :accept, ""))
     :pass => room.editor.send(Server.desk.decide(seen, :pass, ""))
     :invite | :remove => never

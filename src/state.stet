@@ -176,8 +176,8 @@ pub State is saved_state.Stored {
     kept_agreement = tx.keeps_rule("only the invited writer can agree", by_invitee)
     proved require kept_agreement
 
-    only_dropped = rules.pairs_are_only_dropped(before, after)
-    kept_pairs = tx.keeps_rule("pairs are only dropped, from an unsigned draft", only_dropped)
+    by_author = rules.revisions_are_own(before, after, tx.user_id)
+    kept_pairs = tx.keeps_rule("only an unsigned draft is revised, and each answer by its author", by_author)
     proved require kept_pairs
 
     are_signed = rules.both_writers_sign(before, after, tx.user_id)

@@ -103,7 +103,7 @@ view InvitationButtons(set: ShownSet) {
 }
 
 view DraftButtons(set: ShownSet) {
-  live decision = calls.deciding_on(set.terms)
+  live decision = calls.deciding_on(set.leaving)
   live signature = calls.deciding_on(set.signing)
 
   fn leave() {

@@ -6,11 +6,12 @@ import widgets/toasts
 import ../../share/letters { letters_in }
 import ../../src/drafts
 import ../../src/messages { ShownMessage }
-import ../../src/sets { ShownPair, ShownSet, Terms }
+import ../../src/sets { ShownPair, ShownSet }
 import ./conversation { Conversation }
 import ./grid_sketch { GridSketch }
 import ./layout { Address, BackLink, Shell }
 import ./next_step { NextStep }
+import ./revising { ReviseButtons }
 import ./squares { Legend, SetEntry }
 
 view SetScreen(id: Text) at "/sets/{id}" in Shell {
@@ -90,13 +91,16 @@ view Pairs(set: ShownSet) {
       <Legend yellow={set.yellow.name} blue={set.blue.name}/>
     </hgroup>
     <ul class="list" tabindex="-1">
-      for pair in set.pairs key pair.first.id { <PairRow pair={pair} terms={set.terms}/> }
+      for pair in set.pairs key row_key(pair) { <PairRow pair={pair} set={set}/> }
     </ul>
   </section>
 }
 
-view PairRow(pair: ShownPair, terms: Terms) {
-  live decision = calls.deciding_on(terms)
+// A row goes by the writer's own answer, so that a partner's swap doesn't close a form that's open.
+fn row_key(pair: ShownPair) -> Text { if pair.first.is_yellow { pair.first.id } else { pair.second.id } }
+
+view PairRow(pair: ShownPair, set: ShownSet) {
+  live decision = calls.deciding_on(set.terms)
 
   fn drop_pair() {
     detail = "Its answers will be free again, and you'll both need to sign what's left."
@@ -113,8 +117,12 @@ view PairRow(pair: ShownPair, terms: Terms) {
   <li class="answer pair">
     <b class="length">"{pair.first.length}"</b>
     <div class="entry both">
-      <SetEntry answer={pair.first}/>
-      <SetEntry answer={pair.second}/>
+      for answer in [pair.first, pair.second] {
+        <div class="entry">
+          <SetEntry answer={answer}/>
+          if answer.is_yellow and set.moves.has(:revise) { <ReviseButtons set={set} answer={answer}/> }
+        </div>
+      }
     </div>
     if pair.may_drop {
       <button

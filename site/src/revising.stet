@@ -1,0 +1,58 @@
+// The buttons and forms with which a writer changes one of their own answers in a draft.
+import widgets/dialog
+import ../../src/answers
+import ../../src/revisions
+import ../../src/sets { ShownAnswer, ShownSet }
+import ./squares { Caption }
+
+pub view ReviseButtons(set: ShownSet, answer: ShownAnswer) {
+  live text = answer.words?.text else ""
+  var is_swapping = false
+
+  <div class="row revise">
+    <button class="link" aria-label="Swap {@text}" on.click={@is_swapping = true}>"Swap"</button>
+  </div>
+  if @is_swapping { <SwapDialog set={set} answer={answer} on.close={@is_swapping = false}/> }
+}
+
+view SwapDialog(set: ShownSet, answer: ShownAnswer, on.close) {
+  <dialog.Dialog class="swap" aria-label="Swap your answer" on.close={on.close()}>
+    <h2>"Swap “{answer.words?.text else ""}”"</h2>
+    <p>
+      "{set.blue.name} will read the answer that you swap in, and its clue. Any signature comes off."
+    </p>
+    <FreeAnswers set={set} answer={answer}/>
+    <footer><button type="button" on.click={on.close()}>"Cancel"</button></footer>
+  </dialog.Dialog>
+}
+
+// A swap takes the answer out of the set, and its dialog goes with it.
+view FreeAnswers(set: ShownSet, answer: ShownAnswer) {
+  live answers = Server.answers.mine(set.theme_id)
+
+  if @answers is some(all) {
+    choices = all.filter(it => it.set_id is none and it.length == answer.length)
+    if choices.is_empty() {
+      <p class="muted">"You have no free answer of {answer.length} letters."</p>
+    }
+    <ul class="list">
+      for choice in choices {
+        <li class="answer">
+          <div class="entry">
+            <Caption words={choice.words}/>
+            if choice.is_offered {
+              <small class="warning">"Swapping this in ends the open invitation that it's in."</small>
+            }
+          </div>
+          <button
+            class="small"
+            aria-label="Swap in {choice.words.text}"
+            on.click={await Server.revisions.swap(set.terms.id, answer.id, choice.id)}
+          >
+            "Swap in"
+          </button>
+        </li>
+      }
+    </ul>
+  }
+}

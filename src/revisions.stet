@@ -1,0 +1,33 @@
+// How a writer changes their own answers in a draft.
+import calls
+import server/backend { Tx, User }
+import ./access
+import ./invitations
+import ./pairing
+import ./state { State }
+
+// Puts one of the user's free answers in place of another of theirs, which is then free.
+export mutation swap(
+  user: User,
+  edit db: State,
+  edit tx: Tx,
+  set_id: Text,
+  answer_id: Text,
+  new_id: Text,
+) {
+  (set, outgoing) = access.answer_to_revise(db, user, set_id, answer_id)
+  incoming = access.own_answer(db, user, new_id)
+  if incoming.theme_id != set.theme_id { fail calls.invalid("That answer is for another theme.") }
+  if db.is_taken(new_id) { fail calls.invalid("That answer is in a set already.") }
+  if incoming.length != outgoing.length {
+    fail calls.invalid("That has {incoming.length} letters, and this pair needs {outgoing.length}.")
+  }
+
+  entry = incoming.entry(new_id)
+  if pairing.is_placed(entry, set.pairs) {
+    fail calls.invalid("This set already has an answer with those letters.")
+  }
+
+  db.sets.put(set_id, set.revised(set.pairs_with(entry, answer_id), tx.now))
+  invitations.lapse_those_with(edit db, [new_id], tx.now)
+}
