@@ -19,7 +19,7 @@ pub data Words { text: AnswerText, clue: Clue }
 pub data OwnAnswer { key id: Text, words: Words, length: Int, set_id: Text?, is_offered: Bool }
 
 pub fn Words.new(wording: Wording) -> Words { Words { text: wording.text, clue: wording.clue } }
-fn Words.to_saved(self) -> Wording { Wording { text: @text, clue: @clue } }
+pub fn Words.to_saved(self) -> Wording { Wording { text: @text, clue: @clue } }
 
 // Gives the unused ones first, and within that the longest.
 export query mine(user: User, db: State, theme_id: Text) -> List<OwnAnswer> {
@@ -36,7 +36,8 @@ export query mine(user: User, db: State, theme_id: Text) -> List<OwnAnswer> {
 }
 
 export mutation add(user: User, edit db: State, edit tx: Tx, theme_id: Text, words: Words) {
-  save_new(edit db, edit tx, user, theme_id, words.to_saved())
+  check_open(db, theme_id, tx.now)
+  _ = save_new(edit db, edit tx, user, theme_id, words.to_saved())
 }
 
 // An answer never changes, so editing one removes it and adds another.
@@ -44,7 +45,8 @@ export mutation replace(user: User, edit db: State, edit tx: Tx, id: Text, words
   (answer, wording) = (access.own_answer(db, user, id), words.to_saved())
   if access.own_wording(db, user, id) == wording { return }
   mark_removed(edit db, id, answer, tx.now)
-  save_new(edit db, edit tx, user, answer.theme_id, wording)
+  check_open(db, answer.theme_id, tx.now)
+  _ = save_new(edit db, edit tx, user, answer.theme_id, wording)
 }
 
 export mutation remove(user: User, edit db: State, edit tx: Tx, id: Text) {
@@ -60,11 +62,14 @@ fn mark_removed(edit db: State, id: Str, answer: Answer, now: Moment) {
   invitations.lapse_those_with(edit db, [id], now)
 }
 
-fn save_new(edit db: State, edit tx: Tx, user: User, theme_id: Str, wording: Wording) {
-  if not access.theme(db, theme_id).is_open(tx.now) {
+pub fn check_open(db: State, theme_id: Str, now: Moment) {
+  if not access.theme(db, theme_id).is_open(now) {
     fail calls.invalid("This theme's deadline has passed, so it takes no new answers.")
   }
+}
 
+// Returns the new answer's id. The caller sees to the deadline.
+pub fn save_new(edit db: State, edit tx: Tx, user: User, theme_id: Str, wording: Wording) -> Text {
   if letters.problem_with(wording.text) is some(problem) {
     fail calls.invalid(problem, field: "text")
   }
@@ -84,4 +89,5 @@ fn save_new(edit db: State, edit tx: Tx, user: User, theme_id: Str, wording: Wor
   length = Length(wording.length())
   db.answers.insert(id, Answer { theme_id, author_id: user.id, length, fingerprint })
   db.wordings.insert(id, Private(user.id, wording))
+  id
 }

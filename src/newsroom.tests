@@ -85,6 +85,11 @@ pub fn Newsroom.swap(self, writer: TestClient, id: Str, text: Str, new_text: Str
   writer.send(Server.revisions.swap(id, id_in(writer, id, text), new_id))
 }
 
+pub fn swap_typed(writer: TestClient, id: Str, text: Str, new_text: Str) {
+  words = Words { text: new_text, clue: "" }
+  writer.send(Server.revisions.swap_typed(id, id_in(writer, id, text), words))
+}
+
 // The id of an answer that someone can read in a set.
 pub fn id_in(reader: TestClient, id: Str, text: Str) -> Text {
   answers = reader.send(Server.sets.one(id)).pairs.flat_map(pair => [pair.first, pair.second])

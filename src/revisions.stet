@@ -2,6 +2,7 @@
 import calls
 import server/backend { Tx, User }
 import ./access
+import ./answers { Words }
 import ./invitations
 import ./pairing
 import ./state { State }
@@ -30,4 +31,19 @@ export mutation swap(
 
   db.sets.put(set_id, set.revised(set.pairs_with(entry, answer_id), tx.now))
   invitations.lapse_those_with(edit db, [new_id], tx.now)
+}
+
+// Adds an answer and swaps it in. If the swap is refused, the answer isn't saved either.
+export mutation swap_typed(
+  user: User,
+  edit db: State,
+  edit tx: Tx,
+  set_id: Text,
+  answer_id: Text,
+  words: Words,
+) {
+  (set, _) = access.answer_to_revise(db, user, set_id, answer_id)
+  answers.check_open(db, set.theme_id, tx.now)
+  new_id = answers.save_new(edit db, edit tx, user, set.theme_id, words.to_saved())
+  swap(user, edit db, edit tx, set_id, answer_id, new_id)
 }

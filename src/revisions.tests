@@ -1,13 +1,16 @@
+import calls { Edit }
 import test_tabs { css }
-import server/scenarios { becomes_true, wait }
+import server/scenarios { TestClient, becomes_true, wait }
 import ./account { rename_to }
 import ./answers { add_answers, answer_id }
 import ./drafts
 import ./main { play }
-import ./newsroom { id_in, school_room, stage_of, texts_in, to_leave, to_sign }
+import ./newsroom {
+  Newsroom, id_in, school_room, stage_of, swap_typed, texts_in, to_leave, to_sign,
+}
 import ./partners
 import ./sets
-import ./themes { post_theme }
+import ./themes { Details, post_theme }
 
 // ## Swaps
 
@@ -97,5 +100,92 @@ test "a swap stops a partner's signature from an older screen, but not their lea
     tab.click("Leave this set")
     tab.click("Leave")
     expect tab.is_visible("This set was broken up")
+  })
+}
+
+// Each of a writer's answers to the theme, with its clue.
+pub fn words_of(room: Newsroom, writer: TestClient) -> List<Text> {
+  answers = writer.send(Server.answers.mine(room.theme))
+  answers.map(it => Text("{it.words.text}: {it.words.clue}")).sorted()
+}
+
+test "a typed answer is swapped in, and stays in the form through a refusal and a partner's swap"
+    with scenarios, test_tabs {
+  play(() => {
+    room = school_room()
+    id = room.draft()
+    tab = room.bo.open_tab("/sets/{id}")
+    tab.click("Swap Pecan pie")
+    expect tab.is_visible("You have no free answer of 8 letters.")
+    tab.type("Answer", "Cheese pie")
+    tab.click("Swap it in")
+    expect tab.is_visible("That has 9 letters, and this pair needs 8.")
+    swap_typed(room.ann, id, "Apple pie", "Peach pie")
+    wait(5s)
+    expect tab.value("Answer") == "Cheese pie"
+
+    tab.type("Answer", "Mince pie")
+    tab.type("Clue (optional)", "Yule treat")
+    tab.set_network(:lost_reply(1))
+    tab.click("Swap it in")
+    expect becomes_true(45s, () => tab.count(css("dialog")) == 0)
+    expect tab.texts(css(".pair .caption"))[2..] == ["Peach pie", "Mince pie · Yule treat"]
+    expect words_of(room, room.bo) == ["Humble pie: ", "Mince pie: Yule treat", "Pecan pie: "]
+  })
+}
+
+test "a refused swap saves nothing, and a typed answer counts toward the 60" with scenarios {
+  play(() => {
+    room = school_room()
+    id = room.draft()
+    add_answers(room.ann, room.theme, ["Peach pie"])
+    before = [room.ann, room.bo].map(writer => words_of(room, writer))
+    for (writer, typed, why) in [
+      (room.ann, "Banana pie", "That has 9 letters"),
+      (room.ann, "PECAN-PIE", "This set already has"),
+      (room.ann, "PEACH-PIE", "You already have"),
+      (room.ann, "3 Apple pie", "Spell out numbers"),
+      (room.bo, "Lemon pie", "Only the writer of an answer"),
+    ] {
+      expect swap_typed(writer, id, "Apple pie", typed) fails e and e.message.contains(why)
+    }
+
+    expect [room.ann, room.bo].map(writer => words_of(room, writer)) == before
+    expect texts_in(room.bo, id) == ["Cherry pie", "Humble pie", "Apple pie", "Pecan pie"]
+
+    // She has added three, so the typed one is her 60th.
+    for _ in 0..56 {
+      add_answers(room.ann, room.theme, ["Guess"])
+      room.ann.send(Server.answers.remove(answer_id(room.ann, room.theme, "Guess")))
+    }
+
+    swap_typed(room.ann, id, "Cherry pie", "Banana pie")
+    expect swap_typed(room.ann, id, "Apple pie", "Mince pie") fails e
+      and e.message.contains("takes 60 answers")
+    room.swap(room.ann, id, "Apple pie", "Peach pie")
+    expect texts_in(room.bo, id) == ["Banana pie", "Humble pie", "Peach pie", "Pecan pie"]
+  })
+}
+
+pub fn pass_deadline(room: Newsroom) {
+  was = room.editor.send(Server.themes.one(room.theme)).details
+  closed = Details { ..was, deadline: Moment.epoch() }
+  _ = room.editor.send(Server.themes.update(room.theme, Edit.of(was, closed)))
+}
+
+test "after the deadline, a writer can swap in a free answer, but can't type one"
+    with scenarios, test_tabs {
+  play(() => {
+    room = school_room()
+    id = room.draft()
+    add_answers(room.ann, room.theme, ["Peach pie"])
+    pass_deadline(room)
+    tab = room.ann.open_tab("/sets/{id}")
+    tab.click("Swap Apple pie")
+    expect tab.has_text(css("dialog"), "deadline has passed") and not tab.is_visible("Swap it in")
+    tab.click("Swap in Peach pie")
+    expect swap_typed(room.bo, id, "Pecan pie", "Mince pie") fails e
+      and e.message.contains("deadline has passed")
+    expect texts_in(room.bo, id) == ["Cherry pie", "Humble pie", "Peach pie", "Pecan pie"]
   })
 }

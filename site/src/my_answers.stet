@@ -42,7 +42,7 @@ view NewAnswerForm(theme_id: Text) {
   </form>
 }
 
-view WordsFields(edit words: Draft<Words>, id: HtmlName) {
+pub view WordsFields(edit words: Draft<Words>, id: HtmlName) {
   <Field label="Answer" id={id} value={edit @words.text} autocomplete="off" required/>
   <LetterCount text={@words.text.text()}/>
   <Field label="Clue (optional)" value={edit @words.clue} autocomplete="off"/>

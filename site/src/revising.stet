@@ -1,8 +1,11 @@
 // The buttons and forms with which a writer changes one of their own answers in a draft.
+import editing { Draft }
 import widgets/dialog
-import ../../src/answers
+import ../../src/answers { Words }
 import ../../src/revisions
 import ../../src/sets { ShownAnswer, ShownSet }
+import ../../src/themes
+import ./my_answers { WordsFields }
 import ./squares { Caption }
 
 pub view ReviseButtons(set: ShownSet, answer: ShownAnswer) {
@@ -16,13 +19,22 @@ pub view ReviseButtons(set: ShownSet, answer: ShownAnswer) {
 }
 
 view SwapDialog(set: ShownSet, answer: ShownAnswer, on.close) {
+  live theme = Server.themes.one(set.theme_id)
+
   <dialog.Dialog class="swap" aria-label="Swap your answer" on.close={on.close()}>
     <h2>"Swap “{answer.words?.text else ""}”"</h2>
     <p>
       "{set.blue.name} will read the answer that you swap in, and its clue. Any signature comes off."
     </p>
     <FreeAnswers set={set} answer={answer}/>
-    <footer><button type="button" on.click={on.close()}>"Cancel"</button></footer>
+    if @theme?.is_open == true {
+      <TypedAnswer set_id={set.terms.id} answer={answer} on.close={on.close()}/>
+    } else {
+      if @theme is not none {
+        <p class="muted">"This theme's deadline has passed, so it takes no new answers."</p>
+      }
+      <footer><button type="button" on.click={on.close()}>"Cancel"</button></footer>
+    }
   </dialog.Dialog>
 }
 
@@ -55,4 +67,21 @@ view FreeAnswers(set: ShownSet, answer: ShownAnswer) {
       }
     </ul>
   }
+}
+
+view TypedAnswer(set_id: Text, answer: ShownAnswer, on.close) {
+  var draft = Draft<Words>.blank()
+
+  <form
+    edits={edit @draft}
+    key={answer.id}
+    on.submit={await Server.revisions.swap_typed(set_id, answer.id, form)}
+  >
+    <p class="kicker">"A new answer of {answer.length} letters"</p>
+    <WordsFields words={edit @draft} id="typed-answer"/>
+    <footer>
+      <button type="button" on.click={on.close()}>"Cancel"</button>
+      <button class="primary">"Swap it in"</button>
+    </footer>
+  </form>
 }
