@@ -15,12 +15,16 @@ pub data Wording { text: AnswerText, clue: Clue }
 
 // The half that the matcher reads. Identical answers have the same fingerprint, which never leaves
 // the server. A removed answer keeps its row, since a past set may still show it.
+//
+// A clue that's changed in a draft makes a copy of the answer, which takes its place. So an id
+// always stands for the same words and clue, and `copy_of` is the id that this one replaced.
 pub data Answer {
   theme_id: Text,
   author_id: Text,
   length: Length,
   fingerprint: Fingerprint,
   is_removed: Bool = false,
+  copy_of: Text? = none,
 }
 
 pub fn Answer.entry(self, id: Str) -> Entry {
@@ -42,14 +46,16 @@ pub fn Wording.fingerprint(self) -> Fingerprint {
 
 pub data AnswerIndexes {
   theme: store.Index<Text>,
-  writer: store.Index<(Text, Text)>,          // by theme and author, including removed answers
+  writer: store.Index<(Text, Text)>,          // by theme and author
+  added: store.Index<(Text, Text)>,  // the same, including removed answers but not copies
   spelling: store.Index<(Text, Text, Text)>,  // by theme, author and fingerprint
 }
 
 pub AnswerIndexes is store.Indexes<Text, Answer> {
   fn add_keys(edit self, _id: Text, answer: Answer) {
-    @writer.add((answer.theme_id, answer.author_id))
+    if answer.copy_of is none { @added.add((answer.theme_id, answer.author_id)) }
     if answer.is_removed { return }
+    @writer.add((answer.theme_id, answer.author_id))
     @theme.add(answer.theme_id)
     @spelling.add_unique((answer.theme_id, answer.author_id, answer.fingerprint.index_key()))
   }

@@ -24,7 +24,7 @@ pub fn Words.to_saved(self) -> Wording { Wording { text: @text, clue: @clue } }
 // Gives the unused ones first, and within that the longest.
 export query mine(user: User, db: State, theme_id: Text) -> List<OwnAnswer> {
   rows = db.answers.all_with_key(it => it.writer, (theme_id, user.id)).to_list()
-  answers = rows.filter(((_, answer)) => not answer.is_removed).map(((id, answer)) => OwnAnswer {
+  answers = rows.map(((id, answer)) => OwnAnswer {
     id,
     words: Words(access.own_wording(db, user, id) else panic("the index gives only their own")),
     length: answer.length,
@@ -79,7 +79,7 @@ pub fn save_new(edit db: State, edit tx: Tx, user: User, theme_id: Str, wording:
     fail calls.invalid("You already have an answer with those letters.", field: "text")
   }
 
-  if db.answers.count_by(it => it.writer, (theme_id, user.id)) >= most_per_theme {
+  if db.answers.count_by(it => it.added, (theme_id, user.id)) >= most_per_theme {
     fail calls.invalid(
       "A theme takes {most_per_theme} answers from each writer, counting removed and edited ones."
     )

@@ -11,7 +11,7 @@ import ./partners
 import ./people
 import ./revisions
 import ./set_rows { Stage }
-import ./sets { Leaving, Signing, Terms }
+import ./sets { Leaving, ShownAnswer, Signing, Terms }
 import ./themes { post_theme }
 
 pub data Newsroom { editor: TestClient, ann: TestClient, bo: TestClient, theme: Text }
@@ -90,10 +90,20 @@ pub fn swap_typed(writer: TestClient, id: Str, text: Str, new_text: Str) {
   writer.send(Server.revisions.swap_typed(id, id_in(writer, id, text), words))
 }
 
+pub fn set_clue(writer: TestClient, id: Str, text: Str, clue: Str) {
+  writer.send(Server.revisions.set_clue(id, id_in(writer, id, text), clue))
+}
+
+pub fn clue_in(reader: TestClient, id: Str, text: Str) -> Text {
+  answer_in(reader, id, text).words?.clue else never
+}
+
 // The id of an answer that someone can read in a set.
-pub fn id_in(reader: TestClient, id: Str, text: Str) -> Text {
+pub fn id_in(reader: TestClient, id: Str, text: Str) -> Text { answer_in(reader, id, text).id }
+
+fn answer_in(reader: TestClient, id: Str, text: Str) -> ShownAnswer {
   answers = reader.send(Server.sets.one(id)).pairs.flat_map(pair => [pair.first, pair.second])
-  (answers.first_where(answer => answer.words?.text == text) else panic("it's not there")).id
+  answers.first_where(answer => answer.words?.text == text) else panic("it's not there")
 }
 
 pub fn seen_by(reader: TestClient, id: Str) -> Seen<Terms> {

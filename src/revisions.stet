@@ -1,7 +1,9 @@
 // How a writer changes their own answers in a draft.
 import calls
 import server/backend { Tx, User }
+import server/private_rows { Private }
 import ./access
+import ./answer_rows { Answer, Clue, Wording }
 import ./answers { Words }
 import ./invitations
 import ./pairing
@@ -46,4 +48,24 @@ export mutation swap_typed(
   answers.check_open(db, set.theme_id, tx.now)
   new_id = answers.save_new(edit db, edit tx, user, set.theme_id, words.to_saved())
   swap(user, edit db, edit tx, set_id, answer_id, new_id)
+}
+
+// The set gets a copy of the answer with the new clue, so any other set still shows the old one.
+export mutation set_clue(
+  user: User,
+  edit db: State,
+  edit tx: Tx,
+  set_id: Text,
+  answer_id: Text,
+  clue: Clue,
+) {
+  (set, answer) = access.answer_to_revise(db, user, set_id, answer_id)
+  wording = access.own_wording(db, user, answer_id) else panic("an answer's words are its author's")
+  if wording.clue == clue { return }
+
+  new_id = tx.new_id()
+  db.answers.put(answer_id, Answer { ..answer, is_removed: true })
+  db.answers.insert(new_id, Answer { ..answer, copy_of: answer_id })
+  db.wordings.insert(new_id, Private(user.id, Wording { ..wording, clue }))
+  db.sets.put(set_id, set.revised(set.pairs_with(answer.entry(new_id), answer_id), tx.now))
 }

@@ -4,9 +4,11 @@ import server/scenarios { TestClient, becomes_true, wait }
 import ./account { rename_to }
 import ./answers { add_answers, answer_id }
 import ./drafts
+import ./invitations
 import ./main { play }
 import ./newsroom {
-  Newsroom, id_in, school_room, stage_of, swap_typed, texts_in, to_leave, to_sign,
+  Newsroom, clue_in, id_in, school_room, set_clue, stage_of, swap_typed, texts_in, to_leave,
+  to_sign,
 }
 import ./partners
 import ./sets
@@ -153,7 +155,8 @@ test "a refused swap saves nothing, and a typed answer counts toward the 60" wit
     expect [room.ann, room.bo].map(writer => words_of(room, writer)) == before
     expect texts_in(room.bo, id) == ["Cherry pie", "Humble pie", "Apple pie", "Pecan pie"]
 
-    // She has added three, so the typed one is her 60th.
+    // She has added three and a clue doesn't count, so the typed one is her 60th.
+    set_clue(room.ann, id, "Cherry pie", "Diner order")
     for _ in 0..56 {
       add_answers(room.ann, room.theme, ["Guess"])
       room.ann.send(Server.answers.remove(answer_id(room.ann, room.theme, "Guess")))
@@ -162,6 +165,7 @@ test "a refused swap saves nothing, and a typed answer counts toward the 60" wit
     swap_typed(room.ann, id, "Cherry pie", "Banana pie")
     expect swap_typed(room.ann, id, "Apple pie", "Mince pie") fails e
       and e.message.contains("takes 60 answers")
+    set_clue(room.ann, id, "Apple pie", "American symbol")
     room.swap(room.ann, id, "Apple pie", "Peach pie")
     expect texts_in(room.bo, id) == ["Banana pie", "Humble pie", "Peach pie", "Pecan pie"]
   })
@@ -187,5 +191,79 @@ test "after the deadline, a writer can swap in a free answer, but can't type one
     expect swap_typed(room.bo, id, "Pecan pie", "Mince pie") fails e
       and e.message.contains("deadline has passed")
     expect texts_in(room.bo, id) == ["Cherry pie", "Humble pie", "Peach pie", "Pecan pie"]
+  })
+}
+
+// ## Clues
+
+test "a changed clue takes off the signature, and stays with its answer but not in past sets"
+    with scenarios, test_tabs {
+  play(() => {
+    room = school_room()
+    id = room.draft()
+    (signing, leaving) = (to_sign(room.bo, id), to_leave(room.bo, id))
+    room.bo.send(Server.drafts.sign(signing))
+    (tab, before) = (room.ann.open_tab("/sets/{id}"), room.bo.send(Server.sets.one(id)))
+    tab.click("Change the clue for Apple pie")
+    expect tab.value("Clue") == "Fall dessert"
+    tab.click("Save")
+    expect tab.count(css("dialog")) == 0 and room.bo.send(Server.sets.one(id)) == before
+
+    tab.click("Change the clue for Apple pie")
+    tab.type("Clue", "American symbol")
+    tab.click("Save")
+    expect tab.is_visible("You're working together")
+    expect room.bo.send(Server.drafts.sign(signing)) fails e and e.code == "changed_elsewhere"
+    expect set_clue(room.bo, id, "Apple pie", "Mine now") fails e and e.kind is :forbidden
+    room.bo.send(Server.drafts.leave(leaving))
+    expect words_of(room, room.ann) == ["Apple pie: American symbol", "Cherry pie: "]
+
+    with_cy = room.invite(room.writer("Cy", ["Lemon pie", "Quince pie"]), "Ann Lee")
+    room.ann.send(Server.invitations.accept(with_cy))
+    set_clue(room.ann, with_cy, "Apple pie", "Diner order")
+    expect clue_in(room.ann, with_cy, "Apple pie") == "Diner order"
+    expect clue_in(room.bo, id, "Apple pie") == "American symbol"
+  })
+}
+
+test "after the deadline, a writer can write a clue or clear one" with scenarios, test_tabs {
+  play(() => {
+    room = school_room()
+    declined = room.invite(room.ann, "Bo Park")
+    room.bo.send(Server.invitations.decline(declined))
+    id = room.draft()
+    pass_deadline(room)
+    tab = room.ann.open_tab("/sets/{id}")
+    for (button, clue) in [
+      ("Add a clue for Cherry pie", "Diner order"),
+      ("Change the clue for Apple pie", ""),
+    ] {
+      tab.click(button)
+      tab.type("Clue", clue)
+      tab.click("Save")
+    }
+
+    expect room.bo.open_tab("/sets/{id}").texts(css(".pair .caption"))
+      == ["Cherry pie · Diner order", "Humble pie", "Apple pie", "Pecan pie"]
+    expect clue_in(room.ann, declined, "Apple pie") == "Fall dessert"
+  })
+}
+
+test "a late clue doesn't undo a newer one, and only a draft takes a clue or a swap"
+    with scenarios {
+  play(() => {
+    room = school_room()
+    id = room.invite(room.ann, "Bo Park")
+    expect set_clue(room.ann, id, "Apple pie", "Too soon") fails e and e.kind is :invalid
+    expect swap_typed(room.ann, id, "Apple pie", "Peach pie") fails e and e.kind is :invalid
+
+    room.bo.send(Server.invitations.accept(id))
+    late = Server.revisions.set_clue(id, id_in(room.ann, id, "Apple pie"), "Diner order")
+    set_clue(room.ann, id, "Apple pie", "American symbol")
+    expect room.ann.send(late) fails e and e.message.contains("has been changed")
+
+    room.ann.send(Server.drafts.leave(to_leave(room.ann, id)))
+    expect set_clue(room.ann, id, "Apple pie", "Too late") fails e and e.kind is :invalid
+    expect words_of(room, room.ann) == ["Apple pie: American symbol", "Cherry pie: "]
   })
 }

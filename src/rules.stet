@@ -44,11 +44,22 @@ pub fn answers_are_fixed(before: State, after: State) -> Bool {
 }
 
 pub fn answers_are_on_time(before: State, after: State, now: Moment) -> Bool {
-  after.answers.all_new_values(
-    before.answers,
-    answer => answer.theme_id,
-    theme_id => after.is_open(theme_id, now),
-  )
+  after.answers.all_changes(before.answers, (_, old_answer, new_answer) => {
+    answer = new_answer else return true
+    old_answer is not none or answer.copy_of is not none or after.is_open(answer.theme_id, now)
+  })
+}
+
+// A copy gets past the deadline and the limit on answers, so it can't be a new answer.
+pub fn copies_replace_their_answers(before: State, after: State) -> Bool {
+  after.answers.all_changes(before.answers, (_, old_answer, new_answer) => {
+    if old_answer is not none { return true }
+    replaced_id = new_answer?.copy_of else return true
+    replaced = before.answers.get(replaced_id) else return false
+    new_answer == Answer { ..replaced, copy_of: replaced_id }
+      and before.is_taken(replaced_id)
+      and after.answers.get(replaced_id)?.is_removed != false
+  })
 }
 
 // ## Sets

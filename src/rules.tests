@@ -162,6 +162,30 @@ test "a closed theme takes no answers" {
   expect broken.contains("closed theme")
 }
 
+// Adds a new answer of Ann's that says it's a copy of her "pie", and puts it in that one's place.
+fn copy_pie(edit db: State, text: Str) {
+  put_answer(edit db, "copy", "ann", text)
+  _ = db.answers.update("copy", answer => { answer.copy_of = "pie" })
+  copied = pair(db, "copy", "jam")
+  edit_set(edit db, set => { set.pairs[0] = copied })
+}
+
+test "a copy only replaces the same answer in a set" {
+  (stage, text, removed, is_allowed) = each(
+    (Stage.drafting, "pie", "pie", true),
+    (Stage.drafting, "bun", "pie", false),
+    (Stage.drafting, "pie", "sorbet", false),
+    (Stage.dissolved, "pie", "pie", false),
+  )
+
+  broken = broken_by("ann", stage: stage, db => {
+    remove_answer(edit db, removed)
+    copy_pie(edit db, text)
+  })
+
+  expect if is_allowed { broken == "" } else { broken.contains("a copy only replaces") }
+}
+
 test "an answer's length and fingerprint come from its letters" {
   text = each("Mud pies", "Pot pie")
   broken = broken_by("ann", db => {

@@ -159,6 +159,10 @@ pub State is saved_state.Stored {
     kept_on_time = tx.keeps_rule("a closed theme takes no answers", are_on_time)
     proved require kept_on_time
 
+    are_copies = rules.copies_replace_their_answers(before, after)
+    kept_copies = tx.keeps_rule("a copy only replaces the same answer in a set", are_copies)
+    proved require kept_copies
+
     are_invited = rules.sets_begin_as_invitations(before, after, tx.user_id, tx.now)
     kept_invited =
       tx.keeps_rule("a set begins as an invitation, and keeps its writers", are_invited)

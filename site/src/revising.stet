@@ -1,21 +1,51 @@
 // The buttons and forms with which a writer changes one of their own answers in a draft.
 import editing { Draft }
 import widgets/dialog
+import ../../src/answer_rows { Clue }
 import ../../src/answers { Words }
 import ../../src/revisions
 import ../../src/sets { ShownAnswer, ShownSet }
 import ../../src/themes
+import ./layout { Field }
 import ./my_answers { WordsFields }
 import ./squares { Caption }
 
 pub view ReviseButtons(set: ShownSet, answer: ShownAnswer) {
   live text = answer.words?.text else ""
+  live clue_label = if (answer.words?.clue else "").is_blank() { "Add a clue" } else { "Change the clue" }
+  var is_cluing = false
   var is_swapping = false
 
   <div class="row revise">
+    <button class="link" aria-label="{@clue_label} for {@text}" on.click={@is_cluing = true}>{@clue_label}</button>
     <button class="link" aria-label="Swap {@text}" on.click={@is_swapping = true}>"Swap"</button>
   </div>
+  if @is_cluing { <ClueDialog set_id={set.terms.id} answer={answer} on.close={@is_cluing = false}/> }
   if @is_swapping { <SwapDialog set={set} answer={answer} on.close={@is_swapping = false}/> }
+}
+
+view ClueDialog(set_id: Text, answer: ShownAnswer, on.close) {
+  // allow(unchecked-edit): a new clue gives the answer a new id, so a late save finds this one gone.
+  var draft = Draft<Clue>.of(answer.words?.clue else "")
+
+  <dialog.Dialog aria-label="Your clue" on.close={on.close()}>
+    <h2>"Your clue for “{answer.words?.text else ""}”"</h2>
+    <form
+      edits={edit @draft}
+      key={answer.id}
+      on.submit={
+        await Server.revisions.set_clue(set_id, answer.id, form)
+        on.close()
+      }
+    >
+      <Field label="Clue" value={edit @draft} autocomplete="off"/>
+      <p class="muted">"If you change it, any signature comes off."</p>
+      <footer>
+        <button type="button" on.click={on.close()}>"Cancel"</button>
+        <button class="primary">"Save"</button>
+      </footer>
+    </form>
+  </dialog.Dialog>
 }
 
 view SwapDialog(set: ShownSet, answer: ShownAnswer, on.close) {
