@@ -68,4 +68,11 @@ export mutation set_clue(
   db.answers.insert(new_id, Answer { ..answer, copy_of: answer_id })
   db.wordings.insert(new_id, Private(user.id, Wording { ..wording, clue }))
   db.sets.put(set_id, set.revised(set.pairs_with(answer.entry(new_id), answer_id), tx.now))
+
+  // There's no limit on changing a clue, so keeping every copy would let one writer fill the
+  // server.
+  if answer.copy_of is not none and not db.is_shown(answer_id) {
+    db.answers.remove(answer_id)
+    db.wordings.remove(answer_id)
+  }
 }

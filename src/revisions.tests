@@ -1,6 +1,6 @@
 import calls { Edit }
 import test_tabs { css }
-import server/scenarios { TestClient, becomes_true, wait }
+import server/scenarios { TestClient, becomes_true, stored_rows, wait }
 import ./account { rename_to }
 import ./answers { add_answers, answer_id }
 import ./drafts
@@ -265,5 +265,15 @@ test "a late clue doesn't undo a newer one, and only a draft takes a clue or a s
     room.ann.send(Server.drafts.leave(to_leave(room.ann, id)))
     expect set_clue(room.ann, id, "Apple pie", "Too late") fails e and e.kind is :invalid
     expect words_of(room, room.ann) == ["Apple pie: American symbol", "Cherry pie: "]
+  })
+}
+
+test "changing a clue again and again doesn't fill the server" with scenarios {
+  play(() => {
+    room = school_room()
+    id = room.draft()
+    for count in 1..=70 { set_clue(room.ann, id, "Apple pie", "Try {count}") }
+    expect clue_in(room.bo, id, "Apple pie") == "Try 70"
+    expect stored_rows("answers").size == 5 and stored_rows("wordings").size == 5
   })
 }

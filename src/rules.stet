@@ -31,16 +31,26 @@ pub fn addresses_are_true(before: State, after: State, accounts: Members) -> Boo
 // ## Answers
 
 pub fn answers_are_own(before: State, after: State, user_id: Str) -> Bool {
-  after.answers.all_changes(before.answers, (_, _, answer) => answer?.author_id == user_id)
+  after.answers.all_changes(before.answers, (_, old_answer, new_answer) => {
+    (if new_answer is none { old_answer?.author_id } else { new_answer?.author_id }) == user_id
+  })
 }
 
-// A set refers to its answers, so a change to one would go behind a partner's back.
+// A set refers to its answers, so a change to one would go behind a partner's back. Only a copy
+// that no set has is ever deleted.
 pub fn answers_are_fixed(before: State, after: State) -> Bool {
-  after.wordings.all_old_rows(before.wordings, _ => false)
-    and after.answers.all_changes(before.answers, (_, old_answer, new_answer) => {
-      previous = old_answer else return true
-      new_answer == Answer { ..previous, is_removed: true }
-    })
+  are_worded = after.wordings.all_changes(before.wordings, (id, old_wording, new_wording) => {
+    old_wording is none or (new_wording is none and not after.answers.has(id))
+  })
+
+  are_worded and after.answers.all_changes(before.answers, (id, old_answer, new_answer) => {
+    previous = old_answer else return true
+    if new_answer is none {
+      return previous.copy_of is not none and not after.is_shown(id)
+    }
+
+    new_answer == Answer { ..previous, is_removed: true }
+  })
 }
 
 pub fn answers_are_on_time(before: State, after: State, now: Moment) -> Bool {

@@ -186,6 +186,25 @@ test "a copy only replaces the same answer in a set" {
   expect if is_allowed { broken == "" } else { broken.contains("a copy only replaces") }
 }
 
+// Returns the rule that's broken by deleting an answer of Ann's. Set "1" is over, and has "pie".
+fn broken_by_deleting(user_id: Str, id: Str, copy_of: Text?) -> Text {
+  var before = sample_state(:dissolved, none)
+  _ = before.answers.update(id, answer => { answer.copy_of = copy_of })
+  var after = copy before, tx = saved_state.fake_tx(user_id, start)
+  after.answers.remove(id)
+  after.wordings.remove(id)
+  saved_state.run_rules(before, after, edit tx)
+  "{tx.broken_rule?.text() else ""}"
+}
+
+test "only a copy that no set has is deleted, and only by its author" {
+  expect broken_by_deleting("ann", "sorbet", "earlier") == ""
+  expect broken_by_deleting("bo", "sorbet", "earlier").contains("its author")
+  expect broken_by_deleting("ann", "sorbet", none).contains("never changes")
+  expect broken_by_deleting("ann", "pie", "earlier").contains("never changes")
+  expect broken_by("ann", db => db.wordings.remove("sorbet")).contains("never changes")
+}
+
 test "an answer's length and fingerprint come from its letters" {
   text = each("Mud pies", "Pot pie")
   broken = broken_by("ann", db => {

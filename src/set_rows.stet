@@ -132,6 +132,7 @@ pub data SetIndexes {
   invitation: store.Index<(Text, Text, Text)>,  // the open one, by `couple_key`
   offered: store.Index<Text>,  // open invitations, by the id of each of their answers
   taken: store.Index<Text>,  // by answer id
+  shown: store.Index<Text>,  // by answer id, at any stage
   accepted: store.Index<Text>,  // by theme
   desk: store.Index<Moment>,  // those that the editors have been sent, by when they last moved
 }
@@ -142,6 +143,8 @@ pub SetIndexes is store.Indexes<Text, AnswerSet> {
     claim every id: Text {
       @offered.has(id) == ((old @offered).has(id) or set.offers(id))
     }
+
+    claim every id: Text { @shown.has(id) == ((old @shown).has(id) or set.has_answer(id)) }
 
     claim every key: (Text, Text, Text) {
       @invitation.has(key)
@@ -178,6 +181,14 @@ pub SetIndexes is store.Indexes<Text, AnswerSet> {
 
         @offered.add(answer_id)
       }
+    }
+
+    for at, answer_id in set.answer_ids() {
+      invariant every id: Text {
+        @shown.has(id) == ((old @shown).has(id) or set.answer_ids()[..at].has(id))
+      }
+
+      @shown.add(answer_id)
     }
 
     // The store refuses any change that would put an answer in a second set.

@@ -69,6 +69,13 @@ pub fn State.is_taken(self, answer_id: Str) -> Bool {
   @sets.count_by(it => it.taken, answer_id) > 0
 }
 
+// Whether any set has this answer, even one that's over.
+pub fn State.is_shown(self, answer_id: Str) -> Bool {
+  claim result == any id: Text { @sets.row(id) is some(set) and set.has_answer(answer_id) }
+
+  @sets.count_by(it => it.shown, answer_id) > 0
+}
+
 // Another set on its theme that has been accepted, and has an answer identical to one of its own.
 pub fn State.accepted_rival(self, id: Str, set: AnswerSet) -> AnswerSet? {
   claim (result is not none) == sound.repeats_an_accepted_answer(self, id, set)
