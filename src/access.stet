@@ -37,20 +37,22 @@ pub fn own_wording(db: State, user: User, answer_id: Str) -> Wording? {
 
 // Gives someone else's answer to a user who may read it in this set, and none to anyone else.
 pub fn shared_wording(db: State, user: User, set_id: Str, answer_id: Str) -> Wording? {
-  // It's in a set that the user has agreed to, or that has been sent to them as an editor.
+  // It's in a set that the user has agreed to, or as both writers signed it for the editors.
   claim if result is not none {
     db.sets.row(set_id) is some(saved)
-      and saved.pairs.any(it => it.first.answer_id == answer_id or it.second.answer_id == answer_id)
       and if user.id == saved.inviter_id or user.id == saved.invitee_id {
-        saved.stage is not (:invited | :declined | :withdrawn | :lapsed)
+        saved.has_answer(answer_id) and saved.stage is not (:invited | :declined | :withdrawn | :lapsed)
       } else {
-        user.role >= Role.editor.rank() and saved.stage is :submitted | :accepted | :passed
+        user.role >= Role.editor.rank() and match saved.stage {
+          :submitted | :accepted | :passed => saved.has_answer(answer_id)
+          :drafting => saved.had_answer(answer_id)
+          else => false
+        }
       }
   }
 
-  saved = try db.sets.get(set_id)
-  if side_in(saved, user) is none or not saved.stage.was_agreed { return none }
-  if not saved.answer_ids().has(answer_id) { return none }
+  (seen, _) = try as_seen(try db.sets.get(set_id), user)
+  if not (seen.stage.was_agreed and seen.answer_ids().has(answer_id)) { return none }
   stored = try db.wordings.get(answer_id)
   stored.read(private_rows.read_as(stored.owner))
 }
@@ -64,7 +66,13 @@ pub type Move = accept | decline | withdraw | sign | drop_pair | revise | leave 
 fn side_in(saved: AnswerSet, user: User) -> Side? {
   if user.id == saved.inviter_id { return :inviter }
   if user.id == saved.invitee_id { return :invitee }
-  if is_editor(user) and saved.stage.is_with_editor { :editor } else { none }
+  if is_editor(user) and (saved.stage.is_with_editor or saved.is_sent_back()) { :editor } else { none }
+}
+
+// The set as the user may see it. An editor isn't shown what's been done since it was sent back.
+fn as_seen(take saved: AnswerSet, user: User) -> (AnswerSet, Side)? {
+  side = try side_in(saved, user)
+  (if side is :editor { try saved.for_editors() } else { saved }, side)
 }
 
 table may(move: Move, side: Side, stage: Stage) -> Bool {
@@ -101,7 +109,7 @@ table news(stage: Stage) -> Str {
 
 // A stranger can't tell that the set exists.
 pub fn set(db: State, user: User, id: Str) -> (AnswerSet, Side) {
-  if db.sets.get(id) is some(saved) and side_in(saved, user) is some(side) { return (saved, side) }
+  if db.sets.get(id) is some(saved) and as_seen(saved, user) is some(seen) { return seen }
   fail calls.not_found("That set isn't yours to see, or its writers have taken it back.")
 }
 
@@ -109,10 +117,15 @@ pub fn own_sets(db: State, user: User) -> Map<Text, AnswerSet> {
   db.sets.all_with_key(it => it.writer, user.id).to_map()
 }
 
-// The sets that have been sent to the editors, by id, in the order in which they last moved.
+// The sets as the editors see them, by id, in the order in which they last moved.
 pub fn desk(db: State, user: User) -> Map<Text, AnswerSet> {
   if not is_editor(user) { return Map() }
-  db.sets.all_by(it => it.desk).to_map()
+  var sets = db.sets.all_by(it => it.desk).to_map()
+  for _, edit saved in sets {
+    if not saved.stage.is_with_editor { saved = saved.for_editors() else panic("the index has only what editors see") }
+  }
+
+  sets
 }
 
 // The page offers just these, so it offers only what the server would allow.
@@ -125,8 +138,9 @@ pub fn moves(user: User, saved: AnswerSet) -> List<Move> {
 pub fn set_to_move(db: State, user: User, id: Str, move: Move) -> AnswerSet {
   (saved, side) = set(db, user, id)
   if may(move, side, saved.stage) { return saved }
-  if Stage.all.any(stage => may(move, side, stage)) { fail calls.invalid(news(saved.stage)) }
-  fail calls.forbidden(who_may(move))
+  if not Stage.all.any(stage => may(move, side, stage)) { fail calls.forbidden(who_may(move)) }
+  if saved.is_sent_back() { fail calls.invalid("This set has been sent back to its writers.") }
+  fail calls.invalid(news(saved.stage))
 }
 
 // Returns the set and the answer, if it's the user's own and they may change it there now.

@@ -6,11 +6,11 @@ import ./access
 import ./bylines
 import ./notices
 import ./partners { Outline }
-import ./set_rows { AnswerSet, EditorNote }
+import ./set_rows { AnswerSet, EditorNote, SendBackNote, SentBack }
 import ./sets { Terms }
 import ./state { State }
 
-pub type Status = waiting | accepted | passed
+pub type Status = waiting | sent_back | accepted | passed
 pub type Decision = accept | pass
 
 pub data Submission {
@@ -24,7 +24,7 @@ pub data Submission {
 
 pub Submission is fields.Fields
 
-// Gives the sets that are waiting, oldest first, and then the latest decisions.
+// Gives the sets that are waiting, oldest first, and then the rest, latest first.
 export query list(editor: Staff, db: State) -> List<Submission> {
   all = access.desk(db, User.of_staff(editor)).map((id, set) => submission(db, id, set))
   all.filter(it => it.status is :waiting) + all.filter(it => it.status is not :waiting).reversed()
@@ -37,6 +37,7 @@ fn submission(db: State, id: Str, set: AnswerSet) -> Submission {
     theme: access.theme(db, set.theme_id).title,
     pairs: partners.outlines(set.pairs, set.inviter_id),
     status: match set.stage {
+      :drafting => :sent_back
       :accepted => :accepted
       :passed => :passed
       else => :waiting
@@ -66,5 +67,23 @@ export mutation decide(
   db.sets.put(seen.value.id, AnswerSet { ..decided, editor_note: note })
   for writer_id in [set.inviter_id, set.invitee_id] {
     notices.tell(edit tx, writer_id, seen.value.id, :decided)
+  }
+}
+
+// Makes the set a draft again, which keeps its answers and its names.
+export mutation send_back(
+  user: User,
+  edit db: State,
+  edit tx: Tx,
+  seen: Seen<Terms>,
+  note: SendBackNote,
+) {
+  (id, set) = (seen.value.id, sets.unchanged(db, user, seen, :decide))
+  version = SentBack { pairs: set.pairs, at: tx.now, count: set.times_sent_back() + 1 }
+  db.notes.insert((id, version.count), note)
+  draft = set.moved_to(:drafting, tx.now)
+  db.sets.put(id, AnswerSet { ..draft, first_signer_id: none, sent_back: version })
+  for writer_id in [set.inviter_id, set.invitee_id] {
+    notices.tell(edit tx, writer_id, id, :sent_back)
   }
 }

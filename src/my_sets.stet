@@ -14,6 +14,7 @@ pub data ListedSet {
   partner_name: Text,
   pairs: List<Outline>,
   stage: Stage,
+  is_sent_back: Bool,
   group: Group,
   moved_at: Moment,
 }
@@ -26,6 +27,7 @@ export query list(user: User, db: State) -> List<ListedSet> {
     partner_name: bylines.name_of(db, set, set.partner_of(user.id)),
     pairs: partners.outlines(set.pairs, user.id),
     stage: set.stage,
+    is_sent_back: set.is_sent_back(),
     group: group_of(set, user),
     moved_at: set.moved_at,
   })

@@ -79,6 +79,10 @@ pub fn Newsroom.submission(self) -> Text {
   id
 }
 
+pub fn Newsroom.send_back(self, id: Str, note: Str = "One more try?") {
+  @editor.send(Server.desk.send_back(seen_by(@editor, id), note))
+}
+
 // Has a writer swap one of their answers in a set for a free one.
 pub fn Newsroom.swap(self, writer: TestClient, id: Str, text: Str, new_text: Str) {
   new_id = answer_id(writer, @theme, new_text)

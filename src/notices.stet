@@ -1,5 +1,5 @@
 // The mail that tells someone about a set, since nobody watches the site all day. It never has an
-// answer in it, only a link.
+// answer or an editor's note in it, only a link.
 import error
 import json { Json }
 import smtp
@@ -20,6 +20,7 @@ pub table News | subject: Str {
   left         | "Your partner has left your set"
   submitted    | "A set is waiting on the desk"
   decided      | "The editor has decided on your set"
+  sent_back    | "The editor has sent your set back"
 }
 
 pub News is Json

@@ -13,11 +13,15 @@ import ./state { State }
 // This doesn't call access.stet, or a slip there would change the rule along with the code.
 spec fn is_hidden(db: State, user: User, answer_id: Str) -> Bool {
   db.wordings.row(answer_id)?.owner != user.id and every id: Text {
-    if db.sets.row(id) is some(set) and set.has_answer(answer_id) {
+    if db.sets.row(id) is some(set) {
       if user.id == set.inviter_id or user.id == set.invitee_id {
-        set.stage is :invited | :declined | :withdrawn | :lapsed
+        not set.has_answer(answer_id) or set.stage is :invited | :declined | :withdrawn | :lapsed
       } else {
-        user.role < Role.editor.rank() or set.stage is not (:submitted | :accepted | :passed)
+        user.role < Role.editor.rank() or match set.stage {
+          :submitted | :accepted | :passed => not set.has_answer(answer_id)
+          :drafting => not set.had_answer(answer_id)
+          else => true
+        }
       }
     }
   }

@@ -86,6 +86,7 @@ pub fn sets_begin_as_invitations(before: State, after: State, user_id: Str, now:
       and set.stage is :invited
       and set.first_signer_id is none
       and set.signed_names is none
+      and set.sent_back is none
       and after.is_open(set.theme_id, now)
   })
 }
@@ -104,11 +105,12 @@ inline fn all_set_edits(
   })
 }
 
-// The exceptions are a decision and a lapse, which have rules of their own.
+// The exceptions are a decision, sending back and a lapse, which have rules of their own.
 pub fn sets_are_own(before: State, after: State, user_id: Str) -> Bool {
   all_set_edits(before, after, (was, set) => {
     was.has_writer(user_id)
       or set.stage is :accepted | :passed
+      or (was.stage is :submitted and set.stage is :drafting)
       or (was.stage is :invited and set.stage is :lapsed)
   })
 }
@@ -174,8 +176,10 @@ pub fn signatures_fix_names(before: State, after: State) -> Bool {
   after.sets.all_changes(before.sets, (_, old_set, new_set) => {
     was = old_set else return true
     set = new_set else return true
-    if set.pairs != was.pairs { return set.signed_names is none }
-    if was.first_signer_id is not none and set.first_signer_id is none { return false }
+    is_revised = set.pairs != was.pairs
+    if is_revised and was.sent_back is none { return set.signed_names is none }
+    is_unsigning = was.first_signer_id is not none and set.first_signer_id is none
+    if is_unsigning and not is_revised and set.sent_back == was.sent_back { return false }
     if was.signed_names is not none { return set.signed_names == was.signed_names }
 
     is_signing = set.first_signer_id != was.first_signer_id
@@ -191,6 +195,34 @@ pub fn only_editors_decide(before: State, after: State, user_id: Str, is_editor:
   all_set_edits(before, after, (was, set) => {
     is_decision = set.stage is :accepted | :passed or set.editor_note != was.editor_note
     not is_decision or (was.stage is :submitted and is_editor and not was.has_writer(user_id))
+  })
+}
+
+// Editors go on reading what's in `sent_back`, so it can only be what both writers had signed.
+pub fn only_editors_send_back(before: State, after: State, user_id: Str, is_editor: Bool) -> Bool {
+  all_set_edits(before, after, (was, set) => {
+    is_leaving_desk = was.stage is :submitted and set.stage is :drafting
+    if not is_leaving_desk and set.sent_back == was.sent_back { return true }
+    version = set.sent_back else return false
+    is_leaving_desk
+      and is_editor
+      and not was.has_writer(user_id)
+      and set.first_signer_id is none
+      and version.pairs == was.pairs
+      and version.count > was.times_sent_back()
+  })
+}
+
+pub fn notes_are_kept(before: State, after: State) -> Bool {
+  have_cause = after.notes.all_changes(before.notes, ((set_id, count), old_note, _) => {
+    old_note is none
+      and after.sets.get(set_id)?.times_sent_back() == count
+      and before.sets.get(set_id)?.times_sent_back() != count
+  })
+
+  have_cause and after.sets.all_changes(before.sets, (id, old_set, new_set) => {
+    version = new_set?.sent_back else return true
+    old_set?.sent_back == version or after.notes.has((id, version.count))
   })
 }
 

@@ -5,7 +5,7 @@ import server/saved_state
 import ./answer_rows { Wording }
 import ./pairing { Pair }
 import ./roles { Role }
-import ./set_rows { Message, Names, Stage }
+import ./set_rows { Message, Names, SentBack, Stage }
 import ./state { Theme }
 
 const start = Moment.epoch()
@@ -225,6 +225,7 @@ test "a set begins as an invitation, and keeps its writers" {
     AnswerSet { ..good, stage: :drafting },
     AnswerSet { ..good, first_signer_id: "bo" },
     AnswerSet { ..good, signed_names: current_names },
+    AnswerSet { ..good, sent_back: SentBack { pairs: good.pairs, at: start, count: 1 } },
     AnswerSet { ..good, theme_id: "closed" },
   ] {
     expect broken_by("ann", db => db.sets.put("2", bad)).contains("as an invitation")
@@ -373,6 +374,78 @@ test "only an editor decides, and not on their own set" {
     })),
   ] {
     expect broken.contains("only an editor decides")
+  }
+}
+
+fn send_back(edit db: State) {
+  db.notes.put(("1", 1), "One more try?")
+  edit_set(edit db, set => {
+    set.stage = :drafting
+    set.first_signer_id = none
+    set.sent_back = SentBack { pairs: set.pairs, at: start, count: 1 }
+  })
+}
+
+// Returns the rule that's broken if the editor sends set "1" back, and makes this edit too.
+fn broken_by_sending_back(make_edit: fn(edit State)) -> Text {
+  broken_by("ed", stage: :submitted, signer_id: "ann", db => {
+    send_back(edit db)
+    make_edit(edit db)
+  })
+}
+
+// Returns the rule that's broken if Ann makes this edit once set "1" has been sent back.
+fn broken_once_sent_back(make_edit: fn(edit State)) -> Text {
+  var before = sample_state(:submitted, "ann")
+  send_back(edit before)
+  var after = copy before, tx = saved_state.fake_tx("ann", start)
+  make_edit(edit after)
+  saved_state.run_rules(before, after, edit tx)
+  "{tx.broken_rule?.text() else ""}"
+}
+
+fn shorten_sent_back(edit db: State) {
+  edit_set(edit db, set => {
+    set.sent_back = SentBack { pairs: set.pairs[..2], at: start, count: 1 }
+  })
+}
+
+test "only an editor sends a set back, as it was signed" {
+  expect broken_by_sending_back(_ => {}) == ""
+  for broken in [
+    broken_by("cy", stage: :submitted, db => send_back(edit db)),
+    broken_by("ann", stage: :submitted, is_editor: true, db => send_back(edit db)),
+    broken_by("ann", stage: :drafting, db => send_back(edit db)),
+    broken_by(each("ann", "ed"), stage: :submitted, db => move_set(edit db, :drafting)),
+    broken_by_sending_back(db => sign_as(edit db, "ann", earlier_names)),
+    broken_by_sending_back(db => shorten_sent_back(edit db)),
+    broken_once_sent_back(db => shorten_sent_back(edit db)),
+  ] {
+    expect broken.contains("sends a set back")
+  }
+}
+
+test "a set that's sent back gets a note, and keeps it" {
+  for broken in [
+    broken_by_sending_back(db => db.notes.remove(("1", 1))),
+    broken_once_sent_back(db => db.notes.remove(("1", 1))),
+    broken_once_sent_back(db => db.notes.put(("1", each(1, 2)), "Superb")),
+  ] {
+    expect broken.contains("gets a note")
+  }
+}
+
+test "a set keeps its names once it has reached the editor" {
+  expect broken_once_sent_back(db => swap_pie(edit db, "ann")) == ""
+  for broken in [
+    broken_by_sending_back(db => sign_as(edit db, none, none)),
+    broken_once_sent_back(db => sign_as(edit db, "ann", current_names)),
+    broken_once_sent_back(db => {
+      swap_pie(edit db, "ann")
+      sign_as(edit db, none, none)
+    }),
+  ] {
+    expect broken.contains("fixes both of its names")
   }
 }
 

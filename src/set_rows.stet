@@ -4,6 +4,7 @@ import ./pairing { Entry, Pair, is_placed }
 import ./sound
 
 // A set that goes well is invited, drafting, submitted and then accepted. The rest are its endings.
+// One that an editor sends back is drafting again.
 pub table Stage | was_agreed: Bool | is_with_editor: Bool | takes_answers: Bool | is_final: Bool {
   invited       | false            | false                | false               | false
   declined      | false            | false                | false               | true
@@ -35,6 +36,12 @@ claim every stage: Stage {
 
 pub type EditorNote = Text where it.char_count() <= 1_000, "Keep the note to 1,000 characters."
 
+pub type SendBackNote = Text
+  where not it.is_blank() and it.char_count() <= 1_000, "Write a note of up to 1,000 characters."
+
+// A set's pairs as an editor last sent them back. `count` is how often that has happened to it.
+pub data SentBack { pairs: List<Pair>, at: Moment, count: Int }
+
 pub data Names { inviter: Text, invitee: Text }
 
 // `first_signer_id` is the writer who has signed these pairs, and `signed_names` is what the two
@@ -49,7 +56,9 @@ pub data AnswerSet {
   first_signer_id: Text? = none,
   editor_note: EditorNote = "",
   signed_names: Names? = none,
+  sent_back: SentBack? = none,
 } where pairing.is_set(pairs, inviter_id, invitee_id)
+  and (sent_back is not some(version) or pairing.is_set(version.pairs, inviter_id, invitee_id))
 
 // No code can make or save a row that isn't a set by its two writers.
 pub proof fn every_row_is_a_set(set: AnswerSet) {
@@ -66,6 +75,20 @@ pub fn AnswerSet.answer_ids(self) -> List<Text> {
 
 pub spec fn AnswerSet.has_answer(self, id: Str) -> Bool {
   any pair in @pairs { pair.first.answer_id == id or pair.second.answer_id == id }
+}
+
+// Whether the answer was in the set when it was last sent back.
+pub spec fn AnswerSet.had_answer(self, id: Str) -> Bool {
+  @sent_back is some(version) and any pair in version.pairs {
+    pair.first.answer_id == id or pair.second.answer_id == id
+  }
+}
+
+pub fn AnswerSet.sent_back_ids(self) -> List<Text> {
+  claim every id: Text { result.has(id) == @had_answer(id) }
+
+  version = @sent_back else return []
+  pairing.entries_in(version.pairs).map(entry => entry.answer_id)
 }
 
 // Whether this is an agreed or accepted set with that answer. It doesn't read the table of stages.
@@ -99,6 +122,20 @@ pub fn AnswerSet.has_signed(self, writer_id: Str) -> Bool {
   @stage.is_with_editor or @first_signer_id == writer_id
 }
 
+// Whether an editor has sent it back, and it's still with its writers.
+pub fn AnswerSet.is_sent_back(self) -> Bool { @stage is :drafting and @sent_back is not none }
+
+pub fn AnswerSet.times_sent_back(self) -> Int { @sent_back?.count else 0 }
+
+// The set as the editors see it, or none if they don't. One that they've sent back stays as it was
+// then, whatever its writers have done since.
+pub fn AnswerSet.for_editors(self) -> AnswerSet? {
+  if @stage.is_with_editor { return self }
+  if @stage is not :drafting { return none }
+  version = try @sent_back
+  AnswerSet { ..self, pairs: version.pairs, moved_at: version.at, first_signer_id: none }
+}
+
 // The pairs that would be left if the one with this answer were dropped.
 pub fn AnswerSet.pairs_without(self, answer_id: Str) -> List<Pair> {
   @pairs.filter(pair => pair.first.answer_id != answer_id and pair.second.answer_id != answer_id)
@@ -112,9 +149,11 @@ pub fn AnswerSet.pairs_with(self, entry: Entry, answer_id: Str) -> List<Pair> {
   })
 }
 
-// A signature was for the set as it stood, so it's taken off.
+// A signature was for the set as it stood, so it's taken off. The names go with it, unless the set
+// has reached the editor.
 pub fn AnswerSet.revised(self, pairs: List<Pair>, now: Moment) -> AnswerSet {
-  AnswerSet { ..self, pairs, first_signer_id: none, signed_names: none, moved_at: now }
+  signed_names = if @sent_back is none { none } else { @signed_names }
+  AnswerSet { ..self, pairs, first_signer_id: none, signed_names, moved_at: now }
 }
 
 pub fn AnswerSet.moved_to(self, stage: Stage, now: Moment) -> AnswerSet {
@@ -132,9 +171,9 @@ pub data SetIndexes {
   invitation: store.Index<(Text, Text, Text)>,  // the open one, by `couple_key`
   offered: store.Index<Text>,  // open invitations, by the id of each of their answers
   taken: store.Index<Text>,  // by answer id
-  shown: store.Index<Text>,  // by answer id, at any stage
+  shown: store.Index<Text>,  // by answer id, at any stage or as last sent back
   accepted: store.Index<Text>,  // by theme
-  desk: store.Index<Moment>,  // those that the editors have been sent, by when they last moved
+  desk: store.Index<Moment>,  // those that the editors see, by when they last saw them move
 }
 
 pub SetIndexes is store.Indexes<Text, AnswerSet> {
@@ -144,7 +183,7 @@ pub SetIndexes is store.Indexes<Text, AnswerSet> {
       @offered.has(id) == ((old @offered).has(id) or set.offers(id))
     }
 
-    claim every id: Text { @shown.has(id) == ((old @shown).has(id) or set.has_answer(id)) }
+    claim every id: Text { @shown.has(id) == ((old @shown).has(id) or set.has_answer(id) or set.had_answer(id)) }
 
     claim every key: (Text, Text, Text) {
       @invitation.has(key)
@@ -170,7 +209,7 @@ pub SetIndexes is store.Indexes<Text, AnswerSet> {
     @writer.add(set.inviter_id)
     @writer.add(set.invitee_id)
     @sent.add((set.theme_id, set.inviter_id, set.invitee_id))
-    if set.stage.is_with_editor { @desk.add(set.moved_at) }
+    if set.for_editors() is some(seen) { @desk.add(seen.moved_at) }
     if set.stage is :accepted { @accepted.add(set.theme_id) }
     if set.stage is :invited {
       @invitation.add_unique(couple_key(set.theme_id, set.inviter_id, set.invitee_id))
@@ -183,9 +222,10 @@ pub SetIndexes is store.Indexes<Text, AnswerSet> {
       }
     }
 
-    for at, answer_id in set.answer_ids() {
+    shown_ids = set.answer_ids() + set.sent_back_ids()
+    for at, answer_id in shown_ids {
       invariant every id: Text {
-        @shown.has(id) == ((old @shown).has(id) or set.answer_ids()[..at].has(id))
+        @shown.has(id) == ((old @shown).has(id) or shown_ids[..at].has(id))
       }
 
       @shown.add(answer_id)

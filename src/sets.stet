@@ -15,11 +15,11 @@ pub data ShownPair { first: ShownAnswer, second: ShownAnswer, may_drop: Bool }
 pub data Writer { name: Text, address: Text, has_signed: Bool }
 
 // What someone had in front of them when they pressed a button. It leaves out the signatures, so
-// that one writer's doesn't make the other start again.
-pub data Terms { id: Text, stage: Stage, answer_ids: List<Text> }
+// that one writer's doesn't make the other start again. An answer's id stands for its clue too.
+pub data Terms { id: Text, stage: Stage, answer_ids: List<Text>, times_sent_back: Int }
 
 fn Terms.new(id: Str, set: AnswerSet) -> Terms {
-  Terms { id, stage: set.stage, answer_ids: set.answer_ids() }
+  Terms { id, stage: set.stage, answer_ids: set.answer_ids(), times_sent_back: set.times_sent_back() }
 }
 
 // A signature is for the names too. Other moves aren't, so a rename can't keep a partner from
@@ -45,7 +45,8 @@ pub fn unchanged(db: State, user: User, seen: Seen<Terms>, move: Move) -> Answer
   set
 }
 
-// A writer sees their own name and answers in yellow, and an editor sees the inviter's.
+// A writer sees their own name and answers in yellow, and an editor sees the inviter's. The editors'
+// notes come oldest first.
 pub data ShownSet {
   terms: Terms,
   signing: Signing,
@@ -58,7 +59,8 @@ pub data ShownSet {
   blue: Writer,
   pairs: List<ShownPair>,
   moves: List<Move>,
-  editor_note: Text,
+  is_sent_back: Bool,
+  notes: List<Text>,
 }
 
 export query one(user: User, db: State, id: Text) -> ShownSet {
@@ -90,7 +92,8 @@ export query one(user: User, db: State, id: Text) -> ShownSet {
       may_drop: moves.has(:drop_pair) and can_spare(set, pair),
     }),
     moves,
-    editor_note: set.editor_note,
+    is_sent_back: set.is_sent_back(),
+    notes: notes_on(db, id, set),
   }
 }
 
@@ -100,6 +103,12 @@ export query needs_editor(user: User, request: Request, id: Text) -> Bool {
   (set, _) = database.read(request, db => access.set(db, user, id))
   set.stage is :submitted
     and not database.members().list().items.any(member => access.could_decide(member, set))
+}
+
+fn notes_on(db: State, id: Str, set: AnswerSet) -> List<Text> {
+  var notes = db.notes.all().under(id).values().map(note => Text(note))
+  if not set.editor_note.is_blank() { notes.push(set.editor_note) }
+  notes
 }
 
 fn writer(db: State, set: AnswerSet, id: Str) -> Writer {

@@ -7,7 +7,7 @@ import server/store
 import ./answer_rows { Answer, AnswerIndexes, Wording }
 import ./roles { Role }
 import ./rules
-import ./set_rows { AnswerSet, Message, SetIndexes }
+import ./set_rows { AnswerSet, Message, SendBackNote, SetIndexes }
 import ./sound
 
 // A form shows the message that follows each `where`.
@@ -44,6 +44,9 @@ pub type State {
   pub wordings: store.Table<Text, Private<Wording>> = store.Table(),
   pub sets: store.Table<Text, AnswerSet, store.InMemory, SetIndexes> = store.Table(),  // by id
 
+  // What an editor wrote on sending a set back, by its id and how many times that made.
+  pub notes: store.Table<(Text, Int), SendBackNote> = store.Table(),
+
   // By set id and message id. Each is owned by its set.
   pub messages: store.Table<(Text, Text), Private<Message>> = store.Table(),
 }
@@ -69,9 +72,9 @@ pub fn State.is_taken(self, answer_id: Str) -> Bool {
   @sets.count_by(it => it.taken, answer_id) > 0
 }
 
-// Whether any set has this answer, even one that's over.
+// Whether any set has this answer, even one that's over, or had it when it was last sent back.
 pub fn State.is_shown(self, answer_id: Str) -> Bool {
-  claim result == any id: Text { @sets.row(id) is some(set) and set.has_answer(answer_id) }
+  claim result == any id: Text { @sets.row(id) is some(set) and (set.has_answer(answer_id) or set.had_answer(answer_id)) }
 
   @sets.count_by(it => it.shown, answer_id) > 0
 }
@@ -125,6 +128,7 @@ pub State is saved_state.Stored {
       answers: _,
       wordings: _,
       sets: _,
+      notes: _,
       messages: _,
     } = after
 
@@ -202,6 +206,14 @@ pub State is saved_state.Stored {
     are_judged = rules.only_editors_decide(before, after, tx.user_id, is_editor)
     kept_decisions = tx.keeps_rule("only an editor decides, and not on their own set", are_judged)
     proved require kept_decisions
+
+    are_returned = rules.only_editors_send_back(before, after, tx.user_id, is_editor)
+    kept_returns = tx.keeps_rule("only an editor sends a set back, as it was signed", are_returned)
+    proved require kept_returns
+
+    are_noted = rules.notes_are_kept(before, after)
+    kept_notes = tx.keeps_rule("a set that's sent back gets a note, and keeps it", are_noted)
+    proved require kept_notes
 
     are_new = rules.accepted_answers_are_new(before, after)
     kept_new = tx.keeps_rule("a theme's accepted sets have no identical answers", are_new)

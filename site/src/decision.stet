@@ -1,44 +1,57 @@
-// The buttons with which an editor accepts a set or passes on it.
-import calls
+// The buttons with which an editor accepts a set, sends it back or passes on it.
+import calls { Seen }
 import widgets/dialog
-import ../../src/desk { Decision }
+import ../../src/desk
 import ../../src/sets { Terms }
 
-table question(decision: Decision) -> Str {
-  :accept => "Accept this set?"
-  :pass   => "Pass on this set?"
+table Choice | question: Str | confirm: Str {
+  accept    | "Accept this set?"    | "Accept it"
+  send_back | "Send this set back?" | "Send it back"
+  pass      | "Pass on this set?"   | "Pass on it"
 }
 
-table consequence(decision: Decision) -> Str {
-  :accept => "Its answers stay in it for good. This can't be undone."
-  :pass   => "Its answers go back to their writers, who can use them in another set."
+table consequence(choice: Choice) -> Str {
+  :accept    => "Its answers stay in it for good. This can't be undone."
+  :send_back => "Its writers can revise it, and it returns when both have signed it again."
+  :pass      => "Its answers go back to their writers, who can use them in another set."
 }
 
 pub view DecisionButtons(terms: Terms) {
-  var asking: Decision? = none
+  // This isn't in the dialog, so that it notices a set that returned before that was opened.
+  live deciding = calls.deciding_on(terms)
+  var asking: Choice? = none
 
   <button class="primary" on.click={@asking = :accept}>"Accept set"</button>
+  <button on.click={@asking = :send_back}>"Send back"</button>
   <button on.click={@asking = :pass}>"Pass"</button>
-  if @asking is some(decision) {
-    <DecisionDialog terms={terms} decision={decision} on.close={@asking = none}/>
+  if @asking is some(choice) {
+    <DecisionDialog seen={@deciding.seen} choice={choice} on.close={@asking = none}/>
   }
 }
 
-view DecisionDialog(terms: Terms, decision: Decision, on.close) {
-  live deciding = calls.deciding_on(terms)
-
-  <dialog.Dialog aria-label={question(decision)} on.close={on.close()}>
-    <h2>{question(decision)}</h2>
-    <form key={terms.id} on.submit={await Server.desk.decide(@deciding.seen, decision, form)}>
-      <p>{consequence(decision)}</p>
+view DecisionDialog(seen: Seen<Terms>, choice: Choice, on.close) {
+  <dialog.Dialog aria-label={choice.question} on.close={on.close()}>
+    <h2>{choice.question}</h2>
+    <form
+      key={seen.value.id}
+      on.submit={
+        match choice {
+          :accept => await Server.desk.decide(seen, :accept, form)
+          :send_back => await Server.desk.send_back(seen, form)
+          :pass => await Server.desk.decide(seen, :pass, form)
+        }
+      }
+    >
+      <p>{consequence(choice)}</p>
       <div>
-        <label>"Note to the writers (optional)" <textarea name="note" rows="3"></textarea></label>
+        <label>
+          if choice is :send_back { "Note to the writers" } else { "Note to the writers (optional)" }
+          <textarea name="note" rows="3"></textarea>
+        </label>
       </div>
       <footer>
         <button type="button" on.click={on.close()}>"Cancel"</button>
-        <button class="primary">
-          if decision is :accept { "Accept it" } else { "Pass on it" }
-        </button>
+        <button class="primary">{choice.confirm}</button>
       </footer>
     </form>
   </dialog.Dialog>

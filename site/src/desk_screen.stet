@@ -7,6 +7,7 @@ import ./squares { Dominoes }
 
 table label_of(status: Status) -> Str {
   :waiting  => "Waiting"
+  :sent_back => "Sent back"
   :accepted => "Accepted"
   :passed   => "Passed"
 }

@@ -14,13 +14,14 @@ pub view NextStep(set: ShownSet) {
     <div class="stack headline" role="status">
       <p class="kicker"><RelativeTime at={set.moved_at} is_past={true}/></p>
       <h2>{headline}</h2>
+      if set.is_sent_back { <p><span class="badge warning">"Sent back"</span></p> }
       <p>{detail}</p>
       if set.terms.stage is :submitted and set.side is not :editor {
         <EditorNeeded set_id={set.terms.id}/>
       }
-      if not set.editor_note.is_blank() {
+      for at, note in set.notes key at {
         <blockquote>
-          <p class="brief">{set.editor_note}</p><small class="muted">"— The editor"</small>
+          <p class="brief">{note}</p><small class="muted">"— The editor"</small>
         </blockquote>
       }
     </div>
@@ -66,6 +67,10 @@ fn standing(set: ShownSet) -> (Text, Text) {
       "This invitation has lapsed",
       "One of its answers was edited, removed or used in another set. {unread}",
     )
+    :drafting if set.side is :editor => (
+      "With its writers",
+      "This is the set as it was sent back. It returns to the desk when both have signed it again.",
+    )
     :drafting if set.yellow.has_signed => (
       "Waiting for {partner} to sign",
       "You've signed. The set goes to the editor as soon as they do.",
@@ -73,6 +78,10 @@ fn standing(set: ShownSet) -> (Text, Text) {
     :drafting if set.blue.has_signed => (
       "{partner} has signed",
       "Sign too, and the set goes to the editor with both your names on it.",
+    )
+    :drafting if set.is_sent_back => (
+      "The editor has sent this set back",
+      "Revise it, or leave it as it is. It returns to the editor when you've both signed it again.",
     )
     :drafting => (
       "You're working together",
