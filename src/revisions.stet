@@ -45,7 +45,7 @@ export mutation swap_typed(
   words: Words,
 ) {
   (set, _) = access.answer_to_revise(db, user, set_id, answer_id)
-  answers.check_open(db, set.theme_id, tx.now)
+  if not set.is_sent_back() { answers.check_open(db, set.theme_id, tx.now) }
   new_id = answers.save_new(edit db, edit tx, user, set.theme_id, words.to_saved())
   swap(user, edit db, edit tx, set_id, answer_id, new_id)
 }

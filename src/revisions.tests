@@ -177,7 +177,7 @@ pub fn pass_deadline(room: Newsroom) {
   _ = room.editor.send(Server.themes.update(room.theme, Edit.of(was, closed)))
 }
 
-test "after the deadline, a writer can swap in a free answer, but can't type one"
+test "after the deadline, a writer can swap in a free answer, but only type one if it's sent back"
     with scenarios, test_tabs {
   play(() => {
     room = school_room()
@@ -191,6 +191,16 @@ test "after the deadline, a writer can swap in a free answer, but can't type one
     expect swap_typed(room.bo, id, "Pecan pie", "Mince pie") fails e
       and e.message.contains("deadline has passed")
     expect texts_in(room.bo, id) == ["Cherry pie", "Humble pie", "Peach pie", "Pecan pie"]
+
+    room.sign_both(id)
+    room.send_back(id)
+    bo = room.bo.open_tab("/sets/{id}")
+    bo.click("Swap Pecan pie")
+    bo.type("Answer", "Mince pie")
+    bo.click("Swap it in")
+    expect texts_in(room.ann, id) == ["Cherry pie", "Humble pie", "Peach pie", "Mince pie"]
+    expect add_answers(room.bo, room.theme, ["Lemon pie"]) fails e
+      and e.message.contains("deadline has passed")
   })
 }
 

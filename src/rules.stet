@@ -54,10 +54,24 @@ pub fn answers_are_fixed(before: State, after: State) -> Bool {
 }
 
 pub fn answers_are_on_time(before: State, after: State, now: Moment) -> Bool {
-  after.answers.all_changes(before.answers, (_, old_answer, new_answer) => {
+  after.answers.all_changes(before.answers, (id, old_answer, new_answer) => {
     answer = new_answer else return true
-    old_answer is not none or answer.copy_of is not none or after.is_open(answer.theme_id, now)
+    old_answer is not none
+      or answer.copy_of is not none
+      or after.is_open(answer.theme_id, now)
+      or is_in_a_sent_back_set(after, id)
   })
+}
+
+fn is_in_a_sent_back_set(db: State, answer_id: Str) -> Bool {
+  claim result == any id: Text {
+    db.sets.row(id) is some(set)
+      and set.stage is :drafting
+      and set.sent_back is not none
+      and set.has_answer(answer_id)
+  }
+
+  db.sets.all_with_key(it => it.taken, answer_id).values().any(set => set.is_sent_back())
 }
 
 // A copy gets past the deadline and the limit on answers, so it can't be a new answer.

@@ -435,6 +435,22 @@ test "a set that's sent back gets a note, and keeps it" {
   }
 }
 
+test "after the deadline, only a set that was sent back takes a new answer" {
+  (is_sent_back, is_swapped_in) = (each(true, false), each(true, false))
+  var before = sample_state(:drafting, none)
+  if is_sent_back { send_back(edit before) }
+  var after = copy before, tx = saved_state.fake_tx("ann", desserts.deadline)
+  if is_swapped_in {
+    swap_pie(edit after, "ann")
+  } else {
+    put_answer(edit after, "bun", "ann", "bun")
+  }
+
+  saved_state.run_rules(before, after, edit tx)
+  broken: Text = "{tx.broken_rule?.text() else ""}"
+  expect if is_sent_back and is_swapped_in { broken == "" } else { broken.contains("closed theme") }
+}
+
 test "a set keeps its names once it has reached the editor" {
   expect broken_once_sent_back(db => swap_pie(edit db, "ann")) == ""
   for broken in [

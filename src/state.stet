@@ -167,7 +167,7 @@ pub State is saved_state.Stored {
     proved require kept_fixed
 
     are_on_time = rules.answers_are_on_time(before, after, tx.now)
-    kept_on_time = tx.keeps_rule("a closed theme takes no answers", are_on_time)
+    kept_on_time = tx.keeps_rule("a closed theme only takes answers in a set that was sent back", are_on_time)
     proved require kept_on_time
 
     are_copies = rules.copies_replace_their_answers(before, after)

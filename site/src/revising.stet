@@ -57,7 +57,7 @@ view SwapDialog(set: ShownSet, answer: ShownAnswer, on.close) {
       "{set.blue.name} will read the answer that you swap in, and its clue. Any signature comes off."
     </p>
     <FreeAnswers set={set} answer={answer}/>
-    if @theme?.is_open == true {
+    if set.is_sent_back or @theme?.is_open == true {
       <TypedAnswer set_id={set.terms.id} answer={answer} on.close={on.close()}/>
     } else {
       if @theme is not none {
