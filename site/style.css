@@ -113,7 +113,11 @@ nav a { position: relative }
 .sketch .blue { fill: var(--theirs) }
 .entry.both { gap: .6rem }
 .revise { --gap: 1rem; font-size: .85rem }
-.swap > p { overflow-wrap: anywhere }
+.swap > p, .changes p { overflow-wrap: anywhere }
+.changes > div { display: grid; gap: .5rem }
+.changes h3 { font-family: inherit }
+.changes del { color: var(--muted-foreground) }
+.changes ins { text-decoration: none }
 
 /* Signing in */
 .welcome { display: grid; grid-template-columns: repeat(auto-fit, minmax(min(21rem, 100%), 1fr)); align-content: center; align-items: center; gap: 3rem; max-width: 62rem; min-height: 100dvh; margin-inline: auto; padding: 2rem 1.25rem }

@@ -5,6 +5,7 @@ import server/backend { User }
 import server/members { Member }
 import server/private_rows
 import ./answer_rows { Answer, Wording }
+import ./pairing { Pair }
 import ./roles { Role }
 import ./set_rows { AnswerSet, Message, Stage }
 import ./state { State, Theme }
@@ -44,15 +45,16 @@ pub fn shared_wording(db: State, user: User, set_id: Str, answer_id: Str) -> Wor
         saved.has_answer(answer_id) and saved.stage is not (:invited | :declined | :withdrawn | :lapsed)
       } else {
         user.role >= Role.editor.rank() and match saved.stage {
-          :submitted | :accepted | :passed => saved.has_answer(answer_id)
+          :submitted | :accepted | :passed => saved.has_answer(answer_id) or saved.had_answer(answer_id)
           :drafting => saved.had_answer(answer_id)
           else => false
         }
       }
   }
 
-  (seen, _) = try as_seen(try db.sets.get(set_id), user)
-  if not (seen.stage.was_agreed and seen.answer_ids().has(answer_id)) { return none }
+  (seen, side) = try as_seen(try db.sets.get(set_id), user)
+  is_in_set = seen.stage.was_agreed and seen.answer_ids().has(answer_id)
+  if not (is_in_set or (side is :editor and seen.sent_back_ids().has(answer_id))) { return none }
   stored = try db.wordings.get(answer_id)
   stored.read(private_rows.read_as(stored.owner))
 }
@@ -126,6 +128,11 @@ pub fn desk(db: State, user: User) -> Map<Text, AnswerSet> {
   }
 
   sets
+}
+
+// The version that was last sent back, for an editor to compare with the one that has returned.
+pub fn earlier_pairs(seen: AnswerSet, side: Side) -> List<Pair> {
+  if side is :editor and seen.stage.is_with_editor { seen.sent_back?.pairs else [] } else { [] }
 }
 
 // The page offers just these, so it offers only what the server would allow.

@@ -1,7 +1,8 @@
 // A set that an editor sends back, from then until it's decided or broken up.
 import test_tabs { css }
-import server/scenarios { becomes_true, checkpoint, wait }
-import ./answers { add_answers }
+import server/scenarios { TestClient, becomes_true, checkpoint, kill, start, wait }
+import ./account { rename_to }
+import ./answers { Words, answer_id }
 import ./desk
 import ./drafts
 import ./main { play }
@@ -105,8 +106,94 @@ test "an editor whose page missed a set's return is stopped once" with test_tabs
     expect becomes_true(1m, () => tab.is_visible("One more try?"))
     tab.click("Accept set")
     tab.click("Accept it")
+    expect tab.is_visible("Nothing has changed.")
     expect tab.has_text(css("dialog"), "changed") and stage_of(room.editor, id) is :submitted
     tab.click("Accept it")
     expect tab.is_visible("Accepted for the paper")
+  })
+}
+
+// All that an editor is sent about a set.
+fn replies_to(editor: TestClient, id: Str) -> List<Text> {
+  [
+    editor.post_call(Server.sets.one(id)).body,
+    editor.post_call(Server.desk.list()).body,
+    editor.post_call(Server.my_sets.waiting()).body,
+  ]
+}
+
+test "an editor sees a set as it was sent back, and then what has changed in it" with test_tabs {
+  play(() => {
+    room = school_room()
+    id = room.submission()
+    room.send_back(id, "PECAN PIE ran last week")
+    as_sent_back = replies_to(room.editor, id)
+    wait(1h)
+    rename_to(room.bo, "Robert Park")
+    swap_typed(room.bo, id, "Pecan pie", "Lemon pie")
+    expect replies_to(room.editor, id) == as_sent_back
+    swap_typed(room.bo, id, "Lemon pie", "Mince pie")
+    set_clue(room.ann, id, "Apple pie", "American symbol")
+    room.ann.send(Server.drafts.sign(to_sign(room.ann, id)))
+    expect room.ann.open_tab("/sets").is_visible("Sent back · You've signed")
+
+    expect replies_to(room.editor, id) == as_sent_back
+    tab = room.editor.open_tab("/desk/{id}")
+    expect tab.texts(css(".caption"))
+      == ["Cherry pie", "Humble pie", "Apple pie · Fall dessert", "Pecan pie"]
+    expect room.editor.send(Server.my_sets.waiting()).as_editor == 0
+    for seen in [seen_by(room.editor, id), seen_by(room.ann, id)] {
+      expect room.editor.send(Server.desk.decide(seen, :accept, "")) fails e
+        and e.message.contains("sent back")
+    }
+
+    room.bo.send(Server.drafts.sign(to_sign(room.bo, id)))
+    expect becomes_true(15s, () => tab.texts(css(".came-in .caption")) == ["Mince pie"])
+    expect tab.texts(css(".went-out .caption")) == ["Pecan pie"]
+    expect tab.texts(css(".new-clues p")) == ["Apple pie: “Fall dessert” became “American symbol”"]
+    expect not replies_to(room.editor, id).any(reply => reply.contains("Lemon"))
+    expect room.ann.send(Server.sets.one(id)).earlier_answers.is_empty()
+    tab.click("Accept set")
+    tab.type("Note to the writers (optional)", "Lovely")
+    tab.click("Accept it")
+
+    kill()
+    start([])
+    for reader in [room.ann, room.editor] {
+      page = reader.open_tab("/sets/{id}")
+      expect page.texts(css("h1")) == ["Ann Lee and Bo Park"] and page.count(css(".revise")) == 0
+      expect page.texts(css("blockquote p")) == ["PECAN PIE ran last week", "Lovely"]
+    }
+
+    expect swap_typed(room.bo, id, "Mince pie", "Peach pie") fails e
+      and e.message.contains("already accepted")
+    expect set_clue(room.bo, id, "Mince pie", "Yule treat") fails e
+      and e.message.contains("already accepted")
+  })
+}
+
+test "a set is compared with the version last sent back, whatever became of those answers"
+    with test_tabs {
+  play(() => {
+    room = school_room()
+    id = room.submission()
+    for round in 1..=11 {
+      room.send_back(id, "Note {round}")
+      set_clue(room.ann, id, "Apple pie", "Unsigned")
+      set_clue(room.ann, id, "Apple pie", "Clue {round}")
+      room.sign_both(id)
+    }
+
+    tab = room.editor.open_tab("/desk/{id}")
+    expect tab.texts(css(".new-clues p")) == ["Apple pie: “Clue 10” became “Clue 11”"]
+    expect tab.texts(css("blockquote p")) == List.filled_by(11, at => Text("Note {at + 1}"))
+
+    room.send_back(id)
+    swap_typed(room.ann, id, "Apple pie", "Peach pie")
+    freed = answer_id(room.ann, room.theme, "Apple pie")
+    room.ann.send(Server.answers.replace(freed, Words { text: "Apple pie", clue: "Private" }))
+    room.sign_both(id)
+    expect room.editor.open_tab("/desk/{id}").texts(css(".went-out .caption"))
+      == ["Apple pie · Clue 11"]
   })
 }

@@ -46,7 +46,7 @@ pub fn unchanged(db: State, user: User, seen: Seen<Terms>, move: Move) -> Answer
 }
 
 // A writer sees their own name and answers in yellow, and an editor sees the inviter's. The editors'
-// notes come oldest first.
+// notes come oldest first. `earlier_answers` is what they last sent back, if that has returned.
 pub data ShownSet {
   terms: Terms,
   signing: Signing,
@@ -58,6 +58,7 @@ pub data ShownSet {
   yellow: Writer,
   blue: Writer,
   pairs: List<ShownPair>,
+  earlier_answers: List<ShownAnswer>,
   moves: List<Move>,
   is_sent_back: Bool,
   notes: List<Text>,
@@ -91,6 +92,7 @@ export query one(user: User, db: State, id: Text) -> ShownSet {
       second: shown_answer(db, user, id, pair.second, yellow_id),
       may_drop: moves.has(:drop_pair) and can_spare(set, pair),
     }),
+    earlier_answers: pairing.entries_in(access.earlier_pairs(set, side)).map(entry => shown_answer(db, user, id, entry, yellow_id)),
     moves,
     is_sent_back: set.is_sent_back(),
     notes: notes_on(db, id, set),

@@ -1,5 +1,6 @@
-// These scenes start the server on rows as they were saved before it kept domains, addresses or
-// signed names.
+// These scenes start the server on rows as they were saved before it kept domains, addresses,
+// signed names or revisions.
+import test_tabs { css }
 import server/members
 import server/private_rows { Private }
 import server/saved_state
@@ -7,11 +8,23 @@ import server/scenarios { TestClient, anonymous, kill, start }
 import server/store
 import ./account { rename_to, signed_in }
 import ./answer_rows { Answer, Wording }
+import ./desk
+import ./drafts
+import ./fingerprints { Fingerprint }
 import ./main
+import ./newsroom { Newsroom, id_in, seen_by, set_clue }
 import ./pairing { Entry, Pair }
 import ./set_rows { Stage }
 import ./sets
 import ./state { Theme }
+
+data OldAnswer {
+  theme_id: Text,
+  author_id: Text,
+  length: Int,
+  fingerprint: Fingerprint,
+  is_removed: Bool = false,
+}
 
 data OldSet {
   theme_id: Text,
@@ -27,7 +40,7 @@ data OldSet {
 type OldState {
   names: store.Table<Text, Text> = store.Table(),
   themes: store.Table<Text, Theme> = store.Table(),
-  answers: store.Table<Text, Answer> = store.Table(),
+  answers: store.Table<Text, OldAnswer> = store.Table(),
   wordings: store.Table<Text, Private<Wording>> = store.Table(),
   sets: store.Table<Text, OldSet> = store.Table(),
 }
@@ -51,7 +64,13 @@ fn OldState.add_answer(edit self, theme_id: Str, author_id: Str, text: Str) -> E
     fingerprint: wording.fingerprint(),
   }
 
-  @answers.insert(id, answer)
+  @answers.insert(id, OldAnswer {
+    theme_id,
+    author_id,
+    length: answer.length,
+    fingerprint: answer.fingerprint,
+  })
+
   @wordings.insert(id, Private(author_id, wording))
   answer.entry(id)
 }
@@ -60,7 +79,9 @@ fn OldState.add_answer(edit self, theme_id: Str, author_id: Str, text: Str) -> E
 fn OldState.add_set(edit self, id: Str, inviter_id: Text, invitee_id: Text, stage: Stage) {
   theme_id = stage.name
   var pairs = List<Pair>()
-  for (first, second) in [("Apple pie", "Pecan pie"), ("Cherry pie", "Humble pie")] {
+  for (first, second) in [
+    ("Apple pie", "Pecan pie"), ("Cherry pie", "Humble pie"), ("Mud pie", "Pot pie"),
+  ] {
     pairs.push(Pair {
       first: @add_answer(theme_id, inviter_id, first),
       second: @add_answer(theme_id, invitee_id, second),
@@ -140,5 +161,28 @@ test "older sets that were signed keep the names that their writers had at the f
     kill()
     start(["FIRST=0"])
     expect_bo_renamed_only_where_unsigned(ann)
+  })
+}
+
+test "an older set can be sent back and revised, and keeps its names" with scenarios, test_tabs {
+  scenarios.run(upgraded_main, settings: ["FIRST=1"] + main.scene_settings(), () => {
+    (ann, bo) = (signed_in("ann", "school.example"), signed_in("bo", "school.example"))
+    (room, id) = (Newsroom { editor: signed_in("admin"), ann, bo, theme: "submitted" }, "submitted")
+    room.send_back(id)
+    rename_to(bo, "Robert Park")
+    bo.send(Server.drafts.drop_pair(seen_by(bo, id), id_in(bo, id, "Pot pie")))
+    expect ann.send(Server.sets.one(id)).blue.name == "Bo Park"
+    room.sign_both(id)
+
+    tab = room.editor.open_tab("/desk/{id}")
+    expect tab.texts(css(".changes h3")) == ["Went out"]
+    expect tab.texts(css(".went-out .caption")) == ["Mud pie", "Pot pie"]
+    tab.click("Accept set")
+    tab.click("Accept it")
+    expect tab.is_visible("Accepted for the paper")
+      and tab.texts(css("h1")) == ["Ann Lee and Bo Park"]
+
+    set_clue(bo, "drafting", "Pot pie", "Comfort food")
+    expect bo.open_tab("/sets/drafting").is_visible("You're working together")
   })
 }

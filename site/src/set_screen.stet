@@ -7,6 +7,7 @@ import ../../share/letters { letters_in }
 import ../../src/drafts
 import ../../src/messages { ShownMessage }
 import ../../src/sets { ShownPair, ShownSet }
+import ./changes { Changes }
 import ./conversation { Conversation }
 import ./grid_sketch { GridSketch }
 import ./layout { Address, BackLink, Shell }
@@ -50,6 +51,7 @@ view SetPage(set: ShownSet, messages: List<ShownMessage>) {
   <NextStep set={set}/>
   <div class="workspace">
     <div class="stack side-column">
+      if not set.earlier_answers.is_empty() { <Changes set={set}/> }
       <Pairs set={set}/>
       <Conversation set={set} messages={messages}/>
     </div>
