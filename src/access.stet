@@ -42,10 +42,12 @@ pub fn shared_wording(db: State, user: User, set_id: Str, answer_id: Str) -> Wor
   claim if result is not none {
     db.sets.row(set_id) is some(saved)
       and if user.id == saved.inviter_id or user.id == saved.invitee_id {
-        saved.has_answer(answer_id) and saved.stage is not (:invited | :declined | :withdrawn | :lapsed)
+        saved.has_answer(answer_id)
+          and saved.stage is not (:invited | :declined | :withdrawn | :lapsed)
       } else {
         user.role >= Role.editor.rank() and match saved.stage {
-          :submitted | :accepted | :passed => saved.has_answer(answer_id) or saved.had_answer(answer_id)
+          :submitted | :accepted | :passed =>
+            saved.has_answer(answer_id) or saved.had_answer(answer_id)
           :drafting => saved.had_answer(answer_id)
           else => false
         }
@@ -68,7 +70,11 @@ pub type Move = accept | decline | withdraw | sign | drop_pair | revise | leave 
 fn side_in(saved: AnswerSet, user: User) -> Side? {
   if user.id == saved.inviter_id { return :inviter }
   if user.id == saved.invitee_id { return :invitee }
-  if is_editor(user) and (saved.stage.is_with_editor or saved.is_sent_back()) { :editor } else { none }
+  if is_editor(user) and (saved.stage.is_with_editor or saved.is_sent_back()) {
+    :editor
+  } else {
+    none
+  }
 }
 
 // The set as the user may see it. An editor isn't shown what's been done since it was sent back.
@@ -81,7 +87,7 @@ table may(move: Move, side: Side, stage: Stage) -> Bool {
   :accept or :decline | :invitee             | :invited                => true
   :withdraw           | :inviter             | :invited                => true
   :sign or :drop_pair | :inviter or :invitee | :drafting               => true
-  :revise | :inviter or :invitee | :drafting => true
+  :revise             | :inviter or :invitee | :drafting               => true
   :leave              | :inviter or :invitee | :drafting or :submitted => true
   :decide             | :editor              | :submitted              => true
   :talk               | _                    | :declined or :withdrawn or :lapsed or :dissolved => false
@@ -90,10 +96,10 @@ table may(move: Move, side: Side, stage: Stage) -> Bool {
 }
 
 table who_may(move: Move) -> Str {
-  :accept or :decline                    => "Only the writer who was invited can answer an invitation."
-  :withdraw                              => "Only the writer who sent an invitation can withdraw it."
+  :accept or :decline => "Only the writer who was invited can answer an invitation."
+  :withdraw           => "Only the writer who sent an invitation can withdraw it."
   :sign or :drop_pair or :revise or :leave or :talk => "Only a set's two writers can do that."
-  :decide                                => "Only an editor who didn't write it can decide on a set."
+  :decide             => "Only an editor who didn't write it can decide on a set."
 }
 
 // What to tell someone whose screen showed an earlier stage.
@@ -124,7 +130,7 @@ pub fn desk(db: State, user: User) -> Map<Text, AnswerSet> {
   if not is_editor(user) { return Map() }
   var sets = db.sets.all_by(it => it.desk).to_map()
   for _, edit saved in sets {
-    if not saved.stage.is_with_editor { saved = saved.for_editors() else panic("the index has only what editors see") }
+    saved = saved.for_editors() else panic("the index has only what editors see")
   }
 
   sets
@@ -146,7 +152,10 @@ pub fn set_to_move(db: State, user: User, id: Str, move: Move) -> AnswerSet {
   (saved, side) = set(db, user, id)
   if may(move, side, saved.stage) { return saved }
   if not Stage.all.any(stage => may(move, side, stage)) { fail calls.forbidden(who_may(move)) }
-  if saved.is_sent_back() { fail calls.invalid("This set has been sent back to its writers.") }
+  if saved.is_sent_back() {
+    fail calls.invalid("This set has been sent back to its writers.")
+  }
+
   fail calls.invalid(news(saved.stage))
 }
 

@@ -4,7 +4,7 @@ import server/two_worlds
 import ./account { joined, signed_in }
 import ./answers { Words, add_answers }
 import ./main { play }
-import ./newsroom { Newsroom, desserts_room, seen_by, to_sign }
+import ./newsroom { Newsroom, desserts_room, seen_by, set_clue, swap_typed, to_sign }
 import ./people { invited }
 import ./privacy { try_writes }
 import ./themes { post_theme }
@@ -132,6 +132,9 @@ fn set_up_sets(room: Newsroom, name: Str) {
   )
   room.sign_both(submission)
   room.ann.send(Server.messages.send(submission, "A word from {name}"))
+  swap_typed(room.ann, draft, "a {name} pie", "a {name} bun")
+  room.swap(room.ann, draft, "a {name} bun", "a {name} pie")
+  set_clue(room.ann, draft, "a {name} cake", "A clue by {name}")
   room.ann.send(Server.drafts.sign(to_sign(room.ann, draft)))
   room.bo.send(Server.invitations.decline(invite_afresh(room, name, "b")))
   room.ann.send(Server.invitations.withdraw(room.invite(room.ann, "pal-{name}")))

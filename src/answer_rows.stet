@@ -47,7 +47,7 @@ pub fn Wording.fingerprint(self) -> Fingerprint {
 pub data AnswerIndexes {
   theme: store.Index<Text>,
   writer: store.Index<(Text, Text)>,          // by theme and author
-  added: store.Index<(Text, Text)>,  // the same, including removed answers but not copies
+  added: store.Index<(Text, Text)>,           // the same, including removed answers but not copies
   spelling: store.Index<(Text, Text, Text)>,  // by theme, author and fingerprint
 }
 

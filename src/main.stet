@@ -41,7 +41,14 @@ claim never uses private_rows.Private.read_for_index
 
 // Only these ask the functions in access.stet. privacy.stet has a proof for each query here that
 // shows an answer, so add one there before you add to these lists.
-claim never uses access.own_wording except [answers.mine, answers.replace, partners.offer, revisions.set_clue, sets.one]
+claim never uses access.own_wording except [
+  answers.mine,
+  answers.replace,
+  partners.offer,
+  revisions.set_clue,
+  sets.one,
+]
+
 claim never uses access.shared_wording except [sets.one]
 claim never uses access.messages except [messages.list]
 

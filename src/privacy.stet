@@ -18,7 +18,8 @@ spec fn is_hidden(db: State, user: User, answer_id: Str) -> Bool {
         not set.has_answer(answer_id) or set.stage is :invited | :declined | :withdrawn | :lapsed
       } else {
         user.role < Role.editor.rank() or match set.stage {
-          :submitted | :accepted | :passed => not (set.has_answer(answer_id) or set.had_answer(answer_id))
+          :submitted | :accepted | :passed =>
+            not (set.has_answer(answer_id) or set.had_answer(answer_id))
           :drafting => not set.had_answer(answer_id)
           else => true
         }

@@ -8,9 +8,10 @@ import ./drafts
 import ./invitations
 import ./main { play }
 import ./messages
-import ./newsroom { Newsroom, desserts_room, seen_by, stage_of, to_leave, to_sign }
+import ./newsroom { Newsroom, desserts_room, id_in, seen_by, stage_of, to_leave, to_sign }
 import ./people
 import ./reset
+import ./revisions
 
 // Both answers have 8 letters, so they pair with Ann's "Cutie pie".
 fn add_secret(edit worlds: Worlds, room: Newsroom, outsiders: [TestClient]) {
@@ -39,7 +40,12 @@ pub fn try_writes(outsiders: [TestClient], writer: TestClient, id: Str) {
     Server.reset.set_password("a-wrong-code", "a-password"),
   ]
 
-  for dropped in seen.value.answer_ids { writes.push(Server.drafts.drop_pair(seen, dropped)) }
+  for answer_id in seen.value.answer_ids {
+    writes.push(Server.drafts.drop_pair(seen, answer_id))
+    writes.push(Server.revisions.set_clue(id, answer_id, "Looker"))
+    writes.push(Server.revisions.swap(id, answer_id, seen.value.answer_ids[0]))
+    writes.push(Server.revisions.swap_typed(id, answer_id, Words { text: "Hot fudge", clue: "" }))
+  }
 
   // Leaving would change what the scene is about, unless the set is over already.
   if seen.value.stage.is_final { writes.push(Server.drafts.leave(to_leave(writer, id))) }
@@ -116,6 +122,31 @@ test "an editor can't read a set once a writer has left it" with scenarios {
     add_secret(edit worlds, room, [room.editor])
     id = room.submission()
     room.ann.send(Server.drafts.leave(to_leave(room.ann, id)))
+    try_writes([room.editor], room.bo, id)
+  })
+}
+
+test "an editor can't tell how a set that was sent back is being revised" with scenarios {
+  set_time_limit(5m)
+  two_worlds.run(play, worlds => {
+    room = desserts_room()
+    id = room.submission()
+    room.send_back(id)
+    humble = id_in(room.bo, id, "Humble pie")
+    _ = worlds.secretly_either(
+      owner: room.bo,
+      outsiders: [room.editor],
+      () => room.bo.post_call(Server.revisions.swap_typed(id, humble, Words {
+        text: "Cherry pie",
+        clue: "",
+      })),
+      () => room.bo.post_call(Server.revisions.swap_typed(id, humble, Words {
+        text: "Banana pie",
+        clue: "Yellow",
+      })),
+    )
+
+    room.bo.send(Server.drafts.sign(to_sign(room.bo, id)))
     try_writes([room.editor], room.bo, id)
   })
 }

@@ -57,8 +57,9 @@ pub data AnswerSet {
   editor_note: EditorNote = "",
   signed_names: Names? = none,
   sent_back: SentBack? = none,
-} where pairing.is_set(pairs, inviter_id, invitee_id)
-  and (sent_back is not some(version) or pairing.is_set(version.pairs, inviter_id, invitee_id))
+}
+  where pairing.is_set(pairs, inviter_id, invitee_id)
+    and (sent_back is not some(version) or pairing.is_set(version.pairs, inviter_id, invitee_id))
 
 // No code can make or save a row that isn't a set by its two writers.
 pub proof fn every_row_is_a_set(set: AnswerSet) {
@@ -79,9 +80,8 @@ pub spec fn AnswerSet.has_answer(self, id: Str) -> Bool {
 
 // Whether the answer was in the set when it was last sent back.
 pub spec fn AnswerSet.had_answer(self, id: Str) -> Bool {
-  @sent_back is some(version) and any pair in version.pairs {
-    pair.first.answer_id == id or pair.second.answer_id == id
-  }
+  @sent_back is some(version)
+    and any pair in version.pairs { pair.first.answer_id == id or pair.second.answer_id == id }
 }
 
 pub fn AnswerSet.sent_back_ids(self) -> List<Text> {
@@ -129,7 +129,7 @@ pub fn AnswerSet.times_sent_back(self) -> Int { @sent_back?.count else 0 }
 
 // The set as the editors see it, or none if they don't. One that they've sent back stays as it was
 // then, whatever its writers have done since.
-pub fn AnswerSet.for_editors(self) -> AnswerSet? {
+pub fn AnswerSet.for_editors(take self) -> AnswerSet? {
   if @stage.is_with_editor { return self }
   if @stage is not :drafting { return none }
   version = try @sent_back
@@ -183,7 +183,9 @@ pub SetIndexes is store.Indexes<Text, AnswerSet> {
       @offered.has(id) == ((old @offered).has(id) or set.offers(id))
     }
 
-    claim every id: Text { @shown.has(id) == ((old @shown).has(id) or set.has_answer(id) or set.had_answer(id)) }
+    claim every id: Text {
+      @shown.has(id) == ((old @shown).has(id) or set.has_answer(id) or set.had_answer(id))
+    }
 
     claim every key: (Text, Text, Text) {
       @invitation.has(key)

@@ -19,7 +19,12 @@ pub data Writer { name: Text, address: Text, has_signed: Bool }
 pub data Terms { id: Text, stage: Stage, answer_ids: List<Text>, times_sent_back: Int }
 
 fn Terms.new(id: Str, set: AnswerSet) -> Terms {
-  Terms { id, stage: set.stage, answer_ids: set.answer_ids(), times_sent_back: set.times_sent_back() }
+  Terms {
+    id,
+    stage: set.stage,
+    answer_ids: set.answer_ids(),
+    times_sent_back: set.times_sent_back(),
+  }
 }
 
 // A signature is for the names too. Other moves aren't, so a rename can't keep a partner from
@@ -45,8 +50,9 @@ pub fn unchanged(db: State, user: User, seen: Seen<Terms>, move: Move) -> Answer
   set
 }
 
-// A writer sees their own name and answers in yellow, and an editor sees the inviter's. The editors'
-// notes come oldest first. `earlier_answers` is what they last sent back, if that has returned.
+// A writer sees their own name and answers in yellow, and an editor sees the inviter's. The
+// editors' notes come oldest first. `earlier_answers` is what they last sent back, if that has
+// returned.
 pub data ShownSet {
   terms: Terms,
   signing: Signing,
@@ -77,6 +83,8 @@ export query one(user: User, db: State, id: Text) -> ShownSet {
   (set, side) = access.set(db, user, id)
   yellow_id = if side is :invitee { set.invitee_id } else { set.inviter_id }
   moves = access.moves(user, set)
+  earlier =
+    pairing.entries_in(access.earlier_pairs(set, side).sorted_by(pair => -pair.first.length))
   ShownSet {
     terms: Terms(id, set),
     signing: Signing(db, id, set),
@@ -92,7 +100,7 @@ export query one(user: User, db: State, id: Text) -> ShownSet {
       second: shown_answer(db, user, id, pair.second, yellow_id),
       may_drop: moves.has(:drop_pair) and can_spare(set, pair),
     }),
-    earlier_answers: pairing.entries_in(access.earlier_pairs(set, side)).map(entry => shown_answer(db, user, id, entry, yellow_id)),
+    earlier_answers: earlier.map(entry => shown_answer(db, user, id, entry, yellow_id)),
     moves,
     is_sent_back: set.is_sent_back(),
     notes: notes_on(db, id, set),

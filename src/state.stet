@@ -74,7 +74,9 @@ pub fn State.is_taken(self, answer_id: Str) -> Bool {
 
 // Whether any set has this answer, even one that's over, or had it when it was last sent back.
 pub fn State.is_shown(self, answer_id: Str) -> Bool {
-  claim result == any id: Text { @sets.row(id) is some(set) and (set.has_answer(answer_id) or set.had_answer(answer_id)) }
+  claim result == any id: Text {
+    @sets.row(id) is some(set) and (set.has_answer(answer_id) or set.had_answer(answer_id))
+  }
 
   @sets.count_by(it => it.shown, answer_id) > 0
 }
@@ -167,7 +169,8 @@ pub State is saved_state.Stored {
     proved require kept_fixed
 
     are_on_time = rules.answers_are_on_time(before, after, tx.now)
-    kept_on_time = tx.keeps_rule("a closed theme only takes answers in a set that was sent back", are_on_time)
+    kept_on_time =
+      tx.keeps_rule("a closed theme only takes answers in a set that was sent back", are_on_time)
     proved require kept_on_time
 
     are_copies = rules.copies_replace_their_answers(before, after)
@@ -192,7 +195,8 @@ pub State is saved_state.Stored {
     proved require kept_agreement
 
     by_author = rules.revisions_are_own(before, after, tx.user_id)
-    kept_pairs = tx.keeps_rule("only an unsigned draft is revised, and each answer by its author", by_author)
+    kept_pairs =
+      tx.keeps_rule("only an unsigned draft is revised, and each answer by its author", by_author)
     proved require kept_pairs
 
     are_signed = rules.both_writers_sign(before, after, tx.user_id)

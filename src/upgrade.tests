@@ -8,7 +8,6 @@ import server/scenarios { TestClient, anonymous, kill, start }
 import server/store
 import ./account { rename_to, signed_in }
 import ./answer_rows { Answer, Wording }
-import ./desk
 import ./drafts
 import ./fingerprints { Fingerprint }
 import ./main

@@ -4,10 +4,10 @@ import widgets/dialog
 import ../../src/desk
 import ../../src/sets { Terms }
 
-table Choice | question: Str | confirm: Str {
-  accept    | "Accept this set?"    | "Accept it"
-  send_back | "Send this set back?" | "Send it back"
-  pass      | "Pass on this set?"   | "Pass on it"
+table Choice | question: Str         | confirm: Str {
+  accept     | "Accept this set?"    | "Accept it"
+  send_back  | "Send this set back?" | "Send it back"
+  pass       | "Pass on this set?"   | "Pass on it"
 }
 
 table consequence(choice: Choice) -> Str {
@@ -34,18 +34,20 @@ view DecisionDialog(seen: Seen<Terms>, choice: Choice, on.close) {
     <h2>{choice.question}</h2>
     <form
       key={seen.value.id}
-      on.submit={
-        match choice {
-          :accept => await Server.desk.decide(seen, :accept, form)
-          :send_back => await Server.desk.send_back(seen, form)
-          :pass => await Server.desk.decide(seen, :pass, form)
-        }
-      }
+      on.submit={match choice {
+        :accept => await Server.desk.decide(seen, :accept, form)
+        :send_back => await Server.desk.send_back(seen, form)
+        :pass => await Server.desk.decide(seen, :pass, form)
+      }}
     >
       <p>{consequence(choice)}</p>
       <div>
         <label>
-          if choice is :send_back { "Note to the writers" } else { "Note to the writers (optional)" }
+          if choice is :send_back {
+            "Note to the writers"
+          } else {
+            "Note to the writers (optional)"
+          }
           <textarea name="note" rows="3"></textarea>
         </label>
       </div>

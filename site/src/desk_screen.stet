@@ -6,10 +6,10 @@ import ./layout { Shell }
 import ./squares { Dominoes }
 
 table label_of(status: Status) -> Str {
-  :waiting  => "Waiting"
+  :waiting   => "Waiting"
   :sent_back => "Sent back"
-  :accepted => "Accepted"
-  :passed   => "Passed"
+  :accepted  => "Accepted"
+  :passed    => "Passed"
 }
 
 view DeskScreen() at "/desk" in Shell {

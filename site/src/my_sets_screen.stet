@@ -58,7 +58,11 @@ fn status(set: ListedSet) -> Str {
   is_my_turn = set.group is :my_turn
   match set.stage {
     :invited => if is_my_turn { "You're invited" } else { "Invitation sent" }
-    :drafting if set.is_sent_back => if is_my_turn { "Sent back" } else { "Sent back · You've signed" }
+    :drafting if set.is_sent_back => if is_my_turn {
+      "Sent back"
+    } else {
+      "Sent back · You've signed"
+    }
     :drafting => if is_my_turn { "Ready to sign" } else { "You've signed" }
     :submitted => "With the editor"
     :accepted => "Accepted"

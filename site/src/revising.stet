@@ -12,16 +12,27 @@ import ./squares { Caption }
 
 pub view ReviseButtons(set: ShownSet, answer: ShownAnswer) {
   live text = answer.words?.text else ""
-  live clue_label = if (answer.words?.clue else "").is_blank() { "Add a clue" } else { "Change the clue" }
+  live clue_label = if (answer.words?.clue else "").is_blank() {
+    "Add a clue"
+  } else {
+    "Change the clue"
+  }
+
   var is_cluing = false
   var is_swapping = false
 
   <div class="row revise">
-    <button class="link" aria-label="{@clue_label} for {@text}" on.click={@is_cluing = true}>{@clue_label}</button>
+    <button class="link" aria-label="{@clue_label} for {@text}" on.click={@is_cluing = true}>
+      {@clue_label}
+    </button>
     <button class="link" aria-label="Swap {@text}" on.click={@is_swapping = true}>"Swap"</button>
   </div>
-  if @is_cluing { <ClueDialog set_id={set.terms.id} answer={answer} on.close={@is_cluing = false}/> }
-  if @is_swapping { <SwapDialog set={set} answer={answer} on.close={@is_swapping = false}/> }
+  if @is_cluing {
+    <ClueDialog set_id={set.terms.id} answer={answer} on.close={@is_cluing = false}/>
+  }
+  if @is_swapping {
+    <SwapDialog set={set} answer={answer} on.close={@is_swapping = false}/>
+  }
 }
 
 view ClueDialog(set_id: Text, answer: ShownAnswer, on.close) {
@@ -83,7 +94,9 @@ view FreeAnswers(set: ShownSet, answer: ShownAnswer) {
           <div class="entry">
             <Caption words={choice.words}/>
             if choice.is_offered {
-              <small class="warning">"Swapping this in ends the open invitation that it's in."</small>
+              <small class="warning">
+                "Swapping this in ends the open invitation that it's in."
+              </small>
             }
           </div>
           <button

@@ -99,7 +99,9 @@ view Pairs(set: ShownSet) {
 }
 
 // A row goes by the writer's own answer, so that a partner's swap doesn't close a form that's open.
-fn row_key(pair: ShownPair) -> Text { if pair.first.is_yellow { pair.first.id } else { pair.second.id } }
+fn row_key(pair: ShownPair) -> Text {
+  if pair.first.is_yellow { pair.first.id } else { pair.second.id }
+}
 
 view PairRow(pair: ShownPair, set: ShownSet) {
   live decision = calls.deciding_on(set.terms)
@@ -122,7 +124,9 @@ view PairRow(pair: ShownPair, set: ShownSet) {
       for answer in [pair.first, pair.second] {
         <div class="entry">
           <SetEntry answer={answer}/>
-          if answer.is_yellow and set.moves.has(:revise) { <ReviseButtons set={set} answer={answer}/> }
+          if answer.is_yellow and set.moves.has(:revise) {
+            <ReviseButtons set={set} answer={answer}/>
+          }
         </div>
       }
     </div>
