@@ -117,6 +117,17 @@ table news(stage: Stage) -> Str {
 
 // A stranger can't tell that the set exists.
 pub fn set(db: State, user: User, id: Str) -> (AnswerSet, Side) {
+  // Anyone but its writers is only given a draft as it was sent back.
+  claim if succeeds
+      and db.sets.row(id) is some(saved)
+      and saved.stage is :drafting
+      and not saved.has_writer(user.id) {
+    saved.sent_back is some(version)
+      and result.0.pairs == version.pairs
+      and result.0.moved_at == version.at
+      and result.0.first_signer_id is none
+  }
+
   if db.sets.get(id) is some(saved) and as_seen(saved, user) is some(seen) { return seen }
   fail calls.not_found("That set isn't yours to see, or its writers have taken it back.")
 }
@@ -161,13 +172,22 @@ pub fn set_to_move(db: State, user: User, id: Str, move: Move) -> AnswerSet {
 
 // Returns the set and the answer, if it's the user's own and they may change it there now.
 pub fn answer_to_revise(db: State, user: User, set_id: Str, id: Str) -> (AnswerSet, Answer) {
-  saved = set_to_move(db, user, set_id, :revise)
-  if not saved.answer_ids().has(id) {
-    fail calls.invalid("That answer has been changed, or is no longer in this set.")
+  claim if succeeds {
+    identical(db.sets.row(set_id), some(result.0))
+      and identical(db.answers.row(id), some(result.1))
+      and result.0.stage is :drafting
+      and result.0.has_entry(result.1.entry(id))
+      and result.0.has_answer(id)
+      and result.1.author_id == user.id
   }
 
-  if db.answers.get(id) is some(answer) and answer.author_id == user.id { return (saved, answer) }
-  fail calls.forbidden("Only the writer of an answer can swap it or change its clue.")
+  saved = set_to_move(db, user, set_id, :revise)
+  if db.answers.get(id) is some(answer) and saved.entries().has(answer.entry(id)) {
+    if answer.author_id == user.id { return (saved, answer) }
+    fail calls.forbidden("Only the writer of an answer can swap it or change its clue.")
+  }
+
+  fail calls.invalid("That answer has been changed, or is no longer in this set.")
 }
 
 // Whether this account could sign in now, and decide on the set. An invited one has no password

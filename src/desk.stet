@@ -55,6 +55,11 @@ export mutation decide(
   decision: Decision,
   note: EditorNote,
 ) {
+  // The decision is on the very submission that the editor saw.
+  claim if succeeds {
+    db.sets.row(seen.value.id) is some(decided) and sets.are_terms_of(seen.value, decided)
+  }
+
   set = sets.unchanged(db, user, seen, :decide)
   if decision is :accept and db.accepted_rival(seen.value.id, set) is some(rival) {
     byline = bylines.text(db, rival)
@@ -63,8 +68,8 @@ export mutation decide(
     )
   }
 
-  decided = set.moved_to(if decision is :accept { :accepted } else { :passed }, tx.now)
-  db.sets.put(seen.value.id, AnswerSet { ..decided, editor_note: note })
+  moved = set.moved_to(if decision is :accept { :accepted } else { :passed }, tx.now)
+  db.sets.put(seen.value.id, AnswerSet { ..moved, editor_note: note })
   for writer_id in [set.inviter_id, set.invitee_id] {
     notices.tell(edit tx, writer_id, seen.value.id, :decided)
   }
@@ -78,6 +83,10 @@ export mutation send_back(
   seen: Seen<Terms>,
   note: SendBackNote,
 ) {
+  claim if succeeds {
+    (old db).sets.row(seen.value.id) is some(was) and sets.are_terms_of(seen.value, was)
+  }
+
   (id, set) = (seen.value.id, sets.unchanged(db, user, seen, :decide))
   version = SentBack { pairs: set.pairs, at: tx.now, count: set.times_sent_back() + 1 }
   db.notes.insert((id, version.count), note)

@@ -5,7 +5,7 @@ import ./access
 import ./bylines
 import ./notices
 import ./pairing
-import ./set_rows { AnswerSet }
+import ./set_rows { AnswerSet, Stage }
 import ./sets { Leaving, Signing, Terms }
 import ./state { State }
 
@@ -16,6 +16,11 @@ export mutation sign(user: User, edit db: State, edit tx: Tx, seen: Seen<Signing
     db.sets.row(seen.value.terms.id)?.signed_names is some(names)
       and names.inviter == seen.value.inviter_name
       and names.invitee == seen.value.invitee_name
+  }
+
+  // And it's for just the answers and clues that they saw, since the set was last sent back.
+  claim if succeeds {
+    db.sets.row(seen.value.terms.id) is some(signed) and sets.are_terms_of(seen.value.terms, signed)
   }
 
   id = seen.value.terms.id
@@ -51,6 +56,14 @@ export mutation drop_pair(
 
 // Ends the set, which frees both writers' answers.
 export mutation leave(user: User, edit db: State, edit tx: Tx, seen: Seen<Leaving>) {
+  // Whichever answers and clues it has by now.
+  claim if (old db).sets.row(seen.value.id) is some(saved)
+      and saved.has_writer(user.id)
+      and saved.stage is :drafting | :submitted
+      and (saved.stage, saved.pairs.size) == (seen.value.stage, seen.value.pair_count) {
+    succeeds and db.sets.row(seen.value.id)?.stage == Stage.dissolved
+  }
+
   set = access.set_to_move(db, user, seen.value.id, :leave)
   seen.check_unchanged(Leaving(seen.value.id, set))
   db.sets.put(seen.value.id, set.moved_to(:dissolved, tx.now))

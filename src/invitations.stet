@@ -146,6 +146,30 @@ export mutation accept(user: User, edit db: State, edit tx: Tx, id: Text) {
       and (old db).departures.row(sent.inviter_id) is none)
   claim if succeeds { db.sets.row(id)?.stage == Stage.drafting }
 
+  // It changes nothing else, except that invitations with any of its answers lapse.
+  claim identical(db, State { ..old db, sets: db.sets })
+  claim if succeeds and (old db).sets.row(id) is some(sent) {
+    every other_id: Text {
+      identical(db.sets.row(other_id), match (old db).sets.row(other_id) {
+        some(other) if other_id == id =>
+          some(AnswerSet { ..other, stage: :drafting, moved_at: old tx.now })
+        some(other) if sent.answer_ids().any(it => other.offers(it)) =>
+          some(AnswerSet { ..other, stage: :lapsed, moved_at: old tx.now })
+        untouched => untouched
+      })
+    }
+  }
+
+  claim every other_id: Text {
+    if (old db).sets.row(other_id) is some(was)
+        and was.stage is not :lapsed
+        and db.sets.row(other_id)?.stage == Stage.lapsed {
+      sound.has_lost_an_answer(db, was)
+    }
+  }
+
+  claim if succeeds and sound.rows_are_sound(old db) { sound.takes_each_answer_once(db) }
+
   set = access.set_to_move(db, user, id, :accept)
   if db.departures.has(set.inviter_id) {
     fail calls.invalid(
@@ -158,14 +182,6 @@ export mutation accept(user: User, edit db: State, edit tx: Tx, id: Text) {
   prove db.sets.row(id) is some(agreed)
     and every answer_id in set.answer_ids() { agreed.takes(answer_id) }
   prove every answer_id in set.answer_ids() { sound.is_taken(db, answer_id) }
-  prove every other_id: Text {
-    if (old db).sets.row(other_id) is some(was)
-        and was.stage is not :lapsed
-        and db.sets.row(other_id)?.stage == Stage.lapsed {
-      sound.has_lost_an_answer(db, was)
-    }
-  }
-
   notices.tell(edit tx, set.inviter_id, id, :agreed)
 }
 

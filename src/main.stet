@@ -54,7 +54,12 @@ claim never uses access.messages except [messages.list]
 
 // Only saving an answer makes or reads a fingerprint. So whatever else is sent, such as a match, a
 // hint, an offer or a refusal, can depend on nothing in one but which others it equals.
-claim never uses Fingerprint.of except [answers.save_new, state.State.invariants]
+claim never uses Fingerprint.of except [
+  answers.save_new,
+  revisions.set_clue,
+  state.State.invariants,
+]
+
 claim never uses Fingerprint.index_key except [answers.save_new, AnswerIndexes.add_keys]
 
 // Whatever names a set's writers has to ask bylines.stet, which knows whether it has been signed.

@@ -7,6 +7,8 @@ import ./answer_rows { Answer, Clue, Wording }
 import ./answers { Words }
 import ./invitations
 import ./pairing
+import ./set_rows { Stage }
+import ./sound
 import ./state { State }
 
 // Puts one of the user's free answers in place of another of theirs, which is then free.
@@ -31,8 +33,18 @@ export mutation swap(
     fail calls.invalid("This set already has an answer with those letters.")
   }
 
-  db.sets.put(set_id, set.revised(set.pairs_with(entry, answer_id), tx.now))
+  prove sound.is_taken(db, answer_id) and answer_id != new_id
+  db.sets.put(set_id, set.swapped(outgoing.entry(answer_id), entry, tx.now))
   invitations.lapse_those_with(edit db, [new_id], tx.now)
+  prove db.sets.row(set_id) is some(revised) and revised.takes(new_id)
+  prove sound.is_taken(db, new_id)
+  prove every other_id: Text {
+    if (old db).sets.row(other_id) is some(was)
+        and was.stage is not :lapsed
+        and db.sets.row(other_id)?.stage == Stage.lapsed {
+      sound.has_lost_an_answer(db, was)
+    }
+  }
 }
 
 // Adds an answer and swaps it in. If the swap is refused, the answer isn't saved either.
@@ -60,19 +72,36 @@ export mutation set_clue(
   clue: Clue,
 ) {
   (set, answer) = access.answer_to_revise(db, user, set_id, answer_id)
-  wording = access.own_wording(db, user, answer_id) else panic("an answer's words are its author's")
-  if wording.clue == clue { return }
+  was = access.own_wording(db, user, answer_id) else panic("an answer's words are its author's")
+  if was.clue == clue { return }
+  wording = Wording { ..was, clue }
+  if wording.length() != answer.length or wording.fingerprint() != answer.fingerprint {
+    panic("an answer's length and fingerprint come from its letters")
+  }
 
+  prove sound.is_taken(db, answer_id)
   new_id = tx.new_id()
   db.answers.put(answer_id, Answer { ..answer, is_removed: true })
   db.answers.insert(new_id, Answer { ..answer, copy_of: answer_id })
-  db.wordings.insert(new_id, Private(user.id, Wording { ..wording, clue }))
-  db.sets.put(set_id, set.revised(set.pairs_with(answer.entry(new_id), answer_id), tx.now))
-
-  // There's no limit on changing a clue, so keeping every copy would let one writer fill the
-  // server.
-  if answer.copy_of is not none and not db.is_shown(answer_id) {
-    db.answers.remove(answer_id)
-    db.wordings.remove(answer_id)
+  db.wordings.insert(new_id, Private(user.id, wording))
+  prove new_id != answer_id
+  db.sets.put(set_id, set.swapped(answer.entry(answer_id), answer.entry(new_id), tx.now))
+  prove if sound.rows_are_sound(old db) { not sound.is_taken(db, answer_id) }
+  prove if sound.rows_are_sound(old db) {
+    not answer.is_removed and answer.theme_id == set.theme_id
   }
+
+  prove if sound.rows_are_sound(old db) { sound.answers_in_use_are_there(db) }
+  prove if sound.rows_are_sound(old db) { sound.sets_have_real_answers(db) }
+  if answer.copy_of is not none { delete_unless_shown(edit db, answer_id) }
+}
+
+// There's no limit on changing a clue, so keeping every copy would let one writer fill the server.
+fn delete_unless_shown(edit db: State, answer_id: Str) {
+  claim if sound.answers_in_use_are_there(old db) { sound.answers_in_use_are_there(db) }
+  claim if sound.sets_have_real_answers(old db) { sound.sets_have_real_answers(db) }
+
+  if db.is_shown(answer_id) { return }
+  db.answers.remove(answer_id)
+  db.wordings.remove(answer_id)
 }

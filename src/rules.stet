@@ -193,7 +193,10 @@ pub fn signatures_fix_names(before: State, after: State) -> Bool {
     is_revised = set.pairs != was.pairs
     if is_revised and was.sent_back is none { return set.signed_names is none }
     is_unsigning = was.first_signer_id is not none and set.first_signer_id is none
-    if is_unsigning and not is_revised and set.sent_back == was.sent_back { return false }
+    if is_unsigning {
+      return (is_revised or set.sent_back != was.sent_back) and set.signed_names == was.signed_names
+    }
+
     if was.signed_names is not none { return set.signed_names == was.signed_names }
 
     is_signing = set.first_signer_id != was.first_signer_id

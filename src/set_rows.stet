@@ -78,6 +78,12 @@ pub spec fn AnswerSet.has_answer(self, id: Str) -> Bool {
   any pair in @pairs { pair.first.answer_id == id or pair.second.answer_id == id }
 }
 
+pub spec fn AnswerSet.has_entry(self, entry: Entry) -> Bool {
+  opaque  // Otherwise the proofs about a changed clue get lost in it.
+
+  any pair in @pairs { pair.first == entry or pair.second == entry }
+}
+
 // Whether the answer was in the set when it was last sent back.
 pub spec fn AnswerSet.had_answer(self, id: Str) -> Bool {
   @sent_back is some(version)
@@ -141,12 +147,25 @@ pub fn AnswerSet.pairs_without(self, answer_id: Str) -> List<Pair> {
   @pairs.filter(pair => pair.first.answer_id != answer_id and pair.second.answer_id != answer_id)
 }
 
-// The pairs that there would be with `entry` in this answer's place.
-pub fn AnswerSet.pairs_with(self, entry: Entry, answer_id: Str) -> List<Pair> {
-  @pairs.map(pair => Pair {
-    first: if pair.first.answer_id == answer_id { entry } else { pair.first },
-    second: if pair.second.answer_id == answer_id { entry } else { pair.second },
+// The set with one answer in another's place.
+pub fn AnswerSet.swapped(self, outgoing: Entry, incoming: Entry, now: Moment) -> AnswerSet {
+  proved require @has_entry(outgoing)
+  claim result.has_entry(incoming) and result.has_answer(incoming.answer_id)
+  claim incoming == outgoing or (not result.has_entry(outgoing) and result.pairs != @pairs)
+  claim every entry: Entry {
+    if result.has_entry(entry) { entry == incoming or @has_entry(entry) }
+  }
+
+  claim every id: Text {
+    if result.has_answer(id) { id == incoming.answer_id or @has_answer(id) }
+  }
+
+  pairs = @pairs.map(pair => Pair {
+    first: if pair.first == outgoing { incoming } else { pair.first },
+    second: if pair.second == outgoing { incoming } else { pair.second },
   })
+
+  @revised(pairs, now)
 }
 
 // A signature was for the set as it stood, so it's taken off. The names go with it, unless the set

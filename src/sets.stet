@@ -157,3 +157,9 @@ spec fn are_writers_of(db: State, set: AnswerSet, inviter: Writer, invitee: Writ
       names.inviter == inviter.name and names.invitee == invitee.name
     }
 }
+
+// Whether these have just the set's answers, and are from after it was last sent back.
+pub spec fn are_terms_of(terms: Terms, set: AnswerSet) -> Bool {
+  terms.times_sent_back == (set.sent_back?.count else 0)
+    and every id: Text { terms.answer_ids.has(id) == set.has_answer(id) }
+}
