@@ -114,6 +114,8 @@ nav a { position: relative }
 .entry.both { gap: .6rem }
 .revise { --gap: 1rem; font-size: .85rem }
 .swap > p, .changes p { overflow-wrap: anywhere }
+.swap .kicker { margin-top: 1.25rem }
+.swap .answer .caption { color: var(--foreground); font-size: inherit }
 .changes > div { display: grid; gap: .5rem }
 .changes h3 { font-family: inherit }
 .changes del { color: var(--muted-foreground) }

@@ -287,3 +287,26 @@ test "changing a clue again and again doesn't fill the server" with scenarios {
     expect stored_rows("answers").size == 5 and stored_rows("wordings").size == 5
   })
 }
+
+test "a writer's own revision doesn't stop their signature, but their partner's does, once"
+    with scenarios, test_tabs {
+  (button, field, save) = each(
+    ("Change the clue for Apple pie", "Clue", "Save"),
+    ("Swap Apple pie", "Answer", "Swap it in"),
+  )
+
+  play(() => {
+    room = school_room()
+    id = room.draft()
+    (ann, bo) = (room.ann.open_tab("/sets/{id}"), room.bo.open_tab("/sets/{id}"))
+    ann.click(button)
+    ann.type(field, "Peach pie")
+    ann.click(save)
+    ann.click("Sign the set")
+    expect becomes_true(15s, () => bo.is_visible("Ann Lee has signed"))
+    bo.click("Sign and send to the editor")
+    expect bo.has_text(css("body"), "changed") and stage_of(room.bo, id) is :drafting
+    bo.click("Sign and send to the editor")
+    expect bo.is_visible("With the editor")
+  })
+}

@@ -50,6 +50,9 @@ test "a set that's sent back waits for both writers, who are mailed a link" with
     expect becomes_true(15s, () => tab.texts(css("tbody .badge")) == ["Waiting"])
     wait(1m)
     expect since.outgoing_calls("MAIL admin@example.com").size == 1
+    tab.click("Ann Lee and Bo Park")
+    tab.click("Accept set")
+    expect tab.value("Note to the writers (optional)") == ""
   })
 }
 

@@ -81,7 +81,7 @@ fn standing(set: ShownSet) -> (Text, Text) {
     )
     :drafting if set.is_sent_back => (
       "The editor has sent this set back",
-      "Revise it, or leave it as it is. It returns to the editor when you've both signed it again.",
+      "Revise it, or keep it as it is. It returns to the editor when you've both signed it again.",
     )
     :drafting => (
       "You're working together",

@@ -85,6 +85,7 @@ view FreeAnswers(set: ShownSet, answer: ShownAnswer) {
 
   if @answers is some(all) {
     choices = all.filter(it => it.set_id is none and it.length == answer.length)
+    <p class="kicker">"Your free answers"</p>
     if choices.is_empty() {
       <p class="muted">"You have no free answer of {answer.length} letters."</p>
     }
