@@ -49,7 +49,7 @@ Answers and sets:
 - Two writers have one open invitation on a theme at most, and one may invite the other five times there.
 - After the deadline, writers can still accept, sign and leave what they've begun, change its clues and swap in their free answers. An editor closes or reopens a theme by moving its deadline.
 - A set shows its writers' current names until its first signature, which fixes both. From then on, every screen, mail and refusal that names them uses those, even if a writer leaves it.
-- Signing from a screen that shows other names, answers or clues than the set now has is refused, as is signing from one that was drawn before the set was sent back. A rename doesn't hold up any other move, and a swap or a clue never holds up leaving.
+- Signing from a screen that shows other names, answers or clues than the set now has is refused, as is signing from one that was drawn before the set was sent back, or before a clue was changed and changed back. A rename doesn't hold up any other move, and a swap or a clue never holds up leaving. One does stop a drop from an older screen.
 - A set that was signed before names were saved keeps those that its writers had when the server first started saving them.
 - Either writer can drop a pair from a draft, if what's left is still a set.
 - In a draft, a writer can write, change or clear the clues of their own answers. An answer keeps its new clue if it's freed. Saving the same clue changes nothing.
@@ -65,5 +65,5 @@ Answers and sets:
 - Partners can message each other from the invitation on, up to 500 messages. That ends if it's declined, withdrawn or lapses, or if one of them leaves.
 - A writer can send 500 messages in any 24 hours, over all their sets. A restart of the server starts that count again.
 - A disabled writer isn't matched, and their invitations can't be accepted. Their sets stay.
-- A writer is mailed when they're invited, when their partner accepts, signs first or leaves, and when an editor decides or sends the set back. Editors are mailed each time that a set comes in. The mail that brings an invitation, or says that it was accepted, has the partner's address. No mail has an answer or an editor's note in it.
+- A writer is mailed when they're invited, when their partner accepts, signs first (again after each revision) or leaves, and when an editor decides or sends the set back. Editors are mailed each time that a set comes in. The mail that brings an invitation, or says that it was accepted, has the partner's address. No mail has an answer or an editor's note in it.
 - The grid sketch has no run of one or two white squares, across or down. It blackens just the squares that it has to.
