@@ -1,7 +1,7 @@
 # Notes
 
 ## Open questions
-None.
+1. **Should writers see every "Already accepted" mark?** The ticket doesn't say who sees them, but writers aren't told of other people's accepted answers, and a mark on a hidden answer would give its words away. Those rules are kept, so a writer who isn't an editor only sees marks that name an accepted set of their own, and learns of any other repeat from the editor's note. Showing them the rest would let a writer test guesses at an unpublished puzzle, and tell them who wrote it.
 
 ## Rules that must always hold
 Who may see and do what:
@@ -12,6 +12,7 @@ Who may see and do what:
 - Before a writer invites someone or accepts their invitation, they're shown the address that the other signs in with.
 - Nobody reads another writer's answer or clue until both have agreed to work together, and then only those in their set.
 - Writers aren't told of other people's accepted answers.
+- A mark that an answer is already accepted is only shown to someone who may read that answer, and may open the accepted set that it names.
 - An editor reads other people's answers and clues only as both writers signed them: in a set that has been sent in, and in the version of it that was last sent back. Editors and admins can't read any other answers.
 - Only a set's two writers read their messages.
 - Only an editor can post or change a theme, decide on a set or send one back. An admin is an editor who also gives out roles.
@@ -27,6 +28,8 @@ Answers and sets:
 - An answer is taken once an invitation is accepted, or it's swapped in. It's free again if it's swapped out, its pair is dropped, a writer leaves the set or the editor passes on it.
 - An answer is in one agreed or accepted set at most, and can't be removed while it's there.
 - A phrase is accepted once on each theme. An editor can't accept a set that has the same answer as an accepted set on its theme, whoever wrote each.
+- An answer is marked only if another set on its theme has been accepted with an identical one.
+- When an editor can decide on a set, its page has a mark exactly when accepting it would be refused as a repeat.
 - Only the writer who was invited can accept an invitation.
 - An invitation only lapses when one of its answers is edited, removed or taken by a set.
 - A set reaches the editor only when both writers have signed it as it stands, and an editor accepts exactly what both last signed.
@@ -58,6 +61,10 @@ Answers and sets:
 - An editor can send a waiting set back any number of times, with a note that isn't blank, of up to 1,000 characters. It becomes an unsigned draft that's marked "Sent back", and keeps its answers. Its writers may sign it again unchanged.
 - The desk lists a set that was sent back among the decided ones, and doesn't count it as waiting. Editors see it exactly as it was sent back, with no sign of a revision or a signature, until both sign again or a writer leaves.
 - Once it has returned, a set's page shows editors what differs from the version last sent back, even after a decision. An answer is the same one if it has the same writer and spelling. Its writers aren't shown that comparison.
+- In a set's list of pairs, an answer that's identical to one in an accepted set on its theme is marked "Already accepted, in the set by Ann Lee and Bo Park", with the names that the desk gives that set, and a link to it. A mark stops nothing, appears without a reload, and goes once the set is accepted or over. The list of changes, the grid, "Copy as text" and the mail have none.
+- If older data has several accepted sets with an answer, its mark names the first to be accepted of those that the reader may open. If two were accepted at the same moment, it names the one that was begun first.
+- An editor sees marks on a set that they wrote too, since they can read every accepted set. On a set that was sent back, other editors see the marks of that version.
+- On the desk, a waiting set with marked answers says "1 repeat", "2 repeats" and so on, beside its status.
 - A set's page keeps every editor's note, oldest first.
 - A decision from a screen that shows an earlier submission is refused, even if the set returned unchanged. So is sending it back.
 - Either writer can leave a set until an editor decides on it. That takes it off the desk.
@@ -65,5 +72,5 @@ Answers and sets:
 - Partners can message each other from the invitation on, up to 500 messages. That ends if it's declined, withdrawn or lapses, or if one of them leaves.
 - A writer can send 500 messages in any 24 hours, over all their sets. A restart of the server starts that count again.
 - A disabled writer isn't matched, and their invitations can't be accepted. Their sets stay.
-- A writer is mailed when they're invited, when their partner accepts, signs first (again after each revision) or leaves, and when an editor decides or sends the set back. Editors are mailed each time that a set comes in. The mail that brings an invitation, or says that it was accepted, has the partner's address. No mail has an answer or an editor's note in it.
+- A writer is mailed when they're invited, when their partner accepts, signs first (again after each revision, with no limit) or leaves, and when an editor decides or sends the set back. Editors are mailed each time that a set comes in. The mail that brings an invitation, or says that it was accepted, has the partner's address. No mail has an answer or an editor's note in it.
 - The grid sketch has no run of one or two white squares, across or down. It blackens just the squares that it has to.
