@@ -5,7 +5,7 @@ import server/backend { User }
 import server/members { Member }
 import server/private_rows
 import ./answer_rows { Answer, Wording }
-import ./pairing { Pair }
+import ./pairing { Entry, Pair }
 import ./roles { Role }
 import ./set_rows { AnswerSet, Message, Stage }
 import ./state { State, Theme }
@@ -145,6 +145,18 @@ pub fn desk(db: State, user: User) -> Map<Text, AnswerSet> {
   }
 
   sets
+}
+
+// The accepted sets on a theme that the user may open, with their ids, in the order of their
+// acceptance. Writers aren't told of other people's.
+pub fn accepted_sets(db: State, user: User, theme_id: Str) -> List<(Text, AnswerSet)> {
+  accepted = db.sets.all_with_key(it => it.accepted, theme_id).to_list()
+  accepted.filter(((_, saved)) => side_in(saved, user) is not none).sorted_by(row => row.1.moved_at)
+}
+
+// The answers whose words the user may read, in a set that they can see.
+pub fn readable_entries(user: User, seen: AnswerSet) -> List<Entry> {
+  seen.entries().filter(entry => seen.stage.was_agreed or entry.author_id == user.id)
 }
 
 // The version that was last sent back, for an editor to compare with the one that has returned.

@@ -6,6 +6,7 @@ import ./addresses
 import ./answers { Words }
 import ./bylines
 import ./pairing { Entry, Pair }
+import ./repeats { Repeat }
 import ./set_rows { AnswerSet, Stage }
 import ./state { State, database }
 
@@ -64,6 +65,7 @@ pub data ShownSet {
   yellow: Writer,
   blue: Writer,
   pairs: List<ShownPair>,
+  repeats: List<Repeat>,
   earlier_answers: List<ShownAnswer>,
   moves: List<Move>,
   is_sent_back: Bool,
@@ -100,6 +102,7 @@ export query one(user: User, db: State, id: Text) -> ShownSet {
       second: shown_answer(db, user, id, pair.second, yellow_id),
       may_drop: moves.has(:drop_pair) and can_spare(set, pair),
     }),
+    repeats: repeats.in_set(db, user, set),
     earlier_answers: earlier.map(entry => shown_answer(db, user, id, entry, yellow_id)),
     moves,
     is_sent_back: set.is_sent_back(),

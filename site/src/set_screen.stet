@@ -6,6 +6,7 @@ import widgets/toasts
 import ../../share/letters { letters_in }
 import ../../src/drafts
 import ../../src/messages { ShownMessage }
+import ../../src/repeats { Source }
 import ../../src/sets { ShownPair, ShownSet }
 import ./changes { Changes }
 import ./conversation { Conversation }
@@ -124,6 +125,9 @@ view PairRow(pair: ShownPair, set: ShownSet) {
       for answer in [pair.first, pair.second] {
         <div class="entry">
           <SetEntry answer={answer}/>
+          if set.repeats.first_where(it => it.answer_id == answer.id) is some(repeat) {
+            <RepeatMark source={repeat.source} is_at_desk={set.side is :editor}/>
+          }
           if answer.is_yellow and set.moves.has(:revise) {
             <ReviseButtons set={set} answer={answer}/>
           }
@@ -140,4 +144,13 @@ view PairRow(pair: ShownPair, set: ShownSet) {
       </button>
     }
   </li>
+}
+
+view RepeatMark(source: Source, is_at_desk: Bool) {
+  <a
+    class="repeat alert danger"
+    href={if is_at_desk { "/desk/{source.id}" } else { "/sets/{source.id}" }}
+  >
+    <Icon name={icons.triangle_alert}/>"Already accepted, in the set by {source.writers}"
+  </a>
 }

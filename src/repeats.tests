@@ -1,0 +1,206 @@
+import test_tabs { BrowserTab, browser_only, css }
+import server/scenarios { TestClient, becomes_true, kill, start }
+import ./account { joined_as, rename_to, signed_in }
+import ./answers { add_answers }
+import ./desk { Decision }
+import ./main { play }
+import ./newsroom { Newsroom, seen_by, stage_of, swap_typed, to_leave }
+import ./themes { post_theme }
+
+const by_ann_and_bo = "Already accepted, in the set by Ann Lee and Bo Park"
+const by_eve_and_flo = "Already accepted, in the set by Eve Ito and Flo Ray"
+
+fn writer(theme: Str, name: Str, texts: [Str]) -> TestClient {
+  client = joined_as(name, "{name.cut(' ').0.lower_ascii()}@example.com")
+  add_answers(client, theme, texts)
+  client
+}
+
+fn ann_and_bo() -> Newsroom {
+  editor = signed_in("admin")
+  theme = post_theme(editor, "Desserts")
+  ann = writer(theme, "Ann Lee", ["Apple pie", "Cherry pie"])
+  Newsroom { editor, theme, ann, bo: writer(theme, "Bo Park", ["Pecan pie", "Humble pie"]) }
+}
+
+// The same newsroom, with Cy and Di in the places of Ann and Bo.
+fn cy_and_di(room: Newsroom) -> Newsroom {
+  cy = writer(room.theme, "Cy Diaz", ["APPLE-PIE", "Quince pie"])
+  Newsroom { ..room, ann: cy, bo: writer(room.theme, "Di Wu", ["Lemon pie", "Banana pie"]) }
+}
+
+fn eve_and_flo(room: Newsroom) -> Newsroom {
+  eve = writer(room.theme, "Eve Ito", ["Mince pie", "Banana pie"])
+  Newsroom { ..room, ann: eve, bo: writer(room.theme, "Flo Ray", ["Peach pie", "Turtle pie"]) }
+}
+
+fn decide(room: Newsroom, id: Str, decision: Decision) {
+  room.editor.send(Server.desk.decide(seen_by(room.editor, id), decision, ""))
+}
+
+// Has the room's two writers send in a set, which is accepted, and returns its id.
+fn accepted(room: Newsroom) -> Text {
+  id = room.submission()
+  decide(room, id, :accept)
+  id
+}
+
+// Each marked answer in the list of pairs, with its mark. It checks that the page has no others.
+fn marks(tab: BrowserTab) -> List<(Text, Text)> {
+  answers = tab.texts(css(".pair .entry:has(> .repeat) .caption"))
+  texts = tab.texts(css(".repeat"))
+  expect tab.count(css(".pair")) >= 2 and answers.size == texts.size
+  expect tab.screen().split_text("Already accepted").list().size == texts.size + 1
+  List.filled_by(texts.size, at => (answers[at], texts[at]))
+}
+
+test "an editor sees which answer is already accepted, and in which set" with scenarios, test_tabs {
+  play(() => {
+    room = ann_and_bo()
+    (first, waiting) = (accepted(room), cy_and_di(room).submission())
+    tab = room.editor.open_tab("/desk/{waiting}")
+    expect marks(tab) == [("APPLE-PIE", by_ann_and_bo)]
+    expect decide(room, waiting, :accept) fails e
+      and e.message
+        == "One of these answers is already in an accepted set on this theme, by Ann Lee and Bo Park."
+
+    tab.click(by_ann_and_bo)
+    expect tab.address() == "/desk/{first}" and tab.texts(css("h1")) == ["Ann Lee and Bo Park"]
+    expect marks(tab).is_empty()
+  })
+}
+
+test "a mark keeps the signed names through a restart, and isn't copied" with scenarios, test_tabs {
+  play(() => {
+    room = ann_and_bo()
+    (_, waiting) = (accepted(room), cy_and_di(room).submission())
+    rename_to(room.bo, "Robert Park")
+    kill()
+    start([])
+
+    tab = room.editor.open_tab("/desk/{waiting}")
+    expect marks(tab) == [("APPLE-PIE", by_ann_and_bo)]
+    tab.click("Copy as text")
+    expect tab.copied() == """
+      Desserts, by Cy Diaz and Di Wu
+
+      QUINCEPIE (9)
+      BANANAPIE (9)
+
+      APPLEPIE (8)
+      LEMONPIE (8)
+      """
+  })
+}
+
+test "each mark names its own accepted set" with scenarios, test_tabs {
+  play(() => {
+    room = ann_and_bo()
+    (_, waiting) = (accepted(room), cy_and_di(room).submission())
+    second = accepted(eve_and_flo(room))
+    tab = room.editor.open_tab("/desk/{waiting}")
+    expect marks(tab) == [("Banana pie", by_eve_and_flo), ("APPLE-PIE", by_ann_and_bo)]
+    tab.click(by_eve_and_flo)
+    expect tab.address() == "/desk/{second}"
+  })
+}
+
+test "a waiting set causes no mark until it's accepted, which an open page then shows"
+    with scenarios, test_tabs {
+  play(() => {
+    room = ann_and_bo()
+    ids = [room.submission(), cy_and_di(room).submission()]
+    (first, second) =
+      (room.editor.open_tab("/desk/{ids[0]}"), room.editor.open_tab("/desk/{ids[1]}"))
+    expect marks(first).is_empty() and marks(second).is_empty()
+
+    first.click("Accept set")
+    first.click("Accept it")
+    expect becomes_true(15s, () => marks(second) == [("APPLE-PIE", by_ann_and_bo)])
+
+    // The mark hasn't made the page stale.
+    second.click("Pass")
+    second.click("Pass on it")
+    expect stage_of(room.editor, ids[1]) is :passed and marks(second).is_empty()
+  })
+}
+
+test "a set that was passed on, or accepted on another theme, causes no mark"
+    with scenarios, test_tabs {
+  is_passed = each(true, false)
+  play(() => {
+    room = ann_and_bo()
+    if is_passed {
+      decide(room, room.submission(), :pass)
+    } else {
+      pies = Newsroom { ..room, theme: post_theme(room.editor, "Pies") }
+      add_answers(room.ann, pies.theme, ["Apple pie", "Cherry pie"])
+      add_answers(room.bo, pies.theme, ["Pecan pie", "Humble pie"])
+      _ = accepted(pies)
+    }
+
+    waiting = cy_and_di(room).submission()
+    expect marks(room.editor.open_tab("/desk/{waiting}")).is_empty()
+    decide(room, waiting, :accept)
+  })
+}
+
+test "a set that's sent back keeps its mark until it returns without that answer"
+    with scenarios, test_tabs {
+  play(() => {
+    room = ann_and_bo()
+    (_, rivals) = (accepted(room), cy_and_di(room))
+    id = rivals.submission()
+    room.send_back(id)
+    expect marks(room.editor.open_tab("/desk/{id}")) == [("APPLE-PIE", by_ann_and_bo)]
+
+    swap_typed(rivals.ann, id, "APPLE-PIE", "Peach pie")
+    expect marks(room.editor.open_tab("/desk/{id}")) == [("APPLE-PIE", by_ann_and_bo)]
+
+    rivals.sign_both(id)
+    tab = room.editor.open_tab("/desk/{id}")
+    expect tab.texts(css(".went-out .caption")) == ["APPLE-PIE"] and marks(tab).is_empty()
+    tab.click("Accept set")
+    tab.click("Accept it")
+    expect tab.is_visible("Accepted for the paper")
+  })
+}
+
+test "a repeat that's swapped in is marked once the set returns, but not among the changes"
+    with scenarios, test_tabs {
+  play(() => {
+    room = ann_and_bo()
+    (_, others) = (accepted(room), eve_and_flo(room))
+    id = others.submission()
+    room.send_back(id)
+    swap_typed(others.ann, id, "Mince pie", "Pécan pie")
+    expect marks(room.editor.open_tab("/desk/{id}")).is_empty()
+
+    others.sign_both(id)
+    tab = room.editor.open_tab("/desk/{id}")
+    expect tab.texts(css(".came-in .caption")) == ["Pécan pie"]
+    expect marks(tab) == [("Pécan pie", by_ann_and_bo)]
+  })
+}
+
+test "a set has no marks once it's passed on" with scenarios, test_tabs {
+  play(() => {
+    room = ann_and_bo()
+    (_, waiting) = (accepted(room), cy_and_di(room).submission())
+    decide(room, waiting, :pass)
+    expect marks(room.editor.open_tab("/desk/{waiting}")).is_empty()
+  })
+}
+
+test "a mark fits on a phone, even with the longest names" with scenarios, test_tabs {
+  browser_only()
+  play(() => {
+    room = ann_and_bo()
+    for it in [room.ann, room.bo] { rename_to(it, "W".repeat(100)) }
+    (_, waiting) = (accepted(room), cy_and_di(room).submission())
+    tab = room.editor.open_tab("/desk/{waiting}")
+    tab.resize(320, 640)
+    expect tab.count(css(".repeat")) == 1 and not tab.overflows_horizontally(css("html, .repeat"))
+    expect tab.bounding_boxes(css(".repeat")).all(box => box.x + box.width <= 320.0)
+  })
+}
