@@ -114,6 +114,7 @@ nav a { position: relative }
 .entry.both { gap: .6rem }
 .repeat { display: flex; justify-self: start; gap: .4em; padding: .25rem .5rem; border-radius: var(--radius); font-size: .85rem; font-weight: 600; white-space: normal; overflow-wrap: anywhere }
 .repeat svg { flex: none; width: 1.1em; height: 1lh }
+.standing { display: inline-flex; flex-wrap: wrap; gap: .25rem .4rem }
 .revise { --gap: 1rem; font-size: .85rem }
 .swap > p, .changes p { overflow-wrap: anywhere }
 .swap .kicker { margin-top: 1.25rem }

@@ -6,6 +6,7 @@ import ./access
 import ./bylines
 import ./notices
 import ./partners { Outline }
+import ./repeats { Catalog }
 import ./set_rows { AnswerSet, EditorNote, SendBackNote, SentBack }
 import ./sets { Terms }
 import ./state { State }
@@ -19,6 +20,7 @@ pub data Submission {
   theme: Text,
   pairs: List<Outline>,
   status: Status,
+  repeat_count: Int,  // It's 0 unless the set is waiting.
   moved_at: Moment,
 }
 
@@ -26,11 +28,23 @@ pub Submission is fields.Fields
 
 // Gives the sets that are waiting, oldest first, and then the rest, latest first.
 export query list(editor: Staff, db: State) -> List<Submission> {
-  all = access.desk(db, User.of_staff(editor)).map((id, set) => submission(db, id, set))
+  user = User.of_staff(editor)
+  var all = List<Submission>()
+  var catalogs = Map<Text, Catalog>()  // by theme, so that its accepted sets are only read once
+  for id, set in access.desk(db, user) {
+    var repeat_count = 0
+    if set.stage is :submitted {
+      if not catalogs.has(set.theme_id) { catalogs[set.theme_id] = Catalog(db, user, set.theme_id) }
+      repeat_count = catalogs[set.theme_id].repeats_in(user, set).size
+    }
+
+    all.push(submission(db, id, set, repeat_count))
+  }
+
   all.filter(it => it.status is :waiting) + all.filter(it => it.status is not :waiting).reversed()
 }
 
-fn submission(db: State, id: Str, set: AnswerSet) -> Submission {
+fn submission(db: State, id: Str, set: AnswerSet, repeat_count: Int) -> Submission {
   Submission {
     id,
     writers: bylines.text(db, set),
@@ -42,6 +56,7 @@ fn submission(db: State, id: Str, set: AnswerSet) -> Submission {
       :passed => :passed
       else => :waiting
     },
+    repeat_count,
     moved_at: set.moved_at,
   }
 }

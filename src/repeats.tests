@@ -54,12 +54,16 @@ fn marks(tab: BrowserTab) -> List<(Text, Text)> {
   List.filled_by(texts.size, at => (answers[at], texts[at]))
 }
 
+// The badges on the desk, from its top.
+fn badges(room: Newsroom) -> List<Text> { room.editor.open_tab("/desk").texts(css("tbody .badge")) }
+
 test "an editor sees which answer is already accepted, and in which set" with scenarios, test_tabs {
   play(() => {
     room = ann_and_bo()
     (first, waiting) = (accepted(room), cy_and_di(room).submission())
     tab = room.editor.open_tab("/desk/{waiting}")
     expect marks(tab) == [("APPLE-PIE", by_ann_and_bo)]
+    expect badges(room) == ["Waiting", "1 repeat", "Accepted"]
     expect decide(room, waiting, :accept) fails e
       and e.message
         == "One of these answers is already in an accepted set on this theme, by Ann Lee and Bo Park."
@@ -100,6 +104,7 @@ test "each mark names its own accepted set" with scenarios, test_tabs {
     second = accepted(eve_and_flo(room))
     tab = room.editor.open_tab("/desk/{waiting}")
     expect marks(tab) == [("Banana pie", by_eve_and_flo), ("APPLE-PIE", by_ann_and_bo)]
+    expect badges(room) == ["Waiting", "2 repeats", "Accepted", "Accepted"]
     tab.click(by_eve_and_flo)
     expect tab.address() == "/desk/{second}"
   })
@@ -113,10 +118,13 @@ test "a waiting set causes no mark until it's accepted, which an open page then 
     (first, second) =
       (room.editor.open_tab("/desk/{ids[0]}"), room.editor.open_tab("/desk/{ids[1]}"))
     expect marks(first).is_empty() and marks(second).is_empty()
+    desk_tab = room.editor.open_tab("/desk")
+    expect desk_tab.texts(css("tbody .badge")) == ["Waiting", "Waiting"]
 
     first.click("Accept set")
     first.click("Accept it")
     expect becomes_true(15s, () => marks(second) == [("APPLE-PIE", by_ann_and_bo)])
+    expect becomes_true(15s, () => desk_tab.is_visible("1 repeat"))
 
     // The mark hasn't made the page stale.
     second.click("Pass")
@@ -141,6 +149,7 @@ test "a set that was passed on, or accepted on another theme, causes no mark"
 
     waiting = cy_and_di(room).submission()
     expect marks(room.editor.open_tab("/desk/{waiting}")).is_empty()
+    expect badges(room) == ["Waiting", if is_passed { "Passed" } else { "Accepted" }]
     decide(room, waiting, :accept)
   })
 }
@@ -153,6 +162,7 @@ test "a set that's sent back keeps its mark until it returns without that answer
     id = rivals.submission()
     room.send_back(id)
     expect marks(room.editor.open_tab("/desk/{id}")) == [("APPLE-PIE", by_ann_and_bo)]
+    expect badges(room) == ["Sent back", "Accepted"]
 
     swap_typed(rivals.ann, id, "APPLE-PIE", "Peach pie")
     expect marks(room.editor.open_tab("/desk/{id}")) == [("APPLE-PIE", by_ann_and_bo)]
@@ -189,6 +199,22 @@ test "a set has no marks once it's passed on" with scenarios, test_tabs {
     (_, waiting) = (accepted(room), cy_and_di(room).submission())
     decide(room, waiting, :pass)
     expect marks(room.editor.open_tab("/desk/{waiting}")).is_empty()
+    expect badges(room) == ["Passed", "Accepted"]
+  })
+}
+
+test "the desk counts each waiting set's repeats on its own theme" with scenarios, test_tabs {
+  play(() => {
+    room = ann_and_bo()
+    (_, rivals) = (accepted(room), cy_and_di(room))
+    pies = Newsroom { ..room, theme: post_theme(room.editor, "Pies") }
+    for it in [pies, room] {
+      add_answers(it.ann, it.theme, ["Pecan pie", "Humble pie"])
+      add_answers(it.bo, it.theme, ["Apple pie", "Cherry pie"])
+    }
+
+    for it in [rivals, pies, room] { _ = it.submission() }
+    expect badges(room) == ["Waiting", "1 repeat", "Waiting", "Waiting", "4 repeats", "Accepted"]
   })
 }
 

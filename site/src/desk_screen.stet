@@ -1,7 +1,7 @@
 // The editors' table of the sets that writers have sent in.
 import extra/data_table { DataTable, FilterOption }
 import widgets/relative_time { RelativeTime }
-import ../../src/desk { Status }
+import ../../src/desk { Status, Submission }
 import ./layout { Shell }
 import ./squares { Dominoes }
 
@@ -35,16 +35,25 @@ view DeskScreen() at "/desk" in Shell {
       match field {
         "writers" => <a class="row-link" href="/desk/{row.id}">{row.writers}</a>
         "lengths" => <Dominoes pairs={row.pairs}/>
-        "status" => <span
-          class="badge"
-          class.warning={row.status is :waiting}
-          class.success={row.status is :accepted}
-        >
-          {label_of(row.status)}
-        </span>
+        "status" => <Standing submission={row}/>
         "moved_at" => <RelativeTime at={row.moved_at} is_past={true}/>
         else => "{@table.cell_text(row, field)}"
       }
     }
   </DataTable>
+}
+
+view Standing(submission: Submission) {
+  <span class="standing">
+    <span
+      class="badge"
+      class.warning={submission.status is :waiting}
+      class.success={submission.status is :accepted}
+    >
+      {label_of(submission.status)}
+    </span>
+    if submission.repeat_count > 0 {
+      <span class="badge danger">{submission.repeat_count.with_noun("repeat", "repeats")}</span>
+    }
+  </span>
 }
