@@ -4,6 +4,7 @@ import calls
 import server/scenarios { TestClient }
 import server/two_worlds { Worlds }
 import ./answers { Words, answer_id }
+import ./desk
 import ./drafts
 import ./invitations
 import ./main { play }
@@ -148,5 +149,22 @@ test "an editor can't tell how a set that was sent back is being revised" with s
 
     room.bo.send(Server.drafts.sign(to_sign(room.bo, id)))
     try_writes([room.editor], room.bo, id)
+  })
+}
+
+// Cy has "Hot fudge" too, and takes it as far as the desk with Di.
+test "writers can't tell whether someone else's accepted set has one of their answers"
+    with scenarios {
+  set_time_limit(5m)
+  two_worlds.run(play, worlds => {
+    room = desserts_room()
+    (cy, di) =
+      (room.writer("Cy", ["Hot fudge", "Plum pudding"]), room.writer("Di", ["Mince pie", "Tough cookie"]))
+    id = room.invite(cy, "Di")
+    di.send(Server.invitations.accept(id))
+    Newsroom { ..room, ann: cy, bo: di }.sign_both(id)
+    add_secret(edit worlds, room, [cy, di])
+    room.editor.send(Server.desk.decide(seen_by(room.editor, room.submission()), :accept, ""))
+    try_writes([cy, di], cy, id)
   })
 }

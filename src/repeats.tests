@@ -5,7 +5,11 @@ import ./answers { add_answers }
 import ./desk { Decision }
 import ./main { play }
 import ./newsroom { Newsroom, seen_by, stage_of, swap_typed, to_leave }
+import ./people { invited }
 import ./themes { post_theme }
+import ./sets
+import ./invitations
+import ./drafts
 
 const by_ann_and_bo = "Already accepted, in the set by Ann Lee and Bo Park"
 const by_eve_and_flo = "Already accepted, in the set by Eve Ito and Flo Ray"
@@ -228,5 +232,69 @@ test "a mark fits on a phone, even with the longest names" with scenarios, test_
     tab.resize(320, 640)
     expect tab.count(css(".repeat")) == 1 and not tab.overflows_horizontally(css("html, .repeat"))
     expect tab.bounding_boxes(css(".repeat")).all(box => box.x + box.width <= 320.0)
+  })
+}
+
+// ## Who sees a mark
+
+test "writers aren't shown that someone else's accepted set has their answer"
+    with scenarios, test_tabs {
+  play(() => {
+    room = ann_and_bo()
+    (first, rivals) = (accepted(room), cy_and_di(room))
+    id = rivals.submission()
+    for _ in 0..2 {
+      for it in [rivals.ann, rivals.bo] {
+        tab = it.open_tab("/desk/{id}")
+        expect marks(tab).is_empty()
+        expect not tab.received_text().contains(first)
+          and not tab.received_text().contains("Ann Lee")
+      }
+
+      if stage_of(room.editor, id) is :submitted { room.send_back(id) }
+    }
+  })
+}
+
+// Ann has "Pecan pie" from her accepted set, and Cy has "APPLE-PIE".
+test "a writer sees marks for their own accepted set, but none on an answer that's hidden"
+    with scenarios, test_tabs {
+  play(() => {
+    room = ann_and_bo()
+    (first, cy) = (accepted(room), cy_and_di(room).ann)
+    add_answers(room.ann, room.theme, ["Pecan pie", "Turtle pie"])
+    id = room.invite(room.ann, "Cy Diaz")
+    tab = room.ann.open_tab("/sets/{id}")
+    expect marks(tab) == [("Pecan pie", by_ann_and_bo)]
+    expect room.ann.send(Server.sets.one(id)).repeats.size == 1
+
+    cy.send(Server.invitations.accept(id))
+    expect becomes_true(15s, () => marks(tab).size == 2)
+    expect marks(tab) == [("Pecan pie", by_ann_and_bo), ("APPLE-PIE", by_ann_and_bo)]
+    expect marks(cy.open_tab("/sets/{id}")).is_empty()
+    expect tab.attribute(css(".entry:last-child > .repeat"), "href") == "/sets/{first}"
+
+    cy.send(Server.drafts.leave(to_leave(cy, id)))
+    expect becomes_true(15s, () => marks(tab).is_empty())
+  })
+}
+
+test "an editor who writes sees marks on what they can read, until they're demoted"
+    with scenarios, test_tabs {
+  play(() => {
+    room = ann_and_bo()
+    (_, (ed, ed_id)) = (accepted(room), invited("ed", :editor))
+    cy = cy_and_di(room).ann
+    add_answers(ed, room.theme, ["Mince pie", "Turtle pie"])
+    id = room.invite(ed, "Cy Diaz")
+    expect ed.send(Server.sets.one(id)).repeats.is_empty()
+
+    cy.send(Server.invitations.accept(id))
+    Newsroom { ..room, ann: ed, bo: cy }.sign_both(id)
+    expect marks(ed.open_tab("/sets/{id}")) == [("APPLE-PIE", by_ann_and_bo)]
+    expect badges(Newsroom { ..room, editor: ed }) == ["Waiting", "1 repeat", "Accepted"]
+
+    room.editor.send(Server.people.set_role(ed_id, :writer))
+    expect signed_in("ed").send(Server.sets.one(id)).repeats.is_empty()
   })
 }

@@ -13,6 +13,7 @@ import ./fingerprints { Fingerprint }
 import ./main
 import ./newsroom { Newsroom, id_in, seen_by, set_clue }
 import ./pairing { Entry, Pair }
+import ./repeats { Source }
 import ./set_rows { Stage }
 import ./sets
 import ./state { Theme }
@@ -74,9 +75,18 @@ fn OldState.add_answer(edit self, theme_id: Str, author_id: Str, text: Str) -> E
   answer.entry(id)
 }
 
-// Its theme's id is the stage's name. If it was agreed, the inviter has signed it.
-fn OldState.add_set(edit self, id: Str, inviter_id: Text, invitee_id: Text, stage: Stage) {
-  theme_id = stage.name
+// Its theme's id is the stage's name, unless one is given. If it was agreed, the inviter has signed
+// it.
+fn OldState.add_set(
+  edit self,
+  id: Str,
+  inviter_id: Text,
+  invitee_id: Text,
+  stage: Stage,
+  theme: Str? = none,
+  hour: Int = 0,
+) {
+  theme_id = theme else stage.name
   var pairs = List<Pair>()
   for (first, second) in [
     ("Apple pie", "Pecan pie"), ("Cherry pie", "Humble pie"), ("Mud pie", "Pot pie"),
@@ -93,7 +103,7 @@ fn OldState.add_set(edit self, id: Str, inviter_id: Text, invitee_id: Text, stag
     inviter_id,
     invitee_id,
     pairs,
-    moved_at: Moment.epoch(),
+    moved_at: Moment.epoch() + 1h * hour,
     stage,
     first_signer_id,
   })
@@ -116,6 +126,17 @@ fn save_old_rows() {
 
       // One release let two writers swap their answers, and have them accepted again.
       db.add_set("accepted again", bo, ann, :accepted)
+
+      // These four have the same answers, and weren't accepted in the order of their ids.
+      cy = members.add_account(edit tx, "cy@school.example", password, old_database).id
+      di = members.add_account(edit tx, "di@school.example", password, old_database).id
+      db.names.insert(cy, "Cy Diaz")
+      db.names.insert(di, "Di Wu")
+      db.themes.insert("pies", Theme { title: "Pies", brief: "With a crust", deadline: tx.now })
+      db.add_set("pies 1", ann, bo, :accepted, theme: "pies", hour: 2)
+      db.add_set("pies 2", di, cy, :accepted, theme: "pies", hour: 1)
+      db.add_set("pies 3", cy, di, :accepted, theme: "pies", hour: 1)
+      db.add_set("pies 4", bo, ann, :submitted, theme: "pies")
     })
 
     old_database.close()
@@ -183,5 +204,20 @@ test "an older set can be sent back and revised, and keeps its names" with scena
 
     set_clue(bo, "drafting", "Pot pie", "Comfort food")
     expect bo.open_tab("/sets/drafting").is_visible("You're working together")
+  })
+}
+
+test "of several older sets with an answer, a mark names the first that its reader may open"
+    with scenarios {
+  scenarios.run(upgraded_main, settings: ["FIRST=1"] + main.scene_settings(), () => {
+    (editor, ann) = (signed_in("admin"), signed_in("ann", "school.example"))
+    for (reader, source) in [
+      (editor, Source { id: "pies 2", writers: "Di Wu and Cy Diaz" }),
+      (ann, Source { id: "pies 1", writers: "Ann Lee and Bo Park" }),
+    ] {
+      marked = reader.send(Server.sets.one("pies 4")).repeats
+      expect marked.size == 6 and marked.all(repeat => repeat.source == source)
+      expect reader.send(Server.sets.one("pies 1")).repeats.is_empty()
+    }
   })
 }
