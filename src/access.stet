@@ -150,13 +150,47 @@ pub fn desk(db: State, user: User) -> Map<Text, AnswerSet> {
 // The accepted sets on a theme that the user may open, with their ids, in the order of their
 // acceptance. Writers aren't told of other people's.
 pub fn accepted_sets(db: State, user: User, theme_id: Str) -> List<(Text, AnswerSet)> {
+  claim every row in result {
+    identical(db.sets.row(row.0), some(row.1)) and is_accepted_for(row.1, user, theme_id)
+  }
+
+  claim every id: Text {
+    if db.sets.row(id) is some(saved) and is_accepted_for(saved, user, theme_id) {
+      result.has((id, saved))
+    }
+  }
+
   accepted = db.sets.all_with_key(it => it.accepted, theme_id).to_list()
-  accepted.filter(((_, saved)) => side_in(saved, user) is not none).sorted_by(row => row.1.moved_at)
+  readable = accepted.filter(((_, saved)) => side_in(saved, user) is not none)
+  prove every id: Text {
+    if db.sets.row(id) is some(saved) and is_accepted_for(saved, user, theme_id) {
+      accepted.has((id, saved)) and readable.has((id, saved))
+    }
+  }
+
+  readable.sorted_by(row => row.1.moved_at)
+}
+
+// Whether it's an accepted set on this theme, and the user wrote it or is an editor.
+pub spec fn is_accepted_for(saved: AnswerSet, user: User, theme_id: Str) -> Bool {
+  saved.stage is :accepted
+    and saved.theme_id == theme_id
+    and (user.id == saved.inviter_id
+      or user.id == saved.invitee_id
+      or user.role >= Role.editor.rank())
 }
 
 // The answers whose words the user may read, in a set that they can see.
 pub fn readable_entries(user: User, seen: AnswerSet) -> List<Entry> {
+  claim every entry: Entry { result.has(entry) == is_readable(user, seen, entry) }
+
   seen.entries().filter(entry => seen.stage.was_agreed or entry.author_id == user.id)
+}
+
+pub spec fn is_readable(user: User, seen: AnswerSet, entry: Entry) -> Bool {
+  (any pair in seen.pairs { pair.first == entry or pair.second == entry })
+    and (entry.author_id == user.id
+      or seen.stage is not (:invited | :declined | :withdrawn | :lapsed))
 }
 
 // The version that was last sent back, for an editor to compare with the one that has returned.

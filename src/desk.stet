@@ -9,6 +9,7 @@ import ./partners { Outline }
 import ./repeats { Catalog }
 import ./set_rows { AnswerSet, EditorNote, SendBackNote, SentBack }
 import ./sets { Terms }
+import ./sound
 import ./state { State }
 
 pub type Status = waiting | sent_back | accepted | passed
@@ -73,6 +74,11 @@ export mutation decide(
   // The decision is on the very submission that the editor saw.
   claim if succeeds {
     db.sets.row(seen.value.id) is some(decided) and sets.are_terms_of(seen.value, decided)
+  }
+
+  // Of the decisions that may be made, just the acceptance of a repeat is refused.
+  claim if (sets.unchanged(old db, user, seen, :decide) catch _ { none }) is some(was) {
+    fails == (decision is :accept and sound.repeats_an_accepted_answer(old db, seen.value.id, was))
   }
 
   set = sets.unchanged(db, user, seen, :decide)

@@ -158,8 +158,10 @@ test "writers can't tell whether someone else's accepted set has one of their an
   set_time_limit(5m)
   two_worlds.run(play, worlds => {
     room = desserts_room()
-    (cy, di) =
-      (room.writer("Cy", ["Hot fudge", "Plum pudding"]), room.writer("Di", ["Mince pie", "Tough cookie"]))
+    (cy, di) = (
+      room.writer("Cy", ["Hot fudge", "Plum pudding"]),
+      room.writer("Di", ["Mince pie", "Tough cookie"]),
+    )
     id = room.invite(cy, "Di")
     di.send(Server.invitations.accept(id))
     Newsroom { ..room, ann: cy, bo: di }.sign_both(id)

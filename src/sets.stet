@@ -7,7 +7,9 @@ import ./answers { Words }
 import ./bylines
 import ./pairing { Entry, Pair }
 import ./repeats { Repeat }
+import ./roles { Role }
 import ./set_rows { AnswerSet, Stage }
+import ./sound
 import ./state { State, database }
 
 // `words` is none until the user may read them.
@@ -82,6 +84,22 @@ export query one(user: User, db: State, id: Text) -> ShownSet {
       }
   }
 
+  claim if succeeds {
+    db.sets.row(id) is some(saved)
+      and repeats.are_marks_of(db, user, as_shown(saved, user), result.repeats)
+  }
+
+  // A mark never tells a writer of an accepted set that isn't theirs.
+  claim if succeeds and user.role < Role.editor.rank() {
+    every repeat in result.repeats { db.sets.row(repeat.source.id)?.has_writer(user.id) == true }
+  }
+
+  // Whoever can decide on the set sees a mark exactly when it can't be accepted.
+  claim if succeeds and result.moves.has(:decide) {
+    db.sets.row(id) is some(saved)
+      and (result.repeats.size > 0) == sound.repeats_an_accepted_answer(db, id, saved)
+  }
+
   (set, side) = access.set(db, user, id)
   yellow_id = if side is :invitee { set.invitee_id } else { set.inviter_id }
   moves = access.moves(user, set)
@@ -149,6 +167,17 @@ fn shown_answer(db: State, user: User, set_id: Str, entry: Entry, yellow_id: Str
     length: entry.length,
     is_yellow: entry.author_id == yellow_id,
     words: wording.map(it => Words(it)),
+  }
+}
+
+// Anyone but its writers is shown a draft's pairs as they were sent back.
+spec fn as_shown(saved: AnswerSet, user: User) -> AnswerSet {
+  if saved.stage is :drafting
+      and not saved.has_writer(user.id)
+      and saved.sent_back is some(version) {
+    AnswerSet { ..saved, pairs: version.pairs }
+  } else {
+    saved
   }
 }
 
