@@ -1,6 +1,6 @@
 # Theme Answer Partners
 
-A matcher for a student newspaper's crossword writers. An editor posts a theme, and writers add answers to it. The app counts the letters, shows each writer who has the lengths to make at least two pairs with theirs, and says which lengths would bring more partners. One writer invites another. If they accept, both can read the set, talk it over, swap their own answers, change their own clues and sign it. It then goes to the editor's desk with both names on it. The editor accepts it, passes on it, or sends it back with a note, and sees what has changed when it returns.
+A matcher for a student newspaper's crossword writers. An editor posts a theme, and writers add answers to it. The app counts the letters, shows each writer who has the lengths to make at least two pairs with theirs, and says which lengths would bring more partners. One writer invites another. If they accept, both can read the set, talk it over, swap their own answers, change their own clues and sign it. It then goes to the editor's desk with both names on it. The editor accepts it, passes on it, or sends it back with a note, and sees what has changed when it returns. An answer that's already in an accepted set on the theme is marked, with a link to that set, though a writer is only told of their own accepted sets.
 
     ADMIN_EMAIL=you@example.com ADMIN_PASSWORD=a-long-password stet run --watch
 
@@ -44,6 +44,12 @@ The first two also hold of the rows that a server starts with, whichever release
 - The matcher finds as many pairs as there can be. That a match and an offer show those pairs is only tested, as are the hints and the counts.
 - An invitation to any set of free answers is taken, with just the answers that were chosen. The exceptions are a closed theme, an invitation that's already open between the two, and a sixth one. The invited writer can then accept it while it's open, unless its sender is disabled. That any other valid request is taken is only tested.
 
+**Marks on repeated answers.** These are about the marks that a set's page is sent.
+- An answer in an open set is marked exactly when its reader may read it, and another set on its theme that they may open has been accepted with an identical one. The mark points to such a set. A set that's accepted or over has no marks.
+- Someone who isn't an editor is only sent a mark that points to a set of their own. An editor who didn't write a set that was sent back is only sent the marks of that version.
+- Whoever can decide on a set is sent a mark exactly when accepting it would be refused as a repeat.
+- The names in a mark, which of several older sets it points to, the desk's count, and how the page shows them are only tested.
+
 **Letters.**
 - Each character of an answer is counted by itself. A letter from A to Z fills one square, the same in either case, and no other ASCII character fills any. Length and identity come from those squares alone.
 - What a character beyond ASCII fills, and which characters are refused, is only tested, by trying each one that Unicode has assigned.
@@ -52,19 +58,19 @@ The first two also hold of the rows that a server starts with, whichever release
 - Changing the saved words or clue of an answer that someone may not read changes nothing in their reply, or their refusal, from the queries for a set, an offer, their matches and hints, or their own answers. This is proved of the exports themselves, so it covers whom they read as.
 - An editor who didn't write a set may read only what both writers signed: the set once it's sent in, and the version last sent back, until a writer leaves. So the proof above covers whatever is swapped in or clued while a set is back with its writers. That nothing else on its page or the desk shows a revision is only tested.
 - The compiler checks that no other query, no index and no mail can read an answer's saved words, except by calling one of those queries as the same user. Editing an answer or its clue reads only its author's own. That stops short of code that deliberately compares a saved row with a guess.
-- It also checks that a fingerprint can't be sent, printed or sorted by. So matches, hints, offers and refusals depend only on lengths and on which answers are identical, which does let a writer confirm an exact guess. That stops short of code that deliberately calls `Fingerprint.stand_in`, which is there for the store.
+- It also checks that a fingerprint can't be sent, printed or sorted by. So matches, hints, offers, marks and refusals depend only on lengths and on which answers are identical, which does let a writer confirm an exact guess. That stops short of code that deliberately calls `Fingerprint.stand_in`, which is there for the store.
 - One query alone reads messages. It gives a set's two writers only messages from that set, and anyone else none. That it gives them all is only tested.
-- That a write doesn't copy an answer or a message elsewhere is only tested, as is who can tell that a set exists. Those tests play a scene twice with different secrets, and compare all that outsiders are sent. For an answer, they cover an invitation that's open, declined, withdrawn or lapsed, a dropped pair, a draft with one signature, a set that's being revised after it was sent back, and one that a writer has left.
+- That a write doesn't copy an answer or a message elsewhere is only tested, as is who can tell that a set exists. Those tests play a scene twice with different secrets, and compare all that outsiders are sent. For an answer, they cover an invitation that's open, declined, withdrawn or lapsed, a dropped pair, a draft with one signature, a set that's being revised after it was sent back, one that a writer has left, and someone else's accepted set.
 
 These aren't proved, but the store checks them on every write: a writer doesn't have the same answer twice on a theme, and two writers have one open invitation there at most.
 
-The rest is only tested, including accounts, the limits on answers and messages, that a valid swap or clue is taken, when a set needs another editor, the mail and all of the page. The page works out what has changed since a set was sent back, and draws the grid, which is tested for every set's lengths. `stet test` plays scenes with several people, which cover stale screens, lost replies and crashes. For races, it plays every order of four competing moves from each open stage, and a sample of the ways in which they can overlap. Revising and sending back are compared with a plain model over generated steps, and have three races of their own. `stet test --scripts` also opens the built app in Chromium, and `stet test src/addresses.tests --browser` checks that the longest address fits on a phone.
+The rest is only tested, including accounts, the limits on answers and messages, that a valid swap or clue is taken, when a set needs another editor, the mail and all of the page. The page works out what has changed since a set was sent back, and draws the grid, which is tested for every set's lengths. `stet test` plays scenes with several people, which cover stale screens, lost replies and crashes. For races, it plays every order of four competing moves from each open stage, and a sample of the ways in which they can overlap. Revising and sending back are compared with a plain model over generated steps, and have three races of their own. `stet test --scripts` also opens the built app in Chromium, and `stet test src/addresses.tests src/repeats.tests --browser` checks that the longest address and the longest mark fit on a phone.
 
 ## Finding your way
 - src/state.stet has the saved data and names its rules, which src/rules.stet spells out. src/access.stet says who may see and do what.
 - src/pairing.stet is the matcher, src/pools.stet finds the free answers for it, and share/letters.stet counts letters.
 - Some files are only for proofs. src/sound.stet says what's always true of the saved rows, src/privacy.stet proves that hidden words stay hidden, and src/proofs/ has the lemmas about matching.
-- A set goes through src/invitations.stet, src/drafts.stet and src/desk.stet, in that order. src/revisions.stet has a draft's swaps and clues.
+- A set goes through src/invitations.stet, src/drafts.stet and src/desk.stet, in that order. src/revisions.stet has a draft's swaps and clues, and src/repeats.stet finds the answers that are already accepted.
 - src/domains.stet says who may join, src/addresses.stet who a writer is, and src/bylines.stet what a set's writers are called. src/upgrade.stet fills in older data at a start.
 - site/ is the page, which starts in site/src/app.stet. It uses Stet's look, data table, dialogs, toasts, tooltips and icons. It leaves out tabs and menus, since each screen has an address and few buttons. It leaves out the diff view too, which compares files and documents, where an editor needs a list of answers in squares. The domains are a plain list, since there are few, and each is added or removed by itself. The letter squares, the grid and the chart are drawn by hand, since Stet has no part for them.
 

@@ -38,6 +38,7 @@ pub fn Catalog.new(db: State, user: User, theme_id: Str) -> Catalog {
   Catalog { sources }
 }
 
+// Gives this source to each of the set's answers that doesn't have one yet.
 fn add_new(edit sources: Map<Fingerprint, Source>, set: AnswerSet, source: Source) {
   claim every letters: Fingerprint {
     sources.get(letters)
