@@ -9,62 +9,83 @@ Open http://127.0.0.1:8081, and sign in with those to post a theme. Under People
 A writer can add 60 answers to a theme, counting removed and edited ones, but not clues changed in a draft. Since identical answers don't pair, a missing pair can confirm an exact guess at a hidden answer, so that's also how many guesses an account gets there. NOTES.md has the other rules.
 
 ## What's proved, and what's tested
-`stet prove` shows the rules below, trusting Stet's store, its sign-in and its Unicode tables. A proof says nothing of a call that panics, or of how long one takes.
+`stet prove` shows the rules below, trusting Stet's store, its sign-in and its Unicode tables. These gaps apply to all of them:
+- **They're about the server.** What the page shows and sends is only tested, and so is the mail.
+- **Most say what can't happen.** Unless a rule says so, it's only tested that a valid request is taken, and that it saves or shows the right thing, such as the words that were typed, the decision that was chosen or who sent a message.
+- **They take accounts as they find them.** Who can make someone an editor or an admin is only tested. So is that disabling an account takes its writer out of the matching.
+- **They trust SHA-256.** Answers are compared by a fingerprint, which is the SHA-256 of their letters, and the proofs assume that different answers never share one.
+- **They say nothing of a call that panics,** or of how long one takes.
 
-**Saved data.** No mutation, job or sign-up can break these, and each is checked on every write too.
+**Sets.** No change to the saved data can break the rules in this list or the next two, and each is checked on every write too.
 - An answer is in one agreed or accepted set at most. While it's there, it isn't removed or offered in an invitation.
-- A set has two or more equal-length pairs of real answers to its theme, and no identical answers. It has an answer from each of two different writers, and none from anyone else.
-- Only the invited writer can accept an invitation. A set's answers and clues only change in a draft, and that takes off any signature. No pair is added, and an answer or its clue is only replaced by its author, with one of their own.
-- Only its writers work on a set, apart from an editor's decision, sending it back and a lapse. An invitation lapses when one of its answers is removed or taken, and only then.
+- A set has two or more equal-length pairs of saved answers to its theme, and no identical answers. It has an answer from each of two different writers, and none from anyone else.
+- Only the invited writer can accept an invitation. An invitation lapses when one of its answers is removed or taken by a set, and only then.
+- Only its two writers change a set, except that an editor decides on it or sends it back, and an invitation can lapse. Only they add to its messages.
+- A set's answers and clues only change in a draft, and that takes off any signature. No pair is added. Only its author replaces an answer or its clue, and only with their own.
 - A set reaches the editor only when both writers have signed it as it stands.
-- A set's first signature saves the names that both writers have then, and it can't reach the editor without them. They never change, and only come off when a draft that has never reached the editor is revised.
-- Only an editor who didn't write a set decides on it or sends it back, and a set that's accepted or over never changes, even in its clues. Its theme's title isn't saved in it, and can.
-- Sending a set back takes off its signatures, and saves the answers and clues that were signed, with a note. That version stays until it's next sent back, and the note stays for good.
-- A set is never accepted if one of its answers is identical to one in an accepted set on its theme, whoever wrote each. Sets that an earlier release accepted aren't checked against each other.
-- Only an editor changes a theme. A theme takes no answers or invitations after its deadline, except an answer that goes straight into a set that was sent back.
-- Only its author adds or removes an answer, and its saved words and clue never change. Its saved length and fingerprint come from those words.
-- A clue that's changed in a draft is saved in a copy of the answer, which has the same author, theme and letters, and replaces it, even after the deadline. Only a copy is ever deleted, and only if no set has it, or had it when last sent back. That a copy has the same spelling and the clue that was typed is only tested.
-- Only a set's writers add to its messages. Only an editor renames someone else, or takes them out of the matching.
-- Only an admin changes the list of domains. Unless an editor adds them, a new writer's address has no + before its @, and a listed domain after it. That no code is mailed to any other address, and that an allowed one gets in, is only tested.
-- The address that's saved for a writer is the one that their account has then. Nothing in the app changes an account's address.
+- A set's first signature saves the names that both writers have then, and it can't reach the editor without them. They never change, except that revising a draft that has never reached the editor clears them.
+- Only an editor who didn't write a set decides on it or sends it back.
+- Sending a set back takes off its signatures, and saves the version that was signed, with a note. That version stays until the set is next sent back, and the note stays for good.
+- A set is never accepted if one of its answers is identical to one in an accepted set on its theme, whoever wrote each.
+- A set that's accepted or over never changes, even in its clues. An editor can still retitle its theme.
 
-The first two also hold of the rows that a server starts with, whichever release saved them, since it checks those and won't start otherwise. The rules about sets have one exception: a signed set that an earlier release saved without names can be given its writers' current ones, and nothing else. That a start does so for each of them, and saves older accounts' addresses, is only tested.
+**Themes and answers.**
+- Only an editor changes a theme.
+- A theme takes no new answers or invitations after its deadline, except an answer that's typed into a set that was sent back. Once that's swapped out again, it can go into any of its writer's drafts on the theme.
+- Only its author adds or removes an answer. Its saved words and clue never change, and its saved length and fingerprint come from those words.
+- Changing a clue in a draft, even after the deadline, replaces the answer with a copy that has the same author, theme and letters. That it keeps its spelling is only tested.
+- A removed answer stays saved, for past sets to show. Only a copy is ever deleted, and only if no set has it, or had it when last sent back.
 
-**Stale screens.**
-- A signature, a decision or a sending back is only taken if the set has just the answers and clues that the screen named, and hasn't been sent back since. That the page names the ones that it shows is only tested.
-- A writer can always leave a draft or a waiting set, if their screen has its stage and its number of pairs right.
+**People.**
+- Only an editor renames someone else, or takes them out of the matching.
+- Only an admin changes the list of domains.
+- Unless an editor adds them, a new writer's address has no + before its @, and a listed domain after it. That no code is mailed to any other address is only tested.
+- The address that's saved for a writer is the one that their account has at the time. The app has no way to change an account's address, though no proof says so.
+
+**Older data.**
+- The first two rules under Sets also hold of data that an earlier release saved, since the server checks them and won't start otherwise. Sets that an earlier release accepted aren't checked for repeats of each other.
+- The rules under Sets have one exception: a signed set that was saved without names can be given its writers' current ones. That a start does so, and saves older accounts' addresses, is only tested.
+
+**Screens that are out of date.** A request to sign, decide, send back or leave says what the screen showed.
+- A signature, a decision or a sending back is only taken if the set still has just those answers and clues, and hasn't been sent back since.
+- A signature is only taken if the set has those names too.
+- A writer can always leave a draft or a waiting set, if its stage and its number of pairs are still those.
 
 **Addresses and names.**
-- Each match, each offer that has answers to invite with, and each set is sent with its writers' saved addresses. That the page and the mail show them is only tested.
-- A writer's signature is only taken if the set then has the names that their screen sent with it.
-- A signed set's page is sent the names that were signed. That the desk, lists, messages, mail and refusals use them too is only tested.
+- A match, a set, and the answers to choose from for an invitation all come with their writers' saved addresses.
+- A signed set's page is sent the names that were signed. That the desk, lists, messages and refusals use them too is only tested.
 
-**Matching.** Answers are identical if their letters have the same SHA-256, and these trust that no two different answers do.
-- A writer's matches on a theme are exactly the writers with whom their free answers can make a set. An answer is free unless it's removed, taken or by a disabled writer.
-- The matcher finds as many pairs as there can be. That a match and an offer show those pairs is only tested, as are the hints and the counts.
-- An invitation to any set of free answers is taken, with just the answers that were chosen. The exceptions are a closed theme, an invitation that's already open between the two, and a sixth one. The invited writer can then accept it while it's open, unless its sender is disabled. That any other valid request is taken is only tested.
+**Matching.** An answer is free unless it's removed, it's in an agreed or accepted set, or its writer is out of the matching.
+- A writer's matches on a theme are exactly the writers with whom their free answers can make a set.
+- The matcher finds as many pairs as there can be. That a match shows those pairs, and that they're suggested for an invitation, is only tested. So are the hints and the counts.
+- A writer can send an invitation with any free answers that make a set, and it holds just those. The exceptions are when the theme is closed, the two already have an invitation open there, or the sender has invited that writer five times there.
+- The invited writer can accept an open invitation, unless its sender is out of the matching.
 
-**Marks on repeated answers.** These are about the marks that a set's page is sent.
-- An answer in an open set is marked exactly when its reader may read it, and another set on its theme that they may open has been accepted with an identical one. The mark points to such a set. A set that's accepted or over has no marks.
-- Someone who isn't an editor is only sent a mark that points to a set of their own. An editor who didn't write a set that was sent back is only sent the marks of that version.
-- Whoever can decide on a set is sent a mark exactly when accepting it would be refused as a repeat.
-- The names in a mark, which of several older sets it points to, the desk's count, and how the page shows them are only tested.
+**Marks on repeated answers.**
+- In a set that isn't accepted or over, an answer is marked exactly when you may read it, and an identical one is in an accepted set on its theme that you may open. The mark points to such a set. Other sets have no marks.
+- Editors may open every accepted set, and other writers only their own.
+- If you can decide on a set, it has a mark exactly when accepting it would be refused as a repeat.
+- While a set is back with its writers, other editors get only the marks of the version that was sent back.
+- The names in a mark, which of several older sets it points to, and the desk's count are only tested.
 
 **Letters.**
-- Each character of an answer is counted by itself. A letter from A to Z fills one square, the same in either case, and no other ASCII character fills any. Length and identity come from those squares alone.
+- A letter from A to Z fills one square, the same in either case, and no other ASCII character fills any. Each character is counted by itself, and an answer's length and fingerprint come from its squares alone.
 - What a character beyond ASCII fills, and which characters are refused, is only tested, by trying each one that Unicode has assigned.
 
-**Privacy.**
-- Changing the saved words or clue of an answer that someone may not read changes nothing in their reply, or their refusal, from the queries for a set, an offer, their matches and hints, or their own answers. This is proved of the exports themselves, so it covers whom they read as.
-- An editor who didn't write a set may read only what both writers signed: the set once it's sent in, and the version last sent back, until a writer leaves. So the proof above covers whatever is swapped in or clued while a set is back with its writers. That nothing else on its page or the desk shows a revision is only tested.
-- The compiler checks that no other query, no index and no mail can read an answer's saved words, except by calling one of those queries as the same user. Editing an answer or its clue reads only its author's own. That stops short of code that deliberately compares a saved row with a guess.
-- It also checks that a fingerprint can't be sent, printed or sorted by. So matches, hints, offers, marks and refusals depend only on lengths and on which answers are identical, which does let a writer confirm an exact guess. That stops short of code that deliberately calls `Fingerprint.stand_in`, which is there for the store.
-- One query alone reads messages. It gives a set's two writers only messages from that set, and anyone else none. That it gives them all is only tested.
-- That a write doesn't copy an answer or a message elsewhere is only tested, as is who can tell that a set exists. Those tests play a scene twice with different secrets, and compare all that outsiders are sent. For an answer, they cover an invitation that's open, declined, withdrawn or lapsed, a dropped pair, a draft with one signature, a set that's being revised after it was sent back, one that a writer has left, and someone else's accepted set.
+**Privacy.** You may read your own answers, and those in a set that you and a partner agreed on, even once it's over. An editor may also read a set that has been sent in, and the version of it that was last sent back, unless a writer has left it. Any other answer is hidden from you, including one that's swapped in or given a new clue while its set is back with its writers.
+- What you're sent for a set, for choosing an invitation's answers, for your matches and hints, or for your own answers doesn't depend on a hidden answer's words or clue, beyond its length and fingerprint. Nor does a refusal of those.
+- Nothing else can read an answer's saved words, except by asking for one of those as you. Editing an answer or its clue reads only your own.
+- A fingerprint can't be sent, printed or sorted by. So matches, hints, marks and refusals depend only on lengths and on which answers are identical, which does let a writer confirm an exact guess.
+- A set's two writers are only sent messages from that set, and anyone else is sent none.
 
-These aren't proved, but the store checks them on every write: a writer doesn't have the same answer twice on a theme, and two writers have one open invitation there at most.
+The privacy proofs stop short in these places:
+- The rules that nothing else reads the words and that a fingerprint isn't sent are checks by the compiler. They don't stop code that deliberately compares a saved row with a guess, or calls `Fingerprint.stand_in`, which is there for the store.
+- It's only tested that saving an answer or a message doesn't copy it elsewhere, such as into a mail, and that a stranger can't tell that a set exists. Those tests play a scene twice with different secrets, and compare all that outsiders are sent. They cover an invitation that's open, declined, withdrawn or lapsed, a dropped pair, a draft with one signature, a set that's being revised after it was sent back, one that a writer has left, and someone else's accepted set.
+- It's only tested that nothing else on a set's page or the desk shows an editor that it's being revised. The theme's chart can show that, since it counts an answer that has been freed.
 
-The rest is only tested, including accounts, the limits on answers and messages, that a valid swap or clue is taken, when a set needs another editor, the mail and all of the page. The page works out what has changed since a set was sent back, and draws the grid, which is tested for every set's lengths. `stet test` plays scenes with several people, which cover stale screens, lost replies and crashes. For races, it plays every order of four competing moves from each open stage, and a sample of the ways in which they can overlap. Revising and sending back are compared with a plain model over generated steps, and have three races of their own. `stet test --scripts` also opens the built app in Chromium, and `stet test src/addresses.tests src/repeats.tests --browser` checks that the longest address and the longest mark fit on a phone.
+**Not proved.** The store checks two more rules on every write: a writer doesn't have the same answer twice on a theme, and two writers have one open invitation there at most. The rest is only tested, including accounts, the limits on answers and messages, when a set needs another editor, the list of what has changed since a set was sent back, and the grid, which is tested for every set's lengths.
+
+`stet test` plays scenes with several people, which cover stale screens, lost replies and crashes. For races, it plays every order of four competing moves from each open stage, and a sample of the ways in which they can overlap. Revising and sending back are compared with a plain model over generated steps, and have three races of their own. `stet test --scripts` also opens the built app in Chromium, and `stet test src/addresses.tests src/repeats.tests --browser` checks that the longest address and the longest mark fit on a phone.
 
 ## Finding your way
 - src/state.stet has the saved data and names its rules, which src/rules.stet spells out. src/access.stet says who may see and do what.
