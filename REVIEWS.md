@@ -31,3 +31,31 @@ I tried each of these. None breaks a rule as it's written.
 - **The page:** signing and deciding from stale, hidden and offline tabs, lost replies, typing during a partner's changes, 12 rounds of sending back, blank names and notes, deadlines in the year 9999 and at a clock change, 900 random steps in Chromium, and pictures at 320 px.
 
 I didn't try data from an earlier release, or a real mail relay.
+
+## 2027-01-09, a second look, at 9a89b2d
+This looked where the review above didn't, and found two slight bugs. I found no lost data, panic or leak. No code has changed since that review, so its two bugs still stand.
+
+### Bugs
+1. **An ordinary Hebrew or Arabic name scrambles its line under "Possible partners".**
+   - Input: a writer named "דוד כהן" has "Lemon pie" and "Quince pie". Ann, who has "Apple pie" and "Cherry pie", opens the theme.
+   - Right: from left to right, the line has the name and then "· 2 pairs", as it does for any other writer. Names are free to choose.
+   - Seen, in Chromium: it has "2 ·", then the name, then "pairs". So does the line for "مريم حداد". Unlike the first bug above, this takes no hidden character, so refusing those wouldn't mend it.
+2. **Messages that are refused use up the day's 500.**
+   - Input: Di has sent no message. She calls `messages.send` 500 times for a set that isn't hers, and each is refused. She then writes "first" to her own partner.
+   - Right: it's sent. NOTES.md says that a writer can send 500 messages in any 24 hours, and she has sent none.
+   - Seen: "You can send 500 messages in a day. Try again tomorrow." It only hurts the sender, and is unlikely to matter by accident.
+
+### For the owner to decide
+I tried each of these. None breaks a rule as it's written.
+- **A partner can read a writer's answers, leave, and get them accepted first.** Eve adds just "aaa" and "bbb". That matches her with Ann, since a pair may be one writer's two answers, and her invitation can hold all four of Ann's. Ann accepts. Eve leaves, adds the four as her own, and has them accepted with Di. Ann's later set gets four marks and can't be accepted, and the editor can't open the set that Eve left, which shows whose they were.
+- **Nobody is told that a set's writer has been disabled.** With Bo disabled, his waiting set still offers "Send back", with no warning. The editor can't accept it after that, and Ann is left at "Waiting for … to sign", until she leaves or Bo is enabled.
+- **A writer can't stop a partner's messages once their set is accepted.** Eve can still write to Di, who can no longer leave, and no editor can read what's said.
+
+### What I tried
+- **Data from earlier releases:** I built f01aef5, 84ee391 and 451f328, and played 1,500 random steps on each release, upgrading from the first two directly and through all three in turn. Every answer, set, name, note and message read the same afterwards. So did a desk of 1,120 old signed sets, after 20 starts that were killed early and a rename of all 560 writers. Going back to an old release was refused, as README.md says.
+- **Mail, through a relay of my own on this machine:** STARTTLS with a login, an untrusted certificate, a relay with no TLS, a mailbox that's full or unknown among good ones, 18 odd names and titles, and 8 wrong or odd settings.
+- **The data folder:** a journal that's cut short, altered or missing, and a second server on the same folder. None of those starts.
+- **Calls and accounts:** 20,000 calls with wrong, huge or mixed-up arguments, with no panic. Two admins demoting each other at once, 150 times, always left one. I also tried joining with an invited or disabled address, a reset link used twice, and another user's idempotency key.
+- **The page, in Chromium:** joining, resetting a password, Back after signing out, a second person on the same browser, and tabs left open by someone who is demoted or disabled. Also typing ahead on a slow network, double clicks, a partner who changes a clue and signs at once, a deadline that passes mid-answer, two editors on one theme, three odd time zones, searching a desk of 130 sets, and the page's letter count against the server's.
+
+I didn't try `stet deploy docker` or its backup, or get `stet release --verify` to verify, since this toolchain lacks their extra tools. The release itself passed.
