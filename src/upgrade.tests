@@ -55,8 +55,8 @@ OldState is saved_state.Stored {
 
 const old_database = saved_state.Database<OldState>.new()
 
-fn OldState.add_answer(edit self, theme_id: Str, author_id: Str, text: Str) -> Entry {
-  (id, wording) = ("{theme_id} {author_id} {text}", Wording { text, clue: "" })
+fn OldState.add_answer(edit self, theme_id: Str, author_id: Str, text: Str, clue: Str = "") -> Entry {
+  (id, wording) = ("{theme_id} {author_id} {text}", Wording { text, clue })
   answer = Answer {
     theme_id,
     author_id,
@@ -220,4 +220,42 @@ test "of several older sets with an answer, a mark names the first that its read
       expect reader.send(Server.sets.one("pies 1")).repeats.is_empty()
     }
   })
+}
+
+// ## Text that's no longer taken
+
+// What an earlier release saved as Ann's name, the theme's title and the clue for "Pecan pie".
+pub data OldText { name: Text = "Ann Lee", title: Text = "Desserts", clue: Text = "" }
+
+// Plays a scene in `school_room`, as an earlier release would have saved it with this text.
+pub fn play_on_old(text: OldText, scene: fn(Newsroom)) {
+  settings = main.scene_settings()
+  scenarios.run(() => main_on_old(text), settings: settings, () => {
+    (ann, bo) = (signed_in("ann", "school.example"), signed_in("bo", "school.example"))
+    scene(Newsroom { editor: signed_in("admin"), ann, bo, theme: "desserts" })
+  })
+}
+
+fn main_on_old(text: OldText) -> u8 {
+  save_old_room(text) catch e { panic("{e}") }
+  main.main()
+}
+
+fn save_old_room(text: OldText) {
+  with saved_state.Store = old_database.open(state.store_options) {
+    password = members.hash_password("a-password", old_database)
+    old_database.change(no_caller(), (db, tx) => {
+      ann = members.add_account(edit tx, "ann@school.example", password, old_database).id
+      bo = members.add_account(edit tx, "bo@school.example", password, old_database).id
+      db.names.insert(ann, text.name)
+      db.names.insert(bo, "Bo Park")
+      theme = Theme { title: text.title, brief: "Sweet phrases", deadline: tx.now + 168h }
+      db.themes.insert("desserts", theme)
+      for answer in ["Apple pie", "Cherry pie"] { _ = db.add_answer("desserts", ann, answer) }
+      _ = db.add_answer("desserts", bo, "Pecan pie", clue: text.clue)
+      _ = db.add_answer("desserts", bo, "Humble pie")
+    })
+
+    old_database.close()
+  }
 }
