@@ -5,10 +5,12 @@ import server/scenarios { anonymous, checkpoint, last_as_reply, wait }
 import ./account { code_to_join, rename_to }
 import ./answers { Words, answer_id }
 import ./desk
+import ./drafts
 import ./invitations
 import ./main { play }
 import ./messages
-import ./newsroom { id_in, school_room, seen_by, stage_of }
+import ./newsroom { id_in, school_room, seen_by, stage_of, to_leave }
+import ./notices { News }
 import ./people
 import ./revisions
 import ./sets
@@ -137,6 +139,39 @@ test "a line break that's already saved comes out as a space, and its set can be
     room.editor.send(Server.desk.decide(seen_by(room.editor, id), :accept, ""))
     expect room.ann.send(Server.account.me()).name == "Ann Lee"
     expect stage_of(room.ann, id) is :accepted
+  })
+}
+
+test "whichever line breaks are saved, each kind of mail and each copy has just its own lines"
+    with test_tabs {
+  mark = line_breaks.char_list()[each(0..7)]
+  saved = "{mark}A{mark}{mark}b{mark}"
+  play_on_old(OldText { name: "N{saved}", title: "T{saved}", clue: "C{saved}" }, room => {
+    (name, title, clue, since) = ("N A  b ", "T A  b ", "C A  b ", checkpoint())
+    id = room.submission()
+    for (reader, byline) in [(room.editor, "{name} and Bo Park"), (room.bo, "Bo Park and {name}")] {
+      tab = reader.open_tab("/sets/{id}")
+      tab.click("Copy as text")
+      expect tab.copied()
+        == "{title}, by {byline}\n\nCHERRYPIE (9)\nHUMBLEPIE (9)\n\nAPPLEPIE (8)\nPECANPIE (8) {clue}"
+    }
+
+    room.send_back(id)
+    room.sign_both(id)
+    room.editor.send(Server.desk.decide(seen_by(room.editor, id), :pass, ""))
+    room.bo.send(Server.drafts.leave(to_leave(room.bo, room.draft())))
+    wait(1m)
+
+    mails = since.outgoing_calls("MAIL").map(mail => mail.body)
+    expect News.all.all(news => mails.any(mail => mail.starts_with(news.subject)))
+    for mail in mails {
+      for line in mail.lines()[2..] {
+        expect line == "{title}, by {name} and Bo Park"
+          or line == "From ann@school.example ({name})"
+          or line == "From bo@school.example (Bo Park)"
+          or line.starts_with("https://app.example/")
+      }
+    }
   })
 }
 

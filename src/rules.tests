@@ -93,6 +93,18 @@ test "only an editor can set someone else's name" {
   expect broken_by("bo", db => db.names.put("ann", "Ann")).contains("someone else's name")
 }
 
+test "a new name or title has no line break" {
+  for broken in [
+    broken_by("ann", db => db.names.put("ann", "Ann\nLee")),
+    broken_by("ed", db => db.themes.put(each("desserts", "new"), Theme {
+      ..desserts,
+      title: "A\rB",
+    })),
+  ] {
+    expect broken.contains("no line break")
+  }
+}
+
 test "only an admin changes the list of domains" {
   expect broken_by("admin", db => db.domains.put("college.example", start)) == ""
 

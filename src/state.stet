@@ -4,6 +4,7 @@ import server/members
 import server/private_rows { Private }
 import server/saved_state
 import server/store
+import ../share/lines { is_one_line }
 import ./answer_rows { Answer, AnswerIndexes, Wording }
 import ./roles { Role }
 import ./rules
@@ -139,6 +140,12 @@ pub State is saved_state.Stored {
     may_name = names.all_changes(before.names, (id, _, _) => id == tx.user_id or is_editor)
     kept_names = tx.keeps_rule("only an editor can set someone else's name", may_name)
     proved require kept_names
+
+    // This isn't in their types, since an earlier release saved names and titles that break it.
+    fit_a_line = names.all_new_values(before.names, name => name, name => is_one_line(name))
+      and themes.all_new_values(before.themes, theme => theme.title, title => is_one_line(title))
+    kept_lines = tx.keeps_rule("a new name or title has no line break", fit_a_line)
+    proved require kept_lines
 
     are_true = rules.addresses_are_true(before, after, tx.members)
     kept_addresses = tx.keeps_rule("a user's address is the one that they sign in with", are_true)
