@@ -20,6 +20,9 @@ Who may see and do what:
 - Nobody adds or removes an answer in someone else's name.
 - Once two writers have agreed, only an answer's author can bring it into their set, swap it out or change its clue, and only in a draft.
 
+Names, clues and titles:
+- No name, clue or title adds a line to a mail or to "Copy as text".
+
 Answers and sets:
 - An answer's length is its number of letters. Spaces and punctuation don't count.
 - Answers with the same letters are identical. They never make a pair, and are never in the same set.
@@ -44,6 +47,7 @@ Answers and sets:
 - A refusal to join says which addresses may. No code is mailed, and it's the same whether or not the address has an account.
 - An editor can invite any address, and an account works whether or not its domain is listed.
 - Names are free to choose and change. A writer's address is shown whole beside their name in a match, on the screen for inviting them, and on a set's page at every stage. The page for joining says that other writers will see it.
+- A name, a clue or a theme's title is refused if it has a line break (U+000A to U+000D, U+0085, U+2028 or U+2029). Each that's already saved comes out as a space in mail and in "Copy as text". A theme with such a title can still have its brief and deadline changed. Messages, notes and briefs keep their line breaks.
 - An answer has 3 to 21 letters. Case and accents are ignored. Digits, and letters that aren't A to Z once their accents are off, are refused. Symbols such as &, $ and ❤ count as punctuation.
 - A writer can't have the same answer twice on a theme, and can add 60 to a theme, counting removed and edited ones, and those typed in a swap. Changing a clue in a draft doesn't count.
 - Since identical answers don't pair, a missing pair may confirm an exact guess at someone's answer.

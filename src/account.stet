@@ -3,6 +3,7 @@ import calls { Edit }
 import error
 import server/backend { Password, Session, User }
 import ../share/joining { who_may_join }
+import ../share/lines { is_one_line }
 import ./access
 import ./account_mail
 import ./addresses
@@ -17,6 +18,11 @@ fn own_name(db: State, user: User) -> UserName {
   db.names.get(user.id) else panic("every account has a name")
 }
 
+// Call this on any name that's entered.
+pub fn check_name(name: Str) {
+  if not is_one_line(name) { fail calls.invalid("A name can't have a line break.") }
+}
+
 pub data Me { name: UserName, is_editor: Bool, is_admin: Bool }
 
 export query me(user: User, db: State) -> Me {
@@ -29,6 +35,7 @@ export query me(user: User, db: State) -> Me {
 
 export mutation rename(user: User, edit db: State, change: Edit<UserName>) -> UserName {
   name = change.over(own_name(db, user))
+  check_name(name)
   db.names.put(user.id, name)
   name
 }
@@ -50,6 +57,7 @@ export mutation join(
 ) by anyone {
   safe to repeat
 
+  check_name(name)
   check_may_join(database.state(), email)
   account_mail.check_can_send()
   backend.sign_up_with_code(edit session, email, password, code, database, (draft, user) => {

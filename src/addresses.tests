@@ -41,7 +41,7 @@ test "whatever their name, a writer's own address is shown before anyone invites
     "Ann Lee",
     "bo@school.example",
     "Bo Park (bo@school.example)",
-    "Bo\nFrom bo@school.example",
+    "Bo From bo@school.example",
   )
   play(() => {
     room = school_room()

@@ -3,6 +3,7 @@ import calls
 import server/backend { Tx, User }
 import server/private_rows { Private }
 import ../share/letters
+import ../share/lines { is_one_line }
 import ./access
 import ./answer_rows { Answer, AnswerText, Clue, Length, Wording }
 import ./invitations
@@ -68,12 +69,17 @@ pub fn check_open(db: State, theme_id: Str, now: Moment) {
   }
 }
 
+pub fn check_clue(clue: Str) {
+  if not is_one_line(clue) { fail calls.invalid("A clue can't have a line break.") }
+}
+
 // Returns the new answer's id. The caller sees to the deadline.
 pub fn save_new(edit db: State, edit tx: Tx, user: User, theme_id: Str, wording: Wording) -> Text {
   if letters.problem_with(wording.text) is some(problem) {
     fail calls.invalid(problem, field: "text")
   }
 
+  check_clue(wording.clue)
   fingerprint = wording.fingerprint()
   if db.answers.find(it => it.spelling, (theme_id, user.id, fingerprint.index_key())) is not none {
     fail calls.invalid("You already have an answer with those letters.", field: "text")

@@ -1,6 +1,6 @@
 // No name, clue or title adds a line to a mail or to "Copy as text".
 import calls { CallError, Edit }
-import test_tabs
+import test_tabs { css }
 import server/scenarios { anonymous, checkpoint, last_as_reply, wait }
 import ./account { code_to_join, rename_to }
 import ./answers { Words, answer_id }
@@ -181,5 +181,23 @@ test "an editor can still move the deadline of a theme whose saved title has a l
     closing = Edit.of(was, Details { ..was, deadline: Clock.now() })
     _ = room.editor.send(Server.themes.update(room.theme, closing))
     expect not room.ann.send(Server.themes.one(room.theme)).is_open
+  })
+}
+
+test "a form says why a line break is refused" with test_tabs {
+  play(() => {
+    room = school_room()
+    (id, typed) = (room.draft(), "One\u{2028}Two")
+    for (user, address, opener, field, button, what) in [
+      (room.ann, "/account", "", "Your name, as it goes on a byline", "Change name", "name"),
+      (room.ann, "/sets/{id}", "Add a clue for Cherry pie", "Clue", "Save", "clue"),
+      (room.editor, "/themes/{room.theme}", "Edit theme", "Title", "Save", "title"),
+    ] {
+      tab = user.open_tab(address)
+      if opener != "" { tab.click(opener) }
+      tab.type(field, typed)
+      tab.click(button)
+      expect tab.texts(css(".field-error, .form-error")) == ["A {what} can't have a line break."]
+    }
   })
 }

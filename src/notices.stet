@@ -6,6 +6,7 @@ import smtp
 import server/backend { Tx }
 import server/jobs
 import server/mail
+import ../share/lines
 import ./addresses
 import ./bylines
 import ./mail_settings { Mailer }
@@ -65,26 +66,27 @@ fn send(mailer: Mailer, site_url: Href, notice: Notice) {
     sender: smtp.Mailbox { name: "Theme Answer Partners", address: mailer.sender },
     to: [smtp.Mailbox { name: "", address }],
     subject: notice.news.subject,
-    text: "{notice.news.subject}.\n\n{details(database.state(), site_url, notice)}\n",
+    text: "{notice.news.subject}.\n\n{lines.text_of(details(database.state(), site_url, notice))}\n",
   }
 
   with mail.Transport = mailer.relay { jobs.require_sent(mail.try_send("", message)) }
 }
 
-fn details(db: State, site_url: Href, notice: Notice) -> Text {
+// Gives the lines that follow the subject.
+fn details(db: State, site_url: Href, notice: Notice) -> List<Text> {
   // An editor isn't told whose set it is, since its writers may have taken it back by now.
   if notice.news is :submitted {
     desk: Href = "{site_url}/desk"
-    return "{desk}"
+    return ["{desk}"]
   }
 
   set = db.sets.get(notice.set_id) else panic("a set is never removed")
   theme = db.themes.get(set.theme_id) else panic("a theme is never removed")
   link: Href = "{site_url}/sets/{notice.set_id}"
-  summary: Text = "{theme.title}, by {bylines.text(db, set)}\n{link}"
+  summary: List<Text> = ["{theme.title}, by {bylines.text(db, set)}", "{link}"]
   if notice.news is not (:invited | :agreed) { return summary }
 
   // The address comes first, since a name can be made to look like one.
   partner_id = set.partner_of(notice.recipient_id)
-  "From {addresses.of(db, partner_id)} ({bylines.name_of(db, set, partner_id)})\n{summary}"
+  ["From {addresses.of(db, partner_id)} ({bylines.name_of(db, set, partner_id)})"] + summary
 }

@@ -74,6 +74,7 @@ export mutation set_clue(
   (set, answer) = access.answer_to_revise(db, user, set_id, answer_id)
   was = access.own_wording(db, user, answer_id) else panic("an answer's words are its author's")
   if was.clue == clue { return }
+  answers.check_clue(clue)
   wording = Wording { ..was, clue }
   if wording.length() != answer.length or wording.fingerprint() != answer.fingerprint {
     panic("an answer's length and fingerprint come from its letters")

@@ -1,6 +1,7 @@
 // The themes that editors post. Everyone who is signed in may read them.
 import calls { Edit }
 import server/backend { Now, Staff, Tx, User }
+import ../share/lines { is_one_line }
 import ./access
 import ./pools { Pool }
 import ./state { State, ThemeBrief, ThemeTitle }
@@ -41,7 +42,14 @@ export query one(_user: User, db: State, now: Now, id: Text) -> Theme {
   shown(id, access.theme(db, id), now)
 }
 
+fn check_title(title: Str) {
+  if not is_one_line(title) {
+    fail calls.invalid("A title can't have a line break.", field: "title")
+  }
+}
+
 export mutation post(_editor: Staff, edit db: State, edit tx: Tx, details: Details) -> Text {
+  check_title(details.title)
   if details.deadline <= tx.now {
     fail calls.invalid("Choose a deadline that hasn't passed.", field: "deadline")
   }
@@ -59,7 +67,11 @@ export mutation update(
   id: Text,
   change: Edit<Details>,
 ) -> Details {
-  details = change.over(shown(id, access.theme(db, id), now).details)
+  was = shown(id, access.theme(db, id), now).details
+  details = change.over(was)
+
+  // A title that an earlier release saved doesn't keep an editor from moving the deadline.
+  if details.title != was.title { check_title(details.title) }
   db.themes.put(id, details.to_saved())
   details
 }

@@ -55,7 +55,13 @@ OldState is saved_state.Stored {
 
 const old_database = saved_state.Database<OldState>.new()
 
-fn OldState.add_answer(edit self, theme_id: Str, author_id: Str, text: Str, clue: Str = "") -> Entry {
+fn OldState.add_answer(
+  edit self,
+  theme_id: Str,
+  author_id: Str,
+  text: Str,
+  clue: Str = "",
+) -> Entry {
   (id, wording) = ("{theme_id} {author_id} {text}", Wording { text, clue })
   answer = Answer {
     theme_id,

@@ -4,6 +4,7 @@ import icons { Icon }
 import widgets/dialog
 import widgets/toasts
 import ../../share/letters { letters_in }
+import ../../share/lines
 import ../../src/drafts
 import ../../src/messages { ShownMessage }
 import ../../src/repeats { Source }
@@ -66,17 +67,17 @@ fn credit(set: ShownSet) -> Text { "{set.theme_title}, by {byline(set)}" }
 // The set as it would be pasted into a program that builds grids, or none while any of it is
 // hidden.
 fn as_text(set: ShownSet) -> Text? {
-  var text = credit(set)
+  var all: List<Text> = [credit(set)]
   for pair in set.pairs {
-    text.add("\n")
+    all.push("")
     for answer in [pair.first, pair.second] {
       words = try answer.words
-      text.add("\n{letters_in(words.text)} ({answer.length})")
-      if not words.clue.is_blank() { text.add(" {words.clue}") }
+      clue = if words.clue.is_blank() { "" } else { " {words.clue}" }
+      all.push("{letters_in(words.text)} ({answer.length}){clue}")
     }
   }
 
-  text
+  lines.text_of(all)
 }
 
 fn copy_to_clipboard(text: Str) {
