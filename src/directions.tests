@@ -1,11 +1,15 @@
 // No name reorders the words around it on a screen.
 import calls { CallError }
-import test_tabs { browser_only, css }
-import server/scenarios { anonymous, checkpoint, wait }
+import test_tabs { BrowserTab, browser_only, css }
+import server/scenarios { TestClient, anonymous, checkpoint, wait }
 import ./account { joined_as, rename_to }
 import ./answers { add_answers }
+import ./desk
+import ./drafts
+import ./invitations
 import ./main { play }
-import ./newsroom { school_room }
+import ./messages
+import ./newsroom { school_room, seen_by, to_sign }
 import ./people
 import ./upgrade { OldText, play_on_old }
 
@@ -81,5 +85,94 @@ test "each possible partner's name is to the left of their count of pairs" with 
       (tab.bounding_boxes(css(".matches b")), tab.bounding_boxes(css(".matches .muted")))
     expect names.size == 3
     for at, name in names { expect name.x + name.width <= counts[at].x + 0.5 }
+  })
+}
+
+// ## On every screen
+
+// Each name below has this letter, which reads from right to left. It's no initial, so it isn't in
+// an avatar.
+const vav = 'ו'
+
+// By Unicode's rules, text can't reorder what's outside its isolate, which runs from U+2068 to
+// U+2069. The end of a paragraph cuts one short, and any other control can reach beyond it.
+fn keeps_its_order(text: Str) -> Bool {
+  var is_isolated = false
+  for c in text.chars {
+    if c == if is_isolated { '\u{2069}' } else { '\u{2068}' } {
+      is_isolated = not is_isolated
+      continue
+    }
+
+    ends_paragraph = c is '\u{1c}'..='\u{1e}' | '\u{85}' | '\u{2029}'
+    escapes = if is_isolated { ends_paragraph } else { c == vav }
+    if escapes or controls.contains("{c}") { return false }
+  }
+
+  not is_isolated
+}
+
+fn expect_in_order(tab: BrowserTab) {
+  text = tab.texts(css("body")).join("")
+  expect text.contains("{vav}") and keeps_its_order(text) and keeps_its_order(tab.title())
+}
+
+fn expect_in_order_at(reader: TestClient, addresses: [Text]) {
+  for address in addresses {
+    tab = reader.open_tab(address)
+    expect_in_order(tab)
+    tab.close()
+  }
+}
+
+test "whatever name is saved, the words around it keep their order on every screen" with test_tabs {
+  set_time_limit(2m)
+  name = each(
+    hebrew,
+    "{hebrew}{controls}",
+    "\u{202e}Ann \u{2069}{hebrew}\u{2067}",
+    "Ann\u{1c}{hebrew}\u{85}{hebrew}\u{2029}{hebrew}",
+  )
+
+  play_on_old(OldText { name }, room => {
+    (ann, bo, editor, theme) = (room.ann, room.bo, room.editor, "/themes/{room.theme}")
+    editor.send(Server.people.add_domain("example.com"))
+    expect_in_order_at(ann, ["/account"])
+    expect_in_order_at(room.writer("Cy", ["Lemon pie"]), [theme])
+    expect_in_order_at(bo, [theme, "{theme}/invite/{room.id_of(bo, name)}"])
+
+    declined = room.invite(bo, name)
+    expect_in_order_at(bo, ["/sets/{declined}"])
+    ann.send(Server.invitations.decline(declined))
+    withdrawn = room.invite(ann, "Bo Park")
+    expect_in_order_at(bo, ["/sets/{withdrawn}"])
+    ann.send(Server.invitations.withdraw(withdrawn))
+    expect_in_order_at(bo, ["/sets/{declined}", "/sets/{withdrawn}", "/sets"])
+
+    id = room.draft()
+    ann.send(Server.messages.send(id, "Hello"))
+    ann.send(Server.drafts.sign(to_sign(ann, id)))
+    for button in ["Swap Pecan pie", "Leave this set"] {
+      tab = bo.open_tab("/sets/{id}")
+      tab.click(button)
+      expect_in_order(tab)
+    }
+
+    room.sign_both(id)
+    editor.send(Server.desk.decide(seen_by(editor, id), :accept, ""))
+
+    // The same answers again get a mark and a refusal, which both name the accepted set.
+    add_answers(ann, room.theme, ["Pecan pie", "Humble pie"])
+    add_answers(bo, room.theme, ["Apple pie", "Cherry pie"])
+    again = room.draft()
+    bo.send(Server.drafts.sign(to_sign(bo, again)))
+    expect_in_order_at(bo, ["/sets/{again}"])
+    room.sign_both(again)
+    expect_in_order_at(editor, ["/desk", "/people"])
+    tab = editor.open_tab("/desk/{again}")
+    tab.click("Accept set")
+    tab.click("Accept it")
+    expect tab.has_text(css("dialog"), "already in an accepted set")
+    expect_in_order(tab)
   })
 }

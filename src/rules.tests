@@ -105,6 +105,10 @@ test "a new name or title has no line break" {
   }
 }
 
+test "a new name has no direction control" {
+  expect broken_by("ann", db => db.names.put("ann", "Ann\u{202e}")).contains("direction control")
+}
+
 test "only an admin changes the list of domains" {
   expect broken_by("admin", db => db.domains.put("college.example", start)) == ""
 

@@ -5,6 +5,7 @@ import server/private_rows { Private }
 import server/saved_state
 import server/store
 import ../share/lines { is_one_line }
+import ../share/names { has_direction_control }
 import ./answer_rows { Answer, AnswerIndexes, Wording }
 import ./roles { Role }
 import ./rules
@@ -141,11 +142,16 @@ pub State is saved_state.Stored {
     kept_names = tx.keeps_rule("only an editor can set someone else's name", may_name)
     proved require kept_names
 
-    // This isn't in their types, since an earlier release saved names and titles that break it.
+    // These two aren't in the types, since an earlier release saved rows that break them.
     fit_a_line = names.all_new_values(before.names, name => name, name => is_one_line(name))
       and themes.all_new_values(before.themes, theme => theme.title, title => is_one_line(title))
     kept_lines = tx.keeps_rule("a new name or title has no line break", fit_a_line)
     proved require kept_lines
+
+    are_plain =
+      names.all_new_values(before.names, name => name, name => not has_direction_control(name))
+    kept_plain = tx.keeps_rule("a new name has no direction control", are_plain)
+    proved require kept_plain
 
     are_true = rules.addresses_are_true(before, after, tx.members)
     kept_addresses = tx.keeps_rule("a user's address is the one that they sign in with", are_true)
