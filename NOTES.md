@@ -22,6 +22,7 @@ Who may see and do what:
 
 Names, clues and titles:
 - No name, clue or title adds a line to a mail or to "Copy as text".
+- No name reorders the words around it on a screen, whatever its script.
 
 Answers and sets:
 - An answer's length is its number of letters. Spaces and punctuation don't count.
@@ -48,6 +49,7 @@ Answers and sets:
 - An editor can invite any address, and an account works whether or not its domain is listed.
 - Names are free to choose and change. A writer's address is shown whole beside their name in a match, on the screen for inviting them, and on a set's page at every stage. The page for joining says that other writers will see it.
 - A name, a clue or a theme's title is refused if it has a line break (U+000A to U+000D, U+0085, U+2028 or U+2029). Each that's already saved comes out as a space in mail and in "Copy as text". A theme with such a title can still have its brief and deadline changed. Messages, notes and briefs keep their line breaks.
+- A name is refused if it has a direction control (U+202A to U+202E, or U+2066 to U+2069). One that's already saved is left out of every screen, mail and "Copy as text", and the form under Your account offers the name without it, and with a space for any line break.
 - An answer has 3 to 21 letters. Case and accents are ignored. Digits, and letters that aren't A to Z once their accents are off, are refused. Symbols such as &, $ and ❤ count as punctuation.
 - A writer can't have the same answer twice on a theme, and can add 60 to a theme, counting removed and edited ones, and those typed in a swap. Changing a clue in a draft doesn't count.
 - Since identical answers don't pair, a missing pair may confirm an exact guess at someone's answer.

@@ -4,6 +4,7 @@ import error
 import server/backend { Password, Session, User }
 import ../share/joining { who_may_join }
 import ../share/lines { is_one_line }
+import ../share/names { has_direction_control }
 import ./access
 import ./account_mail
 import ./addresses
@@ -21,6 +22,9 @@ fn own_name(db: State, user: User) -> UserName {
 // Call this on any name that's entered.
 pub fn check_name(name: Str) {
   if not is_one_line(name) { fail calls.invalid("A name can't have a line break.") }
+  if has_direction_control(name) {
+    fail calls.invalid("A name can't have a hidden character that changes the direction of text.")
+  }
 }
 
 pub data Me { name: UserName, is_editor: Bool, is_admin: Bool }

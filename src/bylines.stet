@@ -1,4 +1,5 @@
 // What a set's writers are called. Anything that names them gets the names from here.
+import ../share/names { on_screen, plain }
 import ./account
 import ./set_rows { AnswerSet, Names }
 import ./state { State }
@@ -15,9 +16,16 @@ pub fn name_of(db: State, set: AnswerSet, writer_id: Str) -> Text {
   if writer_id == set.inviter_id { both.inviter } else { both.invitee }
 }
 
+// Both names, for a screen.
 pub fn text(db: State, set: AnswerSet) -> Text {
   both = names(db, set)
-  "{both.inviter} and {both.invitee}"
+  "{on_screen(both.inviter)} and {on_screen(both.invitee)}"
+}
+
+// Both names, for a mail.
+pub fn plain_text(db: State, set: AnswerSet) -> Text {
+  both = names(db, set)
+  "{plain(both.inviter)} and {plain(both.invitee)}"
 }
 
 // The set, with the names that it now shows saved in it.

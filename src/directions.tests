@@ -74,6 +74,30 @@ test "a direction control that's already saved is left out, and its set can be a
   })
 }
 
+test "a writer's own form leaves out what's no longer taken, so saving it mends their name"
+    with test_tabs {
+  play_on_old(OldText { name: "Ann\u{202e}\nLee" }, room => {
+    tab = room.ann.open_tab("/account")
+    expect tab.value("Your name, as it goes on a byline") == "Ann Lee"
+    tab.click("Change name")
+    expect room.ann.send(Server.account.me()).name == "Ann Lee"
+  })
+}
+
+test "a right-to-left name is mailed and copied with no hidden character" with test_tabs {
+  play(() => {
+    (room, since) = (school_room(), checkpoint())
+    rename_to(room.ann, hebrew)
+    tab = room.editor.open_tab("/desk/{room.submission()}")
+    tab.click("Copy as text")
+    wait(1m)
+    (mail, credit) =
+      (since.outgoing_calls("MAIL bo@school.example")[0].body, "Desserts, by {hebrew} and Bo Park")
+    expect (tab.copied() else "").lines()[0] == credit
+    expect mail.lines()[2] == "From ann@school.example ({hebrew})" and mail.lines()[3] == credit
+  })
+}
+
 test "each possible partner's name is to the left of their count of pairs" with test_tabs {
   browser_only()
   play(() => {
@@ -167,7 +191,7 @@ test "whatever name is saved, the words around it keep their order on every scre
     again = room.draft()
     bo.send(Server.drafts.sign(to_sign(bo, again)))
     expect_in_order_at(bo, ["/sets/{again}"])
-    room.sign_both(again)
+    ann.send(Server.drafts.sign(to_sign(ann, again)))
     expect_in_order_at(editor, ["/desk", "/people"])
     tab = editor.open_tab("/desk/{again}")
     tab.click("Accept set")

@@ -7,6 +7,7 @@ import server/backend { Tx }
 import server/jobs
 import server/mail
 import ../share/lines
+import ../share/names { plain }
 import ./addresses
 import ./bylines
 import ./mail_settings { Mailer }
@@ -83,10 +84,11 @@ fn details(db: State, site_url: Href, notice: Notice) -> List<Text> {
   set = db.sets.get(notice.set_id) else panic("a set is never removed")
   theme = db.themes.get(set.theme_id) else panic("a theme is never removed")
   link: Href = "{site_url}/sets/{notice.set_id}"
-  summary: List<Text> = ["{theme.title}, by {bylines.text(db, set)}", "{link}"]
+  summary: List<Text> = ["{theme.title}, by {bylines.plain_text(db, set)}", "{link}"]
   if notice.news is not (:invited | :agreed) { return summary }
 
   // The address comes first, since a name can be made to look like one.
   partner_id = set.partner_of(notice.recipient_id)
-  ["From {addresses.of(db, partner_id)} ({bylines.name_of(db, set, partner_id)})"] + summary
+  name = plain(bylines.name_of(db, set, partner_id))
+  ["From {addresses.of(db, partner_id)} ({name})"] + summary
 }

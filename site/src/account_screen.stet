@@ -1,6 +1,7 @@
 // A user's own account.
 import editing { Draft }
 import widgets/toasts
+import ../../share/names { plain }
 import ../../src/account { UserName }
 import ./layout { Field, Shell }
 
@@ -14,7 +15,9 @@ view AccountScreen() at "/account" in Shell {
 }
 
 view NameForm(name: UserName) {
-  var draft = Draft.of(name)
+  var draft = Draft.of(name).preset((edit new) => {
+    if UserName.of(plain(name)) is some(mended) { new.set(mended) }
+  })
 
   <form
     class="card form-card"

@@ -1,5 +1,6 @@
 // The messages between a set's two writers.
 import widgets/relative_time { RelativeTime }
+import ../../share/names { on_screen }
 import ../../src/messages { ShownMessage }
 import ../../src/sets { ShownSet }
 
@@ -8,7 +9,7 @@ pub view Conversation(set: ShownSet, messages: List<ShownMessage>) {
     <section class="stack">
       <hgroup>
         <h2>"Between you"</h2>
-        <p>"Only you and {set.blue.name} can read this."</p>
+        <p>"Only you and {on_screen(set.blue.name)} can read this."</p>
       </hgroup>
       <div class="messages" role="log">
         for at, message in messages key at { <MessageRow message={message}/> }
@@ -41,7 +42,7 @@ pub view Conversation(set: ShownSet, messages: List<ShownMessage>) {
 view MessageRow(message: ShownMessage) {
   <div class="message" class.mine={message.is_mine}>
     <small class="muted">
-      <b>{message.author}</b> " · " <RelativeTime at={message.sent_at} is_past={true}/>
+      <b>{on_screen(message.author)}</b> " · " <RelativeTime at={message.sent_at} is_past={true}/>
     </small>
     <p>{message.text}</p>
   </div>

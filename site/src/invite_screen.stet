@@ -1,5 +1,6 @@
 // Where a writer chooses the answers that an invitation will hold.
 import router
+import ../../share/names { on_screen }
 import ../../src/invitations
 import ../../src/partners { Offer }
 import ../../src/sets { ShownAnswer }
@@ -10,14 +11,15 @@ import ./squares { Legend, SetEntry }
 view InviteScreen(id: Text, partner_id: Text) at "/themes/{id}/invite/{partner_id}" in Shell {
   live theme = await Server.themes.one(id)
   live offer = await Server.partners.offer(id, partner_id)
+  live partner = on_screen(@offer.partner_name)
 
-  <title>"Invite {@offer.partner_name}"</title>
+  <title>"Invite {@partner}"</title>
   <div class="stack headline">
     <BackLink href="/themes/{id}">{@theme.details.title}</BackLink>
-    <h1>"Invite {@offer.partner_name}"</h1>
+    <h1>"Invite {@partner}"</h1>
     if @offer.partner_address is some(address) { <Address address={address}/> }
     <p class="muted">
-      "Choose the answers for your set. If {@offer.partner_name} accepts, you can both read these, and no others."
+      "Choose the answers for your set. If {@partner} accepts, you can both read these, and no others."
     </p>
   </div>
   if @offer.answers.is_empty() {
@@ -42,7 +44,7 @@ view InviteForm(theme_id: Text, partner_id: Text, offer: Offer) {
       router.replace("/sets/{set_id}")
     }
   >
-    <Legend yellow="Yours" blue="{offer.partner_name}'s"/>
+    <Legend yellow="Yours" blue="{on_screen(offer.partner_name)}'s"/>
     for length in Set.of(offer.answers.map(answer => answer.length)) {
       <fieldset class="choices">
         <legend class="kicker">"{length} letters"</legend>

@@ -5,6 +5,7 @@ import router
 import widgets/dialog
 import widgets/toasts
 import widgets/tooltips
+import ../../share/names { on_screen, plain }
 import ../../src/account
 import ../../src/my_sets
 import ./sign_in { SignInAgain }
@@ -52,8 +53,8 @@ pub view Shell(children: view()) in Layout {
       </nav>
       <div class="row">
         <a class="me" href="/account" aria-label="Your account">
-          <Avatar name={@me.name}/>
-          <span class="wide-only">{@me.name}</span>
+          <Avatar name={plain(@me.name)}/>
+          <span class="wide-only">{on_screen(@me.name)}</span>
         </a>
         <button
           class="ghost icon"

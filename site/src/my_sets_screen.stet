@@ -1,6 +1,7 @@
 // A writer's invitations and sets, with those that need them first.
 import avatar { Avatar }
 import widgets/relative_time { RelativeTime }
+import ../../share/names { on_screen, plain }
 import ../../src/my_sets { Group, ListedSet }
 import ./layout { Shell }
 import ./squares { Dominoes }
@@ -49,7 +50,9 @@ view SetCard(set: ListedSet) {
       <small class="muted end"><RelativeTime at={set.moved_at} is_past={true}/></small>
     </div>
     <h3><a class="covers" href="/sets/{set.id}">{set.theme_title}</a></h3>
-    <p class="partner"><Avatar name={set.partner_name}/><span>"with {set.partner_name}"</span></p>
+    <p class="partner">
+      <Avatar name={plain(set.partner_name)}/><span>"with {on_screen(set.partner_name)}"</span>
+    </p>
     <Dominoes pairs={set.pairs}/>
   </li>
 }

@@ -2,6 +2,7 @@
 import calls
 import widgets/dialog
 import widgets/relative_time { RelativeTime }
+import ../../share/names { on_screen }
 import ../../src/drafts
 import ../../src/invitations
 import ../../src/sets { ShownSet }
@@ -43,7 +44,7 @@ view EditorNeeded(set_id: Text) {
 }
 
 fn standing(set: ShownSet) -> (Text, Text) {
-  (partner, is_inviter) = (set.blue.name, set.side is :inviter)
+  (partner, is_inviter) = (on_screen(set.blue.name), set.side is :inviter)
   unread = "Neither of you was shown the other's answers."
   match set.terms.stage {
     :invited if is_inviter => (
@@ -116,7 +117,7 @@ view DraftButtons(set: ShownSet) {
   live signature = calls.deciding_on(set.signing)
 
   fn leave() {
-    detail = "That ends it for {set.blue.name} too, and frees all of its answers."
+    detail = "That ends it for {on_screen(set.blue.name)} too, and frees all of its answers."
     if await dialog.confirm(
       "Leave this set?",
       detail: detail,

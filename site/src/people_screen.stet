@@ -1,5 +1,6 @@
 // The editors' list of accounts. For anyone else the query is refused, and they get the error page.
 import extra/data_table { DataTable }
+import ../../share/names { on_screen }
 import ../../src/account
 import ../../src/people { Person }
 import ../../src/roles { Role }
@@ -87,6 +88,7 @@ view PeopleTable(people: List<Person>, is_admin: Bool) {
   <DataTable table={@table} label="People">
     view cell(person, field) {
       match field {
+        "name" => "{on_screen(person.name)}"
         "role" => <RoleBadge person={person}/>
         "changes" => <PersonButtons person={person} is_admin={is_admin}/>
         else => "{@table.cell_text(person, field)}"

@@ -1,6 +1,7 @@
 // The writers whose answers would make a set with yours, and the lengths that would bring more.
 import avatar { Avatar }
 import locale
+import ../../share/names { on_screen, plain }
 import ../../src/partners { Hint, LengthCount, Match, Prospects }
 import ./layout { Address }
 import ./squares { Dominoes, Legend }
@@ -37,22 +38,24 @@ pub view Partners(theme_id: Str, prospects: Prospects) {
 }
 
 view MatchRow(theme_id: Str, found: Match) {
+  name = on_screen(found.name)
+
   <li>
-    <Avatar name={found.name}/>
+    <Avatar name={plain(found.name)}/>
     <div class="entry">
-      <span><b>{found.name}</b> <span class="muted">" · {found.pairs.size} pairs"</span></span>
+      <span><b>{name}</b> <span class="muted">" · {found.pairs.size} pairs"</span></span>
       <Address address={found.address}/>
       <Dominoes pairs={found.pairs}/>
     </div>
     if found.invitation_id is some(id) {
-      <a class="button ghost" href="/sets/{id}" aria-label="See your invitation with {found.name}">
+      <a class="button ghost" href="/sets/{id}" aria-label="See your invitation with {name}">
         "See invitation"
       </a>
     } else {
       <a
         class="button"
         href="/themes/{theme_id}/invite/{found.writer_id}"
-        aria-label="Invite {found.name}"
+        aria-label="Invite {name}"
       >
         "Invite"
       </a>
@@ -62,9 +65,10 @@ view MatchRow(theme_id: Str, found: Match) {
 
 view HintRow(hint: Hint) {
   lengths = locale.list(hint.lengths.map(length => "{length}"), :disjunction)
+  writers = some_of(hint.names.map(name => on_screen(name)))
 
   <li>
-    <p>"Add one of " <b>"{lengths} letters"</b> " to match with {some_of(hint.names)}."</p>
+    <p>"Add one of " <b>"{lengths} letters"</b> " to match with {writers}."</p>
   </li>
 }
 

@@ -1,6 +1,7 @@
 // The buttons and forms with which a writer changes one of their own answers in a draft.
 import editing { Draft }
 import widgets/dialog
+import ../../share/names { on_screen }
 import ../../src/answer_rows { Clue }
 import ../../src/answers { Words }
 import ../../src/revisions
@@ -65,7 +66,7 @@ view SwapDialog(set: ShownSet, answer: ShownAnswer, on.close) {
   <dialog.Dialog class="swap" aria-label="Swap your answer" on.close={on.close()}>
     <h2>"Swap “{answer.words?.text else ""}”"</h2>
     <p>
-      "{set.blue.name} will read the answer that you swap in, and its clue. Any signature comes off."
+      "{on_screen(set.blue.name)} will read the answer that you swap in, and its clue. Any signature comes off."
     </p>
     <FreeAnswers set={set} answer={answer}/>
     if set.is_sent_back or @theme?.is_open == true {

@@ -5,6 +5,7 @@ import widgets/dialog
 import widgets/toasts
 import ../../share/letters { letters_in }
 import ../../share/lines
+import ../../share/names { on_screen, plain }
 import ../../src/drafts
 import ../../src/messages { ShownMessage }
 import ../../src/repeats { Source }
@@ -33,14 +34,14 @@ view SubmissionScreen(id: Text) at "/desk/{id}" in Shell {
 }
 
 view SetPage(set: ShownSet, messages: List<ShownMessage>) {
-  <title>{credit(set)}</title>
+  <title>{credit(set, on_screen)}</title>
   <header>
     <div class="stack headline">
       <BackLink href="/themes/{set.theme_id}">{set.theme_title}</BackLink>
-      <h1>{byline(set)}</h1>
+      <h1>{byline(set, on_screen)}</h1>
       <ul class="writers">
         for at, writer in [set.yellow, set.blue] key at {
-          <li><b>{writer.name}</b><Address address={writer.address}/></li>
+          <li><b>{on_screen(writer.name)}</b><Address address={writer.address}/></li>
         }
       </ul>
     </div>
@@ -61,13 +62,18 @@ view SetPage(set: ShownSet, messages: List<ShownMessage>) {
   </div>
 }
 
-fn byline(set: ShownSet) -> Text { "{set.yellow.name} and {set.blue.name}" }
-fn credit(set: ShownSet) -> Text { "{set.theme_title}, by {byline(set)}" }
+fn byline(set: ShownSet, written: fn(Str) -> Text) -> Text {
+  "{written(set.yellow.name)} and {written(set.blue.name)}"
+}
+
+fn credit(set: ShownSet, written: fn(Str) -> Text) -> Text {
+  "{set.theme_title}, by {byline(set, written)}"
+}
 
 // The set as it would be pasted into a program that builds grids, or none while any of it is
 // hidden.
 fn as_text(set: ShownSet) -> Text? {
-  var all: List<Text> = [credit(set)]
+  var all: List<Text> = [credit(set, plain)]
   for pair in set.pairs {
     all.push("")
     for answer in [pair.first, pair.second] {
@@ -92,7 +98,7 @@ view Pairs(set: ShownSet) {
   <section class="stack">
     <hgroup>
       <h2>"{set.pairs.size} pairs"</h2>
-      <Legend yellow={set.yellow.name} blue={set.blue.name}/>
+      <Legend yellow={on_screen(set.yellow.name)} blue={on_screen(set.blue.name)}/>
     </hgroup>
     <ul class="list" tabindex="-1">
       for pair in set.pairs key row_key(pair) { <PairRow pair={pair} set={set}/> }
