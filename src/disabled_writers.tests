@@ -1,0 +1,108 @@
+// A set whose writer is disabled says so, and isn't sent back.
+import calls
+import test_tabs { BrowserTab, css }
+import server/scenarios { becomes_true, checkpoint, wait }
+import ./account { rename_to, signed_in }
+import ./desk
+import ./drafts
+import ./main { play }
+import ./newsroom { Newsroom, school_room, seen_by, stage_of, to_sign }
+import ./people
+import ./sets
+import ./answers
+
+with scenarios
+
+const notice = "Bo Park's account is disabled, so they can't sign or revise this set."
+
+// The call that disables or enables the writer with this address at school.example.
+fn disabling(room: Newsroom, name: Str, is_disabled: Bool = true) -> calls.ExportCall<()> {
+  everyone = room.editor.send(Server.people.list())
+  person = everyone.first_where(it => it.email == "{name}@school.example") else never
+  Server.people.set_disabled(person.id, is_disabled)
+}
+
+fn come_to_show(tabs: [BrowserTab], notices: List<Text>) -> Bool {
+  becomes_true(15s, () => tabs.all(tab => tab.texts(css(".next-step .alert")) == notices))
+}
+
+test "a waiting set says that its writer is disabled, and can't be sent back meanwhile"
+    with test_tabs {
+  is_enabled_again = each(false, true)
+  play(() => {
+    room = school_room()
+    id = room.submission()
+    rename_to(room.bo, "Robert Park")
+    (editor, ann) = (room.editor.open_tab("/desk/{id}"), room.ann.open_tab("/sets/{id}"))
+    wait(1m)
+    since = checkpoint()
+    room.editor.open_tab("/people").click("Disable bo@school.example")
+    expect come_to_show([editor, ann], [notice])
+    expect editor.texts(css(".next-step button")) == ["Accept set", "Pass"]
+
+    expect room.send_back(id) fails e and e.kind is :invalid and e.message == notice
+    wait(1m)
+    expect stage_of(room.ann, id) is :submitted and room.ann.send(Server.sets.one(id)).notes == []
+    expect since.outgoing_calls("MAIL").is_empty()
+
+    if is_enabled_again {
+      room.editor.send(disabling(room, "bo", is_disabled: false))
+      expect come_to_show([editor, ann], [])
+      editor.click("Send back")
+      editor.type("Note to the writers", "One more try?")
+      editor.click("Send it back")
+      expect editor.is_visible("With its writers")
+    } else {
+      editor.click("Accept set")
+      editor.click("Accept it")
+      expect editor.is_visible("Accepted for the paper") and come_to_show([editor, ann], [])
+    }
+  })
+}
+
+test "a set that was sent back says so too, and the other writer can leave or finish it"
+    with test_tabs {
+  has_bo_signed = each(false, true)
+  play(() => {
+    room = school_room()
+    id = room.submission()
+    room.send_back(id)
+    (editor, ann) = (room.editor.open_tab("/desk/{id}"), room.ann.open_tab("/sets/{id}"))
+
+    // The editor can't tell whether Bo has signed again.
+    room.editor.send(disabling(room, "bo"))
+    unsigned = room.editor.post_call(Server.sets.one(id)).body
+    if has_bo_signed {
+      room.editor.send(disabling(room, "bo", is_disabled: false))
+      bo = signed_in("bo", "school.example")
+      bo.send(Server.drafts.sign(to_sign(bo, id)))
+      room.editor.send(disabling(room, "bo"))
+    }
+
+    wait(5s)
+    expect come_to_show([editor, ann], [notice])
+    expect room.editor.post_call(Server.sets.one(id)).body == unsigned
+
+    if has_bo_signed {
+      ann.click("Sign and send to the editor")
+      expect room.editor.send(Server.desk.list()).map(it => it.status) == [:waiting]
+    } else {
+      ann.click("Leave this set")
+      ann.click("Leave")
+      expect ann.is_visible("This set was broken up") and come_to_show([ann], [])
+      expect room.ann.send(Server.answers.mine(room.theme)).all(answer => answer.set_id is none)
+    }
+  })
+}
+
+test "an editor who is already writing a note is told, and can't send it" with test_tabs {
+  play(() => {
+    room = school_room()
+    tab = room.editor.open_tab("/desk/{room.submission()}")
+    tab.click("Send back")
+    tab.type("Note to the writers", "One more try?")
+    room.editor.send(disabling(room, "bo"))
+    expect becomes_true(15s, () => tab.has_text(css("dialog"), notice))
+    expect tab.is_disabled("Send it back") and tab.value("Note to the writers") == "One more try?"
+  })
+}
