@@ -230,6 +230,14 @@ pub fn only_editors_send_back(before: State, after: State, user_id: Str, is_edit
   })
 }
 
+// A set that's sent back needs both signatures again, and a disabled writer can't give theirs.
+pub fn sets_go_back_to_both(before: State, after: State) -> Bool {
+  all_set_edits(before, after, (was, set) => {
+    set.sent_back == was.sent_back
+      or not (after.departures.has(set.inviter_id) or after.departures.has(set.invitee_id))
+  })
+}
+
 pub fn notes_are_kept(before: State, after: State) -> Bool {
   have_cause = after.notes.all_changes(before.notes, ((set_id, count), old_note, _) => {
     old_note is none

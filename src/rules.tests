@@ -441,6 +441,12 @@ test "only an editor sends a set back, as it was signed" {
   }
 }
 
+test "a set isn't sent back while a writer is disabled" {
+  expect broken_by_sending_back(db => db.departures.put("cy", start)) == ""
+  writer_id = each("ann", "bo")
+  expect broken_by_sending_back(db => db.departures.put(writer_id, start)).contains("is disabled")
+}
+
 test "a set that's sent back gets a note, and keeps it" {
   for broken in [
     broken_by_sending_back(db => db.notes.remove(("1", 1))),

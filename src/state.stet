@@ -228,6 +228,10 @@ pub State is saved_state.Stored {
     kept_returns = tx.keeps_rule("only an editor sends a set back, as it was signed", are_returned)
     proved require kept_returns
 
+    can_return = rules.sets_go_back_to_both(before, after)
+    kept_open = tx.keeps_rule("a set isn't sent back while a writer is disabled", can_return)
+    proved require kept_open
+
     are_noted = rules.notes_are_kept(before, after)
     kept_notes = tx.keeps_rule("a set that's sent back gets a note, and keeps it", are_noted)
     proved require kept_notes
