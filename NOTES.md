@@ -37,6 +37,7 @@ Answers and sets:
 - Only the writer who was invited can accept an invitation.
 - An invitation only lapses when one of its answers is edited, removed or taken by a set.
 - A set reaches the editor only when both writers have signed it as it stands, and an editor accepts exactly what both last signed.
+- A set is never sent back while one of its writers is disabled.
 - A set reaches the editor under the two names that both writers signed, and those never change afterwards, whatever signatures come off.
 - A set that the editor has accepted never changes its writers, answers or clues.
 - A past set keeps the answers and clues that it had.
@@ -78,5 +79,6 @@ Answers and sets:
 - Partners can message each other from the invitation on, up to 500 messages. That ends if it's declined, withdrawn or lapses, or if one of them leaves.
 - A writer can send 500 messages in any 24 hours, over all their sets. A restart of the server starts that count again.
 - A disabled writer isn't matched, and their invitations can't be accepted. Their sets stay.
+- While a writer of a draft or a waiting set is disabled, its page tells everyone who may open it: "Bo Park's account is disabled, so they can't sign or revise this set." That uses the name that the set shows, comes once for each such writer, and comes and goes without a reload. Meanwhile sending it back isn't offered, and is refused with that reason. It can still be accepted, passed on, signed or left.
 - A writer is mailed when they're invited, when their partner accepts, signs first (again after each revision, with no limit) or leaves, and when an editor decides or sends the set back. Editors are mailed each time that a set comes in. The mail that brings an invitation, or says that it was accepted, has the partner's address. No mail has an answer or an editor's note in it.
 - The grid sketch has no run of one or two white squares, across or down. It blackens just the squares that it has to.

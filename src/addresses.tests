@@ -69,7 +69,7 @@ test "whatever their name, a writer's own address is shown before anyone invites
 }
 
 // Has Ann invite Bo, takes their set to this stage, and returns its id.
-fn set_at(room: Newsroom, stage: Stage) -> Text {
+pub fn set_at(room: Newsroom, stage: Stage) -> Text {
   id = room.invite(room.ann, "Bo Park")
   if stage.was_agreed { room.bo.send(Server.invitations.accept(id)) }
   if stage.is_with_editor { room.sign_both(id) }

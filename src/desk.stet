@@ -108,7 +108,14 @@ export mutation send_back(
     (old db).sets.row(seen.value.id) is some(was) and sets.are_terms_of(seen.value, was)
   }
 
+  // A set that could be decided on is only refused if a writer is disabled.
+  claim if (sets.unchanged(old db, user, seen, :decide) catch _ { none }) is some(was) {
+    fails == sets.is_held_up(old db, was)
+  }
+
   (id, set) = (seen.value.id, sets.unchanged(db, user, seen, :decide))
+  reasons = sets.disabled_notices(db, set)
+  if not reasons.is_empty() { fail calls.invalid(reasons.join(" ")) }
   version = SentBack { pairs: set.pairs, at: tx.now, count: set.times_sent_back() + 1 }
   db.notes.insert((id, version.count), note)
   draft = set.moved_to(:drafting, tx.now)

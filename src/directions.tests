@@ -5,6 +5,7 @@ import server/scenarios { TestClient, anonymous, checkpoint, wait }
 import ./account { joined_as, rename_to }
 import ./answers { add_answers }
 import ./desk
+import ./disabled_writers { disabling }
 import ./drafts
 import ./invitations
 import ./main { play }
@@ -198,5 +199,9 @@ test "whatever name is saved, the words around it keep their order on every scre
     tab.click("Accept it")
     expect tab.has_text(css("dialog"), "already in an accepted set")
     expect_in_order(tab)
+
+    editor.send(disabling(room, "ann"))
+    expect_in_order_at(editor, ["/desk/{again}"])
+    expect room.send_back(again) fails e and keeps_its_order(e.message)
   })
 }

@@ -1,5 +1,6 @@
 // A set whose writer is disabled says so, and isn't sent back.
 import calls
+import tasks
 import test_tabs { BrowserTab, css }
 import server/scenarios { becomes_true, checkpoint, wait }
 import ./account { rename_to, signed_in }
@@ -8,7 +9,9 @@ import ./drafts
 import ./main { play }
 import ./newsroom { Newsroom, school_room, seen_by, stage_of, to_sign }
 import ./people
+import ./set_rows { Stage }
 import ./sets
+import ./addresses { set_at }
 import ./answers
 
 with scenarios
@@ -16,7 +19,7 @@ with scenarios
 const notice = "Bo Park's account is disabled, so they can't sign or revise this set."
 
 // The call that disables or enables the writer with this address at school.example.
-fn disabling(room: Newsroom, name: Str, is_disabled: Bool = true) -> calls.ExportCall<()> {
+pub fn disabling(room: Newsroom, name: Str, is_disabled: Bool = true) -> calls.ExportCall<()> {
   everyone = room.editor.send(Server.people.list())
   person = everyone.first_where(it => it.email == "{name}@school.example") else never
   Server.people.set_disabled(person.id, is_disabled)
@@ -104,5 +107,45 @@ test "an editor who is already writing a note is told, and can't send it" with t
     room.editor.send(disabling(room, "bo"))
     expect becomes_true(15s, () => tab.has_text(css("dialog"), notice))
     expect tab.is_disabled("Send it back") and tab.value("Note to the writers") == "One more try?"
+  })
+}
+
+test "only a draft or a waiting set has notices, one for each writer who is disabled" {
+  stage = Stage.all[each(0..Stage.all.size)]
+  play(() => {
+    room = school_room()
+    id = set_at(room, stage)
+    room.editor.send(disabling(room, "bo"))
+    expect room.ann.send(Server.sets.one(id)).disabled_notices
+      == if stage is :drafting | :submitted { [notice] } else { [] }
+    if stage is not :submitted { return }
+
+    room.editor.send(disabling(room, "ann"))
+    anns = notice.replace("Bo Park", "Ann Lee")
+    expect room.editor.send(Server.sets.one(id)).disabled_notices == [anns, notice]
+    expect room.send_back(id) fails e and e.message == "{anns} {notice}"
+    room.editor.send(disabling(room, "bo", is_disabled: false))
+    expect room.send_back(id) fails e and e.message == anns
+    room.editor.send(Server.desk.decide(seen_by(room.editor, id), :pass, ""))
+  })
+}
+
+test "a set that's sent back as its writer is disabled either goes first, or is refused" {
+  first = each(0, 1)
+  play(() => {
+    room = school_room()
+    id = room.submission()
+    moves = [Server.desk.send_back(seen_by(room.editor, id), "Again"), disabling(room, "bo")]
+    replies = simulate(
+      only: [],
+      () => tasks.map([first, 1 - first], at => room.editor.post_call(moves[at])),
+    )
+    (sending, set) = (replies[first], room.ann.send(Server.sets.one(id)))
+    expect set.disabled_notices == [notice]
+    expect if set.is_sent_back {
+      sending.status() == 200 and set.notes == ["Again"]
+    } else {
+      sending.contains(notice) and set.notes == []
+    }
   })
 }

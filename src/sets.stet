@@ -1,6 +1,7 @@
 // A set, as its writers and the editors see it.
 import calls { Seen }
 import server/backend { Request, User }
+import ../share/names { on_screen }
 import ./access { Move, Side }
 import ./addresses
 import ./answers { Words }
@@ -55,7 +56,7 @@ pub fn unchanged(db: State, user: User, seen: Seen<Terms>, move: Move) -> Answer
 
 // A writer sees their own name and answers in yellow, and an editor sees the inviter's. The
 // editors' notes come oldest first. `earlier_answers` is what they last sent back, if that has
-// returned.
+// returned. It can't be sent back while it has `disabled_notices`.
 pub data ShownSet {
   terms: Terms,
   signing: Signing,
@@ -72,6 +73,7 @@ pub data ShownSet {
   moves: List<Move>,
   is_sent_back: Bool,
   notes: List<Text>,
+  disabled_notices: List<Text>,
 }
 
 export query one(user: User, db: State, id: Text) -> ShownSet {
@@ -100,6 +102,10 @@ export query one(user: User, db: State, id: Text) -> ShownSet {
       and (result.repeats.size > 0) == sound.repeats_an_accepted_answer(db, id, saved)
   }
 
+  claim if succeeds {
+    db.sets.row(id) is some(saved) and (result.disabled_notices.size > 0) == is_held_up(db, saved)
+  }
+
   (set, side) = access.set(db, user, id)
   yellow_id = if side is :invitee { set.invitee_id } else { set.inviter_id }
   moves = access.moves(user, set)
@@ -125,7 +131,24 @@ export query one(user: User, db: State, id: Text) -> ShownSet {
     moves,
     is_sent_back: set.is_sent_back(),
     notes: notes_on(db, id, set),
+    disabled_notices: disabled_notices(db, set),
   }
+}
+
+// A sentence for each writer of a draft or a waiting set whose account is disabled.
+pub fn disabled_notices(db: State, set: AnswerSet) -> List<Text> {
+  claim (result.size > 0) == is_held_up(db, set)
+
+  if set.stage is not (:drafting | :submitted) { return [] }
+  var notices = List<Text>()
+  names = bylines.names(db, set)
+  if db.departures.has(set.inviter_id) { notices.push(disabled_notice(names.inviter)) }
+  if db.departures.has(set.invitee_id) { notices.push(disabled_notice(names.invitee)) }
+  notices
+}
+
+fn disabled_notice(name: Str) -> Text {
+  "{on_screen(name)}'s account is disabled, so they can't sign or revise this set."
 }
 
 // Whether the set is on the desk, with nobody to decide on it. This isn't part of `one`, since a
@@ -188,6 +211,13 @@ spec fn are_writers_of(db: State, set: AnswerSet, inviter: Writer, invitee: Writ
     and if set.signed_names is some(names) {
       names.inviter == inviter.name and names.invitee == invitee.name
     }
+}
+
+// Whether it's a draft or a waiting set, and one of its writers is disabled.
+pub spec fn is_held_up(db: State, set: AnswerSet) -> Bool {
+  set.stage is :drafting | :submitted
+    and (db.departures.row(set.inviter_id) is not none
+      or db.departures.row(set.invitee_id) is not none)
 }
 
 // Whether these have just the set's answers, and are from after it was last sent back.

@@ -16,20 +16,28 @@ table consequence(choice: Choice) -> Str {
   :pass      => "Its answers go back to their writers, who can use them in another set."
 }
 
-pub view DecisionButtons(terms: Terms) {
+pub view DecisionButtons(terms: Terms, disabled_notices: List<Text>) {
   // This isn't in the dialog, so that it notices a set that returned before that was opened.
   live deciding = calls.deciding_on(terms)
   var asking: Choice? = none
 
   <button class="primary" on.click={@asking = :accept}>"Accept set"</button>
-  <button on.click={@asking = :send_back}>"Send back"</button>
+  if disabled_notices.is_empty() {
+    <button on.click={@asking = :send_back}>"Send back"</button>
+  }
   <button on.click={@asking = :pass}>"Pass"</button>
   if @asking is some(choice) {
-    <DecisionDialog seen={@deciding.seen} choice={choice} on.close={@asking = none}/>
+    <DecisionDialog
+      seen={@deciding.seen}
+      choice={choice}
+      obstacles={if choice is :send_back { disabled_notices } else { [] }}
+      on.close={@asking = none}
+    />
   }
 }
 
-view DecisionDialog(seen: Seen<Terms>, choice: Choice, on.close) {
+// It stays open if one of the `obstacles` comes up meanwhile, so that the note isn't lost.
+view DecisionDialog(seen: Seen<Terms>, choice: Choice, obstacles: List<Text>, on.close) {
   <dialog.Dialog aria-label={choice.question} on.close={on.close()}>
     <h2>{choice.question}</h2>
     <form
@@ -51,9 +59,10 @@ view DecisionDialog(seen: Seen<Terms>, choice: Choice, on.close) {
           <textarea name="note" rows="3"></textarea>
         </label>
       </div>
+      for at, obstacle in obstacles key at { <p class="alert warning">{obstacle}</p> }
       <footer>
         <button type="button" on.click={on.close()}>"Cancel"</button>
-        <button class="primary">{choice.confirm}</button>
+        <button class="primary" disabled={not obstacles.is_empty()}>{choice.confirm}</button>
       </footer>
     </form>
   </dialog.Dialog>

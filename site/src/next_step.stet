@@ -17,6 +17,7 @@ pub view NextStep(set: ShownSet) {
       <h2>{headline}</h2>
       if set.is_sent_back { <p><span class="badge warning">"Sent back"</span></p> }
       <p>{detail}</p>
+      for at, notice in set.disabled_notices key at { <p class="alert warning">{notice}</p> }
       if set.terms.stage is :submitted and set.side is not :editor {
         <EditorNeeded set_id={set.terms.id}/>
       }
@@ -28,7 +29,10 @@ pub view NextStep(set: ShownSet) {
     </div>
     <div class="row">
       <InvitationButtons set={set}/>
-      <DraftButtons set={set}/> if set.moves.has(:decide) { <DecisionButtons terms={set.terms}/> }
+      <DraftButtons set={set}/>
+      if set.moves.has(:decide) {
+        <DecisionButtons terms={set.terms} disabled_notices={set.disabled_notices}/>
+      }
     </div>
   </div>
 }
