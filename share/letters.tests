@@ -32,6 +32,7 @@ test "what can't be written in a square is refused, and not skipped" {
   expect problem_with("smørrebrød") == "Write Ø with the letters A to Z."
   expect problem_with("MᶜFlurry") == "Write ᶜ with the letters A to Z."
   expect problem_with("Ⓜud pie") == "Write Ⓜ with the letters A to Z."
+  expect problem_with("⒫ie tin") == "Write ⒫ with the letters A to Z."
 }
 
 // ## Beyond ASCII

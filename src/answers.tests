@@ -1,8 +1,11 @@
 import test_tabs { css }
 import server/scenarios { TestClient, kill, start, wait }
 import ./account { joined, signed_in }
+import ./desk
 import ./main { play }
+import ./newsroom { clue_in, school_room, seen_by, set_clue, stage_of, texts_in }
 import ./themes { post_theme }
+import ./upgrade { OldText, play_on_old }
 
 pub fn add_answers(writer: TestClient, theme_id: Str, texts: [Str]) {
   for text in texts {
@@ -49,6 +52,58 @@ test "a mistake is explained, and what was typed stays" with scenarios, test_tab
     }
 
     expect tab.count(css(".answer")) == 1
+  })
+}
+
+test "a letter in brackets or a flag is refused in each form, which says so as it's typed"
+    with scenarios, test_tabs {
+  (address, opener, field, button) = each(
+    ("theme", "", "#new-answer", "Add answer"),
+    ("theme", "Edit Tarts", "#edited-answer", "Save"),
+    ("set", "Swap Apple pie", "#typed-answer", "Swap it in"),
+  )
+
+  play(() => {
+    room = school_room()
+    id = room.draft()
+    add_answers(room.ann, room.theme, ["Tarts"])
+    answers = room.ann.send(Server.answers.mine(room.theme))
+    tab = room.ann.open_tab(if address == "set" { "/sets/{id}" } else { "/themes/{room.theme}" })
+    if opener != "" { tab.click(opener) }
+    for (typed, letter) in [
+      ("⒫ie tin", "⒫"), ("🄟ie tin", "🄟"), ("🇵ie tin", "🇵"), ("Flag day 🇺🇸", "🇺"),
+    ] {
+      message = "Write {letter} with the letters A to Z."
+      tab.type(css(field), typed)
+      expect tab.texts(css("output")) == [message]
+      tab.click(button)
+      expect tab.texts(css(".field-error")) == [message]
+    }
+
+    expect room.ann.send(Server.answers.mine(room.theme)) == answers
+  })
+}
+
+test "other symbols count as punctuation" with scenarios {
+  play(() => {
+    (ann, theme) = (joined("ann"), post_theme(signed_in("admin"), "Desserts"))
+    add_answers(ann, theme, ["Pie™ dish", "I ❤ pie"])
+    expect ann.send(Server.answers.mine(theme)).map(answer => answer.length) == [7, 4]
+  })
+}
+
+test "a saved answer with a letter in brackets keeps its length, and can still be used"
+    with scenarios {
+  play_on_old(OldText { answer: "⒫ie tin" }, room => {
+    add_answers(room.bo, room.theme, ["Tarts"])
+    id = room.draft()
+    set_clue(room.ann, id, "⒫ie tin", "Baker's need")
+    room.sign_both(id)
+    room.editor.send(Server.desk.decide(seen_by(room.editor, id), :accept, ""))
+    expect room.ann.send(Server.answers.mine(room.theme)).map(answer => answer.length) == [9, 8, 5]
+    expect texts_in(room.editor, id)[4..] == ["⒫ie tin", "Tarts"]
+    expect clue_in(room.editor, id, "⒫ie tin") == "Baker's need"
+    expect stage_of(room.ann, id) is :accepted
   })
 }
 

@@ -230,8 +230,14 @@ test "of several older sets with an answer, a mark names the first that its read
 
 // ## Text that's no longer taken
 
-// What an earlier release saved as Ann's name, the theme's title and the clue for "Pecan pie".
-pub data OldText { name: Text = "Ann Lee", title: Text = "Desserts", clue: Text = "" }
+// What an earlier release saved as Ann's name, the theme's title, the clue for "Pecan pie", and any
+// other answer of hers.
+pub data OldText {
+  name: Text = "Ann Lee",
+  title: Text = "Desserts",
+  clue: Text = "",
+  answer: Text? = none,
+}
 
 // Plays a scene in `school_room`, as an earlier release would have saved it with this text.
 pub fn play_on_old(text: OldText, scene: fn(Newsroom)) {
@@ -258,6 +264,7 @@ fn save_old_room(text: OldText) {
       theme = Theme { title: text.title, brief: "Sweet phrases", deadline: tx.now + 168h }
       db.themes.insert("desserts", theme)
       for answer in ["Apple pie", "Cherry pie"] { _ = db.add_answer("desserts", ann, answer) }
+      if text.answer is some(answer) { _ = db.add_answer("desserts", ann, answer) }
       _ = db.add_answer("desserts", bo, "Pecan pie", clue: text.clue)
       _ = db.add_answer("desserts", bo, "Humble pie")
     })
