@@ -59,7 +59,7 @@ test "no space, punctuation mark, symbol or accent is counted" {
 test "no space or punctuation mark is refused" {
   expect characters_against(c => {
     is_mark = unicode.is_punctuation_or_symbol(c) or unicode.trim("{c}") == ""
-    not (is_mark and is_refused(c)) or is_alphabetic(c)
+    not (is_mark and is_refused(c)) or is_alphabetic(c) or stands_for_a_letter(c)
   }) == []
 }
 
@@ -86,6 +86,25 @@ test "all that's alphabetic is counted or refused, unless it's an accent or an a
       or unicode.category(c) is :modifier_letter
       or not is_alphabetic(c)
   }) == []
+}
+
+const flag_letters =
+  unicode.property_ranges("Regional_Indicator") else panic("Unicode has that property")
+
+// Whether it's half of a flag, or Unicode spells it as one letter from A to Z, with or without
+// brackets. The outlined capitals of old computers are left as punctuation (see NOTES.md).
+fn stands_for_a_letter(c: Char) -> Bool {
+  if c is '\u{1ccd6}'..='\u{1ccef}' { return false }
+  spelled = unicode.nfkd("{c}")
+  bare = unicode.trim_where(spelled, it => it is '(' | ')' | '〔' | '〕')
+  (bare.size == 1 and bare[0] is 'A'..='Z' | 'a'..='z')
+    or flag_letters[0] <= Int(c) <= flag_letters[1]
+}
+
+test "all that stands for a letter is counted or refused" {
+  expect characters_against(
+    c => not stands_for_a_letter(c) or letters_in("{c}") != "" or is_refused(c)
+  ) == []
 }
 
 test "a letter counts the same in either case, unless it's refused" {
