@@ -1,7 +1,7 @@
 # Notes
 
 ## Open questions
-1. **Should writers see every "Already accepted" mark?** The ticket doesn't say who sees them, but writers aren't told of other people's accepted answers, and a mark on a hidden answer would give its words away. Those rules are kept, so a writer who isn't an editor only sees marks that name an accepted set of their own, and learns of any other repeat from the editor's note. Showing them the rest would let a writer test guesses at an unpublished puzzle, and tell them who wrote it.
+1. **Should the outlined capitals, U+1CCD6 to U+1CCEF, be refused in an answer too?** They're the only other symbols that Unicode spells as a single letter from A to Z, and they're skipped just as "⒫" was. They stay punctuation, since the ticket lists what to refuse and says that other symbols do. Few fonts have them.
 
 ## Rules that must always hold
 Who may see and do what:
@@ -12,7 +12,7 @@ Who may see and do what:
 - Before a writer invites someone or accepts their invitation, they're shown the address that the other signs in with.
 - Nobody reads another writer's answer or clue until both have agreed to work together, and then only those in their set.
 - Writers aren't told of other people's accepted answers.
-- A mark that an answer is already accepted is only shown to someone who may read that answer, and may open the accepted set that it names.
+- A mark that an answer is already accepted is only shown to someone who may read that answer, and may open the accepted set that it names. So a writer who isn't an editor sees only the marks that name an accepted set of their own.
 - An editor reads other people's answers and clues only as both writers signed them: in a set that has been sent in, and in the version of it that was last sent back. Editors and admins can't read any other answers.
 - Only a set's two writers read their messages.
 - Only an editor can post or change a theme, decide on a set or send one back. An admin is an editor who also gives out roles.
@@ -51,7 +51,8 @@ Answers and sets:
 - Names are free to choose and change. A writer's address is shown whole beside their name in a match, on the screen for inviting them, and on a set's page at every stage. The page for joining says that other writers will see it.
 - A name, a clue or a theme's title is refused if it has a line break (U+000A to U+000D, U+0085, U+2028 or U+2029). Each that's already saved comes out as a space in mail and in "Copy as text". A theme with such a title can still have its brief and deadline changed. Messages, notes and briefs keep their line breaks.
 - A name is refused if it has a direction control (U+202A to U+202E, or U+2066 to U+2069). One that's already saved is left out of every screen, mail and "Copy as text", and the form under Your account offers the name without it, and with a space for any line break.
-- An answer has 3 to 21 letters. Case and accents are ignored. Digits, and letters that aren't A to Z once their accents are off, are refused. Symbols such as &, $ and ❤ count as punctuation.
+- An answer has 3 to 21 letters. Case and accents are ignored. Digits, and letters that aren't A to Z once their accents are off, are refused. So are letters in a circle, a square or brackets, and those that make up flags (among them U+249C to U+24B5, U+1F110 to U+1F12C and U+1F1E6 to U+1F1FF). The page says so as they're typed, in place of the count. Other symbols, such as &, $, ™ and ❤, count as punctuation.
+- A saved answer with a character that's now refused keeps its length, and can still be paired, swapped in and given a clue in a draft. Editing it as a free answer is refused until that character is gone.
 - A writer can't have the same answer twice on a theme, and can add 60 to a theme, counting removed and edited ones, and those typed in a swap. Changing a clue in a draft doesn't count.
 - Since identical answers don't pair, a missing pair may confirm an exact guess at someone's answer.
 - Editing a free answer, even just its clue, replaces it with a new one. A past set still shows the old one to those who could read it.

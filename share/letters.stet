@@ -38,16 +38,21 @@ fn letters_beyond_ascii(c: Char) -> Text {
 pub fn problem_with(answer: Str) -> Text? {
   claim if result is none { shortest <= squares_in(answer).size <= longest }
 
-  // Skipping a digit or a foreign letter would give a length that the writer didn't mean.
-  for c in plain_capitals(answer).chars {
-    if is_number(c) { return "Spell out numbers, since a grid holds only letters." }
-    if is_foreign_letter(c) { return "Write {c} with the letters A to Z." }
-  }
-
+  if problem_with_characters(answer) is some(problem) { return problem }
   length = letters_in(answer).size
   if length < shortest { return "An answer needs at least {shortest} letters." }
   if length > longest {
     return "That has {length} letters, and the widest grid holds {longest}."
+  }
+
+  none
+}
+
+// Skipping a digit or a foreign letter would give a length that the writer didn't mean.
+pub fn problem_with_characters(answer: Str) -> Text? {
+  for c in plain_capitals(answer).chars {
+    if is_number(c) { return "Spell out numbers, since a grid holds only letters." }
+    if is_foreign_letter(c) or is_letter_symbol(c) { return "Write {c} with the letters A to Z." }
   }
 
   none
@@ -67,6 +72,11 @@ fn is_foreign_letter(c: Char) -> Bool {
   (unicode.is_letter(c) or unicode.is_upper(c))
     and not is_grid_letter(c)
     and not is_like_an_apostrophe(c)
+}
+
+// These are only symbols to Unicode: letters in brackets, such as ⒫, and those that make up flags.
+fn is_letter_symbol(c: Char) -> Bool {
+  c is '\u{249c}'..='\u{24b5}' | '\u{1f110}'..='\u{1f12c}' | '\u{1f1e6}'..='\u{1f1ff}'
 }
 
 // These are letters to Unicode, though they're punctuation to a reader. A raised letter such as ᶜ

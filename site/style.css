@@ -67,6 +67,8 @@ nav a { position: relative }
 .letter-count { display: flex; align-items: center; gap: .6rem; min-height: 1.6rem; margin-block-start: -.4rem }
 .letter-count .squares { flex: 1 }
 .letter-count output { flex: none; font-weight: 600 }
+.letter-count .problem { flex: 1 }
+:has(> .field-error) + .letter-count .problem { display: none } /* The field now says the same. */
 
 /* Partners */
 .side-column.stack { --gap: 2rem }

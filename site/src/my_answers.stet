@@ -52,7 +52,9 @@ view LetterCount(text: Str) {
   live length = letters.letters_in(text).size
 
   <div class="letter-count">
-    if @length == 0 {
+    if letters.problem_with_characters(text) is some(problem) {
+      <output class="danger problem">{problem}</output>
+    } else if @length == 0 {
       <small class="muted">"Spaces and punctuation don't count."</small>
     } else {
       <Squares length={min(@length, letters.longest)} text={text}/>
