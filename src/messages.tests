@@ -3,7 +3,7 @@ import server/scenarios { becomes_true, wait }
 import ./drafts
 import ./invitations
 import ./main { play }
-import ./newsroom { desserts_room, seen_by, to_leave }
+import ./newsroom { desserts_room, school_room, seen_by, to_leave }
 
 test "two writers talk, and each message is sent once" with scenarios, test_tabs {
   play(() => {
@@ -80,5 +80,24 @@ test "one writer can't fill the server by starting conversation after conversati
     expect room.ann.send(saying) fails e and e.message.contains("500 messages in a day")
     wait(2h)
     room.ann.send(saying)
+  })
+}
+
+const over_the_limit = "You can send 500 messages in a day. Try again tomorrow."
+
+test "refused messages don't use up the day's 500" with scenarios {
+  set_time_limit(2m)
+  play(() => {
+    room = school_room()
+    di = room.writer("Di", ["Lemon pie", "Quince pie"])
+    (with_ann, with_bo) = (room.invite(di, "Ann Lee"), room.invite(di, "Bo Park"))
+    intruding = Server.messages.send(room.invite(room.ann, "Bo Park"), "Hello")
+    for _ in 0..500 { expect di.send(intruding) fails e and e.kind is :not_found }
+    for id in [with_ann, with_bo] {
+      for _ in 0..250 { di.send(Server.messages.send(id, "Hello")) }
+      expect di.send(Server.messages.list(id)).size == 250
+    }
+
+    expect di.send(Server.messages.send(with_ann, "Hello")) fails e and e.message == over_the_limit
   })
 }
