@@ -1,5 +1,7 @@
+import tasks
 import test_tabs { css }
-import server/scenarios { becomes_true, wait }
+import server/scenarios { TestClient, becomes_true, kill, start, wait }
+import ./answers { add_answers }
 import ./drafts
 import ./invitations
 import ./main { play }
@@ -99,5 +101,71 @@ test "refused messages don't use up the day's 500" with scenarios {
     }
 
     expect di.send(Server.messages.send(with_ann, "Hello")) fails e and e.message == over_the_limit
+  })
+}
+
+// Sends it five times at once, and gives the reason for each refusal.
+fn refusals_of_five(writer: TestClient, id: Str) -> List<Text> {
+  saying = Server.messages.send(id, "All at once")
+  replies = tasks.map_index(5, _ => {
+    writer.send(saying) catch e { return some(e.message) }
+    none
+  })
+
+  replies.filter_map(reason => reason)
+}
+
+test "however messages are refused, even in a race, a day has just 500 that are saved"
+    with scenarios {
+  set_time_limit(2m)
+  play(() => {
+    room = school_room()
+    (di, editor) = (room.writer("Di", ["Lemon pie", "Quince pie"]), room.editor)
+    add_answers(editor, room.theme, ["Mince pie", "Banana pie"])
+    (declined, withdrawn) = (room.invite(editor, "Ann Lee"), room.invite(editor, "Bo Park"))
+    room.ann.send(Server.invitations.decline(declined))
+    editor.send(Server.invitations.withdraw(withdrawn))
+    left = room.invite(editor, "Di")
+    di.send(Server.invitations.accept(left))
+    di.send(Server.drafts.leave(to_leave(di, left)))
+    (others, on_the_desk) = (room.invite(di, "Ann Lee"), room.submission())
+    for id in ["no such set", others, on_the_desk, declined, withdrawn, left] {
+      expect refusals_of_five(editor, id).size == 5
+    }
+
+    // The first conversation fills up in the middle of a race, and the day does in the second.
+    first = room.invite(editor, "Di")
+    for _ in 0..498 { di.send(Server.messages.send(first, "Hello")) }
+    expect refusals_of_five(editor, first)
+      == List.filled(3, Text("This conversation is full, at 500 messages."))
+    editor.send(Server.invitations.withdraw(first))
+
+    second = room.invite(editor, "Di")
+    for _ in 0..496 { editor.send(Server.messages.send(second, "Hello")) }
+    expect refusals_of_five(editor, second) == List.filled(3, Text(over_the_limit))
+    expect editor.send(Server.messages.list(second)).size == 498
+
+    // Nor does a refusal for the limit itself count against the next day.
+    wait(23h)
+    expect refusals_of_five(editor, second).size == 5
+    wait(1h)
+    editor.send(Server.invitations.withdraw(second))
+    third = room.invite(editor, "Di")
+    for _ in 0..500 { editor.send(Server.messages.send(third, "Hello")) }
+  })
+}
+
+test "a restart starts the day's count again" with scenarios {
+  set_time_limit(2m)
+  play(() => {
+    room = desserts_room()
+    first = room.invite(room.ann, "Bo")
+    for _ in 0..500 { room.ann.send(Server.messages.send(first, "Hello")) }
+    room.ann.send(Server.invitations.withdraw(first))
+    saying = Server.messages.send(room.invite(room.ann, "Bo"), "Hello")
+    expect room.ann.send(saying) fails e and e.message == over_the_limit
+    kill()
+    start([])
+    room.ann.send(saying)
   })
 }
