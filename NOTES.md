@@ -78,7 +78,7 @@ Answers and sets:
 - Either writer can leave a set until an editor decides on it. That takes it off the desk.
 - While a submitted set has no other editor who could sign in and decide on it, its page tells both writers that it needs another editor. One who is disabled, or hasn't yet used their invitation, doesn't count.
 - Partners can message each other from the invitation on, up to 500 messages. That ends if it's declined, withdrawn or lapses, or if one of them leaves.
-- A writer can send 500 messages in any 24 hours, over all their sets. A restart of the server starts that count again.
+- A writer can send 500 messages in any 24 hours, over all their sets. Only those that are saved count. A restart of the server starts that count again.
 - A disabled writer isn't matched, and their invitations can't be accepted. Their sets stay.
 - While a writer of a draft or a waiting set is disabled, its page tells everyone who may open it: "Bo Park's account is disabled, so they can't sign or revise this set." That uses the name that the set shows, comes once for each such writer, and comes and goes without a reload. Meanwhile sending it back isn't offered, and is refused with that reason. It can still be accepted, passed on, signed or left.
 - A writer is mailed when they're invited, when their partner accepts, signs first (again after each revision, with no limit) or leaves, and when an editor decides or sends the set back. Editors are mailed each time that a set comes in. The mail that brings an invitation, or says that it was accepted, has the partner's address. No mail has an answer or an editor's note in it.

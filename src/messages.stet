@@ -1,8 +1,7 @@
 // What a set's two writers say to each other. Nobody else reads it, not even an editor.
 import calls
-import server/backend { After, Tx, User }
+import server/backend { Tx, User }
 import server/private_rows { Private }
-import server/rate
 import ./access
 import ./bylines
 import ./set_rows { Message, MessageText }
@@ -12,7 +11,7 @@ const most_per_set = 500
 
 // Messages are kept for good, and anyone can start many conversations. This keeps what one writer
 // adds to about 2 MB a day.
-const daily_messages = rate.Rate { name: "messages", n: 500, per: 24h }
+const most_per_day = 500
 
 pub data ShownMessage { author: Text, is_mine: Bool, text: Text, sent_at: Moment }
 
@@ -35,25 +34,30 @@ export query list(user: User, db: State, set_id: Text) -> List<ShownMessage> {
   })
 }
 
-// Counting needs a port, which a transaction can't use. So Sending's `save` is the transaction.
-export mutation send(user: User, set_id: Text, text: MessageText) -> After<Sending, ()> {
-  if not rate.spend(daily_messages, user.id, 1) {
-    fail calls.invalid("You can send {daily_messages.n} messages in a day. Try again tomorrow.")
+export mutation send(user: User, edit db: State, edit tx: Tx, set_id: Text, text: MessageText) {
+  forget_sent_by(edit db, user.id, tx.now - 24h)
+  if db.recent_messages.count_under(user.id) >= most_per_day {
+    fail calls.invalid("You can send {most_per_day} messages in a day. Try again tomorrow.")
   }
 
-  After(Sending { set_id, text })
+  _ = access.set_to_move(db, user, set_id, :talk)
+  if db.messages.count_under(set_id) >= most_per_set {
+    fail calls.invalid("This conversation is full, at {most_per_set} messages.")
+  }
+
+  id = tx.new_id()
+  db.messages.insert((set_id, id), Private(set_id, Message {
+    author_id: user.id,
+    text,
+    sent_at: tx.now,
+  }))
+
+  db.recent_messages.insert((user.id, id), tx.now)
 }
 
-data Sending { set_id: Text, text: MessageText }
-
-Sending is backend.Change {
-  fn save(self, user: User, edit db: State, edit tx: Tx) {
-    _ = access.set_to_move(db, user, @set_id, :talk)
-    if db.messages.count_under(@set_id) >= most_per_set {
-      fail calls.invalid("This conversation is full, at {most_per_set} messages.")
-    }
-
-    message = Message { author_id: user.id, text: @text, sent_at: tx.now }
-    db.messages.insert((@set_id, tx.new_id()), Private(@set_id, message))
+// Stops counting the messages that a writer had sent by then.
+fn forget_sent_by(edit db: State, writer_id: Str, cutoff: Moment) {
+  for ((_, id), sent_at) in db.recent_messages.all().under(writer_id).to_list() {
+    if sent_at <= cutoff { db.recent_messages.remove((writer_id, id)) }
   }
 }

@@ -51,6 +51,10 @@ pub type State {
 
   // By set id and message id. Each is owned by its set.
   pub messages: store.Table<(Text, Text), Private<Message>> = store.Table(),
+
+  // When each message that counts toward a writer's daily limit was sent, by their id and its own.
+  // It's a table so that a refused message is never counted, and it's empty after a restart.
+  pub recent_messages: store.Table<(Text, Text), Moment, store.Unsaved> = store.Table(),
 }
 
 pub State is store.Tables
@@ -122,7 +126,8 @@ pub State is saved_state.Stored {
   // This runs after every change, whichever mutation, job or sign-up made it. If a rule is broken,
   // nothing is saved. `stet prove` shows that no code can break a rule that has `proved require`.
   fn rules(before: State, after: State, edit tx: saved_state.Tx) {
-    // A new table won't compile until it's listed here. rules.stet reads those marked `_`.
+    // A new table won't compile until it's listed here. rules.stet reads those marked `_`,
+    // apart from the last, which is only a count.
     State {
       names,
       addresses: _,
@@ -134,6 +139,7 @@ pub State is saved_state.Stored {
       sets: _,
       notes: _,
       messages: _,
+      recent_messages: _,
     } = after
 
     is_editor = tx.role >= Role.editor.rank()
