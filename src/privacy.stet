@@ -6,7 +6,9 @@ import ./access
 import ./answer_rows { Wording }
 import ./answers
 import ./partners
+import ./repeats
 import ./roles { Role }
+import ./set_rows { AnswerSet }
 import ./sets
 import ./state { State }
 
@@ -63,6 +65,11 @@ inline fn ignores_words<T: Owned, E>(
         )
       }
     }
+  }
+
+  // Nor can the marks on repeated answers.
+  prove every set: AnswerSet {
+    identical(repeats.in_set(db, user, set), repeats.in_set(old db, user, set))
   }
 
   after = outcome(() => query(db))

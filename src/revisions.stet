@@ -81,11 +81,15 @@ export mutation set_clue(
   }
 
   prove sound.is_taken(db, answer_id)
+  spec clued = wording
   new_id = tx.new_id()
   db.answers.put(answer_id, Answer { ..answer, is_removed: true })
   db.answers.insert(new_id, Answer { ..answer, copy_of: answer_id })
   db.wordings.insert(new_id, Private(user.id, wording))
   prove new_id != answer_id
+  prove db.wordings.row(new_id) is some(stored)
+    and stored.read(private_rows.read_as(answer.author_id)) == clued
+
   db.sets.put(set_id, set.swapped(answer.entry(answer_id), answer.entry(new_id), tx.now))
   prove if sound.rows_are_sound(old db) { not sound.is_taken(db, answer_id) }
   prove if sound.rows_are_sound(old db) {
