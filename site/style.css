@@ -13,7 +13,7 @@
 
 h1 { font-size: 2.1rem; line-height: 1.15 }
 h2, h3 { font-family: var(--font-heading); font-size: 1.3rem }
-h1, h2, h3, hgroup, .brief, .headline, .legend, .matches .entry, .domains span { overflow-wrap: anywhere }
+h1, h2, h3, hgroup, dialog .alert, .brief, .headline, .legend, .matches .entry, .domains span { overflow-wrap: anywhere }
 
 /* The frame */
 .shell > header { border-bottom: 3px double var(--foreground) }

@@ -205,3 +205,15 @@ test "whatever name is saved, the words around it keep their order on every scre
     expect room.send_back(again) fails e and keeps_its_order(e.message)
   })
 }
+
+test "a saved name that's nothing but a control leaves every screen working" with test_tabs {
+  play_on_old(OldText { name: "\u{202e}" }, room => {
+    expect room.bo.open_tab("/themes/{room.theme}").is_visible("ann@school.example")
+    _ = room.submission()
+    expect room.bo.open_tab("/sets").is_visible("With the editor")
+    tab = room.ann.open_tab("/account")
+    tab.type("Your name, as it goes on a byline", "Ann Lee")
+    tab.click("Change name")
+    expect tab.texts(css(".me .wide-only")) == ["Ann Lee"]
+  })
+}
