@@ -1,6 +1,6 @@
 # Theme Answer Partners
 
-A matcher for a student newspaper's crossword writers. An editor posts a theme, and writers add answers to it. The app counts the letters, shows each writer who has the lengths to make at least two pairs with theirs, and says which lengths would bring more partners. One writer invites another. If they accept, both can read the set, talk it over, swap their own answers, change their own clues and sign it. It then goes to the editor's desk with both names on it. The editor accepts it, passes on it, or sends it back with a note, and sees what has changed when it returns. An answer that's already in an accepted set on the theme is marked, with a link to that set, though a writer is only told of their own accepted sets.
+A matcher for a student newspaper's crossword writers. An editor posts a theme, and writers add answers to it. The app counts the letters, shows each writer who has the lengths to make at least two pairs with theirs, and says which lengths would bring more partners. One writer invites another. If they accept, both can read the set, talk it over, swap their own answers, change their own clues and sign it. It then goes to the editor's desk with both names on it. The editor accepts it, passes on it, or sends it back with a note, and sees what has changed when it returns. A set says so while one of its writers is disabled, and can't be sent back meanwhile. An answer that's already in an accepted set on the theme is marked, with a link to that set, though a writer is only told of their own accepted sets.
 
     ADMIN_EMAIL=you@example.com ADMIN_PASSWORD=a-long-password stet run --watch
 
@@ -8,11 +8,13 @@ Open http://127.0.0.1:8081, and sign in with those to post a theme. Under People
 
 A writer can add 60 answers to a theme, counting removed and edited ones, but not clues changed in a draft. Since identical answers don't pair, a missing pair can confirm an exact guess at a hidden answer, so that's also how many guesses an account gets there. NOTES.md has the other rules.
 
+An answer is refused if it has a digit, a letter that isn't A to Z once its accents are off, a letter in a circle, a square or brackets, or a flag. Every other symbol counts as punctuation, even one that looks like letters, so "Pie™ dish" has 7 letters and "I ❤ pie" has 4.
+
 ## What's proved, and what's tested
 `stet prove` shows the rules below, trusting Stet's store, its sign-in and its Unicode tables. These gaps apply to all of them:
 - **They're about the server.** What the page shows and sends is only tested, and so is the mail.
 - **Most say what can't happen.** Unless a rule says so, it's only tested that a valid request is taken, and that it saves or shows the right thing, such as the words that were typed, the decision that was chosen or who sent a message.
-- **They take accounts as they find them.** Who can make someone an editor or an admin is only tested. So is that disabling an account takes its writer out of the matching.
+- **They take accounts as they find them.** Who can make someone an editor or an admin is only tested. So is that disabling an account takes its writer out of the matching, which is what "disabled" means below.
 - **They trust SHA-256.** Answers are compared by a fingerprint, which is the SHA-256 of their letters, and the proofs assume that different answers never share one.
 - **They say nothing of a call that panics,** or of how long one takes.
 
@@ -25,12 +27,13 @@ A writer can add 60 answers to a theme, counting removed and edited ones, but no
 - A set reaches the editor only when both writers have signed it as it stands.
 - A set's first signature saves the names that both writers have then, and it can't reach the editor without them. They never change, except that revising a draft that has never reached the editor clears them.
 - Only an editor who didn't write a set decides on it or sends it back.
+- A set is never sent back while one of its writers is disabled.
 - Sending a set back takes off its signatures, and saves the version that was signed, with a note. That version stays until the set is next sent back, and the note stays for good.
 - A set is never accepted if one of its answers is identical to one in an accepted set on its theme, whoever wrote each.
 - A set that's accepted or over never changes, even in its clues. An editor can still retitle its theme.
 
 **Themes and answers.**
-- Only an editor changes a theme.
+- Only an editor changes a theme, and a new or changed title has no line break.
 - A theme takes no new answers or invitations after its deadline, except an answer that's typed into a set that was sent back. Once that's swapped out again, it can go into any of its writer's drafts on the theme.
 - Only its author adds or removes an answer. Its saved words and clue never change, and its saved length and fingerprint come from those words.
 - Changing a clue in a draft, even after the deadline, replaces the answer with a copy that has the same author, theme and letters. That it keeps its spelling is only tested.
@@ -38,12 +41,14 @@ A writer can add 60 answers to a theme, counting removed and edited ones, but no
 
 **People.**
 - Only an editor renames someone else, or takes them out of the matching.
+- A new or changed name has no line break and no direction control.
 - Only an admin changes the list of domains.
 - Unless an editor adds them, a new writer's address has no + before its @, and a listed domain after it. That no code is mailed to any other address is only tested.
 - The address that's saved for a writer is the one that their account has at the time. The app has no way to change an account's address, though no proof says so.
 
 **Older data.**
 - The first two rules under Sets also hold of data that an earlier release saved, since the server checks them and won't start otherwise. Sets that an earlier release accepted aren't checked for repeats of each other.
+- Names, clues and titles that an earlier release saved stay as they are. The functions that tidy them for a mail or a copy leave no line break, and no direction control in a name. That every mail and copy uses those is only tested.
 - The rules under Sets have one exception: a signed set that was saved without names can be given its writers' current ones. That a start does so, and saves older accounts' addresses, is only tested.
 
 **Screens that are out of date.** A request to sign, decide, send back or leave says what the screen showed.
@@ -54,6 +59,10 @@ A writer can add 60 answers to a theme, counting removed and edited ones, but no
 **Addresses and names.**
 - A match, a set, and the answers to choose from for an invitation all come with their writers' saved addresses.
 - A signed set's page is sent the names that were signed. That the desk, lists, messages and refusals use them too is only tested.
+
+**Disabled writers.**
+- A set's page is sent a notice exactly when it's a draft or a waiting set, and one of its writers is disabled. Its words, and whom it names, are only tested.
+- An editor who could decide on a set, as their screen showed it, is refused sending it back exactly when it has such a notice.
 
 **Matching.** An answer is free unless it's removed, it's in an agreed or accepted set, or its writer is out of the matching.
 - A writer's matches on a theme are exactly the writers with whom their free answers can make a set.
@@ -83,9 +92,9 @@ The privacy proofs stop short in these places:
 - It's only tested that saving an answer or a message doesn't copy it elsewhere, such as into a mail, and that a stranger can't tell that a set exists. Those tests play a scene twice with different secrets, and compare all that outsiders are sent. They cover an invitation that's open, declined, withdrawn or lapsed, a dropped pair, a draft with one signature, a set that's being revised after it was sent back, one that a writer has left, and someone else's accepted set.
 - It's only tested that nothing else on a set's page or the desk shows an editor that it's being revised. The theme's chart can show that, since it counts an answer that has been freed.
 
-**Not proved.** The store checks two more rules on every write: a writer doesn't have the same answer twice on a theme, and two writers have one open invitation there at most. The rest is only tested, including accounts, the limits on answers and messages, when a set needs another editor, the list of what has changed since a set was sent back, and the grid, which is tested for every set's lengths.
+**Not proved.** The store checks two more rules on every write: a writer doesn't have the same answer twice on a theme, and two writers have one open invitation there at most. The rest is only tested, including accounts, refusing a line break in a clue, that a name keeps the words around it in order on each screen, the limits on answers and messages, when a set needs another editor, the list of what has changed since a set was sent back, and the grid, which is tested for every set's lengths.
 
-`stet test` plays scenes with several people, which cover stale screens, lost replies and crashes. For races, it plays every order of four competing moves from each open stage, and a sample of the ways in which they can overlap. Revising and sending back are compared with a plain model over generated steps, and have three races of their own. `stet test --scripts` also opens the built app in Chromium, and `stet test src/addresses.tests src/repeats.tests --browser` checks that the longest address and the longest mark fit on a phone.
+`stet test` plays scenes with several people, which cover stale screens, lost replies and crashes. For races, it plays every order of four competing moves from each open stage, and a sample of the ways in which they can overlap. Revising and sending back are compared with a plain model over generated steps, and have three races of their own. `stet test --scripts` also opens the built app in Chromium, and `stet test src/addresses.tests src/repeats.tests src/directions.tests --browser` checks that the longest address and the longest mark fit on a phone, and where a right-to-left name is drawn.
 
 ## Finding your way
 - src/state.stet has the saved data and names its rules, which src/rules.stet spells out. src/access.stet says who may see and do what.
@@ -93,6 +102,7 @@ The privacy proofs stop short in these places:
 - Some files are only for proofs. src/sound.stet says what's always true of the saved rows, src/privacy.stet proves that hidden words stay hidden, and src/proofs/ has the lemmas about matching.
 - A set goes through src/invitations.stet, src/drafts.stet and src/desk.stet, in that order. src/revisions.stet has a draft's swaps and clues, and src/repeats.stet finds the answers that are already accepted.
 - src/domains.stet says who may join, src/addresses.stet who a writer is, and src/bylines.stet what a set's writers are called. src/upgrade.stet fills in older data at a start.
+- share/lines.stet keeps a name, a clue or a title to one line, and share/names.stet keeps a name from reordering the words around it.
 - site/ is the page, which starts in site/src/app.stet. It uses Stet's look, data table, dialogs, toasts, tooltips and icons. It leaves out tabs and menus, since each screen has an address and few buttons. It leaves out the diff view too, which compares files and documents, where an editor needs a list of answers in squares. The domains are a plain list, since there are few, and each is added or removed by itself. The letter squares, the grid and the chart are drawn by hand, since Stet has no part for them.
 
 ## Putting it online
