@@ -1,85 +1,70 @@
 # Notes
 
-## Open questions
-1. **Should the outlined capitals, U+1CCD6 to U+1CCEF, be refused in an answer too?** They're the only other symbols that Unicode spells as a single letter from A to Z, and they're skipped just as "⒫" was. They stay punctuation, since the ticket lists what to refuse and says that other symbols do. Few fonts have them.
-
 ## Rules that must always hold
 Who may see and do what:
 - A visitor can only join, sign in, and see which mail domains may join. They see nobody's address.
-- Nobody joins uninvited unless the part of their address after the @ is exactly a listed domain, ignoring case, and the part before it has no +. That holds both when the code is asked for and when it's used.
-- Only an admin changes the list of domains.
-- A writer sees every theme, their own answers, and the names and answer lengths of other writers.
-- Before a writer invites someone or accepts their invitation, they're shown the address that the other signs in with.
-- Nobody reads another writer's answer or clue until both have agreed to work together, and then only those in their set.
-- Writers aren't told of other people's accepted answers.
-- A mark that an answer is already accepted is only shown to someone who may read that answer, and may open the accepted set that it names. So a writer who isn't an editor sees only the marks that name an accepted set of their own.
-- An editor reads other people's answers and clues only as both writers signed them: in a set that has been sent in, and in the version of it that was last sent back. Editors and admins can't read any other answers.
+- Nobody joins uninvited unless the part of their address after the @ is exactly a listed domain, ignoring case, and the part before it has no +. That holds both when the code is asked for and when it's used. Only an admin changes the list.
+- A writer sees every theme, their own answers, and the names and answer lengths of other writers. Before they invite someone or accept their invitation, they're shown the address that the other signs in with.
+- A writer reads another's answers and clues only once both have agreed to work together, and then only those in their set.
+- An editor or an admin reads other people's answers and clues only as both writers signed them: in a set that has been sent in, and in the version of it that was last sent back.
 - Only a set's two writers read their messages.
-- Only an editor can post or change a theme, decide on a set or send one back. An admin is an editor who also gives out roles.
-- An editor may write too, but never decides on a set with their own name on it, or sends it back.
-- Nobody adds or removes an answer in someone else's name.
-- Once two writers have agreed, only an answer's author can bring it into their set, swap it out or change its clue, and only in a draft.
+- Only an editor posts or changes a theme, decides on a set or sends one back. An editor may write too, but never decides on a set with their own name on it, or sends it back. An admin is an editor who also gives out roles.
+- Nobody adds or removes an answer in someone else's name, or accepts an invitation that isn't to them.
 
 Names, clues and titles:
 - No name, clue or title adds a line to a mail or to "Copy as text".
 - No name reorders the words around it on a screen, whatever its script.
+- A set's first signature fixes both writers' names, and it reaches the editor under those. Only revising a draft that has never reached the editor frees them again.
 
 Answers and sets:
-- An answer's length is its number of letters. Spaces and punctuation don't count.
-- Answers with the same letters are identical. They never make a pair, and are never in the same set.
-- Two writers are matched exactly when their free answers to a theme can make a set.
+- An answer's length is its number of letters, and answers with the same letters are identical. Identical answers never make a pair, and are never in the same set.
 - A set has at least two equal-length pairs, all on one theme, and at least one answer from each of its two writers. A pair may be one writer's two answers. That holds through every revision.
-- An answer is taken once an invitation is accepted, or it's swapped in. It's free again if it's swapped out, its pair is dropped, a writer leaves the set or the editor passes on it.
-- An answer is in one agreed or accepted set at most, and can't be removed while it's there.
-- A phrase is accepted once on each theme. An editor can't accept a set that has the same answer as an accepted set on its theme, whoever wrote each.
-- An answer is marked only if another set on its theme has been accepted with an identical one.
-- When an editor can decide on a set, its page has a mark exactly when accepting it would be refused as a repeat.
-- Only the writer who was invited can accept an invitation.
-- An invitation only lapses when one of its answers is edited, removed or taken by a set.
-- A set reaches the editor only when both writers have signed it as it stands, and an editor accepts exactly what both last signed.
+- Two writers are matched exactly when their free answers to a theme can make a set.
+- An answer is taken once an invitation is accepted, or it's swapped in. It's then in no other set, and can't be removed. It's free again if it's swapped out, its pair is dropped, a writer leaves the set or the editor passes on it.
+- An answer may be in several open invitations. One lapses exactly when an answer in it is edited, removed or taken by a set.
+- Only a draft is revised, and only an answer's author brings it in, swaps it out or changes its clue. Any revision takes off the signature, so a set reaches the editor only when both writers have signed it as it stands, and an editor accepts exactly what both last signed.
 - A set is never sent back while one of its writers is disabled.
-- A set reaches the editor under the two names that both writers signed, and those never change afterwards, whatever signatures come off.
-- A set that the editor has accepted never changes its writers, answers or clues.
-- A past set keeps the answers and clues that it had.
+- A set that's accepted or over never changes its writers, answers or clues.
 - A theme takes no new answers or invitations after its deadline, except an answer that's typed into a set that an editor has sent back.
+- A phrase is accepted once on each theme. An editor can't accept a set that has the same answer as an accepted set on its theme, whoever wrote each.
+- An answer is marked as a repeat only if another set on its theme has been accepted with an identical one, and only for someone who may both read the answer and open that set. So writers aren't told of other people's accepted answers, and an editor who can decide on a set sees a mark exactly when accepting it would be refused as a repeat.
 
 ## Other rules that a user would notice
-- The list of domains is under People, and starts empty, on older data too. While it's empty, the page for joining says to ask an editor for an invitation, and People tells an admin that nobody can join uninvited.
-- An entry that isn't a domain is refused. A domain with letters beyond A to Z is listed in its xn-- form, which is how a browser sends it.
+Joining:
+- While no domain is listed, the page for joining says to ask an editor for an invitation, and People tells an admin that nobody can join uninvited.
+- An entry in that list that isn't a domain is refused. A domain with letters beyond A to Z is listed in its xn-- form, which is how a browser sends it.
 - A refusal to join says which addresses may. No code is mailed, and it's the same whether or not the address has an account.
-- An editor can invite any address, and an account works whether or not its domain is listed.
+- An account works whether or not its domain is listed. One that was invited can be deleted until its link is used, which frees its address.
+
+Names, clues and titles:
 - Names are free to choose and change. A writer's address is shown whole beside their name in a match, on the screen for inviting them, and on a set's page at every stage. The page for joining says that other writers will see it.
-- A name, a clue or a theme's title is refused if it has a line break (U+000A to U+000D, U+0085, U+2028 or U+2029). Each that's already saved comes out as a space in mail and in "Copy as text". A theme with such a title can still have its brief and deadline changed. Messages, notes and briefs keep their line breaks.
-- A name is refused if it has a direction control (U+202A to U+202E, or U+2066 to U+2069). One that's already saved is left out of every screen, mail and "Copy as text", and the form under Your account offers the name without it, and with a space for any line break.
-- An answer has 3 to 21 letters. Case and accents are ignored. Digits, and letters that aren't A to Z once their accents are off, are refused. So are letters in a circle, a square or brackets, and those that make up flags (among them U+249C to U+24B5, U+1F110 to U+1F12C and U+1F1E6 to U+1F1FF). The page says so as they're typed, in place of the count. Other symbols, such as &, $, ™ and ❤, count as punctuation.
-- A saved answer with a character that's now refused keeps its length, and can still be paired, swapped in and given a clue in a draft. Editing it as a free answer is refused until that character is gone.
-- A writer can't have the same answer twice on a theme, and can add 60 to a theme, counting removed and edited ones, and those typed in a swap. Changing a clue in a draft doesn't count.
-- Since identical answers don't pair, a missing pair may confirm an exact guess at someone's answer.
-- Editing a free answer, even just its clue, replaces it with a new one. A past set still shows the old one to those who could read it.
-- An answer may be in several open invitations. They lapse when it's edited, removed or taken by a set.
+- A set shows its writers' current names until they're fixed. From then on, every screen, mail and refusal that names them uses the fixed ones, even if a writer leaves it. A set that was signed before names were saved has those that its writers had when the server first started saving them.
+- A new name, clue or title is refused if it has a line break (U+000A to U+000D, U+0085, U+2028 or U+2029), and a new name if it has a direction control (U+202A to U+202E, or U+2066 to U+2069). In one that's already saved, a line break comes out as a space in mail and in "Copy as text", and a name's direction controls are left out of those and of every screen. The form under Your account offers a name that's mended in both ways.
+
+Answers:
+- An answer has 3 to 21 letters, ignoring case and accents. It's refused if it has a digit, a letter that isn't A to Z once its accents are off, a letter in a circle, a square or brackets, or a flag (among them U+249C to U+24B5, U+1F110 to U+1F12C and U+1F1E6 to U+1F1FF). The page says so as it's typed, in place of the count. Every other symbol counts as punctuation, such as &, $, ™, ❤ and the outlined capitals (U+1CCD6 to U+1CCEF).
+- A saved answer with a character that's now refused keeps its length, and can be paired, swapped in and given a clue in a draft. Editing it as a free answer is refused until that character is gone.
+- A writer can't have the same answer twice on a theme. Their 60 there count removed and edited answers, and those typed in a swap, but not clues changed in a draft.
+- Editing a free answer, even just its clue, replaces it with a new one. Saving it unchanged does nothing.
+
+Invitations and drafts:
 - Two writers have one open invitation on a theme at most, and one may invite the other five times there.
-- After the deadline, writers can still accept, sign and leave what they've begun, change its clues and swap in their free answers. An editor closes or reopens a theme by moving its deadline.
-- A set shows its writers' current names until its first signature, which fixes both. From then on, every screen, mail and refusal that names them uses those, even if a writer leaves it.
-- Signing from a screen that shows other names, answers or clues than the set now has is refused, as is signing from one that was drawn before the set was sent back, or before a clue was changed and changed back. A rename doesn't hold up any other move, and a swap or a clue never holds up leaving. One does stop a drop from an older screen.
-- A set that was signed before names were saved keeps those that its writers had when the server first started saving them.
-- Either writer can drop a pair from a draft, if what's left is still a set.
-- In a draft, a writer can write, change or clear the clues of their own answers. An answer keeps its new clue if it's freed. Saving the same clue changes nothing.
-- In a draft, a writer can swap one of their answers for a free one of theirs to the theme, or for one that they type, and is told that their partner will read it. It has to be as long as the old one, and not identical to any in the set. A refused swap saves nothing.
-- A dropped pair, a swap or a changed clue takes off any signature. The draft then shows current names again, unless it has ever reached the editor.
-- An editor can send a waiting set back any number of times, with a note that isn't blank, of up to 1,000 characters. It becomes an unsigned draft that's marked "Sent back", and keeps its answers. Its writers may sign it again unchanged.
-- The desk lists a set that was sent back among the decided ones, and doesn't count it as waiting. Editors see it exactly as it was sent back, with no sign of a revision or a signature, until both sign again or a writer leaves.
-- Once it has returned, a set's page shows editors what differs from the version last sent back, even after a decision. An answer is the same one if it has the same writer and spelling. Its writers aren't shown that comparison.
-- In a set's list of pairs, an answer that's identical to one in an accepted set on its theme is marked "Already accepted, in the set by Ann Lee and Bo Park", with the names that the desk gives that set, and a link to it. A mark stops nothing, appears without a reload, and goes once the set is accepted or over. The list of changes, the grid, "Copy as text" and the mail have none.
-- If older data has several accepted sets with an answer, its mark names the first to be accepted of those that the reader may open. If two were accepted at the same moment, it names the one that was begun first.
-- An editor sees marks on a set that they wrote too, since they can read every accepted set. On a set that was sent back, other editors see the marks of that version.
-- On the desk, a waiting set with marked answers says "1 repeat", "2 repeats" and so on, beside its status.
-- A set's page keeps every editor's note, oldest first.
-- A decision from a screen that shows an earlier submission is refused, even if the set returned unchanged. So is sending it back.
+- After the deadline, writers can still remove free answers, accept, sign and leave what they've begun, change its clues and swap in their free answers. An editor closes or reopens a theme by moving its deadline.
+- There are three ways to revise a draft. Either writer can drop a pair, if what's left is still a set. A writer can write, change or clear the clue of one of their answers, which keeps that clue if it's freed. Or they can swap one for a free answer of theirs or one that they type, which has to be as long and not identical to any in the set, and they're told that their partner will read it. Saving the same clue changes nothing, and a refused swap saves nothing.
 - Either writer can leave a set until an editor decides on it. That takes it off the desk.
-- While a submitted set has no other editor who could sign in and decide on it, its page tells both writers that it needs another editor. One who is disabled, or hasn't yet used their invitation, doesn't count.
-- Partners can message each other from the invitation on, up to 500 messages. That ends if it's declined, withdrawn or lapses, or if one of them leaves.
-- A writer can send 500 messages in any 24 hours, over all their sets. Only those that are saved count. A restart of the server starts that count again.
-- A disabled writer isn't matched, and their invitations can't be accepted. Their sets stay.
-- While a writer of a draft or a waiting set is disabled, its page tells everyone who may open it: "Bo Park's account is disabled, so they can't sign or revise this set." That uses the name that the set shows, comes once for each such writer, and comes and goes without a reload. Meanwhile sending it back isn't offered, and is refused with that reason. It can still be accepted, passed on, signed or left.
-- A writer is mailed when they're invited, when their partner accepts, signs first (again after each revision, with no limit) or leaves, and when an editor decides or sends the set back. Editors are mailed each time that a set comes in. The mail that brings an invitation, or says that it was accepted, has the partner's address. No mail has an answer or an editor's note in it.
-- The grid sketch has no run of one or two white squares, across or down. It blackens just the squares that it has to.
+- A move from a screen that's out of date is refused. For signing, dropping a pair, deciding and sending back, that's one that shows other answers or clues than the set now has, or was drawn before it was last sent back, or before a clue was changed and changed back. A rename only holds up a signature, and a swap or a clue never holds up leaving.
+- Partners can message each other from the invitation on, up to 500 messages. That ends if it's declined, withdrawn or lapses, or if one of them leaves. A writer can also send just 500 in any 24 hours, over all their sets. Only those that are saved count, and a restart of the server starts that count again.
+- The grid sketch has no run of one or two white squares, across or down, and blackens just the squares that it has to. It holds the four longest pairs at most.
+
+The desk:
+- An editor can send a waiting set back any number of times, with a note that isn't blank, of up to 1,000 characters. It becomes an unsigned draft that's marked "Sent back", which its writers may sign again unchanged. A set's page keeps every editor's note, oldest first.
+- The desk lists a set that was sent back among the decided ones, and doesn't count it as waiting. Other editors see it and its marks exactly as it was sent back, with no sign of a revision or a signature, until both sign again or a writer leaves.
+- Once it has returned, a set's page shows editors what differs from the version last sent back, even after a decision. An answer is the same one if it has the same writer and spelling. Its writers aren't shown that comparison.
+- A repeat is marked only in a set's list of pairs, as "Already accepted, in the set by Ann Lee and Bo Park", with a link to that set. A mark stops nothing, appears without a reload, and goes once the set is accepted or over. An editor sees marks on a set that they wrote too, and the desk says "1 repeat", "2 repeats" and so on beside a waiting set. If older data has several accepted sets with the answer, the mark names the first to be accepted of those that the reader may open, or in a tie the first to be begun.
+- While a waiting set has no other editor who could sign in and decide on it, its page tells both writers that it needs another editor. One who is disabled, or hasn't yet used their invitation, doesn't count.
+
+Disabled writers and mail:
+- A disabled writer isn't matched, and their invitations can't be accepted.
+- While a writer of a draft or a waiting set is disabled, its page tells everyone who may open it: "Bo Park's account is disabled, so they can't sign or revise this set." That comes once for each such writer, and comes and goes without a reload. Meanwhile sending the set back isn't offered, and is refused with that reason.
+- A writer is mailed when they're invited, when their partner accepts, signs first (again after each revision, with no limit) or leaves, and when an editor decides or sends the set back. Editors are mailed each time that a set comes in, unless they wrote it. Someone who is disabled misses their mail for good.
+- The mail that brings an invitation, or says that it was accepted, has the partner's address. No mail has an answer or an editor's note in it.
