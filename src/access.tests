@@ -1,16 +1,15 @@
 import server/access_test { Customer }
 import server/scenarios { anonymous }
 import server/two_worlds
-import ./account { joined, signed_in }
-import ./answers { Words, add_answers }
-import ./main { play }
-import ./newsroom { Newsroom, desserts_room, seen_by, set_clue, swap_typed, to_sign }
-import ./people { invited }
-import ./privacy { try_writes }
-import ./themes { post_theme }
-import ./invitations
 import ./drafts
+import ./invitations
+import ./main { play }
 import ./messages
+import ./people
+import ./scenes/accounts { invited, joined, signed_in }
+import ./scenes/newsroom { Newsroom, desserts_room }
+import ./scenes/secrets { add_secret, try_writes }
+import ./scenes/steps { add_answers, post_theme, seen_by, set_clue, swap_typed, to_sign }
 
 // This fails if a user can see or change what's another's, or use what's only for staff. It finds
 // each export by itself. What the app is meant to share is listed here.
@@ -54,19 +53,7 @@ test "nobody can tell one of Bo's answers from another of the same length" with 
     room = desserts_room()
     submission = room.submission()
     add_answers(room.ann, room.theme, ["Sweet nothing"])
-    _ = worlds.secretly_either(
-      owner: room.bo,
-      outsiders: [room.ann, room.editor, anonymous()],
-      () => room.bo.post_call(Server.answers.add(room.theme, Words {
-        text: "Hot fudge",
-        clue: "",
-      })),
-      () => room.bo.post_call(Server.answers.add(room.theme, Words {
-        text: "Eye candy!",
-        clue: "Looker",
-      })),
-    )
-
+    add_secret(edit worlds, room, [room.ann, room.editor, anonymous()])
     _ = room.invite(room.ann, "Bo")
     try_writes([room.ann, room.editor, anonymous()], room.bo, submission)
   })

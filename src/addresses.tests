@@ -1,14 +1,12 @@
 // Anyone can take any name, so it's an address that says who a writer is.
 import test_tabs { BrowserTab, browser_only, css, open_tab }
 import server/scenarios { checkpoint, last_as_reply, wait }
-import ./account { joined_as }
-import ./answers { add_answers, answer_id }
-import ./desk
-import ./drafts
-import ./invitations
+import ./answers
 import ./main { play }
-import ./newsroom { Newsroom, school_room, seen_by, stage_of, texts_in, to_leave }
 import ./people
+import ./scenes/accounts { joined_as }
+import ./scenes/newsroom { school_room }
+import ./scenes/steps { add_answers, answer_id, texts_in }
 import ./set_rows { Stage }
 
 test "a stranger who takes a friend's name can be told from them" with scenarios, test_tabs {
@@ -68,31 +66,12 @@ test "whatever their name, a writer's own address is shown before anyone invites
   })
 }
 
-// Has Ann invite Bo, takes their set to this stage, and returns its id.
-pub fn set_at(room: Newsroom, stage: Stage) -> Text {
-  id = room.invite(room.ann, "Bo Park")
-  if stage.was_agreed { room.bo.send(Server.invitations.accept(id)) }
-  if stage.is_with_editor { room.sign_both(id) }
-  match stage {
-    :declined => room.bo.send(Server.invitations.decline(id))
-    :withdrawn => room.ann.send(Server.invitations.withdraw(id))
-    :lapsed => room.ann.send(Server.answers.remove(answer_id(room.ann, room.theme, "Apple pie")))
-    :dissolved => room.ann.send(Server.drafts.leave(to_leave(room.ann, id)))
-    :accepted => room.editor.send(Server.desk.decide(seen_by(room.ann, id), :accept, ""))
-    :passed => room.editor.send(Server.desk.decide(seen_by(room.ann, id), :pass, ""))
-    :invited | :drafting | :submitted => {}
-  }
-
-  expect stage_of(room.ann, id) == stage
-  id
-}
-
 test "a set's page has each writer's address at every stage, but not for a visitor"
     with scenarios, test_tabs {
   stage = Stage.all[each(0..Stage.all.size)]
   play(() => {
     room = school_room()
-    page = "/sets/{set_at(room, stage)}"
+    page = "/sets/{room.set_at(stage)}"
     addresses: List<Text> = ["ann@school.example", "bo@school.example"]
     expect room.ann.open_tab(page).texts(css(".address")) == addresses
     expect room.bo.open_tab(page).texts(css(".address")) == addresses.reversed()

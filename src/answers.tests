@@ -1,21 +1,12 @@
 import test_tabs { css }
-import server/scenarios { TestClient, kill, start, wait }
-import ./account { joined, signed_in }
+import server/scenarios { kill, start, wait }
 import ./desk
 import ./main { play }
-import ./newsroom { clue_in, school_room, seen_by, set_clue, stage_of, texts_in }
-import ./themes { post_theme }
-import ./upgrade { OldText, play_on_old }
-
-pub fn add_answers(writer: TestClient, theme_id: Str, texts: [Str]) {
-  for text in texts {
-    writer.send(Server.answers.add(theme_id, Words { text, clue: "" }))
-  }
-}
-
-pub fn answer_id(writer: TestClient, theme_id: Str, text: Str) -> Text {
-  answers = writer.send(Server.answers.mine(theme_id))
-  (answers.first_where(answer => answer.words.text == text) else panic("not theirs")).id
+import ./scenes/accounts { joined, signed_in }
+import ./scenes/newsroom { school_room }
+import ./scenes/old_data { OldText, play_on_old }
+import ./scenes/steps {
+  add_answers, answer_id, clue_in, post_theme, seen_by, set_clue, stage_of, texts_in,
 }
 
 test "a writer sees the count as they type, and their answers longest first"

@@ -2,14 +2,14 @@
 import tasks
 import test_tabs { css }
 import server/scenarios { Checkpoint, becomes_true, checkpoint, kill, last_as_reply, start, wait }
-import ./account { rename_to }
-import ./answers { add_answers }
 import ./desk
 import ./drafts
 import ./main { play }
 import ./messages
 import ./my_sets
-import ./newsroom { Newsroom, school_room, seen_by, stage_of, to_leave, to_sign }
+import ./scenes/accounts { rename_to }
+import ./scenes/newsroom { Newsroom, school_room }
+import ./scenes/steps { add_answers, seen_by, stage_of, to_leave, to_sign }
 import ./sets
 
 test "a signed set keeps its names through renames and a restart" with scenarios, test_tabs {

@@ -1,16 +1,16 @@
 import tasks
 import test_tabs { css }
 import server/scenarios { anonymous, becomes_true, checkpoint, kill, start, wait }
-import ./account { mailed_code, rename_to }
-import ./answers { add_answers }
 import ./drafts
-import ./main { play }
-import ./newsroom { Newsroom, desserts_room, seen_by, stage_of, to_leave }
-import ./people { invited }
-import ./my_sets
 import ./invitations
-import ./themes { post_theme }
+import ./main { play }
+import ./my_sets
+import ./people
 import ./reset
+import ./scenes/accounts { invited, mailed_code, rename_to }
+import ./scenes/newsroom { Newsroom, desserts_room }
+import ./scenes/steps { add_answers, post_theme, seen_by, stage_of, to_leave }
+import ./sets
 
 test "an editor accepts a set, and its writers read the note" with scenarios, test_tabs {
   play(() => {

@@ -2,17 +2,17 @@
 import calls { CallError }
 import test_tabs { BrowserTab, browser_only, css }
 import server/scenarios { TestClient, anonymous, checkpoint, wait }
-import ./account { joined_as, rename_to }
-import ./answers { add_answers }
+import ./account
 import ./desk
-import ./disabled_writers { disabling }
 import ./drafts
 import ./invitations
 import ./main { play }
 import ./messages
-import ./newsroom { school_room, seen_by, to_sign }
 import ./people
-import ./upgrade { OldText, play_on_old }
+import ./scenes/accounts { joined_as, rename_to }
+import ./scenes/newsroom { school_room }
+import ./scenes/old_data { OldText, play_on_old }
+import ./scenes/steps { add_answers, seen_by, to_sign }
 
 with scenarios
 
@@ -200,7 +200,7 @@ test "whatever name is saved, the words around it keep their order on every scre
     expect tab.has_text(css("dialog"), "already in an accepted set")
     expect_in_order(tab)
 
-    editor.send(disabling(room, "ann"))
+    editor.send(room.disabling("ann"))
     expect_in_order_at(editor, ["/desk/{again}"])
     expect room.send_back(again) fails e and keeps_its_order(e.message)
   })

@@ -1,29 +1,20 @@
 // A set whose writer is disabled says so, and isn't sent back.
-import calls
 import tasks
 import test_tabs { BrowserTab, css }
 import server/scenarios { becomes_true, checkpoint, wait }
-import ./account { rename_to, signed_in }
+import ./answers
 import ./desk
 import ./drafts
 import ./main { play }
-import ./newsroom { Newsroom, school_room, seen_by, stage_of, to_sign }
-import ./people
+import ./scenes/accounts { rename_to, signed_in }
+import ./scenes/newsroom { school_room }
+import ./scenes/steps { seen_by, stage_of, to_sign }
 import ./set_rows { Stage }
 import ./sets
-import ./addresses { set_at }
-import ./answers
 
 with scenarios
 
 const notice = "Bo Park's account is disabled, so they can't sign or revise this set."
-
-// The call that disables or enables the writer with this address at school.example.
-pub fn disabling(room: Newsroom, name: Str, is_disabled: Bool = true) -> calls.ExportCall<()> {
-  everyone = room.editor.send(Server.people.list())
-  person = everyone.first_where(it => it.email == "{name}@school.example") else never
-  Server.people.set_disabled(person.id, is_disabled)
-}
 
 fn come_to_show(tabs: [BrowserTab], notices: List<Text>) -> Bool {
   becomes_true(15s, () => tabs.all(tab => tab.texts(css(".next-step .alert")) == notices))
@@ -49,7 +40,7 @@ test "a waiting set says that its writer is disabled, and can't be sent back mea
     expect since.outgoing_calls("MAIL").is_empty()
 
     if is_enabled_again {
-      room.editor.send(disabling(room, "bo", is_disabled: false))
+      room.editor.send(room.disabling("bo", is_disabled: false))
       expect come_to_show([editor, ann], [])
       editor.click("Send back")
       editor.type("Note to the writers", "One more try?")
@@ -73,13 +64,13 @@ test "a set that was sent back says so too, and the other writer can leave or fi
     (editor, ann) = (room.editor.open_tab("/desk/{id}"), room.ann.open_tab("/sets/{id}"))
 
     // The editor can't tell whether Bo has signed again.
-    room.editor.send(disabling(room, "bo"))
+    room.editor.send(room.disabling("bo"))
     unsigned = room.editor.post_call(Server.sets.one(id)).body
     if has_bo_signed {
-      room.editor.send(disabling(room, "bo", is_disabled: false))
+      room.editor.send(room.disabling("bo", is_disabled: false))
       bo = signed_in("bo", "school.example")
       bo.send(Server.drafts.sign(to_sign(bo, id)))
-      room.editor.send(disabling(room, "bo"))
+      room.editor.send(room.disabling("bo"))
     }
 
     wait(5s)
@@ -104,7 +95,7 @@ test "an editor who is already writing a note is told, and can't send it" with t
     tab = room.editor.open_tab("/desk/{room.submission()}")
     tab.click("Send back")
     tab.type("Note to the writers", "One more try?")
-    room.editor.send(disabling(room, "bo"))
+    room.editor.send(room.disabling("bo"))
     expect becomes_true(15s, () => tab.has_text(css("dialog"), notice))
     expect tab.is_disabled("Send it back") and tab.value("Note to the writers") == "One more try?"
   })
@@ -114,17 +105,17 @@ test "only a draft or a waiting set has notices, one for each writer who is disa
   stage = Stage.all[each(0..Stage.all.size)]
   play(() => {
     room = school_room()
-    id = set_at(room, stage)
-    room.editor.send(disabling(room, "bo"))
+    id = room.set_at(stage)
+    room.editor.send(room.disabling("bo"))
     expect room.ann.send(Server.sets.one(id)).disabled_notices
       == if stage is :drafting | :submitted { [notice] } else { [] }
     if stage is not :submitted { return }
 
-    room.editor.send(disabling(room, "ann"))
+    room.editor.send(room.disabling("ann"))
     anns = notice.replace("Bo Park", "Ann Lee")
     expect room.editor.send(Server.sets.one(id)).disabled_notices == [anns, notice]
     expect room.send_back(id) fails e and e.message == "{anns} {notice}"
-    room.editor.send(disabling(room, "bo", is_disabled: false))
+    room.editor.send(room.disabling("bo", is_disabled: false))
     expect room.send_back(id) fails e and e.message == anns
     room.editor.send(Server.desk.decide(seen_by(room.editor, id), :pass, ""))
   })
@@ -135,7 +126,7 @@ test "a set that's sent back as its writer is disabled either goes first, or is 
   play(() => {
     room = school_room()
     id = room.submission()
-    moves = [Server.desk.send_back(seen_by(room.editor, id), "Again"), disabling(room, "bo")]
+    moves = [Server.desk.send_back(seen_by(room.editor, id), "Again"), room.disabling("bo")]
     replies = simulate(
       only: [],
       () => tasks.map([first, 1 - first], at => room.editor.post_call(moves[at])),

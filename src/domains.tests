@@ -1,10 +1,11 @@
 import tasks
 import test_tabs { css, open_tab }
 import server/scenarios { anonymous, checkpoint, wait }
-import ./account { code_mailed_to, code_to_join, joined_as, post_join, signed_in }
+import ./account
 import ./main { scene_settings }
-import ./people { invited }
+import ./people
 import ./reset
+import ./scenes/accounts { code_mailed_to, code_to_join, invited, joined_as, post_join, signed_in }
 
 fn play_with_no_domains(scene: fn()) { scenarios.run(main.main, settings: scene_settings(), scene) }
 

@@ -1,10 +1,12 @@
 import tasks
 import test_tabs { css }
 import server/scenarios { becomes_true }
-import ./answers { Words, add_answers, answer_id }
-import ./main { play }
-import ./newsroom { Newsroom, desserts_room, seen_by, stage_of, texts_in, to_leave, to_sign }
+import ./answers { Words }
 import ./invitations
+import ./main { play }
+import ./scenes/newsroom { Newsroom, desserts_room }
+import ./scenes/steps { add_answers, answer_id, seen_by, stage_of, texts_in, to_leave, to_sign }
+import ./sets
 
 // Has Ann and Bo agree on three pairs, of 11, 9 and 8 letters.
 fn draft_of_three(room: Newsroom) -> Text {

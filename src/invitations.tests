@@ -1,13 +1,13 @@
 import tasks
 import test_tabs { css }
 import server/scenarios { anonymous, becomes_true, wait }
-import ./answers { Words, add_answers, answer_id }
+import ./answers { Words }
 import ./main { play }
-import ./newsroom { desserts_room, stage_of, texts_in }
-import ./set_rows { Stage }
-import ./themes { post_theme }
 import ./partners
 import ./people
+import ./scenes/newsroom { desserts_room }
+import ./scenes/steps { add_answers, answer_id, post_theme, stage_of, texts_in }
+import ./set_rows { Stage }
 
 test "writers see only lengths until the invitation is accepted" with scenarios {
   play(() => {

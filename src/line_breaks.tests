@@ -2,20 +2,22 @@
 import calls { CallError, Edit }
 import test_tabs { css }
 import server/scenarios { anonymous, checkpoint, last_as_reply, wait }
-import ./account { code_to_join, rename_to }
-import ./answers { Words, answer_id }
+import ./account
+import ./answers { Words }
 import ./desk
 import ./drafts
 import ./invitations
 import ./main { play }
 import ./messages
-import ./newsroom { id_in, school_room, seen_by, stage_of, to_leave }
 import ./notices { News }
 import ./people
 import ./revisions
+import ./scenes/accounts { code_to_join, rename_to }
+import ./scenes/newsroom { school_room }
+import ./scenes/old_data { OldText, play_on_old }
+import ./scenes/steps { answer_id, id_in, post_theme, seen_by, stage_of, to_leave }
 import ./sets
-import ./themes { Details, post_theme }
-import ./upgrade { OldText, play_on_old }
+import ./themes { Details }
 
 with scenarios
 

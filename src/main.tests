@@ -1,7 +1,7 @@
 // Scenes run the real main on a simulated network, disk and clock. themes.tests has examples.
 import server/scenarios
-import ./account { joined, signed_in }  // `joined` is so that stet eval has it
-import ./newsroom { busy_room }         // so that stet eval has it
+import ./scenes/accounts { joined, signed_in }  // `joined` is so that stet eval has it
+import ./scenes/newsroom { busy_room }          // so that stet eval has it
 import ./people
 
 // Starts the server, lets anyone at example.com join, and runs a scene.

@@ -1,11 +1,11 @@
 import tasks
 import test_tabs { css }
 import server/scenarios { TestClient, becomes_true, kill, start, wait }
-import ./answers { add_answers }
 import ./drafts
 import ./invitations
 import ./main { play }
-import ./newsroom { desserts_room, school_room, seen_by, to_leave }
+import ./scenes/newsroom { desserts_room, school_room }
+import ./scenes/steps { add_answers, to_leave }
 
 test "two writers talk, and each message is sent once" with scenarios, test_tabs {
   play(() => {

@@ -4,7 +4,8 @@ import ./desk
 import ./drafts
 import ./invitations
 import ./main { play }
-import ./newsroom { desserts_room, seen_by, to_sign }
+import ./scenes/newsroom { desserts_room }
+import ./scenes/steps { seen_by, to_sign }
 
 // Whether the screen comes to show these headings and badges, and this count in the header.
 fn comes_to_show(tab: BrowserTab, lines: List<Text>, count: Str) -> Bool {

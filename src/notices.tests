@@ -3,7 +3,8 @@ import ./desk
 import ./drafts
 import ./invitations
 import ./main { play }
-import ./newsroom { desserts_room, seen_by, to_leave, to_sign }
+import ./scenes/newsroom { desserts_room }
+import ./scenes/steps { seen_by, to_leave, to_sign }
 
 // The first line of each mail that someone has been sent.
 fn mail_to(name: Str, since: Checkpoint) -> List<Text> {

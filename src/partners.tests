@@ -1,9 +1,9 @@
 import test_tabs { css }
 import server/scenarios { becomes_true }
-import ./answers { add_answers, answer_id }
+import ./answers
 import ./main { play }
-import ./newsroom { desserts_room }
-import ./themes { post_theme }
+import ./scenes/newsroom { desserts_room }
+import ./scenes/steps { add_answers, answer_id, post_theme }
 
 test "a writer sees their matches, the best first, and none of their words"
     with scenarios, test_tabs {

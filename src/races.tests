@@ -3,12 +3,13 @@
 import calls { Seen }
 import tasks
 import server/scenarios { TestClient }
-import ./answers { add_answers, answer_id }
+import ./answers
 import ./desk
 import ./drafts
 import ./invitations
 import ./main { play }
-import ./newsroom { Newsroom, desserts_room, seen_by, stage_of, to_leave, to_sign }
+import ./scenes/newsroom { Newsroom, desserts_room }
+import ./scenes/steps { add_answers, answer_id, seen_by, stage_of, to_leave, to_sign }
 import ./set_rows { Stage }
 import ./sets { Leaving, Signing, Terms }
 

@@ -1,15 +1,14 @@
 import test_tabs { BrowserTab, browser_only, css }
 import server/scenarios { TestClient, becomes_true, kill, start }
-import ./account { joined_as, rename_to, signed_in }
-import ./answers { add_answers }
 import ./desk { Decision }
-import ./main { play }
-import ./newsroom { Newsroom, seen_by, stage_of, swap_typed, to_leave }
-import ./people { invited }
-import ./themes { post_theme }
-import ./sets
-import ./invitations
 import ./drafts
+import ./invitations
+import ./main { play }
+import ./people
+import ./scenes/accounts { invited, joined_as, rename_to, signed_in }
+import ./scenes/newsroom { Newsroom }
+import ./scenes/steps { add_answers, post_theme, seen_by, stage_of, swap_typed, to_leave }
+import ./sets
 
 const by_ann_and_bo = "Already accepted, in the set by Ann Lee and Bo Park"
 const by_eve_and_flo = "Already accepted, in the set by Eve Ito and Flo Ray"

@@ -1,18 +1,17 @@
-import calls { Edit }
 import test_tabs { css }
 import server/scenarios { TestClient, becomes_true, stored_rows, wait }
-import ./account { rename_to }
-import ./answers { add_answers, answer_id }
+import ./answers
 import ./drafts
 import ./invitations
 import ./main { play }
-import ./newsroom {
-  Newsroom, clue_in, id_in, school_room, set_clue, stage_of, swap_typed, texts_in, to_leave,
-  to_sign,
-}
 import ./partners
+import ./scenes/accounts { rename_to }
+import ./scenes/newsroom { Newsroom, school_room }
+import ./scenes/steps {
+  add_answers, answer_id, clue_in, id_in, post_theme, set_clue, stage_of, swap_typed, texts_in,
+  to_leave, to_sign,
+}
 import ./sets
-import ./themes { Details, post_theme }
 
 // ## Swaps
 
@@ -106,7 +105,7 @@ test "a swap stops a partner's signature from an older screen, but not their lea
 }
 
 // Each of a writer's answers to the theme, with its clue.
-pub fn words_of(room: Newsroom, writer: TestClient) -> List<Text> {
+fn words_of(room: Newsroom, writer: TestClient) -> List<Text> {
   answers = writer.send(Server.answers.mine(room.theme))
   answers.map(it => Text("{it.words.text}: {it.words.clue}")).sorted()
 }
@@ -171,19 +170,13 @@ test "a refused swap saves nothing, and a typed answer counts toward the 60" wit
   })
 }
 
-pub fn pass_deadline(room: Newsroom) {
-  was = room.editor.send(Server.themes.one(room.theme)).details
-  closed = Details { ..was, deadline: Moment.epoch() }
-  _ = room.editor.send(Server.themes.update(room.theme, Edit.of(was, closed)))
-}
-
 test "after the deadline, a writer can swap in a free answer, but only type one if it's sent back"
     with scenarios, test_tabs {
   play(() => {
     room = school_room()
     id = room.draft()
     add_answers(room.ann, room.theme, ["Peach pie"])
-    pass_deadline(room)
+    room.pass_deadline()
     tab = room.ann.open_tab("/sets/{id}")
     tab.click("Swap Apple pie")
     expect tab.has_text(css("dialog"), "deadline has passed") and not tab.is_visible("Swap it in")
@@ -242,7 +235,7 @@ test "after the deadline, a writer can write a clue or clear one" with scenarios
     declined = room.invite(room.ann, "Bo Park")
     room.bo.send(Server.invitations.decline(declined))
     id = room.draft()
-    pass_deadline(room)
+    room.pass_deadline()
     tab = room.ann.open_tab("/sets/{id}")
     for (button, clue) in [
       ("Add a clue for Cherry pie", "Diner order"),

@@ -2,15 +2,16 @@
 import calls { Seen }
 import tasks
 import server/scenarios { TestClient }
-import ./answers { add_answers, answer_id }
+import ./answers
 import ./desk
 import ./drafts
 import ./invitations
 import ./main { play }
-import ./newsroom {
-  Newsroom, clue_in, id_in, school_room, seen_by, set_clue, stage_of, texts_in, to_sign,
-}
 import ./revisions
+import ./scenes/newsroom { Newsroom, school_room }
+import ./scenes/steps {
+  add_answers, answer_id, clue_in, id_in, seen_by, set_clue, stage_of, texts_in, to_sign,
+}
 import ./sets { ShownAnswer, Signing, Terms }
 
 with scenarios

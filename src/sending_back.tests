@@ -1,16 +1,17 @@
 // A set that an editor sends back, from then until it's decided or broken up.
 import test_tabs { css }
 import server/scenarios { TestClient, becomes_true, checkpoint, kill, start, wait }
-import ./account { rename_to }
-import ./answers { Words, answer_id }
+import ./answers { Words }
 import ./desk
 import ./drafts
 import ./main { play }
 import ./my_sets
-import ./newsroom {
-  Newsroom, school_room, seen_by, set_clue, stage_of, swap_typed, texts_in, to_leave, to_sign,
-}
 import ./people
+import ./scenes/accounts { account_id, rename_to }
+import ./scenes/newsroom { school_room }
+import ./scenes/steps {
+  answer_id, seen_by, set_clue, stage_of, swap_typed, texts_in, to_leave, to_sign,
+}
 import ./sets
 
 with scenarios
@@ -59,8 +60,7 @@ test "a set that's sent back waits for both writers, who are mailed a link" with
 test "an editor who wrote a set can't send it back, and a writer who leaves takes it off the desk" {
   play(() => {
     room = school_room()
-    ann = room.editor.send(Server.people.list()).first_where(it => it.name == "Ann Lee") else never
-    room.editor.send(Server.people.set_role(ann.id, :editor))
+    room.editor.send(Server.people.set_role(account_id(room.editor, "ann@school.example"), :editor))
     id = room.draft()
     first_signing = to_sign(room.bo, id)
     room.sign_both(id)

@@ -1,12 +1,13 @@
 // Whatever people do, in whatever order, the brief's promises hold of what they're then shown.
 import server/scenarios { TestClient }
-import ./answers { add_answers }
+import ./answers
 import ./desk
 import ./drafts
 import ./invitations
 import ./main { play }
 import ./my_sets
-import ./newsroom { Newsroom, desserts_room, seen_by, stage_of, to_leave, to_sign }
+import ./scenes/newsroom { Newsroom, desserts_room }
+import ./scenes/steps { add_answers, seen_by, stage_of, to_leave, to_sign }
 
 // `advance` is whichever of accepting and signing comes next. `finish` has everyone do that twice,
 // so that many sets reach the editor.

@@ -1,13 +1,8 @@
 import test_tabs { css, open_tab }
-import server/scenarios { TestClient, anonymous, wait }
-import ./account { join_by_form, joined, signed_in }
+import server/scenarios { anonymous, wait }
 import ./main { play }
-
-// Posts a theme, and returns its id.
-pub fn post_theme(editor: TestClient, title: ThemeTitle, open_for: Duration = 168h) -> Text {
-  details = Details { title, brief: "Phrases that fit.", deadline: Clock.now() + open_for }
-  editor.send(Server.themes.post(details))
-}
+import ./scenes/accounts { join_by_form, joined, signed_in }
+import ./scenes/steps { post_theme }
 
 test "an editor posts a theme, and a writer who joins sees it" with scenarios, test_tabs {
   play(() => {

@@ -1,18 +1,19 @@
 // The people and the steps that many scenes share.
-import calls { Seen }
+import calls { Edit }
 import server/scenarios { TestClient }
-import ./account { joined, joined_as, signed_in }
-import ./answers { Words, add_answers, answer_id }
-import ./desk
-import ./drafts
-import ./invitations
-import ./messages
-import ./partners
-import ./people
-import ./revisions
-import ./set_rows { Stage }
-import ./sets { Leaving, ShownAnswer, Signing, Terms }
-import ./themes { post_theme }
+import ../account
+import ../answers { Words }
+import ../desk
+import ../drafts
+import ../invitations
+import ../messages
+import ../partners
+import ../people
+import ../revisions
+import ../set_rows { Stage }
+import ../themes { Details }
+import ./accounts { account_id, joined, joined_as, signed_in }
+import ./steps { add_answers, answer_id, id_in, post_theme, seen_by, stage_of, to_leave, to_sign }
 
 pub data Newsroom { editor: TestClient, ann: TestClient, bo: TestClient, theme: Text }
 
@@ -89,47 +90,34 @@ pub fn Newsroom.swap(self, writer: TestClient, id: Str, text: Str, new_text: Str
   writer.send(Server.revisions.swap(id, id_in(writer, id, text), new_id))
 }
 
-pub fn swap_typed(writer: TestClient, id: Str, text: Str, new_text: Str) {
-  words = Words { text: new_text, clue: "" }
-  writer.send(Server.revisions.swap_typed(id, id_in(writer, id, text), words))
+// Has Ann invite Bo, takes their set to this stage, and returns its id.
+pub fn Newsroom.set_at(self, stage: Stage) -> Text {
+  id = @invite(@ann, "Bo Park")
+  if stage.was_agreed { @bo.send(Server.invitations.accept(id)) }
+  if stage.is_with_editor { @sign_both(id) }
+  match stage {
+    :declined => @bo.send(Server.invitations.decline(id))
+    :withdrawn => @ann.send(Server.invitations.withdraw(id))
+    :lapsed => @ann.send(Server.answers.remove(answer_id(@ann, @theme, "Apple pie")))
+    :dissolved => @ann.send(Server.drafts.leave(to_leave(@ann, id)))
+    :accepted => @editor.send(Server.desk.decide(seen_by(@ann, id), :accept, ""))
+    :passed => @editor.send(Server.desk.decide(seen_by(@ann, id), :pass, ""))
+    :invited | :drafting | :submitted => {}
+  }
+
+  expect stage_of(@ann, id) == stage
+  id
 }
 
-pub fn set_clue(writer: TestClient, id: Str, text: Str, clue: Str) {
-  writer.send(Server.revisions.set_clue(id, id_in(writer, id, text), clue))
+pub fn Newsroom.pass_deadline(self) {
+  was = @editor.send(Server.themes.one(@theme)).details
+  closed = Details { ..was, deadline: Moment.epoch() }
+  _ = @editor.send(Server.themes.update(@theme, Edit.of(was, closed)))
 }
 
-pub fn clue_in(reader: TestClient, id: Str, text: Str) -> Text {
-  answer_in(reader, id, text).words?.clue else never
-}
-
-// The id of an answer that someone can read in a set.
-pub fn id_in(reader: TestClient, id: Str, text: Str) -> Text { answer_in(reader, id, text).id }
-
-fn answer_in(reader: TestClient, id: Str, text: Str) -> ShownAnswer {
-  answers = reader.send(Server.sets.one(id)).pairs.flat_map(pair => [pair.first, pair.second])
-  answers.first_where(answer => answer.words?.text == text) else panic("it's not there")
-}
-
-pub fn seen_by(reader: TestClient, id: Str) -> Seen<Terms> {
-  Seen.of(reader.send(Server.sets.one(id)).terms)
-}
-
-pub fn to_sign(reader: TestClient, id: Str) -> Seen<Signing> {
-  Seen.of(reader.send(Server.sets.one(id)).signing)
-}
-
-pub fn to_leave(reader: TestClient, id: Str) -> Seen<Leaving> {
-  Seen.of(reader.send(Server.sets.one(id)).leaving)
-}
-
-pub fn stage_of(reader: TestClient, id: Str) -> Stage {
-  reader.send(Server.sets.one(id)).terms.stage
-}
-
-// The answers that someone can read in a set, with "?" for each that's hidden.
-pub fn texts_in(reader: TestClient, id: Str) -> List<Text> {
-  answers = reader.send(Server.sets.one(id)).pairs.flat_map(pair => [pair.first, pair.second])
-  answers.map(answer => answer.words?.text else "?")
+// The call that disables or enables the writer with this address at school.example.
+pub fn Newsroom.disabling(self, name: Str, is_disabled: Bool = true) -> calls.ExportCall<()> {
+  Server.people.set_disabled(account_id(@editor, "{name}@school.example"), is_disabled)
 }
 
 // A newsroom in the middle of a term, to take pictures of. Ann has a set at each stage. It returns
