@@ -9,7 +9,7 @@ import ./people
 import ./scenes/accounts { invited, joined, signed_in }
 import ./scenes/newsroom { Newsroom, desserts_room }
 import ./scenes/secrets { add_secret, try_writes }
-import ./scenes/steps { add_answers, post_theme, seen_by, set_clue, swap_typed, to_sign }
+import ./scenes/steps { add_answers, post_theme, seen_by, set_clue, sign, swap_typed }
 
 // This fails if a user can see or change what's another's, or use what's only for staff. It finds
 // each export by itself. What the app is meant to share is listed here.
@@ -122,7 +122,7 @@ fn set_up_sets(room: Newsroom, name: Str) {
   swap_typed(room.ann, draft, "a {name} pie", "a {name} bun")
   room.swap(room.ann, draft, "a {name} bun", "a {name} pie")
   set_clue(room.ann, draft, "a {name} cake", "A clue by {name}")
-  room.ann.send(Server.drafts.sign(to_sign(room.ann, draft)))
+  sign(room.ann, draft)
   room.bo.send(Server.invitations.decline(invite_afresh(room, name, "b")))
   room.ann.send(Server.invitations.withdraw(room.invite(room.ann, "pal-{name}")))
   _ = room.invite(room.bo, name)

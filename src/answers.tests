@@ -1,13 +1,10 @@
 import test_tabs { css }
 import server/scenarios { kill, start, wait }
-import ./desk
 import ./main { play }
 import ./scenes/accounts { joined, signed_in }
 import ./scenes/newsroom { school_room }
 import ./scenes/old_data { OldText, play_on_old }
-import ./scenes/steps {
-  add_answers, answer_id, clue_in, post_theme, seen_by, set_clue, stage_of, texts_in,
-}
+import ./scenes/steps { add_answers, answer_id, clue_in, post_theme, set_clue, stage_of, texts_in }
 
 test "a writer sees the count as they type, and their answers longest first"
     with scenarios, test_tabs {
@@ -90,7 +87,7 @@ test "a saved answer with a letter in brackets keeps its length, and can still b
     id = room.draft()
     set_clue(room.ann, id, "⒫ie tin", "Baker's need")
     room.sign_both(id)
-    room.editor.send(Server.desk.decide(seen_by(room.editor, id), :accept, ""))
+    room.decide(id, :accept)
     expect room.ann.send(Server.answers.mine(room.theme)).map(answer => answer.length) == [9, 8, 5]
     expect texts_in(room.editor, id)[4..] == ["⒫ie tin", "Tarts"]
     expect clue_in(room.editor, id, "⒫ie tin") == "Baker's need"

@@ -9,21 +9,21 @@ import ./messages
 import ./my_sets
 import ./scenes/accounts { rename_to }
 import ./scenes/newsroom { Newsroom, school_room }
-import ./scenes/steps { add_answers, seen_by, stage_of, to_leave, to_sign }
+import ./scenes/steps { add_answers, leave, seen_by, sign, stage_of, to_sign }
 import ./sets
 
 test "a signed set keeps its names through renames and a restart" with scenarios, test_tabs {
   play(() => {
     room = school_room()
     id = room.draft()
-    room.ann.send(Server.drafts.sign(to_sign(room.ann, id)))
+    sign(room.ann, id)
     rename_to(room.bo, "Robert Park")
     tab = room.bo.open_tab("/sets/{id}")
     expect tab.texts(css("h1")) == ["Bo Park and Ann Lee"]
     tab.click("Sign and send to the editor")
 
     since = checkpoint()
-    room.editor.send(Server.desk.decide(seen_by(room.editor, id), :accept, ""))
+    room.decide(id, :accept)
     rename_to(room.ann, "A. Lee")
     wait(1m)
     kill()
@@ -120,14 +120,16 @@ test "a signature that races a rename is refused, or fixes the name that was see
 type Move = ann_signs | bo_signs | drop_pair | leave | accept | pass
 
 fn make(room: Newsroom, id: Str, move: Move) {
-  seen = seen_by(room.ann, id)
   match move {
-    :ann_signs => room.ann.send(Server.drafts.sign(to_sign(room.ann, id)))
-    :bo_signs => room.bo.send(Server.drafts.sign(to_sign(room.bo, id)))
-    :drop_pair => room.bo.send(Server.drafts.drop_pair(seen, seen.value.answer_ids[0]))
-    :leave => room.ann.send(Server.drafts.leave(to_leave(room.ann, id)))
-    :accept => room.editor.send(Server.desk.decide(seen, :accept, ""))
-    :pass => room.editor.send(Server.desk.decide(seen, :pass, ""))
+    :ann_signs => sign(room.ann, id)
+    :bo_signs => sign(room.bo, id)
+    :drop_pair => {
+      seen = seen_by(room.ann, id)
+      room.bo.send(Server.drafts.drop_pair(seen, seen.value.answer_ids[0]))
+    }
+    :leave => leave(room.ann, id)
+    :accept => room.decide(id, :accept)
+    :pass => room.decide(id, :pass)
   }
 }
 

@@ -9,7 +9,7 @@ import ./people
 import ./reset
 import ./scenes/accounts { invited, mailed_code, rename_to }
 import ./scenes/newsroom { Newsroom, desserts_room }
-import ./scenes/steps { add_answers, post_theme, seen_by, stage_of, to_leave }
+import ./scenes/steps { add_answers, leave, post_theme, seen_by, stage_of, to_leave }
 import ./sets
 
 test "an editor accepts a set, and its writers read the note" with scenarios, test_tabs {
@@ -47,14 +47,13 @@ test "an accepted set keeps its answers for good, even through a restart" with s
   play(() => {
     room = desserts_room()
     (cy, id) = (room.writer("Cy", ["Plum pudding", "Fudge it up"]), room.submission())
-    room.editor.send(Server.desk.decide(seen_by(room.editor, id), :accept, ""))
+    room.decide(id, :accept)
     kill()
     start([])
 
     seen = seen_by(room.ann, id)
     expect room.matches_of(cy).is_empty()
-    expect room.ann.send(Server.drafts.leave(to_leave(room.ann, id))) fails e
-      and e.message.contains("already accepted")
+    expect leave(room.ann, id) fails e and e.message.contains("already accepted")
     expect room.editor.send(Server.desk.decide(seen, :pass, "")) fails e
       and e.message.contains("already accepted")
   })
@@ -64,7 +63,7 @@ test "two writers who swap their answers can't have the same set accepted again"
     with scenarios, test_tabs {
   play(() => {
     room = desserts_room()
-    room.editor.send(Server.desk.decide(seen_by(room.editor, room.submission()), :accept, ""))
+    room.decide(room.submission(), :accept)
     add_answers(room.ann, room.theme, ["Tough cookie", "Humble pie"])
     add_answers(room.bo, room.theme, ["PIECE-OF-CAKE", "Easy as pie"])
 
@@ -103,9 +102,7 @@ test "a set is accepted if it only shares an answer with one that's waiting, or 
     elsewhere = Newsroom { ..room, theme: post_theme(room.editor, "Idioms") }
     add_answers(room.ann, elsewhere.theme, ["Easy as pie", "Piece of cake"])
     add_answers(room.bo, elsewhere.theme, ["Tough cookie", "Humble pie"])
-    for id in [first, elsewhere.submission()] {
-      room.editor.send(Server.desk.decide(seen_by(room.editor, id), :accept, ""))
-    }
+    for id in [first, elsewhere.submission()] { room.decide(id, :accept) }
   })
 }
 
@@ -137,7 +134,7 @@ test "an editor who passes on a set frees its answers" with scenarios, test_tabs
 test "the desk lists the longest wait first, and decided sets last" with scenarios, test_tabs {
   play(() => {
     room = desserts_room()
-    room.editor.send(Server.desk.decide(seen_by(room.editor, room.submission()), :pass, ""))
+    room.decide(room.submission(), :pass)
     wait(1h)
     _ = room.submission()
     wait(1h)

@@ -3,8 +3,6 @@ import calls { CallError }
 import test_tabs { BrowserTab, browser_only, css }
 import server/scenarios { TestClient, anonymous, checkpoint, wait }
 import ./account
-import ./desk
-import ./drafts
 import ./invitations
 import ./main { play }
 import ./messages
@@ -12,7 +10,7 @@ import ./people
 import ./scenes/accounts { joined_as, rename_to }
 import ./scenes/newsroom { school_room }
 import ./scenes/old_data { OldText, play_on_old }
-import ./scenes/steps { add_answers, seen_by, to_sign }
+import ./scenes/steps { add_answers, sign }
 
 with scenarios
 
@@ -176,7 +174,7 @@ test "whatever name is saved, the words around it keep their order on every scre
 
     id = room.draft()
     ann.send(Server.messages.send(id, "Hello"))
-    ann.send(Server.drafts.sign(to_sign(ann, id)))
+    sign(ann, id)
     for button in ["Swap Pecan pie", "Leave this set"] {
       tab = bo.open_tab("/sets/{id}")
       tab.click(button)
@@ -184,15 +182,15 @@ test "whatever name is saved, the words around it keep their order on every scre
     }
 
     room.sign_both(id)
-    editor.send(Server.desk.decide(seen_by(editor, id), :accept, ""))
+    room.decide(id, :accept)
 
     // The same answers again get a mark and a refusal, which both name the accepted set.
     add_answers(ann, room.theme, ["Pecan pie", "Humble pie"])
     add_answers(bo, room.theme, ["Apple pie", "Cherry pie"])
     again = room.draft()
-    bo.send(Server.drafts.sign(to_sign(bo, again)))
+    sign(bo, again)
     expect_in_order_at(bo, ["/sets/{again}"])
-    ann.send(Server.drafts.sign(to_sign(ann, again)))
+    sign(ann, again)
     expect_in_order_at(editor, ["/desk", "/people"])
     tab = editor.open_tab("/desk/{again}")
     tab.click("Accept set")

@@ -4,11 +4,10 @@ import test_tabs { BrowserTab, css }
 import server/scenarios { becomes_true, checkpoint, wait }
 import ./answers
 import ./desk
-import ./drafts
 import ./main { play }
 import ./scenes/accounts { rename_to, signed_in }
 import ./scenes/newsroom { school_room }
-import ./scenes/steps { seen_by, stage_of, to_sign }
+import ./scenes/steps { seen_by, sign, stage_of }
 import ./set_rows { Stage }
 import ./sets
 
@@ -69,7 +68,7 @@ test "a set that was sent back says so too, and the other writer can leave or fi
     if has_bo_signed {
       room.editor.send(room.disabling("bo", is_disabled: false))
       bo = signed_in("bo", "school.example")
-      bo.send(Server.drafts.sign(to_sign(bo, id)))
+      sign(bo, id)
       room.editor.send(room.disabling("bo"))
     }
 
@@ -117,7 +116,7 @@ test "only a draft or a waiting set has notices, one for each writer who is disa
     expect room.send_back(id) fails e and e.message == "{anns} {notice}"
     room.editor.send(room.disabling("bo", is_disabled: false))
     expect room.send_back(id) fails e and e.message == anns
-    room.editor.send(Server.desk.decide(seen_by(room.editor, id), :pass, ""))
+    room.decide(id, :pass)
   })
 }
 

@@ -5,7 +5,9 @@ import ./answers { Words }
 import ./invitations
 import ./main { play }
 import ./scenes/newsroom { Newsroom, desserts_room }
-import ./scenes/steps { add_answers, answer_id, seen_by, stage_of, texts_in, to_leave, to_sign }
+import ./scenes/steps {
+  add_answers, answer_id, leave, seen_by, sign, stage_of, texts_in, to_leave, to_sign,
+}
 import ./sets
 
 // Has Ann and Bo agree on three pairs, of 11, 9 and 8 letters.
@@ -21,7 +23,7 @@ test "a set goes to the editor when both have signed, and not before" with scena
     (ann, bo) = (room.ann.open_tab("/sets/{id}"), room.bo.open_tab("/sets/{id}"))
     ann.click("Sign the set")
     expect ann.is_visible("Waiting for Bo to sign") and not ann.is_visible("Sign the set")
-    room.ann.send(Server.drafts.sign(to_sign(room.ann, id)))
+    sign(room.ann, id)
     expect texts_in(room.editor, id) fails e and e.kind is :not_found
 
     expect becomes_true(15s, () => bo.is_visible("Ann has signed"))
@@ -47,7 +49,7 @@ test "dropping a pair frees its answers, and takes off the signature" with scena
   play(() => {
     room = desserts_room()
     id = draft_of_three(room)
-    room.bo.send(Server.drafts.sign(to_sign(room.bo, id)))
+    sign(room.bo, id)
     tab = room.ann.open_tab("/sets/{id}")
     tab.click("Drop the pair with Easy as pie")
     tab.click("Drop it")
@@ -67,7 +69,7 @@ test "nobody signs a set that has changed since they saw it" with scenarios {
     room.ann.send(
       Server.drafts.drop_pair(seen_by(room.ann, id), answer_id(room.ann, room.theme, "Cutie pie"))
     )
-    room.ann.send(Server.drafts.sign(to_sign(room.ann, id)))
+    sign(room.ann, id)
     expect room.bo.send(Server.drafts.sign(before)) fails e and e.code == "changed_elsewhere"
     expect stage_of(room.bo, id) is :drafting
   })
@@ -112,7 +114,7 @@ test "a former partner doesn't see what an answer is changed to" with scenarios 
   play(() => {
     room = desserts_room()
     id = room.draft()
-    room.ann.send(Server.drafts.leave(to_leave(room.ann, id)))
+    leave(room.ann, id)
     cake = answer_id(room.ann, room.theme, "Piece of cake")
     room.ann.send(Server.answers.replace(cake, Words { text: "Plum pudding", clue: "" }))
     expect texts_in(room.bo, id)[0] == "Piece of cake"
@@ -123,8 +125,7 @@ test "only its writers work on a set, and only once they've agreed" with scenari
   play(() => {
     room = desserts_room()
     id = room.invite(room.ann, "Bo")
-    expect room.ann.send(Server.drafts.sign(to_sign(room.ann, id))) fails e
-      and e.message.contains("hasn't been accepted")
+    expect sign(room.ann, id) fails e and e.message.contains("hasn't been accepted")
 
     room.bo.send(Server.invitations.accept(id))
     room.sign_both(id)

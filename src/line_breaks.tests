@@ -4,8 +4,6 @@ import test_tabs { css }
 import server/scenarios { anonymous, checkpoint, last_as_reply, wait }
 import ./account
 import ./answers { Words }
-import ./desk
-import ./drafts
 import ./invitations
 import ./main { play }
 import ./messages
@@ -15,7 +13,7 @@ import ./revisions
 import ./scenes/accounts { code_to_join, rename_to }
 import ./scenes/newsroom { school_room }
 import ./scenes/old_data { OldText, play_on_old }
-import ./scenes/steps { answer_id, id_in, post_theme, seen_by, stage_of, to_leave }
+import ./scenes/steps { answer_id, id_in, leave, post_theme, stage_of }
 import ./sets
 import ./themes { Details }
 
@@ -100,7 +98,7 @@ test "a message, a note and a brief keep their line breaks" {
     room.ann.send(Server.messages.send(id, text))
     room.send_back(id, text)
     room.sign_both(id)
-    room.editor.send(Server.desk.decide(seen_by(room.editor, id), :accept, text))
+    room.decide(id, :accept, text)
     was = room.editor.send(Server.themes.one(room.theme)).details
     _ = room.editor.send(Server.themes.update(room.theme, Edit.of(was, Details {
       ..was,
@@ -138,7 +136,7 @@ test "a line break that's already saved comes out as a space, and its set can be
       """
 
     rename_to(room.ann, "Ann Lee")
-    room.editor.send(Server.desk.decide(seen_by(room.editor, id), :accept, ""))
+    room.decide(id, :accept)
     expect room.ann.send(Server.account.me()).name == "Ann Lee"
     expect stage_of(room.ann, id) is :accepted
   })
@@ -160,8 +158,8 @@ test "whichever line breaks are saved, each kind of mail and each copy has just 
 
     room.send_back(id)
     room.sign_both(id)
-    room.editor.send(Server.desk.decide(seen_by(room.editor, id), :pass, ""))
-    room.bo.send(Server.drafts.leave(to_leave(room.bo, room.draft())))
+    room.decide(id, :pass)
+    leave(room.bo, room.draft())
     wait(1m)
 
     mails = since.outgoing_calls("MAIL").map(mail => mail.body)

@@ -1,11 +1,10 @@
 import tasks
 import test_tabs { css }
 import server/scenarios { TestClient, becomes_true, kill, start, wait }
-import ./drafts
 import ./invitations
 import ./main { play }
 import ./scenes/newsroom { desserts_room, school_room }
-import ./scenes/steps { add_answers, to_leave }
+import ./scenes/steps { add_answers, leave }
 
 test "two writers talk, and each message is sent once" with scenarios, test_tabs {
   play(() => {
@@ -43,7 +42,7 @@ test "a writer who has left a set gets no more messages there" with scenarios {
     room = desserts_room()
     id = room.draft()
     room.bo.send(Server.messages.send(id, "Sorry, I have exams."))
-    room.bo.send(Server.drafts.leave(to_leave(room.bo, id)))
+    leave(room.bo, id)
     expect room.ann.send(Server.messages.send(id, "Come back!")) fails e
       and e.message.contains("has left")
     expect room.ann.send(Server.messages.list(id)).size == 1
@@ -127,7 +126,7 @@ test "however messages are refused, even in a race, a day has just 500 that are 
     editor.send(Server.invitations.withdraw(withdrawn))
     left = room.invite(editor, "Di")
     di.send(Server.invitations.accept(left))
-    di.send(Server.drafts.leave(to_leave(di, left)))
+    leave(di, left)
     (others, on_the_desk) = (room.invite(di, "Ann Lee"), room.submission())
     for id in ["no such set", others, on_the_desk, declined, withdrawn, left] {
       expect refusals_of_five(editor, id).size == 5

@@ -1,11 +1,9 @@
 import test_tabs { BrowserTab, css }
 import server/scenarios { becomes_true }
-import ./desk
-import ./drafts
 import ./invitations
 import ./main { play }
 import ./scenes/newsroom { desserts_room }
-import ./scenes/steps { seen_by, to_sign }
+import ./scenes/steps { sign }
 
 // Whether the screen comes to show these headings and badges, and this count in the header.
 fn comes_to_show(tab: BrowserTab, lines: List<Text>, count: Str) -> Bool {
@@ -28,15 +26,15 @@ test "everyone can see whose turn it is, at each stage" with scenarios, test_tab
     expect bo.is_visible("with Ann") and bo.texts(css(".set-card .yellow")) == ["11", "9"]
 
     room.bo.send(Server.invitations.accept(id))
-    room.bo.send(Server.drafts.sign(to_sign(room.bo, id)))
+    sign(room.bo, id)
     expect comes_to_show(ann, ["Your turn", "Ready to sign"], "1")
     expect comes_to_show(bo, ["Under way", "You've signed"], "")
 
-    room.ann.send(Server.drafts.sign(to_sign(room.ann, id)))
+    sign(room.ann, id)
     expect comes_to_show(ann, ["Under way", "With the editor"], "")
     expect comes_to_show(desk, [], "1")
 
-    room.editor.send(Server.desk.decide(seen_by(room.editor, id), :accept, ""))
+    room.decide(id, :accept)
     expect comes_to_show(bo, ["Accepted", "Accepted"], "")
     expect comes_to_show(desk, [], "")
   })

@@ -1,10 +1,8 @@
 import server/scenarios { Checkpoint, checkpoint, wait }
-import ./desk
-import ./drafts
 import ./invitations
 import ./main { play }
 import ./scenes/newsroom { desserts_room }
-import ./scenes/steps { seen_by, to_leave, to_sign }
+import ./scenes/steps { leave, sign }
 
 // The first line of each mail that someone has been sent.
 fn mail_to(name: Str, since: Checkpoint) -> List<Text> {
@@ -18,10 +16,10 @@ test "each step is mailed to whoever has to know, without any answers" with scen
     id = room.invite(room.ann, "Bo")
     wait(1m)
     room.bo.send(Server.invitations.accept(id))
-    for _ in 0..2 { room.ann.send(Server.drafts.sign(to_sign(room.ann, id))) }
+    for _ in 0..2 { sign(room.ann, id) }
     wait(1m)
-    room.bo.send(Server.drafts.sign(to_sign(room.bo, id)))
-    room.editor.send(Server.desk.decide(seen_by(room.editor, id), :accept, ""))
+    sign(room.bo, id)
+    room.decide(id, :accept)
     wait(1m)
 
     decided = "The editor has decided on your set."
@@ -44,8 +42,8 @@ test "a writer hears that their partner has left, and nothing of a call that was
     id = room.draft()
     wait(1m)
     since = checkpoint()
-    room.bo.send(Server.drafts.leave(to_leave(room.bo, id)))
-    expect room.bo.send(Server.drafts.leave(to_leave(room.bo, id))) fails _
+    leave(room.bo, id)
+    expect leave(room.bo, id) fails _
     wait(1m)
     expect mail_to("Ann", since) == ["Your partner has left your set."]
       and mail_to("Bo", since).is_empty()

@@ -3,14 +3,13 @@
 import server/scenarios
 import server/two_worlds
 import ./answers { Words }
-import ./desk
 import ./drafts
 import ./invitations
 import ./main { play }
 import ./revisions
 import ./scenes/newsroom { Newsroom, desserts_room }
 import ./scenes/secrets { add_secret, try_writes }
-import ./scenes/steps { answer_id, id_in, seen_by, stage_of, to_leave, to_sign }
+import ./scenes/steps { answer_id, id_in, leave, seen_by, sign, stage_of }
 
 test "an invitation that was declined gives nothing away" with scenarios {
   set_time_limit(5m)
@@ -68,7 +67,7 @@ test "an editor can't read a draft that has one signature" with scenarios {
     room = desserts_room()
     add_secret(edit worlds, room, [room.editor])
     id = room.draft()
-    room.bo.send(Server.drafts.sign(to_sign(room.bo, id)))
+    sign(room.bo, id)
     try_writes([room.editor], room.bo, id)
   })
 }
@@ -79,7 +78,7 @@ test "an editor can't read a set once a writer has left it" with scenarios {
     room = desserts_room()
     add_secret(edit worlds, room, [room.editor])
     id = room.submission()
-    room.ann.send(Server.drafts.leave(to_leave(room.ann, id)))
+    leave(room.ann, id)
     try_writes([room.editor], room.bo, id)
   })
 }
@@ -104,7 +103,7 @@ test "an editor can't tell how a set that was sent back is being revised" with s
       })),
     )
 
-    room.bo.send(Server.drafts.sign(to_sign(room.bo, id)))
+    sign(room.bo, id)
     try_writes([room.editor], room.bo, id)
   })
 }
@@ -123,7 +122,7 @@ test "writers can't tell whether someone else's accepted set has one of their an
     di.send(Server.invitations.accept(id))
     Newsroom { ..room, ann: cy, bo: di }.sign_both(id)
     add_secret(edit worlds, room, [cy, di])
-    room.editor.send(Server.desk.decide(seen_by(room.editor, room.submission()), :accept, ""))
+    room.decide(room.submission(), :accept)
     try_writes([cy, di], cy, id)
   })
 }

@@ -1,13 +1,11 @@
 import test_tabs { BrowserTab, browser_only, css }
 import server/scenarios { TestClient, becomes_true, kill, start }
-import ./desk { Decision }
-import ./drafts
 import ./invitations
 import ./main { play }
 import ./people
 import ./scenes/accounts { invited, joined_as, rename_to, signed_in }
 import ./scenes/newsroom { Newsroom }
-import ./scenes/steps { add_answers, post_theme, seen_by, stage_of, swap_typed, to_leave }
+import ./scenes/steps { add_answers, leave, post_theme, stage_of, swap_typed }
 import ./sets
 
 const by_ann_and_bo = "Already accepted, in the set by Ann Lee and Bo Park"
@@ -37,14 +35,10 @@ fn eve_and_flo(room: Newsroom) -> Newsroom {
   Newsroom { ..room, ann: eve, bo: writer(room.theme, "Flo Ray", ["Peach pie", "Turtle pie"]) }
 }
 
-fn decide(room: Newsroom, id: Str, decision: Decision) {
-  room.editor.send(Server.desk.decide(seen_by(room.editor, id), decision, ""))
-}
-
 // Has the room's two writers send in a set, which is accepted, and returns its id.
 fn accepted(room: Newsroom) -> Text {
   id = room.submission()
-  decide(room, id, :accept)
+  room.decide(id, :accept)
   id
 }
 
@@ -67,7 +61,7 @@ test "an editor sees which answer is already accepted, and in which set" with sc
     tab = room.editor.open_tab("/desk/{waiting}")
     expect marks(tab) == [("APPLE-PIE", by_ann_and_bo)]
     expect badges(room) == ["Waiting", "1 repeat", "Accepted"]
-    expect decide(room, waiting, :accept) fails e
+    expect room.decide(waiting, :accept) fails e
       and e.message
         == "One of these answers is already in an accepted set on this theme, by Ann Lee and Bo Park."
 
@@ -142,7 +136,7 @@ test "a set that was passed on, or accepted on another theme, causes no mark"
   play(() => {
     room = ann_and_bo()
     if is_passed {
-      decide(room, room.submission(), :pass)
+      room.decide(room.submission(), :pass)
     } else {
       pies = Newsroom { ..room, theme: post_theme(room.editor, "Pies") }
       add_answers(room.ann, pies.theme, ["Apple pie", "Cherry pie"])
@@ -153,7 +147,7 @@ test "a set that was passed on, or accepted on another theme, causes no mark"
     waiting = cy_and_di(room).submission()
     expect marks(room.editor.open_tab("/desk/{waiting}")).is_empty()
     expect badges(room) == ["Waiting", if is_passed { "Passed" } else { "Accepted" }]
-    decide(room, waiting, :accept)
+    room.decide(waiting, :accept)
   })
 }
 
@@ -200,7 +194,7 @@ test "a set has no marks once it's passed on" with scenarios, test_tabs {
   play(() => {
     room = ann_and_bo()
     (_, waiting) = (accepted(room), cy_and_di(room).submission())
-    decide(room, waiting, :pass)
+    room.decide(waiting, :pass)
     expect marks(room.editor.open_tab("/desk/{waiting}")).is_empty()
     expect badges(room) == ["Passed", "Accepted"]
   })
@@ -273,7 +267,7 @@ test "a writer sees marks for their own accepted set, but none on an answer that
     expect marks(cy.open_tab("/sets/{id}")).is_empty()
     expect tab.attribute(css(".entry:last-child > .repeat"), "href") == "/sets/{first}"
 
-    cy.send(Server.drafts.leave(to_leave(cy, id)))
+    leave(cy, id)
     expect becomes_true(15s, () => marks(tab).is_empty())
   })
 }

@@ -8,8 +8,8 @@ import ./partners
 import ./scenes/accounts { rename_to }
 import ./scenes/newsroom { Newsroom, school_room }
 import ./scenes/steps {
-  add_answers, answer_id, clue_in, id_in, post_theme, set_clue, stage_of, swap_typed, texts_in,
-  to_leave, to_sign,
+  add_answers, answer_id, clue_in, id_in, leave, post_theme, set_clue, sign, stage_of, swap_typed,
+  texts_in, to_leave, to_sign,
 }
 import ./sets
 
@@ -22,7 +22,7 @@ test "a swap takes the new answer, frees the old one and takes off the signature
     id = room.draft()
     add_answers(room.ann, room.theme, ["Peach pie", "Banana pie"])
     from_cy = room.invite(room.writer("Cy", ["Lemon pie", "Quince pie"]), "Ann Lee")
-    room.bo.send(Server.drafts.sign(to_sign(room.bo, id)))
+    sign(room.bo, id)
     (ann, bo) = (room.ann.open_tab("/sets/{id}"), room.bo.open_tab("/sets/{id}"))
     expect bo.is_visible("Swap Pecan pie") and not bo.is_visible("Swap Apple pie")
 
@@ -55,7 +55,7 @@ test "a swap is only for the writer's own free answer, of that length and theme"
     room.ann.send(Server.answers.remove(removed))
     elsewhere = post_theme(room.editor, "Idioms")
     add_answers(room.ann, elsewhere, ["Cutie pie"])
-    room.bo.send(Server.drafts.sign(to_sign(room.bo, id)))
+    sign(room.bo, id)
     before = room.ann.send(Server.sets.one(id))
 
     for (text, why) in [
@@ -265,7 +265,7 @@ test "a late clue doesn't undo a newer one, and only a draft takes a clue or a s
     set_clue(room.ann, id, "Apple pie", "American symbol")
     expect room.ann.send(late) fails e and e.message.contains("has been changed")
 
-    room.ann.send(Server.drafts.leave(to_leave(room.ann, id)))
+    leave(room.ann, id)
     expect set_clue(room.ann, id, "Apple pie", "Too late") fails e and e.kind is :invalid
     expect words_of(room, room.ann) == ["Apple pie: American symbol", "Cherry pie: "]
   })

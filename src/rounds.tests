@@ -10,7 +10,7 @@ import ./main { play }
 import ./revisions
 import ./scenes/newsroom { Newsroom, school_room }
 import ./scenes/steps {
-  add_answers, answer_id, clue_in, id_in, seen_by, set_clue, stage_of, texts_in, to_sign,
+  add_answers, answer_id, clue_in, id_in, seen_by, set_clue, sign, stage_of, texts_in, to_sign,
 }
 import ./sets { ShownAnswer, Signing, Terms }
 
@@ -92,8 +92,7 @@ fn take_step(room: Newsroom, id: Str, step: Step, edit model: Model, edit screen
   match step.action {
     :look => screen = look(room, id, model)
     :sign => {
-      expect goes_through(() => writer.send(Server.drafts.sign(to_sign(writer, id))))
-        == model.is_draft()
+      expect goes_through(() => sign(writer, id)) == model.is_draft()
       model.signed[at] = true
     }
     :sign_both => for is_ann in [step.is_ann, not step.is_ann] {
@@ -179,7 +178,7 @@ test "a second signature that races a swap and a clue only sends what both had s
     room = school_room()
     id = room.draft()
     add_answers(room.ann, room.theme, ["Peach pie"])
-    room.ann.send(Server.drafts.sign(to_sign(room.ann, id)))
+    sign(room.ann, id)
     (apple, peach) =
       (id_in(room.ann, id, "Apple pie"), answer_id(room.ann, room.theme, "Peach pie"))
     made = race(

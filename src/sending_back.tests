@@ -10,7 +10,7 @@ import ./people
 import ./scenes/accounts { account_id, rename_to }
 import ./scenes/newsroom { school_room }
 import ./scenes/steps {
-  answer_id, seen_by, set_clue, stage_of, swap_typed, texts_in, to_leave, to_sign,
+  answer_id, leave, seen_by, set_clue, sign, stage_of, swap_typed, texts_in, to_sign,
 }
 import ./sets
 
@@ -86,7 +86,7 @@ test "an editor who wrote a set can't send it back, and a writer who leaves take
     }
 
     room.send_back(id, "é".repeat(1_000))
-    room.bo.send(Server.drafts.leave(to_leave(room.bo, id)))
+    leave(room.bo, id)
     expect room.editor.send(Server.desk.list()).is_empty()
     expect texts_in(room.editor, id) fails e and e.kind is :not_found
     expect room.bo.send(Server.sets.one(id)).notes == ["One more try?", "é".repeat(1_000)]
@@ -137,7 +137,7 @@ test "an editor sees a set as it was sent back, and then what has changed in it"
     expect replies_to(room.editor, id) == as_sent_back
     swap_typed(room.bo, id, "Lemon pie", "Mince pie")
     set_clue(room.ann, id, "Apple pie", "American symbol")
-    room.ann.send(Server.drafts.sign(to_sign(room.ann, id)))
+    sign(room.ann, id)
     expect room.ann.open_tab("/sets").is_visible("Sent back · You've signed")
 
     expect replies_to(room.editor, id) == as_sent_back
@@ -150,7 +150,7 @@ test "an editor sees a set as it was sent back, and then what has changed in it"
         and e.message.contains("sent back")
     }
 
-    room.bo.send(Server.drafts.sign(to_sign(room.bo, id)))
+    sign(room.bo, id)
     expect becomes_true(15s, () => tab.texts(css(".came-in .caption")) == ["Mince pie"])
     expect tab.texts(css(".went-out .caption")) == ["Pecan pie"]
     expect tab.texts(css(".new-clues p")) == ["Apple pie: “Fall dessert” became “American symbol”"]

@@ -7,7 +7,7 @@ import ./invitations
 import ./main { play }
 import ./my_sets
 import ./scenes/newsroom { Newsroom, desserts_room }
-import ./scenes/steps { add_answers, seen_by, stage_of, to_leave, to_sign }
+import ./scenes/steps { add_answers, leave, seen_by, sign, stage_of }
 
 // `advance` is whichever of accepting and signing comes next. `finish` has everyone do that twice,
 // so that many sets reach the editor.
@@ -58,7 +58,7 @@ fn take_step(room: Newsroom, writers: [TestClient], step: Step) {
     :decline => writer.send(Server.invitations.decline(id))
     :withdraw => writer.send(Server.invitations.withdraw(id))
     :drop_pair => writer.send(Server.drafts.drop_pair(seen, seen.value.answer_ids[0]))
-    :leave => writer.send(Server.drafts.leave(to_leave(writer, id)))
+    :leave => leave(writer, id)
     :accept => room.editor.send(Server.desk.decide(seen, :accept, ""))
     :pass => room.editor.send(Server.desk.decide(seen, :pass, ""))
     :invite | :remove => never
@@ -67,7 +67,7 @@ fn take_step(room: Newsroom, writers: [TestClient], step: Step) {
 
 fn advance(writer: TestClient, id: Str) {
   if stage_of(writer, id) is :invited { return writer.send(Server.invitations.accept(id)) }
-  writer.send(Server.drafts.sign(to_sign(writer, id)))
+  sign(writer, id)
 }
 
 fn check_sets_of(writer: TestClient) {

@@ -3,8 +3,7 @@ import calls { Edit }
 import server/scenarios { TestClient }
 import ../account
 import ../answers { Words }
-import ../desk
-import ../drafts
+import ../desk { Decision }
 import ../invitations
 import ../messages
 import ../partners
@@ -13,7 +12,7 @@ import ../revisions
 import ../set_rows { Stage }
 import ../themes { Details }
 import ./accounts { account_id, joined, joined_as, signed_in }
-import ./steps { add_answers, answer_id, id_in, post_theme, seen_by, stage_of, to_leave, to_sign }
+import ./steps { add_answers, answer_id, id_in, leave, post_theme, seen_by, sign, stage_of }
 
 pub data Newsroom { editor: TestClient, ann: TestClient, bo: TestClient, theme: Text }
 
@@ -70,7 +69,7 @@ pub fn Newsroom.draft(self) -> Text {
 }
 
 pub fn Newsroom.sign_both(self, id: Str) {
-  for writer in [@ann, @bo] { writer.send(Server.drafts.sign(to_sign(writer, id))) }
+  for writer in [@ann, @bo] { sign(writer, id) }
 }
 
 // Has Ann and Bo send the editor a set, and returns its id.
@@ -78,6 +77,10 @@ pub fn Newsroom.submission(self) -> Text {
   id = @draft()
   @sign_both(id)
   id
+}
+
+pub fn Newsroom.decide(self, id: Str, decision: Decision, note: Str = "") {
+  @editor.send(Server.desk.decide(seen_by(@editor, id), decision, note))
 }
 
 pub fn Newsroom.send_back(self, id: Str, note: Str = "One more try?") {
@@ -99,9 +102,9 @@ pub fn Newsroom.set_at(self, stage: Stage) -> Text {
     :declined => @bo.send(Server.invitations.decline(id))
     :withdrawn => @ann.send(Server.invitations.withdraw(id))
     :lapsed => @ann.send(Server.answers.remove(answer_id(@ann, @theme, "Apple pie")))
-    :dissolved => @ann.send(Server.drafts.leave(to_leave(@ann, id)))
-    :accepted => @editor.send(Server.desk.decide(seen_by(@ann, id), :accept, ""))
-    :passed => @editor.send(Server.desk.decide(seen_by(@ann, id), :pass, ""))
+    :dissolved => leave(@ann, id)
+    :accepted => @decide(id, :accept)
+    :passed => @decide(id, :pass)
     :invited | :drafting | :submitted => {}
   }
 
@@ -124,13 +127,7 @@ pub fn Newsroom.disabling(self, name: Str, is_disabled: Bool = true) -> calls.Ex
 // the draft that's waiting for her to sign.
 pub fn busy_room() -> (Newsroom, Text) {
   room = desserts_room()
-  room.editor.send(
-    Server.desk.decide(
-      seen_by(room.editor, room.submission()),
-      :accept,
-      "Lovely. This runs on Friday.",
-    )
-  )
+  room.decide(room.submission(), :accept, "Lovely. This runs on Friday.")
   add_answers(room.ann, room.theme, ["That's a trifle", "Pie in the sky"])
   add_answers(room.bo, room.theme, ["Cherry on top"])
   _ = room.submission()
@@ -146,7 +143,7 @@ pub fn busy_room() -> (Newsroom, Text) {
   room.ann.send(Server.invitations.accept(draft))
   priya.send(Server.messages.send(draft, "ICING ON THE CAKE is great. Happy with my 8?"))
   room.ann.send(Server.messages.send(draft, "Let me sleep on it."))
-  priya.send(Server.drafts.sign(to_sign(priya, draft)))
+  sign(priya, draft)
 
   add_answers(room.ann, room.theme, [
     "Selling like hotcakes",

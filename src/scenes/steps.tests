@@ -2,6 +2,7 @@
 import calls { Seen }
 import server/scenarios { TestClient }
 import ../answers { Words }
+import ../drafts
 import ../revisions
 import ../set_rows { Stage }
 import ../sets { Leaving, ShownAnswer, Signing, Terms }
@@ -28,6 +29,12 @@ pub fn answer_id(writer: TestClient, theme_id: Str, text: Str) -> Text {
 }
 
 // ## Moves in a set
+
+// Each is made from a screen that's up to date. For one that isn't, keep what `to_sign`, `to_leave`
+// or `seen_by` gives, and send the call later.
+
+pub fn sign(writer: TestClient, id: Str) { writer.send(Server.drafts.sign(to_sign(writer, id))) }
+pub fn leave(writer: TestClient, id: Str) { writer.send(Server.drafts.leave(to_leave(writer, id))) }
 
 pub fn swap_typed(writer: TestClient, id: Str, text: Str, new_text: Str) {
   words = Words { text: new_text, clue: "" }
