@@ -7,7 +7,7 @@ import ./main { play }
 import ./messages
 import ./people
 import ./scenes/accounts { invited, joined, signed_in }
-import ./scenes/newsroom { Newsroom, desserts_room }
+import ./scenes/newsroom { Newsroom, room_with_leftovers }
 import ./scenes/secrets { add_secret, try_writes }
 import ./scenes/steps { add_answers, post_theme, seen_by, set_clue, sign, swap_typed }
 
@@ -33,7 +33,7 @@ test "each route keeps users apart" with scenarios {
 test "only an editor can tell the address of someone who is nobody's match" with scenarios {
   set_time_limit(5m)
   two_worlds.run(play, worlds => {
-    room = desserts_room()
+    room = room_with_leftovers()
     admin = room.editor
     _ = worlds.secretly_either(
       owner: admin,
@@ -50,7 +50,7 @@ test "only an editor can tell the address of someone who is nobody's match" with
 test "nobody can tell one of Bo's answers from another of the same length" with scenarios {
   set_time_limit(5m)
   two_worlds.run(play, worlds => {
-    room = desserts_room()
+    room = room_with_leftovers()
     submission = room.submission()
     add_answers(room.ann, room.theme, ["Sweet nothing"])
     add_secret(edit worlds, room, [room.ann, room.editor, anonymous()])
@@ -62,7 +62,7 @@ test "nobody can tell one of Bo's answers from another of the same length" with 
 test "neither an editor nor another writer can tell what partners have said" with scenarios {
   set_time_limit(5m)
   two_worlds.run(play, worlds => {
-    room = desserts_room()
+    room = room_with_leftovers()
     (id, cy) = (room.submission(), room.writer("Cy", ["Hot fudge", "Sweet nothing", "Pie", "Jam"]))
     _ = worlds.secretly(
       owner: room.ann,

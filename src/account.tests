@@ -2,7 +2,7 @@ import test_tabs { open_tab }
 import server/scenarios { anonymous }
 import ./main { play }
 import ./scenes/accounts { code_to_join, joined, post_join, sign_in_by_form }
-import ./scenes/newsroom { desserts_room }
+import ./scenes/newsroom { room_with_leftovers }
 
 test "signing in takes the right password, which its owner can change" with scenarios, test_tabs {
   play(() => {
@@ -28,7 +28,7 @@ test "nobody joins without the code that was mailed to their address" with scena
 
 test "a writer changes the name that goes on their unsigned sets" with scenarios, test_tabs {
   play(() => {
-    room = desserts_room()
+    room = room_with_leftovers()
     id = room.draft()
     tab = room.ann.open_tab("/account")
     tab.type("Your name, as it goes on a byline", "Ann Okafor")

@@ -5,13 +5,13 @@ import ./answers
 import ./main { play }
 import ./people
 import ./scenes/accounts { joined_as }
-import ./scenes/newsroom { school_room }
+import ./scenes/newsroom { room_with_four_pies }
 import ./scenes/steps { add_answers, answer_id, texts_in }
 import ./set_rows { Stage }
 
 test "a stranger who takes a friend's name can be told from them" with scenarios, test_tabs {
   play(() => {
-    room = school_room()
+    room = room_with_four_pies()
     eve = joined_as("Bo Park", "eve@school.example")
     add_answers(eve, room.theme, ["aaaaaaaa", "bbbbbbbbb"])
     tab = room.ann.open_tab("/themes/{room.theme}")
@@ -42,7 +42,7 @@ test "whatever their name, a writer's own address is shown before anyone invites
     "Bo From bo@school.example",
   )
   play(() => {
-    room = school_room()
+    room = room_with_four_pies()
     room.bo.send(Server.answers.remove(answer_id(room.bo, room.theme, "Pecan pie")))
     eve = joined_as(name, "eve@school.example")
     add_answers(eve, room.theme, ["aaaaaaaa", "bbbbbbbbb"])
@@ -70,7 +70,7 @@ test "a set's page has each writer's address at every stage, but not for a visit
     with scenarios, test_tabs {
   stage = Stage.all[each(0..Stage.all.size)]
   play(() => {
-    room = school_room()
+    room = room_with_four_pies()
     page = "/sets/{room.set_at(stage)}"
     addresses: List<Text> = ["ann@school.example", "bo@school.example"]
     expect room.ann.open_tab(page).texts(css(".address")) == addresses
@@ -95,7 +95,7 @@ fn shows_whole(tab: BrowserTab, address: Str) -> Bool {
 test "the longest address fits on a phone, even beside the longest name" with scenarios, test_tabs {
   browser_only()
   play(() => {
-    room = school_room()
+    room = room_with_four_pies()
     domain = "{"m".repeat(63)}.{"m".repeat(63)}.{"m".repeat(53)}.example"
     address = "{"w".repeat(64)}@{domain}"
     room.editor.send(Server.people.add_domain(domain))

@@ -2,7 +2,7 @@ import test_tabs { css }
 import server/scenarios { kill, start, wait }
 import ./main { play }
 import ./scenes/accounts { joined, signed_in }
-import ./scenes/newsroom { school_room }
+import ./scenes/newsroom { room_with_four_pies }
 import ./scenes/old_data { OldText, play_on_old }
 import ./scenes/steps { add_answers, answer_id, clue_in, post_theme, set_clue, stage_of, texts_in }
 
@@ -52,7 +52,7 @@ test "a letter in brackets or a flag is refused in each form, which says so as i
   )
 
   play(() => {
-    room = school_room()
+    room = room_with_four_pies()
     id = room.draft()
     add_answers(room.ann, room.theme, ["Tarts"])
     answers = room.ann.send(Server.answers.mine(room.theme))

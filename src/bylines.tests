@@ -8,13 +8,13 @@ import ./main { play }
 import ./messages
 import ./my_sets
 import ./scenes/accounts { rename_to }
-import ./scenes/newsroom { Newsroom, school_room }
-import ./scenes/steps { add_answers, leave, seen_by, sign, stage_of, to_sign }
+import ./scenes/newsroom { Newsroom, room_with_four_pies }
+import ./scenes/steps { leave, seen_by, sign, stage_of, to_sign }
 import ./sets
 
 test "a signed set keeps its names through renames and a restart" with scenarios, test_tabs {
   play(() => {
-    room = school_room()
+    room = room_with_four_pies()
     id = room.draft()
     sign(room.ann, id)
     rename_to(room.bo, "Robert Park")
@@ -44,18 +44,11 @@ test "a signed set keeps its names through renames and a restart" with scenarios
   })
 }
 
-// Has Ann and Bo agree on three pairs, of 9, 8 and 6 letters.
-fn draft_of_three(room: Newsroom) -> Text {
-  add_answers(room.ann, room.theme, ["Mud pie"])
-  add_answers(room.bo, room.theme, ["Pot pie"])
-  room.draft()
-}
-
 test "nobody signs names that they haven't seen, and dropping a pair frees them"
     with scenarios, test_tabs {
   play(() => {
-    room = school_room()
-    id = draft_of_three(room)
+    room = room_with_four_pies()
+    id = room.draft_of_three()
     ann = room.ann.open_tab("/sets/{id}")
     ann.set_network(:late_request(2s))
     ann.click("Sign the set")
@@ -82,7 +75,7 @@ test "a name that changes on an open page stops a signature, but not a writer wh
     with scenarios, test_tabs {
   is_signing = each(true, false)
   play(() => {
-    room = school_room()
+    room = room_with_four_pies()
     tab = room.ann.open_tab("/sets/{room.draft()}")
     rename_to(room.bo, "Ann Lee is a fraud")
     wait(5s)
@@ -99,7 +92,7 @@ test "a name that changes on an open page stops a signature, but not a writer wh
 
 test "a signature that races a rename is refused, or fixes the name that was seen" with scenarios {
   play(() => {
-    room = school_room()
+    room = room_with_four_pies()
     id = room.draft()
     signing = Server.drafts.sign(to_sign(room.ann, id))
     (reply, _) = simulate(only: [], () => {
@@ -171,8 +164,8 @@ test "whenever its writers rename themselves, a set has the names of its first s
 
   moves = lives[each(0..8)]
   play(() => {
-    room = school_room()
-    id = draft_of_three(room)
+    room = room_with_four_pies()
+    id = room.draft_of_three()
     for writer in [room.ann, room.bo] { writer.send(Server.messages.send(id, "Hello")) }
     wait(10s)
 

@@ -8,13 +8,13 @@ import ./my_sets
 import ./people
 import ./reset
 import ./scenes/accounts { invited, mailed_code, rename_to }
-import ./scenes/newsroom { Newsroom, desserts_room }
+import ./scenes/newsroom { Newsroom, room_with_leftovers }
 import ./scenes/steps { add_answers, leave, post_theme, seen_by, stage_of, to_leave }
 import ./sets
 
 test "an editor accepts a set, and its writers read the note" with scenarios, test_tabs {
   play(() => {
-    room = desserts_room()
+    room = room_with_leftovers()
     tab = room.editor.open_tab("/desk")
     id = room.draft()
     expect tab.is_visible("No set has been sent in yet.")
@@ -45,7 +45,7 @@ test "an editor accepts a set, and its writers read the note" with scenarios, te
 
 test "an accepted set keeps its answers for good, even through a restart" with scenarios {
   play(() => {
-    room = desserts_room()
+    room = room_with_leftovers()
     (cy, id) = (room.writer("Cy", ["Plum pudding", "Fudge it up"]), room.submission())
     room.decide(id, :accept)
     kill()
@@ -62,7 +62,7 @@ test "an accepted set keeps its answers for good, even through a restart" with s
 test "two writers who swap their answers can't have the same set accepted again"
     with scenarios, test_tabs {
   play(() => {
-    room = desserts_room()
+    room = room_with_leftovers()
     room.decide(room.submission(), :accept)
     add_answers(room.ann, room.theme, ["Tough cookie", "Humble pie"])
     add_answers(room.bo, room.theme, ["PIECE-OF-CAKE", "Easy as pie"])
@@ -97,7 +97,7 @@ fn rival_submission(room: Newsroom, text: Str) -> Text {
 test "a set is accepted if it only shares an answer with one that's waiting, or on another theme"
     with scenarios {
   play(() => {
-    room = desserts_room()
+    room = room_with_leftovers()
     (first, _) = (room.submission(), rival_submission(room, "Piece of cake"))
     elsewhere = Newsroom { ..room, theme: post_theme(room.editor, "Idioms") }
     add_answers(room.ann, elsewhere.theme, ["Easy as pie", "Piece of cake"])
@@ -110,7 +110,7 @@ test "two editors who accept two sets at once only get both if they share no ans
     with scenarios {
   (text, accepted_count) = each(("Piece of cake", 1), ("Baked Alaska", 2))
   play(() => {
-    room = desserts_room()
+    room = room_with_leftovers()
     ids = [room.submission(), rival_submission(room, text)]
     editors = [room.editor, invited("ed", :editor).0]
     moves = ids.map(id => Server.desk.decide(seen_by(room.editor, id), :accept, ""))
@@ -123,7 +123,7 @@ test "two editors who accept two sets at once only get both if they share no ans
 
 test "an editor who passes on a set frees its answers" with scenarios, test_tabs {
   play(() => {
-    room = desserts_room()
+    room = room_with_leftovers()
     tab = room.editor.open_tab("/sets/{room.submission()}")
     tab.click("Pass")
     tab.click("Pass on it")
@@ -133,7 +133,7 @@ test "an editor who passes on a set frees its answers" with scenarios, test_tabs
 
 test "the desk lists the longest wait first, and decided sets last" with scenarios, test_tabs {
   play(() => {
-    room = desserts_room()
+    room = room_with_leftovers()
     room.decide(room.submission(), :pass)
     wait(1h)
     _ = room.submission()
@@ -151,7 +151,7 @@ test "the desk lists the longest wait first, and decided sets last" with scenari
 test "a writer can't see the desk or decide, and an editor can't decide on their own set"
     with scenarios, test_tabs {
   play(() => {
-    room = desserts_room()
+    room = room_with_leftovers()
     (ed, _) = invited("ed", :editor)
     add_answers(ed, room.theme, ["Plum pudding", "Fudge it up"])
     id = Newsroom { ..room, ann: ed }.submission()
@@ -167,7 +167,7 @@ test "a writer can't see the desk or decide, and an editor can't decide on their
 
 test "if two editors and a writer all act at once, one of them settles the set" with scenarios {
   play(() => {
-    room = desserts_room()
+    room = room_with_leftovers()
     id = room.submission()
     seen = seen_by(room.ann, id)
     people = [room.editor, invited("ed", :editor).0, room.ann]
@@ -189,7 +189,7 @@ const editor_needed =
 
 test "writers are told while no other editor could decide on their set" with scenarios, test_tabs {
   play(() => {
-    room = desserts_room()
+    room = room_with_leftovers()
     (admin, (_, cy_id)) = (room.editor, invited("cy"))
     add_answers(admin, room.theme, ["Plum pudding", "Fudge it up"])
     own = Newsroom { ..room, ann: admin }

@@ -8,7 +8,7 @@ import ./main { play }
 import ./messages
 import ./people
 import ./scenes/accounts { joined_as, rename_to }
-import ./scenes/newsroom { school_room }
+import ./scenes/newsroom { room_with_four_pies }
 import ./scenes/old_data { OldText, play_on_old }
 import ./scenes/steps { add_answers, sign }
 
@@ -24,7 +24,7 @@ fn says_why(refusal: CallError) -> Bool {
 
 test "a name with a direction control is refused in a rename, in joining and in an invitation" {
   play(() => {
-    room = school_room()
+    room = room_with_four_pies()
     (people, since) = (room.editor.send(Server.people.list()), checkpoint())
     for control in controls.chars {
       name = "Ann Lee{control}"
@@ -43,7 +43,7 @@ test "a name with a direction control is refused in a rename, in joining and in 
 
 test "a name in any script is taken as it's typed" {
   play(() => {
-    ann = school_room().ann
+    ann = room_with_four_pies().ann
     for name in ["Zoë O’Neil-Ng", "李安", hebrew, "علی\u{200c}رضا"] {
       rename_to(ann, name)
       expect ann.send(Server.account.me()).name == name
@@ -85,7 +85,7 @@ test "a writer's own form leaves out what's no longer taken, so saving it mends 
 
 test "a right-to-left name is mailed and copied with no hidden character" with test_tabs {
   play(() => {
-    (room, since) = (school_room(), checkpoint())
+    (room, since) = (room_with_four_pies(), checkpoint())
     rename_to(room.ann, hebrew)
     tab = room.editor.open_tab("/desk/{room.submission()}")
     tab.click("Copy as text")
@@ -100,7 +100,7 @@ test "a right-to-left name is mailed and copied with no hidden character" with t
 test "each possible partner's name is to the left of their count of pairs" with test_tabs {
   browser_only()
   play(() => {
-    room = school_room()
+    room = room_with_four_pies()
     add_answers(joined_as(hebrew, "david@school.example"), room.theme, ["Lemon pie", "Quince pie"])
     add_answers(joined_as(arabic, "maryam@school.example"), room.theme, ["Mince pie", "Banana pie"])
     tab = room.ann.open_tab("/themes/{room.theme}")

@@ -6,7 +6,7 @@ import ./answers
 import ./desk
 import ./main { play }
 import ./scenes/accounts { rename_to, signed_in }
-import ./scenes/newsroom { school_room }
+import ./scenes/newsroom { room_with_four_pies }
 import ./scenes/steps { seen_by, sign, stage_of }
 import ./set_rows { Stage }
 import ./sets
@@ -23,7 +23,7 @@ test "a waiting set says that its writer is disabled, and can't be sent back mea
     with test_tabs {
   is_enabled_again = each(false, true)
   play(() => {
-    room = school_room()
+    room = room_with_four_pies()
     id = room.submission()
     rename_to(room.bo, "Robert Park")
     (editor, ann) = (room.editor.open_tab("/desk/{id}"), room.ann.open_tab("/sets/{id}"))
@@ -57,7 +57,7 @@ test "a set that was sent back says so too, and the other writer can leave or fi
     with test_tabs {
   has_bo_signed = each(false, true)
   play(() => {
-    room = school_room()
+    room = room_with_four_pies()
     id = room.submission()
     room.send_back(id)
     (editor, ann) = (room.editor.open_tab("/desk/{id}"), room.ann.open_tab("/sets/{id}"))
@@ -90,7 +90,7 @@ test "a set that was sent back says so too, and the other writer can leave or fi
 
 test "an editor who is already writing a note is told, and can't send it" with test_tabs {
   play(() => {
-    room = school_room()
+    room = room_with_four_pies()
     tab = room.editor.open_tab("/desk/{room.submission()}")
     tab.click("Send back")
     tab.type("Note to the writers", "One more try?")
@@ -103,7 +103,7 @@ test "an editor who is already writing a note is told, and can't send it" with t
 test "only a draft or a waiting set has notices, one for each writer who is disabled" {
   stage = Stage.all[each(0..Stage.all.size)]
   play(() => {
-    room = school_room()
+    room = room_with_four_pies()
     id = room.set_at(stage)
     room.editor.send(room.disabling("bo"))
     expect room.ann.send(Server.sets.one(id)).disabled_notices
@@ -123,7 +123,7 @@ test "only a draft or a waiting set has notices, one for each writer who is disa
 test "a set that's sent back as its writer is disabled either goes first, or is refused" {
   first = each(0, 1)
   play(() => {
-    room = school_room()
+    room = room_with_four_pies()
     id = room.submission()
     moves = [Server.desk.send_back(seen_by(room.editor, id), "Again"), room.disabling("bo")]
     replies = simulate(

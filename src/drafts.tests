@@ -4,21 +4,13 @@ import server/scenarios { becomes_true }
 import ./answers { Words }
 import ./invitations
 import ./main { play }
-import ./scenes/newsroom { Newsroom, desserts_room }
-import ./scenes/steps {
-  add_answers, answer_id, leave, seen_by, sign, stage_of, texts_in, to_leave, to_sign,
-}
+import ./scenes/newsroom { room_with_leftovers }
+import ./scenes/steps { answer_id, leave, seen_by, sign, stage_of, texts_in, to_leave, to_sign }
 import ./sets
-
-// Has Ann and Bo agree on three pairs, of 11, 9 and 8 letters.
-fn draft_of_three(room: Newsroom) -> Text {
-  add_answers(room.bo, room.theme, ["Hot fudge"])
-  room.draft()
-}
 
 test "a set goes to the editor when both have signed, and not before" with scenarios, test_tabs {
   play(() => {
-    room = desserts_room()
+    room = room_with_leftovers()
     id = room.draft()
     (ann, bo) = (room.ann.open_tab("/sets/{id}"), room.bo.open_tab("/sets/{id}"))
     ann.click("Sign the set")
@@ -37,7 +29,7 @@ test "a set goes to the editor when both have signed, and not before" with scena
 
 test "two signatures at once send the set" with scenarios {
   play(() => {
-    room = desserts_room()
+    room = room_with_leftovers()
     (id, writers) = (room.draft(), [room.ann, room.bo])
     signing = Server.drafts.sign(to_sign(room.ann, id))
     replies = simulate(only: [], () => tasks.map_index(2, i => writers[i].post_call(signing)))
@@ -47,13 +39,13 @@ test "two signatures at once send the set" with scenarios {
 
 test "dropping a pair frees its answers, and takes off the signature" with scenarios, test_tabs {
   play(() => {
-    room = desserts_room()
-    id = draft_of_three(room)
+    room = room_with_leftovers()
+    id = room.draft_of_three()
     sign(room.bo, id)
     tab = room.ann.open_tab("/sets/{id}")
     tab.click("Drop the pair with Easy as pie")
     tab.click("Drop it")
-    expect tab.texts(css(".pair .length")) == ["11", "8"] and tab.count(css(".pair > button")) == 0
+    expect tab.texts(css(".pair .length")) == ["11", "6"] and tab.count(css(".pair > button")) == 0
     room.bo.send(Server.answers.remove(answer_id(room.bo, room.theme, "Humble pie")))
 
     tab.click("Sign the set")
@@ -63,11 +55,11 @@ test "dropping a pair frees its answers, and takes off the signature" with scena
 
 test "nobody signs a set that has changed since they saw it" with scenarios {
   play(() => {
-    room = desserts_room()
-    id = draft_of_three(room)
+    room = room_with_leftovers()
+    id = room.draft_of_three()
     before = to_sign(room.bo, id)
     room.ann.send(
-      Server.drafts.drop_pair(seen_by(room.ann, id), answer_id(room.ann, room.theme, "Cutie pie"))
+      Server.drafts.drop_pair(seen_by(room.ann, id), answer_id(room.ann, room.theme, "Mud pie"))
     )
     sign(room.ann, id)
     expect room.bo.send(Server.drafts.sign(before)) fails e and e.code == "changed_elsewhere"
@@ -77,7 +69,7 @@ test "nobody signs a set that has changed since they saw it" with scenarios {
 
 test "a pair can't be dropped if that would leave one pair, or one writer" with scenarios {
   play(() => {
-    room = desserts_room()
+    room = room_with_leftovers()
     cy = room.writer("Cy", ["Pie", "Jam", "Cake", "Tart", "Hot fudge"])
     id = room.invite(room.ann, "Cy")
     cy.send(Server.invitations.accept(id))
@@ -99,7 +91,7 @@ test "a pair can't be dropped if that would leave one pair, or one writer" with 
 test "a writer who leaves takes the set off the desk, and frees its answers"
     with scenarios, test_tabs {
   play(() => {
-    room = desserts_room()
+    room = room_with_leftovers()
     id = room.submission()
     tab = room.bo.open_tab("/sets/{id}")
     tab.click("Leave this set")
@@ -112,7 +104,7 @@ test "a writer who leaves takes the set off the desk, and frees its answers"
 
 test "a former partner doesn't see what an answer is changed to" with scenarios {
   play(() => {
-    room = desserts_room()
+    room = room_with_leftovers()
     id = room.draft()
     leave(room.ann, id)
     cake = answer_id(room.ann, room.theme, "Piece of cake")
@@ -123,7 +115,7 @@ test "a former partner doesn't see what an answer is changed to" with scenarios 
 
 test "only its writers work on a set, and only once they've agreed" with scenarios {
   play(() => {
-    room = desserts_room()
+    room = room_with_leftovers()
     id = room.invite(room.ann, "Bo")
     expect sign(room.ann, id) fails e and e.message.contains("hasn't been accepted")
 
@@ -146,7 +138,7 @@ test "only its writers work on a set, and only once they've agreed" with scenari
 
 test "the grid has each pair in opposite rows" with scenarios, test_tabs {
   play(() => {
-    room = desserts_room()
+    room = room_with_leftovers()
     tab = room.ann.open_tab("/sets/{room.draft()}")
     expect tab.texts(css(".sketch text")).join("") == "PIECEOFCAKETOUGHCOOKIEEASYASPIEHUMBLEPIE"
     for square in [

@@ -5,13 +5,13 @@ import ./answers { Words }
 import ./main { play }
 import ./partners
 import ./people
-import ./scenes/newsroom { desserts_room }
+import ./scenes/newsroom { room_with_leftovers }
 import ./scenes/steps { add_answers, answer_id, post_theme, stage_of, texts_in }
 import ./set_rows { Stage }
 
 test "writers see only lengths until the invitation is accepted" with scenarios {
   play(() => {
-    room = desserts_room()
+    room = room_with_leftovers()
     id = room.invite(room.ann, "Bo")
     expect texts_in(room.ann, id) == ["Piece of cake", "?", "Easy as pie", "?"]
     expect texts_in(room.bo, id) == ["?", "Tough cookie", "?", "Humble pie"]
@@ -28,7 +28,7 @@ test "writers see only lengths until the invitation is accepted" with scenarios 
 test "an invitation that ends can't be accepted, and shows nothing" with scenarios {
   ending = each(Stage.declined, Stage.withdrawn, Stage.lapsed)
   play(() => {
-    room = desserts_room()
+    room = room_with_leftovers()
     id = room.invite(room.ann, "Bo")
     match ending {
       :declined => room.bo.send(Server.invitations.decline(id))
@@ -44,7 +44,7 @@ test "an invitation that ends can't be accepted, and shows nothing" with scenari
 
 test "only the invited writer can answer an invitation" with scenarios {
   play(() => {
-    room = desserts_room()
+    room = room_with_leftovers()
     id = room.invite(room.ann, "Bo")
     for reply in [Server.invitations.accept(id), Server.invitations.decline(id)] {
       expect room.ann.send(reply) fails e and e.kind is :forbidden
@@ -58,7 +58,7 @@ test "only the invited writer can answer an invitation" with scenarios {
 
 test "an invitation has to be a set of the two writers' free answers" with scenarios {
   play(() => {
-    room = desserts_room()
+    room = room_with_leftovers()
     (ann, theme, bo_id) = (room.ann, room.theme, room.id_of(room.ann, "Bo"))
     cy = room.writer("Cy", ["Plum pudding"])
     (cake, easy) = (answer_id(ann, theme, "Piece of cake"), answer_id(ann, theme, "Easy as pie"))
@@ -87,7 +87,7 @@ test "an invitation has to be a set of the two writers' free answers" with scena
 
 test "accepting takes the answers, and ends other invitations that offer them" with scenarios {
   play(() => {
-    room = desserts_room()
+    room = room_with_leftovers()
     cy = room.writer("Cy", ["Plum pudding", "Hot fudge"])
     (with_bo, with_cy) = (room.invite(room.ann, "Bo"), room.invite(room.ann, "Cy"))
     room.bo.send(Server.invitations.accept(with_bo))
@@ -104,7 +104,7 @@ test "accepting takes the answers, and ends other invitations that offer them" w
 
 test "of three writers who accept the same answers at once, one gets them" with scenarios {
   play(() => {
-    room = desserts_room()
+    room = room_with_leftovers()
     rivals = [
       room.bo,
       room.writer("Cy", ["Plum pudding", "Fudge it up"]),
@@ -123,7 +123,7 @@ test "of three writers who accept the same answers at once, one gets them" with 
 
 test "two writers who invite each other at once get one invitation" with scenarios {
   play(() => {
-    room = desserts_room()
+    room = room_with_leftovers()
     (writers, ids) = ([room.ann, room.bo], [room.id_of(room.ann, "Bo"), room.id_of(room.bo, "Ann")])
     chosen = room.ann.send(Server.partners.offer(room.theme, ids[0])).suggested
     replies = simulate(only: [], () => {
@@ -140,7 +140,7 @@ test "two writers who invite each other at once get one invitation" with scenari
 
 test "a writer can't keep inviting someone who says no" with scenarios {
   play(() => {
-    room = desserts_room()
+    room = room_with_leftovers()
     for _ in 0..5 {
       room.bo.send(Server.invitations.decline(room.invite(room.ann, "Bo")))
     }
@@ -152,7 +152,7 @@ test "a writer can't keep inviting someone who says no" with scenarios {
 
 test "after the deadline an invitation can be accepted, but not sent" with scenarios {
   play(() => {
-    room = desserts_room()
+    room = room_with_leftovers()
     cy = room.writer("Cy", ["Plum pudding", "Hot fudge"])
     id = room.invite(room.ann, "Bo")
     wait(168h)
@@ -163,7 +163,7 @@ test "after the deadline an invitation can be accepted, but not sent" with scena
 
 test "a writer who has been disabled isn't matched until they're back" with scenarios {
   play(() => {
-    room = desserts_room()
+    room = room_with_leftovers()
     (id, bo_id) = (room.invite(room.bo, "Ann"), room.id_of(room.ann, "Bo"))
     room.editor.send(Server.people.set_disabled(bo_id, true))
     expect room.matches_of(room.ann).is_empty()
@@ -180,7 +180,7 @@ test "a writer who has been disabled isn't matched until they're back" with scen
 
 test "a writer chooses the pairs, and their partner accepts" with scenarios, test_tabs {
   play(() => {
-    room = desserts_room()
+    room = room_with_leftovers()
     add_answers(room.ann, room.theme, ["Plum pudding"])
     ann = room.ann.open_tab("/themes/{room.theme}")
     ann.click("Invite Bo")
@@ -217,7 +217,7 @@ test "a writer chooses the pairs, and their partner accepts" with scenarios, tes
 
 test "a writer who accepts just too late is told why" with scenarios, test_tabs {
   play(() => {
-    room = desserts_room()
+    room = room_with_leftovers()
     id = room.invite(room.ann, "Bo")
     (ann, bo) = (room.ann.open_tab("/sets/{id}"), room.bo.open_tab("/sets/{id}"))
     bo.set_network(:late_request(2s))
@@ -232,7 +232,7 @@ test "a writer who accepts just too late is told why" with scenarios, test_tabs 
 test "a writer is warned that removing an answer ends an invitation" with scenarios, test_tabs {
   button = each("Remove Easy as pie", "Edit Easy as pie")
   play(() => {
-    room = desserts_room()
+    room = room_with_leftovers()
     _ = room.invite(room.bo, "Ann")
     tab = room.ann.open_tab("/themes/{room.theme}")
     tab.click(button)
@@ -242,7 +242,7 @@ test "a writer is warned that removing an answer ends an invitation" with scenar
 
 test "the form won't send one pair, or a set by one writer" with scenarios, test_tabs {
   play(() => {
-    room = desserts_room()
+    room = room_with_leftovers()
     cy = room.writer("Cy", ["Pie", "Jam", "Cake", "Tart", "Hot fudge"])
     tab = cy.open_tab("/themes/{room.theme}/invite/{room.id_of(cy, "Ann")}")
     expect tab.is_visible("That makes 3 pairs.")
@@ -256,7 +256,7 @@ test "the form won't send one pair, or a set by one writer" with scenarios, test
 
 test "each writer is told who declined" with scenarios, test_tabs {
   play(() => {
-    room = desserts_room()
+    room = room_with_leftovers()
     address = "/sets/{room.invite(room.ann, "Bo")}"
     bo = room.bo.open_tab(address)
     bo.click("Decline")

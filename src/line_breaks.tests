@@ -11,7 +11,7 @@ import ./notices { News }
 import ./people
 import ./revisions
 import ./scenes/accounts { code_to_join, rename_to }
-import ./scenes/newsroom { school_room }
+import ./scenes/newsroom { room_with_four_pies }
 import ./scenes/old_data { OldText, play_on_old }
 import ./scenes/steps { answer_id, id_in, leave, post_theme, stage_of }
 import ./sets
@@ -30,7 +30,7 @@ fn says_why(refusal: CallError) -> Bool {
 
 test "a name with a line break is refused in a rename, in joining and in an invitation" {
   play(() => {
-    room = school_room()
+    room = room_with_four_pies()
     (code, people) = (code_to_join("cy@school.example"), room.editor.send(Server.people.list()))
     since = checkpoint()
     for mark in line_breaks.chars {
@@ -55,7 +55,7 @@ test "a name with a line break is refused in a rename, in joining and in an invi
 
 test "a clue with a line break is refused in adding, editing, a draft and a swap" {
   play(() => {
-    room = school_room()
+    room = room_with_four_pies()
     id = room.draft()
     room.bo.send(Server.answers.add(room.theme, Words { text: "Lemon pie", clue: "Tart" }))
     (pecan, lemon) = (id_in(room.bo, id, "Pecan pie"), answer_id(room.bo, room.theme, "Lemon pie"))
@@ -78,7 +78,7 @@ test "a clue with a line break is refused in adding, editing, a draft and a swap
 
 test "a title with a line break is refused in posting a theme and in changing one" {
   play(() => {
-    room = school_room()
+    room = room_with_four_pies()
     was = room.editor.send(Server.themes.one(room.theme)).details
     for mark in line_breaks.chars {
       title = "Pies{mark}Tarts"
@@ -93,7 +93,7 @@ test "a title with a line break is refused in posting a theme and in changing on
 
 test "a message, a note and a brief keep their line breaks" {
   play(() => {
-    room = school_room()
+    room = room_with_four_pies()
     (id, text) = (room.submission(), "One{line_breaks}Two")
     room.ann.send(Server.messages.send(id, text))
     room.send_back(id, text)
@@ -186,7 +186,7 @@ test "an editor can still move the deadline of a theme whose saved title has a l
 
 test "a form says why a line break is refused" with test_tabs {
   play(() => {
-    room = school_room()
+    room = room_with_four_pies()
     (id, typed) = (room.draft(), "One\u{2028}Two")
     for (user, address, opener, field, button, what) in [
       (room.ann, "/account", "", "Your name, as it goes on a byline", "Change name", "name"),

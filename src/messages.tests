@@ -3,12 +3,12 @@ import test_tabs { css }
 import server/scenarios { TestClient, becomes_true, kill, start, wait }
 import ./invitations
 import ./main { play }
-import ./scenes/newsroom { desserts_room, school_room }
+import ./scenes/newsroom { room_with_four_pies, room_with_leftovers }
 import ./scenes/steps { add_answers, leave }
 
 test "two writers talk, and each message is sent once" with scenarios, test_tabs {
   play(() => {
-    room = desserts_room()
+    room = room_with_leftovers()
     id = room.invite(room.ann, "Bo")
     (ann, bo) = (room.ann.open_tab("/sets/{id}"), room.bo.open_tab("/sets/{id}"))
     ann.type("Message", "Fancy it?")
@@ -24,7 +24,7 @@ test "two writers talk, and each message is sent once" with scenarios, test_tabs
 
 test "neither an editor nor a stranger reads or joins a conversation" with scenarios, test_tabs {
   play(() => {
-    room = desserts_room()
+    room = room_with_leftovers()
     id = room.submission()
     room.ann.send(Server.messages.send(id, "The editor will never notice."))
     tab = room.editor.open_tab("/sets/{id}")
@@ -39,7 +39,7 @@ test "neither an editor nor a stranger reads or joins a conversation" with scena
 
 test "a writer who has left a set gets no more messages there" with scenarios {
   play(() => {
-    room = desserts_room()
+    room = room_with_leftovers()
     id = room.draft()
     room.bo.send(Server.messages.send(id, "Sorry, I have exams."))
     leave(room.bo, id)
@@ -52,7 +52,7 @@ test "a writer who has left a set gets no more messages there" with scenarios {
 test "a conversation has a limit" with scenarios {
   set_time_limit(2m)
   play(() => {
-    room = desserts_room()
+    room = room_with_leftovers()
     saying = Server.messages.send(room.draft(), "And another thing")
     for _ in 0..500 { room.ann.send(saying) }
     expect room.bo.send(saying) fails e and e.message.contains("conversation is full")
@@ -62,7 +62,7 @@ test "a conversation has a limit" with scenarios {
 test "one writer can't fill the server by starting conversation after conversation" with scenarios {
   set_time_limit(2m)
   play(() => {
-    room = desserts_room()
+    room = room_with_leftovers()
     first = room.invite(room.ann, "Bo")
     for _ in 0..499 {
       room.ann.send(Server.messages.send(first, "And another thing"))
@@ -89,7 +89,7 @@ const over_the_limit = "You can send 500 messages in a day. Try again tomorrow."
 test "refused messages don't use up the day's 500" with scenarios {
   set_time_limit(2m)
   play(() => {
-    room = school_room()
+    room = room_with_four_pies()
     di = room.writer("Di", ["Lemon pie", "Quince pie"])
     (with_ann, with_bo) = (room.invite(di, "Ann Lee"), room.invite(di, "Bo Park"))
     intruding = Server.messages.send(room.invite(room.ann, "Bo Park"), "Hello")
@@ -118,7 +118,7 @@ test "however messages are refused, even in a race, a day has just 500 that are 
     with scenarios {
   set_time_limit(2m)
   play(() => {
-    room = school_room()
+    room = room_with_four_pies()
     (di, editor) = (room.writer("Di", ["Lemon pie", "Quince pie"]), room.editor)
     add_answers(editor, room.theme, ["Mince pie", "Banana pie"])
     (declined, withdrawn) = (room.invite(editor, "Ann Lee"), room.invite(editor, "Bo Park"))
@@ -157,7 +157,7 @@ test "however messages are refused, even in a race, a day has just 500 that are 
 test "a restart starts the day's count again" with scenarios {
   set_time_limit(2m)
   play(() => {
-    room = desserts_room()
+    room = room_with_leftovers()
     first = room.invite(room.ann, "Bo")
     for _ in 0..500 { room.ann.send(Server.messages.send(first, "Hello")) }
     room.ann.send(Server.invitations.withdraw(first))

@@ -2,7 +2,7 @@ import test_tabs { BrowserTab, css }
 import server/scenarios { becomes_true }
 import ./invitations
 import ./main { play }
-import ./scenes/newsroom { desserts_room }
+import ./scenes/newsroom { room_with_leftovers }
 import ./scenes/steps { sign }
 
 // Whether the screen comes to show these headings and badges, and this count in the header.
@@ -15,7 +15,7 @@ fn comes_to_show(tab: BrowserTab, lines: List<Text>, count: Str) -> Bool {
 
 test "everyone can see whose turn it is, at each stage" with scenarios, test_tabs {
   play(() => {
-    room = desserts_room()
+    room = room_with_leftovers()
     (ann, bo, desk) =
       (room.ann.open_tab("/sets"), room.bo.open_tab("/sets"), room.editor.open_tab("/sets"))
     expect ann.has_text(css(".empty"), "Nothing yet.")
@@ -42,7 +42,7 @@ test "everyone can see whose turn it is, at each stage" with scenarios, test_tab
 
 test "invitations that have ended come last, the latest first" with scenarios, test_tabs {
   play(() => {
-    room = desserts_room()
+    room = room_with_leftovers()
     room.bo.send(Server.invitations.decline(room.invite(room.ann, "Bo")))
     room.ann.send(Server.invitations.withdraw(room.invite(room.ann, "Bo")))
     _ = room.invite(room.bo, "Ann")

@@ -1,7 +1,7 @@
 import server/scenarios { Checkpoint, checkpoint, wait }
 import ./invitations
 import ./main { play }
-import ./scenes/newsroom { desserts_room }
+import ./scenes/newsroom { room_with_leftovers }
 import ./scenes/steps { leave, sign }
 
 // The first line of each mail that someone has been sent.
@@ -11,7 +11,7 @@ fn mail_to(name: Str, since: Checkpoint) -> List<Text> {
 
 test "each step is mailed to whoever has to know, without any answers" with scenarios {
   play(() => {
-    room = desserts_room()
+    room = room_with_leftovers()
     since = checkpoint()
     id = room.invite(room.ann, "Bo")
     wait(1m)
@@ -38,7 +38,7 @@ test "each step is mailed to whoever has to know, without any answers" with scen
 test "a writer hears that their partner has left, and nothing of a call that was refused"
     with scenarios {
   play(() => {
-    room = desserts_room()
+    room = room_with_leftovers()
     id = room.draft()
     wait(1m)
     since = checkpoint()

@@ -2,13 +2,13 @@ import test_tabs { css }
 import server/scenarios { becomes_true }
 import ./answers
 import ./main { play }
-import ./scenes/newsroom { desserts_room }
+import ./scenes/newsroom { room_with_leftovers }
 import ./scenes/steps { add_answers, answer_id, post_theme }
 
 test "a writer sees their matches, the best first, and none of their words"
     with scenarios, test_tabs {
   play(() => {
-    room = desserts_room()
+    room = room_with_leftovers()
     _ = room.writer("Cy", ["Mere trifle", "Sweet tooth", "Fudge it up", "Hot fudge"])
     _ = room.writer("Di", ["Plum pudding"])
     tab = room.ann.open_tab("/themes/{room.theme}")
@@ -21,7 +21,7 @@ test "a writer sees their matches, the best first, and none of their words"
 
 test "an identical answer doesn't make a pair, however it's typed" with scenarios {
   play(() => {
-    room = desserts_room()
+    room = room_with_leftovers()
     cy = room.writer("Cy", ["PIECE-OF-CAKE!", "Hot fudge"])
     expect room.matches_of(cy).is_empty() and room.matches_of(room.ann) == ["Bo"]
   })
@@ -29,7 +29,7 @@ test "an identical answer doesn't make a pair, however it's typed" with scenario
 
 test "answers to another theme, and removed ones, aren't matched" with scenarios {
   play(() => {
-    room = desserts_room()
+    room = room_with_leftovers()
     add_answers(room.bo, post_theme(room.editor, "Birds"), ["Early bird", "Night owl"])
     room.bo.send(Server.answers.remove(answer_id(room.bo, room.theme, "Humble pie")))
     expect room.matches_of(room.ann).is_empty() and room.matches_of(room.bo).is_empty()
@@ -39,7 +39,7 @@ test "answers to another theme, and removed ones, aren't matched" with scenarios
 test "a writer is told which length to add, and the match then appears for both"
     with scenarios, test_tabs {
   play(() => {
-    room = desserts_room()
+    room = room_with_leftovers()
     add_answers(room.ann, room.theme, ["Mere trifle"])
     cy = room.writer("Cy", ["Plum pudding"]).open_tab("/themes/{room.theme}")
     bo = room.bo.open_tab("/themes/{room.theme}")
@@ -58,7 +58,7 @@ test "a writer is told which length to add, and the match then appears for both"
 
 test "a hint names a few writers, and counts the rest" with scenarios, test_tabs {
   play(() => {
-    room = desserts_room()
+    room = room_with_leftovers()
     for name in ["Cy", "Di", "Ed", "Flo", "Gus"] { _ = room.writer(name, ["Hot fudge"]) }
     expect room.ann.open_tab("/themes/{room.theme}").texts(css(".hints li"))
       == ["Add one of 9 or 11 letters to match with Cy, Di, and 3 others."]
@@ -67,7 +67,7 @@ test "a hint names a few writers, and counts the rest" with scenarios, test_tabs
 
 test "the chart counts a writer's answers apart from everyone else's" with scenarios, test_tabs {
   play(() => {
-    room = desserts_room()
+    room = room_with_leftovers()
     _ = room.writer("Cy", ["Plum pudding", "Baked Alaska"])
     tab = room.ann.open_tab("/themes/{room.theme}")
     expect tab.texts(css(".length-chart small")) == ["1", "2", "4", "1"]
@@ -81,7 +81,7 @@ test "the chart counts a writer's answers apart from everyone else's" with scena
 test "a theme's card counts its writers, and your own answers and matches"
     with scenarios, test_tabs {
   play(() => {
-    room = desserts_room()
+    room = room_with_leftovers()
     _ = room.writer("Cy", ["Plum pudding"])
     _ = post_theme(room.editor, "Birds", open_for: 200h)
     expect room.ann.open_tab("/").texts(css(".theme-card footer > *"))

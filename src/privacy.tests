@@ -7,14 +7,14 @@ import ./drafts
 import ./invitations
 import ./main { play }
 import ./revisions
-import ./scenes/newsroom { Newsroom, desserts_room }
+import ./scenes/newsroom { Newsroom, room_with_leftovers }
 import ./scenes/secrets { add_secret, try_writes }
 import ./scenes/steps { answer_id, id_in, leave, seen_by, sign, stage_of }
 
 test "an invitation that was declined gives nothing away" with scenarios {
   set_time_limit(5m)
   two_worlds.run(play, worlds => {
-    room = desserts_room()
+    room = room_with_leftovers()
     add_secret(edit worlds, room, [room.ann, room.editor])
     id = room.invite(room.bo, "Ann")
     room.ann.send(Server.invitations.decline(id))
@@ -25,7 +25,7 @@ test "an invitation that was declined gives nothing away" with scenarios {
 test "an invitation that was withdrawn gives nothing away" with scenarios {
   set_time_limit(5m)
   two_worlds.run(play, worlds => {
-    room = desserts_room()
+    room = room_with_leftovers()
     add_secret(edit worlds, room, [room.ann, room.editor])
     id = room.invite(room.ann, "Bo")
     room.ann.send(Server.invitations.withdraw(id))
@@ -37,7 +37,7 @@ test "an invitation that lapsed gives nothing away, though another writer now re
     with scenarios {
   set_time_limit(5m)
   two_worlds.run(play, worlds => {
-    room = desserts_room()
+    room = room_with_leftovers()
     cy = room.writer("Cy", ["Plum pudding", "Apple pie"])
     add_secret(edit worlds, room, [room.ann, room.editor])
     id = room.invite(room.ann, "Bo")
@@ -51,7 +51,7 @@ test "an invitation that lapsed gives nothing away, though another writer now re
 test "a dropped pair is hidden from the editor, and no longer shown to the partner" with scenarios {
   set_time_limit(5m)
   two_worlds.run(play, worlds => {
-    room = desserts_room()
+    room = room_with_leftovers()
     add_secret(edit worlds, room, [room.ann, room.editor])
     id = room.draft()
     its_pair = answer_id(room.ann, room.theme, "Cutie pie")
@@ -64,7 +64,7 @@ test "a dropped pair is hidden from the editor, and no longer shown to the partn
 test "an editor can't read a draft that has one signature" with scenarios {
   set_time_limit(5m)
   two_worlds.run(play, worlds => {
-    room = desserts_room()
+    room = room_with_leftovers()
     add_secret(edit worlds, room, [room.editor])
     id = room.draft()
     sign(room.bo, id)
@@ -75,7 +75,7 @@ test "an editor can't read a draft that has one signature" with scenarios {
 test "an editor can't read a set once a writer has left it" with scenarios {
   set_time_limit(5m)
   two_worlds.run(play, worlds => {
-    room = desserts_room()
+    room = room_with_leftovers()
     add_secret(edit worlds, room, [room.editor])
     id = room.submission()
     leave(room.ann, id)
@@ -86,7 +86,7 @@ test "an editor can't read a set once a writer has left it" with scenarios {
 test "an editor can't tell how a set that was sent back is being revised" with scenarios {
   set_time_limit(5m)
   two_worlds.run(play, worlds => {
-    room = desserts_room()
+    room = room_with_leftovers()
     id = room.submission()
     room.send_back(id)
     humble = id_in(room.bo, id, "Humble pie")
@@ -113,7 +113,7 @@ test "writers can't tell whether someone else's accepted set has one of their an
     with scenarios {
   set_time_limit(5m)
   two_worlds.run(play, worlds => {
-    room = desserts_room()
+    room = room_with_leftovers()
     (cy, di) = (
       room.writer("Cy", ["Hot fudge", "Plum pudding"]),
       room.writer("Di", ["Mince pie", "Tough cookie"]),

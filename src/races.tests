@@ -8,7 +8,7 @@ import ./desk
 import ./drafts
 import ./invitations
 import ./main { play }
-import ./scenes/newsroom { Newsroom, desserts_room }
+import ./scenes/newsroom { Newsroom, room_with_leftovers }
 import ./scenes/steps { add_answers, answer_id, seen_by, stage_of, to_leave, to_sign }
 import ./set_rows { Stage }
 import ./sets { Leaving, Signing, Terms }
@@ -95,7 +95,7 @@ data Race {
 }
 
 fn race_from(start: Stage) -> Race {
-  room = desserts_room()
+  room = room_with_leftovers()
   add_answers(room.bo, room.theme, ["Hot fudge"])
   cy = room.writer("Cy", ["Plum pudding", "Fudge it up"])
   (with_bo, with_cy) = (room.invite(room.ann, "Bo"), room.invite(room.ann, "Cy"))

@@ -1,38 +1,25 @@
 import test_tabs { BrowserTab, browser_only, css }
-import server/scenarios { TestClient, becomes_true, kill, start }
+import server/scenarios { becomes_true, kill, start }
 import ./invitations
 import ./main { play }
 import ./people
-import ./scenes/accounts { invited, joined_as, rename_to, signed_in }
-import ./scenes/newsroom { Newsroom }
+import ./scenes/accounts { invited, rename_to, signed_in }
+import ./scenes/newsroom { Newsroom, room_with_four_pies }
 import ./scenes/steps { add_answers, leave, post_theme, stage_of, swap_typed }
 import ./sets
 
 const by_ann_and_bo = "Already accepted, in the set by Ann Lee and Bo Park"
 const by_eve_and_flo = "Already accepted, in the set by Eve Ito and Flo Ray"
 
-fn writer(theme: Str, name: Str, texts: [Str]) -> TestClient {
-  client = joined_as(name, "{name.cut(' ').0.lower_ascii()}@example.com")
-  add_answers(client, theme, texts)
-  client
-}
-
-fn ann_and_bo() -> Newsroom {
-  editor = signed_in("admin")
-  theme = post_theme(editor, "Desserts")
-  ann = writer(theme, "Ann Lee", ["Apple pie", "Cherry pie"])
-  Newsroom { editor, theme, ann, bo: writer(theme, "Bo Park", ["Pecan pie", "Humble pie"]) }
-}
-
 // The same newsroom, with Cy and Di in the places of Ann and Bo.
 fn cy_and_di(room: Newsroom) -> Newsroom {
-  cy = writer(room.theme, "Cy Diaz", ["APPLE-PIE", "Quince pie"])
-  Newsroom { ..room, ann: cy, bo: writer(room.theme, "Di Wu", ["Lemon pie", "Banana pie"]) }
+  cy = room.writer("Cy Diaz", ["APPLE-PIE", "Quince pie"])
+  Newsroom { ..room, ann: cy, bo: room.writer("Di Wu", ["Lemon pie", "Banana pie"]) }
 }
 
 fn eve_and_flo(room: Newsroom) -> Newsroom {
-  eve = writer(room.theme, "Eve Ito", ["Mince pie", "Banana pie"])
-  Newsroom { ..room, ann: eve, bo: writer(room.theme, "Flo Ray", ["Peach pie", "Turtle pie"]) }
+  eve = room.writer("Eve Ito", ["Mince pie", "Banana pie"])
+  Newsroom { ..room, ann: eve, bo: room.writer("Flo Ray", ["Peach pie", "Turtle pie"]) }
 }
 
 // Has the room's two writers send in a set, which is accepted, and returns its id.
@@ -56,7 +43,7 @@ fn badges(room: Newsroom) -> List<Text> { room.editor.open_tab("/desk").texts(cs
 
 test "an editor sees which answer is already accepted, and in which set" with scenarios, test_tabs {
   play(() => {
-    room = ann_and_bo()
+    room = room_with_four_pies()
     (first, waiting) = (accepted(room), cy_and_di(room).submission())
     tab = room.editor.open_tab("/desk/{waiting}")
     expect marks(tab) == [("APPLE-PIE", by_ann_and_bo)]
@@ -73,7 +60,7 @@ test "an editor sees which answer is already accepted, and in which set" with sc
 
 test "a mark keeps the signed names through a restart, and isn't copied" with scenarios, test_tabs {
   play(() => {
-    room = ann_and_bo()
+    room = room_with_four_pies()
     (_, waiting) = (accepted(room), cy_and_di(room).submission())
     rename_to(room.bo, "Robert Park")
     kill()
@@ -96,7 +83,7 @@ test "a mark keeps the signed names through a restart, and isn't copied" with sc
 
 test "each mark names its own accepted set" with scenarios, test_tabs {
   play(() => {
-    room = ann_and_bo()
+    room = room_with_four_pies()
     (_, waiting) = (accepted(room), cy_and_di(room).submission())
     second = accepted(eve_and_flo(room))
     tab = room.editor.open_tab("/desk/{waiting}")
@@ -110,7 +97,7 @@ test "each mark names its own accepted set" with scenarios, test_tabs {
 test "a waiting set causes no mark until it's accepted, which an open page then shows"
     with scenarios, test_tabs {
   play(() => {
-    room = ann_and_bo()
+    room = room_with_four_pies()
     ids = [room.submission(), cy_and_di(room).submission()]
     (first, second) =
       (room.editor.open_tab("/desk/{ids[0]}"), room.editor.open_tab("/desk/{ids[1]}"))
@@ -134,7 +121,7 @@ test "a set that was passed on, or accepted on another theme, causes no mark"
     with scenarios, test_tabs {
   is_passed = each(true, false)
   play(() => {
-    room = ann_and_bo()
+    room = room_with_four_pies()
     if is_passed {
       room.decide(room.submission(), :pass)
     } else {
@@ -154,7 +141,7 @@ test "a set that was passed on, or accepted on another theme, causes no mark"
 test "a set that's sent back keeps its mark until it returns without that answer"
     with scenarios, test_tabs {
   play(() => {
-    room = ann_and_bo()
+    room = room_with_four_pies()
     (_, rivals) = (accepted(room), cy_and_di(room))
     id = rivals.submission()
     room.send_back(id)
@@ -176,7 +163,7 @@ test "a set that's sent back keeps its mark until it returns without that answer
 test "a repeat that's swapped in is marked once the set returns, but not among the changes"
     with scenarios, test_tabs {
   play(() => {
-    room = ann_and_bo()
+    room = room_with_four_pies()
     (_, others) = (accepted(room), eve_and_flo(room))
     id = others.submission()
     room.send_back(id)
@@ -192,7 +179,7 @@ test "a repeat that's swapped in is marked once the set returns, but not among t
 
 test "a set has no marks once it's passed on" with scenarios, test_tabs {
   play(() => {
-    room = ann_and_bo()
+    room = room_with_four_pies()
     (_, waiting) = (accepted(room), cy_and_di(room).submission())
     room.decide(waiting, :pass)
     expect marks(room.editor.open_tab("/desk/{waiting}")).is_empty()
@@ -202,7 +189,7 @@ test "a set has no marks once it's passed on" with scenarios, test_tabs {
 
 test "the desk counts each waiting set's repeats on its own theme" with scenarios, test_tabs {
   play(() => {
-    room = ann_and_bo()
+    room = room_with_four_pies()
     (_, rivals) = (accepted(room), cy_and_di(room))
     pies = Newsroom { ..room, theme: post_theme(room.editor, "Pies") }
     for it in [pies, room] {
@@ -218,7 +205,7 @@ test "the desk counts each waiting set's repeats on its own theme" with scenario
 test "a mark fits on a phone, even with the longest names" with scenarios, test_tabs {
   browser_only()
   play(() => {
-    room = ann_and_bo()
+    room = room_with_four_pies()
     for it in [room.ann, room.bo] { rename_to(it, "W".repeat(100)) }
     (_, waiting) = (accepted(room), cy_and_di(room).submission())
     tab = room.editor.open_tab("/desk/{waiting}")
@@ -233,7 +220,7 @@ test "a mark fits on a phone, even with the longest names" with scenarios, test_
 test "writers aren't shown that someone else's accepted set has their answer"
     with scenarios, test_tabs {
   play(() => {
-    room = ann_and_bo()
+    room = room_with_four_pies()
     (first, rivals) = (accepted(room), cy_and_di(room))
     id = rivals.submission()
     for _ in 0..2 {
@@ -253,7 +240,7 @@ test "writers aren't shown that someone else's accepted set has their answer"
 test "a writer sees marks for their own accepted set, but none on an answer that's hidden"
     with scenarios, test_tabs {
   play(() => {
-    room = ann_and_bo()
+    room = room_with_four_pies()
     (first, cy) = (accepted(room), cy_and_di(room).ann)
     add_answers(room.ann, room.theme, ["Pecan pie", "Turtle pie"])
     id = room.invite(room.ann, "Cy Diaz")
@@ -275,7 +262,7 @@ test "a writer sees marks for their own accepted set, but none on an answer that
 test "an editor who writes sees marks on what they can read, until they're demoted"
     with scenarios, test_tabs {
   play(() => {
-    room = ann_and_bo()
+    room = room_with_four_pies()
     (_, (ed, ed_id)) = (accepted(room), invited("ed", :editor))
     cy = cy_and_di(room).ann
     add_answers(ed, room.theme, ["Mince pie", "Turtle pie"])

@@ -6,7 +6,7 @@ import ./invitations
 import ./main { play }
 import ./partners
 import ./scenes/accounts { rename_to }
-import ./scenes/newsroom { Newsroom, school_room }
+import ./scenes/newsroom { Newsroom, room_with_four_pies }
 import ./scenes/steps {
   add_answers, answer_id, clue_in, id_in, leave, post_theme, set_clue, sign, stage_of, swap_typed,
   texts_in, to_leave, to_sign,
@@ -18,7 +18,7 @@ import ./sets
 test "a swap takes the new answer, frees the old one and takes off the signature"
     with scenarios, test_tabs {
   play(() => {
-    room = school_room()
+    room = room_with_four_pies()
     id = room.draft()
     add_answers(room.ann, room.theme, ["Peach pie", "Banana pie"])
     from_cy = room.invite(room.writer("Cy", ["Lemon pie", "Quince pie"]), "Ann Lee")
@@ -45,7 +45,7 @@ test "a swap takes the new answer, frees the old one and takes off the signature
 
 test "a swap is only for the writer's own free answer, of that length and theme" with scenarios {
   play(() => {
-    room = school_room()
+    room = room_with_four_pies()
     id = room.draft()
     add_answers(room.ann, room.theme, ["Lemon pie", "Quince pie"])
     add_answers(room.bo, room.theme, ["Mince pie", "Cheese pie"])
@@ -87,7 +87,7 @@ test "a swap is only for the writer's own free answer, of that length and theme"
 test "a swap stops a partner's signature from an older screen, but not their leaving"
     with scenarios, test_tabs {
   play(() => {
-    room = school_room()
+    room = room_with_four_pies()
     id = room.draft()
     add_answers(room.ann, room.theme, ["Peach pie"])
     (tab, signing) = (room.bo.open_tab("/sets/{id}"), to_sign(room.bo, id))
@@ -113,7 +113,7 @@ fn words_of(room: Newsroom, writer: TestClient) -> List<Text> {
 test "a typed answer is swapped in, and stays in the form through a refusal and a partner's swap"
     with scenarios, test_tabs {
   play(() => {
-    room = school_room()
+    room = room_with_four_pies()
     id = room.draft()
     tab = room.bo.open_tab("/sets/{id}")
     tab.click("Swap Pecan pie")
@@ -137,7 +137,7 @@ test "a typed answer is swapped in, and stays in the form through a refusal and 
 
 test "a refused swap saves nothing, and a typed answer counts toward the 60" with scenarios {
   play(() => {
-    room = school_room()
+    room = room_with_four_pies()
     id = room.draft()
     add_answers(room.ann, room.theme, ["Peach pie"])
     before = [room.ann, room.bo].map(writer => words_of(room, writer))
@@ -173,7 +173,7 @@ test "a refused swap saves nothing, and a typed answer counts toward the 60" wit
 test "after the deadline, a writer can swap in a free answer, but only type one if it's sent back"
     with scenarios, test_tabs {
   play(() => {
-    room = school_room()
+    room = room_with_four_pies()
     id = room.draft()
     add_answers(room.ann, room.theme, ["Peach pie"])
     room.pass_deadline()
@@ -202,7 +202,7 @@ test "after the deadline, a writer can swap in a free answer, but only type one 
 test "a changed clue takes off the signature, and stays with its answer but not in past sets"
     with scenarios, test_tabs {
   play(() => {
-    room = school_room()
+    room = room_with_four_pies()
     id = room.draft()
     (signing, leaving) = (to_sign(room.bo, id), to_leave(room.bo, id))
     room.bo.send(Server.drafts.sign(signing))
@@ -231,7 +231,7 @@ test "a changed clue takes off the signature, and stays with its answer but not 
 
 test "after the deadline, a writer can write a clue or clear one" with scenarios, test_tabs {
   play(() => {
-    room = school_room()
+    room = room_with_four_pies()
     declined = room.invite(room.ann, "Bo Park")
     room.bo.send(Server.invitations.decline(declined))
     id = room.draft()
@@ -255,7 +255,7 @@ test "after the deadline, a writer can write a clue or clear one" with scenarios
 test "a late clue doesn't undo a newer one, and only a draft takes a clue or a swap"
     with scenarios {
   play(() => {
-    room = school_room()
+    room = room_with_four_pies()
     id = room.invite(room.ann, "Bo Park")
     expect set_clue(room.ann, id, "Apple pie", "Too soon") fails e and e.kind is :invalid
     expect swap_typed(room.ann, id, "Apple pie", "Peach pie") fails e and e.kind is :invalid
@@ -273,7 +273,7 @@ test "a late clue doesn't undo a newer one, and only a draft takes a clue or a s
 
 test "changing a clue again and again doesn't fill the server" with scenarios {
   play(() => {
-    room = school_room()
+    room = room_with_four_pies()
     id = room.draft()
     for count in 1..=70 { set_clue(room.ann, id, "Apple pie", "Try {count}") }
     expect clue_in(room.bo, id, "Apple pie") == "Try 70"
@@ -289,7 +289,7 @@ test "a writer's own revision doesn't stop their signature, but their partner's 
   )
 
   play(() => {
-    room = school_room()
+    room = room_with_four_pies()
     id = room.draft()
     (ann, bo) = (room.ann.open_tab("/sets/{id}"), room.bo.open_tab("/sets/{id}"))
     ann.click(button)

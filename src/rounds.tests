@@ -8,7 +8,7 @@ import ./drafts
 import ./invitations
 import ./main { play }
 import ./revisions
-import ./scenes/newsroom { Newsroom, school_room }
+import ./scenes/newsroom { Newsroom, room_with_four_pies }
 import ./scenes/steps {
   add_answers, answer_id, clue_in, id_in, seen_by, set_clue, sign, stage_of, texts_in, to_sign,
 }
@@ -141,7 +141,7 @@ test "through any steps, everyone reads what the model says" (
 ) {
   set_time_limit(5m)
   play(() => {
-    room = school_room()
+    room = room_with_four_pies()
     id = room.draft()
     for at, writer in [room.ann, room.bo] {
       add_answers(writer, room.theme, spares[at][1..].map(it => Str(it)))
@@ -175,7 +175,7 @@ fn race(moves: [(TestClient, calls.ExportCall<()>)], first: Int) -> List<Bool> {
 test "a second signature that races a swap and a clue only sends what both had signed" {
   first = each(0..3)
   play(() => {
-    room = school_room()
+    room = room_with_four_pies()
     id = room.draft()
     add_answers(room.ann, room.theme, ["Peach pie"])
     sign(room.ann, id)
@@ -200,7 +200,7 @@ test "a second signature that races a swap and a clue only sends what both had s
 test "an answer that's swapped in, agreed elsewhere and removed at once goes just one way" {
   first = each(0..3)
   play(() => {
-    room = school_room()
+    room = room_with_four_pies()
     id = room.draft()
     add_answers(room.ann, room.theme, ["Peach pie", "Banana pie"])
     cy = room.writer("Cy", ["Lemon pie", "Quince pie"])
@@ -223,7 +223,7 @@ test "an answer that's swapped in, agreed elsewhere and removed at once goes jus
 test "if an editor accepts a set and sends it back twice at once, just one of those happens" {
   first = each(0..3)
   play(() => {
-    room = school_room()
+    room = room_with_four_pies()
     id = room.submission()
     seen = seen_by(room.editor, id)
     made = race(

@@ -8,7 +8,7 @@ import ./main { play }
 import ./my_sets
 import ./people
 import ./scenes/accounts { account_id, rename_to }
-import ./scenes/newsroom { school_room }
+import ./scenes/newsroom { room_with_four_pies }
 import ./scenes/steps {
   answer_id, leave, seen_by, set_clue, sign, stage_of, swap_typed, texts_in, to_sign,
 }
@@ -18,7 +18,7 @@ with scenarios
 
 test "a set that's sent back waits for both writers, who are mailed a link" with test_tabs {
   play(() => {
-    room = school_room()
+    room = room_with_four_pies()
     id = room.submission()
     wait(1m)
     (since, tab) = (checkpoint(), room.editor.open_tab("/desk/{id}"))
@@ -59,7 +59,7 @@ test "a set that's sent back waits for both writers, who are mailed a link" with
 
 test "an editor who wrote a set can't send it back, and a writer who leaves takes it off the desk" {
   play(() => {
-    room = school_room()
+    room = room_with_four_pies()
     room.editor.send(Server.people.set_role(account_id(room.editor, "ann@school.example"), :editor))
     id = room.draft()
     first_signing = to_sign(room.bo, id)
@@ -99,7 +99,7 @@ test "an editor who wrote a set can't send it back, and a writer who leaves take
 
 test "an editor whose page missed a set's return is stopped once" with test_tabs {
   play(() => {
-    room = school_room()
+    room = room_with_four_pies()
     id = room.submission()
     tab = room.editor.open_tab("/desk/{id}")
     tab.set_network(:offline)
@@ -127,7 +127,7 @@ fn replies_to(editor: TestClient, id: Str) -> List<Text> {
 
 test "an editor sees a set as it was sent back, and then what has changed in it" with test_tabs {
   play(() => {
-    room = school_room()
+    room = room_with_four_pies()
     id = room.submission()
     room.send_back(id, "PECAN PIE ran last week")
     as_sent_back = replies_to(room.editor, id)
@@ -178,7 +178,7 @@ test "an editor sees a set as it was sent back, and then what has changed in it"
 test "a set is compared with the version last sent back, whatever became of those answers"
     with test_tabs {
   play(() => {
-    room = school_room()
+    room = room_with_four_pies()
     id = room.submission()
     for round in 1..=11 {
       room.send_back(id, "Note {round}")

@@ -6,7 +6,7 @@ import ./drafts
 import ./invitations
 import ./main { play }
 import ./my_sets
-import ./scenes/newsroom { Newsroom, desserts_room }
+import ./scenes/newsroom { Newsroom, room_with_leftovers }
 import ./scenes/steps { add_answers, leave, seen_by, sign, stage_of }
 
 // `advance` is whichever of accepting and signing comes next. `finish` has everyone do that twice,
@@ -87,7 +87,7 @@ test "no order of steps reuses an answer, shows one early or breaks the server" 
     with scenarios {
   set_time_limit(5m)
   play(() => {
-    room = desserts_room()
+    room = room_with_leftovers()
     add_answers(room.bo, room.theme, ["Hot fudge", "Piece of cake"])
     writers = [
       room.ann,
@@ -103,7 +103,7 @@ test "no order of steps reuses an answer, shows one early or breaks the server" 
 
 test "a crash or a bad disk never leaves an invitation half accepted" with scenarios {
   play(() => {
-    room = desserts_room()
+    room = room_with_leftovers()
     _ = room.writer("Cy", ["Plum pudding", "Hot fudge"])
     (with_bo, with_cy) = (room.invite(room.ann, "Bo"), room.invite(room.ann, "Cy"))
     same_call = room.bo.with_header("idempotency-key", "accepting")

@@ -12,7 +12,8 @@ import ../people
 import ../reset
 import ../roles { Role }
 
-pub fn joined(name: Str) -> TestClient { joined_as(name, "{name}@example.com") }
+// Their address is their first name, at example.com.
+pub fn joined(name: Str) -> TestClient { joined_as(name, "{name.cut(' ').0}@example.com") }
 
 pub fn joined_as(name: Str, address: Str) -> TestClient {
   code = code_to_join(address)

@@ -1,4 +1,4 @@
-// The people and the steps that many scenes share.
+// The rooms that scenes start in, and the steps that need their theme or several of their people.
 import calls { Edit }
 import server/scenarios { TestClient }
 import ../account
@@ -16,8 +16,9 @@ import ./steps { add_answers, answer_id, id_in, leave, post_theme, seen_by, sign
 
 pub data Newsroom { editor: TestClient, ann: TestClient, bo: TestClient, theme: Text }
 
-// Ann and Bo have two pairs, of 11 and 9 letters. Her 8 and his 12 are left over.
-pub fn desserts_room() -> Newsroom {
+// "Ann" and "Bo", at example.com, have two pairs, of 11 and 9 letters. Her 8 and his 12 are left
+// over, for other writers to pair with.
+pub fn room_with_leftovers() -> Newsroom {
   editor = signed_in("admin")
   (ann, bo, theme) = (joined("Ann"), joined("Bo"), post_theme(editor, "Desserts"))
   add_answers(ann, theme, ["Easy as pie", "Piece of cake", "Cutie pie"])
@@ -25,14 +26,14 @@ pub fn desserts_room() -> Newsroom {
   Newsroom { editor, ann, bo, theme }
 }
 
-// Ann Lee and Bo Park are at school.example, and have two pairs, of 9 and 8 letters.
-pub fn school_room() -> Newsroom {
+// "Ann Lee" and "Bo Park", at school.example, have just two pairs, of 9 and 8 letters.
+pub fn room_with_four_pies(apple_clue: Str = "Fall dessert") -> Newsroom {
   editor = signed_in("admin")
   editor.send(Server.people.add_domain("school.example"))
   (ann, bo) =
     (joined_as("Ann Lee", "ann@school.example"), joined_as("Bo Park", "bo@school.example"))
   theme = post_theme(editor, "Desserts")
-  ann.send(Server.answers.add(theme, Words { text: "Apple pie", clue: "Fall dessert" }))
+  ann.send(Server.answers.add(theme, Words { text: "Apple pie", clue: apple_clue }))
   add_answers(ann, theme, ["Cherry pie"])
   add_answers(bo, theme, ["Pecan pie", "Humble pie"])
   Newsroom { editor, ann, bo, theme }
@@ -66,6 +67,13 @@ pub fn Newsroom.draft(self) -> Text {
   id = @invite(@ann, @bo.send(Server.account.me()).name)
   @bo.send(Server.invitations.accept(id))
   id
+}
+
+// The same, after giving them a third pair: her "Mud pie" and his "Pot pie".
+pub fn Newsroom.draft_of_three(self) -> Text {
+  add_answers(@ann, @theme, ["Mud pie"])
+  add_answers(@bo, @theme, ["Pot pie"])
+  @draft()
 }
 
 pub fn Newsroom.sign_both(self, id: Str) {
@@ -126,7 +134,7 @@ pub fn Newsroom.disabling(self, name: Str, is_disabled: Bool = true) -> calls.Ex
 // A newsroom in the middle of a term, to take pictures of. Ann has a set at each stage. It returns
 // the draft that's waiting for her to sign.
 pub fn busy_room() -> (Newsroom, Text) {
-  room = desserts_room()
+  room = room_with_leftovers()
   room.decide(room.submission(), :accept, "Lovely. This runs on Friday.")
   add_answers(room.ann, room.theme, ["That's a trifle", "Pie in the sky"])
   add_answers(room.bo, room.theme, ["Cherry on top"])

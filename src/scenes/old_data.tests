@@ -165,7 +165,7 @@ pub data OldText {
   answer: Text? = none,
 }
 
-// Plays a scene in `school_room`, as an earlier release would have saved it with this text.
+// Plays a scene in `room_with_four_pies`, as an earlier release would have saved it with this text.
 pub fn play_on_old(text: OldText, scene: fn(Newsroom)) {
   settings = main.scene_settings()
   scenarios.run(() => main_on_old(text), settings: settings, () => {
