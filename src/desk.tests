@@ -2,7 +2,6 @@ import tasks
 import test_tabs { css }
 import server/scenarios { anonymous, becomes_true, checkpoint, kill, start, wait }
 import ./drafts
-import ./invitations
 import ./main { play }
 import ./my_sets
 import ./people
@@ -63,7 +62,7 @@ test "two writers who swap their answers can't have the same set accepted again"
     with scenarios, test_tabs {
   play(() => {
     room = room_with_leftovers()
-    room.decide(room.submission(), :accept)
+    _ = room.accepted_set()
     add_answers(room.ann, room.theme, ["Tough cookie", "Humble pie"])
     add_answers(room.bo, room.theme, ["PIECE-OF-CAKE", "Easy as pie"])
 
@@ -86,12 +85,7 @@ test "two writers who swap their answers can't have the same set accepted again"
 
 // Has Cy and Di send in a set whose answers are new, apart from the one that's given.
 fn rival_submission(room: Newsroom, text: Str) -> Text {
-  (cy, di) =
-    (room.writer("Cy", [text, "Hot fudge"]), room.writer("Di", ["Plum pudding", "Eye candy"]))
-  id = room.invite(cy, "Di")
-  di.send(Server.invitations.accept(id))
-  Newsroom { ..room, ann: cy, bo: di }.sign_both(id)
-  id
+  room.rivals([text, "Hot fudge"], ["Plum pudding", "Eye candy"]).submission()
 }
 
 test "a set is accepted if it only shares an answer with one that's waiting, or on another theme"
@@ -139,7 +133,7 @@ test "the desk lists the longest wait first, and decided sets last" with scenari
     _ = room.submission()
     wait(1h)
     add_answers(room.bo, room.theme, ["Hot fudge"])
-    _ = Newsroom { ..room, ann: room.writer("Cy", ["Sweet nothing", "Apple pie"]) }.submission()
+    _ = room.couple(room.writer("Cy", ["Sweet nothing", "Apple pie"]), room.bo).submission()
 
     tab = room.editor.open_tab("/desk")
     expect tab.texts(css("tbody .row-link")) == ["Ann and Bo", "Cy and Bo", "Ann and Bo"]
@@ -154,7 +148,7 @@ test "a writer can't see the desk or decide, and an editor can't decide on their
     room = room_with_leftovers()
     (ed, _) = invited("ed", :editor)
     add_answers(ed, room.theme, ["Plum pudding", "Fudge it up"])
-    id = Newsroom { ..room, ann: ed }.submission()
+    id = room.couple(ed, room.bo).submission()
     deciding = Server.desk.decide(seen_by(ed, id), :accept, "")
     expect room.bo.send(Server.desk.list()) fails e and e.kind is :forbidden
     expect room.bo.send(deciding) fails e and e.kind is :forbidden
@@ -192,7 +186,7 @@ test "writers are told while no other editor could decide on their set" with sce
     room = room_with_leftovers()
     (admin, (_, cy_id)) = (room.editor, invited("cy"))
     add_answers(admin, room.theme, ["Plum pudding", "Fudge it up"])
-    own = Newsroom { ..room, ann: admin }
+    own = room.couple(admin, room.bo)
     id = own.draft()
     tabs = [admin.open_tab("/sets/{id}"), room.bo.open_tab("/sets/{id}")]
     expect not admin.send(Server.sets.needs_editor(id))

@@ -7,7 +7,7 @@ import ./drafts
 import ./invitations
 import ./main { play }
 import ./revisions
-import ./scenes/newsroom { Newsroom, room_with_leftovers }
+import ./scenes/newsroom { room_with_leftovers }
 import ./scenes/secrets { add_secret, try_writes }
 import ./scenes/steps { answer_id, id_in, leave, seen_by, sign, stage_of }
 
@@ -114,15 +114,10 @@ test "writers can't tell whether someone else's accepted set has one of their an
   set_time_limit(5m)
   two_worlds.run(play, worlds => {
     room = room_with_leftovers()
-    (cy, di) = (
-      room.writer("Cy", ["Hot fudge", "Plum pudding"]),
-      room.writer("Di", ["Mince pie", "Tough cookie"]),
-    )
-    id = room.invite(cy, "Di")
-    di.send(Server.invitations.accept(id))
-    Newsroom { ..room, ann: cy, bo: di }.sign_both(id)
+    rivals = room.rivals(["Hot fudge", "Plum pudding"], ["Mince pie", "Tough cookie"])
+    (id, cy, di) = (rivals.submission(), rivals.inviter, rivals.invitee)
     add_secret(edit worlds, room, [cy, di])
-    room.decide(room.submission(), :accept)
+    _ = room.accepted_set()
     try_writes([cy, di], cy, id)
   })
 }

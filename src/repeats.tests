@@ -1,32 +1,25 @@
 import test_tabs { BrowserTab, browser_only, css }
-import server/scenarios { becomes_true, kill, start }
+import server/scenarios { TestClient, becomes_true, kill, start }
 import ./invitations
 import ./main { play }
 import ./people
 import ./scenes/accounts { invited, rename_to, signed_in }
-import ./scenes/newsroom { Newsroom, room_with_four_pies }
+import ./scenes/newsroom { Couple, Newsroom, room_with_four_pies }
 import ./scenes/steps { add_answers, leave, post_theme, stage_of, swap_typed }
 import ./sets
 
 const by_ann_and_bo = "Already accepted, in the set by Ann Lee and Bo Park"
 const by_eve_and_flo = "Already accepted, in the set by Eve Ito and Flo Ray"
 
-// The same newsroom, with Cy and Di in the places of Ann and Bo.
-fn cy_and_di(room: Newsroom) -> Newsroom {
-  cy = room.writer("Cy Diaz", ["APPLE-PIE", "Quince pie"])
-  Newsroom { ..room, ann: cy, bo: room.writer("Di Wu", ["Lemon pie", "Banana pie"]) }
+// Cy has one of Ann's answers.
+fn cy_and_di(room: Newsroom) -> Couple {
+  room.rivals(["APPLE-PIE", "Quince pie"], ["Lemon pie", "Banana pie"])
 }
 
-fn eve_and_flo(room: Newsroom) -> Newsroom {
+// Eve has one of Di's.
+fn eve_and_flo(room: Newsroom) -> Couple {
   eve = room.writer("Eve Ito", ["Mince pie", "Banana pie"])
-  Newsroom { ..room, ann: eve, bo: room.writer("Flo Ray", ["Peach pie", "Turtle pie"]) }
-}
-
-// Has the room's two writers send in a set, which is accepted, and returns its id.
-fn accepted(room: Newsroom) -> Text {
-  id = room.submission()
-  room.decide(id, :accept)
-  id
+  room.couple(eve, room.writer("Flo Ray", ["Peach pie", "Turtle pie"]))
 }
 
 // Each marked answer in the list of pairs, with its mark. It checks that the page has no others.
@@ -39,15 +32,15 @@ fn marks(tab: BrowserTab) -> List<(Text, Text)> {
 }
 
 // The badges on the desk, from its top.
-fn badges(room: Newsroom) -> List<Text> { room.editor.open_tab("/desk").texts(css("tbody .badge")) }
+fn badges(editor: TestClient) -> List<Text> { editor.open_tab("/desk").texts(css("tbody .badge")) }
 
 test "an editor sees which answer is already accepted, and in which set" with scenarios, test_tabs {
   play(() => {
     room = room_with_four_pies()
-    (first, waiting) = (accepted(room), cy_and_di(room).submission())
+    (first, waiting) = (room.accepted_set(), cy_and_di(room).submission())
     tab = room.editor.open_tab("/desk/{waiting}")
     expect marks(tab) == [("APPLE-PIE", by_ann_and_bo)]
-    expect badges(room) == ["Waiting", "1 repeat", "Accepted"]
+    expect badges(room.editor) == ["Waiting", "1 repeat", "Accepted"]
     expect room.decide(waiting, :accept) fails e
       and e.message
         == "One of these answers is already in an accepted set on this theme, by Ann Lee and Bo Park."
@@ -61,7 +54,7 @@ test "an editor sees which answer is already accepted, and in which set" with sc
 test "a mark keeps the signed names through a restart, and isn't copied" with scenarios, test_tabs {
   play(() => {
     room = room_with_four_pies()
-    (_, waiting) = (accepted(room), cy_and_di(room).submission())
+    (_, waiting) = (room.accepted_set(), cy_and_di(room).submission())
     rename_to(room.bo, "Robert Park")
     kill()
     start([])
@@ -84,11 +77,11 @@ test "a mark keeps the signed names through a restart, and isn't copied" with sc
 test "each mark names its own accepted set" with scenarios, test_tabs {
   play(() => {
     room = room_with_four_pies()
-    (_, waiting) = (accepted(room), cy_and_di(room).submission())
-    second = accepted(eve_and_flo(room))
+    (_, waiting) = (room.accepted_set(), cy_and_di(room).submission())
+    second = eve_and_flo(room).accepted_set()
     tab = room.editor.open_tab("/desk/{waiting}")
     expect marks(tab) == [("Banana pie", by_eve_and_flo), ("APPLE-PIE", by_ann_and_bo)]
-    expect badges(room) == ["Waiting", "2 repeats", "Accepted", "Accepted"]
+    expect badges(room.editor) == ["Waiting", "2 repeats", "Accepted", "Accepted"]
     tab.click(by_eve_and_flo)
     expect tab.address() == "/desk/{second}"
   })
@@ -128,12 +121,12 @@ test "a set that was passed on, or accepted on another theme, causes no mark"
       pies = Newsroom { ..room, theme: post_theme(room.editor, "Pies") }
       add_answers(room.ann, pies.theme, ["Apple pie", "Cherry pie"])
       add_answers(room.bo, pies.theme, ["Pecan pie", "Humble pie"])
-      _ = accepted(pies)
+      _ = pies.accepted_set()
     }
 
     waiting = cy_and_di(room).submission()
     expect marks(room.editor.open_tab("/desk/{waiting}")).is_empty()
-    expect badges(room) == ["Waiting", if is_passed { "Passed" } else { "Accepted" }]
+    expect badges(room.editor) == ["Waiting", if is_passed { "Passed" } else { "Accepted" }]
     room.decide(waiting, :accept)
   })
 }
@@ -142,13 +135,13 @@ test "a set that's sent back keeps its mark until it returns without that answer
     with scenarios, test_tabs {
   play(() => {
     room = room_with_four_pies()
-    (_, rivals) = (accepted(room), cy_and_di(room))
+    (_, rivals) = (room.accepted_set(), cy_and_di(room))
     id = rivals.submission()
     room.send_back(id)
     expect marks(room.editor.open_tab("/desk/{id}")) == [("APPLE-PIE", by_ann_and_bo)]
-    expect badges(room) == ["Sent back", "Accepted"]
+    expect badges(room.editor) == ["Sent back", "Accepted"]
 
-    swap_typed(rivals.ann, id, "APPLE-PIE", "Peach pie")
+    swap_typed(rivals.inviter, id, "APPLE-PIE", "Peach pie")
     expect marks(room.editor.open_tab("/desk/{id}")) == [("APPLE-PIE", by_ann_and_bo)]
 
     rivals.sign_both(id)
@@ -164,10 +157,10 @@ test "a repeat that's swapped in is marked once the set returns, but not among t
     with scenarios, test_tabs {
   play(() => {
     room = room_with_four_pies()
-    (_, others) = (accepted(room), eve_and_flo(room))
+    (_, others) = (room.accepted_set(), eve_and_flo(room))
     id = others.submission()
     room.send_back(id)
-    swap_typed(others.ann, id, "Mince pie", "Pécan pie")
+    swap_typed(others.inviter, id, "Mince pie", "Pécan pie")
     expect marks(room.editor.open_tab("/desk/{id}")).is_empty()
 
     others.sign_both(id)
@@ -180,25 +173,26 @@ test "a repeat that's swapped in is marked once the set returns, but not among t
 test "a set has no marks once it's passed on" with scenarios, test_tabs {
   play(() => {
     room = room_with_four_pies()
-    (_, waiting) = (accepted(room), cy_and_di(room).submission())
+    (_, waiting) = (room.accepted_set(), cy_and_di(room).submission())
     room.decide(waiting, :pass)
     expect marks(room.editor.open_tab("/desk/{waiting}")).is_empty()
-    expect badges(room) == ["Passed", "Accepted"]
+    expect badges(room.editor) == ["Passed", "Accepted"]
   })
 }
 
 test "the desk counts each waiting set's repeats on its own theme" with scenarios, test_tabs {
   play(() => {
     room = room_with_four_pies()
-    (_, rivals) = (accepted(room), cy_and_di(room))
+    (_, rivals) = (room.accepted_set(), cy_and_di(room))
     pies = Newsroom { ..room, theme: post_theme(room.editor, "Pies") }
     for it in [pies, room] {
       add_answers(it.ann, it.theme, ["Pecan pie", "Humble pie"])
       add_answers(it.bo, it.theme, ["Apple pie", "Cherry pie"])
     }
 
-    for it in [rivals, pies, room] { _ = it.submission() }
-    expect badges(room) == ["Waiting", "1 repeat", "Waiting", "Waiting", "4 repeats", "Accepted"]
+    _ = (rivals.submission(), pies.submission(), room.submission())
+    expect badges(room.editor)
+      == ["Waiting", "1 repeat", "Waiting", "Waiting", "4 repeats", "Accepted"]
   })
 }
 
@@ -207,7 +201,7 @@ test "a mark fits on a phone, even with the longest names" with scenarios, test_
   play(() => {
     room = room_with_four_pies()
     for it in [room.ann, room.bo] { rename_to(it, "W".repeat(100)) }
-    (_, waiting) = (accepted(room), cy_and_di(room).submission())
+    (_, waiting) = (room.accepted_set(), cy_and_di(room).submission())
     tab = room.editor.open_tab("/desk/{waiting}")
     tab.resize(320, 640)
     expect tab.count(css(".repeat")) == 1 and not tab.overflows_horizontally(css("html, .repeat"))
@@ -221,10 +215,10 @@ test "writers aren't shown that someone else's accepted set has their answer"
     with scenarios, test_tabs {
   play(() => {
     room = room_with_four_pies()
-    (first, rivals) = (accepted(room), cy_and_di(room))
+    (first, rivals) = (room.accepted_set(), cy_and_di(room))
     id = rivals.submission()
     for _ in 0..2 {
-      for it in [rivals.ann, rivals.bo] {
+      for it in [rivals.inviter, rivals.invitee] {
         tab = it.open_tab("/desk/{id}")
         expect marks(tab).is_empty()
         expect not tab.received_text().contains(first)
@@ -241,7 +235,7 @@ test "a writer sees marks for their own accepted set, but none on an answer that
     with scenarios, test_tabs {
   play(() => {
     room = room_with_four_pies()
-    (first, cy) = (accepted(room), cy_and_di(room).ann)
+    (first, cy) = (room.accepted_set(), cy_and_di(room).inviter)
     add_answers(room.ann, room.theme, ["Pecan pie", "Turtle pie"])
     id = room.invite(room.ann, "Cy Diaz")
     tab = room.ann.open_tab("/sets/{id}")
@@ -263,16 +257,16 @@ test "an editor who writes sees marks on what they can read, until they're demot
     with scenarios, test_tabs {
   play(() => {
     room = room_with_four_pies()
-    (_, (ed, ed_id)) = (accepted(room), invited("ed", :editor))
-    cy = cy_and_di(room).ann
+    (_, (ed, ed_id)) = (room.accepted_set(), invited("ed", :editor))
+    cy = cy_and_di(room).inviter
     add_answers(ed, room.theme, ["Mince pie", "Turtle pie"])
     id = room.invite(ed, "Cy Diaz")
     expect ed.send(Server.sets.one(id)).repeats.is_empty()
 
     cy.send(Server.invitations.accept(id))
-    Newsroom { ..room, ann: ed, bo: cy }.sign_both(id)
+    room.couple(ed, cy).sign_both(id)
     expect marks(ed.open_tab("/sets/{id}")) == [("APPLE-PIE", by_ann_and_bo)]
-    expect badges(Newsroom { ..room, editor: ed }) == ["Waiting", "1 repeat", "Accepted"]
+    expect badges(ed) == ["Waiting", "1 repeat", "Accepted"]
 
     room.editor.send(Server.people.set_role(ed_id, :writer))
     expect signed_in("ed").send(Server.sets.one(id)).repeats.is_empty()

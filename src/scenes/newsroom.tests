@@ -62,31 +62,6 @@ pub fn Newsroom.id_of(self, writer: TestClient, name: Str) -> Text {
   (matches.first_where(found => found.name == name) else panic("they don't match")).writer_id
 }
 
-// Has Ann invite Bo, who accepts, and returns the set's id.
-pub fn Newsroom.draft(self) -> Text {
-  id = @invite(@ann, @bo.send(Server.account.me()).name)
-  @bo.send(Server.invitations.accept(id))
-  id
-}
-
-// The same, after giving them a third pair: her "Mud pie" and his "Pot pie".
-pub fn Newsroom.draft_of_three(self) -> Text {
-  add_answers(@ann, @theme, ["Mud pie"])
-  add_answers(@bo, @theme, ["Pot pie"])
-  @draft()
-}
-
-pub fn Newsroom.sign_both(self, id: Str) {
-  for writer in [@ann, @bo] { sign(writer, id) }
-}
-
-// Has Ann and Bo send the editor a set, and returns its id.
-pub fn Newsroom.submission(self) -> Text {
-  id = @draft()
-  @sign_both(id)
-  id
-}
-
 pub fn Newsroom.decide(self, id: Str, decision: Decision, note: Str = "") {
   @editor.send(Server.desk.decide(seen_by(@editor, id), decision, note))
 }
@@ -101,9 +76,75 @@ pub fn Newsroom.swap(self, writer: TestClient, id: Str, text: Str, new_text: Str
   writer.send(Server.revisions.swap(id, id_in(writer, id, text), new_id))
 }
 
-// Has Ann invite Bo, takes their set to this stage, and returns its id.
+pub fn Newsroom.pass_deadline(self) {
+  was = @editor.send(Server.themes.one(@theme)).details
+  closed = Details { ..was, deadline: Moment.epoch() }
+  _ = @editor.send(Server.themes.update(@theme, Edit.of(was, closed)))
+}
+
+// The call that disables or enables the writer with this address at school.example.
+pub fn Newsroom.disabling(self, name: Str, is_disabled: Bool = true) -> calls.ExportCall<()> {
+  Server.people.set_disabled(account_id(@editor, "{name}@school.example"), is_disabled)
+}
+
+// ## Making a set
+// Each step that begins a set returns its id.
+
+// Two writers who make sets together on the room's theme.
+pub data Couple { room: Newsroom, inviter: TestClient, invitee: TestClient }
+
+pub fn Newsroom.couple(self, inviter: TestClient, invitee: TestClient) -> Couple {
+  Couple { room: self, inviter, invitee }
+}
+
+// Has Cy Diaz and Di Wu join, with these answers.
+pub fn Newsroom.rivals(self, cys: [Str], dis: [Str]) -> Couple {
+  @couple(@writer("Cy Diaz", cys), @writer("Di Wu", dis))
+}
+
+fn Couple.invitation(self) -> Text {
+  @room.invite(@inviter, @invitee.send(Server.account.me()).name)
+}
+
+pub fn Couple.draft(self) -> Text {
+  id = @invitation()
+  @invitee.send(Server.invitations.accept(id))
+  id
+}
+
+pub fn Couple.sign_both(self, id: Str) {
+  for writer in [@inviter, @invitee] { sign(writer, id) }
+}
+
+pub fn Couple.submission(self) -> Text {
+  id = @draft()
+  @sign_both(id)
+  id
+}
+
+pub fn Couple.accepted_set(self) -> Text {
+  id = @submission()
+  @room.decide(id, :accept)
+  id
+}
+
+// Most scenes are about Ann and Bo, so the room has their steps too.
+fn Newsroom.ann_and_bo(self) -> Couple { @couple(@ann, @bo) }
+pub fn Newsroom.draft(self) -> Text { @ann_and_bo().draft() }
+pub fn Newsroom.sign_both(self, id: Str) { @ann_and_bo().sign_both(id) }
+pub fn Newsroom.submission(self) -> Text { @ann_and_bo().submission() }
+pub fn Newsroom.accepted_set(self) -> Text { @ann_and_bo().accepted_set() }
+
+// Has Ann and Bo agree on a set with a third pair, of her "Mud pie" and his "Pot pie".
+pub fn Newsroom.draft_of_three(self) -> Text {
+  add_answers(@ann, @theme, ["Mud pie"])
+  add_answers(@bo, @theme, ["Pot pie"])
+  @draft()
+}
+
+// Takes Ann and Bo's set to this stage, in `room_with_four_pies`.
 pub fn Newsroom.set_at(self, stage: Stage) -> Text {
-  id = @invite(@ann, "Bo Park")
+  id = @ann_and_bo().invitation()
   if stage.was_agreed { @bo.send(Server.invitations.accept(id)) }
   if stage.is_with_editor { @sign_both(id) }
   match stage {
@@ -120,16 +161,7 @@ pub fn Newsroom.set_at(self, stage: Stage) -> Text {
   id
 }
 
-pub fn Newsroom.pass_deadline(self) {
-  was = @editor.send(Server.themes.one(@theme)).details
-  closed = Details { ..was, deadline: Moment.epoch() }
-  _ = @editor.send(Server.themes.update(@theme, Edit.of(was, closed)))
-}
-
-// The call that disables or enables the writer with this address at school.example.
-pub fn Newsroom.disabling(self, name: Str, is_disabled: Bool = true) -> calls.ExportCall<()> {
-  Server.people.set_disabled(account_id(@editor, "{name}@school.example"), is_disabled)
-}
+// ## For pictures
 
 // A newsroom in the middle of a term, to take pictures of. Ann has a set at each stage. It returns
 // the draft that's waiting for her to sign.
