@@ -95,6 +95,25 @@ test "a saved answer with a letter in brackets keeps its length, and can still b
   })
 }
 
+test "a saved answer with a letter in brackets can only be edited to one without it"
+    with scenarios, test_tabs {
+  play_on_old(OldText { answer: "⒫ie tin" }, room => {
+    before = room.ann.send(Server.answers.mine(room.theme))
+    tab = room.ann.open_tab("/themes/{room.theme}")
+    expect tab.texts(css(".answer .length")) == ["9", "8", "5"]
+    tab.click("Edit ⒫ie tin")
+    tab.type(css("dialog input:not(#edited-answer)"), "Baker's need")
+    tab.click("Save")
+    expect tab.texts(css(".field-error")) == ["Write ⒫ with the letters A to Z."]
+    expect room.ann.send(Server.answers.mine(room.theme)) == before
+
+    tab.type(css("#edited-answer"), "Pie tin")
+    tab.click("Save")
+    expect tab.texts(css(".answer .length")) == ["9", "8", "6"]
+    expect tab.texts(css(".answer .caption"))[2] == "Pie tin · Baker's need"
+  })
+}
+
 test "a writer edits an answer, and then removes it" with scenarios, test_tabs {
   play(() => {
     (ann, theme) = (joined("ann"), post_theme(signed_in("admin"), "Desserts"))

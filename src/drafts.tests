@@ -4,8 +4,10 @@ import server/scenarios { becomes_true }
 import ./answers { Words }
 import ./invitations
 import ./main { play }
-import ./scenes/newsroom { room_with_leftovers }
-import ./scenes/steps { answer_id, leave, seen_by, sign, stage_of, texts_in, to_leave, to_sign }
+import ./scenes/newsroom { room_with_four_pies, room_with_leftovers }
+import ./scenes/steps {
+  add_answers, answer_id, leave, seen_by, sign, stage_of, texts_in, to_leave, to_sign,
+}
 import ./sets
 
 test "a set goes to the editor when both have signed, and not before" with scenarios, test_tabs {
@@ -151,5 +153,18 @@ test "the grid has each pair in opposite rows" with scenarios, test_tabs {
     ] {
       expect tab.count(css(".sketch {square}")) == 1
     }
+  })
+}
+
+test "the grid has just the four longest of five pairs" with scenarios, test_tabs {
+  play(() => {
+    room = room_with_four_pies(apple_clue: "")
+    add_answers(room.ann, room.theme, ["Pumpkin pie", "Lime pie", "Mud pie"])
+    add_answers(room.bo, room.theme, ["Rhubarb pie", "Pork pie", "Pot pie"])
+    tab = room.ann.open_tab("/sets/{room.draft()}")
+    expect tab.texts(css(".pair .length")) == ["10", "9", "8", "7", "6"]
+    expect tab.is_visible("One way to place the 4 longest pairs in a 21 × 21 puzzle.")
+    expect tab.texts(css(".sketch text")).join("")
+      == "PUMPKINPIERHUBARBPIECHERRYPIEHUMBLEPIEAPPLEPIEPECANPIELIMEPIEPORKPIE"
   })
 }

@@ -5,7 +5,7 @@ import ./answers { Words }
 import ./main { play }
 import ./partners
 import ./people
-import ./scenes/newsroom { room_with_leftovers }
+import ./scenes/newsroom { room_with_four_pies, room_with_leftovers }
 import ./scenes/steps { add_answers, answer_id, post_theme, stage_of, texts_in }
 import ./set_rows { Stage }
 
@@ -237,6 +237,29 @@ test "a writer is warned that removing an answer ends an invitation" with scenar
     tab = room.ann.open_tab("/themes/{room.theme}")
     tab.click(button)
     expect tab.is_visible("Changing this answer ends the open invitation that it's in.")
+  })
+}
+
+test "a new clue ends an invitation, but saving an answer unchanged doesn't"
+    with scenarios, test_tabs {
+  play(() => {
+    room = room_with_four_pies(apple_clue: "")
+    id = room.invite(room.ann, "Bo Park")
+    tab = room.ann.open_tab("/themes/{room.theme}")
+    tab.click("Edit Apple pie")
+    tab.click("Save")
+    expect tab.count(css("dialog")) == 0 and stage_of(room.ann, id) is :invited
+
+    tab.click("Edit Apple pie")
+    tab.type(css("dialog input:not(#edited-answer)"), "Fall dessert")
+    tab.click("Save")
+    expect tab.texts(css(".answer .caption")) == ["Cherry pie", "Apple pie · Fall dessert"]
+    expect tab.texts(css(".matches .entry > span:first-child")) == ["Bo Park · 2 pairs"]
+    expect room.bo.send(Server.invitations.accept(id)) fails e and e.message.contains("has lapsed")
+
+    tab.visit("/sets/{id}")
+    expect tab.is_visible("This invitation has lapsed")
+    expect tab.texts(css(".pair .caption")) == ["Cherry pie", "Hidden", "Apple pie", "Hidden"]
   })
 }
 

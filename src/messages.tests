@@ -5,6 +5,7 @@ import ./invitations
 import ./main { play }
 import ./scenes/newsroom { room_with_four_pies, room_with_leftovers }
 import ./scenes/steps { add_answers, leave }
+import ./set_rows { Stage }
 
 test "two writers talk, and each message is sent once" with scenarios, test_tabs {
   play(() => {
@@ -46,6 +47,20 @@ test "a writer who has left a set gets no more messages there" with scenarios {
     expect room.ann.send(Server.messages.send(id, "Come back!")) fails e
       and e.message.contains("has left")
     expect room.ann.send(Server.messages.list(id)).size == 1
+  })
+}
+
+test "partners can still talk in private once the editor has decided" with scenarios, test_tabs {
+  stage = each(Stage.accepted, Stage.passed)
+  play(() => {
+    room = room_with_four_pies(apple_clue: "")
+    id = room.set_at(stage)
+    ann = room.ann.open_tab("/sets/{id}")
+    ann.type("Message", "Thanks!")
+    ann.click("Send")
+    expect room.bo.open_tab("/sets/{id}").texts(css(".message p")) == ["Thanks!"]
+    expect room.editor.send(Server.messages.list(id)).is_empty()
+    expect not room.editor.open_tab("/desk/{id}").received_text().contains("Thanks!")
   })
 }
 

@@ -1,9 +1,11 @@
-import test_tabs { open_tab }
+import test_tabs { css }
 import server/scenarios { anonymous, checkpoint }
+import ./account
 import ./main { play }
 import ./people
 import ./reset
-import ./scenes/accounts { account_id, invited, mailed_code, signed_in }
+import ./scenes/accounts { account_id, code_mailed_to, invited, joined_as, mailed_code, signed_in }
+import ./scenes/newsroom { room_with_four_pies }
 
 test "an admin invites someone as an editor, demotes them, and disables them"
     with scenarios, test_tabs {
@@ -42,5 +44,31 @@ test "an admin can disable another, even the first, but not themselves" with sce
     ann.send(Server.people.set_disabled(account_id(ann, "admin@example.com"), true))
     expect first.send(Server.people.list()) fails e and e.kind is :signed_out
     expect ann.send(Server.people.set_disabled(ann_id, true)) fails e and e.kind is :forbidden
+  })
+}
+
+test "only someone who hasn't joined can be deleted, which ends their link and frees their address"
+    with scenarios, test_tabs {
+  play(() => {
+    room = room_with_four_pies(apple_clue: "")
+    (office, since) = (room.editor.open_tab("/people"), checkpoint())
+    office.type("Their name", "Cy Diaz")
+    office.type("Their email", "cy@school.example")
+    office.click("Invite")
+    code = code_mailed_to("cy@school.example", since)
+    expect office.texts(css("tbody .badge")) == ["admin", "writer", "writer", "writer, invited"]
+    expect office.count(css("button", text: "Delete")) == 1
+
+    office.click("Delete cy@school.example")
+    expect not office.is_visible("Cy Diaz")
+    expect anonymous().send(Server.reset.set_password(code, "a-password")) fails e
+      and e.kind is :invalid
+    expect joined_as("Cy D.", "cy@school.example").send(Server.account.me()).name == "Cy D."
+
+    deleting = Server.people.withdraw(account_id(room.editor, "bo@school.example"))
+    expect room.editor.send(deleting) fails e and e.kind is :invalid
+    for bo in [room.bo, signed_in("bo", "school.example")] {
+      expect bo.send(Server.account.me()).name == "Bo Park" and room.matches_of(bo) == ["Ann Lee"]
+    }
   })
 }

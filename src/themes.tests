@@ -1,8 +1,10 @@
 import test_tabs { css, open_tab }
 import server/scenarios { anonymous, wait }
+import ./answers { Words }
 import ./main { play }
 import ./scenes/accounts { join_by_form, joined, signed_in }
-import ./scenes/steps { post_theme }
+import ./scenes/newsroom { room_with_four_pies }
+import ./scenes/steps { add_answers, answer_id, post_theme }
 
 test "an editor posts a theme, and a writer who joins sees it" with scenarios, test_tabs {
   play(() => {
@@ -48,6 +50,37 @@ test "an editor closes a theme by moving its deadline" with scenarios, test_tabs
     tab.type("Deadline", "2027-03-01T08:00")
     tab.click("Save")
     expect tab.has_text(css("main"), "Closed Mar 1, 2027, 8:00")
+  })
+}
+
+test "a closed theme only lets a writer remove answers, until it's reopened"
+    with scenarios, test_tabs {
+  play(() => {
+    room = room_with_four_pies(apple_clue: "")
+    add_answers(room.ann, room.theme, ["Mud pie"])
+    room.pass_deadline()
+    page = "/themes/{room.theme}"
+    tab = room.ann.open_tab(page)
+    expect tab.has_text(css("main"), "This theme has closed.")
+    expect tab.count(css("form")) == 0 and not tab.is_visible("Possible partners")
+    expect tab.is_visible("Remove Mud pie") and not tab.is_visible("Edit Mud pie")
+
+    mud = answer_id(room.ann, room.theme, "Mud pie")
+    expect room.ann.send(Server.answers.replace(mud, Words { text: "Mud cake", clue: "" })) fails e
+      and e.message.contains("deadline has passed")
+    tab.click("Remove Mud pie")
+    tab.click("Remove")
+    expect tab.texts(css(".answer .caption")) == ["Cherry pie", "Apple pie"]
+    expect room.editor.open_tab(page).is_visible("You didn't answer this theme.")
+
+    room.move_deadline(Clock.now() + 24h)
+    tab.reload()
+    tab.type("Answer", "Pot pie")
+    tab.click("Add answer")
+    expect tab.texts(css(".answer .caption")) == ["Cherry pie", "Apple pie", "Pot pie"]
+    tab.click("Invite Bo Park")
+    tab.click("Send invitation")
+    expect tab.is_visible("Waiting for Bo Park to reply")
   })
 }
 

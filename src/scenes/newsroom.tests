@@ -76,11 +76,12 @@ pub fn Newsroom.swap(self, writer: TestClient, id: Str, text: Str, new_text: Str
   writer.send(Server.revisions.swap(id, id_in(writer, id, text), new_id))
 }
 
-pub fn Newsroom.pass_deadline(self) {
+pub fn Newsroom.move_deadline(self, deadline: Moment) {
   was = @editor.send(Server.themes.one(@theme)).details
-  closed = Details { ..was, deadline: Moment.epoch() }
-  _ = @editor.send(Server.themes.update(@theme, Edit.of(was, closed)))
+  _ = @editor.send(Server.themes.update(@theme, Edit.of(was, Details { ..was, deadline })))
 }
+
+pub fn Newsroom.pass_deadline(self) { @move_deadline(Moment.epoch()) }
 
 // The call that disables or enables the writer with this address at school.example.
 pub fn Newsroom.disabling(self, name: Str, is_disabled: Bool = true) -> calls.ExportCall<()> {
