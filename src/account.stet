@@ -49,9 +49,7 @@ export query school_domains(_user: User?, db: State) -> List<Text> by anyone {
 }
 
 // The page calls this twice: the first call mails a code, and the second brings it. Without that, a
-// stranger could take someone's address, and be given their records by staff who go by it. The
-// function that's passed last runs in the transaction that adds the user. It can refuse them or
-// save rows.
+// stranger could join under a student's address, which is how writers tell who a partner is.
 export mutation join(
   edit session: Session,
   name: UserName,

@@ -12,7 +12,7 @@ pub fn play(scene: fn()) {
   })
 }
 
-// Put any settings that the server needs here, as in "LIMIT=5".
+// These add the admin, and send mail to a fake relay, where a scene can read it.
 pub fn scene_settings() -> List<Text> {
   [
     "ADMIN_EMAIL=admin@example.com",

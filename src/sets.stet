@@ -18,8 +18,10 @@ pub data ShownAnswer { key id: Text, length: Int, is_yellow: Bool, words: Words?
 pub data ShownPair { first: ShownAnswer, second: ShownAnswer, may_drop: Bool }
 pub data Writer { name: Text, address: Text, has_signed: Bool }
 
-// What someone had in front of them when they pressed a button. It leaves out the signatures, so
-// that one writer's doesn't make the other start again. An answer's id stands for its clue too.
+// A move says what its screen showed, and is refused if that has changed. Dropping a pair, deciding
+// and sending back go by these, signing goes by `Signing`, and leaving goes by `Leaving`. None of
+// them has the signatures, so one writer's doesn't make the other start again. An answer's id stands
+// for its clue too.
 pub data Terms { id: Text, stage: Stage, answer_ids: List<Text>, times_sent_back: Int }
 
 fn Terms.new(id: Str, set: AnswerSet) -> Terms {
