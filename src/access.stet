@@ -102,8 +102,8 @@ table who_may(move: Move) -> Str {
   :decide             => "Only an editor who didn't write it can decide on a set."
 }
 
-// What to tell someone whose screen showed an earlier stage.
-table news(stage: Stage) -> Str {
+// Why a move is refused at this stage, for someone whose screen showed an earlier one.
+table why_not_now(stage: Stage) -> Str {
   :invited   => "This invitation hasn't been accepted yet."
   :declined  => "This invitation was declined."
   :withdrawn => "This invitation was withdrawn."
@@ -213,7 +213,7 @@ pub fn set_to_move(db: State, user: User, id: Str, move: Move) -> AnswerSet {
     fail calls.invalid("This set has been sent back to its writers.")
   }
 
-  fail calls.invalid(news(saved.stage))
+  fail calls.invalid(why_not_now(saved.stage))
 }
 
 // Returns the set and the answer, if it's the user's own and they may change it there now.

@@ -4,9 +4,9 @@ import fields
 import server/backend { Staff, Tx, User }
 import ./access
 import ./bylines
-import ./notices
 import ./partners { Outline }
 import ./repeats { Catalog }
+import ./set_mail
 import ./set_rows { AnswerSet, EditorNote, SendBackNote, SentBack }
 import ./sets { Terms }
 import ./sound
@@ -92,7 +92,7 @@ export mutation decide(
   moved = set.moved_to(if decision is :accept { :accepted } else { :passed }, tx.now)
   db.sets.put(seen.value.id, AnswerSet { ..moved, editor_note: note })
   for writer_id in [set.inviter_id, set.invitee_id] {
-    notices.tell(edit tx, writer_id, seen.value.id, :decided)
+    set_mail.tell(edit tx, writer_id, seen.value.id, :decided)
   }
 }
 
@@ -114,13 +114,13 @@ export mutation send_back(
   }
 
   (id, set) = (seen.value.id, sets.unchanged(db, user, seen, :decide))
-  reasons = sets.disabled_notices(db, set)
-  if not reasons.is_empty() { fail calls.invalid(reasons.join(" ")) }
+  notices = sets.disabled_notices(db, set)
+  if not notices.is_empty() { fail calls.invalid(notices.join(" ")) }
   version = SentBack { pairs: set.pairs, at: tx.now, count: set.times_sent_back() + 1 }
   db.notes.insert((id, version.count), note)
   draft = set.moved_to(:drafting, tx.now)
   db.sets.put(id, AnswerSet { ..draft, first_signer_id: none, sent_back: version })
   for writer_id in [set.inviter_id, set.invitee_id] {
-    notices.tell(edit tx, writer_id, id, :sent_back)
+    set_mail.tell(edit tx, writer_id, id, :sent_back)
   }
 }

@@ -3,8 +3,8 @@ import calls { Seen }
 import server/backend { Tx, User }
 import ./access
 import ./bylines
-import ./notices
 import ./pairing
+import ./set_mail
 import ./set_rows { AnswerSet, Stage }
 import ./sets { Leaving, Signing, Terms }
 import ./state { State }
@@ -29,10 +29,10 @@ export mutation sign(user: User, edit db: State, edit tx: Tx, seen: Seen<Signing
   partner_id = set.partner_of(user.id)
   if set.first_signer_id == partner_id {
     db.sets.put(id, set.moved_to(:submitted, tx.now))
-    notices.tell_editors(edit tx, id, set)
+    set_mail.tell_editors(edit tx, id, set)
   } else if set.first_signer_id != user.id {
     db.sets.put(id, AnswerSet { ..set, first_signer_id: user.id, moved_at: tx.now })
-    notices.tell(edit tx, partner_id, id, :signed)
+    set_mail.tell(edit tx, partner_id, id, :signed)
   }
 }
 
@@ -67,5 +67,5 @@ export mutation leave(user: User, edit db: State, edit tx: Tx, seen: Seen<Leavin
   set = access.set_to_move(db, user, seen.value.id, :leave)
   seen.check_unchanged(Leaving(seen.value.id, set))
   db.sets.put(seen.value.id, set.moved_to(:dissolved, tx.now))
-  notices.tell(edit tx, set.partner_of(user.id), seen.value.id, :left)
+  set_mail.tell(edit tx, set.partner_of(user.id), seen.value.id, :left)
 }

@@ -3,9 +3,9 @@
 import calls
 import server/backend { Tx, User }
 import ./access
-import ./notices
 import ./pairing { Pair }
 import ./pools { Pool }
+import ./set_mail
 import ./set_rows { AnswerSet, Stage }
 import ./sound
 import ./state { State }
@@ -57,7 +57,7 @@ export mutation invite(
     moved_at: tx.now,
   })
 
-  notices.tell(edit tx, partner_id, id, :invited)
+  set_mail.tell(edit tx, partner_id, id, :invited)
   id
 }
 
@@ -182,7 +182,7 @@ export mutation accept(user: User, edit db: State, edit tx: Tx, id: Text) {
   prove db.sets.row(id) is some(agreed)
     and every answer_id in set.answer_ids() { agreed.takes(answer_id) }
   prove every answer_id in set.answer_ids() { sound.is_taken(db, answer_id) }
-  notices.tell(edit tx, set.inviter_id, id, :agreed)
+  set_mail.tell(edit tx, set.inviter_id, id, :agreed)
 }
 
 export mutation decline(user: User, edit db: State, edit tx: Tx, id: Text) {

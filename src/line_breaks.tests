@@ -7,13 +7,13 @@ import ./answers { Words }
 import ./invitations
 import ./main { play }
 import ./messages
-import ./notices { News }
 import ./people
 import ./revisions
 import ./scenes/accounts { code_to_join, rename_to }
 import ./scenes/newsroom { room_with_four_pies }
 import ./scenes/old_data { OldText, play_on_old }
 import ./scenes/steps { answer_id, id_in, leave, post_theme, stage_of }
+import ./set_mail { News }
 import ./sets
 import ./themes { Details }
 

@@ -9,7 +9,9 @@ import ./invitations
 import ./main { play }
 import ./revisions
 import ./scenes/newsroom { Newsroom, room_with_four_pies }
-import ./scenes/steps { add_answers, answer_id, clue_in, id_in, seen_by, set_clue, sign, stage_of, texts_in, to_sign }
+import ./scenes/steps {
+  add_answers, answer_id, clue_in, id_in, seen_by, set_clue, sign, stage_of, texts_in, to_sign,
+}
 import ./sets { ShownAnswer, Signing, Terms }
 
 with scenarios

@@ -10,11 +10,11 @@ import ./drafts
 import ./invitations
 import ./messages
 import ./my_sets
-import ./notices
 import ./partners
 import ./people
 import ./reset
 import ./revisions
+import ./set_mail
 import ./sets
 import ./state { database }
 
@@ -42,7 +42,7 @@ pub fn add(edit router: backend.Router) {
   backend.add_sign_out(edit router, database)
   router.background(() => account_mail.send_codes(database))
   router.background(() => account_mail.send_links(database))
-  router.background(() => notices.send_all())
+  router.background(() => set_mail.send_all())
 }
 
 // Says who sent each request.

@@ -9,7 +9,9 @@ import ./my_sets
 import ./people
 import ./scenes/accounts { account_id, rename_to }
 import ./scenes/newsroom { room_with_four_pies }
-import ./scenes/steps { answer_id, leave, seen_by, set_clue, sign, stage_of, swap_typed, texts_in, to_sign }
+import ./scenes/steps {
+  answer_id, leave, seen_by, set_clue, sign, stage_of, swap_typed, texts_in, to_sign,
+}
 import ./sets
 
 with scenarios

@@ -45,7 +45,8 @@ pub data SentBack { pairs: List<Pair>, at: Moment, count: Int }
 pub data Names { inviter: Text, invitee: Text }
 
 // `first_signer_id` is the writer who has signed these pairs, and `signed_names` is what the two
-// were called then. The second signature submits the set.
+// were called then. The second signature submits the set. `editor_note` is only the note that came
+// with accepting it or passing on it. Those that came with sending it back are in `State.notes`.
 pub data AnswerSet {
   theme_id: Text,
   inviter_id: Text,

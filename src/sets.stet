@@ -20,8 +20,8 @@ pub data Writer { name: Text, address: Text, has_signed: Bool }
 
 // A move says what its screen showed, and is refused if that has changed. Dropping a pair, deciding
 // and sending back go by these, signing goes by `Signing`, and leaving goes by `Leaving`. None of
-// them has the signatures, so one writer's doesn't make the other start again. An answer's id stands
-// for its clue too.
+// them has the signatures, so one writer's doesn't make the other start again. An answer's id
+// stands for its clue too.
 pub data Terms { id: Text, stage: Stage, answer_ids: List<Text>, times_sent_back: Int }
 
 fn Terms.new(id: Str, set: AnswerSet) -> Terms {
@@ -161,6 +161,7 @@ export query needs_editor(user: User, request: Request, id: Text) -> Bool {
     and not database.members().list().items.any(member => access.could_decide(member, set))
 }
 
+// The notes that it was sent back with, and then the one that came with its decision.
 fn notes_on(db: State, id: Str, set: AnswerSet) -> List<Text> {
   var notes = db.notes.all().under(id).values().map(note => Text(note))
   if not set.editor_note.is_blank() { notes.push(set.editor_note) }

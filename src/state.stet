@@ -46,7 +46,8 @@ pub type State {
   pub wordings: store.Table<Text, Private<Wording>> = store.Table(),
   pub sets: store.Table<Text, AnswerSet, store.InMemory, SetIndexes> = store.Table(),  // by id
 
-  // What an editor wrote on sending a set back, by its id and how many times that made.
+  // What an editor wrote on sending a set back, by its id and how many times that made. There can
+  // be any number of these, so they aren't in its row, as the one that comes with a decision is.
   pub notes: store.Table<(Text, Int), SendBackNote> = store.Table(),
 
   // By set id and message id. Each is owned by its set.

@@ -30,14 +30,14 @@ pub view DecisionButtons(terms: Terms, disabled_notices: List<Text>) {
     <DecisionDialog
       seen={@deciding.seen}
       choice={choice}
-      obstacles={if choice is :send_back { disabled_notices } else { [] }}
+      disabled_notices={if choice is :send_back { disabled_notices } else { [] }}
       on.close={@asking = none}
     />
   }
 }
 
-// It stays open if one of the `obstacles` comes up meanwhile, so that the note isn't lost.
-view DecisionDialog(seen: Seen<Terms>, choice: Choice, obstacles: List<Text>, on.close) {
+// If a writer is disabled meanwhile, it stays open so that the note isn't lost, but can't be sent.
+view DecisionDialog(seen: Seen<Terms>, choice: Choice, disabled_notices: List<Text>, on.close) {
   <dialog.Dialog aria-label={choice.question} on.close={on.close()}>
     <h2>{choice.question}</h2>
     <form
@@ -59,10 +59,10 @@ view DecisionDialog(seen: Seen<Terms>, choice: Choice, obstacles: List<Text>, on
           <textarea name="note" rows="3"></textarea>
         </label>
       </div>
-      for at, obstacle in obstacles key at { <p class="alert warning">{obstacle}</p> }
+      for at, notice in disabled_notices key at { <p class="alert warning">{notice}</p> }
       <footer>
         <button type="button" on.click={on.close()}>"Cancel"</button>
-        <button class="primary" disabled={not obstacles.is_empty()}>{choice.confirm}</button>
+        <button class="primary" disabled={not disabled_notices.is_empty()}>{choice.confirm}</button>
       </footer>
     </form>
   </dialog.Dialog>

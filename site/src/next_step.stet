@@ -117,8 +117,8 @@ view InvitationButtons(set: ShownSet) {
 }
 
 view DraftButtons(set: ShownSet) {
-  live decision = calls.deciding_on(set.leaving)
-  live signature = calls.deciding_on(set.signing)
+  live leaving = calls.deciding_on(set.leaving)
+  live signing = calls.deciding_on(set.signing)
 
   fn leave() {
     detail = "That ends it for {on_screen(set.blue.name)} too, and frees all of its answers."
@@ -128,12 +128,12 @@ view DraftButtons(set: ShownSet) {
       accept: "Leave",
       is_destructive: true,
     ) {
-      await Server.drafts.leave(@decision.seen)
+      await Server.drafts.leave(@leaving.seen)
     }
   }
 
   if set.moves.has(:sign) and not set.yellow.has_signed {
-    <button class="primary" on.click={await Server.drafts.sign(@signature.seen)}>
+    <button class="primary" on.click={await Server.drafts.sign(@signing.seen)}>
       if set.blue.has_signed { "Sign and send to the editor" } else { "Sign the set" }
     </button>
   }

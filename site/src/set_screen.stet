@@ -112,7 +112,7 @@ fn row_key(pair: ShownPair) -> Text {
 }
 
 view PairRow(pair: ShownPair, set: ShownSet) {
-  live decision = calls.deciding_on(set.terms)
+  live dropping = calls.deciding_on(set.terms)
 
   fn drop_pair() {
     detail = "Its answers will be free again, and you'll both need to sign what's left."
@@ -122,7 +122,7 @@ view PairRow(pair: ShownPair, set: ShownSet) {
       accept: "Drop it",
       is_destructive: true,
     ) {
-      await Server.drafts.drop_pair(@decision.seen, pair.first.id)
+      await Server.drafts.drop_pair(@dropping.seen, pair.first.id)
     }
   }
 

@@ -27,19 +27,19 @@ pub table News | subject: Str {
 
 pub News is Json
 
-data Notice { recipient_id: Text, set_id: Text, news: News }
-Notice is Json { is_saved = true }
+data SetMail { recipient_id: Text, set_id: Text, news: News }
+SetMail is Json { is_saved = true }
 
-data Notices {}
+data Outbox {}
 
-Notices is jobs.Queue {
-  name = "notices"
-  Value = Notice
+Outbox is jobs.Queue {
+  name = "notices"  // Mail that's waiting is saved under this, so it can't be changed.
+  Value = SetMail
 }
 
 // The mail is only sent if this change is saved.
 pub fn tell(edit tx: Tx, recipient_id: Str, set_id: Str, news: News) {
-  Notices {}.add(edit tx, recipient_id, Notice { recipient_id, set_id, news })
+  Outbox {}.add(edit tx, recipient_id, SetMail { recipient_id, set_id, news })
 }
 
 // Leaves out an editor who wrote half of the set, and so can't decide on it.
@@ -50,45 +50,45 @@ pub fn tell_editors(edit tx: Tx, set_id: Str, set: AnswerSet) {
   }
 }
 
-// Sends notices until the server stops. `account_mail.send_links` logs what's wrong with the
+// Sends the mail until the server stops. `account_mail.send_links` logs what's wrong with the
 // settings.
 pub fn send_all() {
   (mailer, site_url) = (mail_settings.mailer(), mail_settings.site_url()) catch _ { return }
-  Notices {}.run_calls(database, :one_peer, job => send(mailer, site_url, job.value))
+  Outbox {}.run_calls(database, :one_peer, job => send(mailer, site_url, job.value))
 }
 
 // If this fails, it's called again later.
-fn send(mailer: Mailer, site_url: Href, notice: Notice) {
-  member = database.members().get(notice.recipient_id) else return
+fn send(mailer: Mailer, site_url: Href, queued: SetMail) {
+  member = database.members().get(queued.recipient_id) else return
   if member.disabled or member.invited { return }
   address =
     smtp.Address.parse_international(member.name) else fail jobs.give_up(error.other("bad address"))
   message = smtp.Mail {
     sender: smtp.Mailbox { name: "Theme Answer Partners", address: mailer.sender },
     to: [smtp.Mailbox { name: "", address }],
-    subject: notice.news.subject,
-    text: "{notice.news.subject}.\n\n{lines.text_of(details(database.state(), site_url, notice))}\n",
+    subject: queued.news.subject,
+    text: "{queued.news.subject}.\n\n{lines.text_of(details(database.state(), site_url, queued))}\n",
   }
 
   with mail.Transport = mailer.relay { jobs.require_sent(mail.try_send("", message)) }
 }
 
 // Gives the lines that follow the subject.
-fn details(db: State, site_url: Href, notice: Notice) -> List<Text> {
+fn details(db: State, site_url: Href, queued: SetMail) -> List<Text> {
   // An editor isn't told whose set it is, since its writers may have taken it back by now.
-  if notice.news is :submitted {
+  if queued.news is :submitted {
     desk: Href = "{site_url}/desk"
     return ["{desk}"]
   }
 
-  set = db.sets.get(notice.set_id) else panic("a set is never removed")
+  set = db.sets.get(queued.set_id) else panic("a set is never removed")
   theme = db.themes.get(set.theme_id) else panic("a theme is never removed")
-  link: Href = "{site_url}/sets/{notice.set_id}"
+  link: Href = "{site_url}/sets/{queued.set_id}"
   summary: List<Text> = ["{theme.title}, by {bylines.plain_text(db, set)}", "{link}"]
-  if notice.news is not (:invited | :agreed) { return summary }
+  if queued.news is not (:invited | :agreed) { return summary }
 
   // The address comes first, since a name can be made to look like one.
-  partner_id = set.partner_of(notice.recipient_id)
+  partner_id = set.partner_of(queued.recipient_id)
   name = plain(bylines.name_of(db, set, partner_id))
   ["From {addresses.of(db, partner_id)} ({name})"] + summary
 }
