@@ -1,6 +1,13 @@
 // How a name is put among other words, so that it can't reorder them.
 import ./lines { is_one_line, on_one_line }
 
+// A name as it was saved. Whatever shows it has to put it through `on_screen` or `plain`.
+pub type RawName = Text
+
+// Words whose names have been through `on_screen`, so they're drawn as they are. It's distinct
+// because a second pass would take out the isolates that the first put in.
+pub type ScreenText = distinct Text
+
 pub fn has_direction_control(name: Str) -> Bool {
   // The rules and the code share this test, so only its claim would notice a slip in it.
   claim result == any code in utf8_chars(name) { code is 0x202a..=0x202e | 0x2066..=0x2069 }

@@ -4,7 +4,7 @@ import error
 import server/backend { Password, Session, User }
 import ../share/joining { who_may_join }
 import ../share/lines { is_one_line }
-import ../share/names { has_direction_control }
+import ../share/names { RawName, has_direction_control }
 import ./access
 import ./account_mail
 import ./addresses
@@ -13,7 +13,7 @@ import ./state { database, State }
 
 pub type UserName = state.UserName
 
-pub fn name_of(db: State, user_id: Str) -> Text { db.names.get(user_id) else "" }
+pub fn name_of(db: State, user_id: Str) -> RawName { db.names.get(user_id) else "" }
 
 fn own_name(db: State, user: User) -> UserName {
   db.names.get(user.id) else panic("every account has a name")
@@ -27,6 +27,7 @@ pub fn check_name(name: Str) {
   }
 }
 
+// `name` is raw, like a `RawName`. It has this type so that a form can edit it.
 pub data Me { name: UserName, is_editor: Bool, is_admin: Bool }
 
 export query me(user: User, db: State) -> Me {

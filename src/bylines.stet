@@ -1,5 +1,6 @@
 // What a set's writers are called. Anything that names them gets the names from here.
-import ../share/names { on_screen, plain }
+import ../share/credits { Byline }
+import ../share/names { RawName }
 import ./account
 import ./set_rows { AnswerSet, Names }
 import ./state { State }
@@ -11,21 +12,15 @@ pub fn names(db: State, set: AnswerSet) -> Names {
   }
 }
 
-pub fn name_of(db: State, set: AnswerSet, writer_id: Str) -> Text {
+pub fn name_of(db: State, set: AnswerSet, writer_id: Str) -> RawName {
   both = names(db, set)
   if writer_id == set.inviter_id { both.inviter } else { both.invitee }
 }
 
-// Both names, for a screen.
-pub fn text(db: State, set: AnswerSet) -> Text {
+// The inviter comes first.
+pub fn of(db: State, set: AnswerSet) -> Byline {
   both = names(db, set)
-  "{on_screen(both.inviter)} and {on_screen(both.invitee)}"
-}
-
-// Both names, for a mail.
-pub fn plain_text(db: State, set: AnswerSet) -> Text {
-  both = names(db, set)
-  "{plain(both.inviter)} and {plain(both.invitee)}"
+  Byline { first: both.inviter, second: both.invitee }
 }
 
 // The set, with the names that it now shows saved in it.

@@ -139,7 +139,7 @@ fn expect_names(room: Newsroom, id: Str, names: List<Text>, since: Checkpoint) {
   if stage_of(room.ann, id).is_with_editor {
     set = room.editor.send(Server.sets.one(id))
     expect set.yellow.name == names[0] and set.blue.name == names[1]
-    expect room.editor.send(Server.desk.list())[0].writers == byline
+    expect Text(room.editor.send(Server.desk.list())[0].writers) == byline
   }
 
   wait(10s)

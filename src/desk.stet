@@ -2,6 +2,7 @@
 import calls { Seen }
 import fields
 import server/backend { Staff, Tx, User }
+import ../share/names { ScreenText }
 import ./access
 import ./bylines
 import ./partners { Outline }
@@ -17,7 +18,7 @@ pub type Decision = accept | pass
 
 pub data Submission {
   key id: Text,
-  writers: Text,
+  writers: ScreenText,
   theme: Text,
   pairs: List<Outline>,
   status: Status,
@@ -48,7 +49,7 @@ export query list(editor: Staff, db: State) -> List<Submission> {
 fn submission(db: State, id: Str, set: AnswerSet, repeat_count: Int) -> Submission {
   Submission {
     id,
-    writers: bylines.text(db, set),
+    writers: bylines.of(db, set).for_screen(),
     theme: access.theme(db, set.theme_id).title,
     pairs: partners.outlines(set.pairs, set.inviter_id),
     status: match set.stage {
@@ -83,7 +84,7 @@ export mutation decide(
 
   set = sets.unchanged(db, user, seen, :decide)
   if decision is :accept and db.accepted_rival(seen.value.id, set) is some(rival) {
-    byline = bylines.text(db, rival)
+    byline = bylines.of(db, rival).for_screen()
     fail calls.invalid(
       "One of these answers is already in an accepted set on this theme, by {byline}."
     )

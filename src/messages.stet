@@ -2,6 +2,7 @@
 import calls
 import server/backend { Tx, User }
 import server/private_rows { Private }
+import ../share/names { RawName }
 import ./access
 import ./bylines
 import ./set_rows { Message, MessageText }
@@ -13,7 +14,7 @@ const most_per_set = 500
 // adds to about 2 MB a day.
 const most_per_day = 500
 
-pub data ShownMessage { author: Text, is_mine: Bool, text: Text, sent_at: Moment }
+pub data ShownMessage { author: RawName, is_mine: Bool, text: Text, sent_at: Moment }
 
 // Gives the oldest first.
 export query list(user: User, db: State, set_id: Text) -> List<ShownMessage> {

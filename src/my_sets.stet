@@ -1,5 +1,6 @@
 // A writer's invitations and sets, and how many things are waiting for someone.
 import server/backend { User }
+import ../share/names { RawName }
 import ./access
 import ./bylines
 import ./partners { Outline }
@@ -11,7 +12,7 @@ pub type Group = my_turn | under_way | accepted | ended
 pub data ListedSet {
   key id: Text,
   theme_title: Text,
-  partner_name: Text,
+  partner_name: RawName,
   pairs: List<Outline>,
   stage: Stage,
   is_sent_back: Bool,

@@ -1,6 +1,7 @@
 // Who a writer could make a puzzle with. All that's sent of anyone else's answers is their lengths.
 import server/backend { User }
 import ../share/letters
+import ../share/names { RawName }
 import ./access
 import ./account
 import ./addresses
@@ -16,14 +17,14 @@ pub data Outline { length: Int, yellow_count: Int }
 // `invitation_id` is the one that's open between the two writers, if there is one.
 pub data Match {
   key writer_id: Text,
-  name: Text,
+  name: RawName,
   address: Text,
   pairs: List<Outline>,
   invitation_id: Text?,
 }
 
 // One more answer of any of these lengths would make a set with each of these writers.
-pub data Hint { lengths: List<Int>, names: List<Text> }
+pub data Hint { lengths: List<Int>, names: List<RawName> }
 
 pub data LengthCount { key length: Int, mine: Int, others: Int }
 pub data Prospects { matches: List<Match>, hints: List<Hint>, lengths: List<LengthCount> }
@@ -157,7 +158,7 @@ fn length_counts(pool: Pool, my_id: Str) -> List<LengthCount> {
 // that pair, longest first, and `suggested` has the ids in their largest set. If they have no set,
 // those are empty and there's no address.
 pub data Offer {
-  partner_name: Text,
+  partner_name: RawName,
   partner_address: Text?,
   answers: List<ShownAnswer>,
   suggested: List<Text>,

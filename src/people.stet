@@ -9,6 +9,7 @@ import fields
 import server/backend { After, Staff, Tx }
 import server/members
 import server/password_reset
+import ../share/names { RawName }
 import ./account
 import ./account { UserName }
 import ./account_mail
@@ -35,7 +36,7 @@ pub fn add_first_admin() {
 
 pub data Person {
   key id: Text,
-  name: Text,
+  name: RawName,
   email: Text,
   role: Role,
   is_invited: Bool,

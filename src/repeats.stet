@@ -1,5 +1,6 @@
 // Finds the answers in a set that have already been accepted in another.
 import server/backend { User }
+import ../share/names { ScreenText }
 import ./access
 import ./bylines
 import ./fingerprints { Fingerprint }
@@ -10,7 +11,7 @@ import ./sound
 import ./state { State }
 
 // An accepted set, as a mark names it.
-pub data Source { id: Text, writers: Text }
+pub data Source { id: Text, writers: ScreenText }
 pub data Repeat { answer_id: Text, source: Source }
 
 // A theme's accepted answers that one user may know of, each with the first set to have it.
@@ -32,7 +33,7 @@ pub fn Catalog.new(db: State, user: User, theme_id: Str) -> Catalog {
       }
     }
 
-    add_new(edit sources, set, Source { id, writers: bylines.text(db, set) })
+    add_new(edit sources, set, Source { id, writers: bylines.of(db, set).for_screen() })
   }
 
   Catalog { sources }

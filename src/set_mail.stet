@@ -84,7 +84,7 @@ fn details(db: State, site_url: Href, queued: SetMail) -> List<Text> {
   set = db.sets.get(queued.set_id) else panic("a set is never removed")
   theme = db.themes.get(set.theme_id) else panic("a theme is never removed")
   link: Href = "{site_url}/sets/{queued.set_id}"
-  summary: List<Text> = ["{theme.title}, by {bylines.plain_text(db, set)}", "{link}"]
+  summary: List<Text> = [bylines.of(db, set).credit(theme.title, plain), "{link}"]
   if queued.news is not (:invited | :agreed) { return summary }
 
   // The address comes first, since a name can be made to look like one.

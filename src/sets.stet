@@ -1,7 +1,7 @@
 // A set, as its writers and the editors see it.
 import calls { Seen }
 import server/backend { Request, User }
-import ../share/names { on_screen }
+import ../share/names { RawName, on_screen }
 import ./access { Move, Side }
 import ./addresses
 import ./answers { Words }
@@ -16,7 +16,7 @@ import ./state { State, database }
 // `words` is none until the user may read them.
 pub data ShownAnswer { key id: Text, length: Int, is_yellow: Bool, words: Words? }
 pub data ShownPair { first: ShownAnswer, second: ShownAnswer, may_drop: Bool }
-pub data Writer { name: Text, address: Text, has_signed: Bool }
+pub data Writer { name: RawName, address: Text, has_signed: Bool }
 
 // A move says what its screen showed, and is refused if that has changed. Dropping a pair, deciding
 // and sending back go by these, signing goes by `Signing`, and leaving goes by `Leaving`. None of
@@ -35,7 +35,7 @@ fn Terms.new(id: Str, set: AnswerSet) -> Terms {
 
 // A signature is for the names too. Other moves aren't, so a rename can't keep a partner from
 // leaving.
-pub data Signing { terms: Terms, inviter_name: Text, invitee_name: Text }
+pub data Signing { terms: Terms, inviter_name: RawName, invitee_name: RawName }
 
 pub fn Signing.new(db: State, id: Str, set: AnswerSet) -> Signing {
   names = bylines.names(db, set)

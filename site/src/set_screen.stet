@@ -3,6 +3,7 @@ import calls
 import icons { Icon }
 import widgets/dialog
 import widgets/toasts
+import ../../share/credits { Byline }
 import ../../share/letters { letters_in }
 import ../../share/lines
 import ../../share/names { on_screen, plain }
@@ -34,18 +35,20 @@ view SubmissionScreen(id: Text) at "/desk/{id}" in Shell {
 }
 
 view SetPage(set: ShownSet, messages: List<ShownMessage>) {
-  <title>{credit(set, on_screen)}</title>
+  byline = Byline { first: set.yellow.name, second: set.blue.name }
+
+  <title>{byline.credit(set.theme_title, on_screen)}</title>
   <header>
     <div class="stack headline">
       <BackLink href="/themes/{set.theme_id}">{set.theme_title}</BackLink>
-      <h1>{byline(set, on_screen)}</h1>
+      <h1>{byline.for_screen()}</h1>
       <ul class="writers">
         for at, writer in [set.yellow, set.blue] key at {
           <li><b>{on_screen(writer.name)}</b><Address address={writer.address}/></li>
         }
       </ul>
     </div>
-    if as_text(set) is some(text) {
+    if as_text(set, byline) is some(text) {
       <button on.click={await copy_to_clipboard(text)}>
         <Icon name={icons.clipboard}/>"Copy as text"
       </button>
@@ -62,18 +65,10 @@ view SetPage(set: ShownSet, messages: List<ShownMessage>) {
   </div>
 }
 
-fn byline(set: ShownSet, written: fn(Str) -> Text) -> Text {
-  "{written(set.yellow.name)} and {written(set.blue.name)}"
-}
-
-fn credit(set: ShownSet, written: fn(Str) -> Text) -> Text {
-  "{set.theme_title}, by {byline(set, written)}"
-}
-
 // The set as it would be pasted into a program that builds grids, or none while any of it is
 // hidden.
-fn as_text(set: ShownSet) -> Text? {
-  var all: List<Text> = [credit(set, plain)]
+fn as_text(set: ShownSet, byline: Byline) -> Text? {
+  var all: List<Text> = [byline.credit(set.theme_title, plain)]
   for pair in set.pairs {
     all.push("")
     for answer in [pair.first, pair.second] {
