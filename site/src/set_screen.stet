@@ -2,32 +2,26 @@
 import calls
 import icons { Icon }
 import widgets/dialog
-import widgets/toasts
 import ../../share/credits { Byline }
-import ../../share/letters { letters_in }
-import ../../share/lines
-import ../../share/names { on_screen, plain }
+import ../../share/names { on_screen }
 import ../../src/drafts
 import ../../src/messages { ShownMessage }
 import ../../src/repeats { Source }
 import ../../src/sets { ShownPair, ShownSet }
 import ./changes { Changes }
 import ./conversation { Conversation }
+import ./copy_as_text { CopyAsText }
 import ./grid_sketch { GridSketch }
 import ./layout { Address, BackLink, Shell }
 import ./next_step { NextStep }
 import ./revising { ReviseButtons }
 import ./squares { Legend, SetEntry }
 
-view SetScreen(id: Text) at "/sets/{id}" in Shell {
-  live set = await Server.sets.one(id)
-  live messages = await Server.messages.list(id)
+// A set has an address in two parts of the app. An editor's links use the desk's, so that the
+// header goes on showing them where they are.
+type Section = sets | desk
 
-  <SetPage set={@set} messages={@messages}/>
-}
-
-// An editor's way in, which keeps them in the desk's part of the app.
-view SubmissionScreen(id: Text) at "/desk/{id}" in Shell {
+view SetScreen(_section: Section, id: Text) at "/{_section}/{id}" in Shell {
   live set = await Server.sets.one(id)
   live messages = await Server.messages.list(id)
 
@@ -48,11 +42,7 @@ view SetPage(set: ShownSet, messages: List<ShownMessage>) {
         }
       </ul>
     </div>
-    if as_text(set, byline) is some(text) {
-      <button on.click={await copy_to_clipboard(text)}>
-        <Icon name={icons.clipboard}/>"Copy as text"
-      </button>
-    }
+    <CopyAsText set={set} byline={byline}/>
   </header>
   <NextStep set={set}/>
   <div class="workspace">
@@ -63,30 +53,6 @@ view SetPage(set: ShownSet, messages: List<ShownMessage>) {
     </div>
     <GridSketch pairs={set.pairs}/>
   </div>
-}
-
-// The set as it would be pasted into a program that builds grids, or none while any of it is
-// hidden.
-fn as_text(set: ShownSet, byline: Byline) -> Text? {
-  var all: List<Text> = [byline.credit(set.theme_title, plain)]
-  for pair in set.pairs {
-    all.push("")
-    for answer in [pair.first, pair.second] {
-      words = try answer.words
-      clue = if words.clue.is_blank() { "" } else { " {words.clue}" }
-      all.push("{letters_in(words.text)} ({answer.length}){clue}")
-    }
-  }
-
-  lines.text_of(all)
-}
-
-fn copy_to_clipboard(text: Str) {
-  if await Clipboard.write(text) {
-    toasts.show("Copied", kind: :success)
-  } else {
-    toasts.show("Your browser didn't allow that.", kind: :error)
-  }
 }
 
 view Pairs(set: ShownSet) {
