@@ -1,49 +1,107 @@
-// The tests behind `State.rules` and `State.invariants`, which name each of them. Each compares the
+// The rules that `State.rules` and `State.invariants` list, in the same order. Each compares the
 // State before a change with the State after it.
-import server/members { Members }
+//
+// `keeps_rule` tests a rule on every write, and the line after it has `stet prove` show that no
+// code can break it. A rule is `inline` so that this is proved of each change that it's run on.
+import server/private_rows
+import server/saved_state { Checks, Tx }
+import ../share/lines { is_one_line }
+import ../share/names { has_direction_control }
 import ./answer_rows { Answer }
 import ./domains
 import ./pairing { Entry, Pair }
+import ./roles { Role }
 import ./set_rows { AnswerSet }
 import ./sound
 import ./state { State }
 
-// ## Accounts
+fn is_by_editor(tx: Tx) -> Bool { tx.role >= Role.editor.rank() }
 
-// An account gets its name in the change that adds it.
-pub fn newcomers_are_allowed(before: State, after: State, accounts: Members) -> Bool {
-  after.names.all_changes(before.names, (id, old_name, _) => {
-    old_name is not none
-      or (accounts.get(id) is some(member) and domains.allows(before, member.name))
-  })
+// ## People
+
+pub inline fn only_editors_rename_others(before: State, after: State, edit tx: Tx) {
+  holds = after.names.all_changes(before.names, (id, _, _) => id == tx.user_id or is_by_editor(tx))
+  kept = tx.keeps_rule("only an editor can set someone else's name", holds)
+  proved require kept
 }
 
-pub fn addresses_are_true(before: State, after: State, accounts: Members) -> Bool {
+// This and the next aren't in the types, since an earlier release saved rows that break them.
+pub inline fn names_and_titles_fit_a_line(before: State, after: State, edit tx: Tx) {
+  holds = after.names.all_new_values(before.names, name => name, name => is_one_line(name))
+    and after.themes.all_new_values(before.themes, it => it.title, title => is_one_line(title))
+  kept = tx.keeps_rule("a new name or title has no line break", holds)
+  proved require kept
+}
+
+pub inline fn names_have_no_direction_controls(before: State, after: State, edit tx: Tx) {
+  holds =
+    after.names.all_new_values(before.names, name => name, name => not has_direction_control(name))
+  kept = tx.keeps_rule("a new name has no direction control", holds)
+  proved require kept
+}
+
+pub inline fn addresses_are_true(before: State, after: State, edit tx: Tx) {
   are_copied = after.addresses.all_changes(before.addresses, (id, _, address) => {
-    if address is none { not after.names.has(id) } else { address == accounts.get(id)?.name }
+    if address is none { not after.names.has(id) } else { address == tx.members.get(id)?.name }
   })
 
-  are_copied and after.names.all_changes(before.names, (id, old_name, _) => {
+  holds = are_copied and after.names.all_changes(before.names, (id, old_name, _) => {
     old_name is not none or after.addresses.has(id)
   })
+
+  kept = tx.keeps_rule("a user's address is the one that they sign in with", holds)
+  proved require kept
 }
 
-// ## Answers
+pub inline fn only_admins_list_domains(before: State, after: State, edit tx: Tx) {
+  holds = after.domains.all_changes(before.domains, (_, _, _) => tx.role >= Role.admin.rank())
+  kept = tx.keeps_rule("only an admin changes the list of domains", holds)
+  proved require kept
+}
 
-pub fn answers_are_own(before: State, after: State, user_id: Str) -> Bool {
-  after.answers.all_changes(before.answers, (_, old_answer, new_answer) => {
-    (if new_answer is none { old_answer?.author_id } else { new_answer?.author_id }) == user_id
+// An account gets its name in the change that adds it.
+pub inline fn newcomers_are_allowed(before: State, after: State, edit tx: Tx) {
+  holds = is_by_editor(tx) or after.names.all_changes(before.names, (id, old_name, _) => {
+    old_name is not none
+      or (tx.members.get(id) is some(member) and domains.allows(before, member.name))
   })
+
+  kept = tx.keeps_rule("only a listed domain's addresses join uninvited", holds)
+  proved require kept
+}
+
+pub inline fn only_editors_disable_writers(before: State, after: State, edit tx: Tx) {
+  holds = after.departures.all_changes(before.departures, (_, _, _) => is_by_editor(tx))
+  kept = tx.keeps_rule("only an editor takes a writer out of the matching", holds)
+  proved require kept
+}
+
+// ## Themes and answers
+
+pub inline fn only_editors_change_themes(before: State, after: State, edit tx: Tx) {
+  holds =
+    after.themes.all_changes(before.themes, (_, _, theme) => is_by_editor(tx) and theme is not none)
+  kept = tx.keeps_rule("only an editor changes a theme, and nobody removes one", holds)
+  proved require kept
+}
+
+pub inline fn answers_are_own(before: State, after: State, edit tx: Tx) {
+  holds = after.answers.all_changes(before.answers, (_, old_answer, new_answer) => {
+    (if new_answer is none { old_answer?.author_id } else { new_answer?.author_id }) == tx.user_id
+  })
+
+  kept = tx.keeps_rule("only its author adds or removes an answer", holds)
+  proved require kept
 }
 
 // A set refers to its answers, so a change to one would go behind a partner's back. Only a copy
 // that no set has is ever deleted.
-pub fn answers_are_fixed(before: State, after: State) -> Bool {
+pub inline fn answers_are_fixed(before: State, after: State, edit tx: Tx) {
   are_worded = after.wordings.all_changes(before.wordings, (id, old_wording, new_wording) => {
     old_wording is none or (new_wording is none and not after.answers.has(id))
   })
 
-  are_worded and after.answers.all_changes(before.answers, (id, old_answer, new_answer) => {
+  holds = are_worded and after.answers.all_changes(before.answers, (id, old_answer, new_answer) => {
     previous = old_answer else return true
     if new_answer is none {
       return previous.copy_of is not none and not after.is_shown(id)
@@ -51,16 +109,22 @@ pub fn answers_are_fixed(before: State, after: State) -> Bool {
 
     new_answer == Answer { ..previous, is_removed: true }
   })
+
+  kept = tx.keeps_rule("an answer never changes", holds)
+  proved require kept
 }
 
-pub fn answers_are_on_time(before: State, after: State, now: Moment) -> Bool {
-  after.answers.all_changes(before.answers, (id, old_answer, new_answer) => {
+pub inline fn answers_are_on_time(before: State, after: State, edit tx: Tx) {
+  holds = after.answers.all_changes(before.answers, (id, old_answer, new_answer) => {
     answer = new_answer else return true
     old_answer is not none
       or answer.copy_of is not none
-      or after.is_open(answer.theme_id, now)
+      or after.is_open(answer.theme_id, tx.now)
       or is_in_a_sent_back_set(after, id)
   })
+
+  kept = tx.keeps_rule("a closed theme only takes answers in a set that was sent back", holds)
+  proved require kept
 }
 
 fn is_in_a_sent_back_set(db: State, answer_id: Str) -> Bool {
@@ -75,8 +139,8 @@ fn is_in_a_sent_back_set(db: State, answer_id: Str) -> Bool {
 }
 
 // A copy gets past the deadline and the limit on answers, so it can't be a new answer.
-pub fn copies_replace_their_answers(before: State, after: State) -> Bool {
-  after.answers.all_changes(before.answers, (_, old_answer, new_answer) => {
+pub inline fn copies_replace_their_answers(before: State, after: State, edit tx: Tx) {
+  holds = after.answers.all_changes(before.answers, (_, old_answer, new_answer) => {
     if old_answer is not none { return true }
     replaced_id = new_answer?.copy_of else return true
     replaced = before.answers.get(replaced_id) else return false
@@ -84,25 +148,31 @@ pub fn copies_replace_their_answers(before: State, after: State) -> Bool {
       and before.is_taken(replaced_id)
       and after.answers.get(replaced_id)?.is_removed != false
   })
+
+  kept = tx.keeps_rule("a copy only replaces the same answer in a set", holds)
+  proved require kept
 }
 
-// ## Sets
+// ## Sets and invitations
 
-pub fn sets_begin_as_invitations(before: State, after: State, user_id: Str, now: Moment) -> Bool {
-  after.sets.all_changes(before.sets, (_, old_set, new_set) => {
+pub inline fn sets_begin_as_invitations(before: State, after: State, edit tx: Tx) {
+  holds = after.sets.all_changes(before.sets, (_, old_set, new_set) => {
     set = new_set else return false
     if old_set is some(was) {
       return (set.theme_id, set.inviter_id, set.invitee_id)
         == (was.theme_id, was.inviter_id, was.invitee_id)
     }
 
-    set.inviter_id == user_id
+    set.inviter_id == tx.user_id
       and set.stage is :invited
       and set.first_signer_id is none
       and set.signed_names is none
       and set.sent_back is none
-      and after.is_open(set.theme_id, now)
+      and after.is_open(set.theme_id, tx.now)
   })
+
+  kept = tx.keeps_rule("a set begins as an invitation, and keeps its writers", holds)
+  proved require kept
 }
 
 // Whether `rule` holds of each set that was edited, given what it was and what it is. That leaves
@@ -120,24 +190,30 @@ inline fn all_set_edits(
 }
 
 // The exceptions are a decision, sending back and a lapse, which have rules of their own.
-pub fn sets_are_own(before: State, after: State, user_id: Str) -> Bool {
-  all_set_edits(before, after, (was, set) => {
-    was.has_writer(user_id)
+pub inline fn sets_are_own(before: State, after: State, edit tx: Tx) {
+  holds = all_set_edits(before, after, (was, set) => {
+    was.has_writer(tx.user_id)
       or set.stage is :accepted | :passed
       or (was.stage is :submitted and set.stage is :drafting)
       or (was.stage is :invited and set.stage is :lapsed)
   })
+
+  kept = tx.keeps_rule("only its writers work on a set", holds)
+  proved require kept
 }
 
 // Anyone's change can cause a lapse, so it needs a reason, and can't alter anything else in the
 // set.
-pub fn lapses_have_cause(before: State, after: State) -> Bool {
-  all_set_edits(before, after, (was, set) => {
+pub inline fn lapses_have_cause(before: State, after: State, edit tx: Tx) {
+  holds = all_set_edits(before, after, (was, set) => {
     set.stage is not :lapsed
       or (was.stage is :invited
         and set == AnswerSet { ..was, stage: :lapsed, moved_at: set.moved_at }
         and has_lost_an_answer(after, was))
   })
+
+  kept = tx.keeps_rule("an invitation only lapses by losing an answer", holds)
+  proved require kept
 }
 
 fn has_lost_an_answer(db: State, set: AnswerSet) -> Bool {
@@ -146,23 +222,31 @@ fn has_lost_an_answer(db: State, set: AnswerSet) -> Bool {
   set.answer_ids().any(id => db.answers.get(id)?.is_removed == true or db.is_taken(id))
 }
 
-pub fn only_invitees_agree(before: State, after: State, user_id: Str) -> Bool {
-  all_set_edits(before, after, (was, set) => {
+pub inline fn only_invitees_agree(before: State, after: State, edit tx: Tx) {
+  holds = all_set_edits(before, after, (was, set) => {
     was.stage.was_agreed == set.stage.was_agreed
-      or (was.stage is :invited and set.stage is :drafting and user_id == was.invitee_id)
+      or (was.stage is :invited and set.stage is :drafting and tx.user_id == was.invitee_id)
   })
+
+  kept = tx.keeps_rule("only the invited writer can agree", holds)
+  proved require kept
 }
 
+// ## Drafts
+
 // Otherwise a writer could read an answer that its author never agreed to show.
-pub fn revisions_are_own(before: State, after: State, user_id: Str) -> Bool {
-  all_set_edits(before, after, (was, set) => {
+pub inline fn revisions_are_own(before: State, after: State, edit tx: Tx) {
+  holds = all_set_edits(before, after, (was, set) => {
     set.pairs == was.pairs
       or (was.stage is :drafting
         and set.stage is :drafting
         and set.first_signer_id is none
         and set.pairs.size <= was.pairs.size
-        and set.pairs.all(pair => was.pairs.any(earlier => may_become(earlier, pair, user_id))))
+        and set.pairs.all(pair => was.pairs.any(earlier => may_become(earlier, pair, tx.user_id))))
   })
+
+  kept = tx.keeps_rule("only an unsigned draft is revised, and each answer by its author", holds)
+  proved require kept
 }
 
 fn may_become(was: Pair, pair: Pair, user_id: Str) -> Bool {
@@ -174,20 +258,23 @@ fn is_kept_or_own(was: Entry, entry: Entry, user_id: Str) -> Bool {
   entry == was or (was.author_id == user_id and entry.author_id == user_id)
 }
 
-pub fn both_writers_sign(before: State, after: State, user_id: Str) -> Bool {
-  all_set_edits(before, after, (was, set) => {
+pub inline fn both_writers_sign(before: State, after: State, edit tx: Tx) {
+  holds = all_set_edits(before, after, (was, set) => {
     is_genuine = set.first_signer_id == was.first_signer_id
       or set.first_signer_id is none
-      or set.first_signer_id == user_id
+      or set.first_signer_id == tx.user_id
     is_sent = set.stage.is_with_editor and not was.stage.is_with_editor
-    has_both = (was.first_signer_id == was.inviter_id and user_id == was.invitee_id)
-      or (was.first_signer_id == was.invitee_id and user_id == was.inviter_id)
+    has_both = (was.first_signer_id == was.inviter_id and tx.user_id == was.invitee_id)
+      or (was.first_signer_id == was.invitee_id and tx.user_id == was.inviter_id)
     is_genuine and (has_both or not is_sent)
   })
+
+  kept = tx.keeps_rule("the editor gets only what both have signed", holds)
+  proved require kept
 }
 
-pub fn signatures_fix_names(before: State, after: State) -> Bool {
-  after.sets.all_changes(before.sets, (_, old_set, new_set) => {
+pub inline fn signatures_fix_names(before: State, after: State, edit tx: Tx) {
+  holds = after.sets.all_changes(before.sets, (_, old_set, new_set) => {
     was = old_set else return true
     set = new_set else return true
     is_revised = set.pairs != was.pairs
@@ -206,71 +293,113 @@ pub fn signatures_fix_names(before: State, after: State) -> Bool {
       and names.inviter == (before.names.get(set.inviter_id) else "")
       and names.invitee == (before.names.get(set.invitee_id) else "")
   })
+
+  kept = tx.keeps_rule("a set's first signature fixes both of its names", holds)
+  proved require kept
 }
 
-pub fn only_editors_decide(before: State, after: State, user_id: Str, is_editor: Bool) -> Bool {
-  all_set_edits(before, after, (was, set) => {
+// ## The desk
+
+pub inline fn only_editors_decide(before: State, after: State, edit tx: Tx) {
+  holds = all_set_edits(before, after, (was, set) => {
     is_decision = set.stage is :accepted | :passed or set.editor_note != was.editor_note
-    not is_decision or (was.stage is :submitted and is_editor and not was.has_writer(user_id))
+    not is_decision
+      or (was.stage is :submitted and is_by_editor(tx) and not was.has_writer(tx.user_id))
   })
+
+  kept = tx.keeps_rule("only an editor decides, and not on their own set", holds)
+  proved require kept
 }
 
 // Editors go on reading what's in `sent_back`, so it can only be what both writers had signed.
-pub fn only_editors_send_back(before: State, after: State, user_id: Str, is_editor: Bool) -> Bool {
-  all_set_edits(before, after, (was, set) => {
+pub inline fn only_editors_send_back(before: State, after: State, edit tx: Tx) {
+  holds = all_set_edits(before, after, (was, set) => {
     is_leaving_desk = was.stage is :submitted and set.stage is :drafting
     if not is_leaving_desk and set.sent_back == was.sent_back { return true }
     version = set.sent_back else return false
     is_leaving_desk
-      and is_editor
-      and not was.has_writer(user_id)
+      and is_by_editor(tx)
+      and not was.has_writer(tx.user_id)
       and set.first_signer_id is none
       and version.pairs == was.pairs
       and version.count > was.times_sent_back()
   })
+
+  kept = tx.keeps_rule("only an editor sends a set back, as it was signed", holds)
+  proved require kept
 }
 
 // A set that's sent back needs both signatures again, and a disabled writer can't give theirs.
-pub fn sets_go_back_to_both(before: State, after: State) -> Bool {
-  all_set_edits(before, after, (was, set) => {
+pub inline fn nothing_goes_back_to_disabled_writers(before: State, after: State, edit tx: Tx) {
+  holds = all_set_edits(before, after, (was, set) => {
     set.sent_back == was.sent_back
       or not (after.departures.has(set.inviter_id) or after.departures.has(set.invitee_id))
   })
+
+  kept = tx.keeps_rule("a set isn't sent back while a writer is disabled", holds)
+  proved require kept
 }
 
-pub fn notes_are_kept(before: State, after: State) -> Bool {
+pub inline fn notes_are_kept(before: State, after: State, edit tx: Tx) {
   have_cause = after.notes.all_changes(before.notes, ((set_id, count), old_note, _) => {
     old_note is none
       and after.sets.get(set_id)?.times_sent_back() == count
       and before.sets.get(set_id)?.times_sent_back() != count
   })
 
-  have_cause and after.sets.all_changes(before.sets, (id, old_set, new_set) => {
+  holds = have_cause and after.sets.all_changes(before.sets, (id, old_set, new_set) => {
     version = new_set?.sent_back else return true
     old_set?.sent_back == version or after.notes.has((id, version.count))
   })
+
+  kept = tx.keeps_rule("a set that's sent back gets a note, and keeps it", holds)
+  proved require kept
 }
 
 // This isn't an invariant, so that a server still starts if an earlier release accepted both sets.
-pub fn accepted_answers_are_new(before: State, after: State) -> Bool {
-  after.sets.all_changes(before.sets, (id, old_set, new_set) => {
+pub inline fn accepted_answers_are_new(before: State, after: State, edit tx: Tx) {
+  holds = after.sets.all_changes(before.sets, (id, old_set, new_set) => {
     set = new_set else return true
     if old_set?.stage == set.stage { return true }
     set.stage is not :accepted or after.accepted_rival(id, set) is none
   })
+
+  kept = tx.keeps_rule("a theme's accepted sets have no identical answers", holds)
+  proved require kept
 }
 
-pub fn endings_are_final(before: State, after: State) -> Bool {
-  all_set_edits(before, after, (was, _) => not was.stage.is_final)
+// ## Endings and messages
+
+pub inline fn endings_are_final(before: State, after: State, edit tx: Tx) {
+  holds = all_set_edits(before, after, (was, _) => not was.stage.is_final)
+
+  kept = tx.keeps_rule("a set that's accepted or over never changes", holds)
+  proved require kept
 }
 
-pub fn messages_are_from_writers(before: State, after: State, user_id: Str) -> Bool {
-  after.messages.all_changes(before.messages, ((set_id, _), old_message, _) => {
-    old_message is none and before.sets.get(set_id)?.has_writer(user_id) == true
+pub inline fn messages_are_from_writers(before: State, after: State, edit tx: Tx) {
+  holds = after.messages.all_changes(before.messages, ((set_id, _), old_message, _) => {
+    old_message is none and before.sets.get(set_id)?.has_writer(tx.user_id) == true
   })
+
+  kept = tx.keeps_rule("only its writers add to a set's messages", holds)
+  proved require kept
 }
 
-// ## How sets and answers agree
+// ## Invariants
+
+pub inline fn counts_come_from_letters(before: State, after: State, edit checks: Checks) {
+  holds = after.answers.all_changes(before.answers, (id, previous, saved) => {
+    answer = saved else return true
+    if previous == Answer { ..answer, is_removed: false } { return true }  // It was only removed.
+    stored = after.wordings.get(id) else return false
+    wording = stored.read(private_rows.read_as(answer.author_id)) else return false
+    answer.length == wording.length() and answer.fingerprint == wording.fingerprint()
+  })
+
+  kept = checks.keeps_rule("an answer's length and fingerprint come from its letters", holds)
+  proved require kept
+}
 
 pub fn sets_have_real_answers(before: State, after: State) -> Bool {
   after.sets.all_changes(before.sets, (_, _, new_set) => {

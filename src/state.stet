@@ -4,8 +4,6 @@ import server/members
 import server/private_rows { Private }
 import server/saved_state
 import server/store
-import ../share/lines { is_one_line }
-import ../share/names { has_direction_control }
 import ./answer_rows { Answer, AnswerIndexes, Wording }
 import ./roles { Role }
 import ./rules
@@ -125,16 +123,16 @@ pub State is saved_state.Stored {
   staff_role = Role.editor.rank()  // The lowest rank for an export that takes `Staff`.
 
   // This runs after every change, whichever mutation, job or sign-up made it. If a rule is broken,
-  // nothing is saved. `stet prove` shows that no code can break a rule that has `proved require`.
+  // nothing is saved, and the log names the first one that is. rules.stet spells each of them out.
   fn rules(before: State, after: State, edit tx: saved_state.Tx) {
-    // A new table won't compile until it's listed here. rules.stet reads those marked `_`,
-    // apart from the last, which is only a count.
+    // A new table won't compile until it's listed here, as a reminder to give it rules. The last
+    // has none, since it's only a count.
     State {
-      names,
+      names: _,
       addresses: _,
-      domains,
-      departures,
-      themes,
+      domains: _,
+      departures: _,
+      themes: _,
       answers: _,
       wordings: _,
       sets: _,
@@ -143,117 +141,43 @@ pub State is saved_state.Stored {
       recent_messages: _,
     } = after
 
-    is_editor = tx.role >= Role.editor.rank()
+    // People
+    rules.only_editors_rename_others(before, after, edit tx)
+    rules.names_and_titles_fit_a_line(before, after, edit tx)
+    rules.names_have_no_direction_controls(before, after, edit tx)
+    rules.addresses_are_true(before, after, edit tx)
+    rules.only_admins_list_domains(before, after, edit tx)
+    rules.newcomers_are_allowed(before, after, edit tx)
+    rules.only_editors_disable_writers(before, after, edit tx)
 
-    may_name = names.all_changes(before.names, (id, _, _) => id == tx.user_id or is_editor)
-    kept_names = tx.keeps_rule("only an editor can set someone else's name", may_name)
-    proved require kept_names
+    // Themes and answers
+    rules.only_editors_change_themes(before, after, edit tx)
+    rules.answers_are_own(before, after, edit tx)
+    rules.answers_are_fixed(before, after, edit tx)
+    rules.answers_are_on_time(before, after, edit tx)
+    rules.copies_replace_their_answers(before, after, edit tx)
 
-    // These two aren't in the types, since an earlier release saved rows that break them.
-    fit_a_line = names.all_new_values(before.names, name => name, name => is_one_line(name))
-      and themes.all_new_values(before.themes, theme => theme.title, title => is_one_line(title))
-    kept_lines = tx.keeps_rule("a new name or title has no line break", fit_a_line)
-    proved require kept_lines
+    // Sets and invitations
+    rules.sets_begin_as_invitations(before, after, edit tx)
+    rules.sets_are_own(before, after, edit tx)
+    rules.lapses_have_cause(before, after, edit tx)
+    rules.only_invitees_agree(before, after, edit tx)
 
-    are_plain =
-      names.all_new_values(before.names, name => name, name => not has_direction_control(name))
-    kept_plain = tx.keeps_rule("a new name has no direction control", are_plain)
-    proved require kept_plain
+    // Drafts
+    rules.revisions_are_own(before, after, edit tx)
+    rules.both_writers_sign(before, after, edit tx)
+    rules.signatures_fix_names(before, after, edit tx)
 
-    are_true = rules.addresses_are_true(before, after, tx.members)
-    kept_addresses = tx.keeps_rule("a user's address is the one that they sign in with", are_true)
-    proved require kept_addresses
+    // The desk
+    rules.only_editors_decide(before, after, edit tx)
+    rules.only_editors_send_back(before, after, edit tx)
+    rules.nothing_goes_back_to_disabled_writers(before, after, edit tx)
+    rules.notes_are_kept(before, after, edit tx)
+    rules.accepted_answers_are_new(before, after, edit tx)
 
-    by_admin = domains.all_changes(before.domains, (_, _, _) => tx.role >= Role.admin.rank())
-    kept_domains = tx.keeps_rule("only an admin changes the list of domains", by_admin)
-    proved require kept_domains
-
-    are_allowed = is_editor or rules.newcomers_are_allowed(before, after, tx.members)
-    kept_joining = tx.keeps_rule("only a listed domain's addresses join uninvited", are_allowed)
-    proved require kept_joining
-
-    may_disable = departures.all_changes(before.departures, (_, _, _) => is_editor)
-    kept_matching = tx.keeps_rule("only an editor takes a writer out of the matching", may_disable)
-    proved require kept_matching
-
-    by_editor = themes.all_changes(before.themes, (_, _, theme) => is_editor and theme is not none)
-    kept_themes = tx.keeps_rule("only an editor changes a theme, and nobody removes one", by_editor)
-    proved require kept_themes
-
-    are_own = rules.answers_are_own(before, after, tx.user_id)
-    kept_own = tx.keeps_rule("only its author adds or removes an answer", are_own)
-    proved require kept_own
-
-    are_fixed = rules.answers_are_fixed(before, after)
-    kept_fixed = tx.keeps_rule("an answer never changes", are_fixed)
-    proved require kept_fixed
-
-    are_on_time = rules.answers_are_on_time(before, after, tx.now)
-    kept_on_time =
-      tx.keeps_rule("a closed theme only takes answers in a set that was sent back", are_on_time)
-    proved require kept_on_time
-
-    are_copies = rules.copies_replace_their_answers(before, after)
-    kept_copies = tx.keeps_rule("a copy only replaces the same answer in a set", are_copies)
-    proved require kept_copies
-
-    are_invited = rules.sets_begin_as_invitations(before, after, tx.user_id, tx.now)
-    kept_invited =
-      tx.keeps_rule("a set begins as an invitation, and keeps its writers", are_invited)
-    proved require kept_invited
-
-    by_writer = rules.sets_are_own(before, after, tx.user_id)
-    kept_writers = tx.keeps_rule("only its writers work on a set", by_writer)
-    proved require kept_writers
-
-    have_cause = rules.lapses_have_cause(before, after)
-    kept_lapses = tx.keeps_rule("an invitation only lapses by losing an answer", have_cause)
-    proved require kept_lapses
-
-    by_invitee = rules.only_invitees_agree(before, after, tx.user_id)
-    kept_agreement = tx.keeps_rule("only the invited writer can agree", by_invitee)
-    proved require kept_agreement
-
-    by_author = rules.revisions_are_own(before, after, tx.user_id)
-    kept_pairs =
-      tx.keeps_rule("only an unsigned draft is revised, and each answer by its author", by_author)
-    proved require kept_pairs
-
-    are_signed = rules.both_writers_sign(before, after, tx.user_id)
-    kept_signatures = tx.keeps_rule("the editor gets only what both have signed", are_signed)
-    proved require kept_signatures
-
-    are_named = rules.signatures_fix_names(before, after)
-    kept_bylines = tx.keeps_rule("a set's first signature fixes both of its names", are_named)
-    proved require kept_bylines
-
-    are_judged = rules.only_editors_decide(before, after, tx.user_id, is_editor)
-    kept_decisions = tx.keeps_rule("only an editor decides, and not on their own set", are_judged)
-    proved require kept_decisions
-
-    are_returned = rules.only_editors_send_back(before, after, tx.user_id, is_editor)
-    kept_returns = tx.keeps_rule("only an editor sends a set back, as it was signed", are_returned)
-    proved require kept_returns
-
-    can_return = rules.sets_go_back_to_both(before, after)
-    kept_open = tx.keeps_rule("a set isn't sent back while a writer is disabled", can_return)
-    proved require kept_open
-
-    are_noted = rules.notes_are_kept(before, after)
-    kept_notes = tx.keeps_rule("a set that's sent back gets a note, and keeps it", are_noted)
-    proved require kept_notes
-
-    are_new = rules.accepted_answers_are_new(before, after)
-    kept_new = tx.keeps_rule("a theme's accepted sets have no identical answers", are_new)
-    proved require kept_new
-
-    are_final = rules.endings_are_final(before, after)
-    kept_endings = tx.keeps_rule("a set that's accepted or over never changes", are_final)
-    proved require kept_endings
-
-    by_partner = rules.messages_are_from_writers(before, after, tx.user_id)
-    kept_messages = tx.keeps_rule("only its writers add to a set's messages", by_partner)
-    proved require kept_messages
+    // Endings and messages
+    rules.endings_are_final(before, after, edit tx)
+    rules.messages_are_from_writers(before, after, edit tx)
 
     // No change relies on the guards below, or on a unique index, to keep the rows sound.
     if not tx.skips_proof {
@@ -265,17 +189,7 @@ pub State is saved_state.Stored {
 
   // These hold of all the rows, and a release tests them on those that it starts with.
   fn invariants(before: State, after: State, edit checks: saved_state.Checks) {
-    are_counted = after.answers.all_changes(before.answers, (id, previous, saved) => {
-      answer = saved else return true
-      if previous == Answer { ..answer, is_removed: false } { return true }  // It was only removed.
-      stored = after.wordings.get(id) else return false
-      wording = stored.read(private_rows.read_as(answer.author_id)) else return false
-      answer.length == wording.length() and answer.fingerprint == wording.fingerprint()
-    })
-
-    kept_counts =
-      checks.keeps_rule("an answer's length and fingerprint come from its letters", are_counted)
-    proved require kept_counts
+    rules.counts_come_from_letters(before, after, edit checks)
 
     // The last line's proof can only follow these guards one at a time, so each has a step.
     are_real = rules.sets_have_real_answers(before, after)
