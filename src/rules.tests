@@ -65,16 +65,8 @@ fn remove_answer(edit db: State, id: Str) {
   _ = db.answers.update(id, answer => { answer.is_removed = true })
 }
 
-// Returns the rule that's broken if `user_id` makes this edit, or "" if none is. "ed" is always an
-// editor. `stage` and `signer_id` are how set "1" starts.
-fn broken_by(
-  user_id: Str,
-  stage: Stage = :declined,
-  signer_id: Text? = none,
-  is_editor: Bool = false,
-  make_edit: fn(edit State),
-) -> Text {
-  before = sample_state(stage, signer_id)
+// A change that this user makes. "ed" is always an editor, and "admin" an admin.
+fn change_by(user_id: Str, is_editor: Bool = false, now: Moment = start) -> Tx {
   role = if user_id == "admin" {
     Role.admin
   } else if is_editor or user_id == "ed" {
@@ -83,11 +75,29 @@ fn broken_by(
     Role.writer
   }
 
-  var after = copy before, tx = saved_state.fake_tx(user_id, start, role.rank())
+  saved_state.fake_tx(user_id, now, role.rank())
+}
+
+// Returns the rule that's broken if the change makes this edit, or "" if none is.
+fn broken_from(before: State, take tx: Tx, make_edit: fn(edit State)) -> Text {
+  var after = copy before
   make_edit(edit after)
   saved_state.run_rules(before, after, edit tx)
   "{tx.broken_rule?.text() else ""}"
 }
+
+// The same, from the sample. `stage` and `signer_id` are how set "1" starts.
+fn broken_by(
+  user_id: Str,
+  stage: Stage = :declined,
+  signer_id: Text? = none,
+  is_editor: Bool = false,
+  make_edit: fn(edit State),
+) -> Text {
+  broken_from(sample_state(stage, signer_id), change_by(user_id, is_editor), make_edit)
+}
+
+// ## People
 
 test "only an editor can set someone else's name" {
   expect broken_by(each("ann", "ed"), db => db.names.put("ann", "Ann")) == ""
@@ -121,14 +131,13 @@ test "only an admin changes the list of domains" {
 // Returns the rule that's broken if an account with this address joins by itself, and `shown` is
 // saved as its address.
 fn broken_by_joining(address: Str, shown: Str?) -> Text {
-  before = sample_state(:declined, none)
-  var after = copy before, tx = saved_state.fake_tx("", start)
+  var tx = change_by("")
   member = members.add_account(edit tx, address, members.no_password(), state.database)
   saved_state.act_as(edit tx, member.id)
-  after.names.insert(member.id, "Cy")
-  if shown is some(text) { after.addresses.insert(member.id, text) }
-  saved_state.run_rules(before, after, edit tx)
-  "{tx.broken_rule?.text() else ""}"
+  broken_from(sample_state(:declined, none), tx, db => {
+    db.names.insert(member.id, "Cy")
+    if shown is some(text) { db.addresses.insert(member.id, text) }
+  })
 }
 
 test "only a listed domain's addresses join uninvited" {
@@ -151,6 +160,8 @@ test "only an editor takes a writer out of the matching" {
   expect broken_by("ed", db => db.departures.put("bo", start)) == ""
   expect broken_by("ann", db => db.departures.put("bo", start)).contains("out of the matching")
 }
+
+// ## Themes and answers
 
 test "only an editor changes a theme, and nobody removes one" {
   (id, renamed) = (each("desserts", "new"), Theme { ..desserts, title: "Puddings" })
@@ -207,11 +218,10 @@ test "a copy only replaces the same answer in a set" {
 fn broken_by_deleting(user_id: Str, id: Str, copy_of: Text?) -> Text {
   var before = sample_state(:dissolved, none)
   _ = before.answers.update(id, answer => { answer.copy_of = copy_of })
-  var after = copy before, tx = saved_state.fake_tx(user_id, start)
-  after.answers.remove(id)
-  after.wordings.remove(id)
-  saved_state.run_rules(before, after, edit tx)
-  "{tx.broken_rule?.text() else ""}"
+  broken_from(before, change_by(user_id), db => {
+    db.answers.remove(id)
+    db.wordings.remove(id)
+  })
 }
 
 test "only a copy that no set has is deleted, and only by its author" {
@@ -222,15 +232,7 @@ test "only a copy that no set has is deleted, and only by its author" {
   expect broken_by("ann", db => db.wordings.remove("sorbet")).contains("never changes")
 }
 
-test "an answer's length and fingerprint come from its letters" {
-  text = each("Mud pies", "Pot pie")
-  broken = broken_by("ann", db => {
-    put_answer(edit db, "new", "ann", "Mud pie")
-    db.wordings.put("new", Private("ann", Wording { text, clue: "" }))
-  })
-
-  expect broken.contains("come from its letters")
-}
+// ## Sets and invitations
 
 test "a set begins as an invitation, and keeps its writers" {
   expect broken_by("ann", db => db.sets.put("2", invitation(db))) == ""
@@ -287,6 +289,8 @@ test "only the invited writer can agree" {
   stage = each(Stage.drafting, Stage.dissolved)
   expect broken_by("ann", stage: :invited, db => move_set(edit db, stage)).contains("can agree")
 }
+
+// ## Drafts
 
 test "a pair is never added, and only dropped from an unsigned draft" {
   expect broken_by("ann", stage: :drafting, db => edit_set(edit db, set => set.pairs.truncate(2)))
@@ -373,12 +377,15 @@ test "an older set can be given its names, but nothing else with them" {
   (moved_at, is_allowed) = each((start, true), (start + 1h, false))
   var before = sample_state(each(Stage.submitted, Stage.accepted, Stage.dissolved), "ann")
   sign_as(edit before, "ann", none)
-  var after = copy before, tx = saved_state.fake_tx("", start)
-  sign_as(edit after, "ann", current_names)
-  edit_set(edit after, set => { set.moved_at = moved_at })
-  saved_state.run_rules(before, after, edit tx)
-  expect (tx.broken_rule is none) == is_allowed
+  broken = broken_from(before, change_by(""), db => {
+    sign_as(edit db, "ann", current_names)
+    edit_set(edit db, set => { set.moved_at = moved_at })
+  })
+
+  expect (broken == "") == is_allowed
 }
+
+// ## The desk
 
 test "only an editor decides, and not on their own set" {
   decision = each(Stage.accepted, Stage.passed)
@@ -415,10 +422,7 @@ fn broken_by_sending_back(make_edit: fn(edit State)) -> Text {
 fn broken_once_sent_back(make_edit: fn(edit State)) -> Text {
   var before = sample_state(:submitted, "ann")
   send_back(edit before)
-  var after = copy before, tx = saved_state.fake_tx("ann", start)
-  make_edit(edit after)
-  saved_state.run_rules(before, after, edit tx)
-  "{tx.broken_rule?.text() else ""}"
+  broken_from(before, change_by("ann"), make_edit)
 }
 
 fn shorten_sent_back(edit db: State) {
@@ -462,15 +466,10 @@ test "after the deadline, only a set that was sent back takes a new answer" {
   (is_sent_back, is_swapped_in) = (each(true, false), each(true, false))
   var before = sample_state(:drafting, none)
   if is_sent_back { send_back(edit before) }
-  var after = copy before, tx = saved_state.fake_tx("ann", desserts.deadline)
-  if is_swapped_in {
-    swap_pie(edit after, "ann")
-  } else {
-    put_answer(edit after, "bun", "ann", "bun")
-  }
+  broken = broken_from(before, change_by("ann", now: desserts.deadline), db => {
+    if is_swapped_in { swap_pie(edit db, "ann") } else { put_answer(edit db, "bun", "ann", "bun") }
+  })
 
-  saved_state.run_rules(before, after, edit tx)
-  broken: Text = "{tx.broken_rule?.text() else ""}"
   expect if is_sent_back and is_swapped_in { broken == "" } else { broken.contains("closed theme") }
 }
 
@@ -489,7 +488,7 @@ test "a set keeps its names once it has reached the editor" {
 }
 
 // Returns the rule that's broken by accepting Cy and Di's set, which has "Pie" as set "1" does.
-fn broken_by_accepting_a_copy(stage: Stage, theme_id: Str) -> Text {
+fn broken_by_accepting_a_repeat(stage: Stage, theme_id: Str) -> Text {
   var before = sample_state(stage, none)
   for (text, author_id) in [("Pie", "cy"), ("Bun", "di"), ("Flan", "cy"), ("Mint", "di")] {
     put_answer(edit before, text, author_id, text, theme_id: theme_id)
@@ -498,17 +497,16 @@ fn broken_by_accepting_a_copy(stage: Stage, theme_id: Str) -> Text {
   pairs = [pair(before, "Bun", "Pie"), pair(before, "Flan", "Mint")]
   set = AnswerSet { theme_id, inviter_id: "cy", invitee_id: "di", pairs, moved_at: start }
   before.sets.insert("2", set.moved_to(:submitted, start))
-  var after = copy before, tx = saved_state.fake_tx("ed", start, Role.editor.rank())
-  after.sets.put("2", set.moved_to(:accepted, start))
-  saved_state.run_rules(before, after, edit tx)
-  "{tx.broken_rule?.text() else ""}"
+  broken_from(before, change_by("ed"), db => db.sets.put("2", set.moved_to(:accepted, start)))
 }
 
 test "a theme's accepted sets have no identical answers" {
-  expect broken_by_accepting_a_copy(:accepted, "desserts").contains("no identical answers")
-  expect broken_by_accepting_a_copy(:accepted, "closed") == ""
-  expect broken_by_accepting_a_copy(each(Stage.submitted, Stage.passed), "desserts") == ""
+  expect broken_by_accepting_a_repeat(:accepted, "desserts").contains("no identical answers")
+  expect broken_by_accepting_a_repeat(:accepted, "closed") == ""
+  expect broken_by_accepting_a_repeat(each(Stage.submitted, Stage.passed), "desserts") == ""
 }
+
+// ## Endings and messages
 
 test "a set that's accepted or over never changes" {
   stage = each(Stage.accepted, Stage.passed)
@@ -521,6 +519,18 @@ test "only its writers add to a set's messages" {
   expect broken_by("bo", db => db.messages.put(("1", "a"), message)) == ""
   expect broken_by(each("cy", "ed"), db => db.messages.put(("1", "a"), message))
     .contains("messages")
+}
+
+// ## Invariants
+
+test "an answer's length and fingerprint come from its letters" {
+  text = each("Mud pies", "Pot pie")
+  broken = broken_by("ann", db => {
+    put_answer(edit db, "new", "ann", "Mud pie")
+    db.wordings.put("new", Private("ann", Wording { text, clue: "" }))
+  })
+
+  expect broken.contains("come from its letters")
 }
 
 test "a set is made of real answers to its theme" {
@@ -552,8 +562,6 @@ test "an answer is in one agreed or accepted set at most" {
   stage = each(Stage.drafting, Stage.submitted, Stage.accepted)
   var before = sample_state(stage, none)
   before.sets.insert("2", invitation(before))
-  var after = copy before, tx = saved_state.fake_tx("bo", start)
-  after.sets.put("2", AnswerSet { ..invitation(before), stage: :drafting })
-  saved_state.run_rules(before, after, edit tx)
-  expect "{tx.broken_rule?.text() else ""}".contains("in use")
+  agreed = AnswerSet { ..invitation(before), stage: :drafting }
+  expect broken_from(before, change_by("bo"), db => db.sets.put("2", agreed)).contains("in use")
 }
