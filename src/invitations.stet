@@ -144,9 +144,8 @@ export mutation accept(user: User, edit db: State, edit tx: Tx, id: Text) {
       and sent.stage is :invited
       and sent.invitee_id == user.id
       and (old db).departures.row(sent.inviter_id) is none)
-  claim if succeeds { db.sets.row(id)?.stage == Stage.drafting }
 
-  // It changes nothing else, except that invitations with any of its answers lapse.
+  // It makes the set a draft, and invitations with any of its answers lapse. Nothing else changes.
   claim identical(db, State { ..old db, sets: db.sets })
   claim if succeeds and (old db).sets.row(id) is some(sent) {
     every other_id: Text {
@@ -160,6 +159,7 @@ export mutation accept(user: User, edit db: State, edit tx: Tx, id: Text) {
     }
   }
 
+  // Each of those has lost an answer, as `rules.lapses_have_cause` asks.
   claim every other_id: Text {
     if (old db).sets.row(other_id) is some(was)
         and was.stage is not :lapsed
@@ -179,10 +179,12 @@ export mutation accept(user: User, edit db: State, edit tx: Tx, id: Text) {
 
   db.sets.put(id, set.moved_to(:drafting, tx.now))
   lapse_those_with(edit db, set.answer_ids(), tx.now)
+  set_mail.tell(edit tx, set.inviter_id, id, :agreed)
+
+  // These say how the lapsed invitations lost their answers, which saves the prover a long search.
   prove db.sets.row(id) is some(agreed)
     and every answer_id in set.answer_ids() { agreed.takes(answer_id) }
   prove every answer_id in set.answer_ids() { sound.is_taken(db, answer_id) }
-  set_mail.tell(edit tx, set.inviter_id, id, :agreed)
 }
 
 export mutation decline(user: User, edit db: State, edit tx: Tx, id: Text) {

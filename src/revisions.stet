@@ -1,4 +1,7 @@
 // How a writer changes their own answers in a draft.
+//
+// Proving the store's rules of these mutations takes a long search, which `prove` steps here can
+// push over its limit. If a proof lacks a fact, try a claim on a helper, as `save_copy` has.
 import calls
 import server/backend { Tx, User }
 import server/private_rows { Private }
@@ -7,7 +10,6 @@ import ./answer_rows { Answer, Clue, Wording }
 import ./answers { Words }
 import ./invitations
 import ./pairing
-import ./set_rows { Stage }
 import ./sound
 import ./state { State }
 
@@ -33,18 +35,8 @@ export mutation swap(
     fail calls.invalid("This set already has an answer with those letters.")
   }
 
-  prove sound.is_taken(db, answer_id) and answer_id != new_id
   db.sets.put(set_id, set.swapped(outgoing.entry(answer_id), entry, tx.now))
   invitations.lapse_those_with(edit db, [new_id], tx.now)
-  prove db.sets.row(set_id) is some(revised) and revised.takes(new_id)
-  prove sound.is_taken(db, new_id)
-  prove every other_id: Text {
-    if (old db).sets.row(other_id) is some(was)
-        and was.stage is not :lapsed
-        and db.sets.row(other_id)?.stage == Stage.lapsed {
-      sound.has_lost_an_answer(db, was)
-    }
-  }
 }
 
 // Adds an answer and swaps it in. If the swap is refused, the answer isn't saved either.
@@ -75,34 +67,31 @@ export mutation set_clue(
   was = access.own_wording(db, user, answer_id) else panic("an answer's words are its author's")
   if was.clue == clue { return }
   answers.check_clue(clue)
-  wording = Wording { ..was, clue }
+  new_id = tx.new_id()
+  save_copy(edit db, answer_id, answer, new_id, Wording { ..was, clue })
+  db.sets.put(set_id, set.swapped(answer.entry(answer_id), answer.entry(new_id), tx.now))
+  if answer.copy_of is not none { delete_unless_shown(edit db, answer_id) }
+}
+
+// Removes the answer, and saves a copy of it with this wording.
+fn save_copy(edit db: State, id: Str, answer: Answer, new_id: Str, take wording: Wording) {
+  // The proof of `rules.counts_come_from_letters` needs this, to see that what's saved is what was
+  // counted below.
+  claim db.wordings.row(new_id) is some(stored)
+    and stored.read(private_rows.read_as(answer.author_id)) == wording
+
   if wording.length() != answer.length or wording.fingerprint() != answer.fingerprint {
     panic("an answer's length and fingerprint come from its letters")
   }
 
-  prove sound.is_taken(db, answer_id)
-  spec clued = wording
-  new_id = tx.new_id()
-  db.answers.put(answer_id, Answer { ..answer, is_removed: true })
-  db.answers.insert(new_id, Answer { ..answer, copy_of: answer_id })
-  db.wordings.insert(new_id, Private(user.id, wording))
-  prove new_id != answer_id
-  prove db.wordings.row(new_id) is some(stored)
-    and stored.read(private_rows.read_as(answer.author_id)) == clued
-
-  db.sets.put(set_id, set.swapped(answer.entry(answer_id), answer.entry(new_id), tx.now))
-  prove if sound.rows_are_sound(old db) { not sound.is_taken(db, answer_id) }
-  prove if sound.rows_are_sound(old db) {
-    not answer.is_removed and answer.theme_id == set.theme_id
-  }
-
-  prove if sound.rows_are_sound(old db) { sound.answers_in_use_are_there(db) }
-  prove if sound.rows_are_sound(old db) { sound.sets_have_real_answers(db) }
-  if answer.copy_of is not none { delete_unless_shown(edit db, answer_id) }
+  db.answers.put(id, Answer { ..answer, is_removed: true })
+  db.answers.insert(new_id, Answer { ..answer, copy_of: id })
+  db.wordings.insert(new_id, Private(answer.author_id, wording))
 }
 
 // There's no limit on changing a clue, so keeping every copy would let one writer fill the server.
 fn delete_unless_shown(edit db: State, answer_id: Str) {
+  // It never deletes an answer that a set has. No other proof needs these.
   claim if sound.answers_in_use_are_there(old db) { sound.answers_in_use_are_there(db) }
   claim if sound.sets_have_real_answers(old db) { sound.sets_have_real_answers(db) }
 
