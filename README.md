@@ -1,108 +1,82 @@
 # Theme Answer Partners
 
-A matcher for a student newspaper's crossword writers. An editor posts a theme, and writers add answers to it. The app counts the letters, shows each writer who has the lengths to make at least two pairs with theirs, and says which lengths would bring more partners. One writer invites another. If they accept, both can read the set, talk it over, swap their own answers, change their own clues and sign it. It then goes to the editor's desk with both names on it. The editor accepts it, passes on it, or sends it back with a note, and sees what has changed when it returns. A set says so while one of its writers is disabled, and can't be sent back meanwhile. An answer that's already in an accepted set on the theme is marked, with a link to that set, though a writer is only told of their own accepted sets.
+This is a web app for a student newspaper, which finds each of its crossword writers a partner. A crossword's grid looks the same when it's turned upside down, so each long theme answer needs another of the same length to go opposite it. A writer who works alone often has good answers that don't pair up. The app finds another writer whose answers have the right lengths, without showing either of them the other's words. If the two agree to work together, their set of answers goes to the editor with both names on it.
+
+## Making a first set
+You need Stet, and Node 22.15 or later. Start the server from this folder:
 
     ADMIN_EMAIL=you@example.com ADMIN_PASSWORD=a-long-password stet run --watch
 
-Open http://127.0.0.1:8081, and sign in with those to post a theme. Under People, list the school's mail domains. Writers with an address there can then create their own accounts, with a code that's mailed to them, which `stet run` prints. An editor can invite anyone else. An admin also makes editors under People, and can demote or disable any other admin. It needs Node 22.15 or later.
+Then open http://127.0.0.1:8081. You'll play three people, so sign out between steps, with the icon at the right of the header.
 
-A writer can add 60 answers to a theme, counting removed and edited ones, but not clues changed in a draft. Since identical answers don't pair, a missing pair can confirm an exact guess at a hidden answer, so that's also how many guesses an account gets there. NOTES.md has the other rules.
+1. **The admin opens the paper.** Sign in as you@example.com, with a-long-password. Under "People", type school.example as the domain, and press "Add domain". Under "Themes", press "Post a theme", and post one with the title Desserts, a line on what fits, and a deadline next week.
+2. **Ann brings half a set.** Press "Create an account", and join as Ann Lee, at ann@school.example, with a password of your own. No mail leaves your machine, so copy her code from the terminal where the server is running. Open "Desserts", and add the answers Apple pie and Cherry pie, which have 8 and 9 letters.
+3. **Bo brings the other half.** Join in the same way as Bo Park, at bo@school.example, and add Pecan pie and Humble pie to "Desserts". "Possible partners" now shows "Ann Lee · 2 pairs". Press "Invite", and then "Send invitation". Bo still sees her answers as blank squares.
+4. **Ann agrees.** Sign in as Ann, and open "Desserts" under "My sets". Press "Accept invitation", and she can read all four answers. Press "Sign the set".
+5. **Bo signs too.** Sign in as Bo, open the set under "My sets", and press "Sign and send to the editor".
+6. **The admin accepts it.** Sign in as you@example.com, and open "Bo Park and Ann Lee" under "Desk". Press "Accept set", and then "Accept it". The page says "Accepted for the paper", and "Copy as text" gives you this:
 
-An answer is refused if it has a digit, a letter that isn't A to Z once its accents are off, a letter in a circle, a square or brackets, or a flag. Every other symbol counts as punctuation, even one that looks like letters, so "Pie™ dish" has 7 letters and "I ❤ pie" has 4.
+```
+Desserts, by Bo Park and Ann Lee
 
-## What's proved, and what's tested
-`stet prove` shows the rules below, trusting Stet's store, its sign-in and its Unicode tables. These gaps apply to all of them:
-- **They're about the server.** What the page shows and sends is only tested, and so is the mail.
-- **Most say what can't happen.** Unless a rule says so, it's only tested that a valid request is taken, and that it saves or shows the right thing, such as the words that were typed, the decision that was chosen or who sent a message.
-- **They take accounts as they find them.** Who can make someone an editor or an admin is only tested. So is that disabling an account takes its writer out of the matching, which is what "disabled" means below.
-- **They trust SHA-256.** Answers are compared by a fingerprint, which is the SHA-256 of their letters, and the proofs assume that different answers never share one.
-- **They say nothing of a call that panics,** or of how long one takes.
+HUMBLEPIE (9)
+CHERRYPIE (9)
 
-**Sets.** No change to the saved data can break the rules in this list or the next two, and each is checked on every write too.
-- An answer is in one agreed or accepted set at most. While it's there, it isn't removed or offered in an invitation.
-- A set has two or more equal-length pairs of saved answers to its theme, and no identical answers. It has an answer from each of two different writers, and none from anyone else.
-- Only the invited writer can accept an invitation. An invitation lapses when one of its answers is removed or taken by a set, and only then.
-- Only its two writers change a set, except that an editor decides on it or sends it back, and an invitation can lapse. Only they add to its messages.
-- A set's answers and clues only change in a draft, and that takes off any signature. No pair is added. Only its author replaces an answer or its clue, and only with their own.
-- A set reaches the editor only when both writers have signed it as it stands.
-- A set's first signature saves the names that both writers have then, and it can't reach the editor without them. They never change, except that revising a draft that has never reached the editor clears them.
-- Only an editor who didn't write a set decides on it or sends it back.
-- A set is never sent back while one of its writers is disabled.
-- Sending a set back takes off its signatures, and saves the version that was signed, with a note. That version stays until the set is next sent back, and the note stays for good.
-- A set is never accepted if one of its answers is identical to one in an accepted set on its theme, whoever wrote each.
-- A set that's accepted or over never changes, even in its clues. An editor can still retitle its theme.
+PECANPIE (8)
+APPLEPIE (8)
+```
 
-**Themes and answers.**
-- Only an editor changes a theme, and a new or changed title has no line break.
-- A theme takes no new answers or invitations after its deadline, except an answer that's typed into a set that was sent back. Once that's swapped out again, it can go into any of its writer's drafts on the theme.
-- Only its author adds or removes an answer. Its saved words and clue never change, and its saved length and fingerprint come from those words.
-- Changing a clue in a draft, even after the deadline, replaces the answer with a copy that has the same author, theme and letters. That it keeps its spelling is only tested.
-- A removed answer stays saved, for past sets to show. Only a copy is ever deleted, and only if no set has it, or had it when last sent back.
+Before they sign, partners can talk, drop a pair, swap their own answers and change their own clues. An editor can also pass on a set, or send it back with a note. Under "People", an editor can invite someone at any address, and an admin can make editors, or demote or disable any other admin. NOTES.md has the rest of the rules.
 
-**People.**
-- Only an editor renames someone else, or takes them out of the matching.
-- A new or changed name has no line break and no direction control.
-- Only an admin changes the list of domains.
-- Unless an editor adds them, a new writer's address has no + before its @, and a listed domain after it. That no code is mailed to any other address is only tested.
-- The address that's saved for a writer is the one that their account has at the time. The app has no way to change an account's address, though no proof says so.
+## Limits that a paper should know
+- **An exact guess confirms a hidden answer.** Identical answers don't pair, so a writer who adds a guess and sees no pair can tell that someone has it. A writer can add 60 answers to a theme, so that's how many guesses an account gets there.
+- **A partner can take a writer's answers.** They can read them once both have agreed, leave the set, and get them accepted first with someone else.
+- **A partner can still send messages once a set is accepted.** By then the other writer can't leave the set, and no editor can read what's said.
+- **An answer can reach a draft after the deadline.** A writer can type it into a set that was sent back, swap it out again, and swap it into another of their drafts on the theme.
+- **A writer isn't warned of repeating someone else's accepted answer.** So they can sign a set that the editor isn't able to accept.
+- **The theme's chart can show that a set is being revised.** It counts an answer that has been swapped out, though it never shows the words.
 
-**Older data.**
-- The first two rules under Sets also hold of data that an earlier release saved, since the server checks them and won't start otherwise. Sets that an earlier release accepted aren't checked for repeats of each other.
-- Names, clues and titles that an earlier release saved stay as they are. The functions that tidy them for a mail or a copy leave no line break, and no direction control in a name. That every mail and copy uses those is only tested.
-- The rules under Sets have one exception: a signed set that was saved without names can be given its writers' current ones. That a start does so, and saves older accounts' addresses, is only tested.
+## What's proved, and what's only tested
+`stet prove` shows that the server keeps the rules below, whatever requests it gets. The proofs trust Stet's store, its sign-in and its Unicode tables, and that different answers never have the same SHA-256 hash. They say nothing of a call that panics, or of how long one takes.
 
-**Screens that are out of date.** A request to sign, decide, send back or leave says what the screen showed.
-- A signature, a decision or a sending back is only taken if the set still has just those answers and clues, and hasn't been sent back since.
-- A signature is only taken if the set has those names too.
-- A writer can always leave a draft or a waiting set, if its stage and its number of pairs are still those.
+**The brief's own rules are proved.**
+- Lengths ignore spaces and punctuation. Each letter from A to Z counts once, in either case, and no other ASCII character counts.
+- A set has at least two equal-length pairs, an answer from each of its two writers, and no identical answers.
+- Two writers are matched exactly when their unused answers to a theme can make a set, and neither is disabled.
+- Only the invited writer can accept an invitation. Until both have agreed, no reply to one of them about a match, an invitation or a set depends on the other's words, beyond their lengths and which answers are identical.
+- A set goes to the editor only when both writers have signed it as it stands, and with the two names that they signed.
+- An answer is in one agreed or accepted set at most, and an accepted set never changes its writers, answers or clues.
 
-**Addresses and names.**
-- A match, a set, and the answers to choose from for an invitation all come with their writers' saved addresses.
-- A signed set's page is sent the names that were signed. That the desk, lists, messages and refusals use them too is only tested.
+**So are these.**
+- Only its author adds, removes or swaps an answer, or changes its clue.
+- A closed theme takes no new invitations, and no new answers except in a set that was sent back.
+- Only an editor changes a theme. Only one who didn't write a set decides on it or sends it back, and it's never sent back while a writer is disabled.
+- Outside their own sets, an editor is only sent other people's answers from a version that both writers signed.
+- A signature or a decision is refused unless the set still has the answers and clues that its request says were on the screen.
+- An editor can't accept a set that repeats an accepted answer on its theme, and is sent a mark exactly then. A writer's marks only point to their own sets.
+- Only a set's two writers add to its messages, or are sent them.
+- Nobody joins uninvited without an address at a listed domain, and only an admin changes that list.
+- A new name or title has no line break, and a new name has no hidden character that changes the direction of text.
 
-**Disabled writers.**
-- A set's page is sent a notice exactly when it's a draft or a waiting set, and one of its writers is disabled. Its words, and whom it names, are only tested.
-- An editor who could decide on a set, as their screen showed it, is refused sending it back exactly when it has such a notice.
+**The following is only tested.**
+- No proof covers what the page shows and sends, or any of the mail.
+- Tests cover signing in, giving out roles and disabling accounts. The proofs take the saved roles and the list of disabled writers as true.
+- Most proofs only say what can't happen. Tests show that a valid request is taken, and saves what was typed or chosen.
+- Tests show how a character beyond ASCII is counted, and which characters are refused in an answer or a clue.
+- Tests show that saving an answer or a message doesn't copy it somewhere else, and that a stranger can't tell that a set exists. The compiler lists the code that may read an answer's words, but wouldn't stop code that deliberately compares a saved row with a guess.
+- The limits on answers and messages, the hints and counts, the list of what changed in a set, and the grid have only tests.
+- Tests open an earlier release's data. The server won't start if that has an answer in two agreed or accepted sets, but sets that it had already accepted may repeat each other.
 
-**Matching.** An answer is free unless it's removed, it's in an agreed or accepted set, or its writer is out of the matching.
-- A writer's matches on a theme are exactly the writers with whom their free answers can make a set.
-- The matcher finds as many pairs as there can be. That a match shows those pairs, and that they're suggested for an invitation, is only tested. So are the hints and the counts.
-- A writer can send an invitation with any free answers that make a set, and it holds just those. The exceptions are when the theme is closed, the two already have an invitation open there, or the sender has invited that writer five times there.
-- The invited writer can accept an open invitation, unless its sender is out of the matching.
-
-**Marks on repeated answers.**
-- In a set that isn't accepted or over, an answer is marked exactly when you may read it, and an identical one is in an accepted set on its theme that you may open. The mark points to such a set. Other sets have no marks.
-- Editors may open every accepted set, and other writers only their own.
-- If you can decide on a set, it has a mark exactly when accepting it would be refused as a repeat.
-- While a set is back with its writers, other editors get only the marks of the version that was sent back.
-- The names in a mark, which of several older sets it points to, and the desk's count are only tested.
-
-**Letters.**
-- A letter from A to Z fills one square, the same in either case, and no other ASCII character fills any. Each character is counted by itself, and an answer's length and fingerprint come from its squares alone.
-- What a character beyond ASCII fills, and which characters are refused, is only tested, by trying each one that Unicode has assigned.
-
-**Privacy.** You may read your own answers, and those in a set that you and a partner agreed on, even once it's over. An editor may also read a set that has been sent in, and the version of it that was last sent back, unless a writer has left it. Any other answer is hidden from you, including one that's swapped in or given a new clue while its set is back with its writers.
-- What you're sent for a set, for choosing an invitation's answers, for your matches and hints, or for your own answers doesn't depend on a hidden answer's words or clue, beyond its length and fingerprint. Nor does a refusal of those.
-- Nothing else can read an answer's saved words, except by asking for one of those as you. Editing an answer or its clue reads only your own.
-- A fingerprint can't be sent, printed or sorted by. So matches, hints, marks and refusals depend only on lengths and on which answers are identical, which does let a writer confirm an exact guess.
-- A set's two writers are only sent messages from that set, and anyone else is sent none.
-
-The privacy proofs stop short in these places:
-- The rules that nothing else reads the words and that a fingerprint isn't sent are checks by the compiler. They don't stop code that deliberately compares a saved row with a guess, or calls `Fingerprint.stand_in`, which is there for the store.
-- It's only tested that saving an answer or a message doesn't copy it elsewhere, such as into a mail, and that a stranger can't tell that a set exists. Those tests play a scene twice with different secrets, and compare all that outsiders are sent. They cover an invitation that's open, declined, withdrawn or lapsed, a dropped pair, a draft with one signature, a set that's being revised after it was sent back, one that a writer has left, and someone else's accepted set.
-- It's only tested that nothing else on a set's page or the desk shows an editor that it's being revised. The theme's chart can show that, since it counts an answer that has been freed.
-
-**Not proved.** The store checks two more rules on every write: a writer doesn't have the same answer twice on a theme, and two writers have one open invitation there at most. The rest is only tested, including accounts, refusing a line break in a clue, that a name keeps the words around it in order on each screen, the limits on answers and messages, when a set needs another editor, the list of what has changed since a set was sent back, and the grid, which is tested for every set's lengths.
-
-`stet test` plays scenes with several people, which cover stale screens, lost replies and crashes. For races, it plays every order of four competing moves from each open stage, and a sample of the ways in which they can overlap. Revising and sending back are compared with a plain model over generated steps, and have three races of their own. `stet test --scripts` also opens the built app in Chromium, and `stet test src/addresses.tests src/repeats.tests src/directions.tests --browser` checks that the longest address and the longest mark fit on a phone, and where a right-to-left name is drawn.
+`stet test` plays scenes with several people, which cover stale screens, lost replies, races and crashes. `stet test --scripts` also opens the built app in Chromium, and `stet test src/addresses.tests src/repeats.tests src/directions.tests --browser` checks the layout of long addresses, long marks and right-to-left names.
 
 ## Finding your way
-- src/state.stet has the saved data and names its rules, which src/rules.stet spells out. src/access.stet says who may see and do what.
+- src/state.stet has the saved data and lists its rules, which src/rules.stet spells out. src/access.stet says who may see and do what.
 - src/pairing.stet is the matcher, src/pools.stet finds the free answers for it, and share/letters.stet counts letters.
-- Some files are only for proofs. src/sound.stet says what's always true of the saved rows, src/privacy.stet proves that hidden words stay hidden, and src/proofs/ has the lemmas about matching.
-- A set goes through src/invitations.stet, src/drafts.stet and src/desk.stet, in that order. src/revisions.stet has a draft's swaps and clues, and src/repeats.stet finds the answers that are already accepted.
+- A set goes through src/invitations.stet, src/drafts.stet and src/desk.stet, in that order. src/revisions.stet has a draft's swaps and clues, src/repeats.stet finds the answers that are already accepted, and src/set_mail.stet mails people about each step.
 - src/domains.stet says who may join, src/addresses.stet who a writer is, and src/bylines.stet what a set's writers are called. src/upgrade.stet fills in older data at a start.
-- share/lines.stet keeps a name, a clue or a title to one line, and share/names.stet keeps a name from reordering the words around it.
+- share/credits.stet joins two names into a byline, share/names.stet keeps a name from reordering the words around it, and share/lines.stet keeps a name, a clue or a title to one line.
+- Some files are only for proofs. src/sound.stet says what's always true of the saved rows, src/privacy.stet proves that hidden words stay hidden, and src/proofs/ has the lemmas about matching.
+- Each feature's tests are in a .tests file beside its code, and src/scenes/ has the accounts, rooms and steps that they share. src/main.tests plays the example above.
 - site/ is the page, which starts in site/src/app.stet. It uses Stet's look, data table, dialogs, toasts, tooltips and icons. It leaves out tabs and menus, since each screen has an address and few buttons. It leaves out the diff view too, which compares files and documents, where an editor needs a list of answers in squares. The domains are a plain list, since there are few, and each is added or removed by itself. The letter squares, the grid and the chart are drawn by hand, since Stet has no part for them.
 
 ## Putting it online

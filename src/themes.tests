@@ -21,7 +21,7 @@ test "an editor posts a theme, and a writer who joins sees it" with scenarios, t
     expect desk.texts(css("h1")) == ["Just Desserts"]
 
     tab = open_tab("/")
-    join_by_form(tab, "ann")
+    join_by_form(tab, "ann", "ann@example.com")
     expect tab.texts(css(".open-themes h3")) == ["Just Desserts"]
     expect tab.has_text(css(".theme-card"), "Closes Mar 8, 2027, 5:00")
     expect not tab.is_visible("Post a theme")

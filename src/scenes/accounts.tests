@@ -66,19 +66,19 @@ pub fn rename_to(user: TestClient, name: UserName) {
   _ = user.send(Server.account.rename(Edit.of(user.send(Server.account.me()).name, name)))
 }
 
-pub fn join_by_form(tab: BrowserTab, name: Str) {
+pub fn join_by_form(tab: BrowserTab, name: Str, address: Str) {
   tab.click("Create an account")
-  tab.type("Email", "{name}@example.com")
+  tab.type("Email", address)
   tab.type("Name", name)
   tab.type("Password", "a-password")
   since = checkpoint()
   tab.click("Join")
-  tab.type("Code", mailed_code(name, since))
+  tab.type("Code", code_mailed_to(address, since))
   tab.click("Join")
 }
 
-pub fn sign_in_by_form(tab: BrowserTab, name: Str, password: Str) {
-  tab.type("Email", "{name}@example.com")
+pub fn sign_in_by_form(tab: BrowserTab, name: Str, password: Str, domain: Str = "example.com") {
+  tab.type("Email", "{name}@{domain}")
   tab.type("Password", password)
   tab.click("Sign in")
 }
